@@ -1,0 +1,40 @@
+# Notes
+
+## Open questions
+The brief doesn't settle these. Each says what the app does today.
+
+- **Who chooses the allowed walk?** Whoever adds a hall enters it. After that the fire officer can
+  lower it, and nobody can raise it, since that would be a way to override a failure.
+- **How is a walk counted?** Each step goes up, down, left or right, and the step onto the exit
+  counts. So a booth that's right beside an exit has a walk of 1.
+- **Is an exit an aisle, for making a corner?** No. Only aisles count.
+- **Can a booth cover several squares?** No. A booth is one square, and is named by it, as in C4.
+  An exhibitor may hold several, and is asked about each corner separately.
+- **Is moving an exhibitor to another corner a loss?** Yes. The promise is that corner, so they're
+  asked if their booth is closed in, removed, emptied or given to someone else.
+- **What if an exhibitor never answers, or has been disabled?** Their corner stays. Nobody can
+  answer for them.
+
+## Rules that always hold
+1. Every booth in an approved plan reaches an exit along aisles, within the hall's allowed walk.
+2. Nobody can override a failure. Nobody can raise a hall's allowed walk, and only the fire officer
+   can lower it.
+3. A booth never loses its corner without its own exhibitor's consent.
+4. Nobody answers for an exhibitor but that exhibitor.
+5. Editing a revision cancels every consent and objection that it has had.
+6. A hall's plan only changes when the fire officer approves a revision, and it becomes exactly the
+   drawing that was sent for review.
+7. Only sales staff and admins draw.
+8. A hall that has an approved plan is never deleted.
+9. A hall's history and its approved plans are never rewritten.
+
+| Who | May see | May do |
+|-|-|-|
+| A visitor | The sign-in form | Join, which makes them an exhibitor with no booths |
+| An exhibitor | The approved plan of each hall where they have a booth, a revision that asks for their corner, and their own answers. They never see a draft, who has another booth, or another's answer | Consent or object for their own corners, and change their answer until the revision is approved |
+| Sales staff | Every hall, revision and answer, and the list of people | Add halls, draw, assign booths, send a revision for review or discard it, and invite or disable exhibitors |
+| The fire officer | Every hall, revision and answer | Approve a revision, send it back with a reason, and lower a hall's allowed walk |
+| An admin | What sales staff see | What sales staff do, and give roles. They can't approve |
+
+## Other rules
+- A hall has one revision at a time, which all the sales staff share.
