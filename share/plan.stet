@@ -1,0 +1,78 @@
+// A floor plan: a grid of squares, each of which is a booth, an aisle, a pillar or an exit.
+
+// Columns are named by a letter, which is where their limit comes from.
+pub const max_columns = 26
+pub const max_rows = 20
+
+pub type ColumnCount = Int where 4 <= it <= max_columns, "Enter a width from 4 to 26 squares."
+pub type RowCount = Int where 4 <= it <= max_rows, "Enter a depth from 4 to 20 squares."
+
+pub type Column = Int where 0 <= it < max_columns
+pub type Row = Int where 0 <= it < max_rows
+
+// Where a square is, counting from the top left.
+pub data Spot { column: Column, row: Row }
+
+pub fn column_letter(column: Column) -> Text { "{Char(u8(65 + column))}" }
+
+// What people call the square, as in "C4".
+pub fn Spot.label(self) -> Text { "{column_letter(@column)}{@row + 1}" }
+
+// Returns none if that would be off the largest grid.
+pub fn Spot.moved(self, right: i8, down: i8) -> Spot? {
+  Spot { column: try Column.of(@column + Int(right)), row: try Row.of(@row + Int(down)) }
+}
+
+// Two squares that share a side. Touching at a point doesn't count.
+pub spec fn are_beside(a: Spot, b: Spot) -> Bool {
+  (a.row == b.row and (a.column == b.column + 1 or b.column == a.column + 1))
+    or (a.column == b.column and (a.row == b.row + 1 or b.row == a.row + 1))
+}
+
+pub fn Spot.neighbors(self) -> List<Spot> {
+  claim every other: Spot { result.has(other) == are_beside(self, other) }
+
+  var found = List<Spot>()
+  if @moved(0, -1) is some(above) { found.push(above) }
+  if @moved(-1, 0) is some(left) { found.push(left) }
+  if @moved(1, 0) is some(right) { found.push(right) }
+  if @moved(0, 1) is some(below) { found.push(below) }
+  found
+}
+
+// A booth that has been let holds its exhibitor's account id.
+pub type Square = aisle | pillar | exit | free_booth | let_booth(exhibitor: Text)
+
+pub fn Square.is_booth(self) -> Bool { self is :free_booth | :let_booth(_) }
+
+pub fn Square.exhibitor(self) -> Text? {
+  if self is :let_booth(exhibitor) { exhibitor } else { none }
+}
+
+// The squares are in reading order.
+pub data Plan { columns: ColumnCount, rows: RowCount, squares: Map<Spot, Square> }
+
+// A floor that's all aisle.
+pub fn Plan.bare(columns: ColumnCount, rows: RowCount) -> Plan {
+  claim every _, square in result.squares { square == :aisle }
+
+  var squares = Map<Spot, Square>()
+  for row in 0..rows {
+    for column in 0..columns { squares[Spot { column, row }] = :aisle }
+  }
+
+  Plan { columns, rows, squares }
+}
+
+// Returns none beyond the walls.
+pub fn Plan.at(self, spot: Spot) -> Square? { @squares.get(spot) }
+
+pub fn Plan.has_booth(self, spot: Spot) -> Bool { @at(spot) is some(square) and square.is_booth() }
+
+pub fn Plan.exhibitor_at(self, spot: Spot) -> Text? { try @at(spot).map(it => it.exhibitor()) }
+
+pub fn Plan.booths(self) -> List<Spot> { @squares.keys().filter(spot => @has_booth(spot)) }
+
+pub fn Plan.booths_of(self, exhibitor: Str) -> List<Spot> {
+  @squares.keys().filter(spot => @exhibitor_at(spot) == exhibitor)
+}

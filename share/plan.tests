@@ -1,0 +1,39 @@
+// Reads a plan that's drawn in text. "." is an aisle, "#" a pillar, "E" an exit and "o" a free
+// booth. Any other letter is a booth that's let to the exhibitor with that id.
+pub fn drawn(lines: [Str]) -> Plan {
+  var plan = Plan.bare(lines[0].size, lines.size)
+  for row, line in lines {
+    for column, byte in line.bytes { plan.squares[Spot { column, row }] = square_for(byte) }
+  }
+
+  plan
+}
+
+fn square_for(byte: u8) -> Square {
+  match byte {
+    '.' => :aisle
+    '#' => :pillar
+    'E' => :exit
+    'o' => :free_booth
+    else => :let_booth("{Char(byte)}")
+  }
+}
+
+// The spot that has this label.
+pub fn at(label: Str) -> Spot {
+  Spot { column: Int(label[0]) - 65, row: (label[1..].to_int() else panic("no row")) - 1 }
+}
+
+pub fn labels(spots: [Spot]) -> List<Text> { spots.map(spot => spot.label()) }
+
+expect Spot { column: 2, row: 3 }.label() == "C4"
+expect Spot { column: 25, row: 19 }.label() == "Z20"
+expect labels(at("A1").neighbors()) == ["B1", "A2"]
+expect labels(at("C4").neighbors()) == ["C3", "B4", "D4", "C5"]
+
+test "a plan lists its booths in reading order" {
+  plan = drawn(["E..a", ".o#.", "ba..", "...."])
+  expect labels(plan.booths()) == ["D1", "B2", "A3", "B3"]
+  expect labels(plan.booths_of("a")) == ["D1", "B3"]
+  expect plan.at(at("E1")) is none
+}

@@ -1,0 +1,158 @@
+// Each booth's shortest walk to an exit.
+import ./plan { are_beside, Plan, Spot }
+
+// Whether someone who stands at `spot` can be on an exit after at most this many steps, each of
+// which is onto an aisle or an exit.
+pub spec fn reaches_exit(plan: Plan, spot: Spot, steps: Int) -> Bool {
+  decreases steps
+
+  if steps < 0 { return false }
+  if plan.squares.get(spot) == some(:exit) { return true }
+  steps > 0 and any next: Spot {
+    are_beside(spot, next)
+      and plan.squares.get(next) is some(:aisle | :exit)
+      and reaches_exit(plan, next, steps - 1)
+  }
+}
+
+// The brief's rule: every booth reaches an exit along aisles, within the allowed number of squares.
+pub spec fn is_safe(plan: Plan, limit: Int) -> Bool {
+  every spot, square in plan.squares {
+    if square is :free_booth | :let_booth(_) { reaches_exit(plan, spot, limit) }
+  }
+}
+
+// Returns the length of the shortest walk from each square that has one. It spreads out from the
+// exits, a step at a time.
+pub fn measure(plan: Plan) -> Map<Spot, Int> {
+  claim every spot, _ in plan.squares {
+    every steps: Int {
+      reaches_exit(plan, spot, steps) == (result.get(spot) is some(length) and length <= steps)
+    }
+  }
+
+  var lengths = Map<Spot, Int>(), steps = 0
+  var newest = plan.squares.keys().filter(spot => plan.at(spot) == some(:exit))
+  while not newest.is_empty() {
+    invariant steps >= 0
+    invariant every spot, length in lengths { length < steps and takes(plan, spot, length) }
+    invariant every spot, _ in plan.squares {
+      lengths.has(spot) == reaches_exit(plan, spot, steps - 1)
+    }
+
+    invariant every spot: Spot {
+      newest.has(spot) == (plan.squares.has(spot) and takes(plan, spot, steps))
+    }
+
+    record(edit lengths, newest, steps)
+    newest = one_step_from(plan, newest).filter(spot => not lengths.has(spot))
+    steps += 1
+  }
+
+  prove every spot, _ in plan.squares {
+    every more: Int {
+      if reaches_exit(plan, spot, more) { lengths.has(spot) }
+    }
+  } by {
+    no_walk_is_longer(plan, steps, spot, more)
+  }
+
+  lengths
+}
+
+// The shortest walk from `spot` is exactly this long.
+spec fn takes(plan: Plan, spot: Spot, steps: Int) -> Bool {
+  reaches_exit(plan, spot, steps) and not reaches_exit(plan, spot, steps - 1)
+}
+
+proof fn more_steps_do_no_harm(plan: Plan, spot: Spot, fewer: Int, more: Int) {
+  about reaches_exit(plan, spot, fewer), reaches_exit(plan, spot, more)
+
+  decreases fewer
+
+  claim if fewer <= more and reaches_exit(plan, spot, fewer) { reaches_exit(plan, spot, more) }
+
+  if 0 < fewer <= more {
+    prove every next: Spot {
+      if reaches_exit(plan, next, fewer - 1) { reaches_exit(plan, next, more - 1) }
+    } by {
+      more_steps_do_no_harm(plan, next, fewer - 1, more - 1)
+    }
+  }
+}
+
+// If no square's walk has some length, then none has a greater one.
+proof fn no_walk_is_longer(plan: Plan, length: Int, spot: Spot, steps: Int) {
+  require length >= 0 and every other, _ in plan.squares { not takes(plan, other, length) }
+  decreases steps
+  claim if plan.squares.has(spot) and reaches_exit(plan, spot, steps) {
+    reaches_exit(plan, spot, length - 1)
+  }
+
+  if steps > length {
+    prove every next, _ in plan.squares {
+      if reaches_exit(plan, next, steps - 1) { reaches_exit(plan, next, length - 1) }
+    } by {
+      no_walk_is_longer(plan, length, next, steps - 1)
+    }
+
+    prove if reaches_exit(plan, spot, steps) { reaches_exit(plan, spot, length) }
+  }
+}
+
+fn record(edit lengths: Map<Spot, Int>, spots: [Spot], length: Int) {
+  claim every spot: Spot {
+    lengths.get(spot) == if spots.has(spot) { some(length) } else { (old lengths).get(spot) }
+  }
+
+  for spot in spots { lengths[spot] = length }
+}
+
+// The squares from which one step leads onto an aisle or an exit that's among `spots`.
+fn one_step_from(plan: Plan, spots: [Spot]) -> List<Spot> {
+  claim every spot: Spot {
+    result.has(spot)
+      == (plan.squares.has(spot)
+        and any next in spots { are_beside(spot, next) and is_walkable(plan, next) })
+  }
+
+  around = spots.filter(spot => is_walkable(plan, spot)).flat_map(spot => spot.neighbors())
+  Set.of(around).keys().filter(spot => plan.squares.has(spot))
+}
+
+fn is_walkable(plan: Plan, spot: Spot) -> Bool { plan.at(spot) is some(:aisle | :exit) }
+
+// The booths whose walk is too long, or that have no way out, in reading order.
+pub fn failing(plan: Plan, limit: Int) -> List<Spot> {
+  claim every spot: Spot {
+    result.has(spot) == (plan.has_booth(spot) and not reaches_exit(plan, spot, limit))
+  }
+
+  claim result.is_empty() == is_safe(plan, limit)
+
+  lengths = measure(plan)
+  plan.booths().filter(spot => not is_within(lengths.get(spot), limit))
+}
+
+pub fn is_within(length: Int?, limit: Int) -> Bool { length is some(steps) and steps <= limit }
+
+// The longest walk of any booth that has a way out.
+pub fn longest(plan: Plan) -> Int? {
+  lengths = measure(plan)
+  plan.booths().filter_map(spot => lengths.get(spot)).max()
+}
+
+// A shortest walk from `start`, which begins with that square and ends with an exit. It's empty if
+// there's none. `lengths` is what `measure` gave for this plan.
+pub fn route(plan: Plan, lengths: Map<Spot, Int>, start: Spot) -> List<Spot> {
+  length = lengths.get(start) else return []
+  var spots: List<Spot> = [start], here = start
+  for left in reverse 0..length {
+    here = here.neighbors()
+        .first_where(next => is_walkable(plan, next) and lengths.get(next) == left)
+      else panic("a walk goes on by a square that's one step nearer")
+    spots.push(here)
+  }
+
+  spots
+}
