@@ -18,6 +18,18 @@ pub fn column_letter(column: Column) -> Text { "{Char(u8(65 + column))}" }
 // What people call the square, as in "C4".
 pub fn Spot.label(self) -> Text { "{column_letter(@column)}{@row + 1}" }
 
+// Names the squares in a sentence, as in "A1, B2 and C3". Of a long list, it names the first five.
+pub fn listed(spots: [Spot]) -> Text {
+  var names = spots.map(spot => spot.label())
+  if names.size > 6 {
+    names.truncate(5)
+    names.push("{spots.size - 5} more")
+  }
+
+  last = names.pop() else return ""
+  if names.is_empty() { last } else { "{names.join(", ")} and {last}" }
+}
+
 // Returns none if that would be off the largest grid.
 pub fn Spot.moved(self, right: i8, down: i8) -> Spot? {
   Spot { column: try Column.of(@column + Int(right)), row: try Row.of(@row + Int(down)) }

@@ -30,6 +30,9 @@ expect Spot { column: 2, row: 3 }.label() == "C4"
 expect Spot { column: 25, row: 19 }.label() == "Z20"
 expect labels(at("A1").neighbors()) == ["B1", "A2"]
 expect labels(at("C4").neighbors()) == ["C3", "B4", "D4", "C5"]
+expect listed([at("A1")]) == "A1"
+expect listed(at("C4").neighbors()) == "C3, B4, D4 and C5"
+expect listed(Plan.bare(4, 4).squares.keys()) == "A1, B1, C1, D1, A2 and 11 more"
 
 test "a plan lists its booths in reading order" {
   plan = drawn(["E..a", ".o#.", "ba..", "...."])

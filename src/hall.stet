@@ -1,4 +1,10 @@
-// A hall, as it's saved.
+// A hall as it's saved, and each step that its revision can take. Nothing here knows who is asking,
+// which is for access.stet to judge.
+import calls
+import ../share/corners { holds_corner }
+import ../share/drawing { Change }
+import ../share/plan { listed, Plan, Spot }
+import ../share/walks
 
 // A form shows the message that follows each `where`.
 pub type HallName = Text
@@ -6,4 +12,176 @@ pub type HallName = Text
 
 pub type WalkLimit = Int where 1 <= it <= 99, "Enter a number of squares from 1 to 99."
 
-pub data Hall { name: HallName, walk_limit: WalkLimit }
+pub type Verdict = consent | objection
+
+pub data Answer { exhibitor: Text, verdict: Verdict }
+
+pub data Hall {
+  name: HallName,
+  walk_limit: WalkLimit,
+  plan: Plan,  // This is in force. It's a bare floor until the first approval.
+  approvals: Int = 0,
+  revision: Plan,  // This is the same as `plan` until someone draws.
+  is_in_review: Bool = false,
+  answers: Map<Spot, Answer> = Map(),
+
+  // This goes up whenever the revision is edited or changes hands, and never repeats. So a decision
+  // that's made on an old screen can't be taken for one about a later drawing.
+  version: Int = 0,
+}
+
+pub fn Hall.new(name: HallName, walk_limit: WalkLimit, first_drawing: Plan) -> Hall {
+  plan = Plan.bare(first_drawing.columns, first_drawing.rows)
+  Hall { name, walk_limit, plan, revision: first_drawing }
+}
+
+pub fn Hall.has_changes(self) -> Bool { @revision != @plan }
+
+pub fn Hall.losses(self) -> Map<Spot, corners.Loss> { corners.losses(@plan, @revision) }
+
+pub fn Hall.has_consent(self, spot: Spot, exhibitor: Str) -> Bool {
+  @answers.get(spot) is some(answer)
+    and answer.exhibitor == exhibitor
+    and answer.verdict is :consent
+}
+
+// If an exhibitor has a corner here, the revision leaves it theirs or they've consented to lose it.
+pub spec fn keeps_promise(hall: Hall, spot: Spot) -> Bool {
+  if hall.plan.squares.get(spot) is some(:let_booth(exhibitor))
+      and holds_corner(hall.plan, spot, exhibitor) {
+    holds_corner(hall.revision, spot, exhibitor)
+      or hall.answers.get(spot) == some(Answer { exhibitor, verdict: :consent })
+  } else {
+    true
+  }
+}
+
+// The corners that would be lost, and whose exhibitors haven't consented.
+pub fn Hall.lacking_consent(self) -> List<Spot> {
+  claim every spot: Spot { result.has(spot) == not keeps_promise(self, spot) }
+  claim if not result.is_empty() { not keeps_promise(self, result[0]) }
+
+  lost = @losses()
+  lost.keys()
+    .filter(spot => lost.get(spot) is some(loss) and not @has_consent(spot, loss.exhibitor))
+}
+
+// ## Sales
+
+// Changes that leave the drawing as it was aren't an edit, and cancel nothing.
+pub fn Hall.draw(edit self, changes: [Change]) {
+  claim @revision == old @revision or (@answers.is_empty() and not @is_in_review)
+
+  if changes.any(change => @revision.at(change.spot) is none) {
+    fail calls.invalid("That square is outside the hall.")
+  }
+
+  clashes = changes.filter(change => change.clashes_with(@revision)).map(change => change.spot)
+  if not clashes.is_empty() {
+    fail calls.invalid("Someone else has just changed {listed(clashes)}. Nothing was saved.")
+  }
+
+  drawn = drawing.applied(@revision, changes)
+  if drawn == @revision { return }
+  @revision = drawn
+  @return_to_draft()
+}
+
+pub fn Hall.discard_revision(edit self) {
+  if not @has_changes() { fail calls.invalid("There are no changes to discard.") }
+  @revision = @plan
+  @return_to_draft()
+}
+
+// A drawing that fails isn't sent, so no exhibitor is asked about one that couldn't be approved.
+pub fn Hall.send_for_review(edit self) {
+  if @is_in_review {
+    fail calls.invalid("This revision has already been sent for review.")
+  }
+
+  if not @has_changes() { fail calls.invalid("There are no changes to review.") }
+  check_walks(@revision, @walk_limit)
+  @is_in_review = true
+  @version += 1
+}
+
+fn Hall.return_to_draft(edit self) {
+  @is_in_review = false
+  @answers = Map()
+  @version += 1
+}
+
+// ## Exhibitors
+
+// Whether the revision is in review, and would take this corner from this exhibitor.
+pub fn Hall.asks(self, exhibitor: Str, spot: Spot) -> Bool {
+  @is_in_review
+    and corners.loss_at(@plan, @revision, spot) is some(loss)
+    and loss.exhibitor == exhibitor
+}
+
+pub fn Hall.answer(edit self, exhibitor: Str, spot: Spot, verdict: Verdict) {
+  if not @asks(exhibitor, spot) {
+    fail calls.invalid("You're no longer being asked about booth {spot.label()}.")
+  }
+
+  @answers[spot] = Answer { exhibitor, verdict }
+}
+
+// ## The fire officer
+
+pub fn Hall.approve(edit self) {
+  // The saved rules would all hold if nothing were ever approved, so this says exactly when it is.
+  claim succeeds
+    == (old @is_in_review
+      and walks.is_safe(old @revision, old @walk_limit)
+      and every spot: Spot { keeps_promise(old self, spot) })
+  claim if succeeds { identical(@plan, old @revision) } else { identical(self, old self) }
+
+  @check_in_review()
+  check_walks(@revision, @walk_limit)
+  lacking = @lacking_consent()
+  if not lacking.is_empty() {
+    fail calls.invalid(
+      "This can't be approved without the exhibitor's consent for {listed(lacking)}."
+    )
+  }
+
+  @plan = @revision
+  @approvals += 1
+  @return_to_draft()
+}
+
+pub fn Hall.send_back(edit self) {
+  @check_in_review()
+  @return_to_draft()
+}
+
+pub fn Hall.lower_limit(edit self, walk_limit: WalkLimit) {
+  if walk_limit >= @walk_limit {
+    message = "Enter less than {@walk_limit}. The allowed walk can only be lowered."
+    fail calls.invalid(message, field: "walk_limit")
+  }
+
+  too_far = walks.failing(@plan, walk_limit)
+  if not too_far.is_empty() {
+    message = "The approved plan would fail at {listed(too_far)}. Have it redrawn first."
+    fail calls.invalid(message, field: "walk_limit")
+  }
+
+  @walk_limit = walk_limit
+}
+
+fn Hall.check_in_review(self) {
+  if not @is_in_review { fail calls.invalid("This revision isn't in review.") }
+}
+
+fn check_walks(plan: Plan, limit: Int) {
+  failing = walks.failing(plan, limit)
+  if not failing.is_empty() {
+    allowed = limit.with_noun("square", "squares")
+    fail calls.invalid(
+      "No exit is within {allowed} of {listed(failing)}. That can't be overridden."
+    )
+  }
+}

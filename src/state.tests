@@ -1,5 +1,6 @@
 // These tests break each rule in `State.rules` on purpose. The mutations never do, so nothing else
 // would notice if a rule were weakened or removed.
+import ../share/plan
 
 // Returns whether the rules let this person make this edit to an empty State.
 fn is_allowed(user_id: Str, role: Role, make_edit: fn(edit State)) -> Bool {
@@ -17,7 +18,7 @@ test "only those who invite people can set someone else's name" {
 }
 
 test "only sales staff and admins draw" {
-  east = Hall { name: "East", walk_limit: 9 }
+  east = Hall("East", 9, plan.Plan.bare(4, 4))
   expect is_allowed("sam", each(:sales, :admin), db => db.halls.put("east", east))
   expect not is_allowed("sam", each(:exhibitor, :fire_officer), db => db.halls.put("east", east))
 }

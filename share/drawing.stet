@@ -1,0 +1,30 @@
+// Changes to a plan, a square at a time. Each says what the square was, so that two people can draw
+// in one hall at once, and neither can paint over the other's work without having seen it.
+import ./plan { Plan, Spot, Square }
+
+pub data Change { spot: Spot, was: Square, now: Square }
+
+// Someone else has made this square something other than what the change began from, or wants.
+pub fn Change.clashes_with(self, plan: Plan) -> Bool {
+  plan.at(@spot) != some(@was) and plan.at(@spot) != some(@now)
+}
+
+// A change beyond the walls is left out.
+pub fn applied(plan: Plan, changes: [Change]) -> Plan {
+  var drawn = copy plan
+  for change in changes {
+    if drawn.squares.has(change.spot) { drawn.squares[change.spot] = change.now }
+  }
+
+  drawn
+}
+
+// What turns `before` into `after`, in reading order.
+pub fn differences(before: Plan, after: Plan) -> List<Change> {
+  var changes = List<Change>()
+  for spot, was in before.squares {
+    if after.at(spot) is some(now) and now != was { changes.push(Change { spot, was, now }) }
+  }
+
+  changes
+}
