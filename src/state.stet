@@ -3,7 +3,9 @@
 import server/members
 import server/saved_state
 import server/store
+import ../share/walks
 import ./hall { Hall }
+import ./hall_rules
 import ./roles { Role }
 
 // A form shows the message that follows each `where`.
@@ -47,7 +49,76 @@ pub State is saved_state.Stored {
       only_own_name or roles.may(role, :invite),
     )
 
-    no_hall_changed = halls.all_changes(before.halls, (_, _, _) => false)
-    tx.guard_rule("only sales staff and admins draw", no_hall_changed or roles.may(role, :draw))
+    kept_corners = tx.keeps_rule(
+      "a booth never loses its corner without its own exhibitor's consent",
+      halls.all_changes(
+        before.halls,
+        (_, was, now) => hall_rules.takes_no_corner_unasked(was, now),
+      ),
+    )
+    proved require kept_corners
+
+    kept_answers = tx.keeps_rule(
+      "nobody answers for an exhibitor but that exhibitor",
+      halls.all_changes(
+        before.halls,
+        (_, was, now) => hall_rules.adds_only_own_answers(was, now, tx.user_id),
+      ),
+    )
+    proved require kept_answers
+
+    kept_edits = tx.keeps_rule(
+      "editing a revision cancels its answers",
+      halls.all_changes(
+        before.halls,
+        (_, was, now) => hall_rules.cancels_answers_if_edited(was, now),
+      ),
+    )
+    proved require kept_edits
+
+    kept_approval = tx.keeps_rule(
+      "a plan only changes when the fire officer approves its revision",
+      halls.all_changes(
+        before.halls,
+        (_, was, now) => hall_rules.changes_plan_by_approval(was, now, role),
+      ),
+    )
+    proved require kept_approval
+
+    kept_limit = tx.keeps_rule(
+      "only the fire officer changes the allowed walk, and only downward",
+      halls.all_changes(
+        before.halls,
+        (_, was, now) => hall_rules.never_loosens_limit(was, now, role),
+      ),
+    )
+    proved require kept_limit
+
+    kept_drawing = tx.keeps_rule(
+      "only sales staff and admins draw",
+      halls.all_changes(
+        before.halls,
+        (_, was, now) => hall_rules.is_drawn_by_sales(was, now, role),
+      ),
+    )
+    proved require kept_drawing
+
+    kept_halls = tx.keeps_rule(
+      "a hall that has an approved plan is never deleted",
+      halls.all_changes(before.halls, (_, was, now) => hall_rules.keeps_approved_hall(was, now)),
+    )
+    proved require kept_halls
+  }
+
+  // A new release also tests this on the halls that it starts with.
+  fn invariants(before: State, after: State, edit checks: saved_state.Checks) {
+    are_safe = after.halls.all_new_values(
+      before.halls,
+      hall => (hall.plan, hall.walk_limit),
+      ((plan, limit)) => walks.failing(plan, limit).is_empty(),
+    )
+    kept_walks =
+      checks.keeps_rule("every booth in an approved plan is within reach of an exit", are_safe)
+    proved require kept_walks
   }
 }

@@ -1,24 +1,135 @@
 // These tests break each rule in `State.rules` on purpose. The mutations never do, so nothing else
 // would notice if a rule were weakened or removed.
-import ../share/plan
+import ../share/plan { at, Plan }
+import ./hall { Answer, approved_hall, hall_in_review }
 
-// Returns whether the rules let this person make this edit to an empty State.
-fn is_allowed(user_id: Str, role: Role, make_edit: fn(edit State)) -> Bool {
-  before = State {}
+// Returns the name of the rule that this person's edit of `before` breaks, or "" if it's allowed.
+fn broken_rule(before: State, user_id: Str, role: Role, make_edit: fn(edit State)) -> Text {
   var after = copy before, tx = saved_state.fake_tx(user_id, Moment.epoch(), role.rank())
   make_edit(edit after)
   saved_state.run_rules(before, after, edit tx)
-  tx.broken_rule is none
+  if tx.broken_rule is some(rule) { "{rule.text()}" } else { "" }
+}
+
+fn with_hall(hall: Hall) -> State {
+  var db = State {}
+  db.halls.put("east", hall)
+  db
+}
+
+// The same for an edit of one hall, by someone whose id is "b".
+fn broken_by(role: Role, hall: Hall, make_edit: fn(edit Hall)) -> Text {
+  var edited = copy hall
+  make_edit(edit edited)
+  broken_rule(with_hall(hall), "b", role, db => db.halls.put("east", edited))
+}
+
+fn answered(exhibitor: Str, verdict: hall.Verdict) -> Hall {
+  var asking = hall_in_review()
+  asking.answers[at("B3")] = Answer { exhibitor, verdict }
+  asking
+}
+
+// An approval, with none of `Hall.approve`'s checks.
+fn force_approval(edit hall: Hall) {
+  hall.plan = hall.revision
+  hall.approvals += 1
+  hall.answers = Map()
+  hall.is_in_review = false
+  hall.version += 1
 }
 
 test "only those who invite people can set someone else's name" {
-  expect is_allowed("ann", :exhibitor, db => db.names.put("ann", "Ann"))
-  expect is_allowed("bo", :sales, db => db.names.put("ann", "Ann"))
-  expect not is_allowed("bo", each(:exhibitor, :fire_officer), db => db.names.put("ann", "Ann"))
+  expect broken_rule(State {}, "ann", :exhibitor, db => db.names.put("ann", "Ann")) == ""
+  expect broken_rule(State {}, "bo", :sales, db => db.names.put("ann", "Ann")) == ""
+  expect broken_rule(
+    State {},
+    "bo",
+    each(:exhibitor, :fire_officer),
+    db => db.names.put("ann", "A"),
+  ).contains("someone else's name")
+}
+
+test "a booth never loses its corner without its own exhibitor's consent" {
+  expect broken_by(:fire_officer, answered("a", :consent), force_approval) == ""
+  for hall in [hall_in_review(), answered("a", :objection), answered("b", :consent)] {
+    expect broken_by(:fire_officer, hall, force_approval).contains("never loses its corner")
+  }
+}
+
+test "nobody answers for an exhibitor but that exhibitor" {
+  own = Answer { exhibitor: "b", verdict: :consent }
+  expect broken_by(:exhibitor, answered("a", :consent), it => it.answers[at("C3")] = own) == ""
+
+  forged = Answer { exhibitor: "a", verdict: :consent }
+  for hall in [hall_in_review(), answered("a", :objection)] {
+    expect broken_by(each(:exhibitor, :admin), hall, it => it.answers[at("B3")] = forged)
+      .contains("nobody answers")
+  }
+}
+
+test "editing a revision cancels its answers" {
+  broken = broken_by(:sales, answered("a", :consent), hall => {
+    hall.revision.squares[at("D1")] = :pillar
+    hall.is_in_review = false
+    hall.version += 1
+  })
+
+  expect broken.contains("cancels its answers")
+}
+
+test "a plan only changes when the fire officer approves its revision" {
+  consented = answered("a", :consent)
+  expect broken_by(each(:exhibitor, :sales, :admin), consented, force_approval).contains("approves")
+
+  unsent = Hall { ..consented, is_in_review: false }
+  expect broken_by(:fire_officer, unsent, force_approval).contains("approves")
+
+  touched_up = broken_by(:fire_officer, consented, hall => {
+    force_approval(edit hall)
+    hall.plan.squares[at("D1")] = :pillar
+  })
+
+  expect touched_up.contains("approves")
+
+  ready_made = Hall { ..approved_hall(), approvals: 0 }
+  expect broken_rule(State {}, "b", :sales, db => db.halls.put("east", ready_made))
+    .contains("approves")
+}
+
+test "only the fire officer changes the allowed walk, and only downward" {
+  expect broken_by(:fire_officer, approved_hall(), it => it.walk_limit = 4) == ""
+  expect broken_by(each(:sales, :admin), approved_hall(), it => it.walk_limit = 4).contains("walk")
+  expect broken_by(each(:fire_officer, :admin), approved_hall(), it => it.walk_limit = 6)
+    .contains("only downward")
+}
+
+test "every booth in an approved plan is within reach of an exit" {
+  expect broken_by(:fire_officer, approved_hall(), it => it.walk_limit = 2).contains("within reach")
+
+  var too_far = answered("a", :consent)
+  too_far.revision.squares[at("D1")] = :free_booth
+  expect broken_by(:fire_officer, too_far, force_approval).contains("within reach")
 }
 
 test "only sales staff and admins draw" {
-  east = Hall("East", 9, plan.Plan.bare(4, 4))
-  expect is_allowed("sam", each(:sales, :admin), db => db.halls.put("east", east))
-  expect not is_allowed("sam", each(:exhibitor, :fire_officer), db => db.halls.put("east", east))
+  east = Hall("East", 9, Plan.bare(4, 4))
+  expect broken_rule(State {}, "b", each(:sales, :admin), db => db.halls.put("east", east)) == ""
+
+  outsider: Role = each(:exhibitor, :fire_officer)
+  expect broken_rule(State {}, "b", outsider, db => db.halls.put("east", east)).contains("draw")
+  expect broken_by(outsider, east, it => it.is_in_review = true).contains("draw")
+  redrawn = broken_by(outsider, east, hall => {
+    hall.revision.squares[at("A1")] = :exit
+    hall.version += 1
+  })
+
+  expect redrawn.contains("draw")
+}
+
+test "a hall that has an approved plan is never deleted" {
+  unapproved = with_hall(Hall("East", 9, Plan.bare(4, 4)))
+  expect broken_rule(unapproved, "b", :sales, db => db.halls.remove("east")) == ""
+  expect broken_rule(with_hall(approved_hall()), "b", :admin, db => db.halls.remove("east"))
+    .contains("never deleted")
 }
