@@ -88,3 +88,21 @@ pub fn Plan.booths(self) -> List<Spot> { @squares.keys().filter(spot => @has_boo
 pub fn Plan.booths_of(self, exhibitor: Str) -> List<Spot> {
   @squares.keys().filter(spot => @exhibitor_at(spot) == exhibitor)
 }
+
+// Stands for any exhibitor but the one who is looking. No account has this id.
+pub const someone_else = "?"
+
+// The same plan, without a sign of who has any booth but the viewer's own.
+pub fn Plan.as_seen_by(self, viewer: Str) -> Plan {
+  claim every _, square in result.squares {
+    if square is :let_booth(id) { id == viewer or id == someone_else }
+  }
+
+  var squares = Map<Spot, Square>()
+  for spot, square in @squares {
+    is_anothers = square is :let_booth(id) and id != viewer
+    squares[spot] = if is_anothers { :let_booth(someone_else) } else { square }
+  }
+
+  Plan { columns: @columns, rows: @rows, squares }
+}

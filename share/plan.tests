@@ -40,3 +40,8 @@ test "a plan lists its booths in reading order" {
   expect labels(plan.booths_of("a")) == ["D1", "B3"]
   expect plan.at(at("E1")) is none
 }
+
+test "an exhibitor sees which booths are let, but only their own by name" {
+  expect drawn(["E..a", ".o#.", "bc..", "...."]).as_seen_by("b")
+    == drawn(["E..?", ".o#.", "b?..", "...."])
+}

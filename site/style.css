@@ -3,6 +3,19 @@
 /* Blueprint blue. Green, amber and red are kept for exits, corners and failures. */
 @palette { color: #2450a8; gray: cool }
 
+/* The colors of a floor plan. */
+:root {
+  --floor: light-dark(#f4f6fa, #151a24);
+  --floor-line: light-dark(#e0e5ee, #222938);
+  --wall: light-dark(#2c3650, #6c7896);
+  --free-booth: light-dark(#d6e2f8, #27375c);
+  --let-booth: light-dark(#2f5ab4, #3f68c4);
+  --pillar: light-dark(#465067, #7a849c);
+  --exit: #12804a;
+  --corner: #f5b021;
+  --failing: #cf2e2e;
+}
+
 .form-card { max-width: 30rem }
 
 .sign-in { width: 100%; max-width: 24rem; margin-inline: auto }

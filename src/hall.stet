@@ -4,6 +4,7 @@ import calls
 import ../share/corners { holds_corner }
 import ../share/drawing { Change }
 import ../share/plan { listed, Plan, Spot }
+import ../share/status { Status }
 import ../share/walks
 
 // A form shows the message that follows each `where`.
@@ -64,6 +65,17 @@ pub fn Hall.lacking_consent(self) -> List<Spot> {
   lost = @losses()
   lost.keys()
     .filter(spot => lost.get(spot) is some(loss) and not @has_consent(spot, loss.exhibitor))
+}
+
+pub fn Hall.status(self) -> Status {
+  if not @has_changes() {
+    return if @approvals == 0 { :unplanned } else { :settled }
+  }
+
+  if not walks.failing(@revision, @walk_limit).is_empty() { return :failing }
+  if not @is_in_review { return :draft }
+  if @answers.any((_, answer) => answer.verdict is :objection) { return :objected }
+  if @lacking_consent().is_empty() { :ready } else { :awaiting }
 }
 
 // ## Sales

@@ -1,0 +1,1 @@
+.pair { --column-width: 9rem; --gap: 1rem }
