@@ -10,8 +10,8 @@ pub spec fn has_corner(plan: Plan, spot: Spot) -> Bool {
         and are_beside(spot, b)
         and a.row != b.row
         and a.column != b.column
-        and plan.squares.get(a) == some(:aisle)
-        and plan.squares.get(b) == some(:aisle)
+        and plan.squares.get(a) is some(:aisle)
+        and plan.squares.get(b) is some(:aisle)
     }
   }
 }
@@ -24,7 +24,7 @@ pub spec fn holds_corner(plan: Plan, spot: Spot, exhibitor: Text) -> Bool {
 pub fn is_corner(plan: Plan, spot: Spot) -> Bool {
   claim result == has_corner(plan, spot)
 
-  aisles = spot.neighbors().filter(next => plan.at(next) == some(:aisle))
+  aisles = spot.neighbors().filter(next => plan.at(next) is some(:aisle))
   plan.has_booth(spot)
     and aisles.any(next => next.row == spot.row)
     and aisles.any(next => next.column == spot.column)

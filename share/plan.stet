@@ -76,7 +76,8 @@ pub fn Plan.bare(columns: ColumnCount, rows: RowCount) -> Plan {
   Plan { columns, rows, squares }
 }
 
-// Returns none beyond the walls.
+// Returns none beyond the walls. Test the result with `is some(:exit)` and not `== some(:exit)`,
+// which Stet 56 takes to be true of any square when it runs in a page.
 pub fn Plan.at(self, spot: Spot) -> Square? { @squares.get(spot) }
 
 pub fn Plan.has_booth(self, spot: Spot) -> Bool { @at(spot) is some(square) and square.is_booth() }
@@ -88,6 +89,9 @@ pub fn Plan.booths(self) -> List<Spot> { @squares.keys().filter(spot => @has_boo
 pub fn Plan.booths_of(self, exhibitor: Str) -> List<Spot> {
   @squares.keys().filter(spot => @exhibitor_at(spot) == exhibitor)
 }
+
+// An exhibitor is listed once for each booth that they have.
+pub fn Plan.exhibitors(self) -> List<Text> { @squares.values().filter_map(it => it.exhibitor()) }
 
 // Stands for any exhibitor but the one who is looking. No account has this id.
 pub const someone_else = "?"

@@ -7,7 +7,7 @@ pub spec fn reaches_exit(plan: Plan, spot: Spot, steps: Int) -> Bool {
   decreases steps
 
   if steps < 0 { return false }
-  if plan.squares.get(spot) == some(:exit) { return true }
+  if plan.squares.get(spot) is some(:exit) { return true }
   steps > 0 and any next: Spot {
     are_beside(spot, next)
       and plan.squares.get(next) is some(:aisle | :exit)
@@ -32,7 +32,7 @@ pub fn measure(plan: Plan) -> Map<Spot, Int> {
   }
 
   var lengths = Map<Spot, Int>(), steps = 0
-  var newest = plan.squares.keys().filter(spot => plan.at(spot) == some(:exit))
+  var newest = plan.squares.keys().filter(spot => plan.at(spot) is some(:exit))
   while not newest.is_empty() {
     invariant steps >= 0
     invariant every spot, length in lengths { length < steps and takes(plan, spot, length) }

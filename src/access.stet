@@ -25,3 +25,9 @@ pub fn halls(db: State, rank: Int) -> List<(Text, Hall)> {
   permit(rank, :see_halls)
   db.halls.all().to_list()
 }
+
+// The role is tested first, so that a stranger can't tell which halls exist.
+pub fn hall(db: State, rank: Int, id: Str, duty: Duty) -> Hall {
+  permit(rank, duty)
+  db.halls.get(id) else fail calls.not_found("That hall has been deleted, or never existed.")
+}

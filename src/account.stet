@@ -10,6 +10,10 @@ pub type UserName = state.UserName
 
 pub fn name_of(db: State, user_id: Str) -> Text { db.names.get(user_id) else "" }
 
+pub fn names_of(db: State, user_ids: [Text]) -> Map<Text, Text> {
+  Map.of(user_ids, id => (id, name_of(db, id)))
+}
+
 // The page goes by `duties`, so that it offers only what the server would allow.
 pub data Me { name: Text, role: Role, duties: List<Duty> }
 

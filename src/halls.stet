@@ -6,6 +6,7 @@ import ../share/corners
 import ../share/plan { ColumnCount, Plan, RowCount }
 import ../share/status { Status }
 import ./access
+import ./account
 import ./hall { Hall, HallName, WalkLimit }
 import ./layouts { Layout }
 import ./state { State }
@@ -39,6 +40,36 @@ fn summary(id: Str, hall: Hall) -> Summary {
     booths: booths.size,
     let_booths: booths.count(spot => hall.revision.exhibitor_at(spot) is not none),
     corners: corners.count(hall.revision),
+  }
+}
+
+// `names` has the name of each exhibitor in either drawing, by their id.
+pub data Detail {
+  id: Text,
+  name: HallName,
+  walk_limit: Int,
+  status: Status,
+  plan: Plan,
+  approvals: Int,
+  revision: Plan,
+  is_in_review: Bool,
+  version: Int,
+  names: Map<Text, Text>,
+}
+
+export query open(user: User, db: State, id: Text) -> Detail {
+  hall = access.hall(db, user.role, id, :see_halls)
+  Detail {
+    id,
+    name: hall.name,
+    walk_limit: hall.walk_limit,
+    status: hall.status(),
+    plan: hall.plan,
+    approvals: hall.approvals,
+    revision: hall.revision,
+    is_in_review: hall.is_in_review,
+    version: hall.version,
+    names: account.names_of(db, hall.plan.exhibitors() + hall.revision.exhibitors()),
   }
 }
 
