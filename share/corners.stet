@@ -4,7 +4,7 @@ import ./plan { are_beside, Plan, Spot }
 // The brief's words: a booth with aisles on two adjoining sides. Two sides adjoin unless they're
 // opposite, and the squares on opposite sides share a row or a column.
 pub spec fn has_corner(plan: Plan, spot: Spot) -> Bool {
-  plan.squares.get(spot) is some(:free_booth | :let_booth(_)) and any a: Spot {
+  plan.squares.get(spot) is some(:free_booth | :assigned_booth(_)) and any a: Spot {
     any b: Spot {
       are_beside(spot, a)
         and are_beside(spot, b)
@@ -18,7 +18,7 @@ pub spec fn has_corner(plan: Plan, spot: Spot) -> Bool {
 
 // The exhibitor has this booth, and it's a corner.
 pub spec fn holds_corner(plan: Plan, spot: Spot, exhibitor: Text) -> Bool {
-  plan.squares.get(spot) is some(:let_booth(id)) and id == exhibitor and has_corner(plan, spot)
+  plan.squares.get(spot) is some(:assigned_booth(id)) and id == exhibitor and has_corner(plan, spot)
 }
 
 pub fn is_corner(plan: Plan, spot: Spot) -> Bool {
@@ -49,8 +49,8 @@ pub fn loss_at(before: Plan, after: Plan, spot: Spot) -> Loss? {
   exhibitor = try before.exhibitor_at(spot)
   if not is_corner(before, spot) { return none }
   how: How = match after.at(spot) {
-    some(:let_booth(id)) if id != exhibitor => :reassigned
-    some(:let_booth(_)) => if is_corner(after, spot) { return none } else { :closed_in }
+    some(:assigned_booth(id)) if id != exhibitor => :reassigned
+    some(:assigned_booth(_)) => if is_corner(after, spot) { return none } else { :closed_in }
     some(:free_booth) => :emptied
     else => :removed
   }

@@ -52,13 +52,13 @@ pub fn Spot.neighbors(self) -> List<Spot> {
   found
 }
 
-// A booth that has been let holds its exhibitor's account id.
-pub type Square = aisle | pillar | exit | free_booth | let_booth(exhibitor: Text)
+// A booth that has been assigned holds its exhibitor's account id.
+pub type Square = aisle | pillar | exit | free_booth | assigned_booth(exhibitor: Text)
 
-pub fn Square.is_booth(self) -> Bool { self is :free_booth | :let_booth(_) }
+pub fn Square.is_booth(self) -> Bool { self is :free_booth | :assigned_booth(_) }
 
 pub fn Square.exhibitor(self) -> Text? {
-  if self is :let_booth(exhibitor) { exhibitor } else { none }
+  if self is :assigned_booth(exhibitor) { exhibitor } else { none }
 }
 
 // The squares are in reading order.
@@ -99,13 +99,13 @@ pub const someone_else = "?"
 // The same plan, without a sign of who has any booth but the viewer's own.
 pub fn Plan.as_seen_by(self, viewer: Str) -> Plan {
   claim every _, square in result.squares {
-    if square is :let_booth(id) { id == viewer or id == someone_else }
+    if square is :assigned_booth(id) { id == viewer or id == someone_else }
   }
 
   var squares = Map<Spot, Square>()
   for spot, square in @squares {
-    is_anothers = square is :let_booth(id) and id != viewer
-    squares[spot] = if is_anothers { :let_booth(someone_else) } else { square }
+    is_anothers = square is :assigned_booth(id) and id != viewer
+    squares[spot] = if is_anothers { :assigned_booth(someone_else) } else { square }
   }
 
   Plan { columns: @columns, rows: @rows, squares }

@@ -1,5 +1,5 @@
 // Reads a plan that's drawn in text. "." is an aisle, "#" a pillar, "E" an exit and "o" a free
-// booth. Any other letter is a booth that's let to the exhibitor with that id.
+// booth. Any other letter is a booth that's assigned to the exhibitor with that id.
 pub fn drawn(lines: [Str]) -> Plan {
   var plan = Plan.bare(lines[0].size, lines.size)
   for row, line in lines {
@@ -15,7 +15,7 @@ fn square_for(byte: u8) -> Square {
     '#' => :pillar
     'E' => :exit
     'o' => :free_booth
-    else => :let_booth("{Char(byte)}")
+    else => :assigned_booth("{Char(byte)}")
   }
 }
 
@@ -41,7 +41,7 @@ test "a plan lists its booths in reading order" {
   expect plan.at(at("E1")) is none
 }
 
-test "an exhibitor sees which booths are let, but only their own by name" {
+test "an exhibitor sees which booths are assigned, but only their own by name" {
   expect drawn(["E..a", ".o#.", "bc..", "...."]).as_seen_by("b")
     == drawn(["E..?", ".o#.", "b?..", "...."])
 }

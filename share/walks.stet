@@ -18,7 +18,7 @@ pub spec fn reaches_exit(plan: Plan, spot: Spot, steps: Int) -> Bool {
 // The brief's rule: every booth reaches an exit along aisles, within the allowed number of squares.
 pub spec fn is_safe(plan: Plan, limit: Int) -> Bool {
   every spot, square in plan.squares {
-    if square is :free_booth | :let_booth(_) { reaches_exit(plan, spot, limit) }
+    if square is :free_booth | :assigned_booth(_) { reaches_exit(plan, spot, limit) }
   }
 }
 

@@ -9,7 +9,7 @@
   --floor-line: light-dark(#e0e5ee, #222938);
   --wall: light-dark(#2c3650, #6c7896);
   --free-booth: light-dark(#d6e2f8, #27375c);
-  --let-booth: light-dark(#2f5ab4, #3f68c4);
+  --assigned-booth: light-dark(#2f5ab4, #3f68c4);
   --pillar: light-dark(#465067, #7a849c);
   --exit: #12804a;
   --corner: #f5b021;

@@ -48,7 +48,7 @@ pub fn Hall.has_consent(self, spot: Spot, exhibitor: Str) -> Bool {
 
 // If an exhibitor has a corner here, the revision leaves it theirs or they've consented to lose it.
 pub spec fn keeps_promise(hall: Hall, spot: Spot) -> Bool {
-  if hall.plan.squares.get(spot) is some(:let_booth(exhibitor))
+  if hall.plan.squares.get(spot) is some(:assigned_booth(exhibitor))
       and holds_corner(hall.plan, spot, exhibitor) {
     holds_corner(hall.revision, spot, exhibitor)
       or hall.answers.get(spot) == some(Answer { exhibitor, verdict: :consent })

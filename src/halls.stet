@@ -18,7 +18,7 @@ pub data Summary {
   status: Status,
   drawing: Plan,
   booths: Int,
-  let_booths: Int,
+  assigned_booths: Int,
   corners: Int,
 }
 
@@ -38,7 +38,7 @@ fn summary(id: Str, hall: Hall) -> Summary {
     status: hall.status(),
     drawing: hall.revision.as_seen_by(""),
     booths: booths.size,
-    let_booths: booths.count(spot => hall.revision.exhibitor_at(spot) is not none),
+    assigned_booths: booths.count(spot => hall.revision.exhibitor_at(spot) is not none),
     corners: corners.count(hall.revision),
   }
 }

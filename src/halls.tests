@@ -42,7 +42,7 @@ test "a new hall is listed with its booths and corners" with scenarios, test_tab
     tab.visit("/")
 
     // There are twelve blocks, each of eight booths with four corners.
-    expect tab.texts(css(".cards li")) == ["East 96 booths · 0 let · 48 corners Draft"]
+    expect tab.texts(css(".cards li")) == ["East 96 booths · 0 assigned · 48 corners Draft"]
     expect tab.count(css("svg .free")) == 96 and tab.count(css("svg .exit")) == 4
   })
 }

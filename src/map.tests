@@ -33,8 +33,8 @@ test "each booth shows its walk, and the corners and failures are marked"
     expect figures(tab) == ["20", "0", "12", "4 of 3 allowed"]
     expect tab.count(css("[role=gridcell].corner")) == 12
     expect tab.count(css("[role=gridcell].free.out-of-reach")) == 4
-    expect tab.name_of(square("B3")) == "B3, Booth, Not let, 4 squares to an exit, fails"
-    expect tab.name_of(square("B4")) == "B4, Booth, Not let, 3 squares to an exit"
+    expect tab.name_of(square("B3")) == "B3, Booth, Not assigned, 4 squares to an exit, fails"
+    expect tab.name_of(square("B4")) == "B4, Booth, Not assigned, 3 squares to an exit"
 
     // A booth beside D4 would have a walk of 4, and one beside D3 a walk of 3.
     expect tab.attribute(square("D4"), "class") is some(names) and names.contains("out-of-reach")
@@ -46,12 +46,12 @@ test "picking a booth, by pointer or by keys, draws its route" with scenarios, t
   play(() => {
     tab = open_blocks(3)
     tab.click(square("B3"))
-    expect tab.texts(css(".details")) == ["Booth B3 Not let 4 squares to an exit, 1 too many"]
+    expect tab.texts(css(".details")) == ["Booth B3 Not assigned 4 squares to an exit, 1 too many"]
     expect tab.attribute(css("polyline.too-long"), "points") == "0.5,2 0,2 0,3 0,4 0,5"
 
     tab.press_in(css("[role=grid]"), "up")
     tab.press("right")
-    expect tab.texts(css(".details")) == ["Corner booth C2 Not let 2 squares to an exit"]
+    expect tab.texts(css(".details")) == ["Corner booth C2 Not assigned 2 squares to an exit"]
     expect tab.count(css("polyline")) == 1 and tab.count(css("polyline.too-long")) == 0
   })
 }

@@ -164,7 +164,7 @@ view RouteLine(survey: Survey, route: [Spot]) {
 pub view Legend(shows_changes: Bool = false) {
   <ul class="legend">
     <li><span class="cell free"></span>"Free"</li>
-    <li><span class="cell let"></span>"Let"</li>
+    <li><span class="cell assigned"></span>"Assigned"</li>
     <li><span class="cell free corner"></span>"Corner"</li>
     <li><span class="cell pillar"></span>"Pillar"</li>
     <li><span class="cell exit"></span>"Exit"</li>
@@ -172,7 +172,7 @@ pub view Legend(shows_changes: Bool = false) {
     if shows_changes {
       <li><span class="cell free out-of-reach"></span>"Fails"</li>
       <li><span class="cell aisle changed"></span>"Changed"</li>
-      <li><span class="cell let losing"></span>"Loses its corner"</li>
+      <li><span class="cell assigned losing"></span>"Loses its corner"</li>
     }
     <li>"A booth's number is its walk to an exit."</li>
   </ul>

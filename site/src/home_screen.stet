@@ -60,7 +60,7 @@ view HallCard(hall: Summary) {
     <div>
       <h2><a href="/halls/{hall.id}">{hall.name}</a></h2>
       <p class="muted">
-        "{hall.booths.with_noun("booth", "booths")} · {hall.let_booths} let · "
+        "{hall.booths.with_noun("booth", "booths")} · {hall.assigned_booths} assigned · "
         {hall.corners.with_noun("corner", "corners")}
       </p>
     </div>

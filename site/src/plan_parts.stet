@@ -10,7 +10,11 @@ pub view Figures(survey: Survey, earlier: Plan? = none) {
 
   <dl class="stats figures">
     <Count title="Booths" now={@plan.booths().size} was={earlier.map(it => it.booths().size)}/>
-    <Count title="Let" now={@plan.exhibitors().size} was={earlier.map(it => it.exhibitors().size)}/>
+    <Count
+      title="Assigned"
+      now={@plan.exhibitors().size}
+      was={earlier.map(it => it.exhibitors().size)}
+    />
     <Count title="Corners" now={corners.count(@plan)} was={earlier.map(it => corners.count(it))}/>
     <div>
       <dt>"Longest walk"</dt>

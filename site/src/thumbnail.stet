@@ -18,9 +18,9 @@ pub view Thumbnail(plan: Plan) {
 }
 
 pub table class_of(square: Square) -> Literal {
-  :aisle        => "aisle"
-  :pillar       => "pillar"
-  :exit         => "exit"
-  :free_booth   => "free"
-  :let_booth(_) => "let"
+  :aisle             => "aisle"
+  :pillar            => "pillar"
+  :exit              => "exit"
+  :free_booth        => "free"
+  :assigned_booth(_) => "assigned"
 }
