@@ -38,6 +38,9 @@ pub fn Hall.new(name: HallName, walk_limit: WalkLimit, first_drawing: Plan) -> H
 
 pub fn Hall.has_changes(self) -> Bool { @revision != @plan }
 
+// Everyone who has a booth in either drawing.
+pub fn Hall.exhibitors(self) -> List<Text> { @plan.exhibitors() + @revision.exhibitors() }
+
 pub fn Hall.losses(self) -> Map<Spot, corners.Loss> { corners.losses(@plan, @revision) }
 
 pub fn Hall.has_consent(self, spot: Spot, exhibitor: Str) -> Bool {

@@ -69,7 +69,7 @@ export query open(user: User, db: State, id: Text) -> Detail {
     revision: hall.revision,
     is_in_review: hall.is_in_review,
     version: hall.version,
-    names: account.names_of(db, hall.plan.exhibitors() + hall.revision.exhibitors()),
+    names: account.names_of(db, hall.exhibitors()),
   }
 }
 

@@ -4,6 +4,7 @@
 //
 // Nothing here sets a password or an address, since whoever can do that can sign in as anyone, and
 // read what's private to them. People choose their own passwords, by a link that's mailed to them.
+import calls
 import server/backend { After, Staff, Tx }
 import server/members
 import server/password_reset
@@ -11,6 +12,7 @@ import ./access
 import ./account
 import ./account { UserName }
 import ./account_mail
+import ./revisions
 import ./roles
 import ./roles { Role }
 import ./state { database, State }
@@ -51,6 +53,18 @@ export query list(staff: Staff) -> List<Person> {
   })
 }
 
+pub data Exhibitor { key id: Text, name: Text, email: Text }
+
+// Those whom a booth can be assigned to. Anyone may join under any name, so this has their address.
+export query exhibitors(staff: Staff) -> List<Exhibitor> {
+  access.permit(staff.role, :draw)
+  database.members().list().items.filter(revisions.can_be_assigned).map(member => Exhibitor {
+    id: member.id,
+    name: account.name_of(database.state(), member.id),
+    email: member.name,
+  })
+}
+
 // Adds a member, and mails them a link. Until they've used it, inviting them again sends a new one.
 // Checking the mail settings needs a port, which a transaction can't use. So this returns `After`,
 // and Invitation's `save` is the transaction.
@@ -80,6 +94,12 @@ Invitation is backend.Change {
 export mutation withdraw(staff: Staff, edit db: State, edit tx: Tx, id: Text) {
   access.permit(tx.role, :invite)
   members.withdraw_invitation(edit tx, id, members.as_staff(staff), database)
+
+  // With no account, they could never consent to lose a corner.
+  if db.halls.all().values().any(hall => hall.exhibitors().has(id)) {
+    fail calls.invalid("They have a booth, so their invitation can't be deleted.")
+  }
+
   db.names.remove(id)
 }
 

@@ -1,0 +1,43 @@
+// What sales staff do to a hall's revision.
+import calls
+import server/backend { Tx }
+import server/members
+import ../share/drawing { Change }
+import ./access
+import ./hall { Hall }
+import ./roles { Role }
+import ./state { State }
+
+// `ends_review` says that they were warned that the revision is in review. Without it, someone
+// whose screen is behind could cancel consents that they've never heard of.
+export mutation save(
+  edit db: State,
+  edit tx: Tx,
+  id: Text,
+  changes: List<Change>,
+  ends_review: Bool,
+) {
+  var hall = access.hall(db, tx.role, id, :draw)
+  if hall.is_in_review and not ends_review {
+    fail calls.invalid(
+      "This revision has just been sent for review, and saving would end that. Save again if you mean to."
+    )
+  }
+
+  for change in changes { check_exhibitor(tx, hall, change) }
+  hall.draw(changes)
+  db.halls.put(id, hall)
+}
+
+// A booth can always go back to whoever has it in the approved plan, even if they've since been
+// disabled. Otherwise a slip of the pen could take a corner that nobody can consent to lose.
+fn check_exhibitor(tx: Tx, hall: Hall, change: Change) {
+  id = change.now.exhibitor() else return
+  if hall.plan.exhibitor_at(change.spot) == id { return }
+  if tx.members.get(id) is some(member) and can_be_assigned(member) { return }
+  fail calls.invalid("Booth {change.spot.label()} can only be assigned to an active exhibitor.")
+}
+
+pub fn can_be_assigned(member: members.Member) -> Bool {
+  member.role == Role.exhibitor.rank() and not member.disabled
+}

@@ -1,0 +1,51 @@
+// The people and the hall that most scenes begin with.
+import server/scenarios { TestClient }
+import ../share/drawing { Change }
+import ../share/plan { at, drawn, Square }
+import ./halls { Detail, NewHall }
+import ./people { invited }
+import ./revisions
+
+// Sam is in sales, and Fay is the fire officer. Acme and Bolt are exhibitors.
+pub data Show {
+  sam: TestClient,
+  fay: TestClient,
+  acme: TestClient,
+  bolt: TestClient,
+  acme_id: Text,
+  bolt_id: Text,
+  hall_id: Text,
+}
+
+// The allowed walk is 6. Acme has the corner B3, and Bolt has the corner D3.
+//
+//       A B C D E
+//     1 . . . . .
+//     2 . # # # .
+//     3 . a o b .
+//     4 . . . . .
+//     5 . . E . .
+pub fn drafted_show() -> Show {
+  ((sam, _), (fay, _)) = (invited("Sam", :sales), invited("Fay", :fire_officer))
+  ((acme, acme_id), (bolt, bolt_id)) = (invited("Acme"), invited("Bolt"))
+  east = NewHall { name: "East", columns: 5, rows: 5, walk_limit: 6, layout: :bare }
+  show = Show { sam, fay, acme, bolt, acme_id, bolt_id, hall_id: sam.send(Server.halls.add(east)) }
+
+  var first = drawn([".....", ".###.", ".ooo.", ".....", "..E.."])
+  first.squares[at("B3")] = :assigned_booth(acme_id)
+  first.squares[at("D3")] = :assigned_booth(bolt_id)
+  changes = drawing.differences(show.hall().revision, first)
+  show.sam.send(Server.revisions.save(show.hall_id, changes, false))
+  show
+}
+
+pub fn Show.hall(self) -> Detail { @sam.send(Server.halls.open(@hall_id)) }
+
+pub fn Show.change(self, label: Str, now: Square) -> Change {
+  Change { spot: at(label), was: @hall().revision.at(at(label)) else panic("off the plan"), now }
+}
+
+// Sam changes one square, and saves it.
+pub fn Show.paint(self, label: Str, now: Square) {
+  @sam.send(Server.revisions.save(@hall_id, [@change(label, now)], true))
+}
