@@ -6,10 +6,10 @@ import ./roles { Duty }
 import ./state { State }
 
 // `rank` is the caller's. A mutation passes `tx.role`, which is what `State.rules` goes by.
-pub fn permit(rank: Int, duty: Duty) {
-  claim succeeds == roles.may(roles.with_rank(rank), duty)
+pub fn allows(rank: Int, duty: Duty) -> Bool { roles.may(roles.with_rank(rank), duty) }
 
-  if not roles.may(roles.with_rank(rank), duty) { fail calls.forbidden(refusal(duty)) }
+pub fn permit(rank: Int, duty: Duty) {
+  if not allows(rank, duty) { fail calls.forbidden(refusal(duty)) }
 }
 
 table refusal(duty: Duty) -> Str {

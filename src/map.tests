@@ -46,12 +46,12 @@ test "picking a booth, by pointer or by keys, draws its route" with scenarios, t
   play(() => {
     tab = open_blocks(3)
     tab.click(square("B3"))
-    expect tab.texts(css(".details")) == ["Booth B3 Not assigned 4 squares to an exit, 1 too many"]
-    expect tab.attribute(css("polyline.too-long"), "points") == "0.5,2 0,2 0,3 0,4 0,5"
+    expect tab.texts(css(".facts")) == ["Booth B3 Not assigned 4 squares to an exit, 1 too many"]
+    expect tab.attribute(css("polyline.too-long"), "points") == "0.5,2 0,2 0,3 0,4 0,4.5"
 
     tab.press_in(css("[role=grid]"), "up")
     tab.press("right")
-    expect tab.texts(css(".details")) == ["Corner booth C2 Not assigned 2 squares to an exit"]
+    expect tab.texts(css(".facts")) == ["Corner booth C2 Not assigned 2 squares to an exit"]
     expect tab.count(css("polyline")) == 1 and tab.count(css("polyline.too-long")) == 0
   })
 }

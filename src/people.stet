@@ -56,8 +56,9 @@ export query list(staff: Staff) -> List<Person> {
 pub data Exhibitor { key id: Text, name: Text, email: Text }
 
 // Those whom a booth can be assigned to. Anyone may join under any name, so this has their address.
+// It's empty for the fire officer, who shares the screen that asks for it.
 export query exhibitors(staff: Staff) -> List<Exhibitor> {
-  access.permit(staff.role, :draw)
+  if not access.allows(staff.role, :draw) { return [] }
   database.members().list().items.filter(revisions.can_be_assigned).map(member => Exhibitor {
     id: member.id,
     name: account.name_of(database.state(), member.id),

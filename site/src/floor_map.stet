@@ -146,19 +146,24 @@ view Cell(tile: Tile, is_selected: Bool, is_changed: Bool, is_losing: Bool, ...d
   </div>
 }
 
-// The line starts at the edge of its first square, so that it doesn't cover what's written there.
+// The line runs from edge to edge, so that it doesn't cover what's on its first and last squares.
 view RouteLine(survey: Survey, route: [Spot]) {
-  [first, second, ..] = route else return
-  start = "{F64(first.column + second.column) / 2.0},{F64(first.row + second.row) / 2.0}"
-  rest = route[1..].map(spot => "{spot.column},{spot.row}").join(" ")
+  last = route.size - 1
+  middles = route[1..last].map(spot => "{spot.column},{spot.row}")
+  points =
+    [edge_between(route[0], route[1])] + middles + [edge_between(route[last - 1], route[last])]
 
   <svg
     class="route"
     viewBox="-0.5 -0.5 {survey.plan.columns} {survey.plan.rows}"
     aria-hidden="true"
   >
-    <polyline class.too-long={route.size - 1 > survey.limit} points="{start} {rest}"/>
+    <polyline class.too-long={last > survey.limit} points={points.join(" ")}/>
   </svg>
+}
+
+fn edge_between(a: Spot, b: Spot) -> Text {
+  "{F64(a.column + b.column) / 2.0},{F64(a.row + b.row) / 2.0}"
 }
 
 pub view Legend(shows_changes: Bool = false) {

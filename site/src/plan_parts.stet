@@ -46,7 +46,7 @@ pub view SquareDetails(survey: Survey, selected: Spot?, children: view()) {
 
   <section class="card stack details" aria-label="Picked square">
     if @tile is some(tile) {
-      <div>
+      <div class="facts">
         <h2>"{tile.title()} {tile.spot.label()}"</h2>
         if tile.square.is_booth() {
           <p>{tile.holder()}</p>

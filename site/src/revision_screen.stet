@@ -1,22 +1,112 @@
-// A hall's revision.
+// A hall's revision, which sales staff draw on and the fire officer decides.
+import router
+import widgets/dialog
+import widgets/shortcuts
+import ../../share/corners
+import ../../share/drawing
 import ../../share/plan { Spot }
-import ../../src/halls
+import ../../src/account
+import ../../src/halls { Detail }
+import ../../src/people { Exhibitor }
+import ../../src/revisions
+import ./assign { AssignField }
+import ./editor { editor }
 import ./floor_map { FloorMap, Legend }
 import ./hall_layout { HallLayout }
 import ./plan_parts { Figures, SquareDetails }
 import ./survey { Survey }
+import ./toolbar { Toolbar }
 
 view RevisionScreen(id: Text) at "/halls/{id}" in HallLayout {
   live hall = await Server.halls.open(id)
-  live survey = Survey(@hall.revision, @hall.walk_limit, @hall.names)
-  var selected: Spot? = none
+  live me = await Server.account.me()
+  live exhibitors = await Server.people.exhibitors()
 
-  <div class="workspace">
+  live may_draw = @me.duties.has(:draw)
+  live pen = editor(@hall.revision)
+  live survey = Survey(@pen.drawing, @hall.walk_limit, all_names(@hall, @exhibitors))
+  live earlier = if @hall.approvals > 0 { some(@hall.plan) } else { none }
+  live changes = if @earlier is some(plan) { drawing.differences(plan, @pen.drawing) } else { [] }
+  live losses = corners.losses(@hall.plan, @pen.drawing)
+  var selected: Spot? = none
+  var listener = shortcuts.Listener()
+
+  task keep_unsaved_work {
+    run while not @pen.unsaved.is_empty()
+
+    await router.ask_before_leaving("Leave without saving your changes?")
+  }
+
+  action save() {
+    skip if running
+
+    if @pen.unsaved.is_empty() or not @pen.clashes.is_empty() { return }
+    ends_review = @hall.is_in_review
+    if ends_review and not await confirm_ending_review() { return }
+    sent = copy @pen.unsaved
+    await Server.revisions.save(id, sent, ends_review)
+    @pen.mark_saved(sent)
+  }
+
+  fn use_key(event: KeyEvent) {
+    if not @may_draw { return }
+    match @listener.press(event, toolbar.commands()) else return {
+      :choose(tool) => @pen.choose(tool)
+      :undo => @pen.undo()
+      :redo => @pen.redo()
+      :save => save()
+    }
+  }
+
+  <div class="workspace" on.keydown={use_key(event)}>
     <div class="stack">
-      <FloorMap survey={@survey} label="Revision" selected={edit @selected}/>
+      if @may_draw {
+        <Toolbar editor={@pen} is_saving={save.running} on.save={save()}/>
+      }
+      <FloorMap
+        survey={@survey}
+        label="Revision"
+        selected={edit @selected}
+        changed={@changes.map(change => change.spot)}
+        losing={@losses.keys()}
+        is_drawing={@pen.tool is not :pick}
+        on.press={@pen.begin_stroke(value)}
+        on.sweep={@pen.extend_stroke(value)}
+        on.release={@pen.end_stroke()}
+      />
+      <Figures survey={@survey} earlier={@earlier}/>
       <Legend shows_changes={true}/>
-      <Figures survey={@survey} earlier={if @hall.approvals > 0 { @hall.plan } else { none }}/>
     </div>
-    <aside class="stack"><SquareDetails survey={@survey} selected={@selected}/></aside>
+    <aside class="stack">
+      <SquareDetails survey={@survey} selected={@selected}>
+        if @may_draw
+            and @selected is some(spot)
+            and @pen.drawing.at(spot) is some(square)
+            and square.is_booth() {
+          <AssignField
+            key={spot}
+            booth={square}
+            exhibitors={@exhibitors}
+            on.change={@pen.set(spot, value)}
+          />
+        }
+      </SquareDetails>
+    </aside>
   </div>
+}
+
+// An exhibitor who has just been given their first booth isn't among the saved hall's names.
+fn all_names(hall: Detail, exhibitors: [Exhibitor]) -> Map<Text, Text> {
+  var names = copy hall.names
+  for exhibitor in exhibitors { names[exhibitor.id] = exhibitor.name }
+  names
+}
+
+fn confirm_ending_review() -> Bool {
+  await dialog.confirm(
+    "Save, and end the review?",
+    detail: "Editing the revision cancels every consent that has been given. You'll have to send it for review again.",
+    accept: "Save and cancel consents",
+    is_destructive: true,
+  )
 }

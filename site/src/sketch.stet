@@ -1,0 +1,56 @@
+// Changes that someone has drawn and not saved. They lie over the saved revision, so a colleague's
+// saves show through everywhere else.
+import ../../share/drawing { Change }
+import ../../share/plan { Plan, Spot, Square }
+
+pub type Sketch { changes: Map<Spot, Change> = Map() }
+
+pub fn Sketch.new() -> Sketch { Sketch {} }
+
+// The changes that saving would make.
+pub fn Sketch.unsaved(self, saved: Plan) -> List<Change> {
+  @changes.values().filter(change => saved.at(change.spot) != some(change.now))
+}
+
+pub fn Sketch.over(self, saved: Plan) -> Plan { drawing.applied(saved, @unsaved(saved)) }
+
+pub fn Sketch.set(edit self, saved: Plan, spot: Spot, now: Square) {
+  was = saved.at(spot) else return
+  if now == was {
+    _ = @changes.swap_remove(spot)
+  } else {
+    @changes[spot] = Change { spot, was, now }
+  }
+}
+
+// Fills the rectangle that has these two corners. A booth that's painted as a booth keeps its
+// exhibitor, or gets back the one that it was saved with.
+pub fn Sketch.paint(edit self, saved: Plan, from: Spot, to: Spot, square: Square) {
+  shown = @over(saved)
+  for row in min(from.row, to.row)..=max(from.row, to.row) {
+    for column in min(from.column, to.column)..=max(from.column, to.column) {
+      spot = Spot { column, row }
+      if square.is_booth() and shown.has_booth(spot) { continue }
+      is_restored = square.is_booth() and saved.has_booth(spot)
+      if is_restored { _ = @changes.swap_remove(spot) } else { @set(saved, spot, square) }
+    }
+  }
+}
+
+// The squares that a colleague has changed since they were drawn on here.
+pub fn Sketch.clashes(self, saved: Plan) -> List<Spot> {
+  @changes.values().filter(change => change.clashes_with(saved)).map(change => change.spot)
+}
+
+pub fn Sketch.keep_mine(edit self, saved: Plan) {
+  for change in @unsaved(saved) { @set(saved, change.spot, change.now) }
+}
+
+pub fn Sketch.use_theirs(edit self, saved: Plan) {
+  @changes.retain((_, change) => not change.clashes_with(saved))
+}
+
+// Whatever was drawn while `sent` was being saved stays.
+pub fn Sketch.forget(edit self, sent: [Change]) {
+  @changes.retain((_, change) => not sent.has(change))
+}

@@ -1,0 +1,117 @@
+// Scenes in which sales staff draw on the page.
+import test_tabs { BrowserTab, css, role }
+import server/scenarios { becomes_true, wait }
+import ../share/plan { at, Square }
+import ./main { play }
+import ./map { figures, square }
+import ./show { drafted_show, Show }
+
+with scenarios, test_tabs
+
+pub fn draw(tab: BrowserTab, tool: Str, labels: [Str]) {
+  tab.click(role(:button, tool))
+  for label in labels { tab.click(square(label)) }
+}
+
+fn saved_square(show: Show, label: Str) -> Square {
+  show.hall().revision.at(at(label)) else panic("off the plan")
+}
+
+test "walks follow the drawing at once, and nothing is saved until Save" {
+  play(() => {
+    show = drafted_show()
+    tab = show.sam.open_tab("/halls/{show.hall_id}")
+    expect figures(tab) == ["3", "2", "2", "3 of 6 allowed"]
+    draw(tab, "Booth", ["A1", "B3"])
+    expect figures(tab) == ["4", "2", "3", "6 of 6 allowed"]
+    expect tab.name_of(square("B3")) == "B3, Corner booth, Acme, 3 squares to an exit"
+    draw(tab, "Pillar", ["A2"])
+    expect tab.name_of(square("A1")) == "A1, Booth, Not assigned, 10 squares to an exit, fails"
+    expect saved_square(show, "A1") is :aisle
+
+    tab.click("Undo")
+    tab.click("Save 1 change")
+    expect tab.is_visible("All saved") and tab.is_disabled("Undo")
+    expect saved_square(show, "A1") is :free_booth and saved_square(show, "A2") is :aisle
+  })
+}
+
+test "a drag fills a rectangle, as one step that can be undone and redone" {
+  play(() => {
+    show = drafted_show()
+    tab = show.sam.open_tab("/halls/{show.hall_id}")
+    tab.press("b")
+    tab.drag(square("C2"), square("A1"))
+    expect figures(tab)[0] == "9"
+    tab.press("ctrl+z")
+    expect figures(tab)[0] == "3"
+    tab.press("ctrl+shift+z")
+    tab.press("ctrl+s")
+    expect show.hall().revision.booths().size == 9
+  })
+}
+
+test "a booth is drawn and assigned with the keyboard, and unassigned again" {
+  play(() => {
+    show = drafted_show()
+    tab = show.sam.open_tab("/halls/{show.hall_id}")
+    tab.press("b")
+    tab.press_in(css("[role=grid]"), "down")
+    tab.press("down")
+    tab.press("enter")
+    tab.type("Assign to", "bol")
+    tab.press("enter")
+    tab.click("Save 1 change")
+    expect saved_square(show, "A2") == :assigned_booth(show.bolt_id)
+    tab.click("Unassign")
+    tab.click("Save 1 change")
+    expect saved_square(show, "A2") is :free_booth
+  })
+}
+
+test "a colleague's save shows through a sketch, and a clash has to be settled" {
+  play(() => {
+    show = drafted_show()
+    tab = show.sam.open_tab("/halls/{show.hall_id}")
+    draw(tab, "Booth", ["A1", "E1"])
+    show.paint("C1", :exit)
+    show.paint("A1", :pillar)
+    clash = "Someone else has changed A1 since you drew there."
+    expect becomes_true(2s, () => tab.is_visible(clash))
+    expect tab.name_of(square("C1")) == "C1, Exit" and tab.is_disabled("Save 2 changes")
+
+    wait(1s)
+    keeps_own = each(true, false)
+    tab.click(if keeps_own { "Keep mine" } else { "Use theirs" })
+    tab.click(if keeps_own { "Save 2 changes" } else { "Save 1 change" })
+    expect saved_square(show, "A1") == if keeps_own { :free_booth } else { :pillar }
+    expect saved_square(show, "E1") is :free_booth and saved_square(show, "C1") is :exit
+  })
+}
+
+test "a sketch is saved whatever the network does, and isn't left behind unasked" {
+  play(() => {
+    show = drafted_show()
+    tab = show.sam.open_tab("/halls/{show.hall_id}")
+    draw(tab, "Pillar", ["A1"])
+    tab.click("Halls")
+    expect tab.address() == "/halls/{show.hall_id}"
+
+    version = show.hall().version
+    tab.set_network(each(:lost_request(1), :lost_reply(1), :repeat(5s)))
+    tab.click("Save 1 change")
+    wait(45s)
+    expect tab.is_visible("All saved") and show.hall().version == version + 1
+  })
+}
+
+test "the fire officer has no drawing tools" {
+  play(() => {
+    show = drafted_show()
+    tab = show.fay.open_tab("/halls/{show.hall_id}")
+    tab.press("p")
+    tab.click(square("C3"))
+    expect tab.texts(css(".facts")) == ["Booth C3 Not assigned 2 squares to an exit"]
+    expect tab.count(css(".toolbar")) == 0 and tab.count(css("[role=combobox]")) == 0
+  })
+}
