@@ -31,3 +31,6 @@ fieldset[name=code] { display: contents }
 .workspace aside .card { padding: 1rem; --gap: .75rem }
 .workspace aside h2 { font-size: 1rem }
 @media (width < 60rem) { .workspace { grid-template-columns: minmax(0, 1fr) } }
+
+/* Someone's reason, in their own words. */
+blockquote { margin: .35rem 0; padding: 0 0 0 .75rem; white-space: pre-line; overflow-wrap: anywhere }

@@ -1,6 +1,9 @@
 // Who may see and do what. Queries and mutations get their rows from these functions, and don't
 // test the user themselves.
 import calls
+import server/backend { User }
+import server/private_rows { Private }
+import ./entry { Entry }
 import ./hall { Hall }
 import ./roles { Duty }
 import ./state { State }
@@ -30,4 +33,17 @@ pub fn halls(db: State, rank: Int) -> List<(Text, Hall)> {
 pub fn hall(db: State, rank: Int, id: Str, duty: Duty) -> Hall {
   permit(rank, duty)
   db.halls.get(id) else fail calls.not_found("That hall has been deleted, or never existed.")
+}
+
+// An entry can hold an exhibitor's reasons, so it's only for whoever made it and the center's
+// staff.
+pub fn entry(user: User, stored: Private<Entry>) -> read Entry? {
+  from stored
+
+  claim if result is not none {
+    stored.owner == user.id or roles.with_rank(user.role) is not :exhibitor
+  }
+
+  reader = if allows(user.role, :see_halls) { stored.owner } else { user.id }
+  stored.read(private_rows.read_as(reader))
 }

@@ -36,6 +36,8 @@ pub fn Hall.new(name: HallName, walk_limit: WalkLimit, first_drawing: Plan) -> H
   Hall { name, walk_limit, plan, revision: first_drawing }
 }
 
+pub fn Hall.revision_number(self) -> Int { @approvals + 1 }
+
 pub fn Hall.has_changes(self) -> Bool { @revision != @plan }
 
 // Everyone who has a booth in either drawing.

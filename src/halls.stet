@@ -8,6 +8,7 @@ import ../share/status { Status }
 import ./access
 import ./account
 import ./hall { Hall, HallName, WalkLimit }
+import ./history
 import ./layouts { Layout }
 import ./state { State }
 
@@ -88,6 +89,7 @@ export mutation add(edit db: State, edit tx: Tx, wanted: NewHall) -> Text {
   check_name_is_free(db, id, wanted.name)
   drawing = layouts.first_drawing(wanted.layout, wanted.columns, wanted.rows)
   db.halls.insert(id, Hall(wanted.name, wanted.walk_limit, drawing))
+  history.record(edit db, edit tx, id, 1, :added(wanted.walk_limit))
   id
 }
 

@@ -5,6 +5,7 @@ import server/members
 import ../share/drawing { Change }
 import ./access
 import ./hall { Hall }
+import ./history
 import ./roles { Role }
 import ./state { State }
 
@@ -25,7 +26,12 @@ export mutation save(
   }
 
   for change in changes { check_exhibitor(tx, hall, change) }
+  before = copy hall
   hall.draw(changes)
+  squares = drawing.differences(before.revision, hall.revision).size
+  if squares == 0 { return }
+  consents = before.answers.count((_, answer) => answer.verdict is :consent)
+  history.record(edit db, edit tx, id, hall.revision_number(), :edited(squares, consents))
   db.halls.put(id, hall)
 }
 

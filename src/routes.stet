@@ -4,6 +4,7 @@ import server/http
 import ./account
 import ./account_mail
 import ./halls
+import ./history
 import ./people
 import ./reset
 import ./revisions
@@ -20,6 +21,7 @@ pub fn config() -> http.Config {
 pub fn add(edit router: backend.Router) {
   account.add_routes(edit router)
   halls.add_routes(edit router)
+  history.add_routes(edit router)
   people.add_routes(edit router)
   reset.add_routes(edit router)
   revisions.add_routes(edit router)

@@ -1,9 +1,11 @@
 // What the server saves, and the rules that it follows. Rows are held in memory, and each change is
 // synced to a log on disk before the reply is sent.
 import server/members
+import server/private_rows { Private }
 import server/saved_state
 import server/store
 import ../share/walks
+import ./entry { Entry }
 import ./hall { Hall }
 import ./hall_rules
 import ./roles { Role }
@@ -16,6 +18,9 @@ pub type State {
   // By user id. An exhibitor's name is their company's.
   pub names: store.Table<Text, UserName> = store.Table(),
   pub halls: store.Table<Text, Hall> = store.Table(),  // by id
+
+  // By the hall's id and then the entry's. Each belongs to the person who made it.
+  pub history: store.Table<(Text, Text), Private<Entry>> = store.Table(),
 }
 
 pub State is store.Tables
@@ -40,7 +45,7 @@ pub State is saved_state.Stored {
   // This runs after every change, whichever mutation, job or sign-up made it. If a rule is broken,
   // nothing is saved. state.tests breaks each one on purpose.
   fn rules(before: State, after: State, edit tx: saved_state.Tx) {
-    State { names, halls } = after
+    State { names, halls, history } = after
     role = roles.with_rank(tx.role)
 
     only_own_name = names.all_changes(before.names, (member_id, _, _) => member_id == tx.user_id)
@@ -108,6 +113,14 @@ pub State is saved_state.Stored {
       halls.all_changes(before.halls, (_, was, now) => hall_rules.keeps_approved_hall(was, now)),
     )
     proved require kept_halls
+
+    is_history_kept = history.all_changes(before.history, (key, was, now) => match (was, now) {
+      (none, some(entry)) => entry.owner == tx.user_id
+      (_, none) => not halls.has(key.0)
+      else => false
+    })
+
+    tx.guard_rule("a hall's history is only added to, and in one's own name", is_history_kept)
   }
 
   // A new release also tests this on the halls that it starts with.

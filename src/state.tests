@@ -1,6 +1,7 @@
 // These tests break each rule in `State.rules` on purpose. The mutations never do, so nothing else
 // would notice if a rule were weakened or removed.
 import ../share/plan { at, Plan }
+import ./entry { Entry }
 import ./hall { Answer, approved_hall, hall_in_review }
 
 // Returns the name of the rule that this person's edit of `before` breaks, or "" if it's allowed.
@@ -132,4 +133,16 @@ test "a hall that has an approved plan is never deleted" {
   expect broken_rule(unapproved, "b", :sales, db => db.halls.remove("east")) == ""
   expect broken_rule(with_hall(approved_hall()), "b", :admin, db => db.halls.remove("east"))
     .contains("never deleted")
+}
+
+test "a hall's history is only added to, and in one's own name" {
+  sent = Private("sam", Entry { at: Moment.epoch(), revision: 1, event: :sent(0) })
+  var before = with_hall(Hall("East", 9, Plan.bare(4, 4)))
+  before.history.put(("east", "1"), sent)
+  expect broken_rule(before, "sam", :sales, db => db.history.put(("east", "2"), sent)) == ""
+  expect broken_rule(before, "b", :admin, db => db.history.put(("east", "2"), sent)) != ""
+  expect broken_rule(before, "sam", :sales, db => db.history.remove(("east", "1"))) != ""
+
+  reworded = Private("sam", Entry { at: Moment.epoch(), revision: 1, event: :approved })
+  expect broken_rule(before, "sam", :sales, db => db.history.put(("east", "1"), reworded)) != ""
 }

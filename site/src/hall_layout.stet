@@ -1,4 +1,6 @@
 // What goes around each of a hall's screens, for the center's staff.
+import router
+import widgets/tabs
 import ../../src/halls
 import ./home_screen { StatusBadge }
 import ./layout { Shell }
@@ -6,6 +8,7 @@ import ./survey { squares }
 
 pub view HallLayout(id: Text, children: view()) at "/halls/{id}" in Shell {
   live hall = await Server.halls.open(id)
+  live part = Part.from_name(router.segments().get(2) else "") else Part.revision
 
   <title>{@hall.name}</title>
   <header>
@@ -17,5 +20,25 @@ pub view HallLayout(id: Text, children: view()) at "/halls/{id}" in Shell {
       </p>
     </hgroup>
   </header>
-  children()
+  <div class="stack">
+    <tabs.Tabs
+      id="hall"
+      aria-label="Parts of the hall"
+      items={Part.all}
+      selected={@part}
+      on.select={router.push(address(id, value))}
+    >
+      view label(shown) { {shown.title} }
+    </tabs.Tabs>
+    <tabs.Panel id="hall">children()</tabs.Panel>
+  </div>
+}
+
+table Part | title: Str {
+  revision | "Revision"
+  history  | "History"
+}
+
+fn address(id: Str, part: Part) -> Href {
+  if part is :revision { "/halls/{id}" } else { "/halls/{id}/{part.name}" }
 }

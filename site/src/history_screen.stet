@@ -1,0 +1,75 @@
+// A hall's history, newest first.
+import icons { Icon }
+import locale
+import ../../src/entry { Event }
+import ../../src/history { Line }
+import ./hall_layout { HallLayout }
+import ./survey { squares }
+
+view HistoryScreen(id: Text, before: Text? = none) at "/halls/{id}/history" in HallLayout {
+  live page = await Server.history.of_hall(id, before)
+
+  <div class="stack history">
+    <ol class="list">
+      for line in @page.lines { <HistoryLine line={line}/> }
+    </ol>
+    <nav class="row">
+      if before is not none { <a href="/halls/{id}/history">"Newest"</a> }
+      if @page.next is some(next) {
+        <a class="end" href="/halls/{id}/history?before={next}">"Older"</a>
+      }
+    </nav>
+  </div>
+}
+
+view HistoryLine(line: Line) {
+  <li>
+    <EventIcon event={line.event}/>
+    <div>
+      <p><b>{line.by}</b> " {words(line.event)}"</p>
+      if line.event is :objected(_, reason) | :sent_back(reason) {
+        <blockquote>{reason}</blockquote>
+      }
+      <small>"Revision {line.revision} · {locale.date_time(line.at)}"</small>
+    </div>
+  </li>
+}
+
+fn words(event: Event) -> Text {
+  match event {
+    :added(limit) => "added the hall, with an allowed walk of {squares(limit)}"
+    :renamed(old_name) => "renamed the hall, which was “{old_name}”"
+    :limit_lowered(limit) => "lowered the allowed walk to {squares(limit)}"
+    :edited(count, 0) => "changed {squares(count)}"
+    :edited(count, canceled) =>
+      "changed {squares(count)}, which canceled {canceled.with_noun("consent", "consents")}"
+    :discarded => "discarded the changes"
+    :sent(0) => "sent the revision for review"
+    :sent(asked) =>
+      "sent the revision for review, asking for {asked.with_noun("corner", "corners")}"
+    :consented(spot) => "consented to lose the corner at {spot.label()}"
+    :objected(spot, _) => "objected to losing the corner at {spot.label()}"
+    :sent_back(_) => "sent the revision back"
+    :approved => "approved the revision"
+  }
+}
+
+view EventIcon(event: Event) {
+  <span
+    class="mark"
+    class.success={event is :approved | :consented(_)}
+    class.danger={event is :objected(_, _) | :sent_back(_)}
+  >
+    match event {
+      :added(_) => <Icon name={icons.plus}/>
+      :renamed(_) | :edited(_, _) => <Icon name={icons.pencil}/>
+      :limit_lowered(_) => <Icon name={icons.ruler}/>
+      :discarded => <Icon name={icons.eraser}/>
+      :sent(_) => <Icon name={icons.send}/>
+      :consented(_) => <Icon name={icons.check}/>
+      :objected(_, _) => <Icon name={icons.hand}/>
+      :sent_back(_) => <Icon name={icons.undo_2}/>
+      :approved => <Icon name={icons.shield_check}/>
+    }
+  </span>
+}

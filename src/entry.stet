@@ -1,0 +1,20 @@
+// An entry in a hall's history, as it's saved.
+import ../share/plan { Spot }
+
+pub type Reason = Text
+  where not it.is_blank() and it.char_count() <= 500, "Give a reason, in up to 500 characters."
+
+pub type Event =
+  | added(walk_limit: Int)
+  | renamed(old_name: Text)
+  | limit_lowered(walk_limit: Int)
+  | edited(squares: Int, canceled_consents: Int)
+  | discarded
+  | sent(corners_asked: Int)
+  | consented(Spot)
+  | objected(spot: Spot, reason: Reason)
+  | sent_back(Reason)
+  | approved
+
+// `revision` is the number of the revision that was open.
+pub data Entry { at: Moment, revision: Int, event: Event }

@@ -1,0 +1,30 @@
+// Who did what to a hall, and when.
+import server/backend { Tx, User }
+import server/private_rows { Private }
+import ./access
+import ./account
+import ./entry { Entry, Event }
+import ./state { State }
+
+pub fn record(edit db: State, edit tx: Tx, hall_id: Str, revision: Int, event: Event) {
+  entry = Entry { at: tx.now, revision, event }
+  db.history.insert((hall_id, tx.new_id()), Private(tx.user_id, entry))
+}
+
+pub data Line { key id: Text, by: Text, at: Moment, revision: Int, event: Event }
+
+// `next` is what to pass as `before` for the following page, if there is one.
+pub data HistoryPage { lines: List<Line>, next: Text? }
+
+const page_size = 50
+
+// The newest come first.
+export query of_hall(user: User, db: State, id: Text, before: Text?) -> HistoryPage {
+  _ = access.hall(db, user.role, id, :see_halls)
+  page = db.history.all().under(id).reversed().page(before else "", page_size, (key, stored) => {
+    Entry { at, revision, event } = try access.entry(user, stored)
+    Line { id: key.1, by: account.name_of(db, stored.owner), at, revision, event }
+  })
+
+  HistoryPage { lines: page.items, next: page.next }
+}

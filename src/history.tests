@@ -1,0 +1,38 @@
+import test_tabs { css, role }
+import server/scenarios
+import ./main { play }
+import ./show { drafted_show }
+
+with scenarios
+
+test "the history says who did what, and leaves out a save that changed nothing" with test_tabs {
+  play(() => {
+    show = drafted_show()
+    show.paint("A1", :pillar)
+    show.paint("A1", :pillar)
+    tab = show.fay.open_tab("/halls/{show.hall_id}")
+    tab.click(role(:tab, "History"))
+    expect tab.texts(css(".history li p")) == [
+      "Sam changed 1 square",
+      "Sam changed 7 squares",
+      "Sam added the hall, with an allowed walk of 6 squares",
+    ]
+    expect show.acme.send(Server.history.of_hall(show.hall_id, none)) fails e
+      and e.kind is :forbidden
+  })
+}
+
+test "a long history goes on to a second page" with test_tabs {
+  play(() => {
+    show = drafted_show()
+    for i in 0..49 {
+      show.paint("A1", if i % 2 == 0 { :pillar } else { :aisle })
+    }
+
+    tab = show.sam.open_tab("/halls/{show.hall_id}/history")
+    expect tab.count(css(".history li")) == 50
+    tab.click("Older")
+    expect tab.texts(css(".history li p"))
+      == ["Sam added the hall, with an allowed walk of 6 squares"]
+  })
+}
