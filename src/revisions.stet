@@ -1,12 +1,12 @@
 // What sales staff do to a hall's revision.
-import calls
+import calls { Seen }
 import server/backend { Tx }
 import server/members
 import ../share/drawing { Change }
 import ./access
 import ./hall { Hall }
 import ./history
-import ./roles { Role }
+import ./roles { Duty, Role }
 import ./state { State }
 
 // `ends_review` says that they were warned that the revision is in review. Without it, someone
@@ -46,4 +46,34 @@ fn check_exhibitor(tx: Tx, hall: Hall, change: Change) {
 
 pub fn can_be_assigned(member: members.Member) -> Bool {
   member.role == Role.exhibitor.rank() and not member.disabled
+}
+
+// The revision that someone was looking at when they decided.
+pub data Stamp { hall_id: Text, version: Int }
+
+pub fn hall_as_seen(db: State, tx: Tx, seen: Seen<Stamp>, duty: Duty) -> Hall {
+  hall_id = seen.value.hall_id
+  hall = access.hall(db, tx.role, hall_id, duty)
+  seen.check_unchanged(
+    Stamp { hall_id, version: hall.version },
+    "This revision has changed since you saw it. Look at it again before you go on.",
+  )
+
+  hall
+}
+
+export mutation send(edit db: State, edit tx: Tx, seen: Seen<Stamp>) {
+  id = seen.value.hall_id
+  var hall = hall_as_seen(db, tx, seen, :draw)
+  hall.send_for_review()
+  history.record(edit db, edit tx, id, hall.revision_number(), :sent(hall.losses().size))
+  db.halls.put(id, hall)
+}
+
+export mutation discard(edit db: State, edit tx: Tx, seen: Seen<Stamp>) {
+  id = seen.value.hall_id
+  var hall = hall_as_seen(db, tx, seen, :draw)
+  hall.discard_revision()
+  history.record(edit db, edit tx, id, hall.revision_number(), :discarded)
+  db.halls.put(id, hall)
 }

@@ -4,7 +4,7 @@ import ../share/plan { at, Square }
 import ./account { signed_in }
 import ./main { play }
 import ./people { invited }
-import ./show { drafted_show }
+import ./show { approved_show, drafted_show, show_in_review }
 
 with scenarios
 
@@ -79,5 +79,54 @@ test "a drawing outlasts a restart" {
     start([])
     expect show.hall() == before
       and before.revision.squares.keys() == show.hall().revision.squares.keys()
+  })
+}
+
+test "a revision is only sent by sales, once, with changes, and if every walk passes" {
+  play(() => {
+    show = approved_show()
+    expect show.send() fails e and e.message == "There are no changes to review."
+    show.paint("C1", :free_booth)
+    expect show.send() fails e and e.message.starts_with("No exit is within 6 squares of C1.")
+    show.paint("D1", :exit)
+    for outsider in [copy show.fay, copy show.acme] {
+      expect outsider.send(Server.revisions.send(show.seen())) fails e and e.kind is :forbidden
+      expect outsider.send(Server.revisions.discard(show.seen())) fails e and e.kind is :forbidden
+    }
+
+    show.send()
+    expect show.send() fails e and e.message.contains("already been sent")
+  })
+}
+
+test "a save from a screen that hasn't heard of the review is refused" {
+  play(() => {
+    show = show_in_review()
+    unaware = Server.revisions.save(show.hall_id, [show.change("A1", :pillar)], false)
+    expect show.sam.send(unaware) fails e and e.message.contains("just been sent for review")
+    expect show.hall().is_in_review
+  })
+}
+
+test "discarding goes back to the approved plan, but not from a screen that's behind" {
+  play(() => {
+    show = show_in_review()
+    earlier = show.seen()
+    show.paint("A1", :pillar)
+    expect show.sam.send(Server.revisions.discard(earlier)) fails e
+      and e.code == "changed_elsewhere"
+    show.sam.send(Server.revisions.discard(show.seen()))
+    hall = show.hall()
+    expect hall.revision == hall.plan and hall.status is :settled and not hall.is_in_review
+  })
+}
+
+test "a disabled exhibitor can be given back their own booth" {
+  play(() => {
+    show = approved_show()
+    show.sam.send(Server.people.set_disabled(show.bolt_id, true))
+    show.paint("D3", :aisle)
+    show.paint("D3", :assigned_booth(show.bolt_id))
+    expect show.hall().status is :settled
   })
 }

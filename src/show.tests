@@ -1,10 +1,12 @@
 // The people and the hall that most scenes begin with.
+import calls { Seen }
 import server/scenarios { TestClient }
 import ../share/drawing { Change }
 import ../share/plan { at, drawn, Square }
 import ./halls { Detail, NewHall }
 import ./people { invited }
-import ./revisions
+import ./revisions { Stamp }
+import ./approvals
 
 // Sam is in sales, and Fay is the fire officer. Acme and Bolt are exhibitors.
 pub data Show {
@@ -48,4 +50,27 @@ pub fn Show.change(self, label: Str, now: Square) -> Change {
 // Sam changes one square, and saves it.
 pub fn Show.paint(self, label: Str, now: Square) {
   @sam.send(Server.revisions.save(@hall_id, [@change(label, now)], true))
+}
+
+// The revision as it is now, for a decision.
+pub fn Show.seen(self) -> Seen<Stamp> {
+  Seen.of(Stamp { hall_id: @hall_id, version: @hall().version })
+}
+
+pub fn Show.send(self) { @sam.send(Server.revisions.send(@seen())) }
+pub fn Show.approve(self) { @fay.send(Server.approvals.approve(@seen())) }
+
+pub fn approved_show() -> Show {
+  show = drafted_show()
+  show.send()
+  show.approve()
+  show
+}
+
+// New booths at A3 and E3 close in both exhibitors' corners, and they've been asked.
+pub fn show_in_review() -> Show {
+  show = approved_show()
+  for label in ["A3", "E3"] { show.paint(label, :free_booth) }
+  show.send()
+  show
 }

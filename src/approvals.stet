@@ -1,0 +1,32 @@
+// What the fire officer decides. None of it can let a failing plan through.
+import calls { Seen }
+import server/backend { Tx }
+import ./access
+import ./entry { Reason }
+import ./hall { WalkLimit }
+import ./history
+import ./revisions { hall_as_seen, Stamp }
+import ./state { State }
+
+export mutation approve(edit db: State, edit tx: Tx, seen: Seen<Stamp>) {
+  id = seen.value.hall_id
+  var hall = hall_as_seen(db, tx, seen, :approve)
+  hall.approve()
+  history.record(edit db, edit tx, id, hall.approvals, :approved)
+  db.halls.put(id, hall)
+}
+
+export mutation send_back(edit db: State, edit tx: Tx, seen: Seen<Stamp>, reason: Reason) {
+  id = seen.value.hall_id
+  var hall = hall_as_seen(db, tx, seen, :approve)
+  hall.send_back()
+  history.record(edit db, edit tx, id, hall.revision_number(), :sent_back(reason))
+  db.halls.put(id, hall)
+}
+
+export mutation lower_limit(edit db: State, edit tx: Tx, id: Text, walk_limit: WalkLimit) {
+  var hall = access.hall(db, tx.role, id, :approve)
+  hall.lower_limit(walk_limit)
+  history.record(edit db, edit tx, id, hall.revision_number(), :limit_lowered(walk_limit))
+  db.halls.put(id, hall)
+}
