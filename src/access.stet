@@ -35,6 +35,18 @@ pub fn hall(db: State, rank: Int, id: Str, duty: Duty) -> Hall {
   db.halls.get(id) else fail calls.not_found("That hall has been deleted, or never existed.")
 }
 
+// Only the approved plan counts, so a draft can't give away that it has their name on it.
+fn exhibits_in(hall: Hall, user_id: Str) -> Bool { not hall.plan.booths_of(user_id).is_empty() }
+
+pub fn halls_of_exhibitor(db: State, user_id: Str) -> List<(Text, Hall)> {
+  db.halls.all().to_list().filter(((_, hall)) => exhibits_in(hall, user_id))
+}
+
+pub fn hall_of_exhibitor(db: State, user_id: Str, id: Str) -> Hall {
+  if db.halls.get(id) is some(hall) and exhibits_in(hall, user_id) { return hall }
+  fail calls.not_found("You have no booth in that hall.")
+}
+
 // An entry can hold an exhibitor's reasons, so it's only for whoever made it and the center's
 // staff.
 pub fn entry(user: User, stored: Private<Entry>) -> read Entry? {

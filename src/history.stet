@@ -1,14 +1,28 @@
 // Who did what to a hall, and when.
 import server/backend { Tx, User }
 import server/private_rows { Private }
+import ../share/plan { Spot }
 import ./access
 import ./account
 import ./entry { Entry, Event }
+import ./hall { Verdict }
 import ./state { State }
 
 pub fn record(edit db: State, edit tx: Tx, hall_id: Str, revision: Int, event: Event) {
   entry = Entry { at: tx.now, revision, event }
   db.history.insert((hall_id, tx.new_id()), Private(tx.user_id, entry))
+}
+
+// The reason that was given for a corner's standing answer, if that's an objection.
+pub fn reason_for(db: State, user: User, hall_id: Str, spot: Spot, verdict: Verdict?) -> Text? {
+  if verdict is not some(:objection) { return none }
+  for row in db.history.all().under(hall_id).reversed() {
+    stored = row.value()
+    entry = access.entry(user, stored) else continue
+    if entry.event is :objected(about, reason) and about == spot { return reason }
+  }
+
+  none
 }
 
 pub data Line { key id: Text, by: Text, at: Moment, revision: Int, event: Event }

@@ -86,7 +86,7 @@ Invitation is backend.Change {
   fn save(self, staff: Staff, edit db: State, edit tx: Tx) {
     access.permit(tx.role, if @role is :exhibitor { :invite } else { :give_roles })
     member = password_reset.invite(edit tx, @email, members.as_staff(staff), database)
-    members.set_role(edit tx, member.id, @role.rank(), members.as_staff(staff), database)
+    give_role(staff, db, edit tx, member.id, @role)
     db.names.put(member.id, @name)
   }
 }
@@ -95,18 +95,25 @@ Invitation is backend.Change {
 export mutation withdraw(staff: Staff, edit db: State, edit tx: Tx, id: Text) {
   access.permit(tx.role, :invite)
   members.withdraw_invitation(edit tx, id, members.as_staff(staff), database)
-
-  // With no account, they could never consent to lose a corner.
-  if db.halls.all().values().any(hall => hall.exhibitors().has(id)) {
-    fail calls.invalid("They have a booth, so their invitation can't be deleted.")
-  }
-
+  check_has_no_booth(db, id, "their invitation can't be deleted")
   db.names.remove(id)
 }
 
-export mutation set_role(staff: Staff, edit _db: State, edit tx: Tx, id: Text, role: Role) {
+export mutation set_role(staff: Staff, edit db: State, edit tx: Tx, id: Text, role: Role) {
   access.permit(tx.role, :give_roles)
+  give_role(staff, db, edit tx, id, role)
+}
+
+fn give_role(staff: Staff, db: State, edit tx: Tx, id: Str, role: Role) {
+  if role is not :exhibitor { check_has_no_booth(db, id, "they have to stay an exhibitor") }
   members.set_role(edit tx, id, role.rank(), members.as_staff(staff), database)
+}
+
+// Whoever has a booth has to be there to answer for it, and mustn't be the one who decides.
+fn check_has_no_booth(db: State, id: Str, consequence: Str) {
+  if db.halls.all().values().any(hall => hall.exhibitors().has(id)) {
+    fail calls.invalid("They have a booth, so {consequence}.")
+  }
 }
 
 // For someone who has left. They're signed out and can't sign in, and their rows stay.

@@ -4,6 +4,7 @@ import server/http
 import ./account
 import ./account_mail
 import ./approvals
+import ./booths
 import ./halls
 import ./history
 import ./people
@@ -22,6 +23,7 @@ pub fn config() -> http.Config {
 pub fn add(edit router: backend.Router) {
   account.add_routes(edit router)
   approvals.add_routes(edit router)
+  booths.add_routes(edit router)
   halls.add_routes(edit router)
   history.add_routes(edit router)
   people.add_routes(edit router)

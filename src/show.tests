@@ -3,6 +3,7 @@ import calls { Seen }
 import server/scenarios { TestClient }
 import ../share/drawing { Change }
 import ../share/plan { at, drawn, Square }
+import ./booths { Question }
 import ./halls { Detail, NewHall }
 import ./people { invited }
 import ./revisions { Stamp }
@@ -19,7 +20,8 @@ pub data Show {
   hall_id: Text,
 }
 
-// The allowed walk is 6. Acme has the corner B3, and Bolt has the corner D3.
+// `suffix` goes on each name, for a second show on one server. The allowed walk is 6. Acme has the
+// corner B3, and Bolt has the corner D3.
 //
 //       A B C D E
 //     1 . . . . .
@@ -27,10 +29,10 @@ pub data Show {
 //     3 . a o b .
 //     4 . . . . .
 //     5 . . E . .
-pub fn drafted_show() -> Show {
-  ((sam, _), (fay, _)) = (invited("Sam", :sales), invited("Fay", :fire_officer))
-  ((acme, acme_id), (bolt, bolt_id)) = (invited("Acme"), invited("Bolt"))
-  east = NewHall { name: "East", columns: 5, rows: 5, walk_limit: 6, layout: :bare }
+pub fn drafted_show(suffix: Str = "") -> Show {
+  ((sam, _), (fay, _)) = (invited("Sam{suffix}", :sales), invited("Fay{suffix}", :fire_officer))
+  ((acme, acme_id), (bolt, bolt_id)) = (invited("Acme{suffix}"), invited("Bolt{suffix}"))
+  east = NewHall { name: "East{suffix}", columns: 5, rows: 5, walk_limit: 6, layout: :bare }
   show = Show { sam, fay, acme, bolt, acme_id, bolt_id, hall_id: sam.send(Server.halls.add(east)) }
 
   var first = drawn([".....", ".###.", ".ooo.", ".....", "..E.."])
@@ -60,17 +62,30 @@ pub fn Show.seen(self) -> Seen<Stamp> {
 pub fn Show.send(self) { @sam.send(Server.revisions.send(@seen())) }
 pub fn Show.approve(self) { @fay.send(Server.approvals.approve(@seen())) }
 
-pub fn approved_show() -> Show {
-  show = drafted_show()
+pub fn approved_show(suffix: Str = "") -> Show {
+  show = drafted_show(suffix)
   show.send()
   show.approve()
   show
 }
 
 // New booths at A3 and E3 close in both exhibitors' corners, and they've been asked.
-pub fn show_in_review() -> Show {
-  show = approved_show()
+pub fn show_in_review(suffix: Str = "") -> Show {
+  show = approved_show(suffix)
   for label in ["A3", "E3"] { show.paint(label, :free_booth) }
   show.send()
   show
+}
+
+// The first question that this exhibitor is being asked, as it is now.
+pub fn Show.question(self, exhibitor: TestClient) -> Seen<Question> {
+  Seen.of(exhibitor.send(Server.booths.open(@hall_id)).requests[0].question)
+}
+
+pub fn Show.consent(self, exhibitor: TestClient) {
+  exhibitor.send(Server.booths.consent(@question(exhibitor)))
+}
+
+pub fn Show.object(self, exhibitor: TestClient, reason: Str) {
+  exhibitor.send(Server.booths.object(@question(exhibitor), reason))
 }

@@ -1,0 +1,118 @@
+import tasks
+import server/scenarios { kill, start }
+import ../share/plan { at }
+import ./account { joined, signed_in }
+import ./main { play }
+import ./show { approved_show, drafted_show, show_in_review }
+import ./approvals
+import ./revisions
+import ./people
+
+with scenarios
+
+test "a revision is approved once every exhibitor has consented, even across a restart" {
+  play(() => {
+    show = show_in_review()
+    show.consent(show.acme)
+    expect show.hall().status is :awaiting
+    show.object(show.bolt, "We paid for it.")
+    expect show.hall().status is :objected
+    expect show.approve() fails e and e.message.ends_with("consent for D3.")
+
+    kill()
+    start([])
+    show.consent(show.bolt)
+    expect show.hall().status is :ready
+    show.approve()
+    expect show.acme.send(Server.booths.open(show.hall_id)).plan.has_booth(at("A3"))
+  })
+}
+
+test "nobody can answer for another exhibitor" {
+  play(() => {
+    show = show_in_review()
+    for_acme = Server.booths.consent(show.question(show.acme))
+    expect show.bolt.send(for_acme) fails e and e.message.contains("asked about booth B3")
+    for other in [copy show.sam, copy show.fay, signed_in("admin"), joined("mal")] {
+      expect other.send(for_acme) fails e and e.kind is :not_found
+    }
+
+    expect show.question(show.acme).value.verdict is none
+  })
+}
+
+test "an edit cancels the consents, and a late one isn't taken for the new drawing" {
+  play(() => {
+    show = show_in_review()
+    show.consent(show.acme)
+    late = Server.booths.consent(show.question(show.bolt))
+    show.paint("A1", :pillar)
+    expect show.bolt.send(late) fails e and e.message.starts_with("You're no longer being asked")
+    show.send()
+    expect show.bolt.send(late) fails e and e.code == "changed_elsewhere"
+    expect show.approve() fails e and e.message.ends_with("consent for B3 and D3.")
+  })
+}
+
+test "a late consent doesn't replace a newer objection" {
+  play(() => {
+    show = show_in_review()
+    late = Server.booths.consent(show.question(show.acme))
+    show.object(show.acme, "No.")
+    expect show.acme.send(late) fails e and e.code == "changed_elsewhere"
+  })
+}
+
+test "taking an exhibitor's name off their corner needs their consent too" {
+  play(() => {
+    show = approved_show()
+    show.paint("B3", each(:free_booth, :assigned_booth(show.bolt_id), :aisle))
+    show.send()
+    expect show.approve() fails e and e.message.ends_with("consent for B3.")
+  })
+}
+
+test "if an approval races a change of mind or an edit, the plan only has what was consented to" {
+  play(() => {
+    show = show_in_review()
+    for exhibitor in [copy show.acme, copy show.bolt] { show.consent(exhibitor) }
+    consented = show.hall().revision
+    approval = Server.approvals.approve(show.seen())
+    objection = Server.booths.object(show.question(show.acme), "We've changed our minds.")
+    saving = Server.revisions.save(show.hall_id, [show.change("A1", :pillar)], true)
+    simulate(only: [], () => {
+      worked = tasks.map_index(3, i => match i {
+        0 => show.fay.post_call(approval).status() == 200
+        1 => show.acme.post_call(objection).status() == 200
+        else => show.sam.post_call(saving).status() == 200
+      })
+
+      expect not (worked[0] and worked[1])
+      expect (show.hall().plan == consented) == worked[0]
+      expect show.hall().plan.at(at("A1")) is some(:aisle)
+    })
+  })
+}
+
+test "an exhibitor sees a hall once it's approved, and a revision only while it asks them" {
+  play(() => {
+    show = drafted_show()
+    opening = Server.booths.open(show.hall_id)
+    expect show.acme.send(opening) fails e and e.kind is :not_found
+    show.send()
+    show.approve()
+    show.paint("A3", :free_booth)
+    expect show.acme.send(opening).proposal is none
+    show.send()
+    expect show.acme.send(opening).proposal is not none and show.bolt.send(opening).proposal is none
+    expect joined("mal").send(Server.booths.list()).is_empty()
+  })
+}
+
+test "someone who has a booth can't be made the fire officer" {
+  play(() => {
+    show = approved_show()
+    expect signed_in("admin").send(Server.people.set_role(show.acme_id, :fire_officer)) fails e
+      and e.message == "They have a booth, so they have to stay an exhibitor."
+  })
+}
