@@ -3,11 +3,11 @@ import calls
 import unicode
 import server/backend { Tx, User }
 import ../share/corners
-import ../share/plan { ColumnCount, Plan, RowCount }
+import ../share/plan { ColumnCount, Plan, RowCount, Spot }
 import ../share/status { Status }
 import ./access
 import ./account
-import ./hall { Hall, HallName, WalkLimit }
+import ./hall { Hall, HallName, Verdict, WalkLimit }
 import ./history
 import ./layouts { Layout }
 import ./state { State }
@@ -44,6 +44,9 @@ fn summary(id: Str, hall: Hall) -> Summary {
   }
 }
 
+pub data Reply { verdict: Verdict, reason: Text? }
+
+// `sent_back_for` is the fire officer's reason, until the revision is sent again or discarded.
 // `names` has the name of each exhibitor in either drawing, by their id.
 pub data Detail {
   id: Text,
@@ -55,11 +58,19 @@ pub data Detail {
   revision: Plan,
   is_in_review: Bool,
   version: Int,
+  replies: Map<Spot, Reply>,
+  sent_back_for: Text?,
   names: Map<Text, Text>,
 }
 
 export query open(user: User, db: State, id: Text) -> Detail {
   hall = access.hall(db, user.role, id, :see_halls)
+  var replies = Map<Spot, Reply>()
+  for spot, answer in hall.answers {
+    reason = history.reason_for(db, user, id, spot, answer.verdict)
+    replies[spot] = Reply { verdict: answer.verdict, reason }
+  }
+
   Detail {
     id,
     name: hall.name,
@@ -70,6 +81,8 @@ export query open(user: User, db: State, id: Text) -> Detail {
     revision: hall.revision,
     is_in_review: hall.is_in_review,
     version: hall.version,
+    replies,
+    sent_back_for: history.sent_back_for(db, user, id),
     names: account.names_of(db, hall.exhibitors()),
   }
 }

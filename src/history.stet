@@ -25,6 +25,18 @@ pub fn reason_for(db: State, user: User, hall_id: Str, spot: Spot, verdict: Verd
   none
 }
 
+// Why the fire officer sent the revision back, if that's the last time that it changed hands.
+pub fn sent_back_for(db: State, user: User, hall_id: Str) -> Text? {
+  for row in db.history.all().under(hall_id).reversed() {
+    stored = row.value()
+    entry = access.entry(user, stored) else continue
+    if entry.event is :sent_back(reason) { return reason }
+    if entry.event is :sent(_) | :discarded | :approved { return none }
+  }
+
+  none
+}
+
 pub data Line { key id: Text, by: Text, at: Moment, revision: Int, event: Event }
 
 // `next` is what to pass as `before` for the following page, if there is one.

@@ -14,6 +14,7 @@ import ./editor { editor }
 import ./floor_map { FloorMap, Legend }
 import ./hall_layout { HallLayout }
 import ./plan_parts { Figures, SquareDetails }
+import ./review { Review }
 import ./survey { Survey }
 import ./toolbar { Toolbar }
 
@@ -91,6 +92,13 @@ view RevisionScreen(id: Text) at "/halls/{id}" in HallLayout {
           />
         }
       </SquareDetails>
+      <Review
+        hall={@hall}
+        duties={@me.duties}
+        survey={@survey}
+        is_saved={@pen.unsaved.is_empty()}
+        on.pick={@selected = value}
+      />
     </aside>
   </div>
 }

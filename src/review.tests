@@ -1,0 +1,138 @@
+// Scenes in which sales staff and the fire officer take a revision through its review, on the page.
+import test_tabs { BrowserTab, css }
+import server/scenarios { becomes_true, wait }
+import ./editor { draw }
+import ./main { play }
+import ./map { figures }
+import ./show { approved_show, drafted_show, show_in_review }
+
+with scenarios, test_tabs
+
+fn status(tab: BrowserTab) -> Text { tab.texts(css("h1 .badge")).join("") }
+fn losses(tab: BrowserTab) -> List<Text> { tab.texts(css(".losses li")) }
+
+// Names the three checks' outcomes, from the top.
+fn outcomes(tab: BrowserTab) -> List<Text> {
+  ["Walks to an exit", "Promised corners", "Fire officer"].map(title => {
+    names = tab.attribute(css("section[aria-label='{title}']"), "class") else ""
+    ["passed", "open", "failed"].filter(it => names.contains(it)).join(" ")
+  })
+}
+
+test "as sales draws, the page says who would lose a corner, and how" {
+  play(() => {
+    show = approved_show()
+    tab = show.sam.open_tab("/halls/{show.hall_id}")
+    expect tab.is_visible("No changes") and status(tab) == "Approved"
+    draw(tab, "Booth", ["A3"])
+    draw(tab, "Pillar", ["D3"])
+    expect losses(tab) == ["B3 Acme No longer a corner", "D3 Bolt Booth removed"]
+    expect figures(tab) == ["3", "1 −1", "0 −2", "4 of 6 allowed"]
+    expect tab.count(css("[role=gridcell].changed")) == 2
+    expect tab.count(css("[role=gridcell].losing")) == 2
+    expect not tab.is_visible("Send for review")
+
+    tab.click("Save 2 changes")
+    tab.click("Send for review")
+    expect status(tab) == "Waiting for exhibitors" and outcomes(tab) == ["passed", "open", "open"]
+    expect losses(tab) == ["B3 Acme No longer a corner Asked", "D3 Bolt Booth removed Asked"]
+  })
+}
+
+test "a failing drawing names its booths, and can't be sent" {
+  play(() => {
+    show = approved_show()
+    tab = show.sam.open_tab("/halls/{show.hall_id}")
+    draw(tab, "Booth", ["C1", "E4"])
+    tab.click("Save 2 changes")
+    expect tab.is_visible("1 booth has no exit within 6 squares. Nobody can override this.")
+    expect tab.is_disabled("Send for review") and outcomes(tab) == ["failed", "passed", "open"]
+    tab.click("Show C1")
+    expect tab.texts(css(".facts")) == ["Booth C1 Not assigned 8 squares to an exit, 2 too many"]
+
+    tab.click("Discard revision")
+    tab.click("Discard")
+    expect status(tab) == "Approved" and figures(tab)[0] == "3"
+  })
+}
+
+test "the fire officer watches the answers come in, and approves when all consent" {
+  play(() => {
+    show = show_in_review()
+    tab = show.fay.open_tab("/halls/{show.hall_id}")
+    show.object(show.bolt, "An earlier reason.")
+    show.object(show.bolt, "We paid for it.")
+    show.object(show.acme, "Not sure.")
+    show.consent(show.acme)
+    expect becomes_true(2s, () => tab.is_visible("1 of 2 consents given."))
+    expect losses(tab) == [
+      "B3 Acme No longer a corner Consents",
+      "D3 Bolt No longer a corner Objects We paid for it.",
+    ]
+    expect tab.is_disabled("Approve revision") and outcomes(tab) == ["passed", "failed", "open"]
+
+    show.consent(show.bolt)
+    expect becomes_true(2s, () => status(tab) == "With the fire officer")
+    wait(1s)
+    tab.click("Approve revision")
+    tab.click("Approve")
+    expect status(tab) == "Approved" and show.hall().approvals == 2
+  })
+}
+
+test "an approval is stopped if the drawing changed while the question was open" {
+  play(() => {
+    show = drafted_show()
+    show.send()
+    tab = show.fay.open_tab("/halls/{show.hall_id}")
+    tab.click("Approve revision")
+    show.paint("A1", :free_booth)
+    show.send()
+    wait(2s)
+    tab.click("Approve")
+    expect tab.has_text(css("body"), "changed since") and show.hall().approvals == 0
+  })
+}
+
+test "sales sees why a revision was sent back, until it's sent again" {
+  play(() => {
+    show = show_in_review()
+    officer = show.fay.open_tab("/halls/{show.hall_id}")
+    officer.click("Send back")
+    officer.type("Reason", " ")
+    officer.click("Send it back")
+    expect officer.is_visible("Give a reason, in up to 500 characters.")
+    officer.type("Reason", "Keep row 3 clear.")
+    officer.click("Send it back")
+    expect status(officer) == "Draft" and officer.count(css("dialog[open]")) == 0
+
+    show.paint("A1", :pillar)
+    tab = show.sam.open_tab("/halls/{show.hall_id}")
+    expect tab.is_visible("Keep row 3 clear.")
+    tab.click("Send for review")
+    expect not tab.is_visible("Keep row 3 clear.")
+  })
+}
+
+test "sales is warned before a save cancels the consents" {
+  play(() => {
+    show = show_in_review()
+    show.consent(show.acme)
+    tab = show.sam.open_tab("/halls/{show.hall_id}")
+    draw(tab, "Pillar", ["A1"])
+    expect losses(tab) == ["B3 Acme No longer a corner", "D3 Bolt No longer a corner"]
+    tab.click("Save 1 change")
+    tab.click("Cancel")
+    expect show.hall().replies.size == 1
+    wait(1s)
+    tab.click("Save 1 change")
+    tab.click("Save and cancel consents")
+    expect status(tab) == "Draft" and show.hall().replies.is_empty()
+    tab.visit("/halls/{show.hall_id}/history")
+    expect tab.texts(css(".history li p"))[..3] == [
+      "Sam changed 1 square, which canceled 1 consent",
+      "Acme consented to lose the corner at B3",
+      "Sam sent the revision for review, asking for 2 corners",
+    ]
+  })
+}
