@@ -24,7 +24,8 @@ pub data OwnHall {
   proposal: Plan?,
   requests: List<Request>,
   booths: List<Spot>,
-  names: Map<Text, Text>,
+  exhibitor_id: Text,
+  exhibitor_name: Text,
 }
 
 // Those that wait for an answer come first.
@@ -56,7 +57,8 @@ fn own_hall(db: State, user: User, id: Str, hall: Hall) -> OwnHall {
     proposal: if requests.is_empty() { none } else { hall.revision.as_seen_by(user.id) },
     requests,
     booths: hall.plan.booths_of(user.id),
-    names: account.names_of(db, [user.id]),
+    exhibitor_id: user.id,
+    exhibitor_name: account.name_of(db, user.id),
   }
 }
 

@@ -12,7 +12,7 @@ import ./history
 import ./layouts { Layout }
 import ./state { State }
 
-// The drawing and its figures are the revision's, and the drawing has no exhibitors' ids.
+// The drawing and its figures are the revision's.
 pub data Summary {
   key id: Text,
   name: Text,
@@ -37,7 +37,7 @@ fn summary(id: Str, hall: Hall) -> Summary {
     id,
     name: hall.name,
     status: hall.status(),
-    drawing: hall.revision.as_seen_by(""),
+    drawing: hall.revision,
     booths: booths.size,
     assigned_booths: booths.count(spot => hall.revision.exhibitor_at(spot) is not none),
     corners: corners.count(hall.revision),

@@ -7,6 +7,7 @@ import ./account_screen
 import ./history_screen
 import ./home_screen
 import ./new_hall_screen
+import ./own_hall_screen
 import ./people_screen
 import ./revision_screen
 import ./reset_screens

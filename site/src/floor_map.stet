@@ -166,10 +166,15 @@ fn edge_between(a: Spot, b: Spot) -> Text {
   "{F64(a.column + b.column) / 2.0},{F64(a.row + b.row) / 2.0}"
 }
 
-pub view Legend(shows_changes: Bool = false) {
+pub view Legend(shows_changes: Bool = false, is_for_exhibitor: Bool = false) {
   <ul class="legend">
     <li><span class="cell free"></span>"Free"</li>
-    <li><span class="cell assigned"></span>"Assigned"</li>
+    <li>
+      <span class="cell assigned"></span>if is_for_exhibitor { "Yours" } else { "Assigned" }
+    </li>
+    if is_for_exhibitor {
+      <li><span class="cell taken"></span>"Another exhibitor's"</li>
+    }
     <li><span class="cell free corner"></span>"Corner"</li>
     <li><span class="cell pillar"></span>"Pillar"</li>
     <li><span class="cell exit"></span>"Exit"</li>

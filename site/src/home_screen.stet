@@ -1,9 +1,10 @@
-// The first screen, which lists the halls for the center's staff.
+// The first screen, which lists every hall for the center's staff, and their own for an exhibitor.
 import icons { Icon }
 import ../../share/status { Status }
 import ../../src/account
 import ../../src/halls { Summary }
 import ./layout { Shell }
+import ./own_halls { OwnHallList }
 import ./thumbnail { Thumbnail }
 
 view Home() at "/" in Shell {
@@ -12,7 +13,7 @@ view Home() at "/" in Shell {
   if @me.duties.has(:see_halls) {
     <HallList may_draw={@me.duties.has(:draw)}/>
   } else {
-    <h1>"Your booths"</h1>
+    <OwnHallList/>
   }
 }
 

@@ -1,26 +1,49 @@
-// A small picture of a plan, for a card.
-import ../../share/plan { Plan, Square }
+// Small pictures of a plan, for cards.
+import ../../share/plan { Plan, someone_else, Spot, Square }
 
 pub view Thumbnail(plan: Plan) {
-  <svg viewBox="-0.15 -0.15 {plan.columns}.3 {plan.rows}.3" aria-hidden="true">
-    <rect class="floor" width={plan.columns} height={plan.rows}/>
-    for spot, square in plan.squares if square is not :aisle key spot {
+  <svg class="whole" viewBox="-0.15 -0.15 {plan.columns}.3 {plan.rows}.3" aria-hidden="true">
+    <Squares plan={plan} spots={plan.squares.keys()}/>
+  </svg>
+}
+
+// One square and the eight around it.
+pub view CloseUp(plan: Plan, middle: Spot, caption: Str) {
+  live near = plan.squares.keys().filter(spot => {
+    (spot.column - middle.column).abs() <= 1 and (spot.row - middle.row).abs() <= 1
+  })
+
+  <figure>
+    <svg viewBox="{middle.column - 1} {middle.row - 1} 3 3" aria-hidden="true">
+      <Squares plan={plan} spots={@near}/>
+      <rect class="ring" x={middle.column} y={middle.row} width="1" height="1" rx="0.15"/>
+    </svg>
+    <figcaption>{caption}</figcaption>
+  </figure>
+}
+
+view Squares(plan: Plan, spots: [Spot]) {
+  <rect class="floor" width={plan.columns} height={plan.rows}/>
+  for spot in spots key spot {
+    if plan.at(spot) is some(square) and square is not :aisle {
       <rect
         class={class_of(square)}
         x={F64(spot.column) + 0.06}
         y={F64(spot.row) + 0.06}
         width="0.88"
         height="0.88"
-        rx="0.12"
+        rx={if square is :pillar { 0.44 } else { 0.12 }}
       />
     }
-  </svg>
+  }
 }
 
-pub table class_of(square: Square) -> Literal {
-  :aisle             => "aisle"
-  :pillar            => "pillar"
-  :exit              => "exit"
-  :free_booth        => "free"
-  :assigned_booth(_) => "assigned"
+pub fn class_of(square: Square) -> Literal {
+  match square {
+    :aisle => "aisle"
+    :pillar => "pillar"
+    :exit => "exit"
+    :free_booth => "free"
+    :assigned_booth(id) => if id == someone_else { "taken" } else { "assigned" }
+  }
 }

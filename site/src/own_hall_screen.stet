@@ -1,0 +1,159 @@
+// A hall as an exhibitor sees it, where they answer if a revision asks for their corner.
+import calls
+import icons { Icon }
+import widgets/dialog
+import widgets/tabs
+import ../../share/corners { How }
+import ../../share/drawing
+import ../../share/plan { Plan, Spot }
+import ../../src/booths { OwnHall, Request }
+import ./floor_map { FloorMap, Legend }
+import ./layout { Shell }
+import ./own_halls { booth_words }
+import ./plan_parts { SquareDetails }
+import ./reason_dialog { ReasonDialog }
+import ./survey { Survey }
+import ./thumbnail { CloseUp }
+
+table Showing | title: Str {
+  proposal    | "Proposed revision"
+  plan        | "Approved plan"
+}
+
+view OwnHallScreen(id: Text) at "/booths/{id}" in Shell {
+  live hall = await Server.booths.open(id)
+  var showing = Showing.proposal
+
+  <title>{@hall.name}</title>
+  <header>
+    <hgroup>
+      <h1>{@hall.name}</h1>
+      <p>{booth_words(@hall)}</p>
+    </hgroup>
+  </header>
+  if @hall.proposal is some(proposal) {
+    for request in @hall.requests key request.question.spot {
+      <RequestCard hall={@hall} proposal={proposal} request={request}/>
+    }
+    <div class="stack">
+      <tabs.Tabs
+        id="drawing"
+        aria-label="Drawings"
+        items={Showing.all}
+        selected={@showing}
+        on.select={@showing = value}
+      >
+        view label(tab) { {tab.title} }
+      </tabs.Tabs>
+      <tabs.Panel id="drawing">
+        <OwnMap
+          key={id}
+          hall={@hall}
+          proposal={if @showing is :proposal { some(proposal) } else { none }}
+        />
+      </tabs.Panel>
+    </div>
+  } else {
+    <OwnMap key={id} hall={@hall} proposal={none}/>
+  }
+}
+
+view OwnMap(hall: OwnHall, proposal: Plan?) {
+  live names = Map.of([hall.exhibitor_id], id => (id, hall.exhibitor_name))
+  live survey = Survey(proposal else hall.plan, hall.walk_limit, @names)
+  live asked = hall.requests.map(request => request.question.spot)
+  var selected: Spot? = (@asked + hall.booths).first()
+
+  <div class="workspace">
+    <div class="stack">
+      <FloorMap
+        survey={@survey}
+        label="Floor plan"
+        selected={edit @selected}
+        changed={drawing.differences(hall.plan, @survey.plan).map(change => change.spot)}
+        losing={if proposal is none { [] } else { @asked }}
+      />
+      <Legend shows_changes={proposal is not none} is_for_exhibitor={true}/>
+    </div>
+    <aside><SquareDetails survey={@survey} selected={@selected}/></aside>
+  </div>
+}
+
+view RequestCard(hall: OwnHall, proposal: Plan, request: Request) {
+  live decision = calls.deciding_on(request.question)
+  live spot = request.question.spot
+  live verdict = request.question.verdict
+  var is_objecting = false
+
+  fn consent() {
+    detail = "{consequence(request.how)} You can change your mind until the fire officer approves."
+    if await dialog.confirm(
+      "Give up your corner at {@spot.label()}?",
+      detail: detail,
+      accept: "Give it up",
+    ) {
+      await Server.booths.consent(@decision.seen)
+    }
+  }
+
+  <article class="card request" class.unanswered={@verdict is none}>
+    <div class="row close-ups">
+      <CloseUp plan={hall.plan} middle={@spot} caption="Now"/>
+      <Icon name={icons.arrow_right} class="muted"/>
+      <CloseUp plan={proposal} middle={@spot} caption="Proposed"/>
+    </div>
+    <div class="stack">
+      <h2>"Sales is asking for your corner at {@spot.label()}"</h2>
+      <p>{consequence(request.how)} " " {what_is_left(hall, proposal)}</p>
+      <div role="status">
+        match @verdict {
+          none => <p class="muted">"You keep your corner unless you consent."</p>
+          some(:consent) => <p class="status success">
+            "You've consented. If the revision is edited, you'll be asked again."
+          </p>
+          some(:objection) => <p class="status danger">
+            "You've objected, so this revision can't be approved."
+          </p>
+        }
+        if request.reason is some(reason) { <blockquote>{reason}</blockquote> }
+      </div>
+    </div>
+    <div class="row">
+      if @verdict is not some(:objection) {
+        <button aria-label="Object for {@spot.label()}" on.click={@is_objecting = true}>
+          "Object"
+        </button>
+      }
+      if @verdict is not some(:consent) {
+        <button aria-label="Consent for {@spot.label()}" on.click={await consent()}>
+          "Consent"
+        </button>
+      }
+    </div>
+    if @is_objecting {
+      <ReasonDialog
+        title="Object to losing {@spot.label()}?"
+        hint="The center's staff will see this, and other exhibitors won't."
+        accept="Send objection"
+        on.send={await Server.booths.object(@decision.seen, value)}
+        on.close={@is_objecting = false}
+      />
+    }
+  </article>
+}
+
+table consequence(how: How) -> Str {
+  :closed_in  => "The booth would stay yours, but without aisles on two adjoining sides."
+  :removed    => "The booth would be removed."
+  :emptied    => "The booth would no longer be yours."
+  :reassigned => "The booth would go to another exhibitor."
+}
+
+// An exhibitor who is being moved needs to know where to, and one who is left with nothing even
+// more so.
+fn what_is_left(hall: OwnHall, proposal: Plan) -> Text {
+  left = proposal.booths_of(hall.exhibitor_id)
+  gained = left.filter(spot => not hall.booths.has(spot))
+  if left.is_empty() { return "You would have no booth in this hall." }
+  if gained.is_empty() { "" } else { "You would be given {plan.listed(gained)}." }
+}

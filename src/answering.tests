@@ -1,0 +1,97 @@
+// Scenes in which an exhibitor looks at their booths and answers, on the page.
+import test_tabs { css, role }
+import server/scenarios { becomes_true, wait }
+import ./account { joined }
+import ./main { play }
+import ./map { square }
+import ./show { approved_show, show_in_review }
+import ./history
+
+with scenarios, test_tabs
+
+test "an exhibitor's first screen lists their booths, and what needs an answer" {
+  play(() => {
+    show = approved_show()
+    expect joined("mal").open_tab("/").has_text(css(".empty"), "You have no booth yet.")
+    show.paint("C3", :assigned_booth(show.acme_id))
+    show.send()
+    show.approve()
+    show.paint("A3", :free_booth)
+    show.send()
+
+    cards = css(".cards li")
+    expect show.bolt.open_tab("/").texts(cards) == ["East Corner booth D3"]
+    tab = show.acme.open_tab("/")
+    expect tab.texts(cards) == ["East Corner booth B3 · Booth C3 1 corner needs your answer"]
+    show.consent(show.acme)
+    expect becomes_true(2s, () => tab.is_visible("You've answered"))
+  })
+}
+
+test "an exhibitor compares the two drawings, objects, and then consents" {
+  play(() => {
+    show = show_in_review()
+    tab = show.acme.open_tab("/")
+    tab.click("East")
+    expect tab.texts(css(".request h2")) == ["Sales is asking for your corner at B3"]
+    expect tab.name_of(square("B3")) == "B3, Booth, Acme, 3 squares to an exit"
+    expect tab.name_of(square("D3")) == "D3, Booth, Another exhibitor, 3 squares to an exit"
+    expect tab.count(css("[role=gridcell].losing")) == 1
+    expect tab.count(css("figure:first-of-type .free")) == 1
+    expect tab.count(css("figure:last-of-type .free")) == 2
+    tab.click(role(:tab, "Approved plan"))
+    expect tab.name_of(square("B3")) == "B3, Corner booth, Acme, 3 squares to an exit"
+
+    tab.click("Object for B3")
+    tab.type("Reason", "We paid for it.")
+    tab.click("Send objection")
+    expect tab.is_visible("We paid for it.") and show.hall().status is :objected
+    wait(1s)
+    tab.click("Consent for B3")
+    tab.click("Give it up")
+    expect tab.has_text(css(".request"), "You've consented.")
+    expect not tab.is_visible("We paid for it.") and show.hall().status is :awaiting
+  })
+}
+
+test "an exhibitor is told where they would be moved to, or that they'd have nothing" {
+  play(() => {
+    show = approved_show()
+    show.paint("B3", :free_booth)
+    show.paint("D3", :assigned_booth(show.acme_id))
+    show.send()
+    expect show.acme.open_tab("/booths/{show.hall_id}")
+      .is_visible("The booth would no longer be yours. You would be given D3.")
+    expect show.bolt.open_tab("/booths/{show.hall_id}")
+      .is_visible("The booth would go to another exhibitor. You would have no booth in this hall.")
+  })
+}
+
+test "a consent isn't given to a drawing that was swapped while the question was open" {
+  play(() => {
+    show = show_in_review()
+    tab = show.acme.open_tab("/booths/{show.hall_id}")
+    tab.click("Consent for B3")
+    tab.hide()
+    show.paint("B3", :pillar)
+    show.send()
+    tab.show()
+    wait(2s)
+    tab.click("Give it up")
+    expect tab.has_text(css("body"), "changed since") and show.hall().replies.is_empty()
+  })
+}
+
+test "a consent is recorded once, whatever the network does" {
+  play(() => {
+    show = show_in_review()
+    tab = show.acme.open_tab("/booths/{show.hall_id}")
+    tab.click("Consent for B3")
+    tab.set_network(each(:lost_request(1), :lost_reply(1), :repeat(5s)))
+    tab.click("Give it up")
+    wait(45s)
+    lines = show.sam.send(Server.history.of_hall(show.hall_id, none)).lines
+    expect lines.count(line => line.event is :consented(_)) == 1
+    expect tab.has_text(css(".request"), "You've consented.")
+  })
+}
