@@ -136,3 +136,23 @@ test "sales is warned before a save cancels the consents" {
     ]
   })
 }
+
+test "the fire officer is shown exits and pillars that move, and ordinary booths that are lost" {
+  play(() => {
+    show = approved_show()
+    show.paint("C3", :assigned_booth(show.bolt_id))
+    show.send()
+    show.approve()
+    show.paint("C5", :aisle)
+    show.paint("B5", :exit)
+    show.paint("C2", :aisle)
+    show.paint("C3", :free_booth)
+    show.paint("B3", :free_booth)
+    expect show.fay.open_tab("/halls/{show.hall_id}").texts(css(".notable li")) == [
+      "Adds an exit at B5.",
+      "Removes the exit at C5.",
+      "Removes the pillar at C2.",
+      "Bolt loses C3, which isn't a corner.",
+    ]
+  })
+}

@@ -44,7 +44,7 @@ view Count(title: Str, now: Int, was: Int?) {
 pub view SquareDetails(survey: Survey, selected: Spot?, children: view()) {
   live tile = if selected is some(spot) { survey.tile(spot) } else { none }
 
-  <section class="card stack details" aria-label="Picked square">
+  <section class="card stack" aria-label="Picked square">
     if @tile is some(tile) {
       <div class="facts">
         <h2>"{tile.title()} {tile.spot.label()}"</h2>

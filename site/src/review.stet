@@ -10,14 +10,22 @@ import ../../src/roles { Duty }
 import ./checks { Check, CornerCheck, WalkCheck }
 import ./reason_dialog { ReasonDialog }
 import ./survey { Survey }
+import ./what_changes { WhatChanges }
 
 pub view Review(hall: Detail, duties: [Duty], survey: Survey, is_saved: Bool, on.pick: Spot) {
   live has_changes = hall.status is not :settled | :unplanned
+  live is_begun = @has_changes or not is_saved
   live is_asking = hall.is_in_review and is_saved
 
   <section class="card stack review" aria-label="Review">
-    if @has_changes or not is_saved {
-      <h2>"Revision {hall.approvals + 1}"</h2>
+    <h2>
+      if @is_begun { "Revision {hall.approvals + 1}" } else { "No changes" }
+    </h2>
+    if duties.has(:draw) {
+      <SalesButtons hall={hall} is_offered={@has_changes and is_saved}/>
+    }
+    if duties.has(:approve) { <OfficerButtons hall={hall}/> }
+    if @is_begun {
       <WalkCheck survey={survey} on.pick={on.pick(value)}/>
       <CornerCheck
         hall={hall}
@@ -26,8 +34,8 @@ pub view Review(hall: Detail, duties: [Duty], survey: Survey, is_saved: Bool, on
         on.pick={on.pick(value)}
       />
       <OfficerCheck hall={hall} is_asking={@is_asking}/>
+      <WhatChanges before={hall.plan} after={survey.plan} names={hall.names}/>
     } else {
-      <h2>"No changes"</h2>
       <p class="muted">
         if hall.approvals > 0 { "This is the approved plan. " }
         if duties.has(:draw) {
@@ -37,10 +45,6 @@ pub view Review(hall: Detail, duties: [Duty], survey: Survey, is_saved: Bool, on
         }
       </p>
     }
-    if duties.has(:draw) {
-      <SalesButtons hall={hall} is_offered={@has_changes and is_saved}/>
-    }
-    if duties.has(:approve) { <OfficerButtons hall={hall}/> }
   </section>
 }
 
@@ -79,7 +83,7 @@ view SalesButtons(hall: Detail, is_offered: Bool) {
   }
 
   if not is_offered { return }
-  <div class="row">
+  <div class="row buttons">
     if not hall.is_in_review {
       <button
         class="primary"
@@ -92,7 +96,7 @@ view SalesButtons(hall: Detail, is_offered: Bool) {
         "Send for review"
       </button>
     }
-    <button class="ghost" on.click={await discard()}>"Discard revision"</button>
+    <button on.click={await discard()}>"Discard revision"</button>
   </div>
 }
 
@@ -110,7 +114,7 @@ view OfficerButtons(hall: Detail) {
   }
 
   if hall.is_in_review {
-    <div class="row">
+    <div class="row buttons">
       <button class="primary" disabled={hall.status is not :ready} on.click={await approve()}>
         "Approve revision"
       </button>

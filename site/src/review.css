@@ -1,0 +1,1 @@
+.buttons { --gap: .4rem }

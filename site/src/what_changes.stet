@@ -1,0 +1,36 @@
+// The changes that need nobody's consent, but that are easy to miss on the map and matter a lot.
+import ../../share/corners
+import ../../share/drawing
+import ../../share/plan { listed, Plan }
+
+fn notable_changes(before: Plan, after: Plan, names: Map<Text, Text>) -> List<Text> {
+  changes = drawing.differences(before, after)
+  var notes = List<Text>()
+
+  opened = changes.filter(change => change.now is :exit).map(change => change.spot)
+  if not opened.is_empty() { notes.push("Adds an exit at {listed(opened)}.") }
+  closed = changes.filter(change => change.was is :exit).map(change => change.spot)
+  if not closed.is_empty() { notes.push("Removes the exit at {listed(closed)}.") }
+  cleared = changes.filter(change => change.was is :pillar).map(change => change.spot)
+  if not cleared.is_empty() { notes.push("Removes the pillar at {listed(cleared)}.") }
+
+  for change in changes {
+    if change.was is :assigned_booth(id) and not corners.is_corner(before, change.spot) {
+      notes.push("{names.get(id) else ""} loses {change.spot.label()}, which isn't a corner.")
+    }
+  }
+
+  notes
+}
+
+pub view WhatChanges(before: Plan, after: Plan, names: Map<Text, Text>) {
+  live notes = notable_changes(before, after, names)
+
+  if @notes.is_empty() { return }
+  <div class="notable">
+    <h3>"Also in this revision"</h3>
+    <ul>
+      for note in @notes { <li class="muted">{note}</li> }
+    </ul>
+  </div>
+}
