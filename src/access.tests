@@ -53,6 +53,7 @@ fn set_up_users(name: Str) -> Customer {
       "/_calls/halls/*",
       "/_calls/history/*",
       "/_calls/people/*",
+      "/_calls/plans/*",
       "/_calls/revisions/*",
     ],
     refused: [

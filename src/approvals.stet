@@ -6,12 +6,20 @@ import ./entry { Reason }
 import ./hall { WalkLimit }
 import ./history
 import ./revisions { hall_as_seen, Stamp }
-import ./state { State }
+import ./state { ApprovedPlan, State }
 
 export mutation approve(edit db: State, edit tx: Tx, seen: Seen<Stamp>) {
   id = seen.value.hall_id
   var hall = hall_as_seen(db, tx, seen, :approve)
   hall.approve()
+  approved = ApprovedPlan {
+    plan: hall.plan,
+    walk_limit: hall.walk_limit,
+    officer_id: tx.user_id,
+    at: tx.now,
+  }
+
+  db.approved_plans.insert((id, hall.approvals), approved)
   history.record(edit db, edit tx, id, hall.approvals, :approved)
   db.halls.put(id, hall)
 }

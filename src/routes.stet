@@ -8,6 +8,7 @@ import ./booths
 import ./halls
 import ./history
 import ./people
+import ./plans
 import ./reset
 import ./revisions
 import ./state { database }
@@ -27,6 +28,7 @@ pub fn add(edit router: backend.Router) {
   halls.add_routes(edit router)
   history.add_routes(edit router)
   people.add_routes(edit router)
+  plans.add_routes(edit router)
   reset.add_routes(edit router)
   revisions.add_routes(edit router)
   backend.add_sign_out(edit router, database)

@@ -4,6 +4,7 @@ import server/members
 import server/private_rows { Private }
 import server/saved_state
 import server/store
+import ../share/plan { Plan }
 import ../share/walks
 import ./entry { Entry }
 import ./hall { Hall }
@@ -14,10 +15,15 @@ import ./roles { Role }
 pub type UserName = Text
   where not it.is_blank() and it.char_count() <= 100, "Enter a name of up to 100 characters."
 
+pub data ApprovedPlan { plan: Plan, walk_limit: Int, officer_id: Text, at: Moment }
+
 pub type State {
   // By user id. An exhibitor's name is their company's.
   pub names: store.Table<Text, UserName> = store.Table(),
   pub halls: store.Table<Text, Hall> = store.Table(),  // by id
+
+  // By the hall's id and the revision's number. A hall's last one is a copy of its plan.
+  pub approved_plans: store.Table<(Text, Int), ApprovedPlan> = store.Table(),
 
   // By the hall's id and then the entry's. Each belongs to the person who made it.
   pub history: store.Table<(Text, Text), Private<Entry>> = store.Table(),
@@ -45,7 +51,7 @@ pub State is saved_state.Stored {
   // This runs after every change, whichever mutation, job or sign-up made it. If a rule is broken,
   // nothing is saved. state.tests breaks each one on purpose.
   fn rules(before: State, after: State, edit tx: saved_state.Tx) {
-    State { names, halls, history } = after
+    State { names, halls, approved_plans, history } = after
     role = roles.with_rank(tx.role)
 
     only_own_name = names.all_changes(before.names, (member_id, _, _) => member_id == tx.user_id)
@@ -113,6 +119,13 @@ pub State is saved_state.Stored {
       halls.all_changes(before.halls, (_, was, now) => hall_rules.keeps_approved_hall(was, now)),
     )
     proved require kept_halls
+
+    are_plans_kept = approved_plans.all_changes(before.approved_plans, (key, was, now) => {
+      (none, some(approved), some(hall)) = (was, now, halls.get(key.0)) else return false
+      role == :fire_officer and key.1 == hall.approvals and approved.plan == hall.plan
+    })
+
+    tx.guard_rule("an approved plan is kept as it was approved", are_plans_kept)
 
     is_history_kept = history.all_changes(before.history, (key, was, now) => match (was, now) {
       (none, some(entry)) => entry.owner == tx.user_id

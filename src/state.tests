@@ -146,3 +146,23 @@ test "a hall's history is only added to, and in one's own name" {
   reworded = Private("sam", Entry { at: Moment.epoch(), revision: 1, event: :approved })
   expect broken_rule(before, "sam", :sales, db => db.history.put(("east", "1"), reworded)) != ""
 }
+
+test "an approved plan is kept as it was approved" {
+  kept = ApprovedPlan {
+    plan: approved_hall().plan,
+    walk_limit: 5,
+    officer_id: "b",
+    at: Moment.epoch(),
+  }
+
+  other = ApprovedPlan { ..kept, plan: hall_in_review().revision }
+  var before = with_hall(approved_hall())
+  expect broken_rule(before, "b", :fire_officer, db => db.approved_plans.put(("east", 1), kept))
+    == ""
+  expect broken_rule(before, "b", :admin, db => db.approved_plans.put(("east", 1), kept)) != ""
+  expect broken_rule(before, "b", :fire_officer, db => db.approved_plans.put(("east", 1), other))
+    != ""
+
+  before.approved_plans.put(("east", 1), kept)
+  expect broken_rule(before, "b", :fire_officer, db => db.approved_plans.remove(("east", 1))) != ""
+}

@@ -4,12 +4,14 @@ import calls { CallError }
 import site
 import ./layout { Layout }
 import ./account_screen
+import ./booths_screen
 import ./history_screen
 import ./home_screen
 import ./new_hall_screen
 import ./own_hall_screen
 import ./people_screen
 import ./revision_screen
+import ./plan_screen
 import ./reset_screens
 import ./sign_in { SignInForm }
 

@@ -36,6 +36,8 @@ pub view HallLayout(id: Text, children: view()) at "/halls/{id}" in Shell {
 
 table Part | title: Str {
   revision | "Revision"
+  booths   | "Booths"
+  plan     | "Approved plan"
   history  | "History"
 }
 

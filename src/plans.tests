@@ -1,0 +1,53 @@
+import test_tabs { css, role }
+import server/scenarios
+import ./main { play }
+import ./map { figures }
+import ./show { approved_show, drafted_show, show_in_review }
+
+with scenarios, test_tabs
+
+test "a hall has no approved plan until the fire officer approves one" {
+  play(() => {
+    show = drafted_show()
+    tab = show.sam.open_tab("/halls/{show.hall_id}/plan")
+    expect tab.is_visible("The fire officer hasn't approved a plan for this hall yet.")
+  })
+}
+
+test "the plan in force leaves out the draft, and earlier plans can still be opened" {
+  play(() => {
+    show = show_in_review()
+    for exhibitor in [copy show.acme, copy show.bolt] { show.consent(exhibitor) }
+    show.approve()
+    show.paint("A1", :pillar)
+    show.paint("E4", :free_booth)
+
+    tab = show.sam.open_tab("/halls/{show.hall_id}")
+    tab.click(role(:tab, "Approved plan"))
+    expect tab.is_visible("Plan 2 is in force")
+      and figures(tab) == ["5", "2", "0", "4 of 6 allowed"]
+    expect tab.texts(css(".approvals li > span")) == ["5 booths", "3 booths"]
+    tab.click("Plan 1")
+    expect tab.is_visible("Plan 1 has been replaced")
+    expect figures(tab) == ["3", "2", "2", "3 of 6 allowed"]
+    tab.visit("/halls/{show.hall_id}/plan?number=3")
+    expect tab.is_visible("This hall has no plan 3.")
+  })
+}
+
+test "the table of booths has each one's exhibitor, kind and walk" {
+  play(() => {
+    show = approved_show()
+    show.paint("C1", :free_booth)
+    tab = show.fay.open_tab("/halls/{show.hall_id}/booths")
+    expect tab.is_visible("These are the booths of revision 2, which hasn't been approved.")
+    expect tab.texts(css("tbody tr")) == [
+      "B3 Acme Corner 3 Passes",
+      "C1 Not assigned In line 8 Fails",
+      "C3 Not assigned In line 2 Passes",
+      "D3 Bolt Corner 3 Passes",
+    ]
+    tab.type(css("input[type=search]"), "bolt")
+    expect test_tabs.becomes_true(2s, () => tab.count(css("tbody tr")) == 1)
+  })
+}
