@@ -1,5 +1,5 @@
 // The center's halls, as its staff see them.
-import calls
+import calls { Edit, Seen }
 import unicode
 import server/backend { Tx, User }
 import ../share/corners
@@ -10,6 +10,7 @@ import ./account
 import ./hall { Hall, HallName, Verdict, WalkLimit }
 import ./history
 import ./layouts { Layout }
+import ./revisions { Stamp }
 import ./state { State }
 
 // The drawing and its figures are the revision's.
@@ -104,6 +105,30 @@ export mutation add(edit db: State, edit tx: Tx, wanted: NewHall) -> Text {
   db.halls.insert(id, Hall(wanted.name, wanted.walk_limit, drawing))
   history.record(edit db, edit tx, id, 1, :added(wanted.walk_limit))
   id
+}
+
+export mutation rename(edit db: State, edit tx: Tx, id: Text, name: Edit<HallName>) -> HallName {
+  hall = access.hall(db, tx.role, id, :draw)
+  new_name = name.over(hall.name)
+  if new_name != hall.name {
+    check_name_is_free(db, id, new_name)
+    history.record(edit db, edit tx, id, hall.revision_number(), :renamed(hall.name))
+    db.halls.put(id, Hall { ..hall, name: new_name })
+  }
+
+  new_name
+}
+
+// This is for a hall that was added by mistake, in which nothing has been promised to anyone.
+export mutation delete(edit db: State, edit tx: Tx, seen: Seen<Stamp>) {
+  id = seen.value.hall_id
+  hall = revisions.hall_as_seen(db, tx, seen, :draw)
+  if hall.approvals > 0 {
+    fail calls.invalid("A hall that has an approved plan can't be deleted.")
+  }
+
+  db.halls.remove(id)
+  for key in db.history.all().under(id).keys() { db.history.remove(key) }
 }
 
 // An exhibitor knows a hall only by its name, so no two may share one.

@@ -1,8 +1,9 @@
-import test_tabs { css }
+import test_tabs { css, role }
 import server/scenarios { anonymous }
 import ./account { joined }
 import ./main { play }
 import ./people { invited }
+import ./show { approved_show, drafted_show }
 
 test "only the center's staff can list the halls" with scenarios {
   play(() => {
@@ -44,5 +45,67 @@ test "a new hall is listed with its booths and corners" with scenarios, test_tab
     // There are twelve blocks, each of eight booths with four corners.
     expect tab.texts(css(".cards li")) == ["East 96 booths · 0 assigned · 48 corners Draft"]
     expect tab.count(css("svg .free")) == 96 and tab.count(css("svg .exit")) == 4
+  })
+}
+
+test "a hall is renamed, but not to another's name" with scenarios, test_tabs {
+  play(() => {
+    show = approved_show()
+    _ = show.sam.send(Server.halls.add(new_hall("West")))
+    tab = show.sam.open_tab("/halls/{show.hall_id}")
+    tab.click("Hall settings")
+    expect tab.texts(role(:menuitem)) == ["Rename hall"]
+    tab.click("Rename hall")
+    tab.type("Name", "west")
+    tab.click("Rename")
+    expect tab.has_text(css("dialog"), "Another hall has that name.")
+    tab.type("Name", "North")
+    tab.click("Rename")
+    expect tab.texts(css("h1")) == ["North Approved"]
+  })
+}
+
+test "a hall is only deleted before its first approval" with scenarios, test_tabs {
+  play(() => {
+    (kept, mistake) = (approved_show(), drafted_show("2"))
+    expect kept.sam.send(Server.halls.delete(kept.seen())) fails e
+      and e.message == "A hall that has an approved plan can't be deleted."
+    expect mistake.fay.send(Server.halls.delete(mistake.seen())) fails e and e.kind is :forbidden
+
+    tab = mistake.sam.open_tab("/halls/{mistake.hall_id}")
+    tab.click("Hall settings")
+    tab.click("Delete hall")
+    tab.click("Delete")
+    expect tab.address() == "/"
+    expect tab.texts(css(".cards li")) == ["East 3 booths · 2 assigned · 2 corners Approved"]
+  })
+}
+
+test "the fire officer lowers the allowed walk, as far as the plan in force allows"
+    with scenarios, test_tabs {
+  play(() => {
+    show = approved_show()
+    tab = show.fay.open_tab("/halls/{show.hall_id}")
+    tab.click("Lower the allowed walk")
+    tab.type("New limit, in squares", "2")
+    tab.click("Lower it for good")
+    expect tab.is_visible("The approved plan would fail at B3 and D3. Have it redrawn first.")
+    tab.type("New limit, in squares", "3")
+    tab.click("Lower it for good")
+    expect tab.has_text(css("hgroup"), "within 3 squares of an exit")
+  })
+}
+
+test "the halls that wait for the fire officer come first" with scenarios, test_tabs {
+  play(() => {
+    show = drafted_show()
+    for name in ["West", "North"] { _ = show.sam.send(Server.halls.add(new_hall(name))) }
+    show.send()
+    tab = show.fay.open_tab("/")
+    expect tab.texts(css(".cards h2")) == ["East", "North", "West"]
+    expect tab.texts(css(".cards .badge"))
+      == ["With the fire officer", "No plan yet", "No plan yet"]
+    expect tab.is_visible("1 revision is waiting for the fire officer.")
+    expect not tab.is_visible("Add a hall")
   })
 }

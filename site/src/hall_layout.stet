@@ -1,13 +1,16 @@
 // What goes around each of a hall's screens, for the center's staff.
 import router
 import widgets/tabs
+import ../../src/account
 import ../../src/halls
+import ./hall_settings { HallSettings }
 import ./home_screen { StatusBadge }
 import ./layout { Shell }
 import ./survey { squares }
 
 pub view HallLayout(id: Text, children: view()) at "/halls/{id}" in Shell {
   live hall = await Server.halls.open(id)
+  live me = await Server.account.me()
   live part = Part.from_name(router.segments().get(2) else "") else Part.revision
 
   <title>{@hall.name}</title>
@@ -19,6 +22,7 @@ pub view HallLayout(id: Text, children: view()) at "/halls/{id}" in Shell {
         "Every booth must be within {squares(@hall.walk_limit)} of an exit"
       </p>
     </hgroup>
+    <HallSettings key={id} hall={@hall} duties={@me.duties}/>
   </header>
   <div class="stack">
     <tabs.Tabs

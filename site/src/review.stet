@@ -63,7 +63,7 @@ view OfficerCheck(hall: Detail, is_asking: Bool) {
   </Check>
 }
 
-fn stamp(hall: Detail) -> Stamp { Stamp { hall_id: hall.id, version: hall.version } }
+pub fn stamp(hall: Detail) -> Stamp { Stamp { hall_id: hall.id, version: hall.version } }
 
 // This view stays while its buttons are hidden, so that it notices a colleague's save meanwhile.
 view SalesButtons(hall: Detail, is_offered: Bool) {
