@@ -5,13 +5,16 @@ import ./access
 import ./entry { Reason }
 import ./hall { WalkLimit }
 import ./history
+import ./notices
 import ./revisions { hall_as_seen, Stamp }
 import ./state { ApprovedPlan, State }
 
 export mutation approve(edit db: State, edit tx: Tx, seen: Seen<Stamp>) {
   id = seen.value.hall_id
   var hall = hall_as_seen(db, tx, seen, :approve)
+  replaced = copy hall.plan
   hall.approve()
+  notices.tell_of_changed_booths(edit tx, id, replaced, hall.plan)
   approved = ApprovedPlan {
     plan: hall.plan,
     walk_limit: hall.walk_limit,

@@ -6,6 +6,7 @@ import ../share/drawing { Change }
 import ./access
 import ./hall { Hall }
 import ./history
+import ./notices
 import ./roles { Duty, Role }
 import ./state { State }
 
@@ -66,6 +67,7 @@ export mutation send(edit db: State, edit tx: Tx, seen: Seen<Stamp>) {
   id = seen.value.hall_id
   var hall = hall_as_seen(db, tx, seen, :draw)
   hall.send_for_review()
+  notices.ask_exhibitors(edit tx, id, hall)
   history.record(edit db, edit tx, id, hall.revision_number(), :sent(hall.losses().size))
   db.halls.put(id, hall)
 }

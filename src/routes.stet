@@ -7,6 +7,7 @@ import ./approvals
 import ./booths
 import ./halls
 import ./history
+import ./notices
 import ./people
 import ./plans
 import ./reset
@@ -34,6 +35,7 @@ pub fn add(edit router: backend.Router) {
   backend.add_sign_out(edit router, database)
   router.background(() => account_mail.send_codes(database))
   router.background(() => account_mail.send_links(database))
+  router.background(() => notices.send_all())
 }
 
 // Says who sent each request.

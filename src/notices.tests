@@ -1,0 +1,57 @@
+import server/scenarios { Checkpoint, checkpoint, last_as_reply, wait }
+import ./account { address_of }
+import ./main { play }
+import ./show { approved_show, Show }
+
+with scenarios
+
+// An approved show, whose mail has all been sent.
+fn quiet_show() -> (Show, Checkpoint) {
+  show = approved_show()
+  wait(1m)
+  (show, checkpoint())
+}
+
+// The first line of each mail to them.
+fn mail_to(name: Str, since: Checkpoint) -> List<Text> {
+  wait(1m)
+  since.outgoing_calls("MAIL {address_of(name)}")
+    .map(call => Text(last_as_reply([call]).body.lines()[0]))
+}
+
+test "only the exhibitor who would lose a corner is mailed, each time that they're asked" {
+  play(() => {
+    (show, since) = quiet_show()
+    show.paint("A3", :free_booth)
+    expect mail_to("Acme", since).is_empty()
+    show.send()
+    asking = "A revision of East would take your corner at B3."
+    expect mail_to("Acme", since) == [asking]
+    expect last_as_reply(since.outgoing_calls("MAIL acme@example.com"))
+      .contains("https://app.example/booths/{show.hall_id}")
+
+    show.paint("A1", :pillar)
+    show.send()
+    expect mail_to("Acme", since) == [asking, asking] and mail_to("Bolt", since).is_empty()
+  })
+}
+
+test "exhibitors hear when an approval gives them a booth or takes one away" {
+  play(() => {
+    (show, since) = quiet_show()
+    show.paint("D3", :assigned_booth(show.acme_id))
+    show.send()
+    show.consent(show.bolt)
+    show.approve()
+    expect mail_to("Acme", since) == ["In East, you now have B3 and D3."]
+    expect mail_to("Bolt", since).last() == "You no longer have a booth in East."
+  })
+}
+
+test "no mail asks about a drawing that has been edited since" {
+  var asking = hall.hall_in_review()
+  notice = Notice { hall_id: "east", exhibitor: "a", topic: :asked(asking.version) }
+  expect words(notice, asking, "https://app.example") is not none
+  asking.discard_revision()
+  expect words(notice, asking, "https://app.example") is none
+}
