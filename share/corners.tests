@@ -1,7 +1,7 @@
-import ./plan { at, drawn, labels }
+import ./plan { at, labels }
 
 test "a corner has aisles on two adjoining sides" {
-  plan = drawn([
+  plan = Plan.drawn([
     "o.o.o",
     "#.#.E",
     "ooo.o",
@@ -14,10 +14,10 @@ test "a corner has aisles on two adjoining sides" {
   expect not is_corner(plan, at("D4"))
 }
 
-const promised = drawn(["....", ".ab#", "....", "E..."])
+const promised = Plan.drawn(["....", ".ab#", "....", "E..."])
 
 fn lost_by(second_row: Str) -> List<(Text, Text, How)> {
-  after = drawn(["....", second_row, "....", "E..."])
+  after = Plan.drawn(["....", second_row, "....", "E..."])
   losses(promised, after).map((spot, loss) => (spot.label(), loss.exhibitor, loss.how))
 }
 

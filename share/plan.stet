@@ -76,6 +76,27 @@ pub fn Plan.bare(columns: ColumnCount, rows: RowCount) -> Plan {
   Plan { columns, rows, squares }
 }
 
+// Reads a plan that's drawn in text. "." is an aisle, "#" a pillar, "E" an exit and "o" a free
+// booth. Any other letter is a booth that's assigned to the exhibitor with that id.
+pub fn Plan.drawn(lines: [Str]) -> Plan {
+  var plan = Plan.bare(lines[0].size, lines.size)
+  for row, line in lines {
+    for column, byte in line.bytes { plan.squares[Spot { column, row }] = square_for(byte) }
+  }
+
+  plan
+}
+
+fn square_for(byte: u8) -> Square {
+  match byte {
+    '.' => :aisle
+    '#' => :pillar
+    'E' => :exit
+    'o' => :free_booth
+    else => :assigned_booth("{Char(byte)}")
+  }
+}
+
 // Returns none beyond the walls. Test the result with `is some(:exit)` and not `== some(:exit)`,
 // which Stet 56 takes to be true of any square when it runs in a page.
 pub fn Plan.at(self, spot: Spot) -> Square? { @squares.get(spot) }

@@ -1,24 +1,3 @@
-// Reads a plan that's drawn in text. "." is an aisle, "#" a pillar, "E" an exit and "o" a free
-// booth. Any other letter is a booth that's assigned to the exhibitor with that id.
-pub fn drawn(lines: [Str]) -> Plan {
-  var plan = Plan.bare(lines[0].size, lines.size)
-  for row, line in lines {
-    for column, byte in line.bytes { plan.squares[Spot { column, row }] = square_for(byte) }
-  }
-
-  plan
-}
-
-fn square_for(byte: u8) -> Square {
-  match byte {
-    '.' => :aisle
-    '#' => :pillar
-    'E' => :exit
-    'o' => :free_booth
-    else => :assigned_booth("{Char(byte)}")
-  }
-}
-
 // The spot that has this label.
 pub fn at(label: Str) -> Spot {
   Spot { column: Int(label[0]) - 65, row: (label[1..].to_int() else panic("no row")) - 1 }
@@ -35,13 +14,13 @@ expect listed(at("C4").neighbors()) == "C3, B4, D4 and C5"
 expect listed(Plan.bare(4, 4).squares.keys()) == "A1, B1, C1, D1, A2 and 11 more"
 
 test "a plan lists its booths in reading order" {
-  plan = drawn(["E..a", ".o#.", "ba..", "...."])
+  plan = Plan.drawn(["E..a", ".o#.", "ba..", "...."])
   expect labels(plan.booths()) == ["D1", "B2", "A3", "B3"]
   expect labels(plan.booths_of("a")) == ["D1", "B3"]
   expect plan.at(at("E1")) is none
 }
 
 test "an exhibitor sees which booths are assigned, but only their own by name" {
-  expect drawn(["E..a", ".o#.", "bc..", "...."]).as_seen_by("b")
-    == drawn(["E..?", ".o#.", "b?..", "...."])
+  expect Plan.drawn(["E..a", ".o#.", "bc..", "...."]).as_seen_by("b")
+    == Plan.drawn(["E..?", ".o#.", "b?..", "...."])
 }

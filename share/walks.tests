@@ -1,6 +1,6 @@
-import ./plan { at, drawn, labels, Square }
+import ./plan { at, labels, Square }
 
-const winding = drawn([
+const winding = Plan.drawn([
   "Eo#o.",
   ".#...",
   "...#o",
@@ -21,12 +21,12 @@ test "a walk of exactly the limit passes, and a booth with no way out never does
 }
 
 test "a hall with no exit fails for every booth, and one with no booths passes" {
-  expect labels(failing(drawn(["o...", "....", "....", "...a"]), 99)) == ["A1", "D4"]
+  expect labels(failing(Plan.drawn(["o...", "....", "....", "...a"]), 99)) == ["A1", "D4"]
   expect failing(Plan.bare(4, 4), 1).is_empty() and longest(Plan.bare(4, 4)) is none
 }
 
 test "a route goes to the nearest exit, and never through a booth" {
-  plan = drawn(["aoE.", ".##.", "....", "...E"])
+  plan = Plan.drawn(["aoE.", ".##.", "....", "...E"])
   expect labels(route(plan, measure(plan), at("A1"))) == ["A1", "A2", "A3", "B3", "C3", "D3", "D4"]
   expect route(winding, measure(winding), at("D4")).is_empty()
 }

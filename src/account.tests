@@ -45,7 +45,7 @@ pub fn join_by_form(tab: BrowserTab, name: Str) {
 
   tab.click("Create an account")
   tab.type("Email", address_of(name))
-  tab.type("Name", name)
+  tab.type("Company", name)
   tab.type("Password", "a-password")
   since = checkpoint()
   tab.click("Join")

@@ -1,8 +1,8 @@
-import ../share/plan { at, drawn, Square }
+import ../share/plan { at, Square }
 
 // Exhibitors a and b each have a corner. B3 is two steps from the exit, and C3 is three.
 pub fn approved_hall() -> Hall {
-  plan = drawn(["....", ".##.", ".ab.", "E..."])
+  plan = Plan.drawn(["....", ".##.", ".ab.", "E..."])
   Hall { name: "East", walk_limit: 5, plan, approvals: 1, revision: plan }
 }
 

@@ -1,8 +1,7 @@
-import ../share/plan { drawn }
 import ../share/walks
 
 test "blocks of booths have aisles round them, and an exit in each wall" {
-  expect first_drawing(:blocks, 7, 8) == drawn([
+  expect first_drawing(:blocks, 7, 8) == Plan.drawn([
     "...E...",
     ".oo.oo.",
     ".oo.oo.",

@@ -1,4 +1,4 @@
-import test_tabs { open_tab }
+import test_tabs { css }
 import server/scenarios { TestClient, anonymous, checkpoint }
 import ./account { address_of, mailed_code, signed_in }
 import ./main { play }
@@ -24,17 +24,23 @@ test "an admin invites someone as staff, demotes them, and disables them"
   play(() => {
     (office, since) = (signed_in("admin").open_tab("/account"), checkpoint())
     office.click("People")
-    office.type("Their name", "ann")
+    office.click("Invite someone")
+    office.type("Their name, or an exhibitor's company", "ann")
     office.type("Their email", "ann@example.com")
-    office.type("Their role", "sales")
+    office.type("Their role", "Sales")
     office.click("Invite")
     anonymous().send(Server.reset.set_password(mailed_code("ann", since), "a-password"))
 
     ann = signed_in("ann")
     expect ann.send(Server.people.list()).size == 2
-    office.click("Make ann@example.com exhibitor")
+    office.reload()
+    expect office.texts(css("tbody tr"))
+      == ["Admin admin@example.com Admin Active", "ann ann@example.com Sales Active"]
+    office.click("Change ann@example.com")
+    office.click("Change role to Exhibitor")
     expect ann.send(Server.people.list()) fails e and e.kind is :forbidden
-    office.click("Disable ann@example.com")
+    office.click("Change ann@example.com")
+    office.click("Disable")
     expect ann.send(Server.people.list()) fails e and e.kind is :signed_out
   })
 }

@@ -2,7 +2,7 @@
 import calls { Seen }
 import server/scenarios { TestClient }
 import ../share/drawing { Change }
-import ../share/plan { at, drawn, Square }
+import ../share/plan { at, Plan, Square }
 import ./booths { Question }
 import ./halls { Detail, NewHall }
 import ./people { invited }
@@ -35,7 +35,7 @@ pub fn drafted_show(suffix: Str = "") -> Show {
   east = NewHall { name: "East{suffix}", columns: 5, rows: 5, walk_limit: 6, layout: :bare }
   show = Show { sam, fay, acme, bolt, acme_id, bolt_id, hall_id: sam.send(Server.halls.add(east)) }
 
-  var first = drawn([".....", ".###.", ".ooo.", ".....", "..E.."])
+  var first = Plan.drawn([".....", ".###.", ".ooo.", ".....", "..E.."])
   first.squares[at("B3")] = :assigned_booth(acme_id)
   first.squares[at("D3")] = :assigned_booth(bolt_id)
   changes = drawing.differences(show.hall().revision, first)
