@@ -4,7 +4,7 @@ import server/scenarios { becomes_true, wait }
 import ../share/plan { at, Square }
 import ./main { play }
 import ./map { figures, square }
-import ./show { drafted_show, Show }
+import ./show { approved_show, drafted_show, Show }
 
 with scenarios, test_tabs
 
@@ -113,5 +113,18 @@ test "the fire officer has no drawing tools" {
     tab.click(square("C3"))
     expect tab.texts(css(".facts")) == ["Booth C3 Not assigned 2 squares to an exit"]
     expect tab.count(css(".toolbar")) == 0 and tab.count(css("[role=combobox]")) == 0
+  })
+}
+
+test "a changed square says what it was, and can be put back" {
+  play(() => {
+    show = approved_show()
+    show.paint("D3", :pillar)
+    tab = show.sam.open_tab("/halls/{show.hall_id}")
+    tab.click(square("D3"))
+    expect tab.is_visible("Was the booth of Bolt")
+    tab.click("Put it back")
+    tab.click("Save 1 change")
+    expect show.hall().status is :settled and not tab.is_visible("Put it back")
   })
 }

@@ -149,9 +149,9 @@ test "the fire officer is shown exits and pillars that move, and ordinary booths
     show.paint("C3", :free_booth)
     show.paint("B3", :free_booth)
     expect show.fay.open_tab("/halls/{show.hall_id}").texts(css(".notable li")) == [
-      "Adds an exit at B5.",
-      "Removes the exit at C5.",
-      "Removes the pillar at C2.",
+      "Adds 1 exit, at B5.",
+      "Removes 1 exit, at C5.",
+      "Removes 1 pillar, at C2.",
       "Bolt loses C3, which isn't a corner.",
     ]
   })

@@ -70,8 +70,8 @@ view SalesButtons(hall: Detail, is_offered: Bool) {
   live decision = calls.deciding_on(stamp(hall))
 
   fn discard() {
-    detail =
-      "The drawing goes back to the approved plan, for all of sales, and any consents are canceled."
+    start = if hall.approvals == 0 { "a bare floor" } else { "the approved plan" }
+    detail = "The drawing goes back to {start}, for all of sales, and any consents are canceled."
     if await dialog.confirm(
       "Discard this revision?",
       detail: detail,

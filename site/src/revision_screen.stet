@@ -4,7 +4,7 @@ import widgets/dialog
 import widgets/shortcuts
 import ../../share/corners
 import ../../share/drawing
-import ../../share/plan { Spot }
+import ../../share/plan { Spot, Square }
 import ../../src/account
 import ../../src/halls { Detail }
 import ../../src/people { Exhibitor }
@@ -91,6 +91,16 @@ view RevisionScreen(id: Text) at "/halls/{id}" in HallLayout {
             on.change={@pen.set(spot, value)}
           />
         }
+        if @changes.first_where(change => @selected == some(change.spot)) is some(change) {
+          <div class="row">
+            <p class="muted">"Was {described(change.was, @hall.names)}"</p>
+            if @may_draw {
+              <button class="link end" on.click={@pen.set(change.spot, change.was)}>
+                "Put it back"
+              </button>
+            }
+          </div>
+        }
       </SquareDetails>
       <Review
         hall={@hall}
@@ -108,6 +118,16 @@ fn all_names(hall: Detail, exhibitors: [Exhibitor]) -> Map<Text, Text> {
   var names = copy hall.names
   for exhibitor in exhibitors { names[exhibitor.id] = exhibitor.name }
   names
+}
+
+fn described(square: Square, names: Map<Text, Text>) -> Text {
+  match square {
+    :aisle => "an aisle"
+    :pillar => "a pillar"
+    :exit => "an exit"
+    :free_booth => "a free booth"
+    :assigned_booth(id) => "the booth of {names.get(id) else ""}"
+  }
 }
 
 fn confirm_ending_review() -> Bool {

@@ -1,18 +1,18 @@
 // The changes that need nobody's consent, but that are easy to miss on the map and matter a lot.
 import ../../share/corners
 import ../../share/drawing
-import ../../share/plan { listed, Plan }
+import ../../share/plan { listed, Plan, Spot }
 
 fn notable_changes(before: Plan, after: Plan, names: Map<Text, Text>) -> List<Text> {
   changes = drawing.differences(before, after)
   var notes = List<Text>()
 
   opened = changes.filter(change => change.now is :exit).map(change => change.spot)
-  if not opened.is_empty() { notes.push("Adds an exit at {listed(opened)}.") }
+  if not opened.is_empty() { notes.push("Adds {named("exit", opened)}.") }
   closed = changes.filter(change => change.was is :exit).map(change => change.spot)
-  if not closed.is_empty() { notes.push("Removes the exit at {listed(closed)}.") }
+  if not closed.is_empty() { notes.push("Removes {named("exit", closed)}.") }
   cleared = changes.filter(change => change.was is :pillar).map(change => change.spot)
-  if not cleared.is_empty() { notes.push("Removes the pillar at {listed(cleared)}.") }
+  if not cleared.is_empty() { notes.push("Removes {named("pillar", cleared)}.") }
 
   for change in changes {
     if change.was is :assigned_booth(id) and not corners.is_corner(before, change.spot) {
@@ -21,6 +21,10 @@ fn notable_changes(before: Plan, after: Plan, names: Map<Text, Text>) -> List<Te
   }
 
   notes
+}
+
+fn named(noun: Str, spots: [Spot]) -> Text {
+  "{spots.size.with_noun(noun, "{noun}s")}, at {listed(spots)}"
 }
 
 pub view WhatChanges(before: Plan, after: Plan, names: Map<Text, Text>) {
