@@ -1,5 +1,6 @@
 import calls { Seen }
 import server/access_test { Customer }
+import server/request_search
 import server/scenarios { anonymous }
 import server/two_worlds
 import ../share/plan { at }
@@ -136,4 +137,11 @@ test "an exhibitor can't tell who has another booth" {
     show.paint("A3", :free_booth)
     show.send()
   })
+}
+
+// This sends thousands of made-up requests as the set-up's people, and fails if one panics, gets a
+// 500 or breaks a rule. Each seed takes many seconds, so it has four and not all 128.
+test "no request breaks a rule" {
+  set_time_limit(5m)
+  request_search.run(play, each(0, 1, 2, 3), set_up_users)
 }

@@ -2,8 +2,10 @@
 import test_tabs { BrowserTab, css, role }
 import server/scenarios { becomes_true, wait }
 import ../share/plan { at, Square }
+import ./halls { NewHall }
 import ./main { play }
 import ./map { figures, square }
+import ./people { invited }
 import ./show { approved_show, drafted_show, Show }
 
 with scenarios, test_tabs
@@ -126,5 +128,21 @@ test "a changed square says what it was, and can be put back" {
     tab.click("Put it back")
     tab.click("Save 1 change")
     expect show.hall().status is :settled and not tab.is_visible("Put it back")
+  })
+}
+
+test "the largest hall can be drawn on from wall to wall, and fits a phone" {
+  play(() => {
+    (sam, _) = invited("Sam", :sales)
+    largest = NewHall { name: "Main", columns: 26, rows: 20, walk_limit: 12, layout: :blocks }
+    tab = sam.open_tab("/halls/{sam.send(Server.halls.add(largest))}")
+    tab.resize(1280, 1100)
+    draw(tab, "Booth", ["D3", "G3", "J3"])
+    expect figures(tab)[0] == "243"
+    tab.drag(square("A1"), square("Z20"))
+    tab.click("Save 280 changes")
+    expect figures(tab) == ["520", "0", "0", "– of 12 allowed"] and tab.is_visible("and 508 more")
+    tab.resize(390, 800)
+    expect not tab.overflows_horizontally(css("html"))
   })
 }
