@@ -69,3 +69,20 @@ pub fn losses(before: Plan, after: Plan) -> Map<Spot, Loss> {
 
   found
 }
+
+// The harm, without going by what a corner is: nobody who isn't asked finds that their booth has
+// gone, or is left with under two sides on an aisle.
+pub proof fn nobody_is_surprised(before: Plan, after: Plan, spot: Spot, exhibitor: Text) {
+  require before.exhibitor_at(spot) == exhibitor and is_corner(before, spot)
+  require not losses(before, after).has(spot)
+  claim after.exhibitor_at(spot) == exhibitor
+  claim any a: Spot {
+    any b: Spot {
+      a != b and opens_onto(after, spot, a) and opens_onto(after, spot, b)
+    }
+  }
+}
+
+spec fn opens_onto(plan: Plan, booth: Spot, aisle: Spot) -> Bool {
+  are_beside(booth, aisle) and plan.squares.get(aisle) is some(:aisle)
+}

@@ -156,3 +156,38 @@ pub fn route(plan: Plan, lengths: Map<Spot, Int>, start: Spot) -> List<Spot> {
 
   spots
 }
+
+// ## The harm
+// These don't go by how a walk is defined, so they'd notice a slip in `reaches_exit` itself.
+
+// A booth that passes is never boxed in, and has an exit within the limit even on an empty floor.
+pub proof fn nobody_is_trapped(plan: Plan, limit: Int, booth: Spot) {
+  require is_safe(plan, limit) and plan.has_booth(booth)
+  claim any next: Spot {
+    are_beside(booth, next) and plan.squares.get(next) is some(:aisle | :exit)
+  }
+
+  claim has_exit_near(plan, booth, limit)
+
+  walks_cover_ground(plan, booth, limit)
+}
+
+spec fn has_exit_near(plan: Plan, spot: Spot, distance: Int) -> Bool {
+  any door: Spot {
+    plan.squares.get(door) is some(:exit)
+      and (door.column - spot.column).abs() + (door.row - spot.row).abs() <= distance
+  }
+}
+
+proof fn walks_cover_ground(plan: Plan, spot: Spot, steps: Int) {
+  decreases steps
+  claim if reaches_exit(plan, spot, steps) { has_exit_near(plan, spot, steps) }
+
+  if steps > 0 {
+    prove every next: Spot {
+      if reaches_exit(plan, next, steps - 1) { has_exit_near(plan, next, steps - 1) }
+    } by {
+      walks_cover_ground(plan, next, steps - 1)
+    }
+  }
+}

@@ -21,7 +21,7 @@ pub data Hall {
   name: HallName,
   walk_limit: WalkLimit,
   plan: Plan,  // This is in force. It's a bare floor until the first approval.
-  approvals: Int = 0,
+  approvals: Size = 0,
   revision: Plan,  // This is the same as `plan` until someone draws.
   is_in_review: Bool = false,
   answers: Map<Spot, Answer> = Map(),
@@ -51,11 +51,11 @@ pub fn Hall.has_consent(self, spot: Spot, exhibitor: Str) -> Bool {
     and answer.verdict is :consent
 }
 
-// If an exhibitor has a corner here, the revision leaves it theirs or they've consented to lose it.
-pub spec fn keeps_promise(hall: Hall, spot: Spot) -> Bool {
+// If an exhibitor has a corner here, `next` leaves it theirs or they've consented to lose it.
+pub spec fn keeps_promise(hall: Hall, next: Plan, spot: Spot) -> Bool {
   if hall.plan.squares.get(spot) is some(:assigned_booth(exhibitor))
       and holds_corner(hall.plan, spot, exhibitor) {
-    holds_corner(hall.revision, spot, exhibitor)
+    holds_corner(next, spot, exhibitor)
       or hall.answers.get(spot) == some(Answer { exhibitor, verdict: :consent })
   } else {
     true
@@ -64,8 +64,8 @@ pub spec fn keeps_promise(hall: Hall, spot: Spot) -> Bool {
 
 // The corners that would be lost, and whose exhibitors haven't consented.
 pub fn Hall.lacking_consent(self) -> List<Spot> {
-  claim every spot: Spot { result.has(spot) == not keeps_promise(self, spot) }
-  claim if not result.is_empty() { not keeps_promise(self, result[0]) }
+  claim every spot: Spot { result.has(spot) == not keeps_promise(self, @revision, spot) }
+  claim if not result.is_empty() { not keeps_promise(self, @revision, result[0]) }
 
   lost = @losses()
   lost.keys()
@@ -152,7 +152,7 @@ pub fn Hall.approve(edit self) {
   claim succeeds
     == (old @is_in_review
       and walks.is_safe(old @revision, old @walk_limit)
-      and every spot: Spot { keeps_promise(old self, spot) })
+      and every spot: Spot { keeps_promise(old self, old @revision, spot) })
   claim if succeeds { identical(@plan, old @revision) } else { identical(self, old self) }
 
   @check_in_review()

@@ -1,11 +1,19 @@
 // What may happen to a hall in one change. `State.rules` asks these of every hall that's added,
 // edited or removed. `before` is none for one that's added, and `after` for one that's removed.
 import ../share/corners
-import ./hall { Answer, Hall }
+import ../share/plan { Spot }
+import ./hall { Answer, Hall, keeps_promise }
 import ./roles { may, Role }
 
 // The consent has to have been saved already, so a change can't bring its own.
 pub fn takes_no_corner_unasked(before: Hall?, after: Hall?) -> Bool {
+  claim result
+    == if before is some(earlier) and after is some(later) {
+      every spot: Spot { keeps_promise(earlier, later.plan, spot) }
+    } else {
+      true
+    }
+
   (some(was), some(now)) = (before, after) else return true
   corners.losses(was.plan, now.plan).all((spot, loss) => {
     was.answers.get(spot) == some(Answer { exhibitor: loss.exhibitor, verdict: :consent })
