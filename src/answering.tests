@@ -4,7 +4,7 @@ import server/scenarios { becomes_true, wait }
 import ./account { joined }
 import ./main { play }
 import ./map { square }
-import ./show { approved_show, show_in_review }
+import ./show { approved_show, drafted_show, show_in_review }
 import ./history
 
 with scenarios, test_tabs
@@ -37,6 +37,9 @@ test "an exhibitor compares the two drawings, objects, and then consents" {
     expect tab.name_of(square("B3")) == "B3, Booth, Acme, 3 squares to an exit"
     expect tab.name_of(square("D3")) == "D3, Booth, Another exhibitor, 3 squares to an exit"
     expect tab.count(css("[role=gridcell].losing")) == 1
+    expect tab.count(css("[role=gridcell].changed")) == 2
+    expect tab.attribute(css("figure:first-of-type .assigned"), "x") == "1.06"
+    expect tab.attribute(css("figure:first-of-type .assigned"), "y") == "2.06"
     expect tab.count(css("figure:first-of-type .free")) == 1
     expect tab.count(css("figure:last-of-type .free")) == 2
     tab.click(role(:tab, "Approved plan"))
@@ -93,5 +96,18 @@ test "a consent is recorded once, whatever the network does" {
     lines = show.sam.send(Server.history.of_hall(show.hall_id, none)).lines
     expect lines.count(line => line.event is :consented(_)) == 1
     expect tab.has_text(css(".request"), "You've consented.")
+  })
+}
+
+test "a hall that waits for an answer is listed before a newer one" {
+  play(() => {
+    (older, newer) = (show_in_review(), drafted_show("2"))
+    newer.paint("C3", :assigned_booth(older.acme_id))
+    newer.send()
+    newer.approve()
+    tab = older.acme.open_tab("/")
+    expect tab.texts(css(".cards h2")) == ["East", "East2"]
+    older.consent(older.acme)
+    expect becomes_true(2s, () => tab.texts(css(".cards h2")) == ["East2", "East"])
   })
 }

@@ -146,3 +146,15 @@ test "the largest hall can be drawn on from wall to wall, and fits a phone" {
     expect not tab.overflows_horizontally(css("html"))
   })
 }
+
+test "a booth that's painted over and back keeps its exhibitor, and Revert drops the rest" {
+  play(() => {
+    show = drafted_show()
+    tab = show.sam.open_tab("/halls/{show.hall_id}")
+    draw(tab, "Aisle", ["B3"])
+    draw(tab, "Booth", ["B3", "A1"])
+    expect tab.is_visible("Save 1 change") and figures(tab)[..2] == ["4", "2"]
+    tab.click("Revert")
+    expect tab.is_visible("All saved") and figures(tab)[..2] == ["3", "2"]
+  })
+}

@@ -1,7 +1,7 @@
 import test_tabs { css, role }
 import server/scenarios
 import ./main { play }
-import ./show { drafted_show }
+import ./show { approved_show, drafted_show }
 
 with scenarios
 
@@ -34,5 +34,17 @@ test "a long history goes on to a second page" with test_tabs {
     tab.click("Older")
     expect tab.texts(css(".history li p"))
       == ["Sam added the hall, with an allowed walk of 6 squares"]
+  })
+}
+
+test "an approval is the last entry of its revision" with test_tabs {
+  play(() => {
+    show = approved_show()
+    show.paint("A1", :pillar)
+    tab = show.sam.open_tab("/halls/{show.hall_id}/history")
+    expect tab.texts(css(".history li"))[..2] == [
+      "Sam changed 1 square Revision 2 · Mar 1, 2027, 9:00 AM",
+      "Fay approved the revision Revision 1 · Mar 1, 2027, 9:00 AM",
+    ]
   })
 }

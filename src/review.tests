@@ -50,6 +50,8 @@ test "a failing drawing names its booths, and can't be sent" {
     tab.click("Show C1")
     expect tab.texts(css(".facts")) == ["Booth C1 Not assigned 8 squares to an exit, 2 too many"]
 
+    expect figures(tab) == ["5 +2", "2", "3 +1", "8 of 6 allowed"]
+
     tab.click("Discard revision")
     tab.click("Discard")
     expect status(tab) == "Approved" and figures(tab)[0] == "3"

@@ -134,6 +134,12 @@ pub State is saved_state.Stored {
     })
 
     tx.guard_rule("a hall's history is only added to, and in one's own name", is_history_kept)
+
+    is_history_removed = halls.all_changes(
+      before.halls,
+      (id, _, now) => now is not none or history.count_under(id) == 0,
+    )
+    tx.guard_rule("a deleted hall leaves no history behind", is_history_removed)
   }
 
   // A new release also tests this on the halls that it starts with.

@@ -166,3 +166,10 @@ test "an approved plan is kept as it was approved" {
   before.approved_plans.put(("east", 1), kept)
   expect broken_rule(before, "b", :fire_officer, db => db.approved_plans.remove(("east", 1))) != ""
 }
+
+test "a deleted hall leaves no history behind" {
+  var before = with_hall(Hall("East", 9, Plan.bare(4, 4)))
+  added = Entry { at: Moment.epoch(), revision: 1, event: :added(9) }
+  before.history.put(("east", "1"), Private("sam", added))
+  expect broken_rule(before, "sam", :sales, db => db.halls.remove("east")).contains("no history")
+}
