@@ -158,3 +158,17 @@ test "a booth that's painted over and back keeps its exhibitor, and Revert drops
     expect tab.is_visible("All saved") and figures(tab)[..2] == ["3", "2"]
   })
 }
+
+test "a change that a colleague made first doesn't linger after a save" {
+  play(() => {
+    show = drafted_show()
+    tab = show.sam.open_tab("/halls/{show.hall_id}")
+    draw(tab, "Pillar", ["A1", "E1"])
+    show.paint("A1", :pillar)
+    wait(2s)
+    tab.click("Save 1 change")
+    show.paint("A1", :aisle)
+    wait(2s)
+    expect tab.is_visible("All saved") and tab.name_of(square("A1")) == "A1, Aisle"
+  })
+}

@@ -50,7 +50,7 @@ pub helper editor(saved: Plan) {
   pub fn redo() { @history.redo(edit @sketch) }
 
   pub fn mark_saved(sent: [Change]) {
-    @sketch.forget(sent)
+    @sketch.forget(saved, sent)
     @history.clear()
   }
 

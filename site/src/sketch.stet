@@ -50,7 +50,9 @@ pub fn Sketch.use_theirs(edit self, saved: Plan) {
   @changes.retain((_, change) => not change.clashes_with(saved))
 }
 
-// Whatever was drawn while `sent` was being saved stays.
-pub fn Sketch.forget(edit self, sent: [Change]) {
-  @changes.retain((_, change) => not sent.has(change))
+// Only what was drawn while `sent` was being saved stays. A change that a colleague had already
+// made goes too, or it would come back if they undid theirs.
+pub fn Sketch.forget(edit self, saved: Plan, sent: [Change]) {
+  left = @unsaved(saved).filter(change => not sent.has(change))
+  @changes = Map.of(left, change => (change.spot, change))
 }
