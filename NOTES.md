@@ -10,6 +10,12 @@ The brief doesn't settle these. Each says what the app does today.
 - **Is an exit an aisle, for making a corner?** No. Only aisles count.
 - **Can a booth cover several squares?** No. A booth is one square, and is named by it, as in C4.
   An exhibitor may hold several, and is asked about each corner separately.
+- **When is a corner promised?** Once the fire officer has approved a plan that gives it to the
+  exhibitor. A corner that they only have in a draft can be taken back unasked.
+- **Does losing an ordinary booth need consent?** No. The review points it out, and the exhibitor is
+  mailed once it's approved.
+- **May an exit be away from the walls?** Yes, as stairs may be. The review lists each exit that's
+  added or removed, for the fire officer to judge.
 - **Is moving an exhibitor to another corner a loss?** Yes. The promise is that corner, so they're
   asked if their booth is closed in, removed, emptied or given to someone else.
 - **What if an exhibitor never answers, or has been disabled?** Their corner stays. Nobody can
@@ -26,15 +32,34 @@ The brief doesn't settle these. Each says what the app does today.
    drawing that was sent for review.
 7. Only sales staff and admins draw.
 8. A hall that has an approved plan is never deleted.
-9. A hall's history and its approved plans are never rewritten.
+9. A hall's history and its approved plans are never rewritten. The history only goes with its hall.
 
 | Who | May see | May do |
 |-|-|-|
 | A visitor | The sign-in form | Join, which makes them an exhibitor with no booths |
-| An exhibitor | The approved plan of each hall where they have a booth, a revision that asks for their corner, and their own answers. They never see a draft, who has another booth, or another's answer | Consent or object for their own corners, and change their answer until the revision is approved |
-| Sales staff | Every hall, revision and answer, and the list of people | Add halls, draw, assign booths, send a revision for review or discard it, and invite or disable exhibitors |
+| An exhibitor | The approved plan of each hall where they have a booth, a revision that asks for their corner, and their own answer to it. They never see a draft, who has another booth, or another's answer | Consent or object for their own corners, and change their answer until the revision is approved |
+| Sales staff | Every hall, revision and answer, and the list of people | Add, rename and delete halls, draw, assign booths, send a revision for review or discard it, and invite or disable exhibitors |
 | The fire officer | Every hall, revision and answer | Approve a revision, send it back with a reason, and lower a hall's allowed walk |
 | An admin | What sales staff see | What sales staff do, and give roles. They can't approve |
 
 ## Other rules
 - A hall has one revision at a time, which all the sales staff share.
+- A hall is from 4 to 26 squares wide and from 4 to 20 deep, and can't be resized. Its allowed walk
+  is from 1 to 99 squares, and no two halls share a name.
+- Two people's changes to different squares are both kept. If they've changed the same one, the
+  second is asked which to keep.
+- A save that leaves the drawing as it was isn't an edit, and cancels nothing.
+- A revision can't be sent for review while any booth fails the exit check, and exhibitors aren't
+  asked until it's sent.
+- Editing a revision takes it out of review. Sending it back or discarding it does too, and also
+  cancels its answers.
+- An objection needs a reason, and so does sending a revision back.
+- Sending, discarding, answering and approving are refused if the revision has changed since the
+  person saw it.
+- The allowed walk can't be lowered so far that the plan in force would fail. If the revision in
+  review then fails, it can't be approved.
+- A booth is only assigned to an exhibitor who isn't disabled, but can always go back to whoever has
+  it in the plan in force.
+- Someone who has a booth can't be given another role, and their invitation can't be deleted.
+- An exhibitor is mailed each time that a revision is sent which asks for their corner, and when an
+  approval gives them a booth or takes one away.
