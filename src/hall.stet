@@ -130,8 +130,16 @@ fn Hall.return_to_draft(edit self) {
 
 // ## Exhibitors
 
-// Whether the revision is in review, and would take this corner from this exhibitor.
+// The revision is in review, and would take this corner from this exhibitor.
+pub spec fn is_asked_for(hall: Hall, exhibitor: Text, spot: Spot) -> Bool {
+  hall.is_in_review
+    and holds_corner(hall.plan, spot, exhibitor)
+    and not holds_corner(hall.revision, spot, exhibitor)
+}
+
 pub fn Hall.asks(self, exhibitor: Str, spot: Spot) -> Bool {
+  claim result == is_asked_for(self, exhibitor, spot)
+
   @is_in_review
     and corners.loss_at(@plan, @revision, spot) is some(loss)
     and loss.exhibitor == exhibitor

@@ -2,7 +2,7 @@
 // edited or removed. `before` is none for one that's added, and `after` for one that's removed.
 import ../share/corners
 import ../share/plan { Spot }
-import ./hall { Answer, Hall, keeps_promise }
+import ./hall { Answer, Hall, is_asked_for, keeps_promise }
 import ./roles { may, Role }
 
 // The consent has to have been saved already, so a change can't bring its own.
@@ -20,11 +20,34 @@ pub fn takes_no_corner_unasked(before: Hall?, after: Hall?) -> Bool {
   })
 }
 
+// An answer that's new or different is the user's own, about a corner that they're being asked for.
 pub fn adds_only_own_answers(before: Hall?, after: Hall?, user_id: Str) -> Bool {
   now = after else return true
+  was = before else return now.answers.is_empty()
   now.answers.all((spot, answer) => {
-    answer.exhibitor == user_id or (before is some(was) and was.answers.get(spot) == some(answer))
+    was.answers.get(spot) == some(answer)
+      or (answer.exhibitor == user_id and is_asked(was, user_id, spot))
   })
+}
+
+// Answers only go all at once, when staff end the review. Otherwise an objection could be erased.
+pub fn keeps_answers(before: Hall?, after: Hall?, role: Role) -> Bool {
+  (some(was), some(now)) = (before, after) else return true
+  is_review_ended = role is not :exhibitor and not now.is_in_review and now.answers.is_empty()
+  is_review_ended or was.answers.all((spot, _) => now.answers.has(spot))
+}
+
+// No answer outlasts its review, or stands on another's corner.
+pub fn has_only_asked_answers(saved: Hall?) -> Bool {
+  hall = saved else return true
+  hall.answers.all((spot, answer) => is_asked(hall, answer.exhibitor, spot))
+}
+
+// This doesn't call `Hall.asks`, or a slip there would change the rules along with the code.
+fn is_asked(hall: Hall, exhibitor: Str, spot: Spot) -> Bool {
+  claim result == is_asked_for(hall, exhibitor, spot)
+
+  hall.is_in_review and corners.loss_at(hall.plan, hall.revision, spot)?.exhibitor == exhibitor
 }
 
 pub fn cancels_answers_if_edited(before: Hall?, after: Hall?) -> Bool {

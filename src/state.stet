@@ -96,6 +96,12 @@ pub State is saved_state.Stored {
     )
     proved require kept_approval
 
+    kept_objections = tx.keeps_rule(
+      "an answer stands until staff end the review",
+      halls.all_changes(before.halls, (_, was, now) => hall_rules.keeps_answers(was, now, role)),
+    )
+    proved require kept_objections
+
     kept_limit = tx.keeps_rule(
       "only the fire officer changes the allowed walk, and only downward",
       halls.all_changes(
@@ -152,5 +158,14 @@ pub State is saved_state.Stored {
     kept_walks =
       checks.keeps_rule("every booth in an approved plan is within reach of an exit", are_safe)
     proved require kept_walks
+
+    // A proof starts from any row at all, so this lets off one that was already wrong. None is,
+    // since at a start every row counts as new.
+    are_asked = after.halls.all_changes(before.halls, (_, was, now) => {
+      hall_rules.has_only_asked_answers(now) or not hall_rules.has_only_asked_answers(was)
+    })
+
+    kept_questions = checks.keeps_rule("every answer is from someone who is being asked", are_asked)
+    proved require kept_questions
   }
 }

@@ -35,9 +35,7 @@ fn answered(exhibitor: Str, verdict: hall.Verdict) -> Hall {
 fn force_approval(edit hall: Hall) {
   hall.plan = hall.revision
   hall.approvals += 1
-  hall.answers = Map()
-  hall.is_in_review = false
-  hall.version += 1
+  end_review(edit hall)
 }
 
 test "only those who invite people can set someone else's name" {
@@ -58,15 +56,61 @@ test "a booth never loses its corner without its own exhibitor's consent" {
   }
 }
 
+// A new booth at A3 closes in a's corner, and one at D3 closes in b's. So far, a has objected.
+fn asking_both() -> Hall {
+  var asking = answered("a", :objection)
+  asking.revision.squares[at("D3")] = :free_booth
+  asking
+}
+
+const own_consent = Answer { exhibitor: "b", verdict: :consent }
+
 test "nobody answers for an exhibitor but that exhibitor" {
-  own = Answer { exhibitor: "b", verdict: :consent }
-  expect broken_by(:exhibitor, answered("a", :consent), it => it.answers[at("C3")] = own) == ""
+  expect broken_by(:exhibitor, asking_both(), it => it.answers[at("C3")] = own_consent) == ""
 
   forged = Answer { exhibitor: "a", verdict: :consent }
   for hall in [hall_in_review(), answered("a", :objection)] {
     expect broken_by(each(:exhibitor, :admin), hall, it => it.answers[at("B3")] = forged)
       .contains("nobody answers")
   }
+}
+
+test "nobody puts their own answer over another's, or gives one that wasn't asked for" {
+  expect broken_by(:exhibitor, asking_both(), it => it.answers[at("B3")] = own_consent)
+    .contains("nobody answers")
+
+  unsent = Hall { ..asking_both(), is_in_review: false, answers: Map() }
+  for hall in [unsent, hall_in_review()] {
+    expect broken_by(:exhibitor, hall, it => it.answers[at("C3")] = own_consent)
+      .contains("nobody answers")
+  }
+
+  var ready_made = Hall("East", 9, Plan.bare(4, 4))
+  ready_made.answers[at("C3")] = own_consent
+  expect broken_rule(State {}, "b", :sales, db => db.halls.put("east", ready_made))
+    .contains("nobody answers")
+}
+
+fn end_review(edit hall: Hall) {
+  hall.answers = Map()
+  hall.is_in_review = false
+  hall.version += 1
+}
+
+test "an answer stands until staff end the review" {
+  expect broken_by(each(:sales, :fire_officer, :admin), asking_both(), end_review) == ""
+  expect broken_by(:exhibitor, asking_both(), end_review).contains("an answer stands")
+  expect broken_by(each(Role.all), asking_both(), it => it.answers = Map())
+    .contains("an answer stands")
+}
+
+test "no answer outlasts its review" {
+  broken = broken_by(:fire_officer, answered("a", :consent), hall => {
+    hall.is_in_review = false
+    hall.version += 1
+  })
+
+  expect broken.contains("being asked")
 }
 
 test "editing a revision cancels its answers" {
