@@ -6,10 +6,12 @@ import ./entry { Reason }
 import ./hall { WalkLimit }
 import ./history
 import ./notices
-import ./revisions { hall_as_seen, Stamp }
+import ./revisions { hall_as_seen, is_current, Stamp }
 import ./state { ApprovedPlan, State }
 
 export mutation approve(edit db: State, edit tx: Tx, seen: Seen<Stamp>) {
+  claim if succeeds { is_current(old db, seen) }
+
   id = seen.value.hall_id
   var hall = hall_as_seen(db, tx, seen, :approve)
   replaced = copy hall.plan
@@ -28,6 +30,8 @@ export mutation approve(edit db: State, edit tx: Tx, seen: Seen<Stamp>) {
 }
 
 export mutation send_back(edit db: State, edit tx: Tx, seen: Seen<Stamp>, reason: Reason) {
+  claim if succeeds { is_current(old db, seen) }
+
   id = seen.value.hall_id
   var hall = hall_as_seen(db, tx, seen, :approve)
   hall.send_back()

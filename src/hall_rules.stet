@@ -57,6 +57,14 @@ pub fn cancels_answers_if_edited(before: Hall?, after: Hall?) -> Bool {
     or (now.answers.is_empty() and not now.is_in_review and now.version > was.version)
 }
 
+// So two screens that show the same version show the same drawings, at the same stage of review.
+pub fn never_repeats_version(before: Hall?, after: Hall?) -> Bool {
+  (some(was), some(now)) = (before, after) else return true
+  is_same_stage =
+    now.revision == was.revision and now.plan == was.plan and now.is_in_review == was.is_in_review
+  now.version > was.version or (now.version == was.version and is_same_stage)
+}
+
 pub fn changes_plan_by_approval(before: Hall?, after: Hall?, role: Role) -> Bool {
   now = after else return true
   was = before else return now.approvals == 0 and now.plan.squares.all((_, it) => it == :aisle)

@@ -10,7 +10,7 @@ import ./account
 import ./hall { Hall, HallName, Verdict, WalkLimit }
 import ./history
 import ./layouts { Layout }
-import ./revisions { Stamp }
+import ./revisions { is_current, Stamp }
 import ./state { State }
 
 // The drawing and its figures are the revision's.
@@ -121,6 +121,8 @@ export mutation rename(edit db: State, edit tx: Tx, id: Text, name: Edit<HallNam
 
 // This is for a hall that was added by mistake, in which nothing has been promised to anyone.
 export mutation delete(edit db: State, edit tx: Tx, seen: Seen<Stamp>) {
+  claim if succeeds { is_current(old db, seen) }
+
   id = seen.value.hall_id
   hall = revisions.hall_as_seen(db, tx, seen, :draw)
   if hall.approvals > 0 {

@@ -52,6 +52,11 @@ pub fn can_be_assigned(member: members.Member) -> Bool {
 // The revision that someone was looking at when they decided.
 pub data Stamp { hall_id: Text, version: Int }
 
+// The hall hasn't been edited or changed hands since the screen that sent this was drawn.
+pub spec fn is_current(db: State, seen: Seen<Stamp>) -> Bool {
+  db.halls.row(seen.value.hall_id) is some(hall) and hall.version == seen.value.version
+}
+
 pub fn hall_as_seen(db: State, tx: Tx, seen: Seen<Stamp>, duty: Duty) -> Hall {
   hall_id = seen.value.hall_id
   hall = access.hall(db, tx.role, hall_id, duty)
@@ -64,6 +69,8 @@ pub fn hall_as_seen(db: State, tx: Tx, seen: Seen<Stamp>, duty: Duty) -> Hall {
 }
 
 export mutation send(edit db: State, edit tx: Tx, seen: Seen<Stamp>) {
+  claim if succeeds { is_current(old db, seen) }
+
   id = seen.value.hall_id
   var hall = hall_as_seen(db, tx, seen, :draw)
   hall.send_for_review()
@@ -73,6 +80,8 @@ export mutation send(edit db: State, edit tx: Tx, seen: Seen<Stamp>) {
 }
 
 export mutation discard(edit db: State, edit tx: Tx, seen: Seen<Stamp>) {
+  claim if succeeds { is_current(old db, seen) }
+
   id = seen.value.hall_id
   var hall = hall_as_seen(db, tx, seen, :draw)
   hall.discard_revision()

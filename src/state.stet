@@ -126,6 +126,12 @@ pub State is saved_state.Stored {
     )
     proved require kept_halls
 
+    kept_versions = tx.keeps_rule(
+      "a hall's version never repeats",
+      halls.all_changes(before.halls, (_, was, now) => hall_rules.never_repeats_version(was, now)),
+    )
+    proved require kept_versions
+
     are_plans_kept = approved_plans.all_changes(before.approved_plans, (key, was, now) => {
       (none, some(approved), some(hall)) = (was, now, halls.get(key.0)) else return false
       role == :fire_officer and key.1 == hall.approvals and approved.plan == hall.plan

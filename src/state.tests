@@ -179,6 +179,20 @@ test "a hall that has an approved plan is never deleted" {
     .contains("never deleted")
 }
 
+test "a hall's version never repeats" {
+  (sent, unsent) = (hall_in_review(), Hall { ..hall_in_review(), is_in_review: false })
+  for step in [-1, 0, 1] {
+    sending = broken_by(:sales, unsent, it => it = Hall { ..sent, version: it.version + step })
+    sending_back =
+      broken_by(:fire_officer, sent, it => it = Hall { ..unsent, version: it.version + step })
+    for broken in [sending, sending_back] {
+      expect broken == if step == 1 { "" } else { "a hall's version never repeats" }
+    }
+  }
+
+  expect broken_by(each(:sales, :fire_officer), sent, it => it.version -= 1).contains("repeats")
+}
+
 test "a hall's history is only added to, and in one's own name" {
   sent = Private("sam", Entry { at: Moment.epoch(), revision: 1, event: :sent(0) })
   var before = with_hall(Hall("East", 9, Plan.bare(4, 4)))
