@@ -130,7 +130,13 @@ export mutation delete(edit db: State, edit tx: Tx, seen: Seen<Stamp>) {
   }
 
   db.halls.remove(id)
-  for key in db.history.all().under(id).keys() { db.history.remove(key) }
+  entries = db.history.keys_in(:under(id))
+  for done, key in entries {
+    invariant db.history.count_in(:under(id)) == entries.size - done
+    invariant every i in done..entries.size { db.history.row(entries[i]) is not none }
+
+    db.history.remove(key)
+  }
 }
 
 // An exhibitor knows a hall only by its name, so no two may share one.

@@ -134,24 +134,41 @@ pub State is saved_state.Stored {
 
     are_plans_kept = approved_plans.all_changes(before.approved_plans, (key, was, now) => {
       (none, some(approved), some(hall)) = (was, now, halls.get(key.0)) else return false
-      role == :fire_officer and key.1 == hall.approvals and approved.plan == hall.plan
+      role == :fire_officer
+        and approved.officer_id == tx.user_id
+        and key.1 == hall.approvals
+        and approved.plan == hall.plan
+        and approved.walk_limit == hall.walk_limit
     })
 
-    tx.guard_rule("an approved plan is kept as it was approved", are_plans_kept)
+    kept_plans = tx.keeps_rule("an approved plan is kept as it was approved", are_plans_kept)
+    proved require kept_plans
+
+    are_approvals_filed = halls.all_changes(before.halls, (id, was, now) => {
+      hall = now else return true
+      hall.approvals == (was?.approvals else 0)
+        or (approved_plans.get((id, hall.approvals)) is some(filed) and filed.plan == hall.plan)
+    })
+
+    kept_filing = tx.keeps_rule("each approval adds to the approved plans", are_approvals_filed)
+    proved require kept_filing
 
     is_history_kept = history.all_changes(before.history, (key, was, now) => match (was, now) {
-      (none, some(entry)) => entry.owner == tx.user_id
+      (none, some(entry)) => entry.owner == tx.user_id and halls.has(key.0)
       (_, none) => not halls.has(key.0)
       else => false
     })
 
-    tx.guard_rule("a hall's history is only added to, and in one's own name", is_history_kept)
+    kept_history =
+      tx.keeps_rule("a hall's history is only added to, and in one's own name", is_history_kept)
+    proved require kept_history
 
     is_history_removed = halls.all_changes(
       before.halls,
       (id, _, now) => now is not none or history.count_under(id) == 0,
     )
-    tx.guard_rule("a deleted hall leaves no history behind", is_history_removed)
+    kept_tidy = tx.keeps_rule("a deleted hall leaves no history behind", is_history_removed)
+    proved require kept_tidy
   }
 
   // A new release also tests this on the halls that it starts with.

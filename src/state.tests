@@ -18,11 +18,21 @@ fn with_hall(hall: Hall) -> State {
   db
 }
 
-// The same for an edit of one hall, by someone whose id is "b".
+fn approved_by(officer_id: Str, hall: Hall) -> ApprovedPlan {
+  ApprovedPlan { plan: hall.plan, walk_limit: hall.walk_limit, officer_id, at: Moment.epoch() }
+}
+
+// The same for an edit of one hall, by someone whose id is "b". If it's an approval, that's added
+// to the approved plans.
 fn broken_by(role: Role, hall: Hall, make_edit: fn(edit Hall)) -> Text {
   var edited = copy hall
   make_edit(edit edited)
-  broken_rule(with_hall(hall), "b", role, db => db.halls.put("east", edited))
+  broken_rule(with_hall(hall), "b", role, db => {
+    db.halls.put("east", edited)
+    if edited.approvals > hall.approvals {
+      db.approved_plans.put(("east", edited.approvals), approved_by("b", edited))
+    }
+  })
 }
 
 fn answered(exhibitor: Str, verdict: hall.Verdict) -> Hall {
@@ -200,29 +210,41 @@ test "a hall's history is only added to, and in one's own name" {
   expect broken_rule(before, "sam", :sales, db => db.history.put(("east", "2"), sent)) == ""
   expect broken_rule(before, "b", :admin, db => db.history.put(("east", "2"), sent)) != ""
   expect broken_rule(before, "sam", :sales, db => db.history.remove(("east", "1"))) != ""
+  expect broken_rule(before, "sam", :sales, db => db.history.put(("west", "1"), sent)) != ""
 
   reworded = Private("sam", Entry { at: Moment.epoch(), revision: 1, event: :approved })
   expect broken_rule(before, "sam", :sales, db => db.history.put(("east", "1"), reworded)) != ""
 }
 
 test "an approved plan is kept as it was approved" {
-  kept = ApprovedPlan {
-    plan: approved_hall().plan,
-    walk_limit: 5,
-    officer_id: "b",
-    at: Moment.epoch(),
-  }
-
-  other = ApprovedPlan { ..kept, plan: hall_in_review().revision }
+  kept = approved_by("b", approved_hall())
   var before = with_hall(approved_hall())
   expect broken_rule(before, "b", :fire_officer, db => db.approved_plans.put(("east", 1), kept))
     == ""
   expect broken_rule(before, "b", :admin, db => db.approved_plans.put(("east", 1), kept)) != ""
-  expect broken_rule(before, "b", :fire_officer, db => db.approved_plans.put(("east", 1), other))
+  expect broken_rule(before, "b", :fire_officer, db => db.approved_plans.put(("east", 2), kept))
     != ""
+  for other in [
+    ApprovedPlan { ..kept, plan: hall_in_review().revision },
+    ApprovedPlan { ..kept, walk_limit: 6 },
+    ApprovedPlan { ..kept, officer_id: "c" },
+  ] {
+    expect broken_rule(before, "b", :fire_officer, db => db.approved_plans.put(("east", 1), other))
+      != ""
+  }
 
-  before.approved_plans.put(("east", 1), kept)
+  before.approved_plans.put(("east", 1), approved_by("c", approved_hall()))
   expect broken_rule(before, "b", :fire_officer, db => db.approved_plans.remove(("east", 1))) != ""
+  expect broken_rule(before, "b", :fire_officer, db => db.approved_plans.put(("east", 1), kept))
+    != ""
+}
+
+test "each approval adds to the approved plans" {
+  broken = broken_rule(with_hall(answered("a", :consent)), "b", :fire_officer, db => {
+    _ = db.halls.update("east", force_approval)
+  })
+
+  expect broken == "each approval adds to the approved plans"
 }
 
 test "a deleted hall leaves no history behind" {
