@@ -1,5 +1,5 @@
 // Which booths are corners, and who would lose one.
-import ./plan { are_beside, Plan, Spot }
+import ./plan { are_beside, Plan, someone_else, Spot }
 
 // The brief's words: a booth with aisles on two adjoining sides. Two sides adjoin unless they're
 // opposite, and the squares on opposite sides share a row or a column.
@@ -85,4 +85,13 @@ pub proof fn nobody_is_surprised(before: Plan, after: Plan, spot: Spot, exhibito
 
 spec fn opens_onto(plan: Plan, booth: Spot, aisle: Spot) -> Bool {
   are_beside(booth, aisle) and plan.squares.get(aisle) is some(:aisle)
+}
+
+// With the other names hidden, an exhibitor still sees just the booths and the corners that they
+// have.
+pub proof fn hiding_names_keeps_corners(plan: Plan, viewer: Text, spot: Spot) {
+  require viewer != someone_else
+  claim (plan.as_seen_by(viewer).exhibitor_at(spot) == viewer)
+    == (plan.exhibitor_at(spot) == viewer)
+  claim has_corner(plan.as_seen_by(viewer), spot) == has_corner(plan, spot)
 }

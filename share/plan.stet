@@ -123,6 +123,16 @@ pub fn Plan.as_seen_by(self, viewer: Str) -> Plan {
     if square is :assigned_booth(id) { id == viewer or id == someone_else }
   }
 
+  // Nothing else is hidden or changed, and nothing is added.
+  claim result.columns == @columns and result.rows == @rows
+  claim result.squares.keys() == @squares.keys()
+  claim every spot: Spot {
+    result.squares.get(spot) == match @squares.get(spot) {
+      some(:assigned_booth(id)) if id != viewer => some(Square.assigned_booth(someone_else))
+      square => square
+    }
+  }
+
   var squares = Map<Spot, Square>()
   for spot, square in @squares {
     is_anothers = square is :assigned_booth(id) and id != viewer

@@ -191,3 +191,17 @@ proof fn walks_cover_ground(plan: Plan, spot: Spot, steps: Int) {
     }
   }
 }
+
+// An exhibitor's copy of a plan has no other names, and still has the same walks.
+pub proof fn hiding_names_keeps_walks(plan: Plan, viewer: Text, spot: Spot, steps: Int) {
+  decreases steps
+  claim reaches_exit(plan.as_seen_by(viewer), spot, steps) == reaches_exit(plan, spot, steps)
+
+  if steps > 0 {
+    prove every next: Spot {
+      reaches_exit(plan.as_seen_by(viewer), next, steps - 1) == reaches_exit(plan, next, steps - 1)
+    } by {
+      hiding_names_keeps_walks(plan, viewer, next, steps - 1)
+    }
+  }
+}
