@@ -113,9 +113,26 @@ test "an exhibitor can't tell what's in a draft" {
       () => show.sam.post_call(taking),
     )
 
-    guess = Seen.of(Question { hall_id: show.hall_id, version: 0, spot: at("B3"), verdict: none })
+    guess = Seen.of(Question { hall_id: show.hall_id, round: 0, spot: at("B3"), verdict: none })
     expect show.acme.send(Server.booths.consent(guess)) fails _
     expect show.acme.send(Server.booths.object(guess, "No.")) fails _
+  })
+}
+
+test "an exhibitor who is asked can't tell that there were earlier drafts, or reviews" {
+  set_time_limit(5m)
+  two_worlds.run(play, worlds => {
+    show = approved_show()
+    _ = worlds.secretly(owner: show.sam, outsiders: [copy show.acme], () => {
+      show.paint("E3", :free_booth)
+      show.send()
+      show.sam.post_call(Server.revisions.discard(show.seen()))
+    })
+
+    show.paint("A3", :free_booth)
+    show.send()
+    show.object(show.acme, "No.")
+    show.consent(show.acme)
   })
 }
 

@@ -11,7 +11,7 @@ import ./history
 import ./state { State }
 
 // A question as its exhibitor saw it, with the answer that they had given by then.
-pub data Question { hall_id: Text, version: Int, spot: Spot, verdict: Verdict? }
+pub data Question { hall_id: Text, round: Int, spot: Spot, verdict: Verdict? }
 
 pub data Request { question: Question, how: How, reason: Text? }
 
@@ -44,7 +44,7 @@ fn own_hall(db: State, user: User, id: Str, hall: Hall) -> OwnHall {
   var requests = List<Request>()
   for spot, loss in hall.losses() {
     if not hall.asks(user.id, spot) { continue }
-    asked = question(id, hall, spot)
+    asked = question(id, hall, user.id, spot)
     reason = history.reason_for(db, user, id, spot, asked.verdict)
     requests.push(Request { question: asked, how: loss.how, reason })
   }
@@ -62,8 +62,13 @@ fn own_hall(db: State, user: User, id: Str, hall: Hall) -> OwnHall {
   }
 }
 
-fn question(hall_id: Str, hall: Hall, spot: Spot) -> Question {
-  Question { hall_id, version: hall.version, spot, verdict: hall.answers.get(spot)?.verdict }
+fn question(hall_id: Str, hall: Hall, exhibitor: Str, spot: Spot) -> Question {
+  Question {
+    hall_id,
+    round: hall.round_of(exhibitor),
+    spot,
+    verdict: hall.answers.get(spot)?.verdict,
+  }
 }
 
 export mutation consent(edit db: State, edit tx: Tx, seen: Seen<Question>) {
@@ -77,7 +82,7 @@ export mutation object(edit db: State, edit tx: Tx, seen: Seen<Question>, reason
 fn answer(edit db: State, edit tx: Tx, seen: Seen<Question>, verdict: Verdict, event: Event) {
   Question { hall_id, spot, .. } = seen.value
   var hall = access.hall_of_exhibitor(db, tx.user_id, hall_id)
-  current = question(hall_id, hall, spot)
+  current = question(hall_id, hall, tx.user_id, spot)
 
   // This refuses anyone who isn't asked, before they could learn something from the comparison.
   hall.answer(tx.user_id, spot, verdict)

@@ -54,6 +54,17 @@ test "an edit cancels the consents, and a late one isn't taken for the new drawi
   })
 }
 
+test "a late consent isn't taken for the next review, even of the same drawing" {
+  play(() => {
+    show = show_in_review()
+    late = Server.booths.consent(show.question(show.acme))
+    show.fay.send(Server.approvals.send_back(show.seen(), "Ask them again."))
+    show.send()
+    expect show.acme.send(late) fails e and e.code == "changed_elsewhere"
+    show.consent(show.acme)
+  })
+}
+
 test "a late consent doesn't replace a newer objection" {
   play(() => {
     show = show_in_review()

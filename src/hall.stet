@@ -29,6 +29,10 @@ pub data Hall {
   // This goes up whenever the revision is edited or changes hands, and never repeats. So a decision
   // that's made on an old screen can't be taken for one about a later drawing.
   version: Int = 0,
+
+  // How many reviews have asked each exhibitor for a corner. Their answers go by this and not by
+  // `version`, which would tell them how many drafts there have been.
+  rounds: Map<Text, Int> = Map(),
 }
 
 pub fn Hall.new(name: HallName, walk_limit: WalkLimit, first_drawing: Plan) -> Hall {
@@ -37,6 +41,8 @@ pub fn Hall.new(name: HallName, walk_limit: WalkLimit, first_drawing: Plan) -> H
 }
 
 pub fn Hall.revision_number(self) -> Int { @approvals + 1 }
+
+pub fn Hall.round_of(self, exhibitor: Str) -> Int { @rounds.get(exhibitor) else 0 }
 
 pub fn Hall.has_changes(self) -> Bool { @revision != @plan }
 
@@ -120,6 +126,18 @@ pub fn Hall.send_for_review(edit self) {
   check_walks(@revision, @walk_limit)
   @is_in_review = true
   @version += 1
+  @rounds = next_rounds(@rounds, @losses().values().map(loss => loss.exhibitor))
+}
+
+// Someone who is asked for several corners still only goes up by one.
+fn next_rounds(rounds: Map<Text, Int>, asked: [Text]) -> Map<Text, Int> {
+  claim every id: Text {
+    (result.get(id) else 0) == (rounds.get(id) else 0) + if asked.has(id) { 1 } else { 0 }
+  }
+
+  var next = copy rounds
+  for id in asked { next[id] = (rounds.get(id) else 0) + 1 }
+  next
 }
 
 fn Hall.return_to_draft(edit self) {

@@ -65,6 +65,18 @@ pub fn never_repeats_version(before: Hall?, after: Hall?) -> Bool {
   now.version > was.version or (now.version == was.version and is_same_stage)
 }
 
+// An exhibitor's round goes up by one with each review that asks them, so a late answer can't be
+// taken for one to the next. It never moves otherwise, so it tells them of nothing else.
+pub fn counts_rounds(before: Hall?, after: Hall?) -> Bool {
+  (some(was), some(now)) = (before, after) else return true
+  is_sent = now.is_in_review and not was.is_in_review
+  if not is_sent { return now.rounds == was.rounds }
+  asked = corners.losses(now.plan, now.revision).values().map(loss => loss.exhibitor)
+  (asked + was.rounds.keys() + now.rounds.keys()).all(id => {
+    (now.rounds.get(id) else 0) == (was.rounds.get(id) else 0) + if asked.has(id) { 1 } else { 0 }
+  })
+}
+
 pub fn changes_plan_by_approval(before: Hall?, after: Hall?, role: Role) -> Bool {
   now = after else return true
   was = before else return now.approvals == 0 and now.plan.squares.all((_, it) => it == :aisle)

@@ -132,6 +132,12 @@ pub State is saved_state.Stored {
     )
     proved require kept_versions
 
+    kept_rounds = tx.keeps_rule(
+      "an exhibitor's round counts the reviews that have asked them",
+      halls.all_changes(before.halls, (_, was, now) => hall_rules.counts_rounds(was, now)),
+    )
+    proved require kept_rounds
+
     are_plans_kept = approved_plans.all_changes(before.approved_plans, (key, was, now) => {
       (none, some(approved), some(hall)) = (was, now, halls.get(key.0)) else return false
       role == :fire_officer

@@ -192,7 +192,11 @@ test "a hall that has an approved plan is never deleted" {
 test "a hall's version never repeats" {
   (sent, unsent) = (hall_in_review(), Hall { ..hall_in_review(), is_in_review: false })
   for step in [-1, 0, 1] {
-    sending = broken_by(:sales, unsent, it => it = Hall { ..sent, version: it.version + step })
+    sending = broken_by(:sales, unsent, hall => {
+      hall.send_for_review()
+      hall.version = unsent.version + step
+    })
+
     sending_back =
       broken_by(:fire_officer, sent, it => it = Hall { ..unsent, version: it.version + step })
     for broken in [sending, sending_back] {
@@ -201,6 +205,21 @@ test "a hall's version never repeats" {
   }
 
   expect broken_by(each(:sales, :fire_officer), sent, it => it.version -= 1).contains("repeats")
+}
+
+test "an exhibitor's round counts the reviews that have asked them" {
+  unsent = Hall { ..hall_in_review(), is_in_review: false }
+  for (a, b) in [(2, 0), (1, 0), (3, 0), (2, 1)] {
+    broken = broken_by(:sales, unsent, hall => {
+      hall.send_for_review()
+      hall.rounds["a"] = a
+      hall.rounds["b"] = b
+    })
+
+    expect if (a, b) == (2, 0) { broken == "" } else { broken.contains("round counts") }
+  }
+
+  expect broken_by(each(Role.all), unsent, it => it.rounds = Map()).contains("round counts")
 }
 
 test "a hall's history is only added to, and in one's own name" {
