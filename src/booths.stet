@@ -6,7 +6,7 @@ import ../share/plan { Plan, Spot }
 import ./access
 import ./account
 import ./entry { Event, Reason }
-import ./hall { Hall, Verdict }
+import ./hall { Answer, Hall, is_asked_for, Verdict }
 import ./history
 import ./state { State }
 
@@ -37,10 +37,50 @@ export query list(user: User, db: State) -> List<OwnHall> {
 }
 
 export query open(user: User, db: State, id: Text) -> OwnHall {
+  claim succeeds
+    == (db.halls.row(id) is some(hall) and any spot: Spot {
+      hall.plan.squares.get(spot) == some(:assigned_booth(user.id))
+    })
+
+  claim if succeeds {
+    db.halls.row(id) is some(hall) and shows_truly(result, id, hall, user.id)
+  }
+
   own_hall(db, user, id, access.hall_of_exhibitor(db, user.id, id))
 }
 
+// They're shown the plan in force, each corner that they're asked for, and the drawing that asks.
+spec fn shows_truly(shown: OwnHall, id: Text, hall: Hall, exhibitor: Text) -> Bool {
+  shown.id == id
+    and shown.walk_limit == hall.walk_limit
+    and identical(shown.plan, hall.plan.as_seen_by(exhibitor))
+    and every spot: Spot {
+      shown.booths.has(spot) == (hall.plan.squares.get(spot) == some(:assigned_booth(exhibitor)))
+    }
+    and every spot: Spot {
+      is_asked_for(hall, exhibitor, spot)
+        == any request in shown.requests { request.question.spot == spot }
+    }
+    and every request in shown.requests {
+      is_current(request.question, hall, exhibitor) and request.question.hall_id == id
+    }
+    and if shown.proposal is some(proposal) {
+      not shown.requests.is_empty() and identical(proposal, hall.revision.as_seen_by(exhibitor))
+    } else {
+      shown.requests.is_empty()
+    }
+}
+
+// The exhibitor is being asked this now, and their answer so far is the one that it has.
+spec fn is_current(asked: Question, hall: Hall, exhibitor: Text) -> Bool {
+  is_asked_for(hall, exhibitor, asked.spot)
+    and asked.round == (hall.rounds.get(exhibitor) else 0)
+    and asked.verdict == hall.answers.get(asked.spot)?.verdict
+}
+
 fn own_hall(db: State, user: User, id: Str, hall: Hall) -> OwnHall {
+  claim shows_truly(result, id, hall, user.id)
+
   var requests = List<Request>()
   for spot, loss in hall.losses() {
     if not hall.asks(user.id, spot) { continue }
@@ -71,11 +111,29 @@ fn question(hall_id: Str, hall: Hall, exhibitor: Str, spot: Spot) -> Question {
   }
 }
 
+spec fn may_answer(db: State, exhibitor: Text, asked: Question) -> Bool {
+  db.halls.row(asked.hall_id) is some(hall) and is_current(asked, hall, exhibitor)
+}
+
+spec fn answer_to(db: State, asked: Question) -> Answer? {
+  try db.halls.row(asked.hall_id).map(hall => hall.answers.get(asked.spot))
+}
+
 export mutation consent(edit db: State, edit tx: Tx, seen: Seen<Question>) {
+  claim succeeds == may_answer(old db, old tx.user_id, seen.value)
+  claim if succeeds {
+    answer_to(db, seen.value) == Answer { exhibitor: old tx.user_id, verdict: :consent }
+  }
+
   answer(edit db, edit tx, seen, :consent, :consented(seen.value.spot))
 }
 
 export mutation object(edit db: State, edit tx: Tx, seen: Seen<Question>, reason: Reason) {
+  claim succeeds == may_answer(old db, old tx.user_id, seen.value)
+  claim if succeeds {
+    answer_to(db, seen.value) == Answer { exhibitor: old tx.user_id, verdict: :objection }
+  }
+
   answer(edit db, edit tx, seen, :objection, :objected(seen.value.spot, reason))
 }
 
