@@ -35,6 +35,14 @@ pub fn count(plan: Plan) -> Int { plan.booths().count(spot => is_corner(plan, sp
 // How a revision takes a corner from its exhibitor.
 pub type How = closed_in | removed | emptied | reassigned
 
+pub spec fn how_lost(after: Plan, spot: Spot, exhibitor: Text) -> How {
+  match after.squares.get(spot) {
+    some(:assigned_booth(id)) => if id == exhibitor { :closed_in } else { :reassigned }
+    some(:free_booth) => :emptied
+    else => :removed
+  }
+}
+
 pub data Loss { exhibitor: Text, how: How }
 
 // What the exhibitor at `spot` would lose if `before` became `after`. Taking their name off the
@@ -45,6 +53,8 @@ pub fn loss_at(before: Plan, after: Plan, spot: Spot) -> Loss? {
     (result is some(loss) and loss.exhibitor == exhibitor)
       == (holds_corner(before, spot, exhibitor) and not holds_corner(after, spot, exhibitor))
   }
+
+  claim if result is some(loss) { loss.how == how_lost(after, spot, loss.exhibitor) }
 
   exhibitor = try before.exhibitor_at(spot)
   if not is_corner(before, spot) { return none }

@@ -117,21 +117,28 @@ pub fn Plan.exhibitors(self) -> List<Text> { @squares.values().filter_map(it => 
 // Stands for any exhibitor but the one who is looking. No account has this id.
 pub const someone_else = "?"
 
+pub spec fn square_seen_by(plan: Plan, spot: Spot, viewer: Text) -> Square? {
+  match plan.squares.get(spot) {
+    some(:assigned_booth(id)) if id != viewer => some(:assigned_booth(someone_else))
+    square => square
+  }
+}
+
+// This is `plan` with the other exhibitors' names hidden, and nothing else changed.
+pub spec fn Plan.shows(self, plan: Plan, viewer: Text) -> Bool {
+  @columns == plan.columns
+    and @rows == plan.rows
+    and identical(@squares.keys(), plan.squares.keys())
+    and every spot: Spot { @squares.get(spot) == square_seen_by(plan, spot, viewer) }
+}
+
 // The same plan, without a sign of who has any booth but the viewer's own.
 pub fn Plan.as_seen_by(self, viewer: Str) -> Plan {
   claim every _, square in result.squares {
     if square is :assigned_booth(id) { id == viewer or id == someone_else }
   }
 
-  // Nothing else is hidden or changed, and nothing is added.
-  claim result.columns == @columns and result.rows == @rows
-  claim result.squares.keys() == @squares.keys()
-  claim every spot: Spot {
-    result.squares.get(spot) == match @squares.get(spot) {
-      some(:assigned_booth(id)) if id != viewer => some(Square.assigned_booth(someone_else))
-      square => square
-    }
-  }
+  claim result.shows(self, viewer)
 
   var squares = Map<Spot, Square>()
   for spot, square in @squares {

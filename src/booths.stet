@@ -42,33 +42,37 @@ export query open(user: User, db: State, id: Text) -> OwnHall {
       hall.plan.squares.get(spot) == some(:assigned_booth(user.id))
     })
 
-  claim if succeeds {
-    db.halls.row(id) is some(hall) and shows_truly(result, id, hall, user.id)
-  }
+  claim if succeeds { shows_truly(result, db, user, id) }
 
   own_hall(db, user, id, access.hall_of_exhibitor(db, user.id, id))
 }
 
 // They're shown the plan in force, each corner that they're asked for, and the drawing that asks.
-spec fn shows_truly(shown: OwnHall, id: Text, hall: Hall, exhibitor: Text) -> Bool {
-  shown.id == id
-    and shown.walk_limit == hall.walk_limit
-    and identical(shown.plan, hall.plan.as_seen_by(exhibitor))
-    and every spot: Spot {
-      shown.booths.has(spot) == (hall.plan.squares.get(spot) == some(:assigned_booth(exhibitor)))
-    }
-    and every spot: Spot {
-      is_asked_for(hall, exhibitor, spot)
-        == any request in shown.requests { request.question.spot == spot }
-    }
-    and every request in shown.requests {
-      is_current(request.question, hall, exhibitor) and request.question.hall_id == id
-    }
+// This leaves no field open, which is what privacy.stet rests on.
+pub spec fn shows_truly(shown: OwnHall, db: State, user: User, id: Text) -> Bool {
+  hall = db.halls.row(id) else return false
+  (shown.id, shown.name, shown.walk_limit) == (id, hall.name, hall.walk_limit)
+    and (shown.exhibitor_id, shown.exhibitor_name) == (user.id, db.names.row(user.id) else "")
+    and shown.plan.shows(hall.plan, user.id)
+    and shown.booths == hall.plan.squares.keys()
+      .filter(spot => hall.plan.squares.get(spot) == some(:assigned_booth(user.id)))
+    and shown.requests.map(it => it.question.spot)
+      == shown.booths.filter(spot => is_asked_for(hall, user.id, spot))
+    and every request in shown.requests { asks_truly(request, db, user, id) }
     and if shown.proposal is some(proposal) {
-      not shown.requests.is_empty() and identical(proposal, hall.revision.as_seen_by(exhibitor))
+      not shown.requests.is_empty() and proposal.shows(hall.revision, user.id)
     } else {
       shown.requests.is_empty()
     }
+}
+
+pub spec fn asks_truly(request: Request, db: State, user: User, id: Text) -> Bool {
+  hall = db.halls.row(id) else return false
+  Question { hall_id, spot, verdict, .. } = request.question
+  hall_id == id
+    and is_current(request.question, hall, user.id)
+    and request.how == corners.how_lost(hall.revision, spot, user.id)
+    and history.is_reason_for(db, user, id, spot, verdict, request.reason)
 }
 
 // The exhibitor is being asked this now, and their answer so far is the one that it has.
@@ -79,16 +83,12 @@ spec fn is_current(asked: Question, hall: Hall, exhibitor: Text) -> Bool {
 }
 
 fn own_hall(db: State, user: User, id: Str, hall: Hall) -> OwnHall {
-  claim shows_truly(result, id, hall, user.id)
+  proved require identical(db.halls.row(id), some(hall))
+  claim shows_truly(result, db, user, id)
 
-  var requests = List<Request>()
-  for spot, loss in hall.losses() {
-    if not hall.asks(user.id, spot) { continue }
-    asked = question(id, hall, user.id, spot)
-    reason = history.reason_for(db, user, id, spot, asked.verdict)
-    requests.push(Request { question: asked, how: loss.how, reason })
-  }
-
+  booths = hall.plan.booths_of(user.id)
+  asked = booths.filter(spot => hall.asks(user.id, spot))
+  requests = asked.map(spot => request_for(db, user, id, hall, spot))
   OwnHall {
     id,
     name: hall.name,
@@ -96,9 +96,25 @@ fn own_hall(db: State, user: User, id: Str, hall: Hall) -> OwnHall {
     plan: hall.plan.as_seen_by(user.id),
     proposal: if requests.is_empty() { none } else { hall.revision.as_seen_by(user.id) },
     requests,
-    booths: hall.plan.booths_of(user.id),
+    booths,
     exhibitor_id: user.id,
     exhibitor_name: account.name_of(db, user.id),
+  }
+}
+
+fn request_for(db: State, user: User, id: Str, hall: Hall, spot: Spot) -> Request {
+  claim result.question.spot == spot
+  claim if identical(db.halls.row(id), some(hall)) and is_asked_for(hall, user.id, spot) {
+    asks_truly(result, db, user, id)
+  }
+
+  loss =
+    corners.loss_at(hall.plan, hall.revision, spot) else panic("they're only asked about a loss")
+  asked = question(id, hall, user.id, spot)
+  Request {
+    question: asked,
+    how: loss.how,
+    reason: history.reason_for(db, user, id, spot, asked.verdict),
   }
 }
 

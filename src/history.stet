@@ -13,13 +13,59 @@ pub fn record(edit db: State, edit tx: Tx, hall_id: Str, revision: Int, event: E
   db.history.insert((hall_id, tx.new_id()), Private(tx.user_id, entry))
 }
 
+// The entry's reason, if it's an objection about this corner and the user may read it.
+pub spec fn objection_in(db: State, user: User, key: (Text, Text), spot: Spot) -> Text? {
+  stored = try db.history.row(key)
+  entry = try access.entry(user, stored)
+  if entry.event is :objected(about, reason) and about == spot { reason } else { none }
+}
+
+// An objection's reason is the last one that was given for its corner, and a consent has none.
+pub spec fn is_reason_for(
+  db: State,
+  user: User,
+  hall_id: Text,
+  spot: Spot,
+  verdict: Verdict?,
+  reason: Text?,
+) -> Bool {
+  if verdict is not some(:objection) { return reason is none }
+  if reason is none {
+    return every key: (Text, Text) {
+      key.0 != hall_id or objection_in(db, user, key, spot) is none
+    }
+  }
+
+  any key: (Text, Text) {
+    key.0 == hall_id and objection_in(db, user, key, spot) == reason and every later: (Text, Text) {
+      if later.0 == hall_id and key < later { objection_in(db, user, later, spot) is none }
+    }
+  }
+}
+
 // The reason that was given for a corner's standing answer, if that's an objection.
 pub fn reason_for(db: State, user: User, hall_id: Str, spot: Spot, verdict: Verdict?) -> Text? {
+  claim is_reason_for(db, user, hall_id, spot, verdict, result)
+
   if verdict is not some(:objection) { return none }
   for row in db.history.all().under(hall_id).reversed() {
+    invariant every key: (Text, Text) {
+      if key.0 == hall_id and _rest.rows_left().get(key) is none {
+        objection_in(db, user, key, spot) is none
+      }
+    }
+
     stored = row.value()
     entry = access.entry(user, stored) else continue
-    if entry.event is :objected(about, reason) and about == spot { return reason }
+    if entry.event is :objected(about, reason) and about == spot {
+      prove objection_in(db, user, row.key(), spot) == reason
+      prove row.key().0 == hall_id
+      prove every later: (Text, Text) {
+        if later.0 == hall_id and row.key() < later { objection_in(db, user, later, spot) is none }
+      }
+
+      return reason
+    }
   }
 
   none
