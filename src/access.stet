@@ -4,7 +4,7 @@ import calls
 import server/backend { User }
 import server/private_rows { Private }
 import ./entry { Entry }
-import ./hall { Hall }
+import ./hall { Hall, has_booth_in }
 import ./roles { Duty }
 import ./state { State }
 
@@ -36,9 +36,25 @@ pub fn hall(db: State, rank: Int, id: Str, duty: Duty) -> Hall {
 }
 
 // Only the approved plan counts, so a draft can't give away that it has their name on it.
-fn exhibits_in(hall: Hall, user_id: Str) -> Bool { not hall.plan.booths_of(user_id).is_empty() }
+fn exhibits_in(hall: Hall, user_id: Str) -> Bool {
+  claim result == has_booth_in(hall, user_id)
+
+  not hall.plan.booths_of(user_id).is_empty()
+}
 
 pub fn halls_of_exhibitor(db: State, user_id: Str) -> List<(Text, Hall)> {
+  claim every (id, hall) in result {
+    identical(db.halls.row(id), some(hall)) and has_booth_in(hall, user_id)
+  }
+
+  claim every (id, hall) in db.halls.entries() {
+    if has_booth_in(hall, user_id) {
+      any it in result { it.0 == id }
+    }
+  }
+
+  claim every i in 1..result.size { result[i - 1].0 < result[i].0 }
+
   db.halls.all().to_list().filter(((_, hall)) => exhibits_in(hall, user_id))
 }
 

@@ -6,7 +6,7 @@ import ../share/plan { Plan, Spot }
 import ./access
 import ./account
 import ./entry { Event, Reason }
-import ./hall { Answer, Hall, is_asked_for, Verdict }
+import ./hall { Answer, Hall, has_booth_in, is_asked_for, Verdict }
 import ./history
 import ./state { State }
 
@@ -30,18 +30,33 @@ pub data OwnHall {
 
 // Those that wait for an answer come first.
 export query list(user: User, db: State) -> List<OwnHall> {
-  access.halls_of_exhibitor(db, user.id)
-    .reversed()
-    .map(((id, hall)) => own_hall(db, user, id, hall))
+  newest_first(db, user)
     .sorted_by(it => it.requests.all(request => request.question.verdict is not none))
 }
 
-export query open(user: User, db: State, id: Text) -> OwnHall {
-  claim succeeds
-    == (db.halls.row(id) is some(hall) and any spot: Spot {
-      hall.plan.squares.get(spot) == some(:assigned_booth(user.id))
-    })
+pub fn newest_first(db: State, user: User) -> List<OwnHall> {
+  claim lists_truly(result, db, user)
 
+  access.halls_of_exhibitor(db, user.id)
+    .reversed()
+    .map(((id, hall)) => own_hall(db, user, id, hall))
+}
+
+// Just the halls where they have a booth, from the highest id down.
+pub spec fn lists_truly(shown: [OwnHall], db: State, user: User) -> Bool {
+  every it in shown {
+    has_booth_in(db.halls.row(it.id), user.id) and shows_truly(it, db, user, it.id)
+  }
+    and every (id, hall) in db.halls.entries() {
+      if has_booth_in(hall, user.id) {
+        any it in shown { it.id == id }
+      }
+    }
+    and every i in 1..shown.size { shown[i].id < shown[i - 1].id }
+}
+
+export query open(user: User, db: State, id: Text) -> OwnHall {
+  claim succeeds == has_booth_in(db.halls.row(id), user.id)
   claim if succeeds { shows_truly(result, db, user, id) }
 
   own_hall(db, user, id, access.hall_of_exhibitor(db, user.id, id))

@@ -49,6 +49,13 @@ pub fn Hall.has_changes(self) -> Bool { @revision != @plan }
 // Everyone who has a booth in either drawing.
 pub fn Hall.exhibitors(self) -> List<Text> { @plan.exhibitors() + @revision.exhibitors() }
 
+// Only the plan in force counts.
+pub spec fn has_booth_in(saved: Hall?, exhibitor: Text) -> Bool {
+  saved is some(hall) and any spot: Spot {
+    hall.plan.squares.get(spot) == some(:assigned_booth(exhibitor))
+  }
+}
+
 pub fn Hall.losses(self) -> Map<Spot, corners.Loss> { corners.losses(@plan, @revision) }
 
 pub fn Hall.has_consent(self, spot: Spot, exhibitor: Str) -> Bool {

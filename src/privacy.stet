@@ -1,12 +1,19 @@
 // Proves that an exhibitor can't learn of a draft, of another's answer, or of who has another
 // booth. Nothing calls this code. It runs the real queries and mutations on two states that differ
 // in any way that the exhibitor may not know, and compares the replies and the refusals.
-import server/backend { User }
+import calls { Edit, Seen }
+import server/backend { Tx, User }
 import server/private_rows { Private }
+import ../share/drawing { Change }
+import ./account
+import ./approvals
+import ./halls { NewHall }
+import ./plans
+import ./revisions { Stamp }
 import ../share/plan { Plan, someone_else, Spot, square_seen_by }
-import ./booths { asks_truly, OwnHall, Request, shows_truly }
-import ./entry { Entry }
-import ./hall { Hall, is_asked_for }
+import ./booths { asks_truly, lists_truly, OwnHall, Question, Request, shows_truly }
+import ./entry { Entry, Reason }
+import ./hall { Hall, HallName, has_booth_in, is_asked_for, WalkLimit }
 import ./history
 import ./roles
 import ./state { State }
@@ -23,11 +30,6 @@ spec fn look_alike(a: State, b: State, viewer: Text) -> Bool {
 
 spec fn if_own(entry: Private<Entry>?, viewer: Text) -> Private<Entry>? {
   if entry?.owner == viewer { entry } else { none }
-}
-
-spec fn has_booth_in(saved: Hall?, viewer: Text) -> Bool {
-  saved is some(hall)
-    and any spot: Spot { hall.plan.squares.get(spot) == some(:assigned_booth(viewer)) }
 }
 
 spec fn halls_look_alike(first: Hall?, second: Hall?, viewer: Text) -> Bool {
@@ -136,4 +138,123 @@ pub fn opening_a_hall_tells_nothing(a: State, b: State, user: User, id: Text) ->
   }
 
   proof_only(identical(first, second))
+}
+
+proof fn same_list(first: [OwnHall], second: [OwnHall], a: State, b: State, user: User) {
+  require is_exhibitor(user) and look_alike(a, b, user.id)
+  require lists_truly(first, a, user) and lists_truly(second, b, user)
+  claim identical(first, second)
+
+  (ids, other_ids) = (first.map(it => it.id), second.map(it => it.id))
+  prove every it in first { has_booth_in(b.halls.row(it.id), user.id) }
+  prove every it in second { has_booth_in(a.halls.row(it.id), user.id) }
+  prove every id in ids { other_ids.has(id) }
+  prove every id in other_ids { ids.has(id) }
+  same_members_sorted(ids, other_ids, (x, y) => y < x)
+  prove every i in 0..first.size { identical(first[i], second[i]) } by {
+    same_hall(first[i], second[i], a, b, user, first[i].id)
+  }
+}
+
+pub fn listing_halls_tells_nothing(a: State, b: State, user: User) -> ProofOnly<Bool>
+    fails nothing {
+  proved require is_exhibitor(user) and look_alike(a, b, user.id)
+  claim result
+
+  (first, second) = (booths.newest_first(a, user), booths.newest_first(b, user))
+  proof same_list(first, second, a, b, user)
+  proof_only(
+    identical(
+      (booths.list(user, a), account.me(user, a)),
+      (booths.list(user, b), account.me(user, b)),
+    )
+  )
+}
+
+// This is a consent if there's no reason.
+fn answer(edit db: State, edit tx: Tx, seen: Seen<Question>, objection: Reason?) {
+  if objection is some(reason) {
+    booths.object(edit db, edit tx, seen, reason)
+  } else {
+    booths.consent(edit db, edit tx, seen)
+  }
+}
+
+pub fn answering_tells_nothing(
+  edit a: State,
+  edit b: State,
+  edit tx: Tx,
+  edit other_tx: Tx,
+  seen: Seen<Question>,
+  objection: Reason?,
+) -> ProofOnly<Bool> fails nothing {
+  proved require tx.user_id == other_tx.user_id
+    and tx.user_id != someone_else
+    and look_alike(a, b, tx.user_id)
+  claim result
+
+  Question { hall_id, spot, .. } = seen.value
+  viewer = copy tx.user_id
+  prove has_booth_in(a.halls.row(hall_id), viewer) == has_booth_in(b.halls.row(hall_id), viewer)
+  prove if (a.halls.row(hall_id), b.halls.row(hall_id)) is (some(x), some(y))
+      and has_booth_in(x, viewer) {
+    is_asked_for(x, viewer, spot) == is_asked_for(y, viewer, spot)
+      and x.round_of(viewer) == y.round_of(viewer)
+      and if is_asked_for(x, viewer, spot) { x.answers.get(spot) == y.answers.get(spot) }
+  }
+
+  first = outcome(() => answer(edit a, edit tx, seen, objection))
+  second = outcome(() => answer(edit b, edit other_tx, seen, objection))
+  proof_only(identical(first, second))
+}
+
+// Every other export that's about halls, with its arguments. Add a case for each new one.
+pub type StaffCall =
+  | list_halls
+  | open_hall(Text)
+  | open_plan(id: Text, number: Int?)
+  | read_history(id: Text, before: Text?)
+  | add(NewHall)
+  | rename(id: Text, name: Edit<HallName>)
+  | delete(Seen<Stamp>)
+  | save(id: Text, changes: List<Change>, ends_review: Bool)
+  | send(Seen<Stamp>)
+  | discard(Seen<Stamp>)
+  | approve(Seen<Stamp>)
+  | send_back(seen: Seen<Stamp>, reason: Reason)
+  | lower_limit(id: Text, walk_limit: WalkLimit)
+
+fn make_call(edit db: State, edit tx: Tx, user: User, call: StaffCall) {
+  match call {
+    :list_halls => _ = halls.list(user, db)
+    :open_hall(id) => _ = halls.open(user, db, id)
+    :open_plan(id, number) => _ = plans.open(user, db, id, number)
+    :read_history(id, before) => _ = history.of_hall(user, db, id, before)
+    :add(wanted) => _ = halls.add(edit db, edit tx, wanted)
+    :rename(id, name) => _ = halls.rename(edit db, edit tx, id, name)
+    :delete(seen) => halls.delete(edit db, edit tx, seen)
+    :save(id, changes, ends_review) => revisions.save(edit db, edit tx, id, changes, ends_review)
+    :send(seen) => revisions.send(edit db, edit tx, seen)
+    :discard(seen) => revisions.discard(edit db, edit tx, seen)
+    :approve(seen) => approvals.approve(edit db, edit tx, seen)
+    :send_back(seen, reason) => approvals.send_back(edit db, edit tx, seen, reason)
+    :lower_limit(id, walk_limit) => approvals.lower_limit(edit db, edit tx, id, walk_limit)
+  }
+}
+
+// An exhibitor is refused each of those, in the same words whatever is saved.
+pub fn staff_calls_tell_nothing(
+  edit a: State,
+  edit b: State,
+  edit tx: Tx,
+  edit other_tx: Tx,
+  user: User,
+  call: StaffCall,
+) -> ProofOnly<Bool> fails nothing {
+  proved require is_exhibitor(user) and tx.role == user.role and other_tx.role == user.role
+  claim result
+
+  first = outcome(() => make_call(edit a, edit tx, user, call))
+  second = outcome(() => make_call(edit b, edit other_tx, user, call))
+  proof_only(first is :refused(_) and identical(first, second))
 }
