@@ -125,6 +125,10 @@ pub fn Hall.discard_revision(edit self) {
 
 // A drawing that fails isn't sent, so no exhibitor is asked about one that couldn't be approved.
 pub fn Hall.send_for_review(edit self) {
+  claim every id: Text {
+    @round_of(id) == old @round_of(id) or any spot: Spot { is_asked_for(self, id, spot) }
+  }
+
   if @is_in_review {
     fail calls.invalid("This revision has already been sent for review.")
   }

@@ -5,33 +5,39 @@ import calls { Edit, Seen }
 import server/backend { Tx, User }
 import server/private_rows { Private }
 import ../share/drawing { Change }
+import ../share/plan { Plan, someone_else, Spot, square_seen_by }
 import ./account
 import ./approvals
-import ./halls { NewHall }
-import ./plans
-import ./revisions { Stamp }
-import ../share/plan { Plan, someone_else, Spot, square_seen_by }
 import ./booths { asks_truly, lists_truly, OwnHall, Question, Request, shows_truly }
 import ./entry { Entry, Reason }
 import ./hall { Hall, HallName, has_booth_in, is_asked_for, WalkLimit }
+import ./halls { NewHall }
 import ./history
+import ./plans
+import ./revisions { Stamp }
 import ./roles
 import ./state { State }
 
 // ## What an exhibitor may know
 
 spec fn look_alike(a: State, b: State, viewer: Text) -> Bool {
-  a.names.row(viewer) == b.names.row(viewer)
+  own_rows_are_alike(a, b, viewer)
     and every id: Text { halls_look_alike(a.halls.row(id), b.halls.row(id), viewer) }
-    and every key: (Text, Text) {
-      identical(if_own(a.history.row(key), viewer), if_own(b.history.row(key), viewer))
-    }
+}
+
+// Their own name, and their own entries in the history.
+spec fn own_rows_are_alike(a: State, b: State, viewer: Text) -> Bool {
+  a.names.row(viewer) == b.names.row(viewer) and every key: (Text, Text) {
+    identical(if_own(a.history.row(key), viewer), if_own(b.history.row(key), viewer))
+  }
 }
 
 spec fn if_own(entry: Private<Entry>?, viewer: Text) -> Private<Entry>? {
   if entry?.owner == viewer { entry } else { none }
 }
 
+// Nothing is known of a hall where they have no booth, not even that it exists. Of any other, the
+// revision and the answers are only known as far as they're being asked, and its version never is.
 spec fn halls_look_alike(first: Hall?, second: Hall?, viewer: Text) -> Bool {
   if not has_booth_in(first, viewer) and not has_booth_in(second, viewer) { return true }
   (some(a), some(b)) = (first, second) else return false
@@ -55,74 +61,16 @@ spec fn plans_look_alike(a: Plan, b: Plan, viewer: Text) -> Bool {
     }
 }
 
+spec fn is_exhibitor(user: User) -> Bool {
+  roles.with_rank(user.role) is :exhibitor and user.id != someone_else
+}
+
+// ## What they're sent
+
 type Outcome<T, E> = replied(T) | refused(E)
 
 fn outcome<T, E>(call: fn() -> T fails E) -> Outcome<T, E> {
   :replied(call() catch refusal { return :refused(refusal) })
-}
-
-proof fn same_plan(first: Plan, second: Plan, a: Plan, b: Plan, viewer: Text) {
-  require first.shows(a, viewer) and second.shows(b, viewer) and plans_look_alike(a, b, viewer)
-  claim identical(first, second)
-
-  maps_go_by_entries()
-}
-
-proof fn same_request(first: Request, second: Request, a: State, b: State, user: User, id: Text) {
-  require is_exhibitor(user) and look_alike(a, b, user.id)
-  require asks_truly(first, a, user, id) and asks_truly(second, b, user, id)
-  require first.question.spot == second.question.spot
-  claim identical(first, second)
-
-  prove halls_look_alike(a.halls.row(id), b.halls.row(id), user.id)
-  prove has_booth_in(a.halls.row(id), user.id)
-  prove first.question == second.question
-  prove first.how == second.how
-  prove every key: (Text, Text) {
-    history.objection_in(a, user, key, first.question.spot)
-      == history.objection_in(b, user, key, first.question.spot)
-  }
-
-  prove first.reason == second.reason
-}
-
-proof fn same_hall(first: OwnHall, second: OwnHall, a: State, b: State, user: User, id: Text) {
-  require is_exhibitor(user)
-    and look_alike(a, b, user.id)
-    and has_booth_in(a.halls.row(id), user.id)
-  require shows_truly(first, a, user, id) and shows_truly(second, b, user, id)
-  claim identical(first, second)
-
-  if (a.halls.row(id), b.halls.row(id)) is (some(x), some(y)) {
-    prove halls_look_alike(x, y, user.id)
-    same_plan(first.plan, second.plan, x.plan, y.plan, user.id)
-    filter_same(
-      x.plan.squares.keys(),
-      spot => x.plan.squares.get(spot) == some(:assigned_booth(user.id)),
-      spot => y.plan.squares.get(spot) == some(:assigned_booth(user.id)),
-    )
-    prove first.booths == second.booths
-    filter_same(
-      first.booths,
-      spot => is_asked_for(x, user.id, spot),
-      spot => is_asked_for(y, user.id, spot),
-    )
-    prove first.requests.size == second.requests.size
-    prove every i in 0..first.requests.size {
-      identical(first.requests[i], second.requests[i])
-    } by {
-      same_request(first.requests[i], second.requests[i], a, b, user, id)
-    }
-
-    if (first.proposal, second.proposal) is (some(one), some(other)) {
-      prove is_asked_for(x, user.id, first.requests[0].question.spot)
-      same_plan(one, other, x.revision, y.revision, user.id)
-    }
-  }
-}
-
-spec fn is_exhibitor(user: User) -> Bool {
-  roles.with_rank(user.role) is :exhibitor and user.id != someone_else
 }
 
 pub fn opening_a_hall_tells_nothing(a: State, b: State, user: User, id: Text) -> ProofOnly<Bool>
@@ -138,22 +86,6 @@ pub fn opening_a_hall_tells_nothing(a: State, b: State, user: User, id: Text) ->
   }
 
   proof_only(identical(first, second))
-}
-
-proof fn same_list(first: [OwnHall], second: [OwnHall], a: State, b: State, user: User) {
-  require is_exhibitor(user) and look_alike(a, b, user.id)
-  require lists_truly(first, a, user) and lists_truly(second, b, user)
-  claim identical(first, second)
-
-  (ids, other_ids) = (first.map(it => it.id), second.map(it => it.id))
-  prove every it in first { has_booth_in(b.halls.row(it.id), user.id) }
-  prove every it in second { has_booth_in(a.halls.row(it.id), user.id) }
-  prove every id in ids { other_ids.has(id) }
-  prove every id in other_ids { ids.has(id) }
-  same_members_sorted(ids, other_ids, (x, y) => y < x)
-  prove every i in 0..first.size { identical(first[i], second[i]) } by {
-    same_hall(first[i], second[i], a, b, user, first[i].id)
-  }
 }
 
 pub fn listing_halls_tells_nothing(a: State, b: State, user: User) -> ProofOnly<Bool>
@@ -257,4 +189,133 @@ pub fn staff_calls_tell_nothing(
   first = outcome(() => make_call(edit a, edit tx, user, call))
   second = outcome(() => make_call(edit b, edit other_tx, user, call))
   proof_only(first is :refused(_) and identical(first, second))
+}
+
+// ## What others do
+// The proofs above would say nothing if a draft or an answer were copied to somewhere that the
+// exhibitor may see, as into a count. These show that each leaves the state looking as it did.
+
+spec fn is_asked_in(db: State, id: Text, viewer: Text) -> Bool {
+  db.halls.row(id) is some(hall) and any spot: Spot { is_asked_for(hall, viewer, spot) }
+}
+
+// Adding a hall, or drawing, sending, discarding or sending back a revision, only shows in a hall
+// whose review asks this exhibitor. A call that's refused saves nothing.
+pub fn a_draft_leaves_no_trace(
+  edit db: State,
+  edit tx: Tx,
+  user: User,
+  call: StaffCall,
+  viewer: Text,
+) -> ProofOnly<Bool> fails nothing {
+  proved require tx.user_id != viewer
+  claim result
+
+  if call is not :add(_) | :save(_, _, _) | :send(_) | :discard(_) | :send_back(_, _) {
+    return proof_only(true)
+  }
+
+  before = copy db
+  make_call(edit db, edit tx, user, call) catch _ { return proof_only(true) }
+  proof_only(
+    own_rows_are_alike(before, db, viewer) and every id: Text {
+      is_asked_in(before, id, viewer)
+        or is_asked_in(db, id, viewer)
+        or halls_look_alike(before.halls.row(id), db.halls.row(id), viewer)
+    }
+  )
+}
+
+pub fn anothers_answer_leaves_no_trace(
+  edit db: State,
+  edit tx: Tx,
+  seen: Seen<Question>,
+  objection: Reason?,
+  viewer: Text,
+) -> ProofOnly<Bool> fails nothing {
+  proved require tx.user_id != viewer
+  claim result
+
+  before = copy db
+  answer(edit db, edit tx, seen, objection) catch _ { return proof_only(true) }
+  proof_only(look_alike(before, db, viewer))
+}
+
+// ## Lemmas
+// Two replies that are true of states which look alike are the same reply.
+
+proof fn same_plan(first: Plan, second: Plan, a: Plan, b: Plan, viewer: Text) {
+  require first.shows(a, viewer) and second.shows(b, viewer) and plans_look_alike(a, b, viewer)
+  claim identical(first, second)
+
+  maps_go_by_entries()
+}
+
+proof fn same_request(first: Request, second: Request, a: State, b: State, user: User, id: Text) {
+  require is_exhibitor(user) and look_alike(a, b, user.id)
+  require asks_truly(first, a, user, id) and asks_truly(second, b, user, id)
+  require first.question.spot == second.question.spot
+  claim identical(first, second)
+
+  prove halls_look_alike(a.halls.row(id), b.halls.row(id), user.id)
+  prove has_booth_in(a.halls.row(id), user.id)
+  prove first.question == second.question
+  prove first.how == second.how
+  prove every key: (Text, Text) {
+    history.objection_in(a, user, key, first.question.spot)
+      == history.objection_in(b, user, key, first.question.spot)
+  }
+
+  prove first.reason == second.reason
+}
+
+proof fn same_hall(first: OwnHall, second: OwnHall, a: State, b: State, user: User, id: Text) {
+  require is_exhibitor(user)
+    and look_alike(a, b, user.id)
+    and has_booth_in(a.halls.row(id), user.id)
+  require shows_truly(first, a, user, id) and shows_truly(second, b, user, id)
+  claim identical(first, second)
+
+  if (a.halls.row(id), b.halls.row(id)) is (some(x), some(y)) {
+    prove halls_look_alike(x, y, user.id)
+    same_plan(first.plan, second.plan, x.plan, y.plan, user.id)
+    filter_same(
+      x.plan.squares.keys(),
+      spot => x.plan.squares.get(spot) == some(:assigned_booth(user.id)),
+      spot => y.plan.squares.get(spot) == some(:assigned_booth(user.id)),
+    )
+    prove first.booths == second.booths
+    filter_same(
+      first.booths,
+      spot => is_asked_for(x, user.id, spot),
+      spot => is_asked_for(y, user.id, spot),
+    )
+    prove first.requests.size == second.requests.size
+    prove every i in 0..first.requests.size {
+      identical(first.requests[i], second.requests[i])
+    } by {
+      same_request(first.requests[i], second.requests[i], a, b, user, id)
+    }
+
+    if (first.proposal, second.proposal) is (some(one), some(other)) {
+      prove is_asked_for(x, user.id, first.requests[0].question.spot)
+      same_plan(one, other, x.revision, y.revision, user.id)
+    }
+  }
+}
+
+proof fn same_list(first: [OwnHall], second: [OwnHall], a: State, b: State, user: User) {
+  require is_exhibitor(user) and look_alike(a, b, user.id)
+  require lists_truly(first, a, user) and lists_truly(second, b, user)
+  claim identical(first, second)
+
+  (ids, other_ids) = (first.map(it => it.id), second.map(it => it.id))
+  prove every it in first { has_booth_in(b.halls.row(it.id), user.id) }
+  prove every it in second { has_booth_in(a.halls.row(it.id), user.id) }
+  prove every id in ids { other_ids.has(id) }
+  prove every id in other_ids { ids.has(id) }
+  same_members_sorted(ids, other_ids, (x, y) => y < x)
+  prove every i in 0..first.size { identical(first[i], second[i]) } by {
+    same_hall(first[i], second[i], a, b, user, first[i].id)
+  }
 }
