@@ -11,6 +11,16 @@ pub fn Change.clashes_with(self, plan: Plan) -> Bool {
 
 // A change beyond the walls is left out.
 pub fn applied(plan: Plan, changes: [Change]) -> Plan {
+  claim (result.columns, result.rows, result.squares.keys())
+    == (plan.columns, plan.rows, plan.squares.keys())
+  claim every spot, square in result.squares {
+    if changes.any(change => change.spot == spot) {
+      any change in changes { change.spot == spot and change.now == square }
+    } else {
+      plan.squares.get(spot) == some(square)
+    }
+  }
+
   var drawn = copy plan
   for change in changes {
     if drawn.squares.has(change.spot) { drawn.squares[change.spot] = change.now }

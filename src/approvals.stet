@@ -3,14 +3,22 @@ import calls { Seen }
 import server/backend { Tx }
 import ./access
 import ./entry { Reason }
-import ./hall { WalkLimit }
+import ./hall { can_be_approved, WalkLimit }
 import ./history
 import ./notices
 import ./revisions { hall_as_seen, is_current, Stamp }
+import ./roles
 import ./state { ApprovedPlan, State }
 
 export mutation approve(edit db: State, edit tx: Tx, seen: Seen<Stamp>) {
-  claim if succeeds { is_current(old db, seen) }
+  claim succeeds
+    == (roles.with_rank(old tx.role) is :fire_officer
+      and is_current(old db, seen)
+      and old db.halls.row(seen.value.hall_id) is some(hall)
+      and can_be_approved(hall))
+  claim if succeeds {
+    db.halls.row(seen.value.hall_id)?.plan == old db.halls.row(seen.value.hall_id)?.revision
+  }
 
   id = seen.value.hall_id
   var hall = hall_as_seen(db, tx, seen, :approve)

@@ -102,6 +102,14 @@ pub fn Hall.status(self) -> Status {
 pub fn Hall.draw(edit self, changes: [Change]) {
   claim @revision == old @revision or (@answers.is_empty() and not @is_in_review)
 
+  // Nobody paints over a square that has become something else since they saw it.
+  claim succeeds == every change in changes {
+    old @revision.squares.get(change.spot) is some(square)
+      and (square == change.was or square == change.now)
+  }
+
+  claim if succeeds { @revision == drawing.applied(old @revision, changes) }
+
   if changes.any(change => @revision.at(change.spot) is none) {
     fail calls.invalid("That square is outside the hall.")
   }
@@ -123,8 +131,15 @@ pub fn Hall.discard_revision(edit self) {
   @return_to_draft()
 }
 
+pub spec fn can_be_sent(hall: Hall) -> Bool {
+  not hall.is_in_review
+    and hall.revision != hall.plan
+    and walks.is_safe(hall.revision, hall.walk_limit)
+}
+
 // A drawing that fails isn't sent, so no exhibitor is asked about one that couldn't be approved.
 pub fn Hall.send_for_review(edit self) {
+  claim succeeds == can_be_sent(old self)
   claim every id: Text {
     @round_of(id) == old @round_of(id) or any spot: Spot { is_asked_for(self, id, spot) }
   }
@@ -184,12 +199,15 @@ pub fn Hall.answer(edit self, exhibitor: Str, spot: Spot, verdict: Verdict) {
 
 // ## The fire officer
 
+pub spec fn can_be_approved(hall: Hall) -> Bool {
+  hall.is_in_review
+    and walks.is_safe(hall.revision, hall.walk_limit)
+    and every spot: Spot { keeps_promise(hall, hall.revision, spot) }
+}
+
 pub fn Hall.approve(edit self) {
   // The saved rules would all hold if nothing were ever approved, so this says exactly when it is.
-  claim succeeds
-    == (old @is_in_review
-      and walks.is_safe(old @revision, old @walk_limit)
-      and every spot: Spot { keeps_promise(old self, old @revision, spot) })
+  claim succeeds == can_be_approved(old self)
   claim if succeeds { identical(@plan, old @revision) } else { identical(self, old self) }
 
   @check_in_review()

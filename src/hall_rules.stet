@@ -92,11 +92,20 @@ pub fn never_loosens_limit(before: Hall?, after: Hall?, role: Role) -> Bool {
   now.walk_limit == was.walk_limit or (now.walk_limit < was.walk_limit and role == :fire_officer)
 }
 
-// Adding a hall, removing one and sending its revision for review all count as drawing.
+// Adding, renaming or removing a hall, and sending its revision for review all count as drawing.
 pub fn is_drawn_by_sales(before: Hall?, after: Hall?, role: Role) -> Bool {
   if may(role, :draw) { return true }
   (some(was), some(now)) = (before, after) else return false
-  now.revision == was.revision and (was.is_in_review or not now.is_in_review)
+  now.name == was.name
+    and now.revision == was.revision
+    and (was.is_in_review or not now.is_in_review)
+}
+
+// So an exhibitor can't end a review that they don't like, even before anyone has answered.
+pub fn exhibitor_only_answers(before: Hall?, after: Hall?, role: Role) -> Bool {
+  if role is not :exhibitor { return true }
+  (some(was), some(now)) = (before, after) else return false
+  now == Hall { ..was, answers: now.answers }
 }
 
 pub fn keeps_approved_hall(before: Hall?, after: Hall?) -> Bool {

@@ -4,7 +4,7 @@ import server/backend { Tx }
 import server/members
 import ../share/drawing { Change }
 import ./access
-import ./hall { Hall }
+import ./hall { can_be_sent, Hall }
 import ./history
 import ./notices
 import ./roles { Duty, Role }
@@ -69,7 +69,12 @@ pub fn hall_as_seen(db: State, tx: Tx, seen: Seen<Stamp>, duty: Duty) -> Hall {
 }
 
 export mutation send(edit db: State, edit tx: Tx, seen: Seen<Stamp>) {
-  claim if succeeds { is_current(old db, seen) }
+  claim succeeds
+    == (roles.with_rank(old tx.role) is :sales | :admin
+      and is_current(old db, seen)
+      and old db.halls.row(seen.value.hall_id) is some(hall)
+      and can_be_sent(hall))
+  claim if succeeds { db.halls.row(seen.value.hall_id)?.is_in_review == true }
 
   id = seen.value.hall_id
   var hall = hall_as_seen(db, tx, seen, :draw)

@@ -138,6 +138,15 @@ pub State is saved_state.Stored {
     )
     proved require kept_rounds
 
+    kept_exhibitors = tx.keeps_rule(
+      "an exhibitor changes nothing in a hall but answers",
+      halls.all_changes(
+        before.halls,
+        (_, was, now) => hall_rules.exhibitor_only_answers(was, now, role),
+      ),
+    )
+    proved require kept_exhibitors
+
     are_plans_kept = approved_plans.all_changes(before.approved_plans, (key, was, now) => {
       (none, some(approved), some(hall)) = (was, now, halls.get(key.0)) else return false
       role == :fire_officer

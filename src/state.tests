@@ -174,12 +174,20 @@ test "only sales staff and admins draw" {
   outsider: Role = each(:exhibitor, :fire_officer)
   expect broken_rule(State {}, "b", outsider, db => db.halls.put("east", east)).contains("draw")
   expect broken_by(outsider, east, it => it.is_in_review = true).contains("draw")
+  expect broken_by(outsider, east, it => it.name = "West").contains("draw")
+  expect broken_rule(with_hall(east), "b", outsider, db => db.halls.remove("east")).contains("draw")
   redrawn = broken_by(outsider, east, hall => {
     hall.revision.squares[at("A1")] = :exit
     hall.version += 1
   })
 
   expect redrawn.contains("draw")
+}
+
+test "an exhibitor changes nothing in a hall but answers" {
+  expect broken_by(:exhibitor, hall_in_review(), end_review).contains("nothing in a hall")
+  expect broken_by(:exhibitor, hall_in_review(), it => it.version += 1)
+    .contains("nothing in a hall")
 }
 
 test "a hall that has an approved plan is never deleted" {
