@@ -1,14 +1,16 @@
 import calls { Seen }
 import server/access_test { Customer }
 import server/request_search
-import server/scenarios { anonymous }
+import server/scenarios { anonymous, TestClient }
 import server/two_worlds
-import ../share/plan { at }
-import ./account { joined, signed_in }
+import ../share/plan { at, Square }
+import ./account { address_of, joined, signed_in }
+import ./hall { Verdict }
 import ./halls { new_hall }
 import ./main { play }
 import ./people { invited }
-import ./show { approved_show, show_in_review }
+import ./roles { Role }
+import ./show { approved_show, rejoined_show, Show, show_in_review }
 import ./approvals
 import ./revisions
 import ./booths { Question }
@@ -19,7 +21,9 @@ with scenarios
 // finds each export by itself.
 test "each route keeps users apart" {
   set_time_limit(5m)
-  access_test.run(play, set_up_users, [:shared("/_calls/account/join"), :shared("/_calls/reset/*")])
+  access_test.run(play_with_shows, set_up_users, [
+    :shared("/_calls/account/join"), :shared("/_calls/reset/*"),
+  ])
 }
 
 // Each list says what a role may use after `except`, so a route that's added later is refused too.
@@ -33,22 +37,42 @@ const not_for_the_fire_officer = """
   /_calls/people/exhibitors
   """
 
-// This is called for each of two shows, on one server. The show's Acme is the customer, and the
-// steps give the test an example of each call that's hard to guess. It can't try sending or
-// approving as the other roles, so revisions.tests and approvals.tests do.
+// A decision only works once, so the other roles try it just before the set-up first sends it, and
+// only if they have nothing left to do there. So each show is brought to its review beforehand.
+fn play_with_shows(scene: fn()) {
+  play(() => {
+    for name in access_test.names { _ = show_in_review("-{name}") }
+    scene()
+  })
+}
+
+// This is called for each of the two shows. The show's Acme is the customer, and the steps give the
+// test an example of each call that's hard to guess. Sid and Flo only try what they mustn't do.
 fn set_up_users(name: Str) -> Customer {
   (signed_out, admin) = (joined("old-{name}"), signed_in("admin"))
   expect signed_out.post("/_calls/sign_out", "").status() == 204
-  show = show_in_review("-{name}")
-  show.fay.send(Server.approvals.send_back(show.seen(), "Not yet, {name}."))
-  show.sam.send(Server.revisions.discard(show.seen()))
-  show.paint("A3", :free_booth)
-  show.paint("E3", :free_booth)
-  show.send()
+  ((sid, _), (flo, _)) = (invited("Sid-{name}", :sales), invited("Flo-{name}", :fire_officer))
+  (_, spare_id) = invited("Spare-{name}")
+  for role in Role.all.reversed() { admin.send(Server.people.set_role(spare_id, role)) }
+
+  show = rejoined_show("-{name}")
+  show.consent(show.acme)
   show.object(show.acme, "It's ours, says {name}.")
+
+  west = Show { ..show, hall_id: show.sam.send(Server.halls.add(new_hall("West {name}", :blocks))) }
+  west.send()
+  west.fay.send(Server.approvals.send_back(west.seen(), "Not yet, {name}."))
+  west.send()
+  west.approve()
+  squares: List<Square> = [:pillar, :free_booth, :exit, :assigned_booth(spare_id), :aisle, :pillar]
+  for square in squares {
+    west.sam.send(Server.revisions.save(west.hall_id, [west.change("A1", square)], false))
+  }
+
+  west.sam.send(Server.revisions.discard(west.seen()))
   Customer {
     people: [copy show.acme],
-    staff: [copy admin, copy show.sam, copy show.fay],
+    staff: [copy admin, copy show.sam, copy show.fay, copy sid, copy flo],
     staff_only: [
       "/_calls/approvals/*",
       "/_calls/halls/*",
@@ -60,8 +84,8 @@ fn set_up_users(name: Str) -> Customer {
     refused: [
       (signed_out, "/_calls/account/me"),
       (copy admin, "/_calls/approvals/*"),
-      (copy show.sam, not_for_sales),
-      (copy show.fay, not_for_the_fire_officer),
+      (sid, not_for_sales),
+      (flo, not_for_the_fire_officer),
     ],
     leavers: [(copy show.bolt, admin.new_call(Server.people.set_disabled(show.bolt_id, true)))],
   }
@@ -69,6 +93,23 @@ fn set_up_users(name: Str) -> Customer {
 
 // The tests below play a scene twice, changing only a secret, and fail if any route then sends an
 // outsider something different.
+
+// Consents and objects at each of these booths, with every round and earlier answer that it could
+// have. They aren't being asked for any of them, so each guess is refused in the same words.
+fn guess_answers(show: Show, outsider: TestClient, labels: [Str]) {
+  verdicts: List<Verdict?> = [none, some(:consent), some(:objection)]
+  for label in labels {
+    for round in 0..=2 {
+      for verdict in verdicts {
+        guess = Seen.of(Question { hall_id: show.hall_id, round, spot: at(label), verdict })
+        for call in [Server.booths.consent(guess), Server.booths.object(guess, "No.")] {
+          expect outsider.send(call) fails e
+            and e.message == "You're no longer being asked about booth {label}."
+        }
+      }
+    }
+  }
+}
 
 test "only staff can tell what someone's email address is" {
   set_time_limit(5m)
@@ -98,6 +139,7 @@ test "an exhibitor can't tell how another has answered, or why" {
     )
 
     expect show.bolt.send(Server.booths.consent(asked)) fails _
+    guess_answers(show, show.bolt, ["B3", "C3"])
     show.consent(show.bolt)
   })
 }
@@ -105,7 +147,16 @@ test "an exhibitor can't tell how another has answered, or why" {
 test "an exhibitor can't tell what's in a draft" {
   set_time_limit(5m)
   two_worlds.run(play, worlds => {
+    // Acme answers in another hall, which gives the test working calls to vary.
     show = approved_show()
+    west = show.with_drafted_hall("West")
+    west.send()
+    west.approve()
+    west.paint("A3", :free_booth)
+    west.send()
+    west.object(west.acme, "No.")
+    west.consent(west.acme)
+
     taking = Server.revisions.save(show.hall_id, [show.change("B3", :pillar)], false)
     _ = worlds.secretly(
       owner: show.sam,
@@ -113,9 +164,7 @@ test "an exhibitor can't tell what's in a draft" {
       () => show.sam.post_call(taking),
     )
 
-    guess = Seen.of(Question { hall_id: show.hall_id, round: 0, spot: at("B3"), verdict: none })
-    expect show.acme.send(Server.booths.consent(guess)) fails _
-    expect show.acme.send(Server.booths.object(guess, "No.")) fails _
+    guess_answers(show, show.acme, ["B3", "C3", "D3"])
   })
 }
 
@@ -156,9 +205,49 @@ test "an exhibitor can't tell who has another booth" {
   })
 }
 
+// The search replays parts of this as other people, in other orders and with other values. So it
+// goes through every step, and ends with a review that's one consent short.
+fn set_up_search(name: Str) -> Customer {
+  (signed_out, admin) = (joined("old-{name}"), signed_in("admin"))
+  expect signed_out.post("/_calls/sign_out", "").status() == 204
+  show = approved_show("-{name}")
+  for guest in ["Cove-{name}", "Dune-{name}"] {
+    admin.send(Server.people.invite(guest, address_of(guest), :exhibitor))
+  }
+
+  cove =
+    admin.send(Server.people.exhibitors()).first_where(it => it.name == "Cove-{name}") else never
+  admin.send(Server.people.withdraw(cove.id))
+  show.fay.send(Server.approvals.lower_limit(show.hall_id, 5))
+  mistake = Show { ..show, hall_id: show.sam.send(Server.halls.add(new_hall("West {name}"))) }
+  show.sam.send(Server.halls.delete(mistake.seen()))
+
+  // Acme gives up their corner, and then has it back.
+  show.paint("A3", :free_booth)
+  show.send()
+  show.consent(show.acme)
+  show.approve()
+  show.paint("A3", :aisle)
+  show.send()
+  show.fay.send(Server.approvals.send_back(show.seen(), "Not yet, {name}."))
+  show.send()
+  show.approve()
+  show.paint("A1", :pillar)
+  show.sam.send(Server.revisions.discard(show.seen()))
+
+  for label in ["A3", "E3"] { show.paint(label, :free_booth) }
+  show.send()
+  show.consent(show.bolt)
+  show.object(show.acme, "It's ours, says {name}.")
+  Customer {
+    people: [copy show.acme, copy show.bolt],
+    staff: [admin, copy show.sam, copy show.fay],
+  }
+}
+
 // This sends thousands of made-up requests as the set-up's people, and fails if one panics, gets a
 // 500 or breaks a rule. Each seed takes many seconds, so it has four and not all 128.
 test "no request breaks a rule" {
   set_time_limit(5m)
-  request_search.run(play, each(0, 1, 2, 3), set_up_users)
+  request_search.run(play, each(0, 1, 2, 3), set_up_search)
 }

@@ -3,6 +3,7 @@ import calls { Seen }
 import server/scenarios { TestClient }
 import ../share/drawing { Change }
 import ../share/plan { at, Plan, Square }
+import ./account { signed_in }
 import ./booths { Question }
 import ./halls { Detail, NewHall }
 import ./people { invited }
@@ -32,12 +33,17 @@ pub data Show {
 pub fn drafted_show(suffix: Str = "") -> Show {
   ((sam, _), (fay, _)) = (invited("Sam{suffix}", :sales), invited("Fay{suffix}", :fire_officer))
   ((acme, acme_id), (bolt, bolt_id)) = (invited("Acme{suffix}"), invited("Bolt{suffix}"))
-  east = NewHall { name: "East{suffix}", columns: 5, rows: 5, walk_limit: 6, layout: :bare }
-  show = Show { sam, fay, acme, bolt, acme_id, bolt_id, hall_id: sam.send(Server.halls.add(east)) }
+  Show { sam, fay, acme, bolt, acme_id, bolt_id, hall_id: "" }.with_drafted_hall("East{suffix}")
+}
+
+// The same people, in a new hall that has that drawing.
+pub fn Show.with_drafted_hall(self, name: Str) -> Show {
+  wanted = NewHall { name, columns: 5, rows: 5, walk_limit: 6, layout: :bare }
+  show = Show { ..self, hall_id: @sam.send(Server.halls.add(wanted)) }
 
   var first = Plan.drawn([".....", ".###.", ".ooo.", ".....", "..E.."])
-  first.squares[at("B3")] = :assigned_booth(acme_id)
-  first.squares[at("D3")] = :assigned_booth(bolt_id)
+  first.squares[at("B3")] = :assigned_booth(@acme_id)
+  first.squares[at("D3")] = :assigned_booth(@bolt_id)
   changes = drawing.differences(show.hall().revision, first)
   show.sam.send(Server.revisions.save(show.hall_id, changes, false))
   show
@@ -75,6 +81,22 @@ pub fn show_in_review(suffix: Str = "") -> Show {
   for label in ["A3", "E3"] { show.paint(label, :free_booth) }
   show.send()
   show
+}
+
+// Signs in again as the people of a show that's already on the server.
+pub fn rejoined_show(suffix: Str) -> Show {
+  [sam, fay, acme, bolt] =
+    ["Sam", "Fay", "Acme", "Bolt"].map(name => signed_in("{name}{suffix}")) else never
+  (own, others) = (acme.send(Server.booths.list())[0], bolt.send(Server.booths.list())[0])
+  Show {
+    sam,
+    fay,
+    acme,
+    bolt,
+    acme_id: own.exhibitor_id,
+    bolt_id: others.exhibitor_id,
+    hall_id: own.id,
+  }
 }
 
 // The first question that this exhibitor is being asked, as it is now.
