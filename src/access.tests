@@ -70,6 +70,8 @@ fn set_up_users(name: Str) -> Customer {
   }
 
   west.sam.send(Server.revisions.discard(west.seen()))
+  mistake = show.with_drafted_hall("North {name}")
+  mistake.sam.send(Server.halls.delete(mistake.seen()))
   Customer {
     people: [copy show.acme],
     staff: [copy admin, copy show.sam, copy show.fay, copy sid, copy flo],
