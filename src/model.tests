@@ -1,0 +1,208 @@
+// Takes generated steps on the real server and on a plain model of NOTES.md, and compares them. The
+// model uses none of the app's code: its walks and corners were worked out by hand.
+import calls { Seen }
+import server/scenarios { checkpoint, kill, start, TestClient, wait }
+import ../share/plan { at, Plan }
+import ../share/status { Status }
+import ./account { address_of }
+import ./booths { Question }
+import ./hall { Verdict }
+import ./main { play }
+import ./show { Show, show_in_review }
+import ./approvals
+import ./history
+import ./plans
+import ./revisions
+
+with scenarios
+
+// Where a booth may be added to the show's hall.
+table Extra | label: Str {
+  left      | "A3"
+  right     | "E3"
+  far       | "A1"
+}
+
+table Exhibitor | company: Str | booth: Str | closed_in_by: Extra {
+  acme          | "Acme"       | "B3"       | :left
+  bolt          | "Bolt"       | "D3"       | :right
+}
+
+type Step =
+  | toggle(Extra)
+  | send
+  | discard
+  | send_back
+  | approve
+  | consent(Exhibitor)
+  | object(Exhibitor)
+  | lower_limit
+
+type Steps = List<Step> where it.size <= 12
+
+// It begins as `show_in_review` leaves the hall. `mails` counts the times that each has been asked.
+data Model {
+  plans: List<Set<Extra>> = [Set()],
+  revision: Set<Extra> = Set.of([Extra.left, :right]),
+  limit: Int = 6,
+  is_in_review: Bool = true,
+  answers: Map<Exhibitor, Verdict> = Map(),
+  mails: Map<Exhibitor, Int> = Map(),
+  entries: Int = 7,
+}
+
+fn Model.plan(self) -> Set<Extra> { @plans[@plans.size - 1] }
+
+// From A1 it's 6 steps by way of A3, and 10 the other way. No other booth's walk is over 4.
+fn passes(drawing: Set<Extra>, limit: Int) -> Bool {
+  not drawing.has(:far) or (limit == 6 and not drawing.has(:left))
+}
+
+fn Model.asks(self, who: Exhibitor) -> Bool {
+  @is_in_review and @revision.has(who.closed_in_by) and not @plan().has(who.closed_in_by)
+}
+
+fn Model.status(self) -> Status {
+  if @revision == @plan() { return :settled }
+  if not passes(@revision, @limit) { return :failing }
+  if not @is_in_review { return :draft }
+  if @answers.values().has(:objection) { return :objected }
+  if Exhibitor.all.any(who => @asks(who) and not @answers.has(who)) { :awaiting } else { :ready }
+}
+
+fn Model.allows(self, step: Step) -> Bool {
+  match step {
+    :toggle(_) => true
+    :send => @status() is :draft
+    :discard => @revision != @plan()
+    :send_back => @is_in_review
+    :approve => @status() is :ready
+    :consent(who) | :object(who) => @asks(who)
+    :lower_limit => @limit == 6 and passes(@plan(), 5)
+  }
+}
+
+fn Model.apply(edit self, step: Step) {
+  @entries += 1
+  match step {
+    :toggle(extra) => if @revision.has(extra) {
+      _ = @revision.swap_remove(extra)
+    } else {
+      _ = @revision.add(extra)
+    }
+    :send => {
+      @is_in_review = true
+      for who in Exhibitor.all.filter(it => @asks(it)) { @mails.get_or_insert(who, 0) += 1 }
+    }
+    :discard => @revision = @plan()
+    :send_back => {}
+    :approve => @plans.push(@revision)
+    :consent(who) => @answers[who] = :consent
+    :object(who) => @answers[who] = :objection
+    :lower_limit => @limit = 5
+  }
+
+  if step is :toggle(_) | :discard | :send_back | :approve {
+    @is_in_review = false
+    @answers = Map()
+  }
+}
+
+fn client(show: Show, who: Exhibitor) -> TestClient {
+  if who is :acme { show.acme } else { show.bolt }
+}
+
+// Someone who isn't being asked sends a made-up question.
+fn question(show: Show, who: Exhibitor) -> Seen<Question> {
+  requests = client(show, who).send(Server.booths.open(show.hall_id)).requests
+  made_up = Question { hall_id: show.hall_id, round: 1, spot: at(who.booth), verdict: none }
+  Seen.of(requests.first()?.question else made_up)
+}
+
+fn take_step(show: Show, step: Step) {
+  match step {
+    :toggle(extra) => {
+      is_there = show.hall().revision.has_booth(at(extra.label))
+      show.paint(extra.label, if is_there { :aisle } else { :free_booth })
+    }
+    :send => show.send()
+    :discard => show.sam.send(Server.revisions.discard(show.seen()))
+    :send_back => show.fay.send(Server.approvals.send_back(show.seen(), "No."))
+    :approve => show.approve()
+    :consent(who) => client(show, who).send(Server.booths.consent(question(show, who)))
+    :object(who) => client(show, who).send(Server.booths.object(question(show, who), who.company))
+    :lower_limit => show.fay.send(Server.approvals.lower_limit(show.hall_id, 5))
+  }
+}
+
+fn extras_in(plan: Plan) -> Set<Extra> {
+  Set.of(Extra.all.filter(it => plan.has_booth(at(it.label))))
+}
+
+fn compare(show: Show, model: Model) {
+  hall = show.hall()
+  expect (hall.status, hall.walk_limit, hall.is_in_review)
+    == (model.status(), model.limit, model.is_in_review)
+  expect extras_in(hall.plan) == model.plan() and extras_in(hall.revision) == model.revision
+  expect hall.approvals == model.plans.size
+  expect show.fay.send(Server.history.of_hall(show.hall_id, none)).lines.size == model.entries
+  for who in Exhibitor.all {
+    verdict = model.answers.get(who)
+    reason: Text? = if verdict is some(:objection) { who.company } else { none }
+    reply = hall.replies.get(at(who.booth))
+    expect (reply?.verdict, reply?.reason) == (verdict, reason)
+
+    own = client(show, who).send(Server.booths.open(show.hall_id))
+    expect own.requests.map(it => (it.question.verdict, it.reason))
+      == if model.asks(who) { [(verdict, reason)] } else { [] }
+  }
+}
+
+fn play_steps(steps: [Step]) {
+  play(() => {
+    show = show_in_review()
+    wait(1m)
+    since = checkpoint()
+    var model = Model {}
+    for step in steps {
+      if model.allows(step) {
+        take_step(show, step)
+        model.apply(step)
+      } else {
+        expect take_step(show, step) fails e and e.kind is :invalid
+      }
+
+      wait(1m)
+      compare(show, model)
+    }
+
+    kill()
+    start([])
+    compare(show, model)
+    for i, extras in model.plans {
+      kept = show.fay.send(Server.plans.open(show.hall_id, i + 1)) else panic("a plan has gone")
+      expect extras_in(kept.plan) == extras
+    }
+
+    for who in Exhibitor.all {
+      expect since.outgoing_calls("MAIL {address_of(who.company)}").size
+        == (model.mails.get(who) else 0)
+    }
+  })
+}
+
+// Chance seldom gets as far as an approval, so some runs begin with both consents.
+test "the server agrees with a plain model of a hall" (have_consented: Bool, steps: Steps) {
+  set_time_limit(2m)
+  consents: List<Step> = if have_consented { [:consent(:acme), :consent(:bolt)] } else { [] }
+  play_steps(consents + steps)
+}
+
+test "a corner that's given up and later given back has to be asked for again" {
+  play_steps([
+    :consent(:acme), :object(:bolt), :approve, :consent(:bolt), :approve, :discard,
+    :toggle(:left), :toggle(:far), :send, :approve, :lower_limit,
+    :toggle(:left), :send, :toggle(:far), :send, :approve, :consent(:bolt), :consent(:acme),
+    :approve,
+  ])
+}
