@@ -59,7 +59,7 @@ fn set_up_users(name: Str) -> Customer {
   show.consent(show.acme)
   show.object(show.acme, "It's ours, says {name}.")
 
-  west = Show { ..show, hall_id: show.sam.send(Server.halls.add(new_hall("West {name}", :blocks))) }
+  west = show.with_new_hall("West {name}", :blocks)
   west.send()
   west.fay.send(Server.approvals.send_back(west.seen(), "Not yet, {name}."))
   west.send()
@@ -70,7 +70,7 @@ fn set_up_users(name: Str) -> Customer {
   }
 
   west.sam.send(Server.revisions.discard(west.seen()))
-  mistake = show.with_drafted_hall("North {name}")
+  mistake = show.with_new_hall("North {name}")
   mistake.sam.send(Server.halls.delete(mistake.seen()))
   Customer {
     people: [copy show.acme],
@@ -221,7 +221,7 @@ fn set_up_search(name: Str) -> Customer {
     admin.send(Server.people.exhibitors()).first_where(it => it.name == "Cove-{name}") else never
   admin.send(Server.people.withdraw(cove.id))
   show.fay.send(Server.approvals.lower_limit(show.hall_id, 5))
-  mistake = Show { ..show, hall_id: show.sam.send(Server.halls.add(new_hall("West {name}"))) }
+  mistake = show.with_new_hall("West {name}")
   show.sam.send(Server.halls.delete(mistake.seen()))
 
   // Acme gives up their corner, and then has it back.

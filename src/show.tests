@@ -6,6 +6,7 @@ import ../share/plan { at, Plan, Square }
 import ./account { signed_in }
 import ./booths { Question }
 import ./halls { Detail, NewHall }
+import ./layouts { Layout }
 import ./people { invited }
 import ./revisions { Stamp }
 import ./approvals
@@ -36,11 +37,15 @@ pub fn drafted_show(suffix: Str = "") -> Show {
   Show { sam, fay, acme, bolt, acme_id, bolt_id, hall_id: "" }.with_drafted_hall("East{suffix}")
 }
 
-// The same people, in a new hall that has that drawing.
-pub fn Show.with_drafted_hall(self, name: Str) -> Show {
-  wanted = NewHall { name, columns: 5, rows: 5, walk_limit: 6, layout: :bare }
-  show = Show { ..self, hall_id: @sam.send(Server.halls.add(wanted)) }
+// The same people, in another hall.
+pub fn Show.with_new_hall(self, name: Str, layout: Layout = :bare) -> Show {
+  wanted = NewHall { name, columns: 5, rows: 5, walk_limit: 6, layout }
+  Show { ..self, hall_id: @sam.send(Server.halls.add(wanted)) }
+}
 
+// The same, with the drawing above.
+pub fn Show.with_drafted_hall(self, name: Str) -> Show {
+  show = @with_new_hall(name)
   var first = Plan.drawn([".....", ".###.", ".ooo.", ".....", "..E.."])
   first.squares[at("B3")] = :assigned_booth(@acme_id)
   first.squares[at("D3")] = :assigned_booth(@bolt_id)
