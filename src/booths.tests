@@ -1,3 +1,4 @@
+import calls { Seen }
 import tasks
 import server/scenarios { kill, start }
 import ../share/plan { at }
@@ -6,7 +7,7 @@ import ./main { play }
 import ./show { approved_show, drafted_show, show_in_review }
 import ./approvals
 import ./revisions
-import ./people
+import ./people { invited }
 
 with scenarios
 
@@ -125,5 +126,68 @@ test "someone who has a booth can't be made the fire officer" {
     show = approved_show()
     expect signed_in("admin").send(Server.people.set_role(show.acme_id, :fire_officer)) fails e
       and e.message == "They have a booth, so they have to stay an exhibitor."
+  })
+}
+
+test "a booth in a draft counts too, and so does inviting its exhibitor again" {
+  play(() => {
+    (show, admin) = (approved_show(), signed_in("admin"))
+    admin.send(Server.people.invite("Cove", "cove@example.com", :exhibitor))
+    cove = admin.send(Server.people.exhibitors()).first_where(it => it.name == "Cove") else never
+    show.paint("C3", :assigned_booth(cove.id))
+    show.paint("B3", :free_booth)  // So Acme only has a booth in the plan in force.
+    for call in [
+      Server.people.set_role(cove.id, :sales),
+      Server.people.set_role(show.acme_id, :sales),
+      Server.people.invite("Cove", "cove@example.com", :fire_officer),
+    ] {
+      expect admin.send(call) fails e and e.message.starts_with("They have a booth")
+    }
+  })
+}
+
+test "if someone is given a booth and a role at once, they get just one of those" {
+  play(() => {
+    (show, admin, (_, cove_id)) = (drafted_show(), signed_in("admin"), invited("Cove"))
+    assigning =
+      Server.revisions.save(show.hall_id, [show.change("C3", :assigned_booth(cove_id))], false)
+    promoting = Server.people.set_role(cove_id, :fire_officer)
+    simulate(only: [], () => {
+      worked = tasks.map_index(2, i => {
+        (if i == 0 { show.sam.post_call(assigning) } else { admin.post_call(promoting) }).status()
+          == 200
+      })
+
+      expect worked[0] != worked[1]
+      expect (show.hall().revision.exhibitor_at(at("C3")) == cove_id) == worked[0]
+      expect admin.send(Server.people.exhibitors()).any(it => it.id == cove_id) == worked[0]
+    })
+  })
+}
+
+test "a disabled exhibitor can't answer, and keeps their corner" {
+  play(() => {
+    show = show_in_review()
+    show.consent(show.acme)
+    consenting = Server.booths.consent(show.question(show.bolt))
+    show.sam.send(Server.people.set_disabled(show.bolt_id, true))
+    expect show.bolt.send(consenting) fails e and e.kind is :signed_out
+    expect show.approve() fails e and e.message.ends_with("consent for D3.")
+  })
+}
+
+test "each of an exhibitor's corners needs its own consent" {
+  play(() => {
+    show = drafted_show()
+    show.paint("D3", :assigned_booth(show.acme_id))
+    show.send()
+    show.approve()
+    for label in ["A3", "E3"] { show.paint(label, :free_booth) }
+    show.send()
+    [first, second] = show.acme.send(Server.booths.open(show.hall_id)).requests else never
+    show.acme.send(Server.booths.consent(Seen.of(first.question)))
+    expect show.approve() fails e and e.message.ends_with("consent for D3.")
+    show.acme.send(Server.booths.consent(Seen.of(second.question)))
+    show.approve()
   })
 }
