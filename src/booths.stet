@@ -30,6 +30,8 @@ pub data OwnHall {
 
 // Those that wait for an answer come first.
 export query list(user: User, db: State) -> List<OwnHall> {
+  claim succeeds and has_just_their_halls(result, db, user)
+
   newest_first(db, user)
     .sorted_by(it => it.requests.all(request => request.question.verdict is not none))
 }
@@ -42,16 +44,20 @@ pub fn newest_first(db: State, user: User) -> List<OwnHall> {
     .map(((id, hall)) => own_hall(db, user, id, hall))
 }
 
-// Just the halls where they have a booth, from the highest id down.
-pub spec fn lists_truly(shown: [OwnHall], db: State, user: User) -> Bool {
-  every it in shown {
+spec fn has_just_their_halls(shown: [OwnHall], db: State, user: User) -> Bool {
+  are_theirs = every it in shown {
     has_booth_in(db.halls.row(it.id), user.id) and shows_truly(it, db, user, it.id)
   }
-    and every (id, hall) in db.halls.entries() {
-      if has_booth_in(hall, user.id) {
-        any it in shown { it.id == id }
-      }
+
+  are_theirs and every (id, hall) in db.halls.entries() {
+    if has_booth_in(hall, user.id) {
+      any it in shown { it.id == id }
     }
+  }
+}
+
+pub spec fn lists_truly(shown: [OwnHall], db: State, user: User) -> Bool {
+  has_just_their_halls(shown, db, user)
     and every i in 1..shown.size { shown[i].id < shown[i - 1].id }
 }
 

@@ -87,7 +87,10 @@ pub fn Hall.lacking_consent(self) -> List<Spot> {
 
 pub fn Hall.status(self) -> Status {
   // The page only offers Approve for a revision that's ready, and never Send for one that fails.
-  claim (result is :ready) == (@revision != @plan and can_be_approved(self) and every _, answer in @answers { answer.verdict is :consent })
+  claim (result is :ready)
+    == (@revision != @plan
+      and can_be_approved(self)
+      and every _, answer in @answers { answer.verdict is :consent })
   claim (result is :draft) == can_be_sent(self)
   claim (result is :failing) == (@revision != @plan and not walks.is_safe(@revision, @walk_limit))
 
