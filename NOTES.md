@@ -26,18 +26,20 @@ The brief doesn't settle these. Each says what the app does today.
 2. Nobody can override a failure. Nobody can raise a hall's allowed walk, and only the fire officer
    can lower it.
 3. A booth never loses its corner without its own exhibitor's consent.
-4. Nobody answers for an exhibitor but that exhibitor.
+4. Nobody answers for an exhibitor but that exhibitor, and only while a review asks for their corner.
+   Nobody else changes or erases that answer, except that ending the review cancels them all.
 5. Editing a revision cancels every consent and objection that it has had.
 6. A hall's plan only changes when the fire officer approves a revision, and it becomes exactly the
    drawing that was sent for review.
 7. Only sales staff and admins draw.
 8. A hall that has an approved plan is never deleted.
-9. A hall's history and its approved plans are never rewritten. The history only goes with its hall.
+9. A hall's history and its approved plans are never rewritten. The history only goes with its hall,
+   and each approval adds its plan to the approved plans.
 
 | Who | May see | May do |
 |-|-|-|
 | A visitor | The sign-in form | Join, which makes them an exhibitor with no booths |
-| An exhibitor | The approved plan of each hall where they have a booth, a revision that asks for their corner, and their own answer to it. They never see a draft, who has another booth, or another's answer | Consent or object for their own corners, and change their answer until the revision is approved |
+| An exhibitor | The approved plan of each hall where they have a booth, a revision that asks for their corner, and their own answer to it. They never see a draft, how many there have been, who has another booth, or another's answer | Consent or object for their own corners, and change their answer until the revision is approved |
 | Sales staff | Every hall, revision and answer, and the list of people | Add, rename and delete halls, draw, assign booths, send a revision for review or discard it, and invite or disable exhibitors |
 | The fire officer | Every hall, revision and answer | Approve a revision, send it back with a reason, and lower a hall's allowed walk |
 | An admin | What sales staff see | What sales staff do, and give roles. They can't approve |

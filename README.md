@@ -11,30 +11,44 @@ Open http://127.0.0.1:8081 and sign in as that admin. Under People, invite sales
 On the map, B, A, P and E choose a tool, and V goes back to picking. A drag fills a rectangle. The arrows and Enter draw without a mouse, and Ctrl+Z, Ctrl+Shift+Z and Ctrl+S undo, redo and save.
 
 ## What's proved
-`stet prove` shows these of every change that the server can save, taking Stet's store on trust. The server also checks them on each save.
+`stet prove` shows these of every change that the server can save, taking Stet's store on trust. The server also checks them on each save, and no change skips them.
 - Every booth in the plan in force reaches an exit along aisles, within the allowed walk. Nobody raises that limit, and only the fire officer lowers it.
-- No exhibitor loses a corner unless their consent for it had already been saved, and nobody saves an answer in another's name.
+- No exhibitor loses a corner unless their consent for it had already been saved.
+- An answer is only given or changed by the exhibitor whose corner it's about, while a review asks for that corner. Answers only go all at once, when staff end the review, and none outlasts it. An exhibitor changes nothing else in a hall.
 - Editing a revision cancels all of its answers, and ends its review.
+- A hall's version never goes down, and goes up whenever a drawing changes or a review begins or ends. An exhibitor's round goes up with each review that asks them, and at no other time.
 - The plan in force only changes when the fire officer approves, and it becomes the drawing that was in review. A hall that has one is never deleted.
-- Only sales staff and admins draw.
+- Each approval adds its plan to the approved plans, with its officer and its allowed walk, and those are never changed or removed.
+- An entry is only added to the history in its maker's name. It's never changed, and goes only when its hall does.
+- Only sales staff and admins draw, or add, rename or delete a hall.
 
-It also shows these of single functions. That the screens and mutations call them rightly is only tested.
+It shows these of today's queries and mutations, so a new one needs claims of its own.
+- Sending, discarding, deleting, sending back and approving are refused unless the version that was seen is still the hall's.
+- Sending succeeds exactly when sales staff or an admin send the current draft, it has changes, and every walk passes. Approving succeeds exactly when the fire officer approves the current revision in review, every walk passes and every consent is there.
+- Consenting and objecting succeed exactly when that exhibitor is being asked for that corner, and the round and their answer so far are the ones that they saw. What's saved is the answer that they gave.
+- An exhibitor is sent each hall where they have a booth, each corner that they're asked for and how they'd lose it, and the drawing that asks. The plans are square for square the real ones, apart from other exhibitors' names, so they have the same corners and walks.
+- An exhibitor can't learn of a draft, another's answer or who has another booth from any reply or refusal about halls. Nor does drafting, a review that doesn't ask them or another's answer change anything that they can be sent. src/privacy.stet says just what they may know, and lists the calls that this covers. They can still tell from an approved plan that whoever lost a corner in it consented.
+
+And it shows these of single functions, whose other callers are only tested.
 - The walks that are measured are exactly the shortest, and the lost corners that are found are exactly those that are lost.
-- The step that approves a revision succeeds exactly when the revision is in review, every walk passes and every consent is there.
-- The function that hides names from an exhibitor leaves no other exhibitor's id in a plan.
+- Drawing changes only the squares that it names, and is refused exactly when one is outside the hall or has since become something else.
+- A revision's status is "With the fire officer" exactly when it has changes, can be approved and has no objection.
 - An entry in the history, such as an objection's reason, is only opened for whoever made it or for the center's staff.
 
+The proofs trust Stet's library to say who is calling, and to give each new hall an id that has never been used. They say nothing of a call that panics, or of how long one takes. Rows that an earlier release saved are checked at a start for their walks and their answers, and for nothing else.
+
 ## What's only tested
-- That a decision from a screen that's out of date is refused, and what happens in races, crashes and on a bad network.
-- That the history and earlier plans are never rewritten. The server checks this on each save.
-- That an exhibitor can't learn of a draft, another's answer or who has another booth.
-- Accounts, mail, the route that's drawn for a booth, and all else on the page. The proofs are of the source, so page tests read the walks and corners back from the browser's copy of it too.
+- That each step adds the right entry to the history, and that staff are shown a hall as it's saved. src/model.tests compares the server with a plain model, on generated steps.
+- What happens in races, crashes and on a bad network.
+- Accounts and roles, including that whoever has a booth stays an exhibitor, and that only staff see the list of people.
+- Who is mailed, and what a mail says. The proof of secrecy doesn't cover mail.
+- A hall's size and its name, the route that's drawn for a booth, and all else on the page, including that it sends back the version that it showed. The proofs are of the source, so page tests read the walks and corners back from the browser's copy of it too.
 
 Admins give the roles, and can demote or disable each other. So an admin could make a second account of their own the fire officer, though never answer for an exhibitor.
 
 ## Finding your way
 - share/ has the floor plan, its walks and its corners, which the server and the page both use.
-- src/ is the server. Start at hall.stet, for a revision's steps, then state.stet and hall_rules.stet for the rules, and access.stet for who may see what. src/show.tests has the hall that most scenes use.
+- src/ is the server. Start at hall.stet, for a revision's steps, then state.stet and hall_rules.stet for the rules, access.stet for who may see what, and privacy.stet for the proof of that. src/show.tests has the hall that most scenes use.
 - site/ is the page, which starts in site/src/app.stet.
 - `stet test` runs the tests, and `--scripts` adds those in test/, which start the built server and need Python 3 and Chromium. Run `stet accept` after changing a saved type.
 
