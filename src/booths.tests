@@ -75,6 +75,17 @@ test "a late consent doesn't replace a newer objection" {
   })
 }
 
+test "a late consent doesn't replace an objection that has been made again" {
+  play(() => {
+    show = show_in_review()
+    show.object(show.acme, "No.")
+    late = Server.booths.consent(show.question(show.acme))
+    show.consent(show.acme)
+    show.object(show.acme, "No, after all.")
+    expect show.acme.send(late) fails e and e.code == "changed_elsewhere"
+  })
+}
+
 test "taking an exhibitor's name off their corner needs their consent too" {
   play(() => {
     show = approved_show()
