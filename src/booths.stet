@@ -152,6 +152,11 @@ spec fn may_answer(db: State, exhibitor: Text, asked: Question) -> Bool {
   db.halls.row(asked.hall_id) is some(hall) and is_current(asked, hall, exhibitor)
 }
 
+// Neither this answer nor another can be given to the same question again.
+spec fn is_used_up(db: State, exhibitor: Text, asked: Question) -> Bool {
+  not may_answer(db, exhibitor, asked)
+}
+
 spec fn answer_to(db: State, asked: Question) -> Answer? {
   try db.halls.row(asked.hall_id).map(hall => hall.answers.get(asked.spot))
 }
@@ -162,6 +167,8 @@ export mutation consent(edit db: State, edit tx: Tx, seen: Seen<Question>) {
     answer_to(db, seen.value) == Answer { exhibitor: old tx.user_id, verdict: :consent }
   }
 
+  claim if succeeds { is_used_up(db, old tx.user_id, seen.value) }
+
   answer(edit db, edit tx, seen, :consent, :consented(seen.value.spot))
 }
 
@@ -170,6 +177,8 @@ export mutation object(edit db: State, edit tx: Tx, seen: Seen<Question>, reason
   claim if succeeds {
     answer_to(db, seen.value) == Answer { exhibitor: old tx.user_id, verdict: :objection }
   }
+
+  claim if succeeds { is_used_up(db, old tx.user_id, seen.value) }
 
   answer(edit db, edit tx, seen, :objection, :objected(seen.value.spot, reason))
 }

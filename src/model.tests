@@ -158,20 +158,31 @@ fn compare(show: Show, model: Model) {
   }
 }
 
+// What each exhibitor has answered before might come again late, and must never count.
+fn repeat_old_answers(show: Show, answered: [(Exhibitor, Seen<Question>)]) {
+  for (who, seen) in answered {
+    for call in [Server.booths.consent(seen), Server.booths.object(seen, "Late.")] {
+      expect client(show, who).send(call) fails _
+    }
+  }
+}
+
 fn play_steps(steps: [Step]) {
   play(() => {
     show = show_in_review()
     wait(1m)
     since = checkpoint()
-    var model = Model {}
+    var model = Model {}, answered = List<(Exhibitor, Seen<Question>)>()
     for step in steps {
       if model.allows(step) {
+        if step is :consent(who) | :object(who) { answered.push((who, question(show, who))) }
         take_step(show, step)
         model.apply(step)
       } else {
         expect take_step(show, step) fails e and e.kind is :invalid
       }
 
+      repeat_old_answers(show, answered)
       wait(1m)
       compare(show, model)
     }
@@ -205,4 +216,10 @@ test "a corner that's given up and later given back has to be asked for again" {
     :toggle(:left), :send, :toggle(:far), :send, :approve, :consent(:bolt), :consent(:acme),
     :approve,
   ])
+}
+
+test "however an exhibitor changes their mind, an earlier answer never counts again" {
+  set_time_limit(2m)
+  answers: List<Step> = [:consent(:acme), :object(:acme)]
+  play_steps([each(answers), each(answers), each(answers)])
 }
