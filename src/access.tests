@@ -99,11 +99,18 @@ fn set_up_users(name: Str) -> Customer {
 // Consents and objects at each of these booths, with every round and earlier answer that it could
 // have. They aren't being asked for any of them, so each guess is refused in the same words.
 fn guess_answers(show: Show, outsider: TestClient, labels: [Str]) {
-  verdicts: List<Verdict?> = [none, some(:consent), some(:objection)]
+  earlier: List<(Int, Verdict?)> = [(0, none), (1, some(:consent)), (1, some(:objection))]
   for label in labels {
     for round in 0..=2 {
-      for verdict in verdicts {
-        guess = Seen.of(Question { hall_id: show.hall_id, round, spot: at(label), verdict })
+      for (answers_given, verdict) in earlier {
+        guess = Seen.of(Question {
+          hall_id: show.hall_id,
+          round,
+          spot: at(label),
+          answers_given,
+          verdict,
+        })
+
         for call in [Server.booths.consent(guess), Server.booths.object(guess, "No.")] {
           expect outsider.send(call) fails e
             and e.message == "You're no longer being asked about booth {label}."

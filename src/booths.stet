@@ -10,8 +10,9 @@ import ./hall { Answer, Hall, has_booth_in, is_asked_for, Verdict }
 import ./history
 import ./state { State }
 
-// A question as its exhibitor saw it, with the answer that they had given by then.
-pub data Question { hall_id: Text, round: Int, spot: Spot, verdict: Verdict? }
+// A question as its exhibitor saw it, with how often they had answered it by then, and the last
+// answer.
+pub data Question { hall_id: Text, round: Int, spot: Spot, answers_given: Int, verdict: Verdict? }
 
 pub data Request { question: Question, how: How, reason: Text? }
 
@@ -100,6 +101,7 @@ pub spec fn asks_truly(request: Request, db: State, user: User, id: Text) -> Boo
 spec fn is_current(asked: Question, hall: Hall, exhibitor: Text) -> Bool {
   is_asked_for(hall, exhibitor, asked.spot)
     and asked.round == (hall.rounds.get(exhibitor) else 0)
+    and asked.answers_given == (hall.answers.get(asked.spot)?.number else 0)
     and asked.verdict == hall.answers.get(asked.spot)?.verdict
 }
 
@@ -144,6 +146,7 @@ fn question(hall_id: Str, hall: Hall, exhibitor: Str, spot: Spot) -> Question {
     hall_id,
     round: hall.round_of(exhibitor),
     spot,
+    answers_given: hall.answers_given(spot),
     verdict: hall.answers.get(spot)?.verdict,
   }
 }
@@ -157,16 +160,15 @@ spec fn is_used_up(db: State, exhibitor: Text, asked: Question) -> Bool {
   not may_answer(db, exhibitor, asked)
 }
 
-spec fn answer_to(db: State, asked: Question) -> Answer? {
-  try db.halls.row(asked.hall_id).map(hall => hall.answers.get(asked.spot))
+spec fn has_answer(db: State, asked: Question, exhibitor: Text, verdict: Verdict) -> Bool {
+  db.halls.row(asked.hall_id) is some(hall)
+    and hall.answers.get(asked.spot)
+      == Answer { exhibitor, verdict, number: asked.answers_given + 1 }
 }
 
 export mutation consent(edit db: State, edit tx: Tx, seen: Seen<Question>) {
   claim succeeds == may_answer(old db, old tx.user_id, seen.value)
-  claim if succeeds {
-    answer_to(db, seen.value) == Answer { exhibitor: old tx.user_id, verdict: :consent }
-  }
-
+  claim if succeeds { has_answer(db, seen.value, old tx.user_id, :consent) }
   claim if succeeds { is_used_up(db, old tx.user_id, seen.value) }
 
   answer(edit db, edit tx, seen, :consent, :consented(seen.value.spot))
@@ -174,10 +176,7 @@ export mutation consent(edit db: State, edit tx: Tx, seen: Seen<Question>) {
 
 export mutation object(edit db: State, edit tx: Tx, seen: Seen<Question>, reason: Reason) {
   claim succeeds == may_answer(old db, old tx.user_id, seen.value)
-  claim if succeeds {
-    answer_to(db, seen.value) == Answer { exhibitor: old tx.user_id, verdict: :objection }
-  }
-
+  claim if succeeds { has_answer(db, seen.value, old tx.user_id, :objection) }
   claim if succeeds { is_used_up(db, old tx.user_id, seen.value) }
 
   answer(edit db, edit tx, seen, :objection, :objected(seen.value.spot, reason))

@@ -15,7 +15,9 @@ pub type WalkLimit = Int where 1 <= it <= 99, "Enter a number of squares from 1 
 
 pub type Verdict = consent | objection
 
-pub data Answer { exhibitor: Text, verdict: Verdict }
+// `number` counts the answers for its corner in this review. A verdict can change and change back,
+// so only that tells a late answer from a new one.
+pub data Answer { exhibitor: Text, verdict: Verdict, number: Int = 1 }
 
 pub data Hall {
   name: HallName,
@@ -44,6 +46,8 @@ pub fn Hall.revision_number(self) -> Int { @approvals + 1 }
 
 pub fn Hall.round_of(self, exhibitor: Str) -> Int { @rounds.get(exhibitor) else 0 }
 
+pub fn Hall.answers_given(self, spot: Spot) -> Int { @answers.get(spot)?.number else 0 }
+
 pub fn Hall.has_changes(self) -> Bool { @revision != @plan }
 
 // Everyone who has a booth in either drawing.
@@ -69,7 +73,8 @@ pub spec fn keeps_promise(hall: Hall, next: Plan, spot: Spot) -> Bool {
   if hall.plan.squares.get(spot) is some(:assigned_booth(exhibitor))
       and holds_corner(hall.plan, spot, exhibitor) {
     holds_corner(next, spot, exhibitor)
-      or hall.answers.get(spot) == some(Answer { exhibitor, verdict: :consent })
+      or (hall.answers.get(spot) is some(answer)
+        and (answer.exhibitor, answer.verdict) == (exhibitor, :consent))
   } else {
     true
   }
@@ -202,7 +207,7 @@ pub fn Hall.answer(edit self, exhibitor: Str, spot: Spot, verdict: Verdict) {
     fail calls.invalid("You're no longer being asked about booth {spot.label()}.")
   }
 
-  @answers[spot] = Answer { exhibitor, verdict }
+  @answers[spot] = Answer { exhibitor, verdict, number: @answers_given(spot) + 1 }
 }
 
 // ## The fire officer

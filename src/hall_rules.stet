@@ -2,7 +2,7 @@
 // edited or removed. `before` is none for one that's added, and `after` for one that's removed.
 import ../share/corners
 import ../share/plan { Spot }
-import ./hall { Answer, Hall, is_asked_for, keeps_promise }
+import ./hall { Hall, is_asked_for, keeps_promise }
 import ./roles { may, Role }
 
 // The consent has to have been saved already, so a change can't bring its own.
@@ -16,7 +16,8 @@ pub fn takes_no_corner_unasked(before: Hall?, after: Hall?) -> Bool {
 
   (some(was), some(now)) = (before, after) else return true
   corners.losses(was.plan, now.plan).all((spot, loss) => {
-    was.answers.get(spot) == some(Answer { exhibitor: loss.exhibitor, verdict: :consent })
+    was.answers.get(spot) is some(answer)
+      and (answer.exhibitor, answer.verdict) == (loss.exhibitor, :consent)
   })
 }
 
@@ -27,6 +28,15 @@ pub fn adds_only_own_answers(before: Hall?, after: Hall?, user_id: Str) -> Bool 
   now.answers.all((spot, answer) => {
     was.answers.get(spot) == some(answer)
       or (answer.exhibitor == user_id and is_asked(was, user_id, spot))
+  })
+}
+
+// So within a review, a corner's answer never looks like an earlier one.
+pub fn numbers_answers(before: Hall?, after: Hall?) -> Bool {
+  (some(was), some(now)) = (before, after) else return true
+  now.answers.all((spot, answer) => {
+    earlier = was.answers.get(spot)
+    earlier == some(answer) or answer.number == (earlier?.number else 0) + 1
   })
 }
 

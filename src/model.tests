@@ -115,7 +115,14 @@ fn client(show: Show, who: Exhibitor) -> TestClient {
 // Someone who isn't being asked sends a made-up question.
 fn question(show: Show, who: Exhibitor) -> Seen<Question> {
   requests = client(show, who).send(Server.booths.open(show.hall_id)).requests
-  made_up = Question { hall_id: show.hall_id, round: 1, spot: at(who.booth), verdict: none }
+  made_up = Question {
+    hall_id: show.hall_id,
+    round: 1,
+    spot: at(who.booth),
+    answers_given: 0,
+    verdict: none,
+  }
+
   Seen.of(requests.first()?.question else made_up)
 }
 

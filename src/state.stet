@@ -138,6 +138,12 @@ pub State is saved_state.Stored {
     )
     proved require kept_rounds
 
+    kept_numbers = tx.keeps_rule(
+      "a corner's answers are numbered in order",
+      halls.all_changes(before.halls, (_, was, now) => hall_rules.numbers_answers(was, now)),
+    )
+    proved require kept_numbers
+
     kept_exhibitors = tx.keeps_rule(
       "an exhibitor changes nothing in a hall but answers",
       halls.all_changes(

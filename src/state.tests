@@ -230,6 +230,18 @@ test "an exhibitor's round counts the reviews that have asked them" {
   expect broken_by(each(Role.all), unsent, it => it.rounds = Map()).contains("round counts")
 }
 
+test "a corner's answers are numbered in order" {
+  var consented = asking_both()
+  consented.answers[at("C3")] = own_consent
+  for (hall, next) in [(asking_both(), 1), (consented, 2)] {
+    for number in 0..=3 {
+      objection = Answer { exhibitor: "b", verdict: :objection, number }
+      expect broken_by(:exhibitor, hall, it => it.answers[at("C3")] = objection)
+        == if number == next { "" } else { "a corner's answers are numbered in order" }
+    }
+  }
+}
+
 test "a hall's history is only added to, and in one's own name" {
   sent = Private("sam", Entry { at: Moment.epoch(), revision: 1, event: :sent(0) })
   var before = with_hall(Hall("East", 9, Plan.bare(4, 4)))
