@@ -86,6 +86,15 @@ test "a late consent doesn't replace an objection that has been made again" {
   })
 }
 
+test "an exhibitor can't fill the history by objecting over and over" {
+  play(() => {
+    show = show_in_review()
+    for _ in 0..10 { show.object(show.acme, "No.") }
+    expect show.object(show.acme, "No.") fails e
+      and e.message == "You've answered for booth B3 as often as one review allows."
+  })
+}
+
 test "taking an exhibitor's name off their corner needs their consent too" {
   play(() => {
     show = approved_show()
