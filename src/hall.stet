@@ -19,6 +19,10 @@ pub type Verdict = consent | objection
 // so only that tells a late answer from a new one.
 pub data Answer { exhibitor: Text, verdict: Verdict, number: Int = 1 }
 
+// Each answer stays in the history for good, so a corner only takes this many in one review. There's
+// one more for taking back a consent.
+pub const max_answers = 10
+
 pub data Hall {
   name: HallName,
   walk_limit: WalkLimit,

@@ -2,7 +2,7 @@
 // edited or removed. `before` is none for one that's added, and `after` for one that's removed.
 import ../share/corners
 import ../share/plan { Spot }
-import ./hall { Hall, is_asked_for, keeps_promise }
+import ./hall { Hall, is_asked_for, keeps_promise, max_answers }
 import ./roles { may, Role }
 
 // The consent has to have been saved already, so a change can't bring its own.
@@ -37,6 +37,16 @@ pub fn numbers_answers(before: Hall?, after: Hall?) -> Bool {
   now.answers.all((spot, answer) => {
     earlier = was.answers.get(spot)
     earlier == some(answer) or answer.number == (earlier?.number else 0) + 1
+  })
+}
+
+// The change gave a corner one of the few answers that a review allows it.
+pub fn uses_up_an_answer(before: Hall?, after: Hall?) -> Bool {
+  (some(was), some(now)) = (before, after) else return false
+  now.answers.any((spot, answer) => {
+    earlier = was.answers.get(spot)
+    takes_back = earlier?.verdict is some(:consent) and answer.verdict is :objection
+    answer.number > (earlier?.number else 0) and (answer.number <= max_answers or takes_back)
   })
 }
 

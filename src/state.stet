@@ -184,6 +184,14 @@ pub State is saved_state.Stored {
       tx.keeps_rule("a hall's history is only added to, and in one's own name", is_history_kept)
     proved require kept_history
 
+    is_history_bounded = role is not :exhibitor
+      or history.all_changes(before.history, (key, _, _) => {
+        hall_rules.uses_up_an_answer(before.halls.get(key.0), halls.get(key.0))
+      })
+
+    kept_bound = tx.keeps_rule("an exhibitor can't fill a hall's history", is_history_bounded)
+    proved require kept_bound
+
     is_history_removed = halls.all_changes(
       before.halls,
       (id, _, now) => now is not none or history.count_under(id) == 0,

@@ -255,6 +255,26 @@ test "a hall's history is only added to, and in one's own name" {
   expect broken_rule(before, "sam", :sales, db => db.history.put(("east", "1"), reworded)) != ""
 }
 
+// The same for b's edit that replaces their answer, and adds to the history.
+fn broken_by_answer(was: (hall.Verdict, Int), now: (hall.Verdict, Int)) -> Text {
+  var before = asking_both(), after = asking_both()
+  before.answers[at("C3")] = Answer { exhibitor: "b", verdict: was.0, number: was.1 }
+  after.answers[at("C3")] = Answer { exhibitor: "b", verdict: now.0, number: now.1 }
+  entry = Entry { at: Moment.epoch(), revision: 2, event: :consented(at("C3")) }
+  broken_rule(with_hall(before), "b", :exhibitor, db => {
+    db.halls.put("east", after)
+    db.history.put(("east", "1"), Private("b", entry))
+  })
+}
+
+test "an exhibitor can't fill a hall's history" {
+  expect broken_by_answer((:objection, 9), (:consent, 10)) == ""
+  expect broken_by_answer((:consent, 10), (:objection, 11)) == ""
+  expect broken_by_answer((:consent, 10), (:consent, 11)).contains("can't fill")
+  expect broken_by_answer((:objection, 10), (each(:consent, :objection), 11)).contains("can't fill")
+  expect broken_by_answer((:consent, 1), (:consent, 1)).contains("can't fill")
+}
+
 test "an approved plan is kept as it was approved" {
   kept = approved_by("b", approved_hall())
   var before = with_hall(approved_hall())
