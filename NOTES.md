@@ -55,6 +55,8 @@ The brief doesn't settle these. Each says what the app does today.
   asked until it's sent.
 - Editing a revision takes it out of review. Sending it back or discarding it does too, and also
   cancels its answers.
+- An exhibitor can answer for a corner ten times in one review. After that they can still take back
+  a consent, but can't give one until the revision is sent again.
 - An objection needs a reason, and so does sending a revision back.
 - Sending, discarding, answering and approving are refused if the revision has changed since the
   person saw it.

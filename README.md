@@ -15,6 +15,7 @@ On the map, B, A, P and E choose a tool, and V goes back to picking. A drag fill
 - Every booth in the plan in force reaches an exit along aisles, within the allowed walk. Nobody raises that limit, and only the fire officer lowers it.
 - No exhibitor loses a corner unless their consent for it had already been saved.
 - An answer is only given or changed by the exhibitor whose corner it's about, while a review asks for that corner. Answers only go all at once, when staff end the review, and none outlasts it. An exhibitor changes nothing else in a hall.
+- A corner's answers in a review are numbered in order. An exhibitor only adds to a history by giving one of the first ten, or by taking back a consent.
 - Editing a revision cancels all of its answers, and ends its review.
 - A hall's version never goes down, and goes up whenever a drawing changes or a review begins or ends. An exhibitor's round goes up with each review that asks them, and at no other time.
 - The plan in force only changes when the fire officer approves, and it becomes the drawing that was in review. A hall that has one is never deleted.
@@ -25,7 +26,7 @@ On the map, B, A, P and E choose a tool, and V goes back to picking. A drag fill
 It shows these of today's queries and mutations, so a new one needs claims of its own.
 - Sending, discarding, deleting, sending back and approving are refused unless the version that was seen is still the hall's.
 - Sending succeeds exactly when sales staff or an admin send the current draft, it has changes, and every walk passes. Approving succeeds exactly when the fire officer approves the current revision in review, every walk passes and every consent is there.
-- Consenting and objecting succeed exactly when that exhibitor is being asked for that corner, and the round and their answer so far are the ones that they saw. What's saved is the answer that they gave.
+- Consenting and objecting succeed exactly when that exhibitor is being asked for that corner, the round and their answers so far are the ones that they saw, and they've given fewer than ten or are taking back a consent. What's saved is the answer that they gave, and it can't be saved a second time.
 - An exhibitor is sent each hall where they have a booth, each corner that they're asked for and how they'd lose it, and the drawing that asks. The plans are square for square the real ones, apart from other exhibitors' names, so they have the same corners and walks.
 - An exhibitor can't learn of a draft, another's answer or who has another booth from any reply or refusal about halls. Nor does drafting, a review that doesn't ask them or another's answer change anything that they can be sent. src/privacy.stet says just what they may know, and lists the calls that this covers. They can still tell from an approved plan that whoever lost a corner in it consented.
 

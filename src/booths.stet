@@ -6,7 +6,7 @@ import ../share/plan { Plan, Spot }
 import ./access
 import ./account
 import ./entry { Event, Reason }
-import ./hall { Answer, Hall, has_booth_in, is_asked_for, Verdict }
+import ./hall { Answer, Hall, has_booth_in, is_asked_for, max_answers, Verdict }
 import ./history
 import ./state { State }
 
@@ -151,13 +151,13 @@ fn question(hall_id: Str, hall: Hall, exhibitor: Str, spot: Spot) -> Question {
   }
 }
 
-spec fn may_answer(db: State, exhibitor: Text, asked: Question) -> Bool {
+spec fn is_open(db: State, exhibitor: Text, asked: Question) -> Bool {
   db.halls.row(asked.hall_id) is some(hall) and is_current(asked, hall, exhibitor)
 }
 
 // Neither this answer nor another can be given to the same question again.
 spec fn is_used_up(db: State, exhibitor: Text, asked: Question) -> Bool {
-  not may_answer(db, exhibitor, asked)
+  not is_open(db, exhibitor, asked)
 }
 
 spec fn has_answer(db: State, asked: Question, exhibitor: Text, verdict: Verdict) -> Bool {
@@ -167,7 +167,8 @@ spec fn has_answer(db: State, asked: Question, exhibitor: Text, verdict: Verdict
 }
 
 export mutation consent(edit db: State, edit tx: Tx, seen: Seen<Question>) {
-  claim succeeds == may_answer(old db, old tx.user_id, seen.value)
+  claim succeeds
+    == (is_open(old db, old tx.user_id, seen.value) and seen.value.answers_given < max_answers)
   claim if succeeds { has_answer(db, seen.value, old tx.user_id, :consent) }
   claim if succeeds { is_used_up(db, old tx.user_id, seen.value) }
 
@@ -175,7 +176,10 @@ export mutation consent(edit db: State, edit tx: Tx, seen: Seen<Question>) {
 }
 
 export mutation object(edit db: State, edit tx: Tx, seen: Seen<Question>, reason: Reason) {
-  claim succeeds == may_answer(old db, old tx.user_id, seen.value)
+  // A consent can always be taken back, however often they've answered.
+  claim succeeds
+    == (is_open(old db, old tx.user_id, seen.value)
+      and (seen.value.answers_given < max_answers or seen.value.verdict is some(:consent)))
   claim if succeeds { has_answer(db, seen.value, old tx.user_id, :objection) }
   claim if succeeds { is_used_up(db, old tx.user_id, seen.value) }
 

@@ -95,6 +95,24 @@ test "an exhibitor can't fill the history by objecting over and over" {
   })
 }
 
+test "the last answer that a review allows can be taken back, and the next review starts afresh" {
+  play(() => {
+    show = show_in_review()
+    for _ in 0..5 {
+      show.object(show.acme, "No.")
+      show.consent(show.acme)
+    }
+
+    show.consent(show.bolt)
+    show.object(show.acme, "No, after all.")
+    expect show.consent(show.acme) fails e and e.message.ends_with("one review allows.")
+    expect show.approve() fails e and e.message.ends_with("consent for B3.")
+    show.fay.send(Server.approvals.send_back(show.seen(), "Ask them again."))
+    show.send()
+    show.consent(show.acme)
+  })
+}
+
 test "taking an exhibitor's name off their corner needs their consent too" {
   play(() => {
     show = approved_show()

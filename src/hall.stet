@@ -19,8 +19,8 @@ pub type Verdict = consent | objection
 // so only that tells a late answer from a new one.
 pub data Answer { exhibitor: Text, verdict: Verdict, number: Int = 1 }
 
-// Each answer stays in the history for good, so a corner only takes this many in one review. There's
-// one more for taking back a consent.
+// Each answer stays in the history for good, so a corner only takes this many in one review.
+// There's one more for taking back a consent.
 pub const max_answers = 10
 
 pub data Hall {
@@ -209,6 +209,11 @@ pub fn Hall.asks(self, exhibitor: Str, spot: Spot) -> Bool {
 pub fn Hall.answer(edit self, exhibitor: Str, spot: Spot, verdict: Verdict) {
   if not @asks(exhibitor, spot) {
     fail calls.invalid("You're no longer being asked about booth {spot.label()}.")
+  }
+
+  takes_back = @answers.get(spot)?.verdict is some(:consent) and verdict is :objection
+  if @answers_given(spot) >= max_answers and not takes_back {
+    fail calls.invalid("You've answered for booth {spot.label()} as often as one review allows.")
   }
 
   @answers[spot] = Answer { exhibitor, verdict, number: @answers_given(spot) + 1 }

@@ -47,6 +47,7 @@ data Model {
   limit: Int = 6,
   is_in_review: Bool = true,
   answers: Map<Exhibitor, Verdict> = Map(),
+  answer_counts: Map<Exhibitor, Int> = Map(),
   mails: Map<Exhibitor, Int> = Map(),
   entries: Int = 7,
 }
@@ -77,7 +78,8 @@ fn Model.allows(self, step: Step) -> Bool {
     :discard => @revision != @plan()
     :send_back => @is_in_review
     :approve => @status() is :ready
-    :consent(who) | :object(who) => @asks(who)
+    :object(who) if @answers.get(who) is some(:consent) => true
+    :consent(who) | :object(who) => @asks(who) and (@answer_counts.get(who) else 0) < 10
     :lower_limit => @limit == 6 and passes(@plan(), 5)
   }
 }
@@ -102,9 +104,11 @@ fn Model.apply(edit self, step: Step) {
     :lower_limit => @limit = 5
   }
 
+  if step is :consent(who) | :object(who) { @answer_counts.get_or_insert(who, 0) += 1 }
   if step is :toggle(_) | :discard | :send_back | :approve {
     @is_in_review = false
     @answers = Map()
+    @answer_counts = Map()
   }
 }
 
