@@ -85,6 +85,38 @@ test "a consent isn't given to a drawing that was swapped while the question was
   })
 }
 
+test "a consent isn't given to a drawing that was swapped while they were reading" {
+  play(() => {
+    show = approved_show()
+    show.paint("B3", :free_booth)
+    show.paint("C3", :assigned_booth(show.acme_id))
+    show.send()
+    tab = show.acme.open_tab("/booths/{show.hall_id}")
+    expect tab.has_text(css(".request"), "You would be given C3.")
+    show.paint("C3", :free_booth)
+    wait(2s)
+    show.send()
+    wait(2s)
+    tab.click("Consent for B3")
+    tab.click("Give it up")
+    expect show.hall().replies.is_empty()
+  })
+}
+
+test "an objection that's being typed outlasts an edit of the drawing" {
+  play(() => {
+    show = show_in_review()
+    tab = show.acme.open_tab("/booths/{show.hall_id}")
+    tab.click("Object for B3")
+    tab.type("Reason", "We paid for it.")
+    show.paint("A1", :pillar)
+    wait(2s)
+    show.send()
+    wait(2s)
+    expect tab.is_visible("Send objection") and tab.value("Reason") == "We paid for it."
+  })
+}
+
 test "a consent is recorded once, whatever the network does" {
   play(() => {
     show = show_in_review()
