@@ -1,0 +1,63 @@
+// Scenes in which a revision changes under someone who has it open, just before they decide.
+import test_tabs { BrowserTab, css }
+import server/scenarios { wait }
+import ./main { play }
+import ./show { drafted_show, Show, show_in_review }
+
+with scenarios, test_tabs
+
+// Add a row for each new button that decides something about a revision.
+table Decision | buttons: List<Text> {
+  consent      | ["Consent for B3", "Give it up"]
+  object       | ["Object for B3", "Send objection"]
+  approve      | ["Approve revision", "Approve"]
+  send_back    | ["Send back", "Send it back"]
+  send         | ["Send for review"]
+  discard      | ["Discard revision", "Discard"]
+  delete       | ["Hall settings", "Delete hall", "Delete"]
+}
+
+fn show_for(decision: Decision) -> Show {
+  if decision is :consent | :object { return show_in_review() }
+  show = drafted_show()
+  if decision is :approve | :send_back { show.send() }
+  show
+}
+
+fn open_for(decision: Decision, show: Show) -> BrowserTab {
+  match decision {
+    :consent | :object => show.acme.open_tab("/booths/{show.hall_id}")
+    :approve | :send_back => show.fay.open_tab("/halls/{show.hall_id}")
+    :send | :discard | :delete => show.sam.open_tab("/halls/{show.hall_id}")
+  }
+}
+
+// Returns whether anything was saved.
+fn decide(decision: Decision, show: Show, tab: BrowserTab) -> Bool {
+  before = show.hall()
+  for button in decision.buttons {
+    if tab.count(css("textarea")) > 0 { tab.type("Reason", "No.") }
+    tab.click(button)
+  }
+
+  wait(2s)
+  if tab.is_visible("Cancel") { tab.click("Cancel") }
+  after = show.hall() catch e { return e.kind is :not_found }
+  after != before
+}
+
+// With a pause, the page sees the draft that comes between two reviews.
+test "each decision is stopped once if the drawing has changed, and then goes through" {
+  set_time_limit(2m)
+  play(() => {
+    (decision, pause) = (each(Decision.all), each(0s, 5s))
+    show = show_for(decision)
+    (tab, was_in_review) = (open_for(decision, show), show.hall().is_in_review)
+    show.paint("A1", :pillar)
+    wait(pause)
+    if was_in_review { show.send() }
+    wait(5s)
+    expect not decide(decision, show, tab)
+    expect decide(decision, show, tab)
+  })
+}
