@@ -103,6 +103,38 @@ test "a consent isn't given to a drawing that was swapped while they were readin
   })
 }
 
+test "a first request that comes while the page is open is answered at the first press" {
+  play(() => {
+    show = approved_show()
+    tab = show.acme.open_tab("/booths/{show.hall_id}")
+    show.paint("A3", :free_booth)
+    show.send()
+    wait(2s)
+    tab.click("Consent for B3")
+    tab.click("Give it up")
+    expect show.hall().status is :ready
+  })
+}
+
+test "both of an exhibitor's corners are answered without a stop" {
+  play(() => {
+    show = drafted_show()
+    show.paint("D3", :assigned_booth(show.acme_id))
+    show.send()
+    show.approve()
+    for label in ["A3", "E3"] { show.paint(label, :free_booth) }
+    show.send()
+    tab = show.acme.open_tab("/booths/{show.hall_id}")
+    for label in ["B3", "D3"] {
+      tab.click("Consent for {label}")
+      tab.click("Give it up")
+      wait(1s)
+    }
+
+    expect show.hall().status is :ready
+  })
+}
+
 test "an objection that's being typed outlasts an edit of the drawing" {
   play(() => {
     show = show_in_review()

@@ -6,7 +6,7 @@ import widgets/tabs
 import ../../share/corners { How }
 import ../../share/drawing
 import ../../share/plan { Plan, Spot }
-import ../../src/booths { OwnHall, Request }
+import ../../src/booths { OwnHall, Question, Request }
 import ./floor_map { FloorMap, Legend }
 import ./layout { Shell }
 import ./own_halls { booth_words }
@@ -31,10 +31,8 @@ view OwnHallScreen(id: Text) at "/booths/{id}" in Shell {
       <p>{booth_words(@hall)}</p>
     </hgroup>
   </header>
+  for spot in @hall.booths key spot { <BoothRequest hall={@hall} spot={spot}/> }
   if @hall.proposal is some(proposal) {
-    for request in @hall.requests key request.question.spot {
-      <RequestCard hall={@hall} proposal={proposal} request={request}/>
-    }
     <div class="stack">
       <tabs.Tabs
         id="drawing"
@@ -79,22 +77,53 @@ view OwnMap(hall: OwnHall, proposal: Plan?) {
   </div>
 }
 
-view RequestCard(hall: OwnHall, proposal: Plan, request: Request) {
-  live decision = calls.deciding_on(request.question)
-  live spot = request.question.spot
-  live verdict = request.question.verdict
+// This view stays while the booth isn't asked for. So it notices when one review's question takes
+// the place of another's, and keeps an objection that's being typed.
+view BoothRequest(hall: OwnHall, spot: Spot) {
+  live request = hall.requests.first_where(it => it.question.spot == spot)
+  live unasked = Question { hall_id: hall.id, round: 0, spot, answers_given: 0, verdict: none }
+  live decision = calls.deciding_on(@request?.question else @unasked)
   var is_objecting = false
 
-  fn consent() {
-    detail = "{consequence(request.how)} You can change your mind until the fire officer approves."
+  fn consent(how: How) {
+    detail = "{consequence(how)} You can change your mind until the fire officer approves."
     if await dialog.confirm(
-      "Give up your corner at {@spot.label()}?",
+      "Give up your corner at {spot.label()}?",
       detail: detail,
       accept: "Give it up",
     ) {
       await Server.booths.consent(@decision.seen)
     }
   }
+
+  if @request is some(request) and hall.proposal is some(proposal) {
+    <RequestCard hall={hall} proposal={proposal} request={request}>
+      if request.question.verdict is not some(:objection) {
+        <button aria-label="Object for {spot.label()}" on.click={@is_objecting = true}>
+          "Object"
+        </button>
+      }
+      if request.question.verdict is not some(:consent) {
+        <button aria-label="Consent for {spot.label()}" on.click={await consent(request.how)}>
+          "Consent"
+        </button>
+      }
+    </RequestCard>
+  }
+  if @is_objecting {
+    <ReasonDialog
+      title="Object to losing {spot.label()}?"
+      hint="The center's staff will see this, and other exhibitors won't."
+      accept="Send objection"
+      on.send={await Server.booths.object(@decision.seen, value)}
+      on.close={@is_objecting = false}
+    />
+  }
+}
+
+view RequestCard(hall: OwnHall, proposal: Plan, request: Request, children: view()) {
+  live spot = request.question.spot
+  live verdict = request.question.verdict
 
   <article class="card request" class.unanswered={@verdict is none}>
     <div class="row close-ups">
@@ -118,27 +147,7 @@ view RequestCard(hall: OwnHall, proposal: Plan, request: Request) {
         if request.reason is some(reason) { <blockquote>{reason}</blockquote> }
       </div>
     </div>
-    <div class="row">
-      if @verdict is not some(:objection) {
-        <button aria-label="Object for {@spot.label()}" on.click={@is_objecting = true}>
-          "Object"
-        </button>
-      }
-      if @verdict is not some(:consent) {
-        <button aria-label="Consent for {@spot.label()}" on.click={await consent()}>
-          "Consent"
-        </button>
-      }
-    </div>
-    if @is_objecting {
-      <ReasonDialog
-        title="Object to losing {@spot.label()}?"
-        hint="The center's staff will see this, and other exhibitors won't."
-        accept="Send objection"
-        on.send={await Server.booths.object(@decision.seen, value)}
-        on.close={@is_objecting = false}
-      />
-    }
+    <div class="row">children()</div>
   </article>
 }
 
