@@ -107,6 +107,16 @@ test "a sketch is saved whatever the network does, and isn't left behind unasked
   })
 }
 
+test "a sketch isn't lost by a look at the table of booths" {
+  play(() => {
+    show = drafted_show()
+    tab = show.sam.open_tab("/halls/{show.hall_id}")
+    draw(tab, "Pillar", ["A1"])
+    tab.click(role(:tab, "Booths"))
+    expect tab.address() == "/halls/{show.hall_id}"
+  })
+}
+
 test "the fire officer has no drawing tools" {
   play(() => {
     show = drafted_show()
