@@ -117,6 +117,40 @@ test "a sketch isn't lost by a look at the table of booths" {
   })
 }
 
+// This finds the links and the tabs by itself, so it covers those that are added later.
+test "no way off the screen loses a sketch unasked" {
+  play(() => {
+    show = drafted_show()
+    tab = show.sam.open_tab("/")
+    tab.click("East")
+    draw(tab, "Pillar", ["A1"])
+    for selector in ["a[href]:not(.me)", "[role=tab]"] {
+      for words in tab.texts(css(selector)) {
+        tab.click(css(selector, text: words))
+        expect_sketch_if_declined(tab)
+      }
+    }
+
+    for name in ["Your account", "Sign out"] {
+      tab.click(name)
+      expect_sketch_if_declined(tab)
+    }
+
+    tab.press_in(role(:tab, "Revision"), "right")
+    expect_sketch_if_declined(tab)
+    tab.back()
+    expect_sketch_if_declined(tab)
+  })
+}
+
+// A test's tab declines the browser's own questions by itself.
+fn expect_sketch_if_declined(tab: BrowserTab) {
+  wait(1s)
+  if tab.is_visible("Cancel") { tab.click("Cancel") }
+  wait(1s)
+  expect tab.is_visible("Save 1 change")
+}
+
 test "the fire officer has no drawing tools" {
   play(() => {
     show = drafted_show()
