@@ -114,6 +114,11 @@ test "a sketch isn't lost by a look at the table of booths" {
     draw(tab, "Pillar", ["A1"])
     tab.click(role(:tab, "Booths"))
     expect tab.address() == "/halls/{show.hall_id}"
+
+    // Once they've chosen to leave it, there's nothing more to ask.
+    tab.click("Leave")
+    for part in ["History", "Revision", "Booths"] { tab.click(role(:tab, part)) }
+    expect tab.address() == "/halls/{show.hall_id}/booths"
   })
 }
 

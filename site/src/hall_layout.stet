@@ -1,5 +1,6 @@
 // What goes around each of a hall's screens, for the center's staff.
 import router
+import widgets/dialog
 import widgets/tabs
 import ../../src/account
 import ../../src/halls
@@ -8,10 +9,27 @@ import ./home_screen { StatusBadge }
 import ./layout { Shell }
 import ./survey { squares }
 
+pub const leaving_question = "Leave without saving your changes?"
+
+// The router only asks at a link or Back, so the tabs have to ask for themselves. The revision's
+// screen keeps this true to its drawing for as long as it's shown.
+var has_unsaved_drawing = false
+
+pub fn note_unsaved_drawing(is_unsaved: Bool) { @has_unsaved_drawing = is_unsaved }
+
 pub view HallLayout(id: Text, children: view()) at "/halls/{id}" in Shell {
   live hall = await Server.halls.open(id)
   live me = await Server.account.me()
   live part = Part.from_name(router.segments().get(2) else "") else Part.revision
+
+  fn open(chosen: Part) {
+    if chosen == @part { return }
+    if @part is :revision and @has_unsaved_drawing {
+      if not await dialog.confirm(leaving_question, accept: "Leave", is_destructive: true) { return }
+    }
+
+    router.push(address(id, chosen))
+  }
 
   <title>{@hall.name}</title>
   <header>
@@ -30,7 +48,7 @@ pub view HallLayout(id: Text, children: view()) at "/halls/{id}" in Shell {
       aria-label="Parts of the hall"
       items={Part.all}
       selected={@part}
-      on.select={router.push(address(id, value))}
+      on.select={await open(value)}
     >
       view label(shown) { {shown.title} }
     </tabs.Tabs>

@@ -12,7 +12,7 @@ import ../../src/revisions
 import ./assign { AssignField }
 import ./editor { editor }
 import ./floor_map { FloorMap, Legend }
-import ./hall_layout { HallLayout }
+import ./hall_layout { HallLayout, leaving_question, note_unsaved_drawing }
 import ./plan_parts { Figures, SquareDetails }
 import ./review { Review }
 import ./survey { Survey }
@@ -25,6 +25,7 @@ view RevisionScreen(id: Text) at "/halls/{id}" in HallLayout {
 
   live may_draw = @me.duties.has(:draw)
   live pen = editor(@hall.revision)
+  live is_saved = @pen.unsaved.is_empty()
   live survey = Survey(@pen.drawing, @hall.walk_limit, all_names(@hall, @exhibitors))
   live earlier = if @hall.approvals > 0 { some(@hall.plan) } else { none }
   live changes = if @earlier is some(plan) { drawing.differences(plan, @pen.drawing) } else { [] }
@@ -33,15 +34,16 @@ view RevisionScreen(id: Text) at "/halls/{id}" in HallLayout {
   var listener = shortcuts.Listener()
 
   task keep_unsaved_work {
-    run while not @pen.unsaved.is_empty()
+    restart on @is_saved
 
-    await router.ask_before_leaving("Leave without saving your changes?")
+    note_unsaved_drawing(not @is_saved)
+    if not @is_saved { await router.ask_before_leaving(leaving_question) }
   }
 
   action save() {
     skip if running
 
-    if @pen.unsaved.is_empty() or not @pen.clashes.is_empty() { return }
+    if @is_saved or not @pen.clashes.is_empty() { return }
     ends_review = @hall.is_in_review
     if ends_review and not await confirm_ending_review() { return }
     sent = copy @pen.unsaved
@@ -106,7 +108,7 @@ view RevisionScreen(id: Text) at "/halls/{id}" in HallLayout {
         hall={@hall}
         duties={@me.duties}
         survey={@survey}
-        is_saved={@pen.unsaved.is_empty()}
+        is_saved={@is_saved}
         on.pick={@selected = value}
       />
     </aside>
