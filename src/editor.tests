@@ -221,3 +221,20 @@ test "a change that a colleague made first doesn't linger after a save" {
     expect tab.is_visible("All saved") and tab.name_of(square("A1")) == "A1, Aisle"
   })
 }
+
+test "a square that's drawn on again during a slow save stays as it was last drawn" {
+  play(() => {
+    show = drafted_show()
+    tab = show.sam.open_tab("/halls/{show.hall_id}")
+    draw(tab, "Pillar", ["A1"])
+    tab.set_network(:late_request(5s))
+    tab.click("Save 1 change")
+    tool = each("Aisle", "Exit")
+    draw(tab, tool, ["A1"])
+    tab.set_network(:ok)
+    wait(20s)
+    expect tab.name_of(square("A1")) == "A1, {tool}" and tab.is_enabled("Save 1 change")
+    tab.click("Save 1 change")
+    expect saved_square(show, "A1") == if tool == "Exit" { :exit } else { :aisle }
+  })
+}
