@@ -200,6 +200,8 @@ test "a booth that's painted over and back keeps its exhibitor, and Revert drops
   play(() => {
     show = drafted_show()
     tab = show.sam.open_tab("/halls/{show.hall_id}")
+    draw(tab, "Aisle", ["A1"])
+    expect tab.is_disabled("Undo")
     draw(tab, "Aisle", ["B3"])
     draw(tab, "Booth", ["B3", "A1"])
     expect tab.is_visible("Save 1 change") and figures(tab)[..2] == ["4", "2"]

@@ -40,7 +40,9 @@ pub helper editor(saved: Plan) {
   }
 
   pub fn set(spot: Spot, square: Square) {
-    @history.change(edit @sketch, it => it.set(saved, spot, square))
+    var next = copy @sketch
+    next.set(saved, spot, square)
+    become(next)
   }
 
   pub fn keep_mine() { @history.change(edit @sketch, it => it.keep_mine(saved)) }
@@ -54,7 +56,11 @@ pub helper editor(saved: Plan) {
     @history.clear()
   }
 
-  fn become(next: Sketch) { @history.change(edit @sketch, it => it = next) }
+  // Painting a square as it already is gives Undo nothing to do.
+  fn become(next: Sketch) {
+    if next.unsaved(saved) != @unsaved { @history.record(@sketch) }
+    @sketch = next
+  }
 }
 
 fn stroked(sketch: Sketch, saved: Plan, stroke: (Spot, Spot)?, tool: Tool) -> Sketch {

@@ -3,43 +3,46 @@
 import ../../share/drawing { Change }
 import ../../share/plan { Plan, Spot, Square }
 
+// A square that's painted as it's saved is kept too, though it changes nothing. A save of that
+// square may be on its way, and then this says what's wanted after it.
 pub type Sketch { changes: Map<Spot, Change> = Map() }
 
 pub fn Sketch.new() -> Sketch { Sketch {} }
 
 // The changes that saving would make.
 pub fn Sketch.unsaved(self, saved: Plan) -> List<Change> {
-  @changes.values().filter(change => saved.at(change.spot) != some(change.now))
+  @changes.values()
+    .filter(change => change.was != change.now and saved.at(change.spot) != some(change.now))
 }
 
 pub fn Sketch.over(self, saved: Plan) -> Plan { drawing.applied(saved, @unsaved(saved)) }
 
 pub fn Sketch.set(edit self, saved: Plan, spot: Spot, now: Square) {
   was = saved.at(spot) else return
-  if now == was {
-    _ = @changes.swap_remove(spot)
-  } else {
-    @changes[spot] = Change { spot, was, now }
-  }
+  @changes[spot] = Change { spot, was, now }
+}
+
+fn Sketch.put_back(edit self, saved: Plan, spot: Spot) {
+  if saved.at(spot) is some(square) { @set(saved, spot, square) }
 }
 
 // Fills the rectangle that has these two corners. A booth that's painted as a booth keeps its
 // exhibitor, or gets back the one that it was saved with.
 pub fn Sketch.paint(edit self, saved: Plan, from: Spot, to: Spot, square: Square) {
-  shown = @over(saved)
+  new_booths = Set.of(@unsaved(saved).filter(it => it.now.is_booth()).map(it => it.spot))
   for row in min(from.row, to.row)..=max(from.row, to.row) {
     for column in min(from.column, to.column)..=max(from.column, to.column) {
       spot = Spot { column, row }
-      if square.is_booth() and shown.has_booth(spot) { continue }
+      if square.is_booth() and new_booths.has(spot) { continue }
       is_restored = square.is_booth() and saved.has_booth(spot)
-      if is_restored { _ = @changes.swap_remove(spot) } else { @set(saved, spot, square) }
+      if is_restored { @put_back(saved, spot) } else { @set(saved, spot, square) }
     }
   }
 }
 
 // The squares that a colleague has changed since they were drawn on here.
 pub fn Sketch.clashes(self, saved: Plan) -> List<Spot> {
-  @changes.values().filter(change => change.clashes_with(saved)).map(change => change.spot)
+  @unsaved(saved).filter(change => change.clashes_with(saved)).map(change => change.spot)
 }
 
 pub fn Sketch.keep_mine(edit self, saved: Plan) {
@@ -47,12 +50,16 @@ pub fn Sketch.keep_mine(edit self, saved: Plan) {
 }
 
 pub fn Sketch.use_theirs(edit self, saved: Plan) {
-  @changes.retain((_, change) => not change.clashes_with(saved))
+  for spot in @clashes(saved) { @put_back(saved, spot) }
 }
 
-// Only what was drawn while `sent` was being saved stays. A change that a colleague had already
-// made goes too, or it would come back if they undid theirs.
+// Only what was drawn or undone while `sent` was being saved stays. A change that a colleague had
+// already made goes too, or it would come back if they undid theirs.
 pub fn Sketch.forget(edit self, saved: Plan, sent: [Change]) {
-  left = @unsaved(saved).filter(change => not sent.has(change))
-  @changes = Map.of(left, change => (change.spot, change))
+  for change in sent {
+    wanted = copy (@changes.get(change.spot)?.now else change.was)
+    @changes[change.spot] = Change { spot: change.spot, was: change.now, now: wanted }
+  }
+
+  @changes = Map.of(@unsaved(saved), change => (change.spot, change))
 }
