@@ -158,3 +158,12 @@ test "the fire officer is shown exits and pillars that move, and ordinary booths
     ]
   })
 }
+
+test "an exit in the middle of the floor isn't hidden behind others" {
+  play(() => {
+    show = approved_show()
+    for label in ["A1", "B1", "C1", "D1", "E1", "A2", "C4"] { show.paint(label, :exit) }
+    expect show.fay.open_tab("/halls/{show.hall_id}").texts(css(".notable li"))
+      == ["Adds 7 exits, at A1, B1, C1, D1, E1, A2 and C4."]
+  })
+}
