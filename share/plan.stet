@@ -18,14 +18,16 @@ pub fn column_letter(column: Column) -> Text { "{Char(u8(65 + column))}" }
 // What people call the square, as in "C4".
 pub fn Spot.label(self) -> Text { "{column_letter(@column)}{@row + 1}" }
 
-// Names the squares in a sentence, as in "A1, B2 and C3". Of a long list, it names the first five.
-pub fn listed(spots: [Spot]) -> Text {
-  var names = spots.map(spot => spot.label())
-  if names.size > 6 {
-    names.truncate(5)
-    names.push("{spots.size - 5} more")
-  }
+// Names every square in a sentence, as in "A1, B2 and C3". Use this where someone decides by it.
+pub fn all_listed(spots: [Spot]) -> Text { in_a_sentence(spots.map(spot => spot.label())) }
 
+// The same, but of a long list it names the first five.
+pub fn listed(spots: [Spot]) -> Text {
+  if spots.size <= 6 { return all_listed(spots) }
+  in_a_sentence(spots[..5].map(spot => spot.label()) + ["{spots.size - 5} more"])
+}
+
+fn in_a_sentence(take names: List<Text>) -> Text {
   last = names.pop() else return ""
   if names.is_empty() { last } else { "{names.join(", ")} and {last}" }
 }

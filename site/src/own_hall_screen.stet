@@ -164,5 +164,5 @@ fn what_is_left(hall: OwnHall, proposal: Plan) -> Text {
   left = proposal.booths_of(hall.exhibitor_id)
   gained = left.filter(spot => not hall.booths.has(spot))
   if left.is_empty() { return "You would have no booth in this hall." }
-  if gained.is_empty() { "" } else { "You would be given {plan.listed(gained)}." }
+  if gained.is_empty() { "" } else { "You would be given {plan.all_listed(gained)}." }
 }

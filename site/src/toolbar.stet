@@ -1,7 +1,7 @@
 // The drawing tools, and their keyboard shortcuts.
 import icons { Icon }
 import widgets/shortcuts { Command }
-import ../../share/plan { listed }
+import ../../share/plan { all_listed }
 import ./editor { editor, Tool }
 
 pub type Shortcut = choose(Tool) | undo | redo | save
@@ -68,7 +68,7 @@ pub view Toolbar(editor: editor, is_saving: Bool, on.save) {
   </div>
   if not editor.clashes.is_empty() {
     <div class="alert warning row" role="alert">
-      <p>"Someone else has changed {listed(editor.clashes)} since you drew there."</p>
+      <p>"Someone else has changed {all_listed(editor.clashes)} since you drew there."</p>
       <button class="small end" on.click={editor.keep_mine()}>"Keep mine"</button>
       <button class="small" on.click={editor.use_theirs()}>"Use theirs"</button>
     </div>

@@ -1,7 +1,7 @@
 // The changes that need nobody's consent, but that are easy to miss on the map and matter a lot.
 import ../../share/corners
 import ../../share/drawing
-import ../../share/plan { listed, Plan, Spot }
+import ../../share/plan { all_listed, Plan, Spot }
 
 fn notable_changes(before: Plan, after: Plan, names: Map<Text, Text>) -> List<Text> {
   changes = drawing.differences(before, after)
@@ -24,7 +24,7 @@ fn notable_changes(before: Plan, after: Plan, names: Map<Text, Text>) -> List<Te
 }
 
 fn named(noun: Str, spots: [Spot]) -> Text {
-  "{spots.size.with_noun(noun, "{noun}s")}, at {listed(spots)}"
+  "{spots.size.with_noun(noun, "{noun}s")}, at {all_listed(spots)}"
 }
 
 pub view WhatChanges(before: Plan, after: Plan, names: Map<Text, Text>) {
