@@ -2,7 +2,8 @@ import test_tabs { css, role }
 import server/scenarios
 import ./main { play }
 import ./map { figures }
-import ./show { approved_show, drafted_show, show_in_review }
+import ./show { approved_show, drafted_show, Show, show_in_review }
+import ./people
 
 with scenarios, test_tabs
 
@@ -49,5 +50,41 @@ test "the table of booths has each one's exhibitor, kind and walk" {
     ]
     tab.type(css("input[type=search]"), "bolt")
     expect test_tabs.becomes_true(2s, () => tab.count(css("tbody tr")) == 1)
+  })
+}
+
+// Cove has been invited and hasn't accepted, and has C3 in plan 1. Returns their id too.
+fn show_with_invited_exhibitor() -> (Show, Text) {
+  show = drafted_show()
+  show.sam.send(Server.people.invite("Cove", "cove@example.com", :exhibitor))
+  cove = show.sam.send(Server.people.exhibitors()).first_where(it => it.name == "Cove") else never
+  show.paint("C3", :assigned_booth(cove.id))
+  show.send()
+  show.approve()
+  (show, copy cove.id)
+}
+
+fn name_on_first_plan(show: Show, id: Str) -> Text? {
+  try show.fay.send(Server.plans.open(show.hall_id, 1)).map(shown => shown.names.get(id))
+}
+
+test "inviting someone again can't put another name on an approved plan" {
+  play(() => {
+    (show, cove_id) = show_with_invited_exhibitor()
+    expect show.sam.send(Server.people.invite("Dune", "cove@example.com", :exhibitor)) fails e
+      and e.message == "They're on an approved plan as “Cove”, so that name has to stay."
+    show.sam.send(Server.people.invite("Cove", "cove@example.com", :exhibitor))
+    expect name_on_first_plan(show, cove_id) == "Cove"
+  })
+}
+
+test "deleting an invitation doesn't take its name off an earlier plan" {
+  play(() => {
+    (show, cove_id) = show_with_invited_exhibitor()
+    show.paint("C3", :free_booth)
+    show.send()
+    show.approve()
+    show.sam.send(Server.people.withdraw(cove_id))
+    expect name_on_first_plan(show, cove_id) == "Cove"
   })
 }
