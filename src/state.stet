@@ -31,6 +31,11 @@ pub type State {
 
 pub State is store.Tables
 
+// This reads every approved plan, so it's only for the rare change to someone's name.
+pub fn State.is_on_approved_plan(self, user_id: Str) -> Bool {
+  @approved_plans.all().values().any(approved => approved.plan.exhibitors().has(user_id))
+}
+
 pub const database = saved_state.Database<State>.new()
 
 // Users sign in with an email address that they've shown is theirs. Their session is in a cookie.
@@ -59,6 +64,14 @@ pub State is saved_state.Stored {
       "only those who invite people can set someone else's name",
       only_own_name or roles.may(role, :invite),
     )
+
+    // A plan only saves ids, so this is another way to rewrite one.
+    are_names_kept = names.all_changes(before.names, (member_id, was, _) => {
+      was is none or not before.is_on_approved_plan(member_id)
+    })
+
+    kept_names = tx.keeps_rule("a name that's on an approved plan never changes", are_names_kept)
+    proved require kept_names
 
     kept_corners = tx.keeps_rule(
       "a booth never loses its corner without its own exhibitor's consent",

@@ -59,6 +59,17 @@ test "only those who invite people can set someone else's name" {
   ).contains("someone else's name")
 }
 
+test "a name that's on an approved plan never changes" {
+  var before = State {}
+  before.approved_plans.put(("east", 1), approved_by("fay", approved_hall()))
+  for id in ["a", "c"] { before.names.put(id, "Old") }
+  for (id, broken) in [("a", "a name that's on an approved plan never changes"), ("c", "")] {
+    expect broken_rule(before, "sam", :sales, db => db.names.put(id, "New")) == broken
+    expect broken_rule(before, "sam", :sales, db => db.names.remove(id)) == broken
+    expect broken_rule(before, "sam", :sales, db => db.names.put(id, "Old")) == ""
+  }
+}
+
 test "a booth never loses its corner without its own exhibitor's consent" {
   expect broken_by(:fire_officer, answered("a", :consent), force_approval) == ""
   for hall in [hall_in_review(), answered("a", :objection), answered("b", :consent)] {
