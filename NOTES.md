@@ -34,7 +34,7 @@ The brief doesn't settle these. Each says what the app does today.
 7. Only sales staff and admins draw.
 8. A hall that has an approved plan is never deleted.
 9. A hall's history and its approved plans are never rewritten. The history only goes with its hall,
-   and each approval adds its plan to the approved plans.
+   and each approval adds its plan to the approved plans. A name that's on one never changes.
 
 | Who | May see | May do |
 |-|-|-|
@@ -65,5 +65,7 @@ The brief doesn't settle these. Each says what the app does today.
 - A booth is only assigned to an exhibitor who isn't disabled, but can always go back to whoever has
   it in the plan in force.
 - Someone who has a booth can't be given another role, and their invitation can't be deleted.
+- Inviting someone again before they've accepted sends a new link. It can correct their name, until
+  that's on an approved plan.
 - An exhibitor is mailed each time that a revision is sent which asks for their corner, and when an
   approval gives them a booth or takes one away.

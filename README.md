@@ -19,7 +19,7 @@ On the map, B, A, P and E choose a tool, and V goes back to picking. A drag fill
 - Editing a revision cancels all of its answers, and ends its review.
 - A hall's version never goes down, and goes up whenever a drawing changes or a review begins or ends. An exhibitor's round goes up with each review that asks them, and at no other time.
 - The plan in force only changes when the fire officer approves, and it becomes the drawing that was in review. A hall that has one is never deleted.
-- Each approval adds its plan to the approved plans, with its officer and its allowed walk, and those are never changed or removed.
+- Each approval adds its plan to the approved plans, with its officer and its allowed walk, and those are never changed or removed. Nor is the name of an exhibitor who is on one.
 - An entry is only added to the history in its maker's name. It's never changed, and goes only when its hall does.
 - Only sales staff and admins draw, or add, rename or delete a hall.
 

@@ -90,6 +90,13 @@ Invitation is backend.Change {
     access.permit(tx.role, if @role is :exhibitor { :invite } else { :give_roles })
     member = password_reset.invite(edit tx, @email, members.as_staff(staff), database)
     give_role(staff, db, edit tx, member.id, @role)
+    if db.names.get(member.id) is some(name)
+        and name != @name
+        and db.is_on_approved_plan(member.id) {
+      message = "They're on an approved plan as “{name}”, so that name has to stay."
+      fail calls.invalid(message, field: "name")
+    }
+
     db.names.put(member.id, @name)
   }
 }
@@ -99,7 +106,7 @@ export mutation withdraw(staff: Staff, edit db: State, edit tx: Tx, id: Text) {
   access.permit(tx.role, :invite)
   members.withdraw_invitation(edit tx, id, members.as_staff(staff), database)
   check_has_no_booth(db, id, "their invitation can't be deleted")
-  db.names.remove(id)
+  if not db.is_on_approved_plan(id) { db.names.remove(id) }
 }
 
 export mutation set_role(staff: Staff, edit db: State, edit tx: Tx, id: Text, role: Role) {

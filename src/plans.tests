@@ -78,6 +78,17 @@ test "inviting someone again can't put another name on an approved plan" {
   })
 }
 
+test "a name that's only in a draft can still be corrected" {
+  play(() => {
+    show = drafted_show()
+    show.sam.send(Server.people.invite("Cobe", "cove@example.com", :exhibitor))
+    cove = show.sam.send(Server.people.exhibitors()).first_where(it => it.name == "Cobe") else never
+    show.paint("C3", :assigned_booth(cove.id))
+    show.sam.send(Server.people.invite("Cove", "cove@example.com", :exhibitor))
+    expect show.hall().names.get(cove.id) == "Cove"
+  })
+}
+
 test "deleting an invitation doesn't take its name off an earlier plan" {
   play(() => {
     (show, cove_id) = show_with_invited_exhibitor()
