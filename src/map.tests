@@ -55,3 +55,28 @@ test "picking a booth, by pointer or by keys, draws its route" with scenarios, t
     expect tab.count(css("polyline")) == 1 and tab.count(css("polyline.too-long")) == 0
   })
 }
+
+test "the arrow keys keep the picked square in sight, in a hall that's larger than the window"
+    with scenarios, test_tabs {
+  set_time_limit(2m)
+  play(() => {
+    (sam, _) = invited("sam", :sales)
+    largest = NewHall { name: "Main", columns: 26, rows: 20, walk_limit: 12, layout: :blocks }
+    tab = sam.open_tab("/halls/{sam.send(Server.halls.add(largest))}")
+    tab.resize(500, 500)
+    tab.press_in(css("[role=grid]"), "down")
+    for (key, presses, label) in [
+      ("right", 25, "Z1"),
+      ("down", 19, "Z20"),
+      ("left", 25, "A20"),
+      ("up", 19, "A1"),
+    ] {
+      for _ in 0..presses { tab.press(key) }
+      box = tab.bounding_box(square(label))
+      expect 0.0 <= box.x <= 500.0 - box.width and 0.0 <= box.y <= 500.0 - box.height
+      for bar in [".shell > header", ".shell nav"] {
+        expect not box.overlaps(tab.bounding_box(css(bar)))
+      }
+    }
+  })
+}
