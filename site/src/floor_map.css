@@ -18,6 +18,9 @@
 [role=grid].drawing { cursor: crosshair; touch-action: none }
 [role=row] { display: contents }
 
+/* When the arrows scroll to a square, it clears the page's bars and the map's rulers. */
+[role=gridcell] { scroll-margin: 5rem 2rem }
+
 /* Inside a cell, 1em is the length of its side. */
 .cell { position: relative; display: grid; place-content: center; justify-items: center; aspect-ratio: 1; overflow: hidden; line-height: 1.05 }
 .cell:not(.aisle) { margin: .04em; border-radius: .1em }

@@ -49,7 +49,10 @@ pub view FloorMap(
   fn use_key(event: KeyEvent) {
     if arrow(event.key) is some((right, down)) {
       next = if @selected is some(spot) { spot.moved(right, down) } else { top_left }
-      if next is some(spot) and survey.plan.at(spot) is not none { @selected = spot }
+      if next is some(spot) and survey.plan.at(spot) is not none {
+        @selected = spot
+        Window.scroll_into_view(square_id(@id, spot))
+      }
     } else if event.key is "Enter" | " " {
       press(copy (@selected else top_left))
       release()
@@ -69,9 +72,7 @@ pub view FloorMap(
           tabindex="0"
           class.drawing={is_drawing}
           aria-label={label}
-          aria-activedescendant={
-            if @selected is some(spot) { "square-{@id}-{spot.column}-{spot.row}" }
-          }
+          aria-activedescendant={if @selected is some(spot) { square_id(@id, spot) }}
           on.keydown={use_key(event)}
           on.pointermove={sweep(event)}
           on.pointerup={release()}
@@ -81,7 +82,7 @@ pub view FloorMap(
             <div role="row">
               for tile in survey.row(row) {
                 <Cell
-                  id="square-{@id}-{tile.spot.column}-{row}"
+                  id={square_id(@id, tile.spot)}
                   tile={tile}
                   is_selected={@selected == some(tile.spot)}
                   is_changed={changed.has(tile.spot)}
@@ -99,6 +100,8 @@ pub view FloorMap(
     </div>
   </div>
 }
+
+fn square_id(map_id: Str, spot: Spot) -> HtmlName { "square-{map_id}-{spot.column}-{spot.row}" }
 
 const top_left = Spot { column: 0, row: 0 }
 

@@ -25,7 +25,9 @@ pub view HallLayout(id: Text, children: view()) at "/halls/{id}" in Shell {
   fn open(chosen: Part) {
     if chosen == @part { return }
     if @part is :revision and @has_unsaved_drawing {
-      if not await dialog.confirm(leaving_question, accept: "Leave", is_destructive: true) { return }
+      if not await dialog.confirm(leaving_question, accept: "Leave", is_destructive: true) {
+        return
+      }
     }
 
     router.push(address(id, chosen))
