@@ -1,10 +1,32 @@
 # Notes
 
 ## Open questions
-The brief doesn't settle these. Each says what the app does today.
+The brief doesn't settle these. Each says what the app does today. The first six each leave a way
+around one of its rules, so settle them before a release.
 
-- **Who chooses the allowed walk?** Whoever adds a hall enters it. After that the fire officer can
-  lower it, and nobody can raise it, since that would be a way to override a failure.
+- **Who chooses the allowed walk?** Whoever adds a hall enters it, up to 99. After that the fire
+  officer can lower it, and nobody can raise it. But until its first approval, sales can delete the
+  hall, with its history, and add it again with a higher limit. The alternative is one limit for the
+  center, which the fire officer sets.
+- **May an exit be away from the walls?** Yes, as stairs may be. So sales can make any walk pass by
+  drawing an exit beside the booth. The review lists each exit that's added or removed, for the fire
+  officer to judge. The alternative is that only the fire officer places exits.
+- **Does a consent still count once its exhibitor is disabled?** Yes. So by disabling them, sales
+  can stop them from taking it back, and the history doesn't show that. If their account was stolen,
+  the review has to be ended too. The alternative is that disabling them ends the review.
+- **Does losing an ordinary booth need consent?** No. The review points it out, and the exhibitor is
+  mailed once it's approved. So someone who gives up a corner in return for an ordinary booth can
+  lose that in the next revision, unasked. The alternative is to ask about every booth.
+- **May a hall be replaced by a new one?** Yes. Sales can rename an approved hall and add another
+  under its old name, which has its own limit and no promised corners. The old plan stays in force
+  in the old hall, and its exhibitors aren't asked. The alternative is that an approved hall keeps
+  its name.
+- **May the fire officer approve what they drew?** Yes, if an admin has changed their role since, or
+  has made a second account of their own the fire officer. The history names who drew and who
+  approved. The alternative is to refuse the account that drew, which wouldn't stop a second one.
+
+The rest are only about what the brief means.
+
 - **How is a walk counted?** Each step goes up, down, left or right, and the step onto the exit
   counts. So a booth that's right beside an exit has a walk of 1.
 - **Is an exit an aisle, for making a corner?** No. Only aisles count.
@@ -12,14 +34,10 @@ The brief doesn't settle these. Each says what the app does today.
   An exhibitor may hold several, and is asked about each corner separately.
 - **When is a corner promised?** Once the fire officer has approved a plan that gives it to the
   exhibitor. A corner that they only have in a draft can be taken back unasked.
-- **Does losing an ordinary booth need consent?** No. The review points it out, and the exhibitor is
-  mailed once it's approved.
-- **May an exit be away from the walls?** Yes, as stairs may be. The review lists each exit that's
-  added or removed, for the fire officer to judge.
 - **Is moving an exhibitor to another corner a loss?** Yes. The promise is that corner, so they're
   asked if their booth is closed in, removed, emptied or given to someone else.
-- **What if an exhibitor never answers, or has been disabled?** Their corner stays. Nobody can
-  answer for them.
+- **What if an exhibitor never answers, or is disabled before they do?** Their corner stays. Nobody
+  can answer for them.
 
 ## Rules that always hold
 1. Every booth in an approved plan reaches an exit along aisles, within the hall's allowed walk.
@@ -68,4 +86,6 @@ The brief doesn't settle these. Each says what the app does today.
 - Inviting someone again before they've accepted sends a new link. It can correct their name, until
   that's on an approved plan.
 - An exhibitor is mailed each time that a revision is sent which asks for their corner, and when an
-  approval gives them a booth or takes one away.
+  approval gives them a booth or takes one away. One who is disabled at the time isn't, even later.
+- An approved plan is shown with the allowed walk that it was approved under, even if that has since
+  been lowered.

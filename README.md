@@ -43,9 +43,9 @@ The proofs trust Stet's library to say who is calling, and to give each new hall
 - What happens in races, crashes and on a bad network.
 - Accounts and roles, including that whoever has a booth stays an exhibitor, and that only staff see the list of people.
 - Who is mailed, and what a mail says. The proof of secrecy doesn't cover mail.
-- A hall's size and its name, the route that's drawn for a booth, and all else on the page, including that it sends back the version that it showed. The proofs are of the source, so page tests read the walks and corners back from the browser's copy of it too.
+- A hall's size and its name, the route that's drawn for a booth, and all else on the page, including that it sends back the version that it showed, stops a decision once if the drawing has changed under it, and doesn't lose an unsaved drawing. The proofs are of the source, so page tests read the walks and corners back from the browser's copy of it too.
 
-Admins give the roles, and can demote or disable each other. So an admin could make a second account of their own the fire officer, though never answer for an exhibitor.
+The proofs are about one hall and one account at a time. They don't stop sales from adding a hall afresh, from drawing an exit that isn't there, or from disabling an exhibitor who has consented. Nor do they stop an admin from making a second account of their own the fire officer. NOTES.md puts those questions to the owner.
 
 ## Finding your way
 - share/ has the floor plan, its walks and its corners, which the server and the page both use.

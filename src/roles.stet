@@ -38,6 +38,7 @@ pub table may(role: Role, duty: Duty) -> Bool {
   _                | _                => false
 }
 
-// Only the fire officer approves, and nobody both draws a plan and approves it.
+// Only the fire officer approves, and no role both draws and approves. A person still can, if their
+// role is changed in between.
 claim every role: Role { may(role, :approve) == (role == :fire_officer) }
 claim every role: Role { may(role, :draw) == (role == :sales or role == :admin) }
