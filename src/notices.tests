@@ -1,7 +1,8 @@
-import server/scenarios { Checkpoint, checkpoint, last_as_reply, wait }
+import server/scenarios { Checkpoint, becomes_true, checkpoint, last_as_reply, wait }
 import ./account { address_of }
 import ./main { play }
 import ./show { approved_show, Show }
+import ./revisions
 
 with scenarios
 
@@ -54,4 +55,21 @@ test "no mail asks about a drawing that has been edited since" {
   expect words(notice, asking, "https://app.example") is not none
   asking.discard_revision()
   expect words(notice, asking, "https://app.example") is none
+}
+
+test "an exhibitor is mailed even if the server crashes or the relay fails as they're asked" {
+  set_time_limit(5m)
+  play(() => {
+    (show, since) = quiet_show()
+    show.paint("A3", :free_booth)
+    (same_call, sending) =
+      (show.sam.with_header("idempotency-key", "k1"), Server.revisions.send(show.seen()))
+    simulate(() => {
+      _ = same_call.post_call(sending)
+      wait(5s)
+    })
+
+    same_call.send(sending)
+    expect becomes_true(30m, () => not since.outgoing_calls("MAIL acme@example.com").is_empty())
+  })
 }

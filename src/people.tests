@@ -1,5 +1,5 @@
 import test_tabs { css }
-import server/scenarios { TestClient, anonymous, checkpoint }
+import server/scenarios { TestClient, anonymous, checkpoint, wait }
 import ./account { address_of, mailed_code, signed_in }
 import ./main { play }
 import ./people
@@ -72,5 +72,24 @@ test "the fire officer outranks sales staff, but can't manage anyone" with scena
     expect officer.send(Server.people.set_disabled(sam_id, true)) fails e and e.kind is :forbidden
     expect officer.send(Server.people.invite("cy", "cy@example.com", :exhibitor)) fails e
       and e.kind is :forbidden
+  })
+}
+
+type Ending = withdrawn | disabled | invited_again | expired
+
+test "an invitation's link stops working once the invitation has ended" with scenarios {
+  play(() => {
+    (admin, since) = (signed_in("admin"), checkpoint())
+    admin.send(Server.people.invite("Cove", address_of("Cove"), :exhibitor))
+    (code, id) = (mailed_code("Cove", since), id_of(admin, "Cove"))
+    match each(Ending.all) {
+      :withdrawn => admin.send(Server.people.withdraw(id))
+      :disabled => admin.send(Server.people.set_disabled(id, true))
+      :invited_again => admin.send(Server.people.invite("Cove", address_of("Cove"), :fire_officer))
+      :expired => wait(170h)
+    }
+
+    expect anonymous().send(Server.reset.set_password(code, "a-password")) fails e
+      and e.kind is :invalid
   })
 }
