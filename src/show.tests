@@ -5,6 +5,7 @@ import ../share/drawing { Change }
 import ../share/plan { at, Plan, Square }
 import ./account { signed_in }
 import ./booths { Question }
+import ./hall { WalkLimit }
 import ./halls { Detail, NewHall }
 import ./layouts { Layout }
 import ./people { invited }
@@ -32,9 +33,13 @@ pub data Show {
 //     4 . . . . .
 //     5 . . E . .
 pub fn drafted_show(suffix: Str = "") -> Show {
+  show_without_hall(suffix).with_drafted_hall("East{suffix}")
+}
+
+pub fn show_without_hall(suffix: Str = "") -> Show {
   ((sam, _), (fay, _)) = (invited("Sam{suffix}", :sales), invited("Fay{suffix}", :fire_officer))
   ((acme, acme_id), (bolt, bolt_id)) = (invited("Acme{suffix}"), invited("Bolt{suffix}"))
-  Show { sam, fay, acme, bolt, acme_id, bolt_id, hall_id: "" }.with_drafted_hall("East{suffix}")
+  Show { sam, fay, acme, bolt, acme_id, bolt_id, hall_id: "" }
 }
 
 // The same people, in another hall.
@@ -86,6 +91,32 @@ pub fn show_in_review(suffix: Str = "") -> Show {
   for label in ["A3", "E3"] { show.paint(label, :free_booth) }
   show.send()
   show
+}
+
+// The same people, in a hall that's 6 by 6 and all aisle but for an exit at A1.
+pub fn Show.with_open_floor(self, name: Str, walk_limit: WalkLimit) -> Show {
+  wanted = NewHall { name, columns: 6, rows: 6, walk_limit, layout: :bare }
+  show = Show { ..self, hall_id: @sam.send(Server.halls.add(wanted)) }
+  show.paint("A1", :exit)
+  show
+}
+
+// An open floor that allows 10 squares, whose approved plan has Acme at C3 and Bolt at E5.
+pub fn Show.with_west(self, name: Str = "West") -> Show {
+  west = @with_open_floor(name, 10)
+  west.paint("C3", :assigned_booth(@acme_id))
+  west.paint("E5", :assigned_booth(@bolt_id))
+  west.send()
+  west.approve()
+  west
+}
+
+// West, with a revision in review that closes in both corners.
+pub fn Show.with_squeeze(self, name: Str = "West") -> Show {
+  west = @with_west(name)
+  for label in ["B3", "D3", "D5", "F5"] { west.paint(label, :free_booth) }
+  west.send()
+  west
 }
 
 // Signs in again as the people of a show that's already on the server.
