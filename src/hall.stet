@@ -72,6 +72,18 @@ pub fn Hall.has_consent(self, spot: Spot, exhibitor: Str) -> Bool {
     and answer.verdict is :consent
 }
 
+pub spec fn has_consent_from(hall: Hall, exhibitor: Text) -> Bool {
+  any _, answer in hall.answers { answer.exhibitor == exhibitor and answer.verdict is :consent }
+}
+
+// The review has ended, with all of its answers, and nothing else has changed.
+pub spec fn is_draft_of(now: Hall, was: Hall) -> Bool {
+  not now.is_in_review
+    and now.answers.is_empty()
+    and now.version > was.version
+    and now == Hall { ..was, is_in_review: false, answers: now.answers, version: now.version }
+}
+
 // If an exhibitor has a corner here, `next` leaves it theirs or they've consented to lose it.
 pub spec fn keeps_promise(hall: Hall, next: Plan, spot: Spot) -> Bool {
   if hall.plan.squares.get(spot) is some(:assigned_booth(exhibitor))

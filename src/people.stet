@@ -13,6 +13,7 @@ import ./access
 import ./account
 import ./account { UserName }
 import ./account_mail
+import ./hall { has_consent_from, is_draft_of }
 import ./revisions
 import ./roles
 import ./roles { Role }
@@ -129,11 +130,22 @@ fn check_has_no_booth(db: State, id: Str, consequence: Str) {
 // For someone who has left. They're signed out and can't sign in, and their rows stay.
 export mutation set_disabled(
   staff: Staff,
-  edit _db: State,
+  edit db: State,
   edit tx: Tx,
   id: Text,
   is_disabled: Bool,
 ) {
+  // Just the reviews where they have a consent standing are ended, and their drawings stay.
+  claim if succeeds {
+    every hall_id: Text {
+      if is_disabled and old db.halls.row(hall_id) is some(was) and has_consent_from(was, id) {
+        db.halls.row(hall_id) is some(now) and is_draft_of(now, was)
+      } else {
+        identical(db.halls.row(hall_id), old db.halls.row(hall_id))
+      }
+    }
+  }
+
   access.permit(tx.role, :invite)
   if is_disabled {
     members.disable(edit tx, id, members.as_staff(staff), database)

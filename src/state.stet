@@ -82,6 +82,15 @@ pub State is saved_state.Stored {
     )
     proved require kept_corners
 
+    are_owners_enabled = halls.all_changes(
+      before.halls,
+      (_, was, now) => hall_rules.takes_no_corner_from_disabled(was, now, tx.members),
+    )
+
+    kept_disabled =
+      tx.keeps_rule("an exhibitor who is disabled never loses a corner", are_owners_enabled)
+    proved require kept_disabled
+
     kept_answers = tx.keeps_rule(
       "nobody answers for an exhibitor but that exhibitor",
       halls.all_changes(

@@ -6,7 +6,11 @@ import ./hall { Answer, approved_hall, hall_in_review }
 
 // Returns the name of the rule that this person's edit of `before` breaks, or "" if it's allowed.
 fn broken_rule(before: State, user_id: Str, role: Role, make_edit: fn(edit State)) -> Text {
-  var after = copy before, tx = saved_state.fake_tx(user_id, Moment.epoch(), role.rank())
+  broken_in(before, saved_state.fake_tx(user_id, Moment.epoch(), role.rank()), make_edit)
+}
+
+fn broken_in(before: State, take tx: saved_state.Tx, make_edit: fn(edit State)) -> Text {
+  var after = copy before
   make_edit(edit after)
   saved_state.run_rules(before, after, edit tx)
   if tx.broken_rule is some(rule) { "{rule.text()}" } else { "" }
@@ -75,6 +79,31 @@ test "a booth never loses its corner without its own exhibitor's consent" {
   for hall in [hall_in_review(), answered("a", :objection), answered("b", :consent)] {
     expect broken_by(:fire_officer, hall, force_approval).contains("never loses its corner")
   }
+}
+
+test "an exhibitor who is disabled never loses a corner" {
+  var tx = saved_state.fake_tx("fay", Moment.epoch(), Role.fire_officer.rank())
+  [loser, bystander] = ["a@example.com", "b@example.com"].map(
+    name => Text(members.add_account(edit tx, name, members.no_password(), database).id)
+  ) else never
+  disabled = each(loser, bystander)
+  members.disable(edit tx, disabled, members.allowed_by_app(), database)
+
+  var hall = answered(loser, :consent)
+  for (label, id) in [("B3", loser), ("C3", bystander)] {
+    hall.plan.squares[at(label)] = :assigned_booth(id)
+    hall.revision.squares[at(label)] = :assigned_booth(id)
+  }
+
+  var approved = copy hall
+  force_approval(edit approved)
+  broken = broken_in(with_hall(hall), tx, db => {
+    db.halls.put("east", approved)
+    db.approved_plans.put(("east", 2), approved_by("fay", approved))
+  })
+
+  expect broken
+    == if disabled == loser { "an exhibitor who is disabled never loses a corner" } else { "" }
 }
 
 // A new booth at A3 closes in a's corner, and one at D3 closes in b's. So far, a has objected.
