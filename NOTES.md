@@ -1,7 +1,7 @@
 # Notes
 
 ## Open questions
-The brief doesn't settle these. Each says what the app does today. The first six each leave a way
+The brief doesn't settle these. Each says what the app does today. The first five each leave a way
 around one of its rules, so settle them before a release.
 
 - **Who chooses the allowed walk?** Whoever adds a hall enters it, up to 99. After that the fire
@@ -11,9 +11,6 @@ around one of its rules, so settle them before a release.
 - **May an exit be away from the walls?** Yes, as stairs may be. So sales can make any walk pass by
   drawing an exit beside the booth. The review lists each exit that's added or removed, for the fire
   officer to judge. The alternative is that only the fire officer places exits.
-- **Does a consent still count once its exhibitor is disabled?** Yes. So by disabling them, sales
-  can stop them from taking it back, and the history doesn't show that. If their account was stolen,
-  the review has to be ended too. The alternative is that disabling them ends the review.
 - **Does losing an ordinary booth need consent?** No. The review points it out, and the exhibitor is
   mailed once it's approved. So someone who gives up a corner in return for an ordinary booth can
   lose that in the next revision, unasked. The alternative is to ask about every booth.
@@ -53,6 +50,7 @@ The rest are only about what the brief means.
 8. A hall that has an approved plan is never deleted.
 9. A hall's history and its approved plans are never rewritten. The history only goes with its hall,
    and each approval adds its plan to the approved plans. A name that's on one never changes.
+10. No corner is lost on the consent of an exhibitor who is disabled.
 
 | Who | May see | May do |
 |-|-|-|
@@ -73,6 +71,11 @@ The rest are only about what the brief means.
   asked until it's sent.
 - Editing a revision takes it out of review. Sending it back or discarding it does too, and also
   cancels its answers.
+- Disabling an exhibitor ends, in the same step, each review in which they have a consent standing.
+  Its drawing stays as a draft, all of its answers are canceled, and the history says who disabled
+  whom. Other reviews go on, and enabling them brings nothing back.
+- If an earlier release saved a consent and then disabled its exhibitor, that review goes on. The
+  corner is shown and judged as unanswered until they're enabled, when the consent counts again.
 - An exhibitor can answer for a corner ten times in one review. After that they can still take back
   a consent, but can't give one until the revision is sent again.
 - An objection needs a reason, and so does sending a revision back.

@@ -4,6 +4,7 @@ import server/backend { Tx }
 import ./access
 import ./entry { Reason }
 import ./hall { can_be_approved, WalkLimit }
+import ./hall_rules
 import ./history
 import ./notices
 import ./revisions { hall_as_seen, is_current, Stamp }
@@ -15,13 +16,14 @@ export mutation approve(edit db: State, edit tx: Tx, seen: Seen<Stamp>) {
     == (roles.with_rank(old tx.role) is :fire_officer
       and is_current(old db, seen)
       and old db.halls.row(seen.value.hall_id) is some(hall)
-      and can_be_approved(hall))
+      and can_be_approved(hall)
+      and hall_rules.spares_disabled(hall.plan, hall.revision, old tx.members))
   claim if succeeds {
     db.halls.row(seen.value.hall_id)?.plan == old db.halls.row(seen.value.hall_id)?.revision
   }
 
   id = seen.value.hall_id
-  var hall = hall_as_seen(db, tx, seen, :approve)
+  var hall = hall_as_seen(db, tx, seen, :approve).as_counted(tx.members)
   replaced = copy hall.plan
   hall.approve()
   notices.tell_of_changed_booths(edit tx, id, replaced, hall.plan)

@@ -15,6 +15,7 @@ pub type Event =
   | objected(spot: Spot, reason: Reason)
   | sent_back(Reason)
   | approved
+  | ended_by_disabling(exhibitor_name: Text)
 
 // `revision` is the number of the revision that was open.
 pub data Entry { at: Moment, revision: Int, event: Event }

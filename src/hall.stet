@@ -1,6 +1,7 @@
 // A hall as it's saved, and each step that its revision can take. Nothing here knows who is asking,
 // which is for access.stet to judge.
 import calls
+import server/members { Members }
 import ../share/corners { holds_corner }
 import ../share/drawing { Change }
 import ../share/plan { listed, Plan, Spot }
@@ -72,8 +73,10 @@ pub fn Hall.has_consent(self, spot: Spot, exhibitor: Str) -> Bool {
     and answer.verdict is :consent
 }
 
-pub spec fn has_consent_from(hall: Hall, exhibitor: Text) -> Bool {
-  any _, answer in hall.answers { answer.exhibitor == exhibitor and answer.verdict is :consent }
+pub fn Hall.has_consent_from(self, exhibitor: Str) -> Bool {
+  claim result == any spot: Spot { @has_consent(spot, exhibitor) }
+
+  @answers.any((_, answer) => answer.exhibitor == exhibitor and answer.verdict is :consent)
 }
 
 // The review has ended, with all of its answers, and nothing else has changed.
@@ -81,7 +84,29 @@ pub spec fn is_draft_of(now: Hall, was: Hall) -> Bool {
   not now.is_in_review
     and now.answers.is_empty()
     and now.version > was.version
-    and now == Hall { ..was, is_in_review: false, answers: now.answers, version: now.version }
+    and identical(now, Hall {
+      ..was,
+      is_in_review: false,
+      answers: now.answers,
+      version: now.version,
+    })
+}
+
+// Disabling an exhibitor ends each review that has their consent, but earlier releases left it
+// standing. This is the hall to judge a revision by, in which such a corner hasn't been answered.
+pub fn Hall.as_counted(take self, accounts: Members) -> Hall {
+  claim identical(result, Hall { ..old self, answers: result.answers })
+  claim every spot: Spot {
+    result.answers.get(spot) == match (old @answers).get(spot) {
+      some(it) if it.verdict is :consent and accounts.get(it.exhibitor)?.disabled == true => none
+      answer => answer
+    }
+  }
+
+  @answers.retain(
+    (_, it) => it.verdict is :objection or accounts.get(it.exhibitor)?.disabled != true
+  )
+  self
 }
 
 // If an exhibitor has a corner here, `next` leaves it theirs or they've consented to lose it.
@@ -195,7 +220,7 @@ fn next_rounds(rounds: Map<Text, Int>, asked: [Text]) -> Map<Text, Int> {
   next
 }
 
-fn Hall.return_to_draft(edit self) {
+pub fn Hall.return_to_draft(edit self) {
   @is_in_review = false
   @answers = Map()
   @version += 1

@@ -2,7 +2,7 @@
 // edited or removed. `before` is none for one that's added, and `after` for one that's removed.
 import server/members { Members }
 import ../share/corners { holds_corner }
-import ../share/plan { Spot }
+import ../share/plan { Plan, Spot }
 import ./hall { Hall, is_asked_for, keeps_promise, max_answers }
 import ./roles { may, Role }
 
@@ -22,23 +22,28 @@ pub fn takes_no_corner_unasked(before: Hall?, after: Hall?) -> Bool {
   })
 }
 
+pub spec fn spares_disabled(plan: Plan, next: Plan, accounts: Members) -> Bool {
+  every spot: Spot {
+    every id: Text {
+      if holds_corner(plan, spot, id) and accounts.get(id)?.disabled == true {
+        holds_corner(next, spot, id)
+      }
+    }
+  }
+}
+
 // Whoever loses a corner could still have signed in and objected.
 pub fn takes_no_corner_from_disabled(before: Hall?, after: Hall?, accounts: Members) -> Bool {
   claim result
     == if before is some(earlier) and after is some(later) {
-      every spot: Spot {
-        every id: Text {
-          if holds_corner(earlier.plan, spot, id) and accounts.get(id)?.disabled == true {
-            holds_corner(later.plan, spot, id)
-          }
-        }
-      }
+      spares_disabled(earlier.plan, later.plan, accounts)
     } else {
       true
     }
 
   (some(was), some(now)) = (before, after) else return true
-  corners.losses(was.plan, now.plan).all((_, loss) => accounts.get(loss.exhibitor)?.disabled != true)
+  corners.losses(was.plan, now.plan)
+    .all((_, loss) => accounts.get(loss.exhibitor)?.disabled != true)
 }
 
 // An answer that's new or different is the user's own, about a corner that they're being asked for.

@@ -11,7 +11,7 @@ import ./hall { Hall, HallName, Verdict, WalkLimit }
 import ./history
 import ./layouts { Layout }
 import ./revisions { is_current, Stamp }
-import ./state { State }
+import ./state { database, State }
 
 // The drawing and its figures are the revision's.
 pub data Summary {
@@ -25,10 +25,11 @@ pub data Summary {
 }
 
 // Those that wait for the fire officer come first, and then the newest.
-export query list(user: User, db: State) -> List<Summary> {
+export query list(user: User) -> List<Summary> {
+  (db, accounts) = (database.state(), database.members())
   access.halls(db, user.role)
     .reversed()
-    .map(((id, hall)) => summary(id, hall))
+    .map(((id, hall)) => summary(id, hall.as_counted(accounts)))
     .sorted_by(it => it.status is not :ready)
 }
 
@@ -64,8 +65,9 @@ pub data Detail {
   names: Map<Text, Text>,
 }
 
-export query open(user: User, db: State, id: Text) -> Detail {
-  hall = access.hall(db, user.role, id, :see_halls)
+export query open(user: User, id: Text) -> Detail {
+  db = database.state()
+  hall = access.hall(db, user.role, id, :see_halls).as_counted(database.members())
   var replies = Map<Spot, Reply>()
   for spot, answer in hall.answers {
     reason = history.reason_for(db, user, id, spot, answer.verdict)

@@ -13,6 +13,16 @@ pub fn record(edit db: State, edit tx: Tx, hall_id: Str, revision: Int, event: E
   db.history.insert((hall_id, tx.new_id()), Private(tx.user_id, entry))
 }
 
+// Every entry is as it was, or is a new one by this user in a hall that exists.
+pub spec fn is_only_added_to(before: State, after: State, user_id: Text) -> Bool {
+  every key: (Text, Text) {
+    identical(after.history.row(key), before.history.row(key))
+      or (before.history.row(key) is none
+        and after.history.row(key)?.owner == user_id
+        and after.halls.row(key.0) is not none)
+  }
+}
+
 // The entry's reason, if it's an objection about this corner and the user may read it.
 pub spec fn objection_in(db: State, user: User, key: (Text, Text), spot: Spot) -> Text? {
   stored = try db.history.row(key)

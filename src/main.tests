@@ -24,7 +24,10 @@ pub fn disable_as_of_old(id: Str) {
 }
 
 fn main_on_old_data() -> u8 {
-  if Env.get("DISABLED_OF_OLD") is some(id) { disable_in_store(id) catch e { panic("{e}") } }
+  if Env.get("DISABLED_OF_OLD") is some(id) {
+    disable_in_store(id) catch e { panic("{e}") }
+  }
+
   main()
 }
 

@@ -4,13 +4,14 @@ import calls { Seen }
 import server/scenarios { checkpoint, kill, start, TestClient, wait }
 import ../share/plan { at, Plan }
 import ../share/status { Status }
-import ./account { address_of }
+import ./account { address_of, signed_in }
 import ./booths { Question }
 import ./hall { Verdict }
 import ./main { play }
 import ./show { Show, show_in_review }
 import ./approvals
 import ./history
+import ./people
 import ./plans
 import ./revisions
 
@@ -37,6 +38,7 @@ type Step =
   | consent(Exhibitor)
   | object(Exhibitor)
   | lower_limit
+  | disable_or_enable(Exhibitor)
 
 type Steps = List<Step> where it.size <= 12
 
@@ -49,6 +51,7 @@ data Model {
   answers: Map<Exhibitor, Verdict> = Map(),
   answer_counts: Map<Exhibitor, Int> = Map(),
   mails: Map<Exhibitor, Int> = Map(),
+  disabled: Set<Exhibitor> = Set(),
   entries: Int = 7,
 }
 
@@ -73,7 +76,8 @@ fn Model.status(self) -> Status {
 
 fn Model.allows(self, step: Step) -> Bool {
   match step {
-    :toggle(_) => true
+    :toggle(_) | :disable_or_enable(_) => true
+    :consent(who) | :object(who) if @disabled.has(who) => false
     :send => @status() is :draft
     :discard => @revision != @plan()
     :send_back => @is_in_review
@@ -85,7 +89,8 @@ fn Model.allows(self, step: Step) -> Bool {
 }
 
 fn Model.apply(edit self, step: Step) {
-  @entries += 1
+  locks_out_a_consent = step is :disable_or_enable(who) and @answers.get(who) is some(:consent)
+  if step is not :disable_or_enable(_) or locks_out_a_consent { @entries += 1 }
   match step {
     :toggle(extra) => if @revision.has(extra) {
       _ = @revision.swap_remove(extra)
@@ -94,7 +99,9 @@ fn Model.apply(edit self, step: Step) {
     }
     :send => {
       @is_in_review = true
-      for who in Exhibitor.all.filter(it => @asks(it)) { @mails.get_or_insert(who, 0) += 1 }
+      for who in Exhibitor.all.filter(it => @asks(it) and not @disabled.has(it)) {
+        @mails.get_or_insert(who, 0) += 1
+      }
     }
     :discard => @revision = @plan()
     :send_back => {}
@@ -102,10 +109,15 @@ fn Model.apply(edit self, step: Step) {
     :consent(who) => @answers[who] = :consent
     :object(who) => @answers[who] = :objection
     :lower_limit => @limit = 5
+    :disable_or_enable(who) => if @disabled.has(who) {
+      _ = @disabled.swap_remove(who)
+    } else {
+      _ = @disabled.add(who)
+    }
   }
 
   if step is :consent(who) | :object(who) { @answer_counts.get_or_insert(who, 0) += 1 }
-  if step is :toggle(_) | :discard | :send_back | :approve {
+  if step is :toggle(_) | :discard | :send_back | :approve or locks_out_a_consent {
     @is_in_review = false
     @answers = Map()
     @answer_counts = Map()
@@ -130,7 +142,7 @@ fn question(show: Show, who: Exhibitor) -> Seen<Question> {
   Seen.of(requests.first()?.question else made_up)
 }
 
-fn take_step(show: Show, step: Step) {
+fn take_step(edit show: Show, step: Step) {
   match step {
     :toggle(extra) => {
       is_there = show.hall().revision.has_booth(at(extra.label))
@@ -143,7 +155,16 @@ fn take_step(show: Show, step: Step) {
     :consent(who) => client(show, who).send(Server.booths.consent(question(show, who)))
     :object(who) => client(show, who).send(Server.booths.object(question(show, who), who.company))
     :lower_limit => show.fay.send(Server.approvals.lower_limit(show.hall_id, 5))
+    :disable_or_enable(who) => disable_or_enable(edit show, who)
   }
+}
+
+// Someone who is enabled has to sign in again.
+fn disable_or_enable(edit show: Show, who: Exhibitor) {
+  person = show.sam.send(Server.people.list()).first_where(it => it.name == who.company) else never
+  if not person.is_disabled { return show.disable(person.id) }
+  show.enable(person.id)
+  if who is :acme { show.acme = signed_in("Acme") } else { show.bolt = signed_in("Bolt") }
 }
 
 fn extras_in(plan: Plan) -> Set<Extra> {
@@ -163,6 +184,7 @@ fn compare(show: Show, model: Model) {
     reply = hall.replies.get(at(who.booth))
     expect (reply?.verdict, reply?.reason) == (verdict, reason)
 
+    if model.disabled.has(who) { continue }
     own = client(show, who).send(Server.booths.open(show.hall_id))
     expect own.requests.map(it => (it.question.verdict, it.reason))
       == if model.asks(who) { [(verdict, reason)] } else { [] }
@@ -180,17 +202,19 @@ fn repeat_old_answers(show: Show, answered: [(Exhibitor, Seen<Question>)]) {
 
 fn play_steps(steps: [Step]) {
   play(() => {
-    show = show_in_review()
+    var show = show_in_review()
     wait(1m)
     since = checkpoint()
     var model = Model {}, answered = List<(Exhibitor, Seen<Question>)>()
     for step in steps {
       if model.allows(step) {
         if step is :consent(who) | :object(who) { answered.push((who, question(show, who))) }
-        take_step(show, step)
+        take_step(edit show, step)
         model.apply(step)
       } else {
-        expect take_step(show, step) fails e and e.kind is :invalid
+        is_locked_out = step is :consent(who) | :object(who) and model.disabled.has(who)
+        expect take_step(edit show, step) fails e
+          and e.kind == if is_locked_out { :signed_out } else { :invalid }
       }
 
       repeat_old_answers(show, answered)

@@ -13,7 +13,9 @@ import ./access
 import ./account
 import ./account { UserName }
 import ./account_mail
-import ./hall { has_consent_from, is_draft_of }
+import ./entry { Event }
+import ./hall { Hall, is_draft_of }
+import ./history
 import ./revisions
 import ./roles
 import ./roles { Role }
@@ -138,18 +140,52 @@ export mutation set_disabled(
   // Just the reviews where they have a consent standing are ended, and their drawings stay.
   claim if succeeds {
     every hall_id: Text {
-      if is_disabled and old db.halls.row(hall_id) is some(was) and has_consent_from(was, id) {
-        db.halls.row(hall_id) is some(now) and is_draft_of(now, was)
+      if is_disabled {
+        is_ended_if_consented(old db.halls.row(hall_id), db.halls.row(hall_id), id)
       } else {
         identical(db.halls.row(hall_id), old db.halls.row(hall_id))
       }
     }
   }
 
+  claim history.is_only_added_to(old db, db, old tx.user_id)
+
   access.permit(tx.role, :invite)
   if is_disabled {
     members.disable(edit tx, id, members.as_staff(staff), database)
+    end_reviews_with_consent_from(edit db, edit tx, id)
   } else {
     members.enable(edit tx, id, members.as_staff(staff), database)
+  }
+}
+
+spec fn is_ended_if_consented(before: Hall?, after: Hall?, exhibitor: Text) -> Bool {
+  if before is some(was) and was.has_consent_from(exhibitor) {
+    after is some(now) and is_draft_of(now, was)
+  } else {
+    identical(after, before)
+  }
+}
+
+// They can no longer take a consent back, so nothing may be approved on it.
+fn end_reviews_with_consent_from(edit db: State, edit tx: Tx, exhibitor: Str) {
+  event = Event.ended_by_disabling(account.name_of(db, exhibitor))
+  hall_ids = db.halls.keys_in(:all)
+  for done, hall_id in hall_ids {
+    invariant every id: Text {
+      if hall_ids[..done].has(id) {
+        is_ended_if_consented(old db.halls.row(id), db.halls.row(id), exhibitor)
+      } else {
+        identical(db.halls.row(id), old db.halls.row(id))
+      }
+    }
+
+    invariant tx.user_id == old tx.user_id and history.is_only_added_to(old db, db, tx.user_id)
+
+    var hall = db.halls.get(hall_id) else panic("its key was just listed")
+    if not hall.has_consent_from(exhibitor) { continue }
+    hall.return_to_draft()
+    history.record(edit db, edit tx, hall_id, hall.revision_number(), event)
+    db.halls.put(hall_id, hall)
   }
 }

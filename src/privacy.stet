@@ -158,8 +158,8 @@ pub type StaffCall =
 
 fn make_call(edit db: State, edit tx: Tx, user: User, call: StaffCall) {
   match call {
-    :list_halls => _ = halls.list(user, db)
-    :open_hall(id) => _ = halls.open(user, db, id)
+    :list_halls => _ = halls.list(user)
+    :open_hall(id) => _ = halls.open(user, id)
     :open_plan(id, number) => _ = plans.open(user, db, id, number)
     :read_history(id, before) => _ = history.of_hall(user, db, id, before)
     :add(wanted) => _ = halls.add(edit db, edit tx, wanted)

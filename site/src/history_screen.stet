@@ -51,6 +51,7 @@ fn words(event: Event) -> Text {
     :objected(spot, _) => "objected to losing the corner at {spot.label()}"
     :sent_back(_) => "sent the revision back"
     :approved => "approved the revision"
+    :ended_by_disabling(name) => "disabled {name}, who had consented, which ended the review"
   }
 }
 
@@ -70,6 +71,7 @@ view EventIcon(event: Event) {
       :objected(_, _) => <Icon name={icons.hand}/>
       :sent_back(_) => <Icon name={icons.undo_2}/>
       :approved => <Icon name={icons.shield_check}/>
+      :ended_by_disabling(_) => <Icon name={icons.user_x}/>
     }
   </span>
 }
