@@ -74,6 +74,8 @@ The rest are only about what the brief means.
 - Disabling an exhibitor ends, in the same step, each review in which they have a consent standing.
   Its drawing stays as a draft, all of its answers are canceled, and the history says who disabled
   whom. Other reviews go on, and enabling them brings nothing back.
+- Before disabling someone, staff are told which reviews it will end. If it would by then end
+  another, it's refused, and they're told again.
 - If an earlier release saved a consent and then disabled its exhibitor, that review goes on. The
   corner is shown and judged as unanswered until they're enabled, when the consent counts again.
 - An exhibitor can answer for a corner ten times in one review. After that they can still take back

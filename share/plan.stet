@@ -27,7 +27,7 @@ pub fn listed(spots: [Spot]) -> Text {
   in_a_sentence(spots[..5].map(spot => spot.label()) + ["{spots.size - 5} more"])
 }
 
-fn in_a_sentence(take names: List<Text>) -> Text {
+pub fn in_a_sentence(take names: List<Text>) -> Text {
   last = names.pop() else return ""
   if names.is_empty() { last } else { "{names.join(", ")} and {last}" }
 }

@@ -30,6 +30,7 @@ test "each route keeps users apart" {
 const not_for_sales = """
   /_calls/approvals/* /_calls/people/* except /_calls/people/list /_calls/people/invite
   /_calls/people/withdraw /_calls/people/set_disabled /_calls/people/exhibitors
+  /_calls/people/reviews_at_stake
   """
 
 const not_for_the_fire_officer = """

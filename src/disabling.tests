@@ -1,8 +1,8 @@
 // Scenes in which staff disable an exhibitor during a review.
 import calls { Seen }
 import tasks
-import test_tabs { css }
-import server/scenarios { becomes_true }
+import test_tabs { BrowserTab, css }
+import server/scenarios { becomes_true, TestClient, wait }
 import ../share/plan { at }
 import ./account { signed_in }
 import ./approvals
@@ -29,11 +29,33 @@ test "a corner isn't taken from an exhibitor who was locked out after consenting
   })
 }
 
+// Opens the list of people, and presses Disable for Acme.
+fn begin_disabling_acme(staff: TestClient) -> BrowserTab {
+  tab = staff.open_tab("/people")
+  press_disable(tab)
+  tab
+}
+
+fn press_disable(tab: BrowserTab) {
+  tab.click("Change acme@example.com")
+  tab.click("Disable")
+}
+
+fn is_acme_disabled(show: Show) -> Bool {
+  show.sam.send(Server.people.list()).any(it => it.name == "Acme" and it.is_disabled)
+}
+
 test "the review ends as a draft with the same drawing, and the history says why" with test_tabs {
   play(() => {
     west = squeeze_with_consents()
     (squeeze, looked_at) = (west.hall().revision, west.seen())
-    west.disable(west.acme_id)
+    tab = begin_disabling_acme(west.sam)
+    expect tab.has_text(css("dialog[open]"), "a corner in West, so the review there will end.")
+    tab.click("Cancel")
+    expect west.hall().status is :ready and not is_acme_disabled(west)
+    press_disable(tab)
+    tab.click("Disable and end 1 review")
+    expect is_acme_disabled(west)
 
     hall = west.hall()
     expect hall.status is :draft and hall.revision == squeeze and hall.replies.is_empty()
@@ -60,12 +82,12 @@ test "enabling them brings nothing back, so both have to consent again" {
   })
 }
 
-test "a review goes on if they had taken their consent back" {
+test "a review goes on if they had taken their consent back" with test_tabs {
   play(() => {
     west = squeeze_with_consents()
     west.object(west.acme, "No, after all.")
     before = west.hall()
-    west.disable(west.acme_id)
+    expect begin_disabling_acme(west.sam).count(css("dialog[open]")) == 0 and is_acme_disabled(west)
     expect west.hall() == before and before.replies.size == 2 and before.status is :objected
     expect west.approve() fails e and e.message.ends_with("consent for C3.")
   })
@@ -87,13 +109,16 @@ test "a consent for one corner ends the review, even if they object for another"
   })
 }
 
-test "each review that has their consent ends, and one that they haven't answered goes on" {
+test "each review that has their consent ends, and one that they haven't answered goes on"
+    with test_tabs {
   play(() => {
     west = squeeze_with_consents()
     (north, south) = (west.with_squeeze("North"), west.with_squeeze("South"))
     north.consent(west.acme)
     south.consent(west.bolt)
-    signed_in("admin").send(Server.people.set_disabled(west.acme_id, true))
+    tab = begin_disabling_acme(signed_in("admin"))
+    expect tab.has_text(css("dialog[open]"), "a corner in West and North, so")
+    tab.click("Disable and end 2 reviews")
     expect [west.hall().status, north.hall().status, south.hall().status]
       == [:draft, :draft, :awaiting]
     expect south.hall().replies.keys() == [at("E5")]
@@ -105,13 +130,30 @@ test "each review that has their consent ends, and one that they haven't answere
   })
 }
 
+test "disabling is stopped once if they consent elsewhere while the warning is open"
+    with test_tabs {
+  play(() => {
+    west = squeeze_with_consents()
+    north = west.with_squeeze("North")
+    tab = begin_disabling_acme(west.sam)
+    north.consent(west.acme)
+    wait(2s)
+    tab.click("Disable and end 1 review")
+    expect tab.has_text(css("body"), "They've just consented in North")
+    expect west.hall().status is :ready and not is_acme_disabled(west)
+    press_disable(tab)
+    tab.click("Disable and end 2 reviews")
+    expect west.hall().status is :draft and north.hall().status is :draft
+  })
+}
+
 test "if disabling races a consent and an approval, no consent outlasts it" {
   play(() => {
     west = show_without_hall().with_squeeze()
     west.consent(west.bolt)
     consenting = Server.booths.consent(west.question(west.acme))
     approval = Server.approvals.approve(west.seen())
-    disabling = Server.people.set_disabled(west.acme_id, true)
+    disabling = Server.people.set_disabled(west.acme_id, true, [west.hall_id])
     simulate(only: [], () => {
       [has_consented, is_approved, is_disabled] = tasks.map_index(3, i => match i {
         0 => west.acme.post_call(consenting).status() == 200

@@ -6,7 +6,7 @@
 // read what's private to them. People choose their own passwords, by a link that's mailed to them.
 import calls
 import fields
-import server/backend { After, Staff, Tx }
+import server/backend { After, Staff, Tx, User }
 import server/members
 import server/password_reset
 import ./access
@@ -129,13 +129,25 @@ fn check_has_no_booth(db: State, id: Str, consequence: Str) {
   }
 }
 
-// For someone who has left. They're signed out and can't sign in, and their rows stay.
+pub data Review { hall_id: Text, hall_name: Text }
+
+// The reviews that would end if this person were disabled now.
+export query reviews_at_stake(user: User, db: State, id: Text) -> List<Review> {
+  access.permit(user.role, :invite)
+  access.halls(db, user.role)
+    .filter(((_, hall)) => hall.has_consent_from(id))
+    .map(((hall_id, hall)) => Review { hall_id, hall_name: hall.name })
+}
+
+// For someone who has left. They're signed out and can't sign in, and their rows stay. `warned_of`
+// has the ids of the halls whose reviews the caller was told that this would end.
 export mutation set_disabled(
   staff: Staff,
   edit db: State,
   edit tx: Tx,
   id: Text,
   is_disabled: Bool,
+  warned_of: List<Text> = [],
 ) {
   // Just the reviews where they have a consent standing are ended, and their drawings stay.
   claim if succeeds {
@@ -148,12 +160,19 @@ export mutation set_disabled(
     }
   }
 
+  // No review ends without a warning.
+  claim if succeeds {
+    every hall_id: Text {
+      warned_of.has(hall_id) or identical(db.halls.row(hall_id), old db.halls.row(hall_id))
+    }
+  }
+
   claim history.is_only_added_to(old db, db, old tx.user_id)
 
   access.permit(tx.role, :invite)
   if is_disabled {
     members.disable(edit tx, id, members.as_staff(staff), database)
-    end_reviews_with_consent_from(edit db, edit tx, id)
+    end_reviews_with_consent_from(edit db, edit tx, id, warned_of)
   } else {
     members.enable(edit tx, id, members.as_staff(staff), database)
   }
@@ -168,13 +187,14 @@ spec fn is_ended_if_consented(before: Hall?, after: Hall?, exhibitor: Text) -> B
 }
 
 // They can no longer take a consent back, so nothing may be approved on it.
-fn end_reviews_with_consent_from(edit db: State, edit tx: Tx, exhibitor: Str) {
+fn end_reviews_with_consent_from(edit db: State, edit tx: Tx, exhibitor: Str, warned_of: [Text]) {
   event = Event.ended_by_disabling(account.name_of(db, exhibitor))
   hall_ids = db.halls.keys_in(:all)
   for done, hall_id in hall_ids {
     invariant every id: Text {
       if hall_ids[..done].has(id) {
         is_ended_if_consented(old db.halls.row(id), db.halls.row(id), exhibitor)
+          and (warned_of.has(id) or identical(db.halls.row(id), old db.halls.row(id)))
       } else {
         identical(db.halls.row(id), old db.halls.row(id))
       }
@@ -184,6 +204,12 @@ fn end_reviews_with_consent_from(edit db: State, edit tx: Tx, exhibitor: Str) {
 
     var hall = db.halls.get(hall_id) else panic("its key was just listed")
     if not hall.has_consent_from(exhibitor) { continue }
+    if not warned_of.has(hall_id) {
+      fail calls.invalid(
+        "They've just consented in {hall.name}, and disabling them would end that review. Disable them again if you mean to."
+      )
+    }
+
     hall.return_to_draft()
     history.record(edit db, edit tx, hall_id, hall.revision_number(), event)
     db.halls.put(hall_id, hall)

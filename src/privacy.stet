@@ -13,6 +13,7 @@ import ./entry { Entry, Reason }
 import ./hall { Hall, HallName, has_booth_in, is_asked_for, WalkLimit }
 import ./halls { NewHall }
 import ./history
+import ./people
 import ./plans
 import ./revisions { Stamp }
 import ./roles
@@ -146,6 +147,7 @@ pub type StaffCall =
   | open_hall(Text)
   | open_plan(id: Text, number: Int?)
   | read_history(id: Text, before: Text?)
+  | reviews_at_stake(Text)
   | add(NewHall)
   | rename(id: Text, name: Edit<HallName>)
   | delete(Seen<Stamp>)
@@ -162,6 +164,7 @@ fn make_call(edit db: State, edit tx: Tx, user: User, call: StaffCall) {
     :open_hall(id) => _ = halls.open(user, id)
     :open_plan(id, number) => _ = plans.open(user, db, id, number)
     :read_history(id, before) => _ = history.of_hall(user, db, id, before)
+    :reviews_at_stake(id) => _ = people.reviews_at_stake(user, db, id)
     :add(wanted) => _ = halls.add(edit db, edit tx, wanted)
     :rename(id, name) => _ = halls.rename(edit db, edit tx, id, name)
     :delete(seen) => halls.delete(edit db, edit tx, seen)

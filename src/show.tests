@@ -78,7 +78,9 @@ pub fn Show.seen(self) -> Seen<Stamp> {
 pub fn Show.send(self) { @sam.send(Server.revisions.send(@seen())) }
 pub fn Show.approve(self) { @fay.send(Server.approvals.approve(@seen())) }
 
-pub fn Show.disable(self, id: Str) { @sam.send(Server.people.set_disabled(id, true)) }
+// Sam has been warned that this may end the hall's review.
+pub fn Show.disable(self, id: Str) { @sam.send(Server.people.set_disabled(id, true, [@hall_id])) }
+
 pub fn Show.enable(self, id: Str) { @sam.send(Server.people.set_disabled(id, false)) }
 
 pub fn approved_show(suffix: Str = "") -> Show {

@@ -5,8 +5,9 @@ import extra/data_table { column, DataTable, FilterOption }
 import widgets/dialog
 import widgets/menus
 import widgets/toasts
+import ../../share/plan { in_a_sentence }
 import ../../src/account
-import ../../src/people { Person }
+import ../../src/people { Person, Review }
 import ../../src/roles { Role }
 import ./layout { Field, Shell }
 
@@ -57,6 +58,12 @@ view PeopleScreen() at "/people" in Shell {
 }
 
 view PersonMenu(person: Person, gives_roles: Bool) {
+  fn disable() {
+    reviews = await Server.people.reviews_at_stake(person.id)
+    if not reviews.is_empty() and not await confirm_ending(reviews, person) { return }
+    await Server.people.set_disabled(person.id, true, reviews.map(it => it.hall_id))
+  }
+
   <menus.Menu class="ghost icon small" aria-label="Change {person.email}">
     view label() { <Icon name={icons.ellipsis}/> }
     for role in Role.all.filter(it => gives_roles and it != person.role) key role {
@@ -64,15 +71,30 @@ view PersonMenu(person: Person, gives_roles: Bool) {
         "Change role to {role.title}"
       </menus.MenuItem>
     }
-    <menus.MenuItem on.click={await Server.people.set_disabled(person.id, not person.is_disabled)}>
-      if person.is_disabled { "Enable" } else { "Disable" }
-    </menus.MenuItem>
+    if person.is_disabled {
+      <menus.MenuItem on.click={await Server.people.set_disabled(person.id, false)}>
+        "Enable"
+      </menus.MenuItem>
+    } else {
+      <menus.MenuItem on.click={await disable()}>"Disable"</menus.MenuItem>
+    }
     if person.is_invited {
       <menus.MenuItem on.click={await Server.people.withdraw(person.id)}>
         "Delete invitation"
       </menus.MenuItem>
     }
   </menus.Menu>
+}
+
+fn confirm_ending(reviews: [Review], person: Person) -> Bool {
+  halls = in_a_sentence(reviews.map(it => it.hall_name))
+  ended = reviews.size.with_noun("review", "reviews")
+  await dialog.confirm(
+    "Disable {person.name}, and end {ended}?",
+    detail: "They've consented to lose a corner in {halls}, so the review there will end. The drawing stays as a draft, and every exhibitor's answer is canceled. Enabling them won't bring any back.",
+    accept: "Disable and end {ended}",
+    is_destructive: true,
+  )
 }
 
 view InviteDialog(gives_roles: Bool, on.close) {
