@@ -106,6 +106,14 @@ pub fn Show.with_open_floor(self, name: Str, walk_limit: WalkLimit) -> Show {
   show
 }
 
+// An open floor that allows 20 squares, and has never been approved. Its free booth at F6 has a
+// walk of 10.
+pub fn Show.with_east(self) -> Show {
+  east = @with_open_floor("East", 20)
+  east.paint("F6", :free_booth)
+  east
+}
+
 // An open floor that allows 10 squares, whose approved plan has Acme at C3 and Bolt at E5.
 pub fn Show.with_west(self, name: Str = "West") -> Show {
   west = @with_open_floor(name, 10)
