@@ -137,13 +137,19 @@ pub fn never_loosens_limit(before: Hall?, after: Hall?, role: Role) -> Bool {
   now.walk_limit == was.walk_limit or (now.walk_limit < was.walk_limit and role == :fire_officer)
 }
 
-// Adding, renaming or removing a hall, and sending its revision for review all count as drawing.
+// Adding a hall, and sending its revision for review, both count as drawing.
 pub fn is_drawn_by_sales(before: Hall?, after: Hall?, role: Role) -> Bool {
   if may(role, :draw) { return true }
-  (some(was), some(now)) = (before, after) else return false
-  now.name == was.name
-    and now.revision == was.revision
-    and (was.is_in_review or not now.is_in_review)
+  now = after else return true
+  was = before else return false
+  now.revision == was.revision and (was.is_in_review or not now.is_in_review)
+}
+
+// Renaming or removing a hall frees its name for a new one, with another limit and no promises.
+pub fn is_named_by_its_keeper(before: Hall?, after: Hall?, was_lowered: Bool, role: Role) -> Bool {
+  was = before else return true
+  if after is some(now) and now.name == was.name { return true }
+  if was.approvals > 0 or was_lowered { role is :fire_officer } else { role is :sales | :admin }
 }
 
 // So an exhibitor can't end a review that they don't like, even before anyone has answered.

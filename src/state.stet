@@ -26,10 +26,25 @@ pub type State {
   pub approved_plans: store.Table<(Text, Int), ApprovedPlan> = store.Table(),
 
   // By the hall's id and then the entry's. Each belongs to the person who made it.
-  pub history: store.Table<(Text, Text), Private<Entry>> = store.Table(),
+  pub history: store.Table<(Text, Text), Private<Entry>, store.InMemory, HistoryIndexes> =
+    store.Table(),
 }
 
 pub State is store.Tables
+
+// `lowerings` has the entries in which an allowed walk was lowered, by their hall's id.
+pub data HistoryIndexes { lowerings: store.Index<Text> }
+
+pub HistoryIndexes is store.Indexes<(Text, Text), Private<Entry>> {
+  fn add_keys(edit self, key: (Text, Text), stored: Private<Entry>) {
+    if stored.read_for_index(@lowerings).event is :limit_lowered(_) { @lowerings.add(key.0) }
+  }
+}
+
+// This goes by the history, which is all that earlier releases saved of it.
+pub fn State.was_lowered(self, hall_id: Str) -> Bool {
+  @history.count_by(it => it.lowerings, hall_id) > 0
+}
 
 // This reads every approved plan, so it's only for the rare change to someone's name.
 pub fn State.is_on_approved_plan(self, user_id: Str) -> Bool {
@@ -147,6 +162,25 @@ pub State is saved_state.Stored {
       halls.all_changes(before.halls, (_, was, now) => hall_rules.keeps_approved_hall(was, now)),
     )
     proved require kept_halls
+
+    are_halls_left_alone = halls.all_changes(before.halls, (id, was, now) => {
+      hall_rules.is_named_by_its_keeper(was, now, before.was_lowered(id), role)
+    })
+
+    kept_keepers = tx.keeps_rule(
+      "the fire officer renames or deletes a hall that they've ruled on, and sales any other",
+      are_halls_left_alone,
+    )
+    proved require kept_keepers
+
+    are_lowerings_recorded = halls.all_changes(before.halls, (id, was, now) => {
+      (some(earlier), some(later)) = (was, now) else return true
+      later.walk_limit == earlier.walk_limit or after.was_lowered(id)
+    })
+
+    kept_lowerings =
+      tx.keeps_rule("a lowered allowed walk is in the history", are_lowerings_recorded)
+    proved require kept_lowerings
 
     kept_versions = tx.keeps_rule(
       "a hall's version never repeats",

@@ -27,12 +27,13 @@ fn approved_by(officer_id: Str, hall: Hall) -> ApprovedPlan {
 }
 
 // The same for an edit of one hall, by someone whose id is "b". If it's an approval, that's added
-// to the approved plans.
+// to the approved plans, and if it lowers the allowed walk, to the history.
 fn broken_by(role: Role, hall: Hall, make_edit: fn(edit Hall)) -> Text {
   var edited = copy hall
   make_edit(edit edited)
   broken_rule(with_hall(hall), "b", role, db => {
     db.halls.put("east", edited)
+    if edited.walk_limit < hall.walk_limit { record_lowering(edit db, "east") }
     if edited.approvals > hall.approvals {
       db.approved_plans.put(("east", edited.approvals), approved_by("b", edited))
     }
@@ -214,8 +215,6 @@ test "only sales staff and admins draw" {
   outsider: Role = each(:exhibitor, :fire_officer)
   expect broken_rule(State {}, "b", outsider, db => db.halls.put("east", east)).contains("draw")
   expect broken_by(outsider, east, it => it.is_in_review = true).contains("draw")
-  expect broken_by(outsider, east, it => it.name = "West").contains("draw")
-  expect broken_rule(with_hall(east), "b", outsider, db => db.halls.remove("east")).contains("draw")
   redrawn = broken_by(outsider, east, hall => {
     hall.revision.squares[at("A1")] = :exit
     hall.version += 1
@@ -233,8 +232,49 @@ test "an exhibitor changes nothing in a hall but answers" {
 test "a hall that has an approved plan is never deleted" {
   unapproved = with_hall(Hall("East", 9, Plan.bare(4, 4)))
   expect broken_rule(unapproved, "b", :sales, db => db.halls.remove("east")) == ""
-  expect broken_rule(with_hall(approved_hall()), "b", :admin, db => db.halls.remove("east"))
+  approved = with_hall(approved_hall())
+  expect broken_rule(approved, "b", each(Role.all), db => db.halls.remove("east"))
     .contains("never deleted")
+}
+
+fn record_lowering(edit db: State, hall_id: Str) {
+  entry = Entry { at: Moment.epoch(), revision: 1, event: :limit_lowered(4) }
+  db.history.put((hall_id, "1"), Private("b", entry))
+}
+
+test "the fire officer renames or deletes a hall that they've ruled on, and sales any other" {
+  (role, is_approved, lowered_hall) = (each(Role.all), each(false, true), each("east", "west"))
+  hall = if is_approved { approved_hall() } else { Hall("East", 9, Plan.bare(4, 4)) }
+  var before = with_hall(hall)
+  record_lowering(edit before, lowered_hall)
+  keepers: List<Role> = if is_approved or lowered_hall == "east" {
+    [:fire_officer]
+  } else {
+    [:sales, :admin]
+  }
+
+  renaming =
+    broken_rule(before, "b", role, db => db.halls.put("east", Hall { ..hall, name: "Old" }))
+  deleting = broken_rule(before, "b", role, db => {
+    db.halls.remove("east")
+    db.history.remove(("east", "1"))
+  })
+
+  attempts: List<Text> = if is_approved { [renaming] } else { [renaming, deleting] }
+  for broken in attempts {
+    expect if keepers.has(role) { broken == "" } else { broken.contains("renames or deletes") }
+  }
+}
+
+test "a lowered allowed walk is in the history" {
+  for (hall_id, broken) in [("east", ""), ("west", "a lowered allowed walk is in the history")] {
+    var before = with_hall(approved_hall())
+    before.halls.put("west", approved_hall())
+    expect broken == broken_rule(before, "b", :fire_officer, db => {
+      db.halls.put("east", Hall { ..approved_hall(), walk_limit: 4 })
+      record_lowering(edit db, hall_id)
+    })
+  }
 }
 
 test "a hall's version never repeats" {
