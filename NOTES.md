@@ -1,12 +1,11 @@
 # Notes
 
 ## Open questions
-The brief doesn't settle these. Each says what the app does today. The first five each leave a way
+The brief doesn't settle these. Each says what the app does today. The first four each leave a way
 around one of its rules, so settle them before a release.
 
 - **Who chooses the allowed walk?** Whoever adds a hall enters it, up to 99. After that the fire
-  officer can lower it, and nobody can raise it. But until its first approval, sales can delete the
-  hall, with its history, and add it again with a higher limit. The alternative is one limit for the
+  officer can lower it, and nobody can raise it. The alternative is one limit for the
   center, which the fire officer sets.
 - **May an exit be away from the walls?** Yes, as stairs may be. So sales can make any walk pass by
   drawing an exit beside the booth. The review lists each exit that's added or removed, for the fire
@@ -14,10 +13,6 @@ around one of its rules, so settle them before a release.
 - **Does losing an ordinary booth need consent?** No. The review points it out, and the exhibitor is
   mailed once it's approved. So someone who gives up a corner in return for an ordinary booth can
   lose that in the next revision, unasked. The alternative is to ask about every booth.
-- **May a hall be replaced by a new one?** Yes. Sales can rename an approved hall and add another
-  under its old name, which has its own limit and no promised corners. The old plan stays in force
-  in the old hall, and its exhibitors aren't asked. The alternative is that an approved hall keeps
-  its name.
 - **May the fire officer approve what they drew?** Yes, if an admin has changed their role since, or
   has made a second account of their own the fire officer. The history names who drew and who
   approved. The alternative is to refuse the account that drew, which wouldn't stop a second one.
@@ -47,17 +42,19 @@ The rest are only about what the brief means.
 6. A hall's plan only changes when the fire officer approves a revision, and it becomes exactly the
    drawing that was sent for review.
 7. Only sales staff and admins draw.
-8. A hall that has an approved plan is never deleted.
+8. A hall that has an approved plan is never deleted, by anyone.
 9. A hall's history and its approved plans are never rewritten. The history only goes with its hall,
    and each approval adds its plan to the approved plans. A name that's on one never changes.
 10. No corner is lost on the consent of an exhibitor who is disabled.
+11. Once the fire officer has approved a hall or lowered its allowed walk, nobody else renames or
+    deletes it. Until then, only sales staff and admins do.
 
 | Who | May see | May do |
 |-|-|-|
 | A visitor | The sign-in form | Join, which makes them an exhibitor with no booths |
 | An exhibitor | The approved plan of each hall where they have a booth, a revision that asks for their corner, and their own answer to it. They never see a draft, how many there have been, who has another booth, or another's answer | Consent or object for their own corners, and change their answer until the revision is approved |
-| Sales staff | Every hall, revision and answer, and the list of people | Add, rename and delete halls, draw, assign booths, send a revision for review or discard it, and invite or disable exhibitors |
-| The fire officer | Every hall, revision and answer | Approve a revision, send it back with a reason, and lower a hall's allowed walk |
+| Sales staff | Every hall, revision and answer, and the list of people | Add halls, rename and delete those that the fire officer has neither approved nor lowered, draw, assign booths, send a revision for review or discard it, and invite or disable exhibitors |
+| The fire officer | Every hall, revision and answer | Approve a revision, send it back with a reason, and lower a hall's allowed walk. Rename a hall that's approved or lowered, and delete one that's lowered and was never approved |
 | An admin | What sales staff see | What sales staff do, and give roles. They can't approve |
 
 ## Other rules

@@ -35,6 +35,42 @@ pub fn hall(db: State, rank: Int, id: Str, duty: Duty) -> Hall {
   db.halls.get(id) else fail calls.not_found("That hall has been deleted, or never existed.")
 }
 
+// Whoever renames or deletes a hall frees its name for a new one, with another limit and no
+// promised corners. So once the fire officer has ruled on a hall, that's for them alone.
+fn keeper(db: State, id: Str, hall: Hall) -> Duty {
+  if hall.approvals > 0 or db.was_lowered(id) { :approve } else { :draw }
+}
+
+pub fn may_rename(db: State, rank: Int, id: Str, hall: Hall) -> Bool {
+  allows(rank, keeper(db, id, hall))
+}
+
+pub fn may_delete(db: State, rank: Int, id: Str, hall: Hall) -> Bool {
+  hall.approvals == 0 and may_rename(db, rank, id, hall)
+}
+
+pub fn permit_renaming(db: State, rank: Int, id: Str, hall: Hall) {
+  if not may_rename(db, rank, id, hall) { fail ask_keeper(keeper(db, id, hall), "rename") }
+}
+
+pub fn permit_deleting(db: State, rank: Int, id: Str, hall: Hall) {
+  if hall.approvals > 0 {
+    fail calls.invalid("A hall that has an approved plan can't be deleted.")
+  }
+
+  if not may_delete(db, rank, id, hall) { fail ask_keeper(keeper(db, id, hall), "delete") }
+}
+
+fn ask_keeper(duty: Duty, verb: Str) -> calls.CallError {
+  if duty is :draw {
+    return calls.forbidden("Only sales staff and admins can {verb} this hall.")
+  }
+
+  calls.forbidden(
+    "You can't {verb} a hall that has been approved or had its allowed walk lowered. Ask the fire officer."
+  )
+}
+
 // Only the approved plan counts, so a draft can't give away that it has their name on it.
 fn exhibits_in(hall: Hall, user_id: Str) -> Bool {
   claim result == has_booth_in(hall, user_id)

@@ -35,7 +35,7 @@ const not_for_sales = """
 
 const not_for_the_fire_officer = """
   /_calls/halls/* /_calls/people/* /_calls/revisions/* except /_calls/halls/list /_calls/halls/open
-  /_calls/people/exhibitors
+  /_calls/halls/rename /_calls/halls/delete /_calls/people/exhibitors
   """
 
 // A decision only works once, so the other roles try it just before the set-up first sends it, and

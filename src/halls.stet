@@ -63,6 +63,8 @@ pub data Detail {
   replies: Map<Spot, Reply>,
   sent_back_for: Text?,
   names: Map<Text, Text>,
+  may_rename: Bool,
+  may_delete: Bool,
 }
 
 export query open(user: User, id: Text) -> Detail {
@@ -87,6 +89,8 @@ export query open(user: User, id: Text) -> Detail {
     replies,
     sent_back_for: history.sent_back_for(db, user, id),
     names: account.names_of(db, hall.exhibitors()),
+    may_rename: access.may_rename(db, user.role, id, hall),
+    may_delete: access.may_delete(db, user.role, id, hall),
   }
 }
 
@@ -110,7 +114,8 @@ export mutation add(edit db: State, edit tx: Tx, wanted: NewHall) -> Text {
 }
 
 export mutation rename(edit db: State, edit tx: Tx, id: Text, name: Edit<HallName>) -> HallName {
-  hall = access.hall(db, tx.role, id, :draw)
+  hall = access.hall(db, tx.role, id, :see_halls)
+  access.permit_renaming(db, tx.role, id, hall)
   new_name = name.over(hall.name)
   if new_name != hall.name {
     check_name_is_free(db, id, new_name)
@@ -126,11 +131,8 @@ export mutation delete(edit db: State, edit tx: Tx, seen: Seen<Stamp>) {
   claim if succeeds { is_current(old db, seen) }
 
   id = seen.value.hall_id
-  hall = revisions.hall_as_seen(db, tx, seen, :draw)
-  if hall.approvals > 0 {
-    fail calls.invalid("A hall that has an approved plan can't be deleted.")
-  }
-
+  hall = revisions.hall_as_seen(db, tx, seen, :see_halls)
+  access.permit_deleting(db, tx.role, id, hall)
   db.halls.remove(id)
   entries = db.history.keys_in(:under(id))
   for done, key in entries {

@@ -52,7 +52,7 @@ test "a hall is renamed, but not to another's name" with scenarios, test_tabs {
   play(() => {
     show = approved_show()
     _ = show.sam.send(Server.halls.add(new_hall("West")))
-    tab = show.sam.open_tab("/halls/{show.hall_id}")
+    tab = show.fay.open_tab("/halls/{show.hall_id}")
     tab.click("Hall settings")
     expect tab.texts(role(:menuitem)) == ["Rename hall"]
     tab.click("Rename hall")

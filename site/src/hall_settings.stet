@@ -31,20 +31,24 @@ pub view HallSettings(hall: Detail, duties: [Duty]) {
     }
   }
 
-  <div class="screen-only">
-    if duties.has(:draw) {
-      <menus.Menu class="ghost icon" aria-label="Hall settings">
-        view label() { <Icon name={icons.ellipsis}/> }
-        <menus.MenuItem on.click={@is_renaming = true}>"Rename hall"</menus.MenuItem>
-        if hall.approvals == 0 {
-          <menus.MenuItem on.click={await delete()}>"Delete hall"</menus.MenuItem>
-        }
-      </menus.Menu>
-    }
+  <div class="row screen-only">
     if duties.has(:approve) {
       <button on.click={@is_lowering = true}>
         <Icon name={icons.ruler}/>"Lower the allowed walk"
       </button>
+    }
+    if hall.may_rename {
+      <menus.Menu class="ghost icon" aria-label="Hall settings">
+        view label() { <Icon name={icons.ellipsis}/> }
+        <menus.MenuItem on.click={@is_renaming = true}>"Rename hall"</menus.MenuItem>
+        if hall.may_delete {
+          <menus.MenuItem on.click={await delete()}>"Delete hall"</menus.MenuItem>
+        }
+      </menus.Menu>
+    } else if duties.has(:draw) {
+      <small class="muted">
+        "To {if hall.approvals > 0 { "rename" } else { "rename or delete" }} this hall, ask the fire officer."
+      </small>
     }
     if @is_renaming {
       <RenameDialog hall={hall} on.close={@is_renaming = false}/>
