@@ -1,7 +1,7 @@
 # Notes
 
 ## Open questions
-The brief doesn't settle these. Each says what the app does today. The first four each leave a way
+The brief doesn't settle these. Each says what the app does today. The first three each leave a way
 around one of its rules, so settle them before a release.
 
 - **Who chooses the allowed walk?** Whoever adds a hall enters it, up to 99. After that the fire
@@ -10,9 +10,6 @@ around one of its rules, so settle them before a release.
 - **May an exit be away from the walls?** Yes, as stairs may be. So sales can make any walk pass by
   drawing an exit beside the booth. The review lists each exit that's added or removed, for the fire
   officer to judge. The alternative is that only the fire officer places exits.
-- **Does losing an ordinary booth need consent?** No. The review points it out, and the exhibitor is
-  mailed once it's approved. So someone who gives up a corner in return for an ordinary booth can
-  lose that in the next revision, unasked. The alternative is to ask about every booth.
 - **May the fire officer approve what they drew?** Yes, if an admin has changed their role since, or
   has made a second account of their own the fire officer. The history names who drew and who
   approved. The alternative is to refuse the account that drew, which wouldn't stop a second one.
@@ -77,6 +74,9 @@ The rest are only about what the brief means.
   corner is shown and judged as unanswered until they're enabled, when the consent counts again.
 - An exhibitor can answer for a corner ten times in one review. After that they can still take back
   a consent, but can't give one until the revision is sent again.
+- Only a corner needs consent. The review points out the loss of any other booth, and its exhibitor
+  is mailed once that's approved. So a request that offers booths says which would be corners, and
+  that any other could later be taken without asking.
 - An objection needs a reason, and so does sending a revision back.
 - Sending, discarding, answering and approving are refused if the revision has changed since the
   person saw it.

@@ -4,8 +4,9 @@ import server/scenarios { becomes_true, wait }
 import ./account { joined }
 import ./main { play }
 import ./map { square }
-import ./show { approved_show, drafted_show, show_in_review }
+import ./show { approved_show, drafted_show, show_in_review, show_without_hall }
 import ./history
+import ./booths
 
 with scenarios, test_tabs
 
@@ -63,10 +64,45 @@ test "an exhibitor is told where they would be moved to, or that they'd have not
     show.paint("B3", :free_booth)
     show.paint("D3", :assigned_booth(show.acme_id))
     show.send()
-    expect show.acme.open_tab("/booths/{show.hall_id}")
-      .is_visible("The booth would no longer be yours. You would be given D3.")
+    expect show.acme.open_tab("/booths/{show.hall_id}").is_visible(
+      "The booth would no longer be yours. You would be given D3. D3 would be a corner."
+    )
     expect show.bolt.open_tab("/booths/{show.hall_id}")
       .is_visible("The booth would go to another exhibitor. You would have no booth in this hall.")
+  })
+}
+
+test "an exhibitor is told which of the booths that they're offered would be corners" {
+  play(() => {
+    west = show_without_hall().with_west()
+    west.paint("C3", :aisle)
+    for label in ["D1", "F3"] { west.paint(label, :assigned_booth(west.acme_id)) }
+    for label in ["C1", "E1"] { west.paint(label, :free_booth) }
+    west.send()
+    expect west.acme.open_tab("/booths/{west.hall_id}").is_visible(
+      "The booth would be removed. You would be given D1 and F3. F3 would be a corner. "
+        + "D1 wouldn't be a corner, and could later be taken without asking you."
+    )
+    expect west.bolt.send(Server.booths.open(west.hall_id)).requests.is_empty()
+  })
+}
+
+test "an offer of several booths names each one, and only warns of those that aren't corners" {
+  play(() => {
+    west = show_without_hall().with_west()
+    west.paint("C3", :aisle)
+    for label in ["C1", "D1"] { west.paint(label, :assigned_booth(west.acme_id)) }
+    west.send()
+    tab = west.acme.open_tab("/booths/{west.hall_id}")
+    start = "The booth would be removed. You would be given C1 and D1. C1 and D1"
+    expect tab.is_visible("{start} would be corners.")
+
+    for label in ["B1", "E1"] { west.paint(label, :pillar) }
+    west.send()
+    tab.reload()
+    expect tab.is_visible(
+      "{start} wouldn't be corners, and could later be taken without asking you."
+    )
   })
 }
 

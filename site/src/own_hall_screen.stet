@@ -164,5 +164,24 @@ fn what_is_left(hall: OwnHall, proposal: Plan) -> Text {
   left = proposal.booths_of(hall.exhibitor_id)
   gained = left.filter(spot => not hall.booths.has(spot))
   if left.is_empty() { return "You would have no booth in this hall." }
-  if gained.is_empty() { "" } else { "You would be given {plan.all_listed(gained)}." }
+  if gained.is_empty() { "" } else { offer(proposal, gained) }
 }
+
+// Only a corner is promised, so they have to know which of the new booths are.
+fn offer(proposal: Plan, booths: [Spot]) -> Text {
+  promised = booths.filter(spot => corners.is_corner(proposal, spot))
+  others = booths.filter(spot => not promised.has(spot))
+  var words: Text = "You would be given {plan.all_listed(booths)}."
+  if not promised.is_empty() {
+    words += " {plan.all_listed(promised)} would be {corner_noun(promised.size)}."
+  }
+
+  if not others.is_empty() {
+    words += " {plan.all_listed(others)} wouldn't be {corner_noun(others.size)}"
+    words += ", and could later be taken without asking you."
+  }
+
+  words
+}
+
+fn corner_noun(count: Int) -> Str { if count == 1 { "a corner" } else { "corners" } }
