@@ -1,32 +1,7 @@
 # Notes
 
 ## Open questions
-The brief doesn't settle these. Each says what the app does today. The first three each leave a way
-around one of its rules, so settle them before a release.
-
-- **Who chooses the allowed walk?** Whoever adds a hall enters it, up to 99. After that the fire
-  officer can lower it, and nobody can raise it. The alternative is one limit for the
-  center, which the fire officer sets.
-- **May an exit be away from the walls?** Yes, as stairs may be. So sales can make any walk pass by
-  drawing an exit beside the booth. The review lists each exit that's added or removed, for the fire
-  officer to judge. The alternative is that only the fire officer places exits.
-- **May the fire officer approve what they drew?** Yes, if an admin has changed their role since, or
-  has made a second account of their own the fire officer. The history names who drew and who
-  approved. The alternative is to refuse the account that drew, which wouldn't stop a second one.
-
-The rest are only about what the brief means.
-
-- **How is a walk counted?** Each step goes up, down, left or right, and the step onto the exit
-  counts. So a booth that's right beside an exit has a walk of 1.
-- **Is an exit an aisle, for making a corner?** No. Only aisles count.
-- **Can a booth cover several squares?** No. A booth is one square, and is named by it, as in C4.
-  An exhibitor may hold several, and is asked about each corner separately.
-- **When is a corner promised?** Once the fire officer has approved a plan that gives it to the
-  exhibitor. A corner that they only have in a draft can be taken back unasked.
-- **Is moving an exhibitor to another corner a loss?** Yes. The promise is that corner, so they're
-  asked if their booth is closed in, removed, emptied or given to someone else.
-- **What if an exhibitor never answers, or is disabled before they do?** Their corner stays. Nobody
-  can answer for them.
+None.
 
 ## Rules that always hold
 1. Every booth in an approved plan reaches an exit along aisles, within the hall's allowed walk.
@@ -55,9 +30,28 @@ The rest are only about what the brief means.
 | An admin | What sales staff see | What sales staff do, and give roles. They can't approve |
 
 ## Other rules
+- Each step of a walk goes up, down, left or right, and the step onto the exit counts. So a booth
+  that's right beside an exit has a walk of 1.
+- Whoever adds a hall enters its allowed walk. The fire officer sees it, and can lower it before
+  approving.
+- Sales places exits, anywhere. The review lists each one that's added or removed, and the fire
+  officer judges them.
+- A fire officer may approve what they drew in an earlier role. The history names who drew and who
+  approved.
+- A booth is one square, and is named by it, as in C4. An exhibitor may hold several, and is asked
+  about each corner separately.
+- Only aisles make a corner, and an exit isn't one.
+- A corner is promised once the fire officer has approved a plan that gives it to the exhibitor. One
+  that they only have in a draft can be taken back unasked.
+- The promise is of that corner, so they're asked if their booth is closed in, removed, emptied or
+  given to someone else, even if they would get another corner.
+- An exhibitor who never answers keeps the corner, even if their invitation went astray or they've
+  been disabled. Nobody can answer for them.
 - A hall has one revision at a time, which all the sales staff share.
 - A hall is from 4 to 26 squares wide and from 4 to 20 deep, and can't be resized. Its allowed walk
   is from 1 to 99 squares, and no two halls share a name.
+- Sales staff and admins are told to ask the fire officer if a hall is no longer theirs to rename or
+  delete. The page offers each of those only to whoever may take it.
 - Two people's changes to different squares are both kept. If they've changed the same one, the
   second is asked which to keep.
 - A save that leaves the drawing as it was isn't an edit, and cancels nothing.
