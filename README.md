@@ -1,6 +1,6 @@
 # Cornerstone
 
-A floor planner for a convention center. Sales staff draw a hall on a grid of booths, aisles, pillars and exits, and assign the booths. As they draw, it measures each booth's walk to an exit and shows who would lose a corner. Those exhibitors are mailed, and consent or object, and then the fire officer approves the revision. NOTES.md has the rules, and the decisions that the brief left open.
+A floor planner for a convention center. Sales staff draw a hall on a grid of booths, aisles, pillars and exits, and assign the booths. As they draw, it measures each booth's walk to an exit and shows who would lose a corner. Those exhibitors are mailed, and consent or object, and then the fire officer approves the revision. NOTES.md has the rules, including those that the brief left open.
 
 ## Starting it
 
@@ -13,7 +13,7 @@ On the map, B, A, P and E choose a tool, and V goes back to picking. A drag fill
 ## What's proved
 `stet prove` shows these of every change that the server can save, taking Stet's store on trust. The server also checks them on each save, and no change skips them.
 - Every booth in the plan in force reaches an exit along aisles, within the allowed walk. Nobody raises that limit, and only the fire officer lowers it.
-- No exhibitor loses a corner unless their consent for it had already been saved.
+- No exhibitor loses a corner unless their consent for it had already been saved, and none loses one while they're disabled.
 - An answer is only given or changed by the exhibitor whose corner it's about, while a review asks for that corner. Answers only go all at once, when staff end the review, and none outlasts it. An exhibitor changes nothing else in a hall.
 - A corner's answers in a review are numbered in order. An exhibitor only adds to a history by giving one of the first ten, or by taking back a consent.
 - Editing a revision cancels all of its answers, and ends its review.
@@ -21,31 +21,35 @@ On the map, B, A, P and E choose a tool, and V goes back to picking. A drag fill
 - The plan in force only changes when the fire officer approves, and it becomes the drawing that was in review. A hall that has one is never deleted.
 - Each approval adds its plan to the approved plans, with its officer and its allowed walk, and those are never changed or removed. Nor is the name of an exhibitor who is on one.
 - An entry is only added to the history in its maker's name. It's never changed, and goes only when its hall does.
-- Only sales staff and admins draw, or add, rename or delete a hall.
+- Only sales staff and admins draw, or add a hall.
+- Only the fire officer renames or deletes a hall that has an approved plan, or whose history has a lowering of its allowed walk, and only sales staff and admins any other. No walk is lowered unless the history then has such an entry.
 
 It shows these of today's queries and mutations, so a new one needs claims of its own.
 - Sending, discarding, deleting, sending back and approving are refused unless the version that was seen is still the hall's.
-- Sending succeeds exactly when sales staff or an admin send the current draft, it has changes, and every walk passes. Approving succeeds exactly when the fire officer approves the current revision in review, every walk passes and every consent is there.
+- Sending succeeds exactly when sales staff or an admin send the current draft, it has changes, and every walk passes. Approving succeeds exactly when the fire officer approves the current revision in review, every walk passes, every consent is there, and nobody who would lose a corner is disabled.
+- When disabling someone succeeds, it has ended exactly the reviews in which they had a consent standing, and the caller had named each of those. Each keeps its drawing and loses all of its answers. No other hall changes, and enabling someone changes none.
 - Consenting and objecting succeed exactly when that exhibitor is being asked for that corner, the round and their answers so far are the ones that they saw, and they've given fewer than ten or are taking back a consent. What's saved is the answer that they gave, and it can't be saved a second time.
 - An exhibitor is sent each hall where they have a booth, each corner that they're asked for and how they'd lose it, and the drawing that asks. The plans are square for square the real ones, apart from other exhibitors' names, so they have the same corners and walks.
-- An exhibitor can't learn of a draft, another's answer or who has another booth from any reply or refusal about halls. Nor does drafting, a review that doesn't ask them or another's answer change anything that they can be sent. src/privacy.stet says just what they may know, and lists the calls that this covers. They can still tell from an approved plan that whoever lost a corner in it consented.
+- An exhibitor can't learn of a draft, another's answer or who has another booth from any reply or refusal about halls. Nor does drafting, a review that doesn't ask them or another's answer change anything that they can be sent. src/privacy.stet says just what they may know, and lists the calls that this covers. They can still tell from an approved plan that whoever lost a corner in it consented. Disabling isn't among those calls, and someone who is being asked sees their request go if it ends the review.
 
 And it shows these of single functions, whose other callers are only tested.
 - The walks that are measured are exactly the shortest, and the lost corners that are found are exactly those that are lost.
 - Drawing changes only the squares that it names, and is refused exactly when one is outside the hall or has since become something else.
-- A revision's status is "With the fire officer" exactly when it has changes, can be approved and has no objection.
-- An entry in the history, such as an objection's reason, is only opened for whoever made it or for the center's staff.
+- A revision's status is "With the fire officer" exactly when it has changes, can be approved and has no objection. The answers that count toward that are all of them but a disabled exhibitor's consents.
+- An entry in the history, such as an objection's reason, is only opened for whoever made it or for the center's staff. The store's index also reads whether it's a lowering.
 
-The proofs trust Stet's library to say who is calling, and to give each new hall an id that has never been used. They say nothing of a call that panics, or of how long one takes. Rows that an earlier release saved are checked at a start for their walks and their answers, and for nothing else.
+The proofs trust Stet's library to say who is calling and who is disabled, and to give each new hall an id that has never been used. They say nothing of a call that panics, or of how long one takes. Rows that an earlier release saved are checked at a start for their walks and their answers, and for nothing else.
 
 ## What's only tested
 - That each step adds the right entry to the history, and that staff are shown a hall as it's saved. src/model.tests compares the server with a plain model, on generated steps.
 - What happens in races, crashes and on a bad network.
 - Accounts and roles, including that whoever has a booth stays an exhibitor, and that only staff see the list of people.
+- That staff are warned of just the reviews that disabling will end, and that renaming and deleting are offered to, and work for, those who may take them.
+- What a request says of the booths that are offered for a corner.
 - Who is mailed, and what a mail says. The proof of secrecy doesn't cover mail.
-- A hall's size and its name, the route that's drawn for a booth, and all else on the page, including that it sends back the version that it showed, stops a decision once if the drawing has changed under it, and doesn't lose an unsaved drawing. The proofs are of the source, so page tests read the walks and corners back from the browser's copy of it too.
+- A hall's size, that no two share a name, the route that's drawn for a booth, and all else on the page, including that it sends back the version that it showed, stops a decision once if the drawing has changed under it, and doesn't lose an unsaved drawing. The proofs are of the source, so page tests read the walks and corners back from the browser's copy of it too.
 
-The proofs are about one hall and one account at a time. They don't stop sales from adding a hall afresh, from drawing an exit that isn't there, or from disabling an exhibitor who has consented. Nor do they stop an admin from making a second account of their own the fire officer. NOTES.md puts those questions to the owner.
+The proofs are about one hall and one account at a time. They don't stop sales from adding a hall under another name, with its own allowed walk, or from drawing an exit that isn't there, which are both for the fire officer to judge. Nor do they stop an admin from making a second account of their own the fire officer.
 
 ## Finding your way
 - share/ has the floor plan, its walks and its corners, which the server and the page both use.
@@ -62,3 +66,5 @@ For a hosting service, run `stet release --verify --target x86_64-linux-gnu` and
 - DATA is the folder that it saves in, which has to be on a disk that lasts. After the first start, set DATA_THERE=1, so that it won't start empty if that disk is missing. Back it up with `out/backup --from FOLDER --to NEW_FOLDER`, and never with cp.
 - ADMIN_EMAIL and ADMIN_PASSWORD add an admin. Use an address that's yours, since its mail can reset the password. If no admin can sign in, a new address adds another.
 - SMTP is the mail relay's HOST:PORT, and SMTP_LOGIN is user:password@HOST if it needs a login. MAIL_FROM is the sender's address, and SITE_URL is where a mail's links lead.
+
+The server writes its log to standard error, and never trims it. **Have your host or service manager rotate that log,** with a cap on its size, or it will fill the disk. Every write adds a line, even one that's refused, so one signed-in user can add tens of megabytes a minute.

@@ -24,7 +24,8 @@ pub data Summary {
   corners: Int,
 }
 
-// Those that wait for the fire officer come first, and then the newest.
+// Those that wait for the fire officer come first, and then the newest. This and `open` need the
+// accounts, which a query that takes `db` can't read.
 export query list(user: User) -> List<Summary> {
   (db, accounts) = (database.state(), database.members())
   access.halls(db, user.role)

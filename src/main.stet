@@ -18,7 +18,7 @@ import ./privacy  // so that it's proved
 import ./routes
 import ./state { database }
 
-// Only access.entry can look inside a hall's history.
+// Only access.entry can look inside a hall's history, apart from its index in state.stet.
 claim never uses private_rows.read_as except [access.entry]
 
 fn main() {
