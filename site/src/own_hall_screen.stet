@@ -184,4 +184,6 @@ fn offer(proposal: Plan, booths: [Spot]) -> Text {
   words
 }
 
-fn corner_noun(count: Int) -> Str { if count == 1 { "a corner" } else { "corners" } }
+fn corner_noun(count: Int) -> Str {
+  if count == 1 { "a corner" } else { "corners" }
+}
