@@ -4,10 +4,11 @@
 None.
 
 ## Rules that always hold
-1. Every booth in an approved plan reaches an exit along aisles, within the hall's allowed walk.
+1. From every square of every booth in an approved plan, an exit is within the hall's allowed walk.
 2. Nobody can override a failure. Nobody can raise a hall's allowed walk, and only the fire officer
    can lower it.
-3. A booth never loses its corner without its own exhibitor's consent.
+3. A promised corner booth never loses its corner or changes shape, and a joined one never loses an
+   open side, without its own exhibitor's consent.
 4. Nobody answers for an exhibitor but that exhibitor, and only while a review asks for their corner.
    Nobody else changes or erases that answer, except that ending the review cancels them all.
 5. Editing a revision cancels every consent and objection that it has had.
@@ -17,34 +18,57 @@ None.
 8. A hall that has an approved plan is never deleted, by anyone.
 9. A hall's history and its approved plans are never rewritten. The history only goes with its hall,
    and each approval adds its plan to the approved plans. A name that's on one never changes.
-10. No corner is lost on the consent of an exhibitor who is disabled.
+10. No corner is lost or changed on the consent of an exhibitor who is disabled.
 11. Once the fire officer has approved a hall or lowered its allowed walk, nobody else renames or
     deletes it. Until then, only sales staff and admins do.
+12. In every saved drawing, each booth is one whole rectangle that overlaps no other, and is either
+    all free or all one exhibitor's.
 
 | Who | May see | May do |
 |-|-|-|
 | A visitor | The sign-in form | Join, which makes them an exhibitor with no booths |
-| An exhibitor | The approved plan of each hall where they have a booth, a revision that asks for their corner, and their own answer to it. They never see a draft, how many there have been, who has another booth, or another's answer | Consent or object for their own corners, and change their answer until the revision is approved |
-| Sales staff | Every hall, revision and answer, and the list of people | Add halls, rename and delete those that the fire officer has neither approved nor lowered, draw, assign booths, send a revision for review or discard it, and invite or disable exhibitors |
+| An exhibitor | The approved plan of each hall where they have a booth, a revision that asks for their corner, and their own answer to it. They never see a draft, how many there have been, who has another booth (only its outline), or another's answer | Consent or object for their own corners, and change their answer until the revision is approved |
+| Sales staff | Every hall, revision and answer, and the list of people | Add halls, rename and delete those that the fire officer has neither approved nor lowered, draw, join, split and assign booths, send a revision for review or discard it, and invite or disable exhibitors |
 | The fire officer | Every hall, revision and answer | Approve a revision, send it back with a reason, and lower a hall's allowed walk. Rename a hall that's approved or lowered, and delete one that's lowered and was never approved |
 | An admin | What sales staff see | What sales staff do, and give roles. They can't approve |
 
 ## Other rules
 - Each step of a walk goes up, down, left or right, and the step onto the exit counts. So a booth
   that's right beside an exit has a walk of 1.
+- People walk through their own booth and then along aisles, never through another booth. A booth's
+  walk is that of its worst-placed square, whose route the map shows.
 - Whoever adds a hall enters its allowed walk. The fire officer sees it, and can lower it before
   approving.
 - Sales places exits, anywhere. The review lists each one that's added or removed, and the fire
   officer judges them.
 - A fire officer may approve what they drew in an earlier role. The history names who drew and who
   approved.
-- A booth is one square, and is named by it, as in C4. An exhibitor may hold several, and is asked
-  about each corner separately.
-- Only aisles make a corner, and an exit isn't one.
+- A booth is a rectangle of up to 6 by 6 squares. It's named by its square, as in C4, or by its top
+  left and bottom right, as in C3–E5. Its size is its width and then its depth. Maps, lists, counts,
+  messages, mail and the history give it once, by that name.
+- Booths that only touch stay separate, even if one exhibitor has both.
+- Joining a rectangle may cover aisles and whole booths, and gives it to the exhibitor whose booths
+  it covers, if any. It's refused, with the reason, if it's too large, or covers a pillar, an exit,
+  part of a joined booth or two exhibitors' booths. Joining just one square does nothing.
+- Splitting a booth gives single squares, with the same exhibitor. Assigning and unassigning act on
+  the whole booth. Painting aisle, pillar or exit over only part of one is refused, and painting
+  booths over one leaves it as it is.
+- Putting a square back as it's approved also puts back the rest of each booth that it's in, in the
+  drawing or in the plan.
+- A side is open when it's aisle along its whole length, and an exit isn't an aisle. A booth is a
+  corner when two adjoining sides are open.
 - A corner is promised once the fire officer has approved a plan that gives it to the exhibitor. One
   that they only have in a draft can be taken back unasked.
-- The promise is of that corner, so they're asked if their booth is closed in, removed, emptied or
-  given to someone else, even if they would get another corner.
+- The promise is of that booth as it stands, so they're asked if it's closed in, removed, emptied,
+  given to someone else, split, joined, shrunk or enlarged, even if they would get another corner.
+  If it has several squares, they're also asked if any open side would stop being open. A single
+  square can lose a side unasked while it stays a corner.
+- An exhibitor is asked once for each booth in the approved plan, and answers for all of it. The
+  request shows it before and after, and says what would happen, which sides would close and which
+  booths they'd be given. If they'd keep it, it says that it's still a corner, or that it could
+  later be taken unasked.
+- If a booth changes shape, a side counts as closing when it was open and the booths that its
+  exhibitor would have in its place aren't open on that side.
 - An exhibitor who never answers keeps the corner, even if their invitation went astray or they've
   been disabled. Nobody can answer for them.
 - A hall has one revision at a time, which all the sales staff share.
@@ -52,8 +76,9 @@ None.
   is from 1 to 99 squares, and no two halls share a name.
 - Sales staff and admins are told to ask the fire officer if a hall is no longer theirs to rename or
   delete. The page offers each of those only to whoever may take it.
-- Two people's changes to different squares are both kept. If they've changed the same one, the
-  second is asked which to keep.
+- Two people's changes to different squares are both kept. If they've changed the same square or the
+  same booth, the second is asked which to keep. Nothing stays of the booth that isn't chosen, and
+  its other squares go back to what they were.
 - A save that leaves the drawing as it was isn't an edit, and cancels nothing.
 - A revision can't be sent for review while any booth fails the exit check, and exhibitors aren't
   asked until it's sent.
@@ -68,20 +93,22 @@ None.
   corner is shown and judged as unanswered until they're enabled, when the consent counts again.
 - An exhibitor can answer for a corner ten times in one review. After that they can still take back
   a consent, but can't give one until the revision is sent again.
-- Only a corner needs consent. The review points out the loss of any other booth, and its exhibitor
-  is mailed once that's approved. So a request that offers booths says which would be corners, and
-  that any other could later be taken without asking.
+- Only a corner needs consent. The review points out when any other assigned booth is lost or changes
+  shape, and its exhibitor is mailed once that's approved. So a request that offers booths says
+  which would be corners, and that any other could later be taken without asking.
 - An objection needs a reason, and so does sending a revision back.
 - Sending, discarding, answering and approving are refused if the revision has changed since the
   person saw it.
 - The allowed walk can't be lowered so far that the plan in force would fail. If the revision in
   review then fails, it can't be approved.
 - A booth is only assigned to an exhibitor who isn't disabled, but can always go back to whoever has
-  it in the plan in force.
+  it in the plan in force. A disabled exhibitor's booths can be split or joined, but can't be given
+  more squares.
 - Someone who has a booth can't be given another role, and their invitation can't be deleted.
 - Inviting someone again before they've accepted sends a new link. It can correct their name, until
   that's on an approved plan.
 - An exhibitor is mailed each time that a revision is sent which asks for their corner, and when an
-  approval gives them a booth or takes one away. One who is disabled at the time isn't, even later.
+  approval gives them a booth, takes one away or changes its shape. One who is disabled at the time
+  isn't, even later.
 - An approved plan is shown with the allowed walk that it was approved under, even if that has since
   been lowered.
