@@ -1,4 +1,5 @@
-import ./plan { at, labels }
+import ./booth { named }
+import ./plan { labels }
 
 test "a corner has aisles on two adjoining sides" {
   plan = Plan.drawn([
@@ -9,16 +10,16 @@ test "a corner has aisles on two adjoining sides" {
   ])
 
   // C1 is between two aisles, but on opposite sides. The exit beside E1 and E3 isn't an aisle.
-  expect labels(plan.booths().filter(spot => is_corner(plan, spot))) == ["C3"]
+  expect labels(plan.booths().filter(booth => is_corner(plan, booth))) == ["C3"]
   expect count(plan) == 1
-  expect not is_corner(plan, at("D4"))
+  expect not is_corner(plan, named("D4"))
 }
 
 const promised = Plan.drawn(["....", ".ab#", "....", "E..."])
 
 fn lost_by(second_row: Str) -> List<(Text, Text, How)> {
   after = Plan.drawn(["....", second_row, "....", "E..."])
-  losses(promised, after).map((spot, loss) => (spot.label(), loss.exhibitor, loss.how))
+  losses(promised, after).map((booth, loss) => (booth.label(), loss.exhibitor, loss.how))
 }
 
 test "an exhibitor loses a corner that's closed in, removed, emptied or reassigned" {

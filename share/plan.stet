@@ -1,4 +1,5 @@
 // A floor plan: a grid of squares, each of which is a booth, an aisle, a pillar or an exit.
+import ./booth { Booth }
 
 // Columns are named by a letter, which is where their limit comes from.
 pub const max_columns = 26
@@ -15,16 +16,21 @@ pub data Spot { column: Column, row: Row }
 
 pub fn column_letter(column: Column) -> Text { "{Char(u8(65 + column))}" }
 
-// What people call the square, as in "C4".
-pub fn Spot.label(self) -> Text { "{column_letter(@column)}{@row + 1}" }
+// A square or a booth, which people have a name for.
+pub trait Labeled { label(self) -> Text }
 
-// Names every square in a sentence, as in "A1, B2 and C3". Use this where someone decides by it.
-pub fn all_listed(spots: [Spot]) -> Text { in_a_sentence(spots.map(spot => spot.label())) }
+// As in "C4".
+pub Spot is Labeled {
+  fn label(self) -> Text { "{column_letter(@column)}{@row + 1}" }
+}
+
+// Names every one in a sentence, as in "A1, B2 and C3". Use this where someone decides by it.
+pub fn all_listed<T: Labeled>(places: [T]) -> Text { in_a_sentence(places.map(it => it.label())) }
 
 // The same, but of a long list it names the first five.
-pub fn listed(spots: [Spot]) -> Text {
-  if spots.size <= 6 { return all_listed(spots) }
-  in_a_sentence(spots[..5].map(spot => spot.label()) + ["{spots.size - 5} more"])
+pub fn listed<T: Labeled>(places: [T]) -> Text {
+  if places.size <= 6 { return all_listed(places) }
+  in_a_sentence(places[..5].map(it => it.label()) + ["{places.size - 5} more"])
 }
 
 pub fn in_a_sentence(take names: List<Text>) -> Text {
@@ -52,6 +58,24 @@ pub fn Spot.neighbors(self) -> List<Spot> {
   if @moved(1, 0) is some(right) { found.push(right) }
   if @moved(0, 1) is some(below) { found.push(below) }
   found
+}
+
+// The squares of the rectangle that has these two opposite corners, in reading order.
+pub fn rectangle(a: Spot, b: Spot) -> List<Spot> {
+  claim every spot: Spot {
+    result.has(spot)
+      == (min(a.column, b.column) <= spot.column <= max(a.column, b.column)
+        and min(a.row, b.row) <= spot.row <= max(a.row, b.row))
+  }
+
+  var spots = List<Spot>()
+  for row in min(a.row, b.row)..max(a.row, b.row) + 1 {
+    for column in min(a.column, b.column)..max(a.column, b.column) + 1 {
+      spots.push(Spot { column, row })
+    }
+  }
+
+  spots
 }
 
 // A booth that has been assigned holds its exhibitor's account id.
@@ -107,10 +131,30 @@ pub fn Plan.has_booth(self, spot: Spot) -> Bool { @at(spot) is some(square) and 
 
 pub fn Plan.exhibitor_at(self, spot: Spot) -> Text? { try @at(spot).map(it => it.exhibitor()) }
 
-pub fn Plan.booths(self) -> List<Spot> { @squares.keys().filter(spot => @has_booth(spot)) }
+// The booth that this square is part of.
+pub fn Plan.booth_at(self, spot: Spot) -> Booth? {
+  if @has_booth(spot) { Booth.single(spot) } else { none }
+}
 
-pub fn Plan.booths_of(self, exhibitor: Str) -> List<Spot> {
-  @squares.keys().filter(spot => @exhibitor_at(spot) == exhibitor)
+// The plan has a booth of just this shape, in just this place.
+pub fn Plan.has(self, booth: Booth) -> Bool { @booth_at(booth.top_left()) == booth }
+
+// Returns none if the booth is free, or isn't in this plan.
+pub fn Plan.exhibitor_of(self, booth: Booth) -> Text? {
+  if @has(booth) { @exhibitor_at(booth.top_left()) } else { none }
+}
+
+// Each booth once, in the reading order of their top left squares.
+pub fn Plan.booths(self) -> List<Booth> {
+  claim every booth: Booth { result.has(booth) == @has(booth) }
+
+  @squares.keys()
+    .filter(spot => @booth_at(spot)?.top_left() == spot)
+    .map(spot => @booth_at(spot) else never)
+}
+
+pub fn Plan.booths_of(self, exhibitor: Str) -> List<Booth> {
+  @booths().filter(booth => @exhibitor_of(booth) == exhibitor)
 }
 
 // An exhibitor is listed once for each booth that they have.

@@ -3,7 +3,7 @@ pub fn at(label: Str) -> Spot {
   Spot { column: Int(label[0]) - 65, row: (label[1..].to_int() else panic("no row")) - 1 }
 }
 
-pub fn labels(spots: [Spot]) -> List<Text> { spots.map(spot => spot.label()) }
+pub fn labels<T: Labeled>(places: [T]) -> List<Text> { places.map(it => it.label()) }
 
 expect Spot { column: 2, row: 3 }.label() == "C4"
 expect Spot { column: 25, row: 19 }.label() == "Z20"

@@ -1,4 +1,5 @@
 // Each booth's shortest walk to an exit.
+import ./booth { Booth }
 import ./plan { are_beside, Plan, Spot }
 
 // Whether someone who stands at `spot` can be on an exit after at most this many steps, each of
@@ -123,15 +124,15 @@ fn one_step_from(plan: Plan, spots: [Spot]) -> List<Spot> {
 fn is_walkable(plan: Plan, spot: Spot) -> Bool { plan.at(spot) is some(:aisle | :exit) }
 
 // The booths whose walk is too long, or that have no way out, in reading order.
-pub fn failing(plan: Plan, limit: Int) -> List<Spot> {
-  claim every spot: Spot {
-    result.has(spot) == (plan.has_booth(spot) and not reaches_exit(plan, spot, limit))
+pub fn failing(plan: Plan, limit: Int) -> List<Booth> {
+  claim every booth: Booth {
+    result.has(booth) == (plan.has(booth) and not reaches_exit(plan, booth.top_left(), limit))
   }
 
   claim result.is_empty() == is_safe(plan, limit)
 
   lengths = measure(plan)
-  plan.booths().filter(spot => not is_within(lengths.get(spot), limit))
+  plan.booths().filter(booth => not is_within(lengths.get(booth.top_left()), limit))
 }
 
 pub fn is_within(length: Int?, limit: Int) -> Bool { length is some(steps) and steps <= limit }
@@ -139,7 +140,7 @@ pub fn is_within(length: Int?, limit: Int) -> Bool { length is some(steps) and s
 // The longest walk of any booth that has a way out.
 pub fn longest(plan: Plan) -> Int? {
   lengths = measure(plan)
-  plan.booths().filter_map(spot => lengths.get(spot)).max()
+  plan.booths().filter_map(booth => lengths.get(booth.top_left())).max()
 }
 
 // A shortest walk from `start`, which begins with that square and ends with an exit. It's empty if

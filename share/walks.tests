@@ -9,7 +9,7 @@ const winding = Plan.drawn([
 
 test "a walk goes along aisles, and counts the step onto the exit" {
   lengths = measure(winding)
-  walked = winding.booths().map(spot => (spot.label(), lengths.get(spot) else -1))
+  walked = winding.booths().map(it => (it.label(), lengths.get(it.top_left()) else -1))
   expect walked == [("B1", 1), ("D1", 7), ("E3", 8), ("A4", 3), ("C4", 5), ("D4", -1)]
   expect longest(winding) == 8
 }
@@ -48,7 +48,7 @@ test "on any floor, a route is as long as its walk and keeps to the aisles" (flo
   }
 
   lengths = measure(plan)
-  for booth in plan.booths() {
+  for booth in plan.booths().map(it => it.top_left()) {
     spots = route(plan, lengths, booth)
     expect spots.size == (lengths.get(booth) else -1) + 1
     for i in 1..spots.size {

@@ -3,6 +3,7 @@ import server/access_test { Customer }
 import server/request_search
 import server/scenarios { anonymous, TestClient }
 import server/two_worlds
+import ../share/booth { named }
 import ../share/plan { at, Square }
 import ./account { address_of, joined, signed_in }
 import ./hall { Verdict }
@@ -107,7 +108,7 @@ fn guess_answers(show: Show, outsider: TestClient, labels: [Str]) {
         guess = Seen.of(Question {
           hall_id: show.hall_id,
           round,
-          spot: at(label),
+          booth: named(label),
           answers_given,
           verdict,
         })

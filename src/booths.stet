@@ -1,8 +1,9 @@
 // An exhibitor's own booths, and their answers when a revision asks for a corner.
 import calls { Seen }
 import server/backend { Tx, User }
+import ../share/booth { Booth }
 import ../share/corners { How }
-import ../share/plan { Plan, Spot }
+import ../share/plan { Plan }
 import ./access
 import ./account
 import ./entry { Event, Reason }
@@ -12,7 +13,7 @@ import ./state { State }
 
 // A question as its exhibitor saw it, with how often they had answered it by then, and the last
 // answer.
-pub data Question { hall_id: Text, round: Int, spot: Spot, answers_given: Int, verdict: Verdict? }
+pub data Question { hall_id: Text, round: Int, booth: Booth, answers_given: Int, verdict: Verdict? }
 
 pub data Request { question: Question, how: How, reason: Text? }
 
@@ -24,7 +25,7 @@ pub data OwnHall {
   plan: Plan,
   proposal: Plan?,
   requests: List<Request>,
-  booths: List<Spot>,
+  booths: List<Booth>,
   exhibitor_id: Text,
   exhibitor_name: Text,
 }
@@ -76,10 +77,9 @@ pub spec fn shows_truly(shown: OwnHall, db: State, user: User, id: Text) -> Bool
   (shown.id, shown.name, shown.walk_limit) == (id, hall.name, hall.walk_limit)
     and (shown.exhibitor_id, shown.exhibitor_name) == (user.id, db.names.row(user.id) else "")
     and shown.plan.shows(hall.plan, user.id)
-    and shown.booths == hall.plan.squares.keys()
-      .filter(spot => hall.plan.squares.get(spot) == some(:assigned_booth(user.id)))
-    and shown.requests.map(it => it.question.spot)
-      == shown.booths.filter(spot => is_asked_for(hall, user.id, spot))
+    and shown.booths == hall.plan.booths_of(user.id)
+    and shown.requests.map(it => it.question.booth)
+      == shown.booths.filter(booth => is_asked_for(hall, user.id, booth))
     and every request in shown.requests { asks_truly(request, db, user, id) }
     and if shown.proposal is some(proposal) {
       not shown.requests.is_empty() and proposal.shows(hall.revision, user.id)
@@ -90,19 +90,19 @@ pub spec fn shows_truly(shown: OwnHall, db: State, user: User, id: Text) -> Bool
 
 pub spec fn asks_truly(request: Request, db: State, user: User, id: Text) -> Bool {
   hall = db.halls.row(id) else return false
-  Question { hall_id, spot, verdict, .. } = request.question
+  Question { hall_id, booth, verdict, .. } = request.question
   hall_id == id
     and is_current(request.question, hall, user.id)
-    and request.how == corners.how_lost(hall.revision, spot, user.id)
-    and history.is_reason_for(db, user, id, spot, verdict, request.reason)
+    and request.how == corners.how_lost(hall.revision, booth, user.id)
+    and history.is_reason_for(db, user, id, booth, verdict, request.reason)
 }
 
 // The exhibitor is being asked this now, and their answer so far is the one that it has.
 spec fn is_current(asked: Question, hall: Hall, exhibitor: Text) -> Bool {
-  is_asked_for(hall, exhibitor, asked.spot)
+  is_asked_for(hall, exhibitor, asked.booth)
     and asked.round == (hall.rounds.get(exhibitor) else 0)
-    and asked.answers_given == (hall.answers.get(asked.spot)?.number else 0)
-    and asked.verdict == hall.answers.get(asked.spot)?.verdict
+    and asked.answers_given == (hall.answers.get(asked.booth)?.number else 0)
+    and asked.verdict == hall.answers.get(asked.booth)?.verdict
 }
 
 fn own_hall(db: State, user: User, id: Str, hall: Hall) -> OwnHall {
@@ -110,8 +110,8 @@ fn own_hall(db: State, user: User, id: Str, hall: Hall) -> OwnHall {
   claim shows_truly(result, db, user, id)
 
   booths = hall.plan.booths_of(user.id)
-  asked = booths.filter(spot => hall.asks(user.id, spot))
-  requests = asked.map(spot => request_for(db, user, id, hall, spot))
+  asked = booths.filter(booth => hall.asks(user.id, booth))
+  requests = asked.map(booth => request_for(db, user, id, hall, booth))
   OwnHall {
     id,
     name: hall.name,
@@ -125,29 +125,29 @@ fn own_hall(db: State, user: User, id: Str, hall: Hall) -> OwnHall {
   }
 }
 
-fn request_for(db: State, user: User, id: Str, hall: Hall, spot: Spot) -> Request {
-  claim result.question.spot == spot
-  claim if identical(db.halls.row(id), some(hall)) and is_asked_for(hall, user.id, spot) {
+fn request_for(db: State, user: User, id: Str, hall: Hall, booth: Booth) -> Request {
+  claim result.question.booth == booth
+  claim if identical(db.halls.row(id), some(hall)) and is_asked_for(hall, user.id, booth) {
     asks_truly(result, db, user, id)
   }
 
   loss =
-    corners.loss_at(hall.plan, hall.revision, spot) else panic("they're only asked about a loss")
-  asked = question(id, hall, user.id, spot)
+    corners.loss_at(hall.plan, hall.revision, booth) else panic("they're only asked about a loss")
+  asked = question(id, hall, user.id, booth)
   Request {
     question: asked,
     how: loss.how,
-    reason: history.reason_for(db, user, id, spot, asked.verdict),
+    reason: history.reason_for(db, user, id, booth, asked.verdict),
   }
 }
 
-fn question(hall_id: Str, hall: Hall, exhibitor: Str, spot: Spot) -> Question {
+fn question(hall_id: Str, hall: Hall, exhibitor: Str, booth: Booth) -> Question {
   Question {
     hall_id,
     round: hall.round_of(exhibitor),
-    spot,
-    answers_given: hall.answers_given(spot),
-    verdict: hall.answers.get(spot)?.verdict,
+    booth,
+    answers_given: hall.answers_given(booth),
+    verdict: hall.answers.get(booth)?.verdict,
   }
 }
 
@@ -162,7 +162,7 @@ spec fn is_used_up(db: State, exhibitor: Text, asked: Question) -> Bool {
 
 spec fn has_answer(db: State, asked: Question, exhibitor: Text, verdict: Verdict) -> Bool {
   db.halls.row(asked.hall_id) is some(hall)
-    and hall.answers.get(asked.spot)
+    and hall.answers.get(asked.booth)
       == Answer { exhibitor, verdict, number: asked.answers_given + 1 }
 }
 
@@ -172,7 +172,7 @@ export mutation consent(edit db: State, edit tx: Tx, seen: Seen<Question>) {
   claim if succeeds { has_answer(db, seen.value, old tx.user_id, :consent) }
   claim if succeeds { is_used_up(db, old tx.user_id, seen.value) }
 
-  answer(edit db, edit tx, seen, :consent, :consented(seen.value.spot))
+  answer(edit db, edit tx, seen, :consent, :consented(seen.value.booth))
 }
 
 export mutation object(edit db: State, edit tx: Tx, seen: Seen<Question>, reason: Reason) {
@@ -183,16 +183,16 @@ export mutation object(edit db: State, edit tx: Tx, seen: Seen<Question>, reason
   claim if succeeds { has_answer(db, seen.value, old tx.user_id, :objection) }
   claim if succeeds { is_used_up(db, old tx.user_id, seen.value) }
 
-  answer(edit db, edit tx, seen, :objection, :objected(seen.value.spot, reason))
+  answer(edit db, edit tx, seen, :objection, :objected(seen.value.booth, reason))
 }
 
 fn answer(edit db: State, edit tx: Tx, seen: Seen<Question>, verdict: Verdict, event: Event) {
-  Question { hall_id, spot, .. } = seen.value
+  Question { hall_id, booth, .. } = seen.value
   var hall = access.hall_of_exhibitor(db, tx.user_id, hall_id)
-  current = question(hall_id, hall, tx.user_id, spot)
+  current = question(hall_id, hall, tx.user_id, booth)
 
   // This refuses anyone who isn't asked, before they could learn something from the comparison.
-  hall.answer(tx.user_id, spot, verdict)
+  hall.answer(tx.user_id, booth, verdict)
   seen.check_unchanged(current, "This request has changed since you saw it. Please look again.")
 
   history.record(edit db, edit tx, hall_id, hall.revision_number(), event)

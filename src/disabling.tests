@@ -3,7 +3,7 @@ import calls { Seen }
 import tasks
 import test_tabs { BrowserTab, css }
 import server/scenarios { becomes_true, TestClient, wait }
-import ../share/plan { at }
+import ../share/booth { named }
 import ./account { signed_in }
 import ./approvals
 import ./booths
@@ -121,7 +121,7 @@ test "each review that has their consent ends, and one that they haven't answere
     tab.click("Disable and end 2 reviews")
     expect [west.hall().status, north.hall().status, south.hall().status]
       == [:draft, :draft, :awaiting]
-    expect south.hall().replies.keys() == [at("E5")]
+    expect south.hall().replies.keys() == [named("E5")]
     for (show, count) in [(west, 1), (north, 1), (south, 0)] {
       lines = show.fay.send(Server.history.of_hall(show.hall_id, none)).lines
       expect lines.count(it => it.by == "Admin" and it.event == :ended_by_disabling("Acme"))

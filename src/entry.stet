@@ -1,5 +1,5 @@
 // An entry in a hall's history, as it's saved.
-import ../share/plan { Spot }
+import ../share/booth { Booth }
 
 pub type Reason = Text
   where not it.is_blank() and it.char_count() <= 500, "Give a reason, in up to 500 characters."
@@ -11,8 +11,8 @@ pub type Event =
   | edited(squares: Int, canceled_consents: Int)
   | discarded
   | sent(corners_asked: Int)
-  | consented(Spot)
-  | objected(spot: Spot, reason: Reason)
+  | consented(Booth)
+  | objected(booth: Booth, reason: Reason)
   | sent_back(Reason)
   | approved
   | ended_by_disabling(exhibitor_name: Text)

@@ -2,6 +2,7 @@
 // which is for access.stet to judge.
 import calls
 import server/members { Members }
+import ../share/booth { Booth }
 import ../share/corners { holds_corner }
 import ../share/drawing { Change }
 import ../share/plan { listed, Plan, Spot }
@@ -31,7 +32,7 @@ pub data Hall {
   approvals: Size = 0,
   revision: Plan,  // This is the same as `plan` until someone draws.
   is_in_review: Bool = false,
-  answers: Map<Spot, Answer> = Map(),
+  answers: Map<Booth, Answer> = Map(),
 
   // This goes up whenever the revision is edited or changes hands, and never repeats. So a decision
   // that's made on an old screen can't be taken for one about a later drawing.
@@ -51,7 +52,7 @@ pub fn Hall.revision_number(self) -> Int { @approvals + 1 }
 
 pub fn Hall.round_of(self, exhibitor: Str) -> Int { @rounds.get(exhibitor) else 0 }
 
-pub fn Hall.answers_given(self, spot: Spot) -> Int { @answers.get(spot)?.number else 0 }
+pub fn Hall.answers_given(self, booth: Booth) -> Int { @answers.get(booth)?.number else 0 }
 
 pub fn Hall.has_changes(self) -> Bool { @revision != @plan }
 
@@ -65,16 +66,16 @@ pub spec fn has_booth_in(saved: Hall?, exhibitor: Text) -> Bool {
   }
 }
 
-pub fn Hall.losses(self) -> Map<Spot, corners.Loss> { corners.losses(@plan, @revision) }
+pub fn Hall.losses(self) -> Map<Booth, corners.Loss> { corners.losses(@plan, @revision) }
 
-pub fn Hall.has_consent(self, spot: Spot, exhibitor: Str) -> Bool {
-  @answers.get(spot) is some(answer)
+pub fn Hall.has_consent(self, booth: Booth, exhibitor: Str) -> Bool {
+  @answers.get(booth) is some(answer)
     and answer.exhibitor == exhibitor
     and answer.verdict is :consent
 }
 
 pub fn Hall.has_consent_from(self, exhibitor: Str) -> Bool {
-  claim result == any spot: Spot { @has_consent(spot, exhibitor) }
+  claim result == any booth: Booth { @has_consent(booth, exhibitor) }
 
   @answers.any((_, answer) => answer.exhibitor == exhibitor and answer.verdict is :consent)
 }
@@ -96,8 +97,8 @@ pub spec fn is_draft_of(now: Hall, was: Hall) -> Bool {
 // standing. This is the hall to judge a revision by, in which such a corner hasn't been answered.
 pub fn Hall.as_counted(take self, accounts: Members) -> Hall {
   claim identical(result, Hall { ..old self, answers: result.answers })
-  claim every spot: Spot {
-    result.answers.get(spot) == match (old @answers).get(spot) {
+  claim every booth: Booth {
+    result.answers.get(booth) == match (old @answers).get(booth) {
       some(it) if it.verdict is :consent and accounts.get(it.exhibitor)?.disabled == true => none
       answer => answer
     }
@@ -110,11 +111,11 @@ pub fn Hall.as_counted(take self, accounts: Members) -> Hall {
 }
 
 // If an exhibitor has a corner here, `next` leaves it theirs or they've consented to lose it.
-pub spec fn keeps_promise(hall: Hall, next: Plan, spot: Spot) -> Bool {
-  if hall.plan.squares.get(spot) is some(:assigned_booth(exhibitor))
-      and holds_corner(hall.plan, spot, exhibitor) {
-    holds_corner(next, spot, exhibitor)
-      or (hall.answers.get(spot) is some(answer)
+pub spec fn keeps_promise(hall: Hall, next: Plan, booth: Booth) -> Bool {
+  if hall.plan.exhibitor_of(booth) is some(exhibitor)
+      and holds_corner(hall.plan, booth, exhibitor) {
+    holds_corner(next, booth, exhibitor)
+      or (hall.answers.get(booth) is some(answer)
         and (answer.exhibitor, answer.verdict) == (exhibitor, :consent))
   } else {
     true
@@ -122,13 +123,16 @@ pub spec fn keeps_promise(hall: Hall, next: Plan, spot: Spot) -> Bool {
 }
 
 // The corners that would be lost, and whose exhibitors haven't consented.
-pub fn Hall.lacking_consent(self) -> List<Spot> {
-  claim every spot: Spot { result.has(spot) == not keeps_promise(self, @revision, spot) }
+pub fn Hall.lacking_consent(self) -> List<Booth> {
+  claim every booth: Booth {
+    result.has(booth) == not keeps_promise(self, @revision, booth)
+  }
+
   claim if not result.is_empty() { not keeps_promise(self, @revision, result[0]) }
 
   lost = @losses()
   lost.keys()
-    .filter(spot => lost.get(spot) is some(loss) and not @has_consent(spot, loss.exhibitor))
+    .filter(booth => lost.get(booth) is some(loss) and not @has_consent(booth, loss.exhibitor))
 }
 
 pub fn Hall.status(self) -> Status {
@@ -195,7 +199,7 @@ pub spec fn can_be_sent(hall: Hall) -> Bool {
 pub fn Hall.send_for_review(edit self) {
   claim succeeds == can_be_sent(old self)
   claim every id: Text {
-    @round_of(id) == old @round_of(id) or any spot: Spot { is_asked_for(self, id, spot) }
+    @round_of(id) == old @round_of(id) or any booth: Booth { is_asked_for(self, id, booth) }
   }
 
   if @is_in_review {
@@ -229,31 +233,31 @@ pub fn Hall.return_to_draft(edit self) {
 // ## Exhibitors
 
 // The revision is in review, and would take this corner from this exhibitor.
-pub spec fn is_asked_for(hall: Hall, exhibitor: Text, spot: Spot) -> Bool {
+pub spec fn is_asked_for(hall: Hall, exhibitor: Text, booth: Booth) -> Bool {
   hall.is_in_review
-    and holds_corner(hall.plan, spot, exhibitor)
-    and not holds_corner(hall.revision, spot, exhibitor)
+    and holds_corner(hall.plan, booth, exhibitor)
+    and not holds_corner(hall.revision, booth, exhibitor)
 }
 
-pub fn Hall.asks(self, exhibitor: Str, spot: Spot) -> Bool {
-  claim result == is_asked_for(self, exhibitor, spot)
+pub fn Hall.asks(self, exhibitor: Str, booth: Booth) -> Bool {
+  claim result == is_asked_for(self, exhibitor, booth)
 
   @is_in_review
-    and corners.loss_at(@plan, @revision, spot) is some(loss)
+    and corners.loss_at(@plan, @revision, booth) is some(loss)
     and loss.exhibitor == exhibitor
 }
 
-pub fn Hall.answer(edit self, exhibitor: Str, spot: Spot, verdict: Verdict) {
-  if not @asks(exhibitor, spot) {
-    fail calls.invalid("You're no longer being asked about booth {spot.label()}.")
+pub fn Hall.answer(edit self, exhibitor: Str, booth: Booth, verdict: Verdict) {
+  if not @asks(exhibitor, booth) {
+    fail calls.invalid("You're no longer being asked about booth {booth.label()}.")
   }
 
-  takes_back = @answers.get(spot)?.verdict is some(:consent) and verdict is :objection
-  if @answers_given(spot) >= max_answers and not takes_back {
-    fail calls.invalid("You've answered for booth {spot.label()} as often as one review allows.")
+  takes_back = @answers.get(booth)?.verdict is some(:consent) and verdict is :objection
+  if @answers_given(booth) >= max_answers and not takes_back {
+    fail calls.invalid("You've answered for booth {booth.label()} as often as one review allows.")
   }
 
-  @answers[spot] = Answer { exhibitor, verdict, number: @answers_given(spot) + 1 }
+  @answers[booth] = Answer { exhibitor, verdict, number: @answers_given(booth) + 1 }
 }
 
 // ## The fire officer
@@ -261,7 +265,7 @@ pub fn Hall.answer(edit self, exhibitor: Str, spot: Spot, verdict: Verdict) {
 pub spec fn can_be_approved(hall: Hall) -> Bool {
   hall.is_in_review
     and walks.is_safe(hall.revision, hall.walk_limit)
-    and every spot: Spot { keeps_promise(hall, hall.revision, spot) }
+    and every booth: Booth { keeps_promise(hall, hall.revision, booth) }
 }
 
 pub fn Hall.approve(edit self) {

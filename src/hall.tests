@@ -1,3 +1,4 @@
+import ../share/booth { named }
 import ../share/plan { at, Square }
 
 // Exhibitors a and b each have a corner. B3 is two steps from the exit, and C3 is three.
@@ -21,32 +22,32 @@ pub fn hall_in_review() -> Hall {
 test "a corner is only taken once its exhibitor has consented" {
   var hall = hall_in_review()
   expect hall.approve() fails e and e.message.ends_with("consent for B3.")
-  hall.answer("a", at("B3"), :objection)
+  hall.answer("a", named("B3"), :objection)
   expect hall.approve() fails _
-  hall.answer("a", at("B3"), :consent)
+  hall.answer("a", named("B3"), :consent)
   hall.approve()
   expect hall.plan.has_booth(at("A3")) and hall.approvals == 2 and not hall.has_changes()
 }
 
 test "only the exhibitor who is asked can answer, and only during the review" {
   var hall = hall_in_review()
-  expect hall.answer("b", at(each("B3", "C3")), :consent) fails _
+  expect hall.answer("b", named(each("B3", "C3")), :consent) fails _
   hall.send_back()
-  expect hall.answer("a", at("B3"), :consent) fails _
+  expect hall.answer("a", named("B3"), :consent) fails _
 }
 
 test "an edit cancels a consent, even if it's far from the corner and is then undone" {
   var hall = hall_in_review()
-  hall.answer("a", at("B3"), :consent)
+  hall.answer("a", named("B3"), :consent)
   paint(edit hall, "D1", :pillar)
   paint(edit hall, "D1", :aisle)
   hall.send_for_review()
-  expect hall.lacking_consent() == [at("B3")]
+  expect hall.lacking_consent() == [named("B3")]
 }
 
 test "saving the drawing as it is cancels nothing" {
   var hall = hall_in_review()
-  hall.answer("a", at("B3"), :consent)
+  hall.answer("a", named("B3"), :consent)
   paint(edit hall, "A3", :free_booth)
   hall.approve()
 }

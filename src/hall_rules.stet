@@ -1,8 +1,9 @@
 // What may happen to a hall in one change. `State.rules` asks these of every hall that's added,
 // edited or removed. `before` is none for one that's added, and `after` for one that's removed.
 import server/members { Members }
+import ../share/booth { Booth }
 import ../share/corners { holds_corner }
-import ../share/plan { Plan, Spot }
+import ../share/plan { Plan }
 import ./hall { Hall, is_asked_for, keeps_promise, max_answers }
 import ./roles { may, Role }
 
@@ -10,23 +11,23 @@ import ./roles { may, Role }
 pub fn takes_no_corner_unasked(before: Hall?, after: Hall?) -> Bool {
   claim result
     == if before is some(earlier) and after is some(later) {
-      every spot: Spot { keeps_promise(earlier, later.plan, spot) }
+      every booth: Booth { keeps_promise(earlier, later.plan, booth) }
     } else {
       true
     }
 
   (some(was), some(now)) = (before, after) else return true
-  corners.losses(was.plan, now.plan).all((spot, loss) => {
-    was.answers.get(spot) is some(answer)
+  corners.losses(was.plan, now.plan).all((booth, loss) => {
+    was.answers.get(booth) is some(answer)
       and (answer.exhibitor, answer.verdict) == (loss.exhibitor, :consent)
   })
 }
 
 pub spec fn spares_disabled(plan: Plan, next: Plan, accounts: Members) -> Bool {
-  every spot: Spot {
+  every booth: Booth {
     every id: Text {
-      if holds_corner(plan, spot, id) and accounts.get(id)?.disabled == true {
-        holds_corner(next, spot, id)
+      if holds_corner(plan, booth, id) and accounts.get(id)?.disabled == true {
+        holds_corner(next, booth, id)
       }
     }
   }
@@ -50,17 +51,17 @@ pub fn takes_no_corner_from_disabled(before: Hall?, after: Hall?, accounts: Memb
 pub fn adds_only_own_answers(before: Hall?, after: Hall?, user_id: Str) -> Bool {
   now = after else return true
   was = before else return now.answers.is_empty()
-  now.answers.all((spot, answer) => {
-    was.answers.get(spot) == some(answer)
-      or (answer.exhibitor == user_id and is_asked(was, user_id, spot))
+  now.answers.all((booth, answer) => {
+    was.answers.get(booth) == some(answer)
+      or (answer.exhibitor == user_id and is_asked(was, user_id, booth))
   })
 }
 
 // So within a review, a corner's answer never looks like an earlier one.
 pub fn numbers_answers(before: Hall?, after: Hall?) -> Bool {
   (some(was), some(now)) = (before, after) else return true
-  now.answers.all((spot, answer) => {
-    earlier = was.answers.get(spot)
+  now.answers.all((booth, answer) => {
+    earlier = was.answers.get(booth)
     earlier == some(answer) or answer.number == (earlier?.number else 0) + 1
   })
 }
@@ -68,8 +69,8 @@ pub fn numbers_answers(before: Hall?, after: Hall?) -> Bool {
 // The change gave a corner one of the few answers that a review allows it.
 pub fn uses_up_an_answer(before: Hall?, after: Hall?) -> Bool {
   (some(was), some(now)) = (before, after) else return false
-  now.answers.any((spot, answer) => {
-    earlier = was.answers.get(spot)
+  now.answers.any((booth, answer) => {
+    earlier = was.answers.get(booth)
     takes_back = earlier?.verdict is some(:consent) and answer.verdict is :objection
     answer.number > (earlier?.number else 0) and (answer.number <= max_answers or takes_back)
   })
@@ -79,20 +80,20 @@ pub fn uses_up_an_answer(before: Hall?, after: Hall?) -> Bool {
 pub fn keeps_answers(before: Hall?, after: Hall?, role: Role) -> Bool {
   (some(was), some(now)) = (before, after) else return true
   is_review_ended = role is not :exhibitor and not now.is_in_review and now.answers.is_empty()
-  is_review_ended or was.answers.all((spot, _) => now.answers.has(spot))
+  is_review_ended or was.answers.all((booth, _) => now.answers.has(booth))
 }
 
 // No answer outlasts its review, or stands on another's corner.
 pub fn has_only_asked_answers(saved: Hall?) -> Bool {
   hall = saved else return true
-  hall.answers.all((spot, answer) => is_asked(hall, answer.exhibitor, spot))
+  hall.answers.all((booth, answer) => is_asked(hall, answer.exhibitor, booth))
 }
 
 // This doesn't call `Hall.asks`, or a slip there would change the rules along with the code.
-fn is_asked(hall: Hall, exhibitor: Str, spot: Spot) -> Bool {
-  claim result == is_asked_for(hall, exhibitor, spot)
+fn is_asked(hall: Hall, exhibitor: Str, booth: Booth) -> Bool {
+  claim result == is_asked_for(hall, exhibitor, booth)
 
-  hall.is_in_review and corners.loss_at(hall.plan, hall.revision, spot)?.exhibitor == exhibitor
+  hall.is_in_review and corners.loss_at(hall.plan, hall.revision, booth)?.exhibitor == exhibitor
 }
 
 pub fn cancels_answers_if_edited(before: Hall?, after: Hall?) -> Bool {

@@ -2,8 +2,9 @@
 import calls { Edit, Seen }
 import unicode
 import server/backend { Tx, User }
+import ../share/booth { Booth }
 import ../share/corners
-import ../share/plan { ColumnCount, Plan, RowCount, Spot }
+import ../share/plan { ColumnCount, Plan, RowCount }
 import ../share/status { Status }
 import ./access
 import ./account
@@ -42,7 +43,7 @@ fn summary(id: Str, hall: Hall) -> Summary {
     status: hall.status(),
     drawing: hall.revision,
     booths: booths.size,
-    assigned_booths: booths.count(spot => hall.revision.exhibitor_at(spot) is not none),
+    assigned_booths: booths.count(booth => hall.revision.exhibitor_of(booth) is not none),
     corners: corners.count(hall.revision),
   }
 }
@@ -61,7 +62,7 @@ pub data Detail {
   revision: Plan,
   is_in_review: Bool,
   version: Int,
-  replies: Map<Spot, Reply>,
+  replies: Map<Booth, Reply>,
   sent_back_for: Text?,
   names: Map<Text, Text>,
   may_rename: Bool,
@@ -71,10 +72,10 @@ pub data Detail {
 export query open(user: User, id: Text) -> Detail {
   db = database.state()
   hall = access.hall(db, user.role, id, :see_halls).as_counted(database.members())
-  var replies = Map<Spot, Reply>()
-  for spot, answer in hall.answers {
-    reason = history.reason_for(db, user, id, spot, answer.verdict)
-    replies[spot] = Reply { verdict: answer.verdict, reason }
+  var replies = Map<Booth, Reply>()
+  for booth, answer in hall.answers {
+    reason = history.reason_for(db, user, id, booth, answer.verdict)
+    replies[booth] = Reply { verdict: answer.verdict, reason }
   }
 
   Detail {

@@ -1,7 +1,7 @@
 // Who did what to a hall, and when.
 import server/backend { Tx, User }
 import server/private_rows { Private }
-import ../share/plan { Spot }
+import ../share/booth { Booth }
 import ./access
 import ./account
 import ./entry { Entry, Event }
@@ -24,10 +24,10 @@ pub spec fn is_only_added_to(before: State, after: State, user_id: Text) -> Bool
 }
 
 // The entry's reason, if it's an objection about this corner and the user may read it.
-pub spec fn objection_in(db: State, user: User, key: (Text, Text), spot: Spot) -> Text? {
+pub spec fn objection_in(db: State, user: User, key: (Text, Text), booth: Booth) -> Text? {
   stored = try db.history.row(key)
   entry = try access.entry(user, stored)
-  if entry.event is :objected(about, reason) and about == spot { reason } else { none }
+  if entry.event is :objected(about, reason) and about == booth { reason } else { none }
 }
 
 // An objection's reason is the last one that was given for its corner, and a consent has none.
@@ -35,43 +35,45 @@ pub spec fn is_reason_for(
   db: State,
   user: User,
   hall_id: Text,
-  spot: Spot,
+  booth: Booth,
   verdict: Verdict?,
   reason: Text?,
 ) -> Bool {
   if verdict is not some(:objection) { return reason is none }
   if reason is none {
     return every key: (Text, Text) {
-      key.0 != hall_id or objection_in(db, user, key, spot) is none
+      key.0 != hall_id or objection_in(db, user, key, booth) is none
     }
   }
 
   any key: (Text, Text) {
-    key.0 == hall_id and objection_in(db, user, key, spot) == reason and every later: (Text, Text) {
-      if later.0 == hall_id and key < later { objection_in(db, user, later, spot) is none }
-    }
+    key.0 == hall_id
+      and objection_in(db, user, key, booth) == reason
+      and every later: (Text, Text) {
+        if later.0 == hall_id and key < later { objection_in(db, user, later, booth) is none }
+      }
   }
 }
 
 // The reason that was given for a corner's standing answer, if that's an objection.
-pub fn reason_for(db: State, user: User, hall_id: Str, spot: Spot, verdict: Verdict?) -> Text? {
-  claim is_reason_for(db, user, hall_id, spot, verdict, result)
+pub fn reason_for(db: State, user: User, hall_id: Str, booth: Booth, verdict: Verdict?) -> Text? {
+  claim is_reason_for(db, user, hall_id, booth, verdict, result)
 
   if verdict is not some(:objection) { return none }
   for row in db.history.all().under(hall_id).reversed() {
     invariant every key: (Text, Text) {
       if key.0 == hall_id and _rest.rows_left().get(key) is none {
-        objection_in(db, user, key, spot) is none
+        objection_in(db, user, key, booth) is none
       }
     }
 
     stored = row.value()
     entry = access.entry(user, stored) else continue
-    if entry.event is :objected(about, reason) and about == spot {
-      prove objection_in(db, user, row.key(), spot) == reason
+    if entry.event is :objected(about, reason) and about == booth {
+      prove objection_in(db, user, row.key(), booth) == reason
       prove row.key().0 == hall_id
       prove every later: (Text, Text) {
-        if later.0 == hall_id and row.key() < later { objection_in(db, user, later, spot) is none }
+        if later.0 == hall_id and row.key() < later { objection_in(db, user, later, booth) is none }
       }
 
       return reason

@@ -2,6 +2,7 @@
 // model uses none of the app's code: its walks and corners were worked out by hand.
 import calls { Seen }
 import server/scenarios { checkpoint, kill, start, TestClient, wait }
+import ../share/booth { named }
 import ../share/plan { at, Plan }
 import ../share/status { Status }
 import ./account { address_of, signed_in }
@@ -134,7 +135,7 @@ fn question(show: Show, who: Exhibitor) -> Seen<Question> {
   made_up = Question {
     hall_id: show.hall_id,
     round: 1,
-    spot: at(who.booth),
+    booth: named(who.booth),
     answers_given: 0,
     verdict: none,
   }
@@ -181,7 +182,7 @@ fn compare(show: Show, model: Model) {
   for who in Exhibitor.all {
     verdict = model.answers.get(who)
     reason: Text? = if verdict is some(:objection) { who.company } else { none }
-    reply = hall.replies.get(at(who.booth))
+    reply = hall.replies.get(named(who.booth))
     expect (reply?.verdict, reply?.reason) == (verdict, reason)
 
     if model.disabled.has(who) { continue }

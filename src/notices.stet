@@ -71,7 +71,7 @@ fn words(notice: Notice, hall: Hall, site_url: Href) -> (Text, Text)? {
   match notice.topic {
     :asked(version) if version != hall.version => none
     :asked(_) => {
-      corners = listed(booths.filter(spot => hall.asks(notice.exhibitor, spot)))
+      corners = listed(booths.filter(booth => hall.asks(notice.exhibitor, booth)))
       text = """
         A revision of {hall.name} would take your corner at {corners}.
         That can't happen without your consent, and any answer to an earlier drawing no longer counts.

@@ -4,6 +4,7 @@
 import calls { Edit, Seen }
 import server/backend { Tx, User }
 import server/private_rows { Private }
+import ../share/booth { Booth }
 import ../share/drawing { Change }
 import ../share/plan { Plan, someone_else, Spot, square_seen_by }
 import ./account
@@ -46,11 +47,11 @@ spec fn halls_look_alike(first: Hall?, second: Hall?, viewer: Text) -> Bool {
     and a.walk_limit == b.walk_limit
     and plans_look_alike(a.plan, b.plan, viewer)
     and a.round_of(viewer) == b.round_of(viewer)
-    and every spot: Spot {
-      is_asked_for(a, viewer, spot) == is_asked_for(b, viewer, spot)
-        and if is_asked_for(a, viewer, spot) {
+    and every booth: Booth {
+      is_asked_for(a, viewer, booth) == is_asked_for(b, viewer, booth)
+        and if is_asked_for(a, viewer, booth) {
           plans_look_alike(a.revision, b.revision, viewer)
-            and a.answers.get(spot) == b.answers.get(spot)
+            and a.answers.get(booth) == b.answers.get(booth)
         }
     }
 }
@@ -126,14 +127,14 @@ pub fn answering_tells_nothing(
     and look_alike(a, b, tx.user_id)
   claim result
 
-  Question { hall_id, spot, .. } = seen.value
+  Question { hall_id, booth, .. } = seen.value
   viewer = copy tx.user_id
   prove has_booth_in(a.halls.row(hall_id), viewer) == has_booth_in(b.halls.row(hall_id), viewer)
   prove if (a.halls.row(hall_id), b.halls.row(hall_id)) is (some(x), some(y))
       and has_booth_in(x, viewer) {
-    is_asked_for(x, viewer, spot) == is_asked_for(y, viewer, spot)
+    is_asked_for(x, viewer, booth) == is_asked_for(y, viewer, booth)
       and x.round_of(viewer) == y.round_of(viewer)
-      and if is_asked_for(x, viewer, spot) { x.answers.get(spot) == y.answers.get(spot) }
+      and if is_asked_for(x, viewer, booth) { x.answers.get(booth) == y.answers.get(booth) }
   }
 
   first = outcome(() => answer(edit a, edit tx, seen, objection))
@@ -199,7 +200,7 @@ pub fn staff_calls_tell_nothing(
 // exhibitor may see, as into a count. These show that each leaves the state looking as it did.
 
 spec fn is_asked_in(db: State, id: Text, viewer: Text) -> Bool {
-  db.halls.row(id) is some(hall) and any spot: Spot { is_asked_for(hall, viewer, spot) }
+  db.halls.row(id) is some(hall) and any booth: Booth { is_asked_for(hall, viewer, booth) }
 }
 
 // Adding a hall, or drawing, sending, discarding or sending back a revision, only shows in a hall
@@ -257,7 +258,7 @@ proof fn same_plan(first: Plan, second: Plan, a: Plan, b: Plan, viewer: Text) {
 proof fn same_request(first: Request, second: Request, a: State, b: State, user: User, id: Text) {
   require is_exhibitor(user) and look_alike(a, b, user.id)
   require asks_truly(first, a, user, id) and asks_truly(second, b, user, id)
-  require first.question.spot == second.question.spot
+  require first.question.booth == second.question.booth
   claim identical(first, second)
 
   prove halls_look_alike(a.halls.row(id), b.halls.row(id), user.id)
@@ -265,8 +266,8 @@ proof fn same_request(first: Request, second: Request, a: State, b: State, user:
   prove first.question == second.question
   prove first.how == second.how
   prove every key: (Text, Text) {
-    history.objection_in(a, user, key, first.question.spot)
-      == history.objection_in(b, user, key, first.question.spot)
+    history.objection_in(a, user, key, first.question.booth)
+      == history.objection_in(b, user, key, first.question.booth)
   }
 
   prove first.reason == second.reason
@@ -290,8 +291,8 @@ proof fn same_hall(first: OwnHall, second: OwnHall, a: State, b: State, user: Us
     prove first.booths == second.booths
     filter_same(
       first.booths,
-      spot => is_asked_for(x, user.id, spot),
-      spot => is_asked_for(y, user.id, spot),
+      booth => is_asked_for(x, user.id, booth),
+      booth => is_asked_for(y, user.id, booth),
     )
     prove first.requests.size == second.requests.size
     prove every i in 0..first.requests.size {
@@ -301,7 +302,7 @@ proof fn same_hall(first: OwnHall, second: OwnHall, a: State, b: State, user: Us
     }
 
     if (first.proposal, second.proposal) is (some(one), some(other)) {
-      prove is_asked_for(x, user.id, first.requests[0].question.spot)
+      prove is_asked_for(x, user.id, first.requests[0].question.booth)
       same_plan(one, other, x.revision, y.revision, user.id)
     }
   }

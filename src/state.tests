@@ -1,5 +1,6 @@
 // These tests break each rule in `State.rules` on purpose. The mutations never do, so nothing else
 // would notice if a rule were weakened or removed.
+import ../share/booth { named }
 import ../share/plan { at, Plan }
 import ./entry { Entry }
 import ./hall { Answer, approved_hall, hall_in_review }
@@ -42,7 +43,7 @@ fn broken_by(role: Role, hall: Hall, make_edit: fn(edit Hall)) -> Text {
 
 fn answered(exhibitor: Str, verdict: hall.Verdict) -> Hall {
   var asking = hall_in_review()
-  asking.answers[at("B3")] = Answer { exhibitor, verdict }
+  asking.answers[named("B3")] = Answer { exhibitor, verdict }
   asking
 }
 
@@ -117,27 +118,27 @@ fn asking_both() -> Hall {
 const own_consent = Answer { exhibitor: "b", verdict: :consent }
 
 test "nobody answers for an exhibitor but that exhibitor" {
-  expect broken_by(:exhibitor, asking_both(), it => it.answers[at("C3")] = own_consent) == ""
+  expect broken_by(:exhibitor, asking_both(), it => it.answers[named("C3")] = own_consent) == ""
 
   forged = Answer { exhibitor: "a", verdict: :consent }
   for hall in [hall_in_review(), answered("a", :objection)] {
-    expect broken_by(each(:exhibitor, :admin), hall, it => it.answers[at("B3")] = forged)
+    expect broken_by(each(:exhibitor, :admin), hall, it => it.answers[named("B3")] = forged)
       .contains("nobody answers")
   }
 }
 
 test "nobody puts their own answer over another's, or gives one that wasn't asked for" {
-  expect broken_by(:exhibitor, asking_both(), it => it.answers[at("B3")] = own_consent)
+  expect broken_by(:exhibitor, asking_both(), it => it.answers[named("B3")] = own_consent)
     .contains("nobody answers")
 
   unsent = Hall { ..asking_both(), is_in_review: false, answers: Map() }
   for hall in [unsent, hall_in_review()] {
-    expect broken_by(:exhibitor, hall, it => it.answers[at("C3")] = own_consent)
+    expect broken_by(:exhibitor, hall, it => it.answers[named("C3")] = own_consent)
       .contains("nobody answers")
   }
 
   var ready_made = Hall("East", 9, Plan.bare(4, 4))
-  ready_made.answers[at("C3")] = own_consent
+  ready_made.answers[named("C3")] = own_consent
   expect broken_rule(State {}, "b", :sales, db => db.halls.put("east", ready_made))
     .contains("nobody answers")
 }
@@ -312,11 +313,11 @@ test "an exhibitor's round counts the reviews that have asked them" {
 
 test "a corner's answers are numbered in order" {
   var consented = asking_both()
-  consented.answers[at("C3")] = own_consent
+  consented.answers[named("C3")] = own_consent
   for (hall, next) in [(asking_both(), 1), (consented, 2)] {
     for number in 0..=3 {
       objection = Answer { exhibitor: "b", verdict: :objection, number }
-      expect broken_by(:exhibitor, hall, it => it.answers[at("C3")] = objection)
+      expect broken_by(:exhibitor, hall, it => it.answers[named("C3")] = objection)
         == if number == next { "" } else { "a corner's answers are numbered in order" }
     }
   }
@@ -338,9 +339,9 @@ test "a hall's history is only added to, and in one's own name" {
 // The same for b's edit that replaces their answer, and adds to the history.
 fn broken_by_answer(was: (hall.Verdict, Int), now: (hall.Verdict, Int)) -> Text {
   var before = asking_both(), after = asking_both()
-  before.answers[at("C3")] = Answer { exhibitor: "b", verdict: was.0, number: was.1 }
-  after.answers[at("C3")] = Answer { exhibitor: "b", verdict: now.0, number: now.1 }
-  entry = Entry { at: Moment.epoch(), revision: 2, event: :consented(at("C3")) }
+  before.answers[named("C3")] = Answer { exhibitor: "b", verdict: was.0, number: was.1 }
+  after.answers[named("C3")] = Answer { exhibitor: "b", verdict: now.0, number: now.1 }
+  entry = Entry { at: Moment.epoch(), revision: 2, event: :consented(named("C3")) }
   broken_rule(with_hall(before), "b", :exhibitor, db => {
     db.halls.put("east", after)
     db.history.put(("east", "1"), Private("b", entry))

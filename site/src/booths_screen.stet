@@ -35,7 +35,7 @@ fn either(yes: Str, no: Str) -> List<FilterOption> {
 }
 
 fn rows(survey: Survey) -> List<BoothRow> {
-  survey.plan.booths().filter_map(spot => survey.tile(spot)).map(tile => BoothRow {
+  survey.plan.booths().filter_map(it => survey.tile(it.top_left())).map(tile => BoothRow {
     booth: tile.spot.label(),
     exhibitor: tile.holder(),
     is_corner: tile.is_corner,

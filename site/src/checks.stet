@@ -1,5 +1,6 @@
 // The two checks that a revision has to pass. They follow the drawing, whether it's saved or not.
 import icons { Icon }
+import ../../share/booth { Booth }
 import ../../share/corners { How }
 import ../../share/plan { Plan, Spot }
 import ../../share/walks
@@ -36,8 +37,8 @@ pub view WalkCheck(survey: Survey, on.pick: Spot) {
         "Nobody can override this."
       </p>
       <div class="row chips">
-        for spot in @failing[..min(@failing.size, most_chips)] key spot {
-          <SpotButton spot={spot} on.click={on.pick(spot)}/>
+        for booth in @failing[..min(@failing.size, most_chips)] key booth {
+          <BoothButton booth={booth} on.click={on.pick(booth.top_left())}/>
         }
         if @failing.size > most_chips {
           <span class="muted">"and {@failing.size - most_chips} more"</span>
@@ -50,7 +51,7 @@ pub view WalkCheck(survey: Survey, on.pick: Spot) {
 // `is_asking` is false for a draft, and for unsaved changes, since saving cancels the replies.
 pub view CornerCheck(hall: Detail, drawing: Plan, is_asking: Bool, on.pick: Spot) {
   live losses = corners.losses(hall.plan, drawing)
-  live replies = if is_asking { hall.replies } else { Map<Spot, Reply>() }
+  live replies = if is_asking { hall.replies } else { Map<Booth, Reply>() }
   live consents = @replies.count((_, reply) => reply.verdict is :consent)
   live outcome: Outcome = if @consents == @losses.size {
     :passed
@@ -71,14 +72,14 @@ pub view CornerCheck(hall: Detail, drawing: Plan, is_asking: Bool, on.pick: Spot
       </p>
     }
     <ul class="losses">
-      for spot, loss in @losses key spot {
+      for booth, loss in @losses key booth {
         <li>
-          <SpotButton spot={spot} on.click={on.pick(spot)}/>
+          <BoothButton booth={booth} on.click={on.pick(booth.top_left())}/>
           <div>
             <b>{hall.names.get(loss.exhibitor) else ""}</b>
             <small class="muted">{how_words(loss.how)}</small>
           </div>
-          if is_asking { <ReplyWords reply={@replies.get(spot)}/> }
+          if is_asking { <ReplyWords reply={@replies.get(booth)}/> }
         </li>
       }
     </ul>
@@ -101,6 +102,6 @@ table how_words(how: How) -> Str {
   :reassigned => "Given to another"
 }
 
-view SpotButton(spot: Spot, ...button) {
-  <button class="small spot" aria-label="Show {spot.label()}" ...>{spot.label()}</button>
+view BoothButton(booth: Booth, ...button) {
+  <button class="small spot" aria-label="Show {booth.label()}" ...>{booth.label()}</button>
 }

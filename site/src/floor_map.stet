@@ -1,6 +1,7 @@
 // A plan as a grid, where people pick a square to see its walk, and where sales staff draw.
 import icons { Icon }
 import page
+import ../../share/booth { Booth }
 import ../../share/plan { column_letter, Spot }
 import ./survey { initials, Survey, Tile }
 import ./thumbnail { class_of }
@@ -12,7 +13,7 @@ pub view FloorMap(
   label: Str,
   edit selected: Spot?,
   changed: [Spot] = [],
-  losing: [Spot] = [],
+  losing: [Booth] = [],
   is_drawing: Bool = false,
   on.press: Spot,
   on.sweep: Spot,
@@ -86,7 +87,7 @@ pub view FloorMap(
                   tile={tile}
                   is_selected={@selected == some(tile.spot)}
                   is_changed={changed.has(tile.spot)}
-                  is_losing={losing.has(tile.spot)}
+                  is_losing={losing.any(booth => booth.has(tile.spot))}
                   on.pointerdown={if event.button == 0 { press(tile.spot) }}
                   // With this the cell keeps the pointer, even when a drag leaves the grid.
                   on.pointermove={}

@@ -47,8 +47,8 @@ fn words(event: Event) -> Text {
     :sent(0) => "sent the revision for review"
     :sent(asked) =>
       "sent the revision for review, asking for {asked.with_noun("corner", "corners")}"
-    :consented(spot) => "consented to lose the corner at {spot.label()}"
-    :objected(spot, _) => "objected to losing the corner at {spot.label()}"
+    :consented(booth) => "consented to lose the corner at {booth.label()}"
+    :objected(booth, _) => "objected to losing the corner at {booth.label()}"
     :sent_back(_) => "sent the revision back"
     :approved => "approved the revision"
     :ended_by_disabling(name) => "disabled {name}, who had consented, which ended the review"

@@ -3,6 +3,7 @@ import calls
 import icons { Icon }
 import widgets/dialog
 import widgets/tabs
+import ../../share/booth { Booth }
 import ../../share/corners { How }
 import ../../share/drawing
 import ../../share/plan { Plan, Spot }
@@ -31,7 +32,7 @@ view OwnHallScreen(id: Text) at "/booths/{id}" in Shell {
       <p>{booth_words(@hall)}</p>
     </hgroup>
   </header>
-  for spot in @hall.booths key spot { <BoothRequest hall={@hall} spot={spot}/> }
+  for booth in @hall.booths key booth { <BoothRequest hall={@hall} booth={booth}/> }
   if @hall.proposal is some(proposal) {
     <div class="stack">
       <tabs.Tabs
@@ -59,8 +60,8 @@ view OwnHallScreen(id: Text) at "/booths/{id}" in Shell {
 view OwnMap(hall: OwnHall, proposal: Plan?) {
   live names = Map.of([hall.exhibitor_id], id => (id, hall.exhibitor_name))
   live survey = Survey(proposal else hall.plan, hall.walk_limit, @names)
-  live asked = hall.requests.map(request => request.question.spot)
-  var selected: Spot? = (@asked + hall.booths).first()
+  live asked = hall.requests.map(request => request.question.booth)
+  var selected: Spot? = (@asked + hall.booths).first()?.top_left()
 
   <div class="workspace">
     <div class="stack">
@@ -79,16 +80,16 @@ view OwnMap(hall: OwnHall, proposal: Plan?) {
 
 // This view stays while the booth isn't asked for. So it notices when one review's question takes
 // the place of another's, and keeps an objection that's being typed.
-view BoothRequest(hall: OwnHall, spot: Spot) {
-  live request = hall.requests.first_where(it => it.question.spot == spot)
-  live unasked = Question { hall_id: hall.id, round: 0, spot, answers_given: 0, verdict: none }
+view BoothRequest(hall: OwnHall, booth: Booth) {
+  live request = hall.requests.first_where(it => it.question.booth == booth)
+  live unasked = Question { hall_id: hall.id, round: 0, booth, answers_given: 0, verdict: none }
   live decision = calls.deciding_on(@request?.question else @unasked)
   var is_objecting = false
 
   fn consent(how: How) {
     detail = "{consequence(how)} You can change your mind until the fire officer approves."
     if await dialog.confirm(
-      "Give up your corner at {spot.label()}?",
+      "Give up your corner at {booth.label()}?",
       detail: detail,
       accept: "Give it up",
     ) {
@@ -99,12 +100,12 @@ view BoothRequest(hall: OwnHall, spot: Spot) {
   if @request is some(request) and hall.proposal is some(proposal) {
     <RequestCard hall={hall} proposal={proposal} request={request}>
       if request.question.verdict is not some(:objection) {
-        <button aria-label="Object for {spot.label()}" on.click={@is_objecting = true}>
+        <button aria-label="Object for {booth.label()}" on.click={@is_objecting = true}>
           "Object"
         </button>
       }
       if request.question.verdict is not some(:consent) {
-        <button aria-label="Consent for {spot.label()}" on.click={await consent(request.how)}>
+        <button aria-label="Consent for {booth.label()}" on.click={await consent(request.how)}>
           "Consent"
         </button>
       }
@@ -112,7 +113,7 @@ view BoothRequest(hall: OwnHall, spot: Spot) {
   }
   if @is_objecting {
     <ReasonDialog
-      title="Object to losing {spot.label()}?"
+      title="Object to losing {booth.label()}?"
       hint="The center's staff will see this, and other exhibitors won't."
       accept="Send objection"
       on.send={await Server.booths.object(@decision.seen, value)}
@@ -122,17 +123,17 @@ view BoothRequest(hall: OwnHall, spot: Spot) {
 }
 
 view RequestCard(hall: OwnHall, proposal: Plan, request: Request, children: view()) {
-  live spot = request.question.spot
+  live booth = request.question.booth
   live verdict = request.question.verdict
 
   <article class="card request" class.unanswered={@verdict is none}>
     <div class="row close-ups">
-      <CloseUp plan={hall.plan} middle={@spot} caption="Now"/>
+      <CloseUp plan={hall.plan} middle={@booth.top_left()} caption="Now"/>
       <Icon name={icons.arrow_right} class="muted"/>
-      <CloseUp plan={proposal} middle={@spot} caption="Proposed"/>
+      <CloseUp plan={proposal} middle={@booth.top_left()} caption="Proposed"/>
     </div>
     <div class="stack">
-      <h2>"Sales is asking for your corner at {@spot.label()}"</h2>
+      <h2>"Sales is asking for your corner at {@booth.label()}"</h2>
       <p>{consequence(request.how)} " " {what_is_left(hall, proposal)}</p>
       <div role="status">
         match @verdict {
@@ -162,15 +163,15 @@ table consequence(how: How) -> Str {
 // more so.
 fn what_is_left(hall: OwnHall, proposal: Plan) -> Text {
   left = proposal.booths_of(hall.exhibitor_id)
-  gained = left.filter(spot => not hall.booths.has(spot))
+  gained = left.filter(booth => not hall.booths.has(booth))
   if left.is_empty() { return "You would have no booth in this hall." }
   if gained.is_empty() { "" } else { offer(proposal, gained) }
 }
 
 // Only a corner is promised, so they have to know which of the new booths are.
-fn offer(proposal: Plan, booths: [Spot]) -> Text {
-  promised = booths.filter(spot => corners.is_corner(proposal, spot))
-  others = booths.filter(spot => not promised.has(spot))
+fn offer(proposal: Plan, booths: [Booth]) -> Text {
+  promised = booths.filter(booth => corners.is_corner(proposal, booth))
+  others = booths.filter(booth => not promised.has(booth))
   var words: Text = "You would be given {plan.all_listed(booths)}."
   if not promised.is_empty() {
     words += " {plan.all_listed(promised)} would be {corner_noun(promised.size)}."

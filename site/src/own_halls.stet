@@ -46,7 +46,7 @@ view OwnHallCard(hall: OwnHall) {
 pub fn booth_words(hall: OwnHall) -> Text {
   hall.booths
     .map(
-      spot => "{if corners.is_corner(hall.plan, spot) { "Corner booth" } else { "Booth" }} {spot.label()}"
+      booth => "{if corners.is_corner(hall.plan, booth) { "Corner booth" } else { "Booth" }} {booth.label()}"
     )
     .join(" · ")
 }

@@ -30,13 +30,10 @@ fn Sketch.put_back(edit self, saved: Plan, spot: Spot) {
 // exhibitor, or gets back the one that it was saved with.
 pub fn Sketch.paint(edit self, saved: Plan, from: Spot, to: Spot, square: Square) {
   new_booths = Set.of(@unsaved(saved).filter(it => it.now.is_booth()).map(it => it.spot))
-  for row in min(from.row, to.row)..=max(from.row, to.row) {
-    for column in min(from.column, to.column)..=max(from.column, to.column) {
-      spot = Spot { column, row }
-      if square.is_booth() and new_booths.has(spot) { continue }
-      is_restored = square.is_booth() and saved.has_booth(spot)
-      if is_restored { @put_back(saved, spot) } else { @set(saved, spot, square) }
-    }
+  for spot in plan.rectangle(from, to) {
+    if square.is_booth() and new_booths.has(spot) { continue }
+    is_restored = square.is_booth() and saved.has_booth(spot)
+    if is_restored { @put_back(saved, spot) } else { @set(saved, spot, square) }
   }
 }
 

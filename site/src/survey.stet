@@ -31,7 +31,7 @@ pub fn Survey.tile(self, spot: Spot) -> Tile? {
     square,
     exhibitor: if square is :assigned_booth(id) { @names.get(id) } else { none },
     walk,
-    is_corner: corners.is_corner(@plan, spot),
+    is_corner: @plan.booth_at(spot) is some(booth) and corners.is_corner(@plan, booth),
     is_out_of_reach: match square {
       :free_booth | :assigned_booth(_) => not walks.is_within(walk, @limit)
       :aisle => not walks.is_within(walk, @limit - 1)

@@ -1,4 +1,5 @@
 // The changes that need nobody's consent, but that are easy to miss on the map and matter a lot.
+import ../../share/booth { Booth }
 import ../../share/corners
 import ../../share/drawing
 import ../../share/plan { all_listed, Plan, Spot }
@@ -15,7 +16,8 @@ fn notable_changes(before: Plan, after: Plan, names: Map<Text, Text>) -> List<Te
   if not cleared.is_empty() { notes.push("Removes {named("pillar", cleared)}.") }
 
   for change in changes {
-    if change.was is :assigned_booth(id) and not corners.is_corner(before, change.spot) {
+    if change.was is :assigned_booth(id)
+        and not corners.is_corner(before, Booth.single(change.spot)) {
       notes.push("{names.get(id) else ""} loses {change.spot.label()}, which isn't a corner.")
     }
   }
