@@ -1,5 +1,6 @@
 // Changes to a plan, a square at a time. Each says what the square was, so that two people can draw
 // in one hall at once, and neither can paint over the other's work without having seen it.
+import ./booth { Booth }
 import ./plan { Plan, Spot, Square }
 
 pub data Change { spot: Spot, was: Square, now: Square }
@@ -7,6 +8,16 @@ pub data Change { spot: Spot, was: Square, now: Square }
 // Someone else has made this square something other than what the change began from, or wants.
 pub fn Change.clashes_with(self, plan: Plan) -> Bool {
   plan.at(@spot) != some(@was) and plan.at(@spot) != some(@now)
+}
+
+// What to call the squares that these change. Each goes by the joined booth that it's part of in
+// `plan`, or else that it was or would be part of, and each booth is given once.
+pub fn places(changes: [Change], plan: Plan) -> List<Booth> {
+  Set.of(changes.map(change => match (plan.at(change.spot), change.was, change.now) {
+    (some(:joined_booth(booth, _)), _, _) => booth
+    (_, :joined_booth(booth, _), _) | (_, _, :joined_booth(booth, _)) => booth
+    else => Booth.single(change.spot)
+  })).keys()
 }
 
 // A change beyond the walls is left out.

@@ -78,13 +78,33 @@ pub fn rectangle(a: Spot, b: Spot) -> List<Spot> {
   spots
 }
 
-// A booth that has been assigned holds its exhibitor's account id.
-pub type Square = aisle | pillar | exit | free_booth | assigned_booth(exhibitor: Text)
+// A booth that has been assigned holds its exhibitor's account id. `free_booth` and
+// `assigned_booth` are booths of one square. Each square of a larger one holds the same
+// `joined_booth`, so any change to that booth is a change to all of its squares.
+pub type Square =
+  | aisle
+  | pillar
+  | exit
+  | free_booth
+  | assigned_booth(exhibitor: Text)
+  | joined_booth(booth: Booth, exhibitor: Text?)
 
-pub fn Square.is_booth(self) -> Bool { self is :free_booth | :assigned_booth(_) }
+// What each square of this booth holds.
+pub fn Square.of_booth(booth: Booth, exhibitor: Text?) -> Square {
+  if not booth.is_single() { return :joined_booth(booth, exhibitor) }
+  if exhibitor is some(id) { :assigned_booth(id) } else { :free_booth }
+}
+
+pub fn Square.is_booth(self) -> Bool {
+  self is :free_booth | :assigned_booth(_) | :joined_booth(_, _)
+}
 
 pub fn Square.exhibitor(self) -> Text? {
-  if self is :assigned_booth(exhibitor) { exhibitor } else { none }
+  match self {
+    :assigned_booth(exhibitor) => exhibitor
+    :joined_booth(_, exhibitor) => exhibitor
+    :aisle | :pillar | :exit | :free_booth => none
+  }
 }
 
 // The squares are in reading order.
@@ -133,7 +153,11 @@ pub fn Plan.exhibitor_at(self, spot: Spot) -> Text? { try @at(spot).map(it => it
 
 // The booth that this square is part of.
 pub fn Plan.booth_at(self, spot: Spot) -> Booth? {
-  if @has_booth(spot) { Booth.single(spot) } else { none }
+  match try @at(spot) {
+    :free_booth | :assigned_booth(_) => Booth.single(spot)
+    :joined_booth(booth, _) => booth
+    :aisle | :pillar | :exit => none
+  }
 }
 
 // The plan has a booth of just this shape, in just this place.
@@ -157,8 +181,52 @@ pub fn Plan.booths_of(self, exhibitor: Str) -> List<Booth> {
   @booths().filter(booth => @exhibitor_of(booth) == exhibitor)
 }
 
-// An exhibitor is listed once for each booth that they have.
+// An exhibitor is listed once for each square that they have.
 pub fn Plan.exhibitors(self) -> List<Text> { @squares.values().filter_map(it => it.exhibitor()) }
+
+// The square isn't a piece of a joined booth whose other squares have become something else.
+pub spec fn is_whole_at(plan: Plan, spot: Spot) -> Bool {
+  some(:joined_booth(booth, exhibitor)) = plan.squares.get(spot) else return true
+  booth.has(spot) and not booth.is_single() and every other: Spot {
+    if booth.has(other) {
+      plan.squares.get(other) == some(:joined_booth(booth, exhibitor))
+    }
+  }
+}
+
+pub spec fn is_whole(plan: Plan) -> Bool {
+  every spot: Spot { is_whole_at(plan, spot) }
+}
+
+// The squares that are left of booths which aren't whole, in reading order.
+pub fn Plan.torn_spots(self) -> List<Spot> {
+  claim every spot: Spot { result.has(spot) == not is_whole_at(self, spot) }
+  claim result.is_empty() == is_whole(self)
+
+  // Each booth is gone over once, and not once for each of its squares.
+  joined = Set.of(@squares.values().filter(square => square is :joined_booth(_, _)))
+  torn = Set.of(joined.keys().filter(square => not @is_filled_with(square)))
+  @squares.keys().filter(spot => {
+    @at(spot) is some(square)
+      and square is :joined_booth(booth, _)
+      and (torn.has(square) or booth.is_single() or not booth.has(spot))
+  })
+}
+
+fn Plan.is_filled_with(self, square: Square) -> Bool {
+  square is :joined_booth(booth, _) and booth.spots().all(spot => @at(spot) == some(square))
+}
+
+// The ticket's words: each booth is one whole rectangle that overlaps no other, and is either all
+// free or all one exhibitor's.
+pub proof fn booths_are_whole(plan: Plan, booth: Booth, other: Booth, spot: Spot) {
+  require is_whole(plan)
+  claim (plan.booth_at(spot) == booth) == (plan.has(booth) and booth.has(spot))
+  claim if plan.has(booth) and booth.has(spot) {
+    plan.exhibitor_at(spot) == plan.exhibitor_of(booth)
+      and if plan.has(other) and other.has(spot) { other == booth }
+  }
+}
 
 // Stands for any exhibitor but the one who is looking. No account has this id.
 pub const someone_else = "?"
@@ -166,6 +234,7 @@ pub const someone_else = "?"
 pub spec fn square_seen_by(plan: Plan, spot: Spot, viewer: Text) -> Square? {
   match plan.squares.get(spot) {
     some(:assigned_booth(id)) if id != viewer => some(:assigned_booth(someone_else))
+    some(:joined_booth(booth, some(id))) if id != viewer => some(:joined_booth(booth, someone_else))
     square => square
   }
 }
@@ -181,15 +250,18 @@ pub spec fn Plan.shows(self, plan: Plan, viewer: Text) -> Bool {
 // The same plan, without a sign of who has any booth but the viewer's own.
 pub fn Plan.as_seen_by(self, viewer: Str) -> Plan {
   claim every _, square in result.squares {
-    if square is :assigned_booth(id) { id == viewer or id == someone_else }
+    if square.exhibitor() is some(id) { id == viewer or id == someone_else }
   }
 
   claim result.shows(self, viewer)
 
   var squares = Map<Spot, Square>()
   for spot, square in @squares {
-    is_anothers = square is :assigned_booth(id) and id != viewer
-    squares[spot] = if is_anothers { :assigned_booth(someone_else) } else { square }
+    squares[spot] = match square {
+      :assigned_booth(id) if id != viewer => :assigned_booth(someone_else)
+      :joined_booth(booth, some(id)) if id != viewer => :joined_booth(booth, someone_else)
+      else => square
+    }
   }
 
   Plan { columns: @columns, rows: @rows, squares }

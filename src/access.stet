@@ -75,7 +75,7 @@ fn ask_keeper(duty: Duty, verb: Str) -> calls.CallError {
 fn exhibits_in(hall: Hall, user_id: Str) -> Bool {
   claim result == has_booth_in(hall, user_id)
 
-  not hall.plan.booths_of(user_id).is_empty()
+  hall.plan.exhibitors().has(user_id)
 }
 
 pub fn halls_of_exhibitor(db: State, user_id: Str) -> List<(Text, Hall)> {

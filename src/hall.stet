@@ -5,7 +5,7 @@ import server/members { Members }
 import ../share/booth { Booth }
 import ../share/corners { holds_corner }
 import ../share/drawing { Change }
-import ../share/plan { listed, Plan, Spot }
+import ../share/plan { is_whole, listed, Plan, Spot }
 import ../share/status { Status }
 import ../share/walks
 
@@ -61,9 +61,7 @@ pub fn Hall.exhibitors(self) -> List<Text> { @plan.exhibitors() + @revision.exhi
 
 // Only the plan in force counts.
 pub spec fn has_booth_in(saved: Hall?, exhibitor: Text) -> Bool {
-  saved is some(hall) and any spot: Spot {
-    hall.plan.squares.get(spot) == some(:assigned_booth(exhibitor))
-  }
+  saved is some(hall) and any spot: Spot { hall.plan.exhibitor_at(spot) == exhibitor }
 }
 
 pub fn Hall.losses(self) -> Map<Booth, corners.Loss> { corners.losses(@plan, @revision) }
@@ -160,11 +158,13 @@ pub fn Hall.status(self) -> Status {
 pub fn Hall.draw(edit self, changes: [Change]) {
   claim @revision == old @revision or (@answers.is_empty() and not @is_in_review)
 
-  // Nobody paints over a square that has become something else since they saw it.
-  claim succeeds == every change in changes {
-    old @revision.squares.get(change.spot) is some(square)
-      and (square == change.was or square == change.now)
-  }
+  // Nobody paints over a square that has become something else since they saw it, or over only
+  // part of a booth.
+  claim succeeds
+    == (is_whole(drawing.applied(old @revision, changes)) and every change in changes {
+      old @revision.squares.get(change.spot) is some(square)
+        and (square == change.was or square == change.now)
+    })
 
   claim if succeeds { @revision == drawing.applied(old @revision, changes) }
 
@@ -172,12 +172,18 @@ pub fn Hall.draw(edit self, changes: [Change]) {
     fail calls.invalid("That square is outside the hall.")
   }
 
-  clashes = changes.filter(change => change.clashes_with(@revision)).map(change => change.spot)
-  if not clashes.is_empty() {
-    fail calls.invalid("Someone else has just changed {listed(clashes)}. Nothing was saved.")
+  clashing = changes.filter(change => change.clashes_with(@revision))
+  if not clashing.is_empty() {
+    places = drawing.places(clashing, @revision)
+    fail calls.invalid("Someone else has just changed {listed(places)}. Nothing was saved.")
   }
 
   drawn = drawing.applied(@revision, changes)
+  if drawn.torn_spots().first() is some(spot) {
+    booth = drawn.booth_at(spot) else panic("only a booth can be torn")
+    fail calls.invalid("That would leave only part of {booth.label()}. Nothing was saved.")
+  }
+
   if drawn == @revision { return }
   @revision = drawn
   @return_to_draft()

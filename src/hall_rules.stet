@@ -3,7 +3,7 @@
 import server/members { Members }
 import ../share/booth { Booth }
 import ../share/corners { holds_corner }
-import ../share/plan { Plan }
+import ../share/plan { is_whole, Plan }
 import ./hall { Hall, is_asked_for, keeps_promise, max_answers }
 import ./roles { may, Role }
 
@@ -81,6 +81,13 @@ pub fn keeps_answers(before: Hall?, after: Hall?, role: Role) -> Bool {
   (some(was), some(now)) = (before, after) else return true
   is_review_ended = role is not :exhibitor and not now.is_in_review and now.answers.is_empty()
   is_review_ended or was.answers.all((booth, _) => now.answers.has(booth))
+}
+
+pub fn has_whole_booths(saved: Hall?) -> Bool {
+  claim result == if saved is some(it) { is_whole(it.plan) and is_whole(it.revision) } else { true }
+
+  hall = saved else return true
+  hall.plan.torn_spots().is_empty() and hall.revision.torn_spots().is_empty()
 }
 
 // No answer outlasts its review, or stands on another's corner.

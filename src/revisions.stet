@@ -37,12 +37,15 @@ export mutation save(
 }
 
 // A booth can always go back to whoever has it in the approved plan, even if they've since been
-// disabled. Otherwise a slip of the pen could take a corner that nobody can consent to lose.
+// disabled. Otherwise a slip of the pen could take a corner that nobody can consent to lose. Nor is
+// it an assignment to join or split what they already have.
 fn check_exhibitor(tx: Tx, hall: Hall, change: Change) {
   id = change.now.exhibitor() else return
   if hall.plan.exhibitor_at(change.spot) == id { return }
+  if hall.revision.exhibitor_at(change.spot) == id { return }
   if tx.members.get(id) is some(member) and can_be_assigned(member) { return }
-  fail calls.invalid("Booth {change.spot.label()} can only be assigned to an active exhibitor.")
+  label = if change.now is :joined_booth(booth, _) { booth.label() } else { change.spot.label() }
+  fail calls.invalid("Booth {label} can only be assigned to an active exhibitor.")
 }
 
 pub fn can_be_assigned(member: members.Member) -> Bool {

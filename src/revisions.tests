@@ -1,10 +1,10 @@
 import tasks
 import server/scenarios { kill, start }
-import ../share/plan { at, Square }
+import ../share/plan { at, labels, Square }
 import ./account { signed_in }
 import ./main { play }
 import ./people { invited }
-import ./show { approved_show, drafted_show, show_in_review }
+import ./show { approved_show, drafted_show, north_show, show_in_review }
 
 with scenarios
 
@@ -128,5 +128,64 @@ test "a disabled exhibitor can be given back their own booth" {
     show.paint("D3", :aisle)
     show.paint("D3", :assigned_booth(show.bolt_id))
     expect show.hall().status is :settled
+  })
+}
+
+test "a save that would leave part of a booth is refused, whatever the page allows" {
+  play(() => {
+    show = north_show()
+    show.place("C3–E5", show.acme_id)
+    before = show.hall()
+    for changes in [
+      [show.change("D4", :aisle)].list(),
+      show.placing("E5–F6"),
+      show.placing("C3–E5", show.bolt_id)[1..].list(),
+    ] {
+      expect show.save(changes) fails e
+        and e.message == "That would leave only part of C3–E5. Nothing was saved."
+    }
+
+    kill()
+    start([])
+    expect show.hall() == before
+  })
+}
+
+test "of several people who save overlapping booths at once, one gets theirs, whole" {
+  play(() => {
+    show = north_show()
+    staff = ["ann", "bo", "cy"].map(name => invited(name, :sales).0)
+    wanted = ["C3–D4", "D4–E5", "B4–G4"]
+    saves = wanted.map(label => Server.revisions.save(show.hall_id, show.placing(label), false))
+    simulate(only: [], () => {
+      worked = tasks.map_index(3, i => staff[i].post_call(saves[i]).status() == 200)
+      winner = wanted[worked.find(true) else panic("nobody's was saved")]
+      expect worked.count(it => it) == 1
+      expect show.hall().revision == plan.north(["{winner} o"])
+      expect show.sam.send(saves[worked.find(false) else never]) fails e
+        and e.message == "Someone else has just changed {winner}. Nothing was saved."
+    })
+  })
+}
+
+test "a disabled exhibitor's booth can be split and joined, and can't be given more squares" {
+  play(() => {
+    show = north_show()
+    show.place("C3–D3", show.acme_id)
+    show.disable(show.acme_id)
+    show.split("C3–D3")
+    expect labels(show.hall().revision.booths_of(show.acme_id)) == ["C3", "D3"]
+    show.place("C3–D3", show.acme_id)
+    expect show.place("C3–E3", show.acme_id) fails e
+      and e.message == "Booth C3–E3 can only be assigned to an active exhibitor."
+  })
+}
+
+test "whoever has only a joined booth stays an exhibitor" {
+  play(() => {
+    show = north_show()
+    show.place("C3–D3", show.acme_id)
+    expect signed_in("admin").send(Server.people.set_role(show.acme_id, :sales)) fails e
+      and e.message.starts_with("They have a booth")
   })
 }

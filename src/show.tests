@@ -1,6 +1,7 @@
 // The people and the hall that most scenes begin with.
 import calls { Seen }
 import server/scenarios { TestClient }
+import ../share/booth { named }
 import ../share/drawing { Change }
 import ../share/plan { at, Plan, Square }
 import ./account { signed_in }
@@ -66,8 +67,24 @@ pub fn Show.change(self, label: Str, now: Square) -> Change {
 }
 
 // Sam changes one square, and saves it.
-pub fn Show.paint(self, label: Str, now: Square) {
-  @sam.send(Server.revisions.save(@hall_id, [@change(label, now)], true))
+pub fn Show.paint(self, label: Str, now: Square) { @save([@change(label, now)]) }
+
+// What puts this booth in place of whatever its squares are.
+pub fn Show.placing(self, label: Str, exhibitor: Text? = none) -> List<Change> {
+  revision = @hall().revision
+  drawing.differences(revision, plan.redrawn(revision, ["{label} {exhibitor else "o"}"]))
+}
+
+pub fn Show.save(self, changes: [Change]) {
+  @sam.send(Server.revisions.save(@hall_id, changes, true))
+}
+
+pub fn Show.place(self, label: Str, exhibitor: Text? = none) { @save(@placing(label, exhibitor)) }
+
+// Sam splits the booth, and saves that.
+pub fn Show.split(self, label: Str) {
+  exhibitor = @hall().revision.exhibitor_of(named(label))
+  @save(named(label).spots().flat_map(spot => @placing(spot.label(), exhibitor)))
 }
 
 // The revision as it is now, for a decision.
@@ -130,6 +147,15 @@ pub fn Show.with_squeeze(self, name: Str = "West") -> Show {
   for label in ["B3", "D3", "D5", "F5"] { west.paint(label, :free_booth) }
   west.send()
   west
+}
+
+// A hall that's 8 by 8 and allows 12 squares. It's all aisle but for an exit at A1.
+pub fn north_show() -> Show {
+  people = show_without_hall()
+  wanted = NewHall { name: "North", columns: 8, rows: 8, walk_limit: 12, layout: :bare }
+  show = Show { ..people, hall_id: people.sam.send(Server.halls.add(wanted)) }
+  show.paint("A1", :exit)
+  show
 }
 
 // Signs in again as the people of a show that's already on the server.

@@ -275,5 +275,13 @@ pub State is saved_state.Stored {
 
     kept_questions = checks.keeps_rule("every answer is from someone who is being asked", are_asked)
     proved require kept_questions
+
+    // This lets off a row that was already wrong in the same way.
+    are_whole = after.halls.all_changes(before.halls, (_, was, now) => {
+      hall_rules.has_whole_booths(now) or not hall_rules.has_whole_booths(was)
+    })
+
+    kept_booths = checks.keeps_rule("every booth is one whole rectangle", are_whole)
+    proved require kept_booths
   }
 }

@@ -209,6 +209,16 @@ test "every booth in an approved plan is within reach of an exit" {
   expect broken_by(:fire_officer, too_far, force_approval).contains("within reach")
 }
 
+test "every booth is one whole rectangle" {
+  for (exhibitor, broken) in [("a", ""), ("b", "every booth is one whole rectangle")] {
+    expect broken == broken_by(:sales, approved_hall(), hall => {
+      hall.revision.squares[at("B3")] = :joined_booth(named("B3–C3"), "a")
+      hall.revision.squares[at("C3")] = :joined_booth(named("B3–C3"), exhibitor)
+      hall.version += 1
+    })
+  }
+}
+
 test "only sales staff and admins draw" {
   east = Hall("East", 9, Plan.bare(4, 4))
   expect broken_rule(State {}, "b", each(:sales, :admin), db => db.halls.put("east", east)) == ""

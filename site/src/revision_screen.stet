@@ -129,6 +129,8 @@ fn described(square: Square, names: Map<Text, Text>) -> Text {
     :exit => "an exit"
     :free_booth => "a free booth"
     :assigned_booth(id) => "the booth of {names.get(id) else ""}"
+    :joined_booth(booth, none) => "{booth.label()}, a free booth"
+    :joined_booth(booth, some(id)) => "{booth.label()}, the booth of {names.get(id) else ""}"
   }
 }
 

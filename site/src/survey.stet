@@ -29,11 +29,11 @@ pub fn Survey.tile(self, spot: Spot) -> Tile? {
   Tile {
     spot,
     square,
-    exhibitor: if square is :assigned_booth(id) { @names.get(id) } else { none },
+    exhibitor: if square.exhibitor() is some(id) { @names.get(id) } else { none },
     walk,
     is_corner: @plan.booth_at(spot) is some(booth) and corners.is_corner(@plan, booth),
     is_out_of_reach: match square {
-      :free_booth | :assigned_booth(_) => not walks.is_within(walk, @limit)
+      :free_booth | :assigned_booth(_) | :joined_booth(_, _) => not walks.is_within(walk, @limit)
       :aisle => not walks.is_within(walk, @limit - 1)
       :pillar | :exit => false
     },
@@ -54,12 +54,16 @@ pub fn Tile.title(self) -> Text {
     :aisle => "Aisle"
     :pillar => "Pillar"
     :exit => "Exit"
-    :free_booth | :assigned_booth(_) => if @is_corner { "Corner booth" } else { "Booth" }
+    :free_booth | :assigned_booth(_) | :joined_booth(_, _) => if @is_corner {
+      "Corner booth"
+    } else {
+      "Booth"
+    }
   }
 }
 
 pub fn Tile.holder(self) -> Text {
-  if @square is :free_booth { "Not assigned" } else { @exhibitor else "Another exhibitor" }
+  if @square.exhibitor() is none { "Not assigned" } else { @exhibitor else "Another exhibitor" }
 }
 
 pub fn Tile.walk_words(self) -> Text {

@@ -43,7 +43,11 @@ pub fn class_of(square: Square) -> Literal {
     :aisle => "aisle"
     :pillar => "pillar"
     :exit => "exit"
-    :free_booth => "free"
-    :assigned_booth(id) => if id == someone_else { "taken" } else { "assigned" }
+    :free_booth | :joined_booth(_, none) => "free"
+    :assigned_booth(id) | :joined_booth(_, some(id)) => if id == someone_else {
+      "taken"
+    } else {
+      "assigned"
+    }
   }
 }
