@@ -2,24 +2,28 @@
 import ./booth { Booth }
 import ./plan { are_beside, Plan, Spot }
 
-// Whether someone who stands at `spot` can be on an exit after at most this many steps, each of
-// which is onto an aisle or an exit.
+// A step is onto an aisle or an exit, or within one booth. So nobody walks through another booth.
+pub spec fn may_step(plan: Plan, from: Spot, to: Spot) -> Bool {
+  are_beside(from, to)
+    and (plan.squares.get(to) is some(:aisle | :exit)
+      or (plan.squares.get(to) is some(:joined_booth(booth, _)) and plan.booth_at(from) == booth))
+}
+
+// Whether someone who stands at `spot` can be on an exit after at most this many steps.
 pub spec fn reaches_exit(plan: Plan, spot: Spot, steps: Int) -> Bool {
   decreases steps
 
   if steps < 0 { return false }
   if plan.squares.get(spot) is some(:exit) { return true }
   steps > 0 and any next: Spot {
-    are_beside(spot, next)
-      and plan.squares.get(next) is some(:aisle | :exit)
-      and reaches_exit(plan, next, steps - 1)
+    may_step(plan, spot, next) and reaches_exit(plan, next, steps - 1)
   }
 }
 
-// The brief's rule: every booth reaches an exit along aisles, within the allowed number of squares.
+// The ticket's rule: from every square of every booth, an exit is within the allowed walk.
 pub spec fn is_safe(plan: Plan, limit: Int) -> Bool {
   every spot, square in plan.squares {
-    if square is :free_booth | :assigned_booth(_) { reaches_exit(plan, spot, limit) }
+    if square is not :aisle | :pillar | :exit { reaches_exit(plan, spot, limit) }
   }
 }
 
@@ -109,38 +113,68 @@ fn record(edit lengths: Map<Spot, Int>, spots: [Spot], length: Int) {
   for spot in spots { lengths[spot] = length }
 }
 
-// The squares from which one step leads onto an aisle or an exit that's among `spots`.
+// The squares from which one step leads to one of `spots`.
 fn one_step_from(plan: Plan, spots: [Spot]) -> List<Spot> {
   claim every spot: Spot {
     result.has(spot)
-      == (plan.squares.has(spot)
-        and any next in spots { are_beside(spot, next) and is_walkable(plan, next) })
+      == (plan.squares.has(spot) and any next in spots { may_step(plan, spot, next) })
   }
 
-  around = spots.filter(spot => is_walkable(plan, spot)).flat_map(spot => spot.neighbors())
+  around = spots.flat_map(next => next.neighbors().filter(spot => is_walkable(plan, spot, next)))
   Set.of(around).keys().filter(spot => plan.squares.has(spot))
 }
 
-fn is_walkable(plan: Plan, spot: Spot) -> Bool { plan.at(spot) is some(:aisle | :exit) }
+fn is_walkable(plan: Plan, from: Spot, to: Spot) -> Bool {
+  match plan.at(to) {
+    some(:aisle | :exit) => true
+    some(:joined_booth(booth, _)) => plan.booth_at(from) == booth
+    else => false
+  }
+}
 
-// The booths whose walk is too long, or that have no way out, in reading order.
+// The booths that have a square whose walk is too long, or that have no way out, in reading order.
 pub fn failing(plan: Plan, limit: Int) -> List<Booth> {
   claim every booth: Booth {
-    result.has(booth) == (plan.has(booth) and not reaches_exit(plan, booth.top_left(), limit))
+    result.has(booth) == any spot: Spot {
+      plan.booth_at(spot) == booth and not reaches_exit(plan, spot, limit)
+    }
   }
 
   claim result.is_empty() == is_safe(plan, limit)
 
   lengths = measure(plan)
-  plan.booths().filter(booth => not is_within(lengths.get(booth.top_left()), limit))
+  too_far = plan.squares.keys().filter(spot => not is_within(lengths.get(spot), limit))
+  Set.of(too_far.filter_map(spot => plan.booth_at(spot)))
+    .keys()
+    .sorted_by(booth => (booth.row, booth.column))
 }
 
 pub fn is_within(length: Int?, limit: Int) -> Bool { length is some(steps) and steps <= limit }
 
+// The square whose walk is the booth's. Of several that are as far, it's the first in reading
+// order.
+pub fn worst_placed(lengths: Map<Spot, Int>, booth: Booth) -> Spot {
+  claim booth.has(result)
+  claim every spot: Spot {
+    if booth.has(spot) and lengths.get(result) is some(worst) {
+      is_within(lengths.get(spot), worst)
+    }
+  }
+
+  var worst = booth.top_left()
+  for spot in booth.spots() {
+    if lengths.get(worst) is some(length) and not is_within(lengths.get(spot), length) {
+      worst = spot
+    }
+  }
+
+  worst
+}
+
 // The longest walk of any booth that has a way out.
 pub fn longest(plan: Plan) -> Int? {
   lengths = measure(plan)
-  plan.booths().filter_map(booth => lengths.get(booth.top_left())).max()
+  plan.booths().filter_map(booth => lengths.get(worst_placed(lengths, booth))).max()
 }
 
 // A shortest walk from `start`, which begins with that square and ends with an exit. It's empty if
@@ -150,7 +184,7 @@ pub fn route(plan: Plan, lengths: Map<Spot, Int>, start: Spot) -> List<Spot> {
   var spots: List<Spot> = [start], here = start
   for left in reverse 0..length {
     here = here.neighbors()
-        .first_where(next => is_walkable(plan, next) and lengths.get(next) == left)
+        .first_where(next => is_walkable(plan, here, next) and lengths.get(next) == left)
       else panic("a walk goes on by a square that's one step nearer")
     spots.push(here)
   }
@@ -162,15 +196,35 @@ pub fn route(plan: Plan, lengths: Map<Spot, Int>, start: Spot) -> List<Spot> {
 // These don't go by how a walk is defined, so they'd notice a slip in `reaches_exit` itself.
 
 // A booth that passes is never boxed in, and has an exit within the limit even on an empty floor.
-pub proof fn nobody_is_trapped(plan: Plan, limit: Int, booth: Spot) {
-  require is_safe(plan, limit) and plan.has_booth(booth)
-  claim any next: Spot {
-    are_beside(booth, next) and plan.squares.get(next) is some(:aisle | :exit)
+pub proof fn nobody_is_trapped(plan: Plan, limit: Int, spot: Spot) {
+  require is_safe(plan, limit) and plan.has_booth(spot)
+  claim has_way_out(plan, spot)
+  claim has_exit_near(plan, spot, limit)
+
+  walks_leave_the_booth(plan, spot, limit)
+  walks_cover_ground(plan, spot, limit)
+}
+
+// Some square of the same booth is beside an aisle or an exit.
+spec fn has_way_out(plan: Plan, spot: Spot) -> Bool {
+  any edge: Spot {
+    plan.booth_at(edge) == plan.booth_at(spot) and any next: Spot {
+      are_beside(edge, next) and plan.squares.get(next) is some(:aisle | :exit)
+    }
   }
+}
 
-  claim has_exit_near(plan, booth, limit)
+proof fn walks_leave_the_booth(plan: Plan, spot: Spot, steps: Int) {
+  decreases steps
+  claim if plan.has_booth(spot) and reaches_exit(plan, spot, steps) { has_way_out(plan, spot) }
 
-  walks_cover_ground(plan, booth, limit)
+  if steps > 0 {
+    prove every next: Spot {
+      if plan.has_booth(next) and reaches_exit(plan, next, steps - 1) { has_way_out(plan, next) }
+    } by {
+      walks_leave_the_booth(plan, next, steps - 1)
+    }
+  }
 }
 
 spec fn has_exit_near(plan: Plan, spot: Spot, distance: Int) -> Bool {

@@ -2,7 +2,7 @@ import server/scenarios
 import ../share/plan { at }
 import ./account { signed_in }
 import ./main { play }
-import ./show { approved_show, drafted_show, show_in_review }
+import ./show { north_show, approved_show, drafted_show, show_in_review }
 
 with scenarios
 
@@ -68,5 +68,18 @@ test "a revision is approved once, even if the server crashes or its disk fails"
     _ = simulate(() => same_call.post_call(approval))
     same_call.send(approval)
     expect show.hall().approvals == 1 and show.hall().plan.exhibitor_at(at("B3")) == show.acme_id
+  })
+}
+
+test "a joined booth fails by its worst-placed square, and is named once" {
+  play(() => {
+    show = north_show()
+    for label in ["B1", "C2", "D2", "E2"] { show.paint(label, :pillar) }
+    show.place("C1–F1")
+    expect show.hall().status is :draft
+    show.fay.send(Server.approvals.lower_limit(show.hall_id, 11))
+    expect show.hall().status is :failing
+    expect show.send() fails e
+      and e.message == "No exit is within 11 squares of C1–F1. That can't be overridden."
   })
 }
