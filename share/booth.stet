@@ -42,6 +42,10 @@ pub fn Booth.has(self, spot: Spot) -> Bool {
   @column <= spot.column < @column + @width and @row <= spot.row < @row + @depth
 }
 
+pub fn Booth.covers(self, other: Booth) -> Bool {
+  @has(other.top_left()) and @has(other.bottom_right())
+}
+
 pub fn Booth.spots(self) -> List<Spot> {
   claim every spot: Spot { result.has(spot) == @has(spot) }
 

@@ -1,6 +1,6 @@
-// Which booths are corners, and who would lose one.
+// Which booths are corners, and whose would be lost or changed.
 import ./booth { Booth, Side }
-import ./plan { Plan, someone_else, Spot }
+import ./plan { is_whole, Plan, someone_else, Spot }
 
 // The ticket's words: a side is open when it's aisle along its whole length.
 pub spec fn has_open_side(plan: Plan, booth: Booth, side: Side) -> Bool {
@@ -21,6 +21,19 @@ pub spec fn holds_corner(plan: Plan, booth: Booth, exhibitor: Text) -> Bool {
   plan.exhibitor_of(booth) == exhibitor and has_corner(plan, booth)
 }
 
+// A corner is promised as it stands. So `after` has to leave it the same shape, the same
+// exhibitor's and a corner, and if it has several squares, with every side open that was.
+pub spec fn stands(before: Plan, after: Plan, booth: Booth, exhibitor: Text) -> Bool {
+  holds_corner(after, booth, exhibitor)
+    and (booth.is_single() or every side: Side {
+      if has_open_side(before, booth, side) { has_open_side(after, booth, side) }
+    })
+}
+
+pub spec fn needs_consent(before: Plan, after: Plan, booth: Booth, exhibitor: Text) -> Bool {
+  holds_corner(before, booth, exhibitor) and not stands(before, after, booth, exhibitor)
+}
+
 pub fn is_open(plan: Plan, booth: Booth, side: Side) -> Bool {
   claim result == has_open_side(plan, booth, side)
 
@@ -38,15 +51,101 @@ pub fn is_corner(plan: Plan, booth: Booth) -> Bool {
 
 pub fn count(plan: Plan) -> Int { plan.booths().count(booth => is_corner(plan, booth)) }
 
-// How a revision takes a corner from its exhibitor.
-pub type How = closed_in | removed | emptied | reassigned
+// How a revision takes a corner from its exhibitor, or only changes it.
+pub table How | is_taken: Bool {
+  closed_in   | true
+  removed     | true
+  emptied     | true
+  reassigned  | true
+  side_closed | false
+  split       | false
+  joined      | false
+  shrunk      | false
+  enlarged    | false
+  reshaped    | false
+}
 
-pub spec fn how_lost(after: Plan, booth: Booth, exhibitor: Text) -> How {
-  match after.squares.get(booth.top_left()) {
-    some(:assigned_booth(id)) => if id == exhibitor { :closed_in } else { :reassigned }
-    some(:free_booth) => :emptied
-    else => :removed
+pub spec fn how_lost(before: Plan, after: Plan, booth: Booth, exhibitor: Text) -> How {
+  if after.exhibitor_of(booth) == exhibitor {
+    return if has_corner(after, booth) { :side_closed } else { :closed_in }
   }
+
+  if not any spot: Spot { booth.has(spot) and after.exhibitor_at(spot) == exhibitor } {
+    if any spot: Spot { booth.has(spot) and after.exhibitor_at(spot) is not none } {
+      return :reassigned
+    }
+
+    is_left = any spot: Spot { booth.has(spot) and after.has_booth(spot) }
+    return if is_left { :emptied } else { :removed }
+  }
+
+  if after.booth_at(booth.top_left()) is some(larger) and larger.covers(booth) {
+    takes_in_another = any spot: Spot {
+      larger.has(spot) and not booth.has(spot) and before.has_booth(spot)
+    }
+
+    return if takes_in_another { :joined } else { :enlarged }
+  }
+
+  if any spot: Spot {
+    booth.has(spot) and sticks_out(after, spot, booth, exhibitor)
+  } {
+    return :reshaped
+  }
+
+  is_in_pieces = any a: Spot {
+    any b: Spot {
+      booth.has(a) and booth.has(b) and are_in_two_booths(after, a, b)
+    }
+  }
+
+  if is_in_pieces { :split } else { :shrunk }
+}
+
+spec fn sticks_out(plan: Plan, spot: Spot, outline: Booth, exhibitor: Text) -> Bool {
+  plan.exhibitor_at(spot) == exhibitor
+    and plan.booth_at(spot) is some(it)
+    and not outline.covers(it)
+}
+
+spec fn are_in_two_booths(plan: Plan, a: Spot, b: Spot) -> Bool {
+  plan.has_booth(a) and plan.has_booth(b) and plan.booth_at(a) != plan.booth_at(b)
+}
+
+// The booths that an exhibitor has on any of these squares, each once.
+pub fn in_place_of(plan: Plan, booth: Booth, exhibitor: Str) -> List<Booth> {
+  claim every it: Booth {
+    result.has(it) == any spot: Spot {
+      booth.has(spot) and plan.exhibitor_at(spot) == exhibitor and plan.booth_at(spot) == it
+    }
+  }
+
+  own = booth.spots().filter(spot => plan.exhibitor_at(spot) == exhibitor)
+  Set.of(own.filter_map(spot => plan.booth_at(spot))).keys()
+}
+
+// What `after` does to a booth that it doesn't leave as it was promised.
+fn how(before: Plan, after: Plan, booth: Booth, exhibitor: Str) -> How {
+  claim result == how_lost(before, after, booth, exhibitor)
+
+  if after.exhibitor_of(booth) == exhibitor {
+    return if is_corner(after, booth) { :side_closed } else { :closed_in }
+  }
+
+  (spots, kept) = (booth.spots(), in_place_of(after, booth, exhibitor))
+  pieces = spots.filter_map(spot => after.booth_at(spot))
+  if kept.is_empty() {
+    if spots.any(spot => after.exhibitor_at(spot) is not none) { return :reassigned }
+    return if pieces.is_empty() { :removed } else { :emptied }
+  }
+
+  if after.booth_at(booth.top_left()) is some(larger) and larger.covers(booth) {
+    added = larger.spots().filter(spot => not booth.has(spot))
+    return if added.any(spot => before.has_booth(spot)) { :joined } else { :enlarged }
+  }
+
+  if kept.any(it => not booth.covers(it)) { return :reshaped }
+  if pieces.any(it => it != kept[0]) { :split } else { :shrunk }
 }
 
 pub data Loss { exhibitor: Text, how: How }
@@ -57,24 +156,23 @@ pub data Loss { exhibitor: Text, how: How }
 pub fn loss_at(before: Plan, after: Plan, booth: Booth) -> Loss? {
   claim every exhibitor: Text {
     (result is some(loss) and loss.exhibitor == exhibitor)
-      == (holds_corner(before, booth, exhibitor) and not holds_corner(after, booth, exhibitor))
+      == needs_consent(before, after, booth, exhibitor)
   }
 
-  claim if result is some(loss) { loss.how == how_lost(after, booth, loss.exhibitor) }
+  claim if result is some(loss) { loss.how == how_lost(before, after, booth, loss.exhibitor) }
 
   exhibitor = try before.exhibitor_of(booth)
   if not is_corner(before, booth) { return none }
-  how: How = match after.at(booth.top_left()) {
-    some(:assigned_booth(id)) if id != exhibitor => :reassigned
-    some(:assigned_booth(_)) => if is_corner(after, booth) { return none } else { :closed_in }
-    some(:free_booth) => :emptied
-    else => :removed
+  loses_a_side = not booth.is_single()
+    and Side.all.any(side => is_open(before, booth, side) and not is_open(after, booth, side))
+  if after.exhibitor_of(booth) == exhibitor and is_corner(after, booth) and not loses_a_side {
+    return none
   }
 
-  Loss { exhibitor, how }
+  Loss { exhibitor, how: how(before, after, booth, exhibitor) }
 }
 
-// Every corner that would be lost, in reading order.
+// Every corner that would be lost or changed, in reading order.
 pub fn losses(before: Plan, after: Plan) -> Map<Booth, Loss> {
   claim every booth: Booth { result.get(booth) == loss_at(before, after, booth) }
 
@@ -95,6 +193,27 @@ pub proof fn nobody_is_surprised(before: Plan, after: Plan, booth: Booth, exhibi
   claim any a: Spot {
     any b: Spot {
       a != b and opens_onto(after, booth, a) and opens_onto(after, booth, b)
+    }
+  }
+}
+
+// The same for a stand that's built to fit: it has just the squares that it had, all to itself, and
+// if it has several, nothing is put along a side that was all aisle.
+pub proof fn the_stand_still_fits(before: Plan, after: Plan, booth: Booth, exhibitor: Text) {
+  require is_whole(after) and before.exhibitor_of(booth) == exhibitor and is_corner(before, booth)
+  require not losses(before, after).has(booth)
+  claim every spot: Spot {
+    (after.booth_at(spot) == booth) == booth.has(spot)
+      and if booth.has(spot) { after.exhibitor_at(spot) == exhibitor }
+  }
+
+  claim booth.is_single() or every side: Side {
+    if every spot: Spot {
+      not booth.faces(side, spot) or before.at(spot) is some(:aisle)
+    } {
+      every spot: Spot {
+        not booth.faces(side, spot) or after.at(spot) is some(:aisle)
+      }
     }
   }
 }

@@ -93,7 +93,7 @@ pub spec fn asks_truly(request: Request, db: State, user: User, id: Text) -> Boo
   Question { hall_id, booth, verdict, .. } = request.question
   hall_id == id
     and is_current(request.question, hall, user.id)
-    and request.how == corners.how_lost(hall.revision, booth, user.id)
+    and request.how == corners.how_lost(hall.plan, hall.revision, booth, user.id)
     and history.is_reason_for(db, user, id, booth, verdict, request.reason)
 }
 

@@ -1,10 +1,11 @@
 import calls { Seen }
 import tasks
 import server/scenarios { kill, start }
+import ../share/booth { named }
 import ../share/plan { at }
 import ./account { joined, signed_in }
 import ./main { play }
-import ./show { approved_show, drafted_show, show_in_review }
+import ./show { approved_show, double_show, drafted_show, island_show, show_in_review }
 import ./approvals
 import ./revisions
 import ./people { invited }
@@ -227,5 +228,54 @@ test "each of an exhibitor's corners needs its own consent" {
     expect show.approve() fails e and e.message.ends_with("consent for D3.")
     show.acme.send(Server.booths.consent(Seen.of(second.question)))
     show.approve()
+  })
+}
+
+test "a side of an island only closes with one consent, which is for all of it" {
+  play(() => {
+    show = island_show()
+    show.redraw(["F4 o"])
+    show.send()
+    expect show.asked_of(show.acme) == ["C3–E5"] and show.asked_of(show.bolt).is_empty()
+    expect show.approve() fails e and e.message.ends_with("consent for C3–E5.")
+
+    for_one_square = Question { ..show.question(show.acme).value, booth: named(each("C3", "E4")) }
+    expect show.acme.send(Server.booths.consent(Seen.of(for_one_square))) fails e
+      and e.message.starts_with("You're no longer being asked")
+    show.consent(show.acme)
+    show.approve()
+  })
+}
+
+test "booths that leave an island's sides open, and a single square a corner, ask nobody" {
+  play(() => {
+    show = island_show()
+    show.redraw(["F6 o", "G6 o"])
+    show.send()
+    expect show.asked_of(show.acme).is_empty() and show.asked_of(show.bolt).is_empty()
+    show.approve()
+  })
+}
+
+test "a double that's split and joined again as it was leaves nothing to review" {
+  play(() => {
+    show = double_show()
+    show.split("C3–D3")
+    expect show.hall().status is :draft
+    show.redraw(["C3–D3 a"])
+    expect show.hall().status is :settled
+    expect show.send() fails e and e.message == "There are no changes to review."
+  })
+}
+
+test "disabling an exhibitor ends a review in which they've let their booth be split" {
+  play(() => {
+    show = double_show()
+    show.split("C3–D3")
+    show.send()
+    show.consent(show.acme)
+    show.disable(show.acme_id)
+    show.send()
+    expect show.approve() fails e and e.message.ends_with("consent for C3–D3.")
   })
 }

@@ -3,7 +3,7 @@
 import calls
 import server/members { Members }
 import ../share/booth { Booth }
-import ../share/corners { holds_corner }
+import ../share/corners { needs_consent }
 import ../share/drawing { Change }
 import ../share/plan { is_whole, listed, Plan, Spot }
 import ../share/status { Status }
@@ -108,19 +108,18 @@ pub fn Hall.as_counted(take self, accounts: Members) -> Hall {
   self
 }
 
-// If an exhibitor has a corner here, `next` leaves it theirs or they've consented to lose it.
+// If this booth is an exhibitor's corner, `next` leaves it as it stands or they've consented.
 pub spec fn keeps_promise(hall: Hall, next: Plan, booth: Booth) -> Bool {
   if hall.plan.exhibitor_of(booth) is some(exhibitor)
-      and holds_corner(hall.plan, booth, exhibitor) {
-    holds_corner(next, booth, exhibitor)
-      or (hall.answers.get(booth) is some(answer)
-        and (answer.exhibitor, answer.verdict) == (exhibitor, :consent))
+      and needs_consent(hall.plan, next, booth, exhibitor) {
+    hall.answers.get(booth) is some(answer)
+      and (answer.exhibitor, answer.verdict) == (exhibitor, :consent)
   } else {
     true
   }
 }
 
-// The corners that would be lost, and whose exhibitors haven't consented.
+// The corners that would be lost or changed, and whose exhibitors haven't consented.
 pub fn Hall.lacking_consent(self) -> List<Booth> {
   claim every booth: Booth {
     result.has(booth) == not keeps_promise(self, @revision, booth)
@@ -238,11 +237,9 @@ pub fn Hall.return_to_draft(edit self) {
 
 // ## Exhibitors
 
-// The revision is in review, and would take this corner from this exhibitor.
+// The revision is in review, and would take or change this exhibitor's corner.
 pub spec fn is_asked_for(hall: Hall, exhibitor: Text, booth: Booth) -> Bool {
-  hall.is_in_review
-    and holds_corner(hall.plan, booth, exhibitor)
-    and not holds_corner(hall.revision, booth, exhibitor)
+  hall.is_in_review and needs_consent(hall.plan, hall.revision, booth, exhibitor)
 }
 
 pub fn Hall.asks(self, exhibitor: Str, booth: Booth) -> Bool {

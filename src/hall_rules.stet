@@ -2,7 +2,7 @@
 // edited or removed. `before` is none for one that's added, and `after` for one that's removed.
 import server/members { Members }
 import ../share/booth { Booth }
-import ../share/corners { holds_corner }
+import ../share/corners { needs_consent }
 import ../share/plan { is_whole, Plan }
 import ./hall { Hall, is_asked_for, keeps_promise, max_answers }
 import ./roles { may, Role }
@@ -26,9 +26,7 @@ pub fn takes_no_corner_unasked(before: Hall?, after: Hall?) -> Bool {
 pub spec fn spares_disabled(plan: Plan, next: Plan, accounts: Members) -> Bool {
   every booth: Booth {
     every id: Text {
-      if holds_corner(plan, booth, id) and accounts.get(id)?.disabled == true {
-        holds_corner(next, booth, id)
-      }
+      if accounts.get(id)?.disabled == true { not needs_consent(plan, next, booth, id) }
     }
   }
 }

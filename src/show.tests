@@ -158,6 +158,41 @@ pub fn north_show() -> Show {
   show
 }
 
+// North, with an approved plan that has these parts, as `redrawn` reads them. "a" is Acme, and "b"
+// is Bolt.
+pub fn approved_north(parts: [Str]) -> Show {
+  show = north_show()
+  show.redraw(parts)
+  show.send()
+  show.approve()
+  show
+}
+
+pub fn island_show() -> Show { approved_north(["C3–E5 a", "G7 b"]) }
+pub fn double_show() -> Show { approved_north(["C3–D3 a", "B3 o", "C4 o", "D4 o"]) }
+
+// Sam draws those parts, and saves them.
+pub fn Show.redraw(self, parts: [Str]) {
+  revision = @hall().revision
+  var drawn = copy revision
+  for part in parts {
+    with_id = match part.cut(' ') {
+      (label, some("a")) => Text("{label} {@acme_id}")
+      (label, some("b")) => Text("{label} {@bolt_id}")
+      else => Text(part)
+    }
+
+    drawn = plan.redrawn(drawn, [with_id])
+  }
+
+  @save(drawing.differences(revision, drawn))
+}
+
+// The booths that this exhibitor is being asked for.
+pub fn Show.asked_of(self, exhibitor: TestClient) -> List<Text> {
+  exhibitor.send(Server.booths.open(@hall_id)).requests.map(it => it.question.booth.label())
+}
+
 // Signs in again as the people of a show that's already on the server.
 pub fn rejoined_show(suffix: Str) -> Show {
   [sam, fay, acme, bolt] =

@@ -89,7 +89,7 @@ pub State is saved_state.Stored {
     proved require kept_names
 
     kept_corners = tx.keeps_rule(
-      "a booth never loses its corner without its own exhibitor's consent",
+      "a corner is never lost or changed without its own exhibitor's consent",
       halls.all_changes(
         before.halls,
         (_, was, now) => hall_rules.takes_no_corner_unasked(was, now),

@@ -1,7 +1,7 @@
 // These tests break each rule in `State.rules` on purpose. The mutations never do, so nothing else
 // would notice if a rule were weakened or removed.
 import ../share/booth { named }
-import ../share/plan { at, Plan }
+import ../share/plan { at, island_plan, Plan, redrawn }
 import ./entry { Entry }
 import ./hall { Answer, approved_hall, hall_in_review }
 
@@ -76,10 +76,20 @@ test "a name that's on an approved plan never changes" {
   }
 }
 
-test "a booth never loses its corner without its own exhibitor's consent" {
+test "a corner is never lost or changed without its own exhibitor's consent" {
   expect broken_by(:fire_officer, answered("a", :consent), force_approval) == ""
   for hall in [hall_in_review(), answered("a", :objection), answered("b", :consent)] {
-    expect broken_by(:fire_officer, hall, force_approval).contains("never loses its corner")
+    expect broken_by(:fire_officer, hall, force_approval).contains("never lost or changed")
+  }
+}
+
+test "a joined corner keeps its shape and its sides, unless there's a consent for all of it" {
+  revision = redrawn(island_plan, [each("F4 o", "C3–F5 a")])
+  for (label, is_allowed) in [("C3–E5", true), ("C3", false), ("C3–F5", false)] {
+    var hall = Hall { ..hall_in_review(), walk_limit: 12, plan: island_plan, revision }
+    hall.answers[named(label)] = Answer { exhibitor: "a", verdict: :consent }
+    broken = broken_by(:fire_officer, hall, force_approval)
+    expect if is_allowed { broken == "" } else { broken.contains("never lost or changed") }
   }
 }
 

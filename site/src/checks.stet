@@ -96,10 +96,16 @@ view ReplyWords(reply: Reply?) {
 }
 
 table how_words(how: How) -> Str {
-  :closed_in  => "No longer a corner"
-  :removed    => "Booth removed"
-  :emptied    => "Unassigned"
-  :reassigned => "Given to another"
+  :closed_in   => "No longer a corner"
+  :removed     => "Booth removed"
+  :emptied     => "Unassigned"
+  :reassigned  => "Given to another"
+  :side_closed => "Loses an open side"
+  :split       => "Split"
+  :joined      => "Joined to another booth"
+  :shrunk      => "Shrunk"
+  :enlarged    => "Enlarged"
+  :reshaped    => "Changes shape"
 }
 
 view BoothButton(booth: Booth, ...button) {

@@ -153,10 +153,16 @@ view RequestCard(hall: OwnHall, proposal: Plan, request: Request, children: view
 }
 
 table consequence(how: How) -> Str {
-  :closed_in  => "The booth would stay yours, but without aisles on two adjoining sides."
-  :removed    => "The booth would be removed."
-  :emptied    => "The booth would no longer be yours."
-  :reassigned => "The booth would go to another exhibitor."
+  :closed_in   => "The booth would stay yours, but without aisles on two adjoining sides."
+  :removed     => "The booth would be removed."
+  :emptied     => "The booth would no longer be yours."
+  :reassigned  => "The booth would go to another exhibitor."
+  :side_closed => "The booth would stay yours, and would still be a corner."
+  :split       => "The booth would be split."
+  :joined      => "The booth would be joined into a larger one."
+  :shrunk      => "The booth would be shrunk."
+  :enlarged    => "The booth would be enlarged."
+  :reshaped    => "The booth would change shape."
 }
 
 // An exhibitor who is being moved needs to know where to, and one who is left with nothing even
