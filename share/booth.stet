@@ -38,12 +38,20 @@ pub Booth is Labeled {
   }
 }
 
+// As in "3 by 2", where the width comes first.
+pub fn Booth.size_words(self) -> Text { "{@width} by {@depth}" }
+
 pub fn Booth.has(self, spot: Spot) -> Bool {
   @column <= spot.column < @column + @width and @row <= spot.row < @row + @depth
 }
 
 pub fn Booth.covers(self, other: Booth) -> Bool {
   @has(other.top_left()) and @has(other.bottom_right())
+}
+
+pub fn Booth.overlaps(self, other: Booth) -> Bool {
+  max(@column, other.column) < min(@column + @width, other.column + other.width)
+    and max(@row, other.row) < min(@row + @depth, other.row + other.depth)
 }
 
 pub fn Booth.spots(self) -> List<Spot> {

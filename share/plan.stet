@@ -181,6 +181,13 @@ pub fn Plan.booths_of(self, exhibitor: Str) -> List<Booth> {
   @booths().filter(booth => @exhibitor_of(booth) == exhibitor)
 }
 
+pub fn Plan.assigned_booths(self) -> List<Booth> {
+  @booths().filter(booth => @exhibitor_of(booth) is not none)
+}
+
+// The whole of the booth that this square is part of, or else just the square.
+pub fn Plan.outline_at(self, spot: Spot) -> Booth { @booth_at(spot) else Booth.single(spot) }
+
 // An exhibitor is listed once for each square that they have.
 pub fn Plan.exhibitors(self) -> List<Text> { @squares.values().filter_map(it => it.exhibitor()) }
 

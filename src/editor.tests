@@ -23,9 +23,9 @@ test "walks follow the drawing at once, and nothing is saved until Save" {
   play(() => {
     show = drafted_show()
     tab = show.sam.open_tab("/halls/{show.hall_id}")
-    expect figures(tab) == ["3", "2", "2", "3 of 6 allowed"]
+    expect figures(tab) == ["3", "2", "2", "3 of 6 allowed", "3", "2"]
     draw(tab, "Booth", ["A1", "B3"])
-    expect figures(tab) == ["4", "2", "3", "6 of 6 allowed"]
+    expect figures(tab) == ["4", "2", "3", "6 of 6 allowed", "4", "2"]
     expect tab.name_of(square("B3")) == "B3, Corner booth, Acme, 3 squares to an exit"
     draw(tab, "Pillar", ["A2"])
     expect tab.name_of(square("A1")) == "A1, Booth, Not assigned, 10 squares to an exit, fails"
@@ -190,7 +190,8 @@ test "the largest hall can be drawn on from wall to wall, and fits a phone" {
     expect figures(tab)[0] == "243"
     tab.drag(square("A1"), square("Z20"))
     tab.click("Save 280 changes")
-    expect figures(tab) == ["520", "0", "0", "– of 12 allowed"] and tab.is_visible("and 508 more")
+    expect figures(tab) == ["520", "0", "0", "– of 12 allowed", "520", "0"]
+      and tab.is_visible("and 508 more")
     tab.resize(390, 800)
     expect not tab.overflows_horizontally(css("html"))
   })

@@ -36,14 +36,13 @@ export query list(user: User) -> List<Summary> {
 }
 
 fn summary(id: Str, hall: Hall) -> Summary {
-  booths = hall.revision.booths()
   Summary {
     id,
     name: hall.name,
     status: hall.status(),
     drawing: hall.revision,
-    booths: booths.size,
-    assigned_booths: booths.count(booth => hall.revision.exhibitor_of(booth) is not none),
+    booths: hall.revision.booths().size,
+    assigned_booths: hall.revision.assigned_booths().size,
     corners: corners.count(hall.revision),
   }
 }

@@ -4,6 +4,7 @@ import server/scenarios
 import ./halls { NewHall }
 import ./main { play }
 import ./people { invited }
+import ./show { island_show }
 
 // The square that has this label.
 pub fn square(label: Str) -> Text { css("[role=gridcell][aria-label^='{label},']") }
@@ -30,7 +31,7 @@ test "each booth shows its walk, and the corners and failures are marked"
     tab = open_blocks(3)
     walks = tab.texts(css("[role=gridcell] small")).join("")
     expect walks == "3223" + "4334" + "3443" + "2332" + "2222"
-    expect figures(tab) == ["20", "0", "12", "4 of 3 allowed"]
+    expect figures(tab) == ["20", "0", "12", "4 of 3 allowed", "20", "0"]
     expect tab.count(css("[role=gridcell].corner")) == 12
     expect tab.count(css("[role=gridcell].free.out-of-reach")) == 4
     expect tab.name_of(square("B3")) == "B3, Booth, Not assigned, 4 squares to an exit, fails"
@@ -78,5 +79,78 @@ test "the arrow keys keep the picked square in sight, in a hall that's larger th
         expect not box.overlaps(tab.bounding_box(css(bar)))
       }
     }
+  })
+}
+
+// The tab shows the island plan, with these words for C3–E5.
+fn expect_one_island(tab: BrowserTab, holder: Str) {
+  expect tab.name_of(square("C3–E5"))
+    == "C3–E5, Corner booth, {holder}, 8 squares to an exit from E5"
+  expect tab.count(css("[role=gridcell]")) == 64 - 8
+  expect tab.texts(css("[role=gridcell] small")) == ["8", "12"]
+}
+
+test "an island is one shape with one label and one walk, on the revision and on past plans"
+    with scenarios, test_tabs {
+  play(() => {
+    show = island_show()
+    tab = show.fay.open_tab("/halls/{show.hall_id}")
+    expect_one_island(tab, "Acme")
+    expect tab.texts(css("[role=gridcell] b")) == ["AC", "BO"]
+    expect figures(tab) == ["2", "2", "2", "12 of 12 allowed", "10", "10"]
+
+    show.redraw(["G2–H3 o"])
+    tab.reload()
+    expect figures(tab) == ["3 +1", "2", "3 +1", "12 of 12 allowed", "14 +4", "10"]
+    show.send()
+    show.approve()
+    tab.visit("/halls/{show.hall_id}/plan?number=1")
+    expect_one_island(tab, "Acme")
+    expect tab.texts(css(".approvals li > span")) == ["3 booths", "2 booths"]
+  })
+}
+
+test "an island is listed and counted once, and is one shape on a card" with scenarios, test_tabs {
+  play(() => {
+    show = island_show()
+    tab = show.sam.open_tab("/")
+    expect tab.has_text(css(".cards li"), "2 booths · 2 assigned · 2 corners")
+    expect tab.count(css(".cards rect.assigned")) == 2
+    expect tab.count(css(".cards rect.assigned[width='2.88'][height='2.88']")) == 1
+    tab.visit("/halls/{show.hall_id}/booths")
+    expect tab.texts(css("tbody tr"))
+      == ["C3–E5 3 by 3 Acme Corner 8 Passes", "G7 1 by 1 Bolt Corner 12 Passes"]
+  })
+}
+
+test "an exhibitor sees another's island as one booth, with no name" with scenarios, test_tabs {
+  play(() => {
+    show = island_show()
+    expect show.acme.open_tab("/").texts(css(".cards li")) == ["North Corner booth C3–E5"]
+    tab = show.bolt.open_tab("/booths/{show.hall_id}")
+    expect_one_island(tab, "Another exhibitor")
+    expect tab.texts(css("[role=gridcell] b")) == ["BO"]
+    expect not tab.received_text().contains(show.acme_id)
+  })
+}
+
+test "an island covers just its squares, and any of them shows its worst-placed one's route"
+    with scenarios, test_tabs {
+  play(() => {
+    show = island_show()
+    show.redraw(["A8–F8 o", "G8–H8 o"])
+    tab = show.fay.open_tab("/halls/{show.hall_id}")
+    [island, before, after, row_end] =
+      ["C3–E5", "B2", "F6", "G8–H8"].map(it => tab.bounding_box(square(it))) else never
+    expect (island.x - before.x - before.width).abs() < 4.0
+    expect (island.y - before.y - before.height).abs() < 4.0
+    expect (after.x - island.x - island.width).abs() < 4.0
+    expect (after.y - island.y - island.height).abs() < 4.0
+    expect (row_end.height - after.height).abs() < 6.0
+
+    tab.click(square("C3–E5"))
+    tab.press(each("up", "left"))
+    expect tab.texts(css(".facts")) == ["Corner booth C3–E5 Acme 8 squares to an exit from E5"]
+    expect tab.attribute(css("polyline"), "points") == "4,4 4,3 4,2 4,1 4,0 3,0 2,0 1,0 0.5,0"
   })
 }

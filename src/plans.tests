@@ -26,11 +26,11 @@ test "the plan in force leaves out the draft, and earlier plans can still be ope
     tab = show.sam.open_tab("/halls/{show.hall_id}")
     tab.click(role(:tab, "Approved plan"))
     expect tab.is_visible("Plan 2 is in force")
-      and figures(tab) == ["5", "2", "0", "4 of 6 allowed"]
+      and figures(tab) == ["5", "2", "0", "4 of 6 allowed", "5", "2"]
     expect tab.texts(css(".approvals li > span")) == ["5 booths", "3 booths"]
     tab.click("Plan 1")
     expect tab.is_visible("Plan 1 has been replaced")
-    expect figures(tab) == ["3", "2", "2", "3 of 6 allowed"]
+    expect figures(tab) == ["3", "2", "2", "3 of 6 allowed", "3", "2"]
     tab.visit("/halls/{show.hall_id}/plan?number=3")
     expect tab.is_visible("This hall has no plan 3.")
   })
@@ -43,10 +43,10 @@ test "the table of booths has each one's exhibitor, kind and walk" {
     tab = show.fay.open_tab("/halls/{show.hall_id}/booths")
     expect tab.is_visible("These are the booths of revision 2, which hasn't been approved.")
     expect tab.texts(css("tbody tr")) == [
-      "B3 Acme Corner 3 Passes",
-      "C1 Not assigned In line 8 Fails",
-      "C3 Not assigned In line 2 Passes",
-      "D3 Bolt Corner 3 Passes",
+      "B3 1 by 1 Acme Corner 3 Passes",
+      "C1 1 by 1 Not assigned In line 8 Fails",
+      "C3 1 by 1 Not assigned In line 2 Passes",
+      "D3 1 by 1 Bolt Corner 3 Passes",
     ]
     tab.type(css("input[type=search]"), "bolt")
     expect test_tabs.becomes_true(2s, () => tab.count(css("tbody tr")) == 1)

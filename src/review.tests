@@ -27,7 +27,7 @@ test "as sales draws, the page says who would lose a corner, and how" {
     draw(tab, "Booth", ["A3"])
     draw(tab, "Pillar", ["D3"])
     expect losses(tab) == ["B3 Acme No longer a corner", "D3 Bolt Booth removed"]
-    expect figures(tab) == ["3", "1 −1", "0 −2", "4 of 6 allowed"]
+    expect figures(tab) == ["3", "1 −1", "0 −2", "4 of 6 allowed", "3", "1 −1"]
     expect tab.count(css("[role=gridcell].changed")) == 2
     expect tab.count(css("[role=gridcell].losing")) == 2
     expect not tab.is_visible("Send for review")
@@ -50,7 +50,7 @@ test "a failing drawing names its booths, and can't be sent" {
     tab.click("Show C1")
     expect tab.texts(css(".facts")) == ["Booth C1 Not assigned 8 squares to an exit, 2 too many"]
 
-    expect figures(tab) == ["5 +2", "2", "3 +1", "8 of 6 allowed"]
+    expect figures(tab) == ["5 +2", "2", "3 +1", "8 of 6 allowed", "5 +2", "2"]
 
     tab.click("Discard revision")
     tab.click("Discard")

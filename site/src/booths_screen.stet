@@ -18,12 +18,20 @@ view BoothsScreen(id: Text) at "/halls/{id}/booths" in HallLayout {
   </div>
 }
 
-pub data BoothRow { booth: Text, exhibitor: Text, is_corner: Bool, walk: Int?, passes: Bool }
+pub data BoothRow {
+  booth: Text,
+  size: Text,
+  exhibitor: Text,
+  is_corner: Bool,
+  walk: Int?,
+  passes: Bool,
+}
 
 pub BoothRow is fields.Fields
 
 const columns = [
   column("booth", "Booth"),
+  column("size", "Size"),
   column("exhibitor", "Exhibitor", filter: true),
   column("is_corner", "Kind", options: either("Corner", "In line")),
   column("walk", "Walk to an exit"),
@@ -36,7 +44,8 @@ fn either(yes: Str, no: Str) -> List<FilterOption> {
 
 fn rows(survey: Survey) -> List<BoothRow> {
   survey.plan.booths().filter_map(it => survey.tile(it.top_left())).map(tile => BoothRow {
-    booth: tile.spot.label(),
+    booth: tile.outline.label(),
+    size: tile.outline.size_words(),
     exhibitor: tile.holder(),
     is_corner: tile.is_corner,
     walk: tile.walk,

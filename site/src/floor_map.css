@@ -14,20 +14,25 @@
 .current { color: var(--primary-text); font-weight: 700 }
 
 .floor { grid-area: 2 / 2; position: relative; container-type: inline-size; border: 3px solid var(--wall); border-radius: 4px; background: var(--floor) }
-[role=grid] { display: grid; grid-template-columns: repeat(var(--columns), minmax(0, 1fr)); font-size: calc(100cqw / var(--columns)); cursor: pointer }
+[role=grid] { display: grid; grid-template-columns: repeat(var(--columns), minmax(0, 1fr)); grid-auto-rows: calc(100cqw / var(--columns)); font-size: calc(100cqw / var(--columns)); cursor: pointer }
 [role=grid].drawing { cursor: crosshair; touch-action: none }
 [role=row] { display: contents }
 
 /* When the arrows scroll to a square, it clears the page's bars and the map's rulers. */
 [role=gridcell] { scroll-margin: 5rem 2rem }
 
-/* Inside a cell, 1em is the length of its side. */
+/* Inside a cell, 1em is the length of a square's side. */
 .cell { position: relative; display: grid; place-content: center; justify-items: center; aspect-ratio: 1; overflow: hidden; line-height: 1.05 }
 .cell:not(.aisle) { margin: .04em; border-radius: .1em }
 .cell b { font-size: max(.33em, 9px) }
 .cell small { font-size: max(.29em, 9px); color: inherit; font-variant-numeric: tabular-nums }
 .cell b + small { font-size: max(.24em, 8px) }
 .cell :global(svg) { width: .6em; height: .6em }
+.cell.joined { grid-area: span var(--depth) / span var(--width); aspect-ratio: auto }
+
+/* Which of a joined booth's squares the arrows or a tool would start from. */
+.cursor { position: absolute; display: none; left: calc(var(--across) * 1em); top: calc(var(--down) * 1em); width: .92em; height: .92em; border: 1px dashed; border-radius: .1em }
+:is(.drawing, :focus-visible) .cursor { display: block }
 
 .aisle { box-shadow: inset 0 0 0 .5px var(--floor-line) }
 .free { background: var(--free-booth); color: var(--foreground) }

@@ -31,12 +31,7 @@ pub view FloorMap(
 
   fn sweep(event: PointerEvent) {
     if not (@is_pressed and is_drawing) { return }
-    (columns, rows) = (survey.plan.columns, survey.plan.rows)
-    spot = Spot {
-      column: (event.x / event.width * F64(columns)).floor().to_int_clamped(0, columns - 1),
-      row: (event.y / event.height * F64(rows)).floor().to_int_clamped(0, rows - 1),
-    }
-
+    spot = pointed_at(event, top_left, survey.plan.columns, survey.plan.rows)
     if @selected == some(spot) { return }
     @selected = spot
     on.sweep(spot)
@@ -52,7 +47,7 @@ pub view FloorMap(
       next = if @selected is some(spot) { spot.moved(right, down) } else { top_left }
       if next is some(spot) and survey.plan.at(spot) is not none {
         @selected = spot
-        Window.scroll_into_view(square_id(@id, spot))
+        Window.scroll_into_view(square_id(@id, survey, spot))
       }
     } else if event.key is "Enter" | " " {
       press(copy (@selected else top_left))
@@ -73,8 +68,10 @@ pub view FloorMap(
           tabindex="0"
           class.drawing={is_drawing}
           aria-label={label}
-          aria-activedescendant={if @selected is some(spot) { square_id(@id, spot) }}
+          aria-activedescendant={if @selected is some(spot) { square_id(@id, survey, spot) }}
           on.keydown={use_key(event)}
+          // With this the grid keeps the pointer, even when a drag leaves it.
+          on.pointerdown={}
           on.pointermove={sweep(event)}
           on.pointerup={release()}
           on.pointercancel={release()}
@@ -83,14 +80,18 @@ pub view FloorMap(
             <div role="row">
               for tile in survey.row(row) {
                 <Cell
-                  id={square_id(@id, tile.spot)}
+                  id={square_id(@id, survey, tile.spot)}
                   tile={tile}
-                  is_selected={@selected == some(tile.spot)}
+                  selected={
+                    if @selected is some(spot) and tile.outline.has(spot) { spot } else { none }
+                  }
                   is_changed={changed.has(tile.spot)}
-                  is_losing={losing.any(booth => booth.has(tile.spot))}
-                  on.pointerdown={if event.button == 0 { press(tile.spot) }}
-                  // With this the cell keeps the pointer, even when a drag leaves the grid.
-                  on.pointermove={}
+                  is_losing={losing.any(booth => booth.overlaps(tile.outline))}
+                  on.pointerdown={
+                    if event.button == 0 {
+                      press(pointed_at(event, tile.spot, tile.outline.width, tile.outline.depth))
+                    }
+                  }
                 />
               }
             </div>
@@ -102,7 +103,18 @@ pub view FloorMap(
   </div>
 }
 
-fn square_id(map_id: Str, spot: Spot) -> HtmlName { "square-{map_id}-{spot.column}-{spot.row}" }
+// The square that's under the pointer, in an element of this size whose top left square is `first`.
+fn pointed_at(event: PointerEvent, first: Spot, columns: Int, rows: Int) -> Spot {
+  across = (event.x / event.width * F64(columns)).floor().to_int_clamped(0, columns - 1)
+  down = (event.y / event.height * F64(rows)).floor().to_int_clamped(0, rows - 1)
+  Spot { column: first.column + across, row: first.row + down }
+}
+
+// All the squares of a joined booth are in one cell.
+fn square_id(map_id: Str, survey: Survey, spot: Spot) -> HtmlName {
+  outline = survey.plan.outline_at(spot)
+  "square-{map_id}-{outline.column}-{outline.row}"
+}
 
 const top_left = Spot { column: 0, row: 0 }
 
@@ -127,7 +139,11 @@ view Rulers(survey: Survey, selected: Spot?) {
   </div>
 }
 
-view Cell(tile: Tile, is_selected: Bool, is_changed: Bool, is_losing: Bool, ...div) {
+// `selected` is the picked square, if that's one of the tile's.
+view Cell(tile: Tile, selected: Spot?, is_changed: Bool, is_losing: Bool, ...div) {
+  (width, depth) = (tile.outline.width, tile.outline.depth)
+  is_joined = not tile.outline.is_single()
+
   <div
     role="gridcell"
     class="cell {class_of(tile.square)}"
@@ -135,7 +151,13 @@ view Cell(tile: Tile, is_selected: Bool, is_changed: Bool, is_losing: Bool, ...d
     class.out-of-reach={tile.is_out_of_reach}
     class.changed={is_changed}
     class.losing={is_losing}
-    aria-selected={is_selected}
+    class.joined={is_joined}
+    style.--width={if is_joined { width }}
+    style.--depth={if is_joined { depth }}
+    aria-colspan={if is_joined { width }}
+    aria-rowspan={if is_joined { depth }}
+    aria-colindex={tile.spot.column + 1}
+    aria-selected={selected is not none}
     aria-label={tile.description()}
     data-tip={tile.exhibitor}
     ...
@@ -147,15 +169,24 @@ view Cell(tile: Tile, is_selected: Bool, is_changed: Bool, is_losing: Bool, ...d
         if tile.walk is some(length) { "{length}" } else { "✕" }
       </small>
     }
+    if is_joined and selected is some(spot) {
+      <span
+        class="cursor"
+        style.--across={spot.column - tile.spot.column}
+        style.--down={spot.row - tile.spot.row}
+      ></span>
+    }
   </div>
 }
 
 // The line runs from edge to edge, so that it doesn't cover what's on its first and last squares.
+// In a joined booth it starts from the middle of a square, to show which is the worst placed.
 view RouteLine(survey: Survey, route: [Spot]) {
   last = route.size - 1
-  middles = route[1..last].map(spot => "{spot.column},{spot.row}")
-  points =
-    [edge_between(route[0], route[1])] + middles + [edge_between(route[last - 1], route[last])]
+  middles = route[..last].map(spot => "{spot.column},{spot.row}")
+  is_from_joined = not survey.plan.outline_at(route[0]).is_single()
+  start = if is_from_joined { middles[0] } else { edge_between(route[0], route[1]) }
+  points = [start] + middles[1..] + [edge_between(route[last - 1], route[last])]
 
   <svg
     class="route"
@@ -186,7 +217,7 @@ pub view Legend(shows_changes: Bool = false, is_for_exhibitor: Bool = false) {
     if shows_changes {
       <li><span class="cell free out-of-reach"></span>"Fails"</li>
       <li><span class="cell aisle changed"></span>"Changed"</li>
-      <li><span class="cell assigned losing"></span>"Loses its corner"</li>
+      <li><span class="cell assigned losing"></span>"Corner lost or changed"</li>
     }
     <li>"A booth's number is its walk to an exit."</li>
   </ul>

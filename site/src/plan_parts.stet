@@ -12,8 +12,8 @@ pub view Figures(survey: Survey, earlier: Plan? = none) {
     <Count title="Booths" now={@plan.booths().size} was={earlier.map(it => it.booths().size)}/>
     <Count
       title="Assigned"
-      now={@plan.exhibitors().size}
-      was={earlier.map(it => it.exhibitors().size)}
+      now={@plan.assigned_booths().size}
+      was={earlier.map(it => it.assigned_booths().size)}
     />
     <Count title="Corners" now={corners.count(@plan)} was={earlier.map(it => corners.count(it))}/>
     <div>
@@ -24,8 +24,20 @@ pub view Figures(survey: Survey, earlier: Plan? = none) {
         <small>" of {survey.limit} allowed"</small>
       </dd>
     </div>
+    <Count
+      title="Booth squares"
+      now={booth_squares(@plan)}
+      was={earlier.map(it => booth_squares(it))}
+    />
+    <Count
+      title="Assigned squares"
+      now={@plan.exhibitors().size}
+      was={earlier.map(it => it.exhibitors().size)}
+    />
   </dl>
 }
+
+fn booth_squares(plan: Plan) -> Int { plan.squares.count((_, square) => square.is_booth()) }
 
 view Count(title: Str, now: Int, was: Int?) {
   <div>
@@ -47,7 +59,7 @@ pub view SquareDetails(survey: Survey, selected: Spot?, children: view()) {
   <section class="card stack" aria-label="Picked square">
     if @tile is some(tile) {
       <div class="facts">
-        <h2>"{tile.title()} {tile.spot.label()}"</h2>
+        <h2>"{tile.title()} {tile.outline.label()}"</h2>
         if tile.square.is_booth() {
           <p>{tile.holder()}</p>
           <p

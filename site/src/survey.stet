@@ -1,5 +1,6 @@
 // A plan with its walks measured, and the words that the screens use for its squares.
 import unicode
+import ../../share/booth { Booth }
 import ../../share/corners
 import ../../share/plan { Plan, Spot, Square }
 import ../../share/walks
@@ -11,27 +12,36 @@ pub fn Survey.new(plan: Plan, limit: Int, names: Map<Text, Text>) -> Survey {
   Survey { plan, limit, names, lengths: walks.measure(plan) }
 }
 
-pub fn Survey.route(self, start: Spot) -> List<Spot> { walks.route(@plan, @lengths, start) }
+// For any square of a booth, this is the route from its worst-placed one.
+pub fn Survey.route(self, spot: Spot) -> List<Spot> {
+  walks.route(@plan, @lengths, walks.worst_placed(@lengths, @plan.outline_at(spot)))
+}
 
-// All that's shown about one square.
+// All that's shown about one square, or about the whole of a joined booth.
 pub data Tile {
-  key spot: Spot,
+  key spot: Spot,  // the top left
+  outline: Booth,
   square: Square,
   exhibitor: Text?,
   walk: Int?,
+  walk_start: Spot,
   is_corner: Bool,
   is_out_of_reach: Bool,  // For an aisle, this says that a booth beside it would be too far.
 }
 
 pub fn Survey.tile(self, spot: Spot) -> Tile? {
   square = try @plan.at(spot)
-  walk = @lengths.get(spot)
+  outline = @plan.outline_at(spot)
+  walk_start = walks.worst_placed(@lengths, outline)
+  walk = @lengths.get(walk_start)
   Tile {
-    spot,
+    spot: outline.top_left(),
+    outline,
     square,
     exhibitor: if square.exhibitor() is some(id) { @names.get(id) } else { none },
     walk,
-    is_corner: @plan.booth_at(spot) is some(booth) and corners.is_corner(@plan, booth),
+    walk_start,
+    is_corner: corners.is_corner(@plan, outline),
     is_out_of_reach: match square {
       :free_booth | :assigned_booth(_) | :joined_booth(_, _) => not walks.is_within(walk, @limit)
       :aisle => not walks.is_within(walk, @limit - 1)
@@ -40,10 +50,12 @@ pub fn Survey.tile(self, spot: Spot) -> Tile? {
   }
 }
 
+// The tiles that begin in this row.
 pub fn Survey.row(self, row: plan.Row) -> List<Tile> {
   var tiles = List<Tile>()
   for column in 0..@plan.columns {
-    if @tile(Spot { column, row }) is some(tile) { tiles.push(tile) }
+    spot = Spot { column, row }
+    if @plan.outline_at(spot).top_left() == spot and @tile(spot) is some(tile) { tiles.push(tile) }
   }
 
   tiles
@@ -67,12 +79,14 @@ pub fn Tile.holder(self) -> Text {
 }
 
 pub fn Tile.walk_words(self) -> Text {
-  if @walk is some(length) { "{squares(length)} to an exit" } else { "No way to an exit" }
+  length = @walk else return "No way to an exit"
+  words: Text = "{squares(length)} to an exit"
+  if @outline.is_single() { words } else { "{words} from {@walk_start.label()}" }
 }
 
 // What a screen reader says, as in "C4, Corner booth, Acme, 5 squares to an exit".
 pub fn Tile.description(self) -> Text {
-  start: Text = "{@spot.label()}, {@title()}"
+  start: Text = "{@outline.label()}, {@title()}"
   if not @square.is_booth() { return start }
   "{start}, {@holder()}, {@walk_words()}{if @is_out_of_reach { ", fails" } else { "" }}"
 }

@@ -1,4 +1,5 @@
 // Small pictures of a plan, for cards.
+import ../../share/booth { Booth }
 import ../../share/plan { Plan, someone_else, Spot, Square }
 
 pub view Thumbnail(plan: Plan) {
@@ -22,16 +23,17 @@ pub view CloseUp(plan: Plan, middle: Spot, caption: Str) {
   </figure>
 }
 
+// A joined booth is drawn whole, if any of its squares is among `spots`.
 view Squares(plan: Plan, spots: [Spot]) {
   <rect class="floor" width={plan.columns} height={plan.rows}/>
-  for spot in spots key spot {
-    if plan.at(spot) is some(square) and square is not :aisle {
+  for outline in Set.of(spots.map(spot => plan.outline_at(spot))).keys() key outline {
+    if plan.at(outline.top_left()) is some(square) and square is not :aisle {
       <rect
         class={class_of(square)}
-        x={F64(spot.column) + 0.06}
-        y={F64(spot.row) + 0.06}
-        width="0.88"
-        height="0.88"
+        x={F64(outline.column) + 0.06}
+        y={F64(outline.row) + 0.06}
+        width="{outline.width - 1}.88"
+        height="{outline.depth - 1}.88"
         rx={if square is :pillar { 0.44 } else { 0.12 }}
       />
     }
