@@ -1,10 +1,10 @@
 // The field that gives a booth to an exhibitor.
 import text_search
 import widgets/combobox
-import ../../share/plan { Square }
 import ../../src/people { Exhibitor }
 
-pub view AssignField(booth: Square, exhibitors: [Exhibitor], on.change: Square) {
+// `on.change` has the exhibitor's id, or none to unassign the booth.
+pub view AssignField(is_assigned: Bool, exhibitors: [Exhibitor], on.change: Text?) {
   var typed = ""
   live matches = exhibitors
     .filter(it => text_search.contains("{it.name} {it.email}", @typed))
@@ -18,13 +18,13 @@ pub view AssignField(booth: Square, exhibitors: [Exhibitor], on.change: Square) 
     } else {
       <combobox.Combobox
         aria-label="Assign to"
-        placeholder={if booth is :free_booth { "Assign to…" } else { "Reassign to…" }}
+        placeholder={if is_assigned { "Reassign to…" } else { "Assign to…" }}
         text={@typed}
         options={@matches[..min(@matches.size, 50)]}
         mode={:auto_highlight}
         on.input={@typed = value}
         on.pick={
-          on.change(:assigned_booth(value.id))
+          on.change(value.id)
           @typed = ""
         }
       >
@@ -33,8 +33,8 @@ pub view AssignField(booth: Square, exhibitors: [Exhibitor], on.change: Square) 
         }
       </combobox.Combobox>
     }
-    if booth is :assigned_booth(_) {
-      <button on.click={on.change(:free_booth)}>"Unassign"</button>
+    if is_assigned {
+      <button on.click={on.change(none)}>"Unassign"</button>
     }
   </div>
 }

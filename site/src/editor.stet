@@ -1,13 +1,16 @@
 // The state of a drawing session: the tool in hand, the unsaved sketch, and what can be undone.
 import extra/undo
 import widgets/shortcuts
+import widgets/toasts
+import ../../share/booth { Booth }
 import ../../share/drawing { Change }
 import ../../share/plan { Plan, Spot, Square }
-import ./sketch { Sketch }
+import ./sketch { Refusal, Sketch }
 
 pub table Tool | title: Str | keys: shortcuts.Keys | square: Square? {
   pick         | "Pick"     | "v"                  | none
   booth        | "Booth"    | "b"                  | :free_booth
+  join         | "Join"     | "j"                  | none
   aisle        | "Aisle"    | "a"                  | :aisle
   pillar       | "Pillar"   | "p"                  | :pillar
   exit         | "Exit"     | "e"                  | :exit
@@ -20,8 +23,10 @@ pub helper editor(saved: Plan) {
   var stroke: (Spot, Spot)? = none  // The corners of the rectangle that's being dragged out.
 
   live with_stroke = stroked(@sketch, saved, @stroke, @tool)
-  pub live drawing = @with_stroke.over(saved)
+  pub live drawing = @with_stroke.0.over(saved)
+  pub live is_stroke_refused = @with_stroke.1 is not none
   pub live unsaved = @sketch.unsaved(saved)
+  pub live change_count = drawing.places(@unsaved, @sketch.over(saved)).size
   pub live clashes = @sketch.clashes(saved)
   pub live can_undo = @history.can_undo()
   pub live can_redo = @history.can_redo()
@@ -35,16 +40,17 @@ pub helper editor(saved: Plan) {
   }
 
   pub fn end_stroke() {
-    become(copy @with_stroke)
+    (next, refusal) = copy @with_stroke
+    if refusal is some(it) { toasts.show(it.reason, kind: :error, duration: 10s) }
+    become(next)
     @stroke = none
   }
 
-  pub fn set(spot: Spot, square: Square) {
-    var next = copy @sketch
-    next.set(saved, spot, square)
-    become(next)
-  }
+  pub fn cancel_stroke() { @stroke = none }
 
+  pub fn assign(booth: Booth, exhibitor: Text?) { change(it => it.assign(saved, booth, exhibitor)) }
+  pub fn split(booth: Booth) { change(it => it.split(saved, booth)) }
+  pub fn restore(approved: Plan, spot: Spot) { change(it => it.restore(saved, approved, spot)) }
   pub fn keep_mine() { @history.change(edit @sketch, it => it.keep_mine(saved)) }
   pub fn use_theirs() { @history.change(edit @sketch, it => it.use_theirs(saved)) }
   pub fn revert() { become(Sketch()) }
@@ -56,6 +62,12 @@ pub helper editor(saved: Plan) {
     @history.clear()
   }
 
+  fn change(make_change: fn(edit Sketch)) {
+    var next = copy @sketch
+    make_change(edit next)
+    become(next)
+  }
+
   // Painting a square as it already is gives Undo nothing to do.
   fn become(next: Sketch) {
     if next.unsaved(saved) != @unsaved { @history.record(@sketch) }
@@ -63,11 +75,16 @@ pub helper editor(saved: Plan) {
   }
 }
 
-fn stroked(sketch: Sketch, saved: Plan, stroke: (Spot, Spot)?, tool: Tool) -> Sketch {
-  var painted = copy sketch
-  if stroke is some((from, to)) and tool.square is some(square) {
-    painted.paint(saved, from, to, square)
+// The sketch as it would be if the stroke ended now, and why that's no different if it's refused.
+fn stroked(sketch: Sketch, saved: Plan, stroke: (Spot, Spot)?, tool: Tool) -> (Sketch, Refusal?) {
+  (from, to) = stroke else return (sketch, none)
+  var drawn = copy sketch
+  {
+    if tool is :join { drawn.join(saved, from, to) }
+    if tool.square is some(square) { drawn.paint(saved, from, to, square) }
+  } catch refusal {
+    return (sketch, refusal)
   }
 
-  painted
+  (drawn, none)
 }

@@ -48,9 +48,12 @@
 .changed::after { content: ""; position: absolute; top: 2px; left: 2px; width: max(.17em, 6px); aspect-ratio: 1; border-radius: 50%; background: #a838d8; box-shadow: 0 0 0 1px #fff }
 [aria-selected=true] { outline: 2px solid var(--foreground); z-index: 1 }
 
-.route { position: absolute; inset: 0; width: 100%; height: 100%; pointer-events: none }
+.route, .drag { position: absolute; inset: 0; width: 100%; height: 100%; pointer-events: none }
 .route polyline { fill: none; stroke: var(--exit); stroke-width: .13; stroke-linecap: round; stroke-linejoin: round; stroke-dasharray: .2 .22 }
 .route .too-long { stroke: var(--failing) }
+.drag { z-index: 2; overflow: visible }
+.drag rect { fill: none; stroke: var(--foreground); stroke-width: 2px; stroke-dasharray: 6 4; vector-effect: non-scaling-stroke }
+.drag .refused { stroke: var(--failing); fill: color-mix(in srgb, var(--failing) 15%, transparent) }
 
 .legend { display: flex; flex-wrap: wrap; justify-content: center; gap: .3rem .9rem; margin: 0; padding: 0; list-style: none; font-size: .78rem; color: var(--muted-foreground); print-color-adjust: exact }
 .legend li { display: flex; align-items: center; gap: .35rem; margin: 0 }

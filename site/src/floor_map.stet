@@ -7,7 +7,8 @@ import ./survey { initials, Survey, Tile }
 import ./thumbnail { class_of }
 
 // `on.press` comes when the pointer goes down on a square, `on.sweep` as it's dragged, and
-// `on.release` when it lifts. Enter or Space is a press and a release on the selected square.
+// `on.release` when it lifts. Enter or Space is a press and a release on the selected square. The
+// arrows drag while Shift is held, and then Enter or Space releases, and Escape cancels.
 pub view FloorMap(
   survey: Survey,
   label: Str,
@@ -15,22 +16,26 @@ pub view FloorMap(
   changed: [Spot] = [],
   losing: [Booth] = [],
   is_drawing: Bool = false,
+  is_refused: Bool = false,
   on.press: Spot,
   on.sweep: Spot,
   on.release,
+  on.cancel,
 ) {
   var id = page.uuid()
-  var is_pressed = false
+  var drag: Drag? = none
   live route = if @selected is some(spot) { survey.route(spot) } else { [] }
+  live is_held_by_keys = @drag?.is_by_keys == true
+  live is_held_by_pointer = @drag?.is_by_keys == false
 
-  fn press(spot: Spot) {
+  fn press(spot: Spot, is_by_keys: Bool) {
     @selected = spot
-    @is_pressed = true
+    @drag = Drag { from: spot, is_by_keys }
     on.press(spot)
   }
 
   fn sweep(event: PointerEvent) {
-    if not (@is_pressed and is_drawing) { return }
+    if not (@is_held_by_pointer and is_drawing) { return }
     spot = pointed_at(event, top_left, survey.plan.columns, survey.plan.rows)
     if @selected == some(spot) { return }
     @selected = spot
@@ -38,20 +43,33 @@ pub view FloorMap(
   }
 
   fn release() {
-    if @is_pressed { on.release() }
-    @is_pressed = false
+    on.release()
+    @drag = none
+  }
+
+  fn cancel() {
+    on.cancel()
+    @drag = none
   }
 
   fn use_key(event: KeyEvent) {
     if arrow(event.key) is some((right, down)) {
+      if not event.shift and @is_held_by_keys { cancel() }
+      if event.shift and is_drawing and @drag is none {
+        press(copy (@selected else top_left), true)
+      }
+
       next = if @selected is some(spot) { spot.moved(right, down) } else { top_left }
       if next is some(spot) and survey.plan.at(spot) is not none {
         @selected = spot
+        if @is_held_by_keys { on.sweep(spot) }
         Window.scroll_into_view(square_id(@id, survey, spot))
       }
     } else if event.key is "Enter" | " " {
-      press(copy (@selected else top_left))
+      if not @is_held_by_keys { press(copy (@selected else top_left), true) }
       release()
+    } else if event.key == "Escape" and @drag is not none {
+      cancel()
     } else {
       return
     }
@@ -73,8 +91,9 @@ pub view FloorMap(
           // With this the grid keeps the pointer, even when a drag leaves it.
           on.pointerdown={}
           on.pointermove={sweep(event)}
-          on.pointerup={release()}
-          on.pointercancel={release()}
+          on.pointerup={if @is_held_by_pointer { release() }}
+          on.pointercancel={if @is_held_by_pointer { release() }}
+          on.blur={if @is_held_by_keys { cancel() }}
         >
           for row in 0..survey.plan.rows {
             <div role="row">
@@ -89,7 +108,10 @@ pub view FloorMap(
                   is_losing={losing.any(booth => booth.overlaps(tile.outline))}
                   on.pointerdown={
                     if event.button == 0 {
-                      press(pointed_at(event, tile.spot, tile.outline.width, tile.outline.depth))
+                      press(
+                        pointed_at(event, tile.spot, tile.outline.width, tile.outline.depth),
+                        false,
+                      )
                     }
                   }
                 />
@@ -98,10 +120,15 @@ pub view FloorMap(
           }
         </div>
         if @route.size > 1 { <RouteLine survey={survey} route={@route}/> }
+        if is_drawing and (@drag, @selected) is (some(held), some(to)) and held.from != to {
+          <DragOutline survey={survey} from={held.from} to={to} is_refused={is_refused}/>
+        }
       </div>
     </div>
   </div>
 }
+
+data Drag { from: Spot, is_by_keys: Bool }
 
 // The square that's under the pointer, in an element of this size whose top left square is `first`.
 fn pointed_at(event: PointerEvent, first: Spot, columns: Int, rows: Int) -> Spot {
@@ -177,6 +204,18 @@ view Cell(tile: Tile, selected: Spot?, is_changed: Bool, is_losing: Bool, ...div
       ></span>
     }
   </div>
+}
+
+view DragOutline(survey: Survey, from: Spot, to: Spot, is_refused: Bool) {
+  <svg class="drag" viewBox="0 0 {survey.plan.columns} {survey.plan.rows}" aria-hidden="true">
+    <rect
+      class.refused={is_refused}
+      x={min(from.column, to.column)}
+      y={min(from.row, to.row)}
+      width={(from.column - to.column).abs() + 1}
+      height={(from.row - to.row).abs() + 1}
+    />
+  </svg>
 }
 
 // The line runs from edge to edge, so that it doesn't cover what's on its first and last squares.

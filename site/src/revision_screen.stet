@@ -2,9 +2,10 @@
 import router
 import widgets/dialog
 import widgets/shortcuts
+import ../../share/booth { Booth }
 import ../../share/corners
 import ../../share/drawing
-import ../../share/plan { Spot, Square }
+import ../../share/plan { in_a_sentence, Plan, Spot, Square }
 import ../../src/account
 import ../../src/halls { Detail }
 import ../../src/people { Exhibitor }
@@ -15,7 +16,7 @@ import ./floor_map { FloorMap, Legend }
 import ./hall_layout { HallLayout, leaving_question, note_unsaved_drawing }
 import ./plan_parts { Figures, SquareDetails }
 import ./review { Review }
-import ./survey { Survey }
+import ./survey { squares, Survey }
 import ./toolbar { Toolbar }
 
 view RevisionScreen(id: Text) at "/halls/{id}" in HallLayout {
@@ -73,31 +74,40 @@ view RevisionScreen(id: Text) at "/halls/{id}" in HallLayout {
         changed={@changes.map(change => change.spot)}
         losing={@losses.keys()}
         is_drawing={@pen.tool is not :pick}
+        is_refused={@pen.is_stroke_refused}
         on.press={@pen.begin_stroke(value)}
         on.sweep={@pen.extend_stroke(value)}
         on.release={@pen.end_stroke()}
+        on.cancel={@pen.cancel_stroke()}
       />
+      if @pen.tool is :join {
+        <p class="muted hint">
+          "Drag from one corner of the booth to the other. Or hold Shift and use the arrows, and then press Enter."
+        </p>
+      }
       <Figures survey={@survey} earlier={@earlier}/>
       <Legend shows_changes={true}/>
     </div>
     <aside class="stack">
       <SquareDetails survey={@survey} selected={@selected}>
-        if @may_draw
-            and @selected is some(spot)
-            and @pen.drawing.at(spot) is some(square)
-            and square.is_booth() {
+        if @may_draw and @selected is some(spot) and @pen.drawing.booth_at(spot) is some(booth) {
           <AssignField
-            key={spot}
-            booth={square}
+            key={booth}
+            is_assigned={@pen.drawing.exhibitor_of(booth) is not none}
             exhibitors={@exhibitors}
-            on.change={@pen.set(spot, value)}
+            on.change={@pen.assign(booth, value)}
           />
+          if not booth.is_single() {
+            <button on.click={@pen.split(booth)}>"Split into squares"</button>
+          }
         }
         if @changes.first_where(change => @selected == some(change.spot)) is some(change) {
           <div class="row">
-            <p class="muted">"Was {described(change.was, @hall.names)}"</p>
+            <p class="muted">
+              "Was {what_it_was(@hall, @pen.drawing.outline_at(change.spot), change.was)}"
+            </p>
             if @may_draw {
-              <button class="link end" on.click={@pen.set(change.spot, change.was)}>
+              <button class="link end" on.click={@pen.restore(@hall.plan, change.spot)}>
                 "Put it back"
               </button>
             }
@@ -120,6 +130,15 @@ fn all_names(hall: Detail, exhibitors: [Exhibitor]) -> Map<Text, Text> {
   var names = copy hall.names
   for exhibitor in exhibitors { names[exhibitor.id] = exhibitor.name }
   names
+}
+
+// `was` is the picked square in the approved plan. A booth that has been joined was several things.
+fn what_it_was(hall: Detail, outline: Booth, was: Square) -> Text {
+  if outline.is_single() or hall.plan.has(outline) { return described(was, hall.names) }
+  var parts = hall.plan.booths().filter(it => it.overlaps(outline)).map(it => it.label())
+  others = outline.spots().count(spot => not hall.plan.has_booth(spot))
+  if others > 0 { parts.push("{squares(others)} with no booth") }
+  in_a_sentence(parts)
 }
 
 fn described(square: Square, names: Map<Text, Text>) -> Text {

@@ -22,7 +22,7 @@ pub view Toolbar(editor: editor, is_saving: Bool, on.save) {
         <button
           aria-pressed={editor.tool == tool}
           aria-label={tool.title}
-          data-tip={if tool is :pick { "Pick a booth" } else { "Click or drag to draw" }}
+          data-tip={tip(tool)}
           data-tip-keys={tool.keys.upper_ascii()}
           on.click={editor.choose(tool)}
         >
@@ -61,7 +61,7 @@ pub view Toolbar(editor: editor, is_saving: Bool, on.save) {
           disabled={is_saving or not editor.clashes.is_empty()}
           on.click={on.save()}
         >
-          "Save {editor.unsaved.size.with_noun("change", "changes")}"
+          "Save {editor.change_count.with_noun("change", "changes")}"
         </button>
       }
     </div>
@@ -75,10 +75,17 @@ pub view Toolbar(editor: editor, is_saving: Bool, on.save) {
   }
 }
 
+table tip(tool: Tool) -> Str {
+  :pick => "Pick a booth"
+  :join => "Drag to join squares into one booth"
+  else  => "Click or drag to draw"
+}
+
 view ToolIcon(tool: Tool) {
   match tool {
     :pick => <Icon name={icons.mouse_pointer_2}/>
     :booth => <Icon name={icons.store}/>
+    :join => <Icon name={icons.combine}/>
     :aisle => <Icon name={icons.footprints}/>
     :pillar => <Icon name={icons.cylinder}/>
     :exit => <Icon name={icons.door_open}/>

@@ -1,0 +1,180 @@
+// Scenes in which sales staff join and split booths on the page.
+import test_tabs { BrowserTab, css, role }
+import server/scenarios
+import ../share/plan { at, labels }
+import ./main { play }
+import ./map { figures, square }
+import ./show { island_show, north_show, Show }
+
+with scenarios, test_tabs
+
+fn open(show: Show) -> BrowserTab { show.sam.open_tab("/halls/{show.hall_id}") }
+
+// The middle of this square, measured from the top left of North's map.
+fn point_at(tab: BrowserTab, label: Str) {
+  side = tab.bounding_box(css("[role=grid]")).width / 8.0
+  spot = at(label)
+  tab.point_at(css("[role=grid]"), (F64(spot.column) + 0.5) * side, (F64(spot.row) + 0.5) * side)
+}
+
+fn drag(tab: BrowserTab, tool: Str, from: Str, to: Str) {
+  tab.click(role(:button, tool))
+  point_at(tab, from)
+  tab.pointer_down()
+  point_at(tab, to)
+  tab.pointer_up()
+}
+
+// The same with the keyboard. `tool` is the tool's key.
+fn drag_by_keys(tab: BrowserTab, tool: Str, from: Str, to: Str) {
+  tab.press_in(css("[role=grid]"), tool)
+  for _ in 0..8 {
+    tab.press("up")
+    tab.press("left")
+  }
+
+  (start, end) = (at(from), at(to))
+  for _ in 0..start.column { tab.press("right") }
+  for _ in 0..start.row { tab.press("down") }
+  for _ in start.column..end.column { tab.press("shift+right") }
+  for _ in start.row..end.row { tab.press("shift+down") }
+  tab.press("enter")
+}
+
+// The name of each booth on the map, and who has it.
+fn booths_on(tab: BrowserTab, names: [Str]) -> List<Text> {
+  expect tab.count(css("[role=gridcell] small")) == names.size
+  names.map(name => Text(tab.name_of(square(name)).split_text(", ").list()[2]))
+}
+
+fn assign(tab: BrowserTab, name: Str) {
+  tab.type("Assign to", name)
+  tab.press("enter")
+}
+
+test "sales draws the island plan, and it's sent and approved" {
+  play(() => {
+    show = north_show()
+    tab = open(show)
+    tab.resize(1280, 1000)
+    drag(tab, "Join", "E5", "C3")
+    assign(tab, "Acme")
+    drag(tab, "Booth", "G7", "G7")
+    assign(tab, "Bolt")
+    expect figures(tab) == ["2", "2", "2", "12 of 12 allowed", "10", "10"]
+    tab.click("Save 2 changes")
+    tab.click("Send for review")
+    show.approve()
+    expect show.hall().plan == plan.north(["C3–E5 {show.acme_id}", "G7 {show.bolt_id}"])
+  })
+}
+
+test "a stroke that's refused says why, and changes nothing" {
+  set_time_limit(2m)
+  play(() => {
+    show = island_show()
+    show.paint("H1", :pillar)
+    tab = open(show)
+    tab.resize(1280, 1000)
+    part = "That covers only part of C3–E5. Paint over all of it, or split it first."
+    for (tool, from, to, reason) in [
+      ("Join", "A1", "B2", "A1–B2 can't be joined, because it covers the exit at A1."),
+      ("Join", "G1", "H2", "G1–H2 can't be joined, because it covers the pillar at H1."),
+      ("Join", "E5", "F6", "E5–F6 can't be joined, because it covers only part of C3–E5."),
+      (
+        "Join",
+        "C3",
+        "G7",
+        "C3–G7 can't be joined, because it covers the booths of more than one exhibitor.",
+      ),
+      ("Join", "A8", "G8", "That's too large to join. A booth can be up to 6 by 6 squares."),
+      ("Aisle", "D4", "D4", part),
+      ("Pillar", "B2", "C3", part),
+      ("Exit", "C3", "E4", part),
+    ] {
+      tab.reload()
+      drag(tab, tool, from, to)
+      expect tab.is_visible(reason) and tab.is_visible("All saved") and tab.is_disabled("Undo")
+      expect booths_on(tab, ["C3–E5", "G7"]) == ["Acme", "Bolt"]
+    }
+  })
+}
+
+test "a join goes to the exhibitor whose booth it covers, and is one step to undo" {
+  play(() => {
+    tab = open(island_show())
+    drag_by_keys(tab, "j", "G7", "H8")
+    expect booths_on(tab, ["C3–E5", "G7–H8"]) == ["Acme", "Bolt"]
+    expect tab.is_visible("Save 1 change") and tab.is_visible("Was G7 and 3 squares with no booth")
+    tab.click(each("Undo", "Put it back"))
+    expect booths_on(tab, ["C3–E5", "G7"]) == ["Acme", "Bolt"] and tab.is_visible("All saved")
+    for label in ["H7", "G8", "H8"] { expect tab.name_of(square(label)) == "{label}, Aisle" }
+
+    drag_by_keys(tab, "j", "C3", "F5")
+    expect booths_on(tab, ["C3–F5", "G7"]) == ["Acme", "Bolt"] and tab.is_visible("Save 1 change")
+  })
+}
+
+test "painting over all of a booth removes it, and painting booths there brings it back" {
+  play(() => {
+    tab = open(island_show())
+    drag_by_keys(tab, "b", "D4", "D5")
+    expect tab.is_visible("All saved")
+    drag_by_keys(tab, "a", "B2", "F6")
+    expect booths_on(tab, ["G7"]) == ["Bolt"] and tab.is_visible("Save 1 change")
+    drag_by_keys(tab, "b", "C3", "E5")
+    expect tab.is_visible("All saved")
+    tab.click("Undo")
+    drag_by_keys(tab, "b", "C3", "D3")
+    expect booths_on(tab, ["C3", "D3", "G7"]) == ["Acme", "Acme", "Bolt"]
+  })
+}
+
+test "a booth is unassigned, assigned and split as a whole, and saving that ends a review" {
+  play(() => {
+    show = island_show()
+    show.redraw(["H1 #"])
+    show.send()
+    tab = open(show)
+    tab.click(square("C3–E5"))
+    tab.click("Unassign")
+    expect booths_on(tab, ["C3–E5", "G7"]) == ["Not assigned", "Bolt"]
+    assign(tab, "Bolt")
+    expect tab.is_visible("Was C3–E5, the booth of Acme")
+    tab.click("Split into squares")
+    tab.click("Save 1 change")
+    tab.click("Save and cancel consents")
+    expect labels(show.hall().revision.booths_of(show.bolt_id))
+      == ["C3", "D3", "E3", "C4", "D4", "E4", "C5", "D5", "E5", "G7"]
+    expect not show.hall().is_in_review
+
+    tab.click("Put it back")
+    expect booths_on(tab, ["C3–E5", "G7"]) == ["Acme", "Bolt"]
+  })
+}
+
+test "a rectangle that's begun with the keys is dropped by Escape, a plain arrow or leaving" {
+  play(() => {
+    tab = open(island_show())
+    drag_by_keys(tab, "j", "A7", "A7")
+    tab.press("shift+right")
+    expect booths_on(tab, ["C3–E5", "A7–B7", "G7"]) == ["Acme", "Not assigned", "Bolt"]
+    tab.press(each("escape", "down", "tab"))
+    expect booths_on(tab, ["C3–E5", "G7"]) == ["Acme", "Bolt"] and tab.is_visible("All saved")
+  })
+}
+
+test "a join that's let go outside the map still ends there" {
+  play(() => {
+    tab = open(north_show())
+    tab.resize(1280, 1000)
+    tab.press("j")
+    point_at(tab, "C3")
+    tab.pointer_down()
+    point_at(tab, "B2")
+    tab.point_at(css("[role=grid]"), -40.0, 80.0)
+    tab.pointer_up()
+    point_at(tab, "F6")
+    expect booths_on(tab, ["A2–C3"]) == ["Not assigned"] and tab.is_visible("Save 1 change")
+  })
+}
