@@ -1,9 +1,10 @@
 // Scenes in which sales staff join and split booths on the page.
 import test_tabs { BrowserTab, css, role }
-import server/scenarios
+import server/scenarios { becomes_true, wait }
 import ../share/plan { at, labels }
 import ./main { play }
 import ./map { figures, square }
+import ./people { invited }
 import ./show { island_show, north_show, Show }
 
 with scenarios, test_tabs
@@ -176,5 +177,55 @@ test "a join that's let go outside the map still ends there" {
     tab.pointer_up()
     point_at(tab, "F6")
     expect booths_on(tab, ["A2–C3"]) == ["Not assigned"] and tab.is_visible("Save 1 change")
+  })
+}
+
+test "of two people's joins that overlap, just the chosen one is saved, whole" {
+  play(() => {
+    show = north_show()
+    (first, second) = (open(show), invited("Sid", :sales).0.open_tab("/halls/{show.hall_id}"))
+    drag_by_keys(first, "j", "C3", "D4")
+    drag_by_keys(second, "j", "D4", "E5")
+    first.click("Save 1 change")
+    clash = "Someone else has changed C3–D4 since you drew there."
+    expect becomes_true(2s, () => second.is_visible(clash))
+    expect booths_on(second, ["D4–E5"]).size == 1 and second.is_disabled(css(".toolbar .primary"))
+
+    wait(1s)
+    kept = each("C3–D4", "D4–E5")
+    second.click(if kept == "D4–E5" { "Keep mine" } else { "Use theirs" })
+    if kept == "D4–E5" { second.click(css(".toolbar .primary")) }
+    expect second.is_visible("All saved") and show.hall().revision == plan.north(["{kept} o"])
+  })
+}
+
+test "if one person splits a booth that another has reassigned, the second is asked" {
+  play(() => {
+    show = island_show()
+    tab = open(show)
+    tab.click(square("C3–E5"))
+    tab.click("Split into squares")
+    show.redraw(["C3–E5 b"])
+    clash = "Someone else has changed C3–E5 since you drew there."
+    expect becomes_true(2s, () => tab.is_visible(clash))
+    wait(1s)
+    tab.click("Use theirs")
+    expect booths_on(tab, ["C3–E5", "G7"]) == ["Bolt", "Bolt"] and tab.is_visible("All saved")
+  })
+}
+
+test "a booth that's split or undone during a slow save stays as it was last drawn" {
+  play(() => {
+    show = north_show()
+    tab = open(show)
+    drag_by_keys(tab, "j", "C3", "D3")
+    tab.set_network(:late_request(5s))
+    tab.click("Save 1 change")
+    is_split = each(true, false)
+    tab.click(if is_split { "Split into squares" } else { "Undo" })
+    tab.set_network(:ok)
+    wait(20s)
+    tab.click("Save 1 change")
+    expect show.hall().revision == plan.north(if is_split { ["C3 o", "D3 o"] } else { [] })
   })
 }

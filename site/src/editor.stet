@@ -27,7 +27,7 @@ pub helper editor(saved: Plan) {
   pub live is_stroke_refused = @with_stroke.1 is not none
   pub live unsaved = @sketch.unsaved(saved)
   pub live change_count = drawing.places(@unsaved, @sketch.over(saved)).size
-  pub live clashes = @sketch.clashes(saved)
+  pub live clashes = drawing.places(@sketch.clashes(saved), saved)
   pub live can_undo = @history.can_undo()
   pub live can_redo = @history.can_redo()
 

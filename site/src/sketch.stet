@@ -6,17 +6,34 @@ import ../../share/plan { Plan, Spot, Square }
 
 // A square that's painted as it's saved is kept too, though it changes nothing. A save of that
 // square may be on its way, and then this says what's wanted after it.
-pub type Sketch { changes: Map<Spot, Change> = Map() }
+// `last_drawn` is the whole drawing as the last stroke left it.
+pub type Sketch { changes: Map<Spot, Change> = Map(), last_drawn: Plan? = none }
 
 pub fn Sketch.new() -> Sketch { Sketch {} }
 
 // The changes that saving would make.
 pub fn Sketch.unsaved(self, saved: Plan) -> List<Change> {
+  @own_changes(saved) + @clearing_up(saved)
+}
+
+pub fn Sketch.over(self, saved: Plan) -> Plan { drawing.applied(saved, @unsaved(saved)) }
+
+fn Sketch.own_changes(self, saved: Plan) -> List<Change> {
   @changes.values()
     .filter(change => change.was != change.now and saved.at(change.spot) != some(change.now))
 }
 
-pub fn Sketch.over(self, saved: Plan) -> Plan { drawing.applied(saved, @unsaved(saved)) }
+// If a colleague has saved a booth that this sketch cuts into, the rest of it goes back to what was
+// there before. If that was itself part of a booth that can't come back whole, it becomes aisle.
+fn Sketch.clearing_up(self, saved: Plan) -> List<Change> {
+  merged = drawing.applied(saved, @own_changes(saved))
+  var cleared = copy merged
+  torn = merged.torn_spots()
+  if torn.is_empty() { return [] }
+  for spot in torn { cleared.squares[spot] = @last_drawn?.at(spot) else :aisle }
+  for spot in cleared.torn_spots() { cleared.squares[spot] = :aisle }
+  drawing.differences(merged, cleared)
+}
 
 fn Sketch.set(edit self, saved: Plan, spot: Spot, now: Square) {
   was = saved.at(spot) else return
@@ -28,7 +45,14 @@ fn Sketch.put_back(edit self, saved: Plan, spot: Spot) {
 }
 
 fn Sketch.draw(edit self, saved: Plan, spots: [Spot], square_for: fn(Spot) -> Square) {
-  for spot in spots { @set(saved, spot, square_for(spot)) }
+  var drawn = @over(saved)
+  for spot in spots {
+    now = square_for(spot)
+    @set(saved, spot, now)
+    drawn.squares[spot] = now
+  }
+
+  @last_drawn = drawn
 }
 
 // Why a stroke changes nothing, in words for whoever drew it.
@@ -126,9 +150,10 @@ fn with_whole_booths(spots: [Spot], a: Plan, b: Plan) -> List<Spot> {
   found.keys()
 }
 
-// The squares that a colleague has changed since they were drawn on here.
-pub fn Sketch.clashes(self, saved: Plan) -> List<Spot> {
-  @unsaved(saved).filter(change => change.clashes_with(saved)).map(change => change.spot)
+// The changes to squares, or to the rest of booths, that a colleague has changed since they were
+// drawn on here.
+pub fn Sketch.clashes(self, saved: Plan) -> List<Change> {
+  @own_changes(saved).filter(change => change.clashes_with(saved)) + @clearing_up(saved)
 }
 
 pub fn Sketch.keep_mine(edit self, saved: Plan) {
@@ -136,7 +161,8 @@ pub fn Sketch.keep_mine(edit self, saved: Plan) {
 }
 
 pub fn Sketch.use_theirs(edit self, saved: Plan) {
-  for spot in @clashes(saved) { @put_back(saved, spot) }
+  clashing = @clashes(saved).map(change => change.spot)
+  for spot in with_whole_booths(clashing, @over(saved), saved) { @put_back(saved, spot) }
 }
 
 // Only what was drawn or undone while `sent` was being saved stays. A change that a colleague had
@@ -147,5 +173,5 @@ pub fn Sketch.forget(edit self, saved: Plan, sent: [Change]) {
     @changes[change.spot] = Change { spot: change.spot, was: change.now, now: wanted }
   }
 
-  @changes = Map.of(@unsaved(saved), change => (change.spot, change))
+  @changes = Map.of(@own_changes(saved), change => (change.spot, change))
 }

@@ -1,5 +1,7 @@
 // Compares a sketch with painting straight onto a plan, while a save is on its way.
+import ../../share/booth { named }
 import ../../share/drawing
+import ../../share/plan { at, labels, north, redrawn }
 
 // Few squares, so that the steps often land on the same one.
 type Place = Int where 0 <= it < 3
@@ -53,4 +55,109 @@ test "whatever is drawn during a save is what's left after it" (
 
   expect session.sketch.over(session.saved) == session.wanted
   expect session.sketch.clashes(session.saved).is_empty()
+}
+
+// ## Two people at once
+
+type Near = Int where 0 <= it < 4
+data Corner { column: Near, row: Near }
+
+type Stroke =
+  | paint(Corner, Corner, Paint)
+  | join(Corner, Corner)
+  | split(Corner)
+  | assign(Corner, is_to_a: Bool)
+  | restore(Corner)
+
+type Strokes = List<Stroke> where it.size <= 3
+
+const crowded = redrawn(Plan.bare(4, 4), ["A1–B2 a", "C1 a", "D2–D3 o", "A4 b"])
+
+fn Corner.spot(self) -> Spot { Spot { column: @column, row: @row } }
+
+fn Sketch.make(edit self, saved: Plan, strokes: [Stroke]) {
+  for stroke in strokes {
+    before = copy self
+    {
+      match stroke {
+        :paint(from, to, paint) => @paint(saved, from.spot(), to.spot(), paint.square())
+        :join(from, to) => @join(saved, from.spot(), to.spot())
+        :split(at) => if @over(saved).booth_at(at.spot()) is some(it) { @split(saved, it) }
+        :assign(at, is_to_a) => if @over(saved).booth_at(at.spot()) is some(it) {
+          @assign(saved, it, if is_to_a { "a" } else { none })
+        }
+        :restore(at) => @restore(saved, crowded, at.spot())
+      }
+    } catch _ {
+      expect self == before
+    }
+
+    expect @over(saved).torn_spots().is_empty()
+  }
+}
+
+fn saved_after(saved: Plan, strokes: [Stroke]) -> Plan {
+  var sketch = Sketch()
+  sketch.make(saved, strokes)
+  expect sketch.clashes(saved).is_empty()
+  sketch.over(saved)
+}
+
+// Each square where `after` differs from `before` is the same in `result`.
+fn has_the_changes(result: Plan, before: Plan, after: Plan) -> Bool {
+  drawing.differences(before, after).all(change => result.at(change.spot) == some(change.now))
+}
+
+test "whichever is kept, that person's changes are all there, and every booth is whole" (
+  mine: Strokes,
+  theirs: Strokes,
+  keeps_mine: Bool,
+) {
+  var sketch = Sketch()
+  sketch.make(crowded, mine)
+  (my_plan, their_plan) = (sketch.over(crowded), saved_after(crowded, theirs))
+  was_asked = not sketch.clashes(their_plan).is_empty()
+  if keeps_mine { sketch.keep_mine(their_plan) } else { sketch.use_theirs(their_plan) }
+
+  result = sketch.over(their_plan)
+  expect result.torn_spots().is_empty() and sketch.clashes(their_plan).is_empty()
+  if keeps_mine or not was_asked { expect has_the_changes(result, crowded, my_plan) }
+  if not keeps_mine or not was_asked { expect has_the_changes(result, crowded, their_plan) }
+}
+
+test "however two people's strokes and saves interleave, the server would take the settled sketch" (
+  rounds: [(Strokes, Strokes); 3],
+  keeps_mine: Bool,
+) {
+  var sketch = Sketch(), saved = copy crowded
+  for (mine, theirs) in rounds {
+    sketch.make(saved, mine)
+    saved = saved_after(saved, theirs)
+    expect sketch.over(saved).torn_spots().is_empty()
+  }
+
+  if keeps_mine { sketch.keep_mine(saved) } else { sketch.use_theirs(saved) }
+  expect sketch.clashes(saved).is_empty()
+  expect not sketch.unsaved(saved).any(change => change.clashes_with(saved))
+  expect drawing.applied(saved, sketch.unsaved(saved)).torn_spots().is_empty()
+}
+
+test "keeping mine gives back the booths that a colleague's join had taken in" {
+  saved = north(["C3 a", "C4–C5 o"])
+  var sketch = Sketch()
+  sketch.paint(saved, at("D5"), at("D5"), :pillar)
+  joined = north(["C3–D5 a", "H8 #"])
+  expect labels(drawing.places(sketch.clashes(joined), joined)) == ["C3–D5"]
+  sketch.keep_mine(joined)
+  expect sketch.over(joined) == north(["C3 a", "C4–C5 o", "D5 #", "H8 #"])
+}
+
+test "drawing on one's own booth again doesn't settle a clash with the rest of a colleague's" {
+  var sketch = Sketch()
+  sketch.join(north(), at("D4"), at("E5"))
+  theirs = north(["C3–D4 o"])
+  sketch.assign(theirs, named("D4–E5"), "a")
+  expect labels(drawing.places(sketch.clashes(theirs), theirs)) == ["C3–D4"]
+  sketch.use_theirs(theirs)
+  expect sketch.over(theirs) == theirs
 }
