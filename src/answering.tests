@@ -4,7 +4,9 @@ import server/scenarios { becomes_true, wait }
 import ./account { joined }
 import ./main { play }
 import ./map { square }
-import ./show { approved_show, drafted_show, show_in_review, show_without_hall }
+import ./show {
+  approved_show, double_show, drafted_show, island_show, show_in_review, show_without_hall,
+}
 import ./history
 import ./booths
 
@@ -209,5 +211,45 @@ test "a hall that waits for an answer is listed before a newer one" {
     expect tab.texts(css(".cards h2")) == ["East", "East2"]
     older.consent(older.acme)
     expect becomes_true(2s, () => tab.texts(css(".cards h2")) == ["East2", "East"])
+  })
+}
+
+test "an island's exhibitor gets one request, which shows all of it and says which side closes" {
+  play(() => {
+    show = island_show()
+    show.redraw(["F4 o"])
+    show.send()
+    tab = show.acme.open_tab("/booths/{show.hall_id}")
+    expect tab.texts(css(".request h2")) == ["Sales is asking to change your corner at C3–E5"]
+    expect tab.is_visible(
+      "The right side of C3–E5 would close. The booth would stay yours, and would still be a corner."
+    )
+    expect tab.count(css("figure svg[viewBox='1 1 5 5'] .assigned[width='2.88']")) == 2
+    expect tab.count(css("figure .free")) == 1 and tab.count(css("[role=gridcell].losing")) == 1
+    expect show.approve() fails _
+
+    tab.click("Consent for C3–E5")
+    tab.click("Allow the change")
+    show.approve()
+  })
+}
+
+test "a request for a double shows all that would stand in its place" {
+  play(() => {
+    show = double_show()
+    show.redraw(["C3 b", "D3 a"])
+    show.send()
+    tab = show.acme.open_tab("/booths/{show.hall_id}")
+    expect tab.texts(css(".request h2")) == ["Sales is asking to change your corner at C3–D3"]
+    expect tab.has_text(css(".request"), "You would be given D3. D3 would be a corner.")
+    expect tab.count(css("figure:last-of-type .taken")) == 1
+
+    show.redraw(["C3–H3 a", "H1 E"])
+    show.send()
+    tab.reload()
+    expect tab.has_text(css(".request"), "The booth would be enlarged. You would be given C3–H3.")
+    expect tab.count(css("figure svg[viewBox='1 -1 8 8']")) == 2
+    expect tab.attribute(css("figure:first-of-type .ring"), "width") == "2"
+    expect tab.attribute(css("figure:last-of-type .ring"), "width") == "6"
   })
 }

@@ -4,7 +4,7 @@ import icons { Icon }
 import widgets/dialog
 import widgets/tabs
 import ../../share/booth { Booth }
-import ../../share/corners { How }
+import ../../share/corners
 import ../../share/drawing
 import ../../share/plan { Plan, Spot }
 import ../../src/booths { OwnHall, Question, Request }
@@ -13,6 +13,7 @@ import ./layout { Shell }
 import ./own_halls { booth_words }
 import ./plan_parts { SquareDetails }
 import ./reason_dialog { ReasonDialog }
+import ./request_words { what_would_happen }
 import ./survey { Survey }
 import ./thumbnail { CloseUp }
 
@@ -84,28 +85,32 @@ view BoothRequest(hall: OwnHall, booth: Booth) {
   live request = hall.requests.first_where(it => it.question.booth == booth)
   live unasked = Question { hall_id: hall.id, round: 0, booth, answers_given: 0, verdict: none }
   live decision = calls.deciding_on(@request?.question else @unasked)
+  live is_change = @request is some(it) and not it.how.is_taken
   var is_objecting = false
 
-  fn consent(how: How) {
-    detail = "{consequence(how)} You can change your mind until the fire officer approves."
-    if await dialog.confirm(
-      "Give up your corner at {booth.label()}?",
-      detail: detail,
-      accept: "Give it up",
-    ) {
+  fn consent(words: Str) {
+    (question, accept) = if @is_change {
+      (Text("Consent to the change to {booth.label()}?"), "Allow the change")
+    } else {
+      (Text("Give up your corner at {booth.label()}?"), "Give it up")
+    }
+
+    detail = "{words} You can change your mind until the fire officer approves."
+    if await dialog.confirm(question, detail: detail, accept: accept) {
       await Server.booths.consent(@decision.seen)
     }
   }
 
   if @request is some(request) and hall.proposal is some(proposal) {
-    <RequestCard hall={hall} proposal={proposal} request={request}>
+    words = what_would_happen(hall.plan, proposal, hall.exhibitor_id, booth, request.how)
+    <RequestCard hall={hall} proposal={proposal} request={request} words={words}>
       if request.question.verdict is not some(:objection) {
         <button aria-label="Object for {booth.label()}" on.click={@is_objecting = true}>
           "Object"
         </button>
       }
       if request.question.verdict is not some(:consent) {
-        <button aria-label="Consent for {booth.label()}" on.click={await consent(request.how)}>
+        <button aria-label="Consent for {booth.label()}" on.click={await consent(words)}>
           "Consent"
         </button>
       }
@@ -113,7 +118,7 @@ view BoothRequest(hall: OwnHall, booth: Booth) {
   }
   if @is_objecting {
     <ReasonDialog
-      title="Object to losing {booth.label()}?"
+      title="Object to {if @is_change { "the change to" } else { "losing" }} {booth.label()}?"
       hint="The center's staff will see this, and other exhibitors won't."
       accept="Send objection"
       on.send={await Server.booths.object(@decision.seen, value)}
@@ -122,22 +127,34 @@ view BoothRequest(hall: OwnHall, booth: Booth) {
   }
 }
 
-view RequestCard(hall: OwnHall, proposal: Plan, request: Request, children: view()) {
+view RequestCard(hall: OwnHall, proposal: Plan, request: Request, words: Str, children: view()) {
   live booth = request.question.booth
   live verdict = request.question.verdict
+  live kept = corners.in_place_of(proposal, @booth, hall.exhibitor_id)
+  live frame = thumbnail.frame_around([@booth] + @kept)
 
   <article class="card request" class.unanswered={@verdict is none}>
     <div class="row close-ups">
-      <CloseUp plan={hall.plan} middle={@booth.top_left()} caption="Now"/>
+      <CloseUp plan={hall.plan} frame={@frame} ringed={[@booth]} caption="Now"/>
       <Icon name={icons.arrow_right} class="muted"/>
-      <CloseUp plan={proposal} middle={@booth.top_left()} caption="Proposed"/>
+      <CloseUp
+        plan={proposal}
+        frame={@frame}
+        ringed={if @kept.is_empty() { [@booth] } else { @kept }}
+        caption="Proposed"
+      />
     </div>
     <div class="stack">
-      <h2>"Sales is asking for your corner at {@booth.label()}"</h2>
-      <p>{consequence(request.how)} " " {what_is_left(hall, proposal)}</p>
+      <h2>
+        "Sales is asking {if request.how.is_taken { "for" } else { "to change" }} your corner at {@booth.label()}"
+      </h2>
+      <p>{words}</p>
       <div role="status">
         match @verdict {
-          none => <p class="muted">"You keep your corner unless you consent."</p>
+          none if request.how.is_taken => <p class="muted">
+            "You keep your corner unless you consent."
+          </p>
+          none => <p class="muted">"Your booth stays as it is unless you consent."</p>
           some(:consent) => <p class="status success">
             "You've consented. If the revision is edited, you'll be asked again."
           </p>
@@ -150,47 +167,4 @@ view RequestCard(hall: OwnHall, proposal: Plan, request: Request, children: view
     </div>
     <div class="row">children()</div>
   </article>
-}
-
-table consequence(how: How) -> Str {
-  :closed_in   => "The booth would stay yours, but without aisles on two adjoining sides."
-  :removed     => "The booth would be removed."
-  :emptied     => "The booth would no longer be yours."
-  :reassigned  => "The booth would go to another exhibitor."
-  :side_closed => "The booth would stay yours, and would still be a corner."
-  :split       => "The booth would be split."
-  :joined      => "The booth would be joined into a larger one."
-  :shrunk      => "The booth would be shrunk."
-  :enlarged    => "The booth would be enlarged."
-  :reshaped    => "The booth would change shape."
-}
-
-// An exhibitor who is being moved needs to know where to, and one who is left with nothing even
-// more so.
-fn what_is_left(hall: OwnHall, proposal: Plan) -> Text {
-  left = proposal.booths_of(hall.exhibitor_id)
-  gained = left.filter(booth => not hall.booths.has(booth))
-  if left.is_empty() { return "You would have no booth in this hall." }
-  if gained.is_empty() { "" } else { offer(proposal, gained) }
-}
-
-// Only a corner is promised, so they have to know which of the new booths are.
-fn offer(proposal: Plan, booths: [Booth]) -> Text {
-  promised = booths.filter(booth => corners.is_corner(proposal, booth))
-  others = booths.filter(booth => not promised.has(booth))
-  var words: Text = "You would be given {plan.all_listed(booths)}."
-  if not promised.is_empty() {
-    words += " {plan.all_listed(promised)} would be {corner_noun(promised.size)}."
-  }
-
-  if not others.is_empty() {
-    words += " {plan.all_listed(others)} wouldn't be {corner_noun(others.size)}"
-    words += ", and could later be taken without asking you."
-  }
-
-  words
-}
-
-fn corner_noun(count: Int) -> Str {
-  if count == 1 { "a corner" } else { "corners" }
 }

@@ -8,16 +8,38 @@ pub view Thumbnail(plan: Plan) {
   </svg>
 }
 
-// One square and the eight around it.
-pub view CloseUp(plan: Plan, middle: Spot, caption: Str) {
+// A square part of the floor, which may reach past the walls.
+pub data Frame { column: Int, row: Int, size: Int }
+
+// There has to be at least one booth. The frame has all of them, and a square to spare on each
+// side.
+pub fn frame_around(booths: [Booth]) -> Frame {
+  ends = booths.flat_map(booth => [booth.top_left(), booth.bottom_right()].list())
+  (columns, rows) = (ends.map(it => it.column).sorted(), ends.map(it => it.row).sorted())
+  last = ends.size - 1
+  (width, depth) = (columns[last] - columns[0] + 3, rows[last] - rows[0] + 3)
+  size = max(width, depth)
+  Frame { column: columns[0] - 1 - (size - width) / 2, row: rows[0] - 1 - (size - depth) / 2, size }
+}
+
+pub view CloseUp(plan: Plan, frame: Frame, ringed: [Booth], caption: Str) {
   live near = plan.squares.keys().filter(spot => {
-    (spot.column - middle.column).abs() <= 1 and (spot.row - middle.row).abs() <= 1
+    0 <= spot.column - frame.column < frame.size and 0 <= spot.row - frame.row < frame.size
   })
 
   <figure>
-    <svg viewBox="{middle.column - 1} {middle.row - 1} 3 3" aria-hidden="true">
+    <svg viewBox="{frame.column} {frame.row} {frame.size} {frame.size}" aria-hidden="true">
       <Squares plan={plan} spots={@near}/>
-      <rect class="ring" x={middle.column} y={middle.row} width="1" height="1" rx="0.15"/>
+      for booth in ringed key booth {
+        <rect
+          class="ring"
+          x={booth.column}
+          y={booth.row}
+          width={booth.width}
+          height={booth.depth}
+          rx="0.15"
+        />
+      }
     </svg>
     <figcaption>{caption}</figcaption>
   </figure>
