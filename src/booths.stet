@@ -172,7 +172,7 @@ export mutation consent(edit db: State, edit tx: Tx, seen: Seen<Question>) {
   claim if succeeds { has_answer(db, seen.value, old tx.user_id, :consent) }
   claim if succeeds { is_used_up(db, old tx.user_id, seen.value) }
 
-  answer(edit db, edit tx, seen, :consent, :consented(seen.value.booth))
+  answer(edit db, edit tx, seen, none)
 }
 
 export mutation object(edit db: State, edit tx: Tx, seen: Seen<Question>, reason: Reason) {
@@ -183,17 +183,25 @@ export mutation object(edit db: State, edit tx: Tx, seen: Seen<Question>, reason
   claim if succeeds { has_answer(db, seen.value, old tx.user_id, :objection) }
   claim if succeeds { is_used_up(db, old tx.user_id, seen.value) }
 
-  answer(edit db, edit tx, seen, :objection, :objected(seen.value.booth, reason))
+  answer(edit db, edit tx, seen, reason)
 }
 
-fn answer(edit db: State, edit tx: Tx, seen: Seen<Question>, verdict: Verdict, event: Event) {
+// This is a consent if there's no reason.
+fn answer(edit db: State, edit tx: Tx, seen: Seen<Question>, objection: Reason?) {
   Question { hall_id, booth, .. } = seen.value
   var hall = access.hall_of_exhibitor(db, tx.user_id, hall_id)
   current = question(hall_id, hall, tx.user_id, booth)
 
   // This refuses anyone who isn't asked, before they could learn something from the comparison.
-  hall.answer(tx.user_id, booth, verdict)
+  hall.answer(tx.user_id, booth, if objection is none { :consent } else { :objection })
   seen.check_unchanged(current, "This request has changed since you saw it. Please look again.")
+
+  event: Event = match (objection, hall.only_changes(booth)) {
+    (none, false) => :consented(booth)
+    (none, true) => :consented_to_change(booth)
+    (some(reason), false) => :objected(booth, reason)
+    (some(reason), true) => :objected_to_change(booth, reason)
+  }
 
   history.record(edit db, edit tx, hall_id, hall.revision_number(), event)
   db.halls.put(hall_id, hall)

@@ -4,6 +4,8 @@ import ../share/booth { Booth }
 pub type Reason = Text
   where not it.is_blank() and it.char_count() <= 500, "Give a reason, in up to 500 characters."
 
+// `consented` and `objected` are about losing a corner, and those that end in `_to_change` are
+// about its shape or its sides.
 pub type Event =
   | added(walk_limit: Int)
   | renamed(old_name: Text)
@@ -16,6 +18,8 @@ pub type Event =
   | sent_back(Reason)
   | approved
   | ended_by_disabling(exhibitor_name: Text)
+  | consented_to_change(Booth)
+  | objected_to_change(booth: Booth, reason: Reason)
 
 // `revision` is the number of the revision that was open.
 pub data Entry { at: Moment, revision: Int, event: Event }

@@ -66,6 +66,11 @@ pub spec fn has_booth_in(saved: Hall?, exhibitor: Text) -> Bool {
 
 pub fn Hall.losses(self) -> Map<Booth, corners.Loss> { corners.losses(@plan, @revision) }
 
+// The revision would change this corner's shape or close a side, and wouldn't take it away.
+pub fn Hall.only_changes(self, booth: Booth) -> Bool {
+  corners.loss_at(@plan, @revision, booth) is some(loss) and not loss.how.is_taken
+}
+
 pub fn Hall.has_consent(self, booth: Booth, exhibitor: Str) -> Bool {
   @answers.get(booth) is some(answer)
     and answer.exhibitor == exhibitor

@@ -27,7 +27,12 @@ pub spec fn is_only_added_to(before: State, after: State, user_id: Text) -> Bool
 pub spec fn objection_in(db: State, user: User, key: (Text, Text), booth: Booth) -> Text? {
   stored = try db.history.row(key)
   entry = try access.entry(user, stored)
-  if entry.event is :objected(about, reason) and about == booth { reason } else { none }
+  if entry.event is :objected(about, reason) | :objected_to_change(about, reason)
+      and about == booth {
+    reason
+  } else {
+    none
+  }
 }
 
 // An objection's reason is the last one that was given for its corner, and a consent has none.
@@ -69,7 +74,8 @@ pub fn reason_for(db: State, user: User, hall_id: Str, booth: Booth, verdict: Ve
 
     stored = row.value()
     entry = access.entry(user, stored) else continue
-    if entry.event is :objected(about, reason) and about == booth {
+    if entry.event is :objected(about, reason) | :objected_to_change(about, reason)
+        and about == booth {
       prove objection_in(db, user, row.key(), booth) == reason
       prove row.key().0 == hall_id
       prove every later: (Text, Text) {

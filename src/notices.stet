@@ -6,6 +6,7 @@ import smtp
 import server/jobs
 import server/mail
 import server/saved_state { Tx }
+import ../share/booth { Booth }
 import ../share/plan { listed, Plan }
 import ./hall { Hall }
 import ./mail_settings { Mailer }
@@ -71,9 +72,9 @@ fn words(notice: Notice, hall: Hall, site_url: Href) -> (Text, Text)? {
   match notice.topic {
     :asked(version) if version != hall.version => none
     :asked(_) => {
-      corners = listed(booths.filter(booth => hall.asks(notice.exhibitor, booth)))
+      asked = booths.filter(booth => hall.asks(notice.exhibitor, booth))
       text = """
-        A revision of {hall.name} would take your corner at {corners}.
+        A revision of {hall.name} would {what_is_asked(hall, asked)}.
         That can't happen without your consent, and any answer to an earlier drawing no longer counts.
 
         See the change, and consent or object: {link}
@@ -87,4 +88,13 @@ fn words(notice: Notice, hall: Hall, site_url: Href) -> (Text, Text)? {
       "In {hall.name}, you now have {listed(booths)}.\n\nSee the plan: {link}",
     )
   }
+}
+
+fn what_is_asked(hall: Hall, asked: [Booth]) -> Text {
+  changed = asked.filter(booth => hall.only_changes(booth))
+  taken = asked.filter(booth => not changed.has(booth))
+  var parts = List<Text>()
+  if not taken.is_empty() { parts.push("take your corner at {listed(taken)}") }
+  if not changed.is_empty() { parts.push("change your corner at {listed(changed)}") }
+  parts.join(", and ")
 }

@@ -1,7 +1,7 @@
 import server/scenarios { Checkpoint, becomes_true, checkpoint, last_as_reply, wait }
 import ./account { address_of }
 import ./main { play }
-import ./show { approved_show, Show }
+import ./show { approved_north, approved_show, double_show, north_show, Show }
 import ./revisions
 
 with scenarios
@@ -14,7 +14,7 @@ fn quiet_show() -> (Show, Checkpoint) {
 }
 
 // The first line of each mail to them.
-fn mail_to(name: Str, since: Checkpoint) -> List<Text> {
+pub fn mail_to(name: Str, since: Checkpoint) -> List<Text> {
   wait(1m)
   since.outgoing_calls("MAIL {address_of(name)}")
     .map(call => Text(last_as_reply([call]).body.lines()[0]))
@@ -71,5 +71,38 @@ test "an exhibitor is mailed even if the server crashes or the relay fails as th
 
     same_call.send(sending)
     expect becomes_true(30m, () => not since.outgoing_calls("MAIL acme@example.com").is_empty())
+  })
+}
+
+test "mail gives a joined booth once, by its full name, and says if it would only be changed" {
+  play(() => {
+    show = north_show()
+    wait(1m)
+    since = checkpoint()
+    show.redraw(["C3–E5 a", "G6 a"])
+    show.send()
+    show.approve()
+    expect mail_to("Acme", since) == ["In North, you now have C3–E5 and G6."]
+
+    show.redraw(["F4 o"])
+    show.send()
+    expect mail_to("Acme", since).last() == "A revision of North would change your corner at C3–E5."
+    show.redraw(["G6 o"])
+    show.send()
+    expect mail_to("Acme", since).last()
+      == "A revision of North would take your corner at G6, and change your corner at C3–E5."
+  })
+}
+
+test "an approval that only splits a booth mails its exhibitor" {
+  play(() => {
+    show = double_show()
+    show.split("C3–D3")
+    show.send()
+    show.consent(show.acme)
+    wait(1m)
+    since = checkpoint()
+    show.approve()
+    expect mail_to("Acme", since) == ["In North, you now have C3 and D3."]
   })
 }

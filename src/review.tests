@@ -1,10 +1,11 @@
 // Scenes in which sales staff and the fire officer take a revision through its review, on the page.
 import test_tabs { BrowserTab, css }
-import server/scenarios { becomes_true, wait }
+import server/scenarios { becomes_true, checkpoint, wait }
 import ./editor { draw }
 import ./main { play }
 import ./map { figures }
-import ./show { approved_show, drafted_show, show_in_review }
+import ./notices { mail_to }
+import ./show { approved_north, approved_show, drafted_show, island_show, show_in_review }
 
 with scenarios, test_tabs
 
@@ -165,5 +166,45 @@ test "an exit in the middle of the floor isn't hidden behind others" {
     for label in ["A1", "B1", "C1", "D1", "E1", "A2", "C4"] { show.paint(label, :exit) }
     expect show.fay.open_tab("/halls/{show.hall_id}").texts(css(".notable li"))
       == ["Adds 7 exits, at A1, B1, C1, D1, E1, A2 and C4."]
+  })
+}
+
+test "a double that isn't a corner is shrunk unasked, but it's pointed out and mailed" {
+  play(() => {
+    show = approved_north(["C3–D3 a", "B3 o", "C4 o", "D4 o", "C2 #"])
+    wait(1m)
+    since = checkpoint()
+    show.redraw(["C3 .", "D3 a"])
+    show.send()
+    expect show.asked_of(show.acme).is_empty() and mail_to("Acme", since).is_empty()
+    expect show.fay.open_tab("/halls/{show.hall_id}").texts(css(".notable li"))
+      == ["Acme has D3 in place of C3–D3, which isn't a corner."]
+    show.approve()
+    expect mail_to("Acme", since) == ["In North, you now have D3."]
+  })
+}
+
+test "the review and the history give a joined booth once, and say what was asked" {
+  play(() => {
+    show = island_show()
+    show.redraw(["F4 o", "B4 o"])
+    show.send()
+    show.consent(show.acme)
+    show.redraw(["B4 ."])
+    show.send()
+    show.object(show.acme, "Our door is on that side.")
+    tab = show.fay.open_tab("/halls/{show.hall_id}")
+    expect losses(tab) == ["C3–E5 Acme Loses an open side Objects Our door is on that side."]
+
+    show.consent(show.acme)
+    tab.visit("/halls/{show.hall_id}/history")
+    expect tab.texts(css(".history li p"))[..5] == [
+      "Acme consented to a change to the corner at C3–E5",
+      "Acme objected to a change to the corner at C3–E5",
+      "Sam sent the revision for review, asking for 1 corner",
+      "Sam changed 1 square, which canceled 1 consent",
+      "Acme consented to lose the corner at C3–E5",
+    ]
+    expect tab.is_visible("Our door is on that side.")
   })
 }

@@ -27,7 +27,7 @@ view HistoryLine(line: Line) {
     <EventIcon event={line.event}/>
     <div>
       <p><b>{line.by}</b> " {words(line.event)}"</p>
-      if line.event is :objected(_, reason) | :sent_back(reason) {
+      if line.event is :objected(_, reason) | :objected_to_change(_, reason) | :sent_back(reason) {
         <blockquote>{reason}</blockquote>
       }
       <small>"Revision {line.revision} · {locale.date_time(line.at)}"</small>
@@ -49,6 +49,8 @@ fn words(event: Event) -> Text {
       "sent the revision for review, asking for {asked.with_noun("corner", "corners")}"
     :consented(booth) => "consented to lose the corner at {booth.label()}"
     :objected(booth, _) => "objected to losing the corner at {booth.label()}"
+    :consented_to_change(booth) => "consented to a change to the corner at {booth.label()}"
+    :objected_to_change(booth, _) => "objected to a change to the corner at {booth.label()}"
     :sent_back(_) => "sent the revision back"
     :approved => "approved the revision"
     :ended_by_disabling(name) => "disabled {name}, who had consented, which ended the review"
@@ -58,8 +60,8 @@ fn words(event: Event) -> Text {
 view EventIcon(event: Event) {
   <span
     class="mark"
-    class.success={event is :approved | :consented(_)}
-    class.danger={event is :objected(_, _) | :sent_back(_)}
+    class.success={event is :approved | :consented(_) | :consented_to_change(_)}
+    class.danger={event is :objected(_, _) | :objected_to_change(_, _) | :sent_back(_)}
   >
     match event {
       :added(_) => <Icon name={icons.plus}/>
@@ -67,8 +69,8 @@ view EventIcon(event: Event) {
       :limit_lowered(_) => <Icon name={icons.ruler}/>
       :discarded => <Icon name={icons.eraser}/>
       :sent(_) => <Icon name={icons.send}/>
-      :consented(_) => <Icon name={icons.check}/>
-      :objected(_, _) => <Icon name={icons.hand}/>
+      :consented(_) | :consented_to_change(_) => <Icon name={icons.check}/>
+      :objected(_, _) | :objected_to_change(_, _) => <Icon name={icons.hand}/>
       :sent_back(_) => <Icon name={icons.undo_2}/>
       :approved => <Icon name={icons.shield_check}/>
       :ended_by_disabling(_) => <Icon name={icons.user_x}/>

@@ -1,5 +1,4 @@
 // The changes that need nobody's consent, but that are easy to miss on the map and matter a lot.
-import ../../share/booth { Booth }
 import ../../share/corners
 import ../../share/drawing
 import ../../share/plan { all_listed, Plan, Spot }
@@ -15,11 +14,17 @@ fn notable_changes(before: Plan, after: Plan, names: Map<Text, Text>) -> List<Te
   cleared = changes.filter(change => change.was is :pillar).map(change => change.spot)
   if not cleared.is_empty() { notes.push("Removes {named("pillar", cleared)}.") }
 
-  for change in changes {
-    if change.was is :assigned_booth(id)
-        and not corners.is_corner(before, Booth.single(change.spot)) {
-      notes.push("{names.get(id) else ""} loses {change.spot.label()}, which isn't a corner.")
-    }
+  for booth in before.booths() {
+    id = before.exhibitor_of(booth) else continue
+    if after.exhibitor_of(booth) == id or corners.is_corner(before, booth) { continue }
+    (name, kept) = (names.get(id) else "", corners.in_place_of(after, booth, id))
+    notes.push(
+      if kept.is_empty() {
+        "{name} loses {booth.label()}, which isn't a corner."
+      } else {
+        "{name} has {all_listed(kept)} in place of {booth.label()}, which isn't a corner."
+      }
+    )
   }
 
   notes

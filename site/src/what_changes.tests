@@ -1,4 +1,4 @@
-import ../../share/plan { Square }
+import ../../share/plan { north, redrawn, Square }
 
 type Squares = List<Square> where it.size == 16
 
@@ -29,4 +29,19 @@ test "the review names just the exits and pillars that come or go, however many"
   after: Squares,
 ) {
   expect_each_named(plan_of(before), plan_of(after))
+}
+
+test "the review names an ordinary booth once, if it's lost or changes shape" {
+  approved = north(["C3–D3 a", "B3 o", "C4 o", "D4 o", "C2 #"])
+  cases: List<(List<Text>, List<Text>)> = [
+    (["C3–D3 b"], ["Acme loses C3–D3, which isn't a corner."]),
+    (["C3 a", "D3 a"], ["Acme has C3 and D3 in place of C3–D3, which isn't a corner."]),
+    (["C3–D4 a"], ["Acme has C3–D4 in place of C3–D3, which isn't a corner."]),
+    (["C4–D4 o", "E3 o"], []),
+  ]
+
+  names = Map.of([("a", "Acme")], it => (Text(it.0), Text(it.1)))
+  for (parts, notes) in cases {
+    expect notable_changes(approved, redrawn(approved, parts.map(it => it[..])), names) == notes
+  }
 }
