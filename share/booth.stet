@@ -60,6 +60,12 @@ pub fn Booth.spots(self) -> List<Spot> {
   plan.rectangle(@top_left(), @bottom_right())
 }
 
+pub fn Booth.any_spot(self, test: fn(Spot) -> Bool) -> Bool {
+  claim result == any spot: Spot { @has(spot) and test(spot) }
+
+  @spots().any(test)
+}
+
 // `across` and `down` are the step that leaves a booth by that side.
 pub table Side | across: i8 | down: i8 {
   top          | 0          | -1

@@ -93,13 +93,13 @@ pub spec fn how_lost(before: Plan, after: Plan, booth: Booth, exhibitor: Text) -
     return :reshaped
   }
 
-  is_in_pieces = any a: Spot {
+  is_split = any a: Spot {
     any b: Spot {
       booth.has(a) and booth.has(b) and are_in_two_booths(after, a, b)
     }
   }
 
-  if is_in_pieces { :split } else { :shrunk }
+  if is_split { :split } else { :shrunk }
 }
 
 spec fn sticks_out(plan: Plan, spot: Spot, outline: Booth, exhibitor: Text) -> Bool {
@@ -132,20 +132,29 @@ fn how(before: Plan, after: Plan, booth: Booth, exhibitor: Str) -> How {
     return if is_corner(after, booth) { :side_closed } else { :closed_in }
   }
 
-  (spots, kept) = (booth.spots(), in_place_of(after, booth, exhibitor))
-  pieces = spots.filter_map(spot => after.booth_at(spot))
-  if kept.is_empty() {
-    if spots.any(spot => after.exhibitor_at(spot) is not none) { return :reassigned }
-    return if pieces.is_empty() { :removed } else { :emptied }
+  if not booth.any_spot(spot => after.exhibitor_at(spot) == exhibitor) {
+    if booth.any_spot(spot => after.exhibitor_at(spot) is not none) { return :reassigned }
+    return if booth.any_spot(spot => after.has_booth(spot)) { :emptied } else { :removed }
   }
 
   if after.booth_at(booth.top_left()) is some(larger) and larger.covers(booth) {
-    added = larger.spots().filter(spot => not booth.has(spot))
-    return if added.any(spot => before.has_booth(spot)) { :joined } else { :enlarged }
+    takes_in_another = larger.any_spot(spot => not booth.has(spot) and before.has_booth(spot))
+    return if takes_in_another { :joined } else { :enlarged }
   }
 
-  if kept.any(it => not booth.covers(it)) { return :reshaped }
-  if pieces.any(it => it != kept[0]) { :split } else { :shrunk }
+  if in_place_of(after, booth, exhibitor).any(it => not booth.covers(it)) { return :reshaped }
+  if is_in_pieces(after, booth) { :split } else { :shrunk }
+}
+
+fn is_in_pieces(plan: Plan, outline: Booth) -> Bool {
+  claim result == any a: Spot {
+    any b: Spot {
+      outline.has(a) and outline.has(b) and are_in_two_booths(plan, a, b)
+    }
+  }
+
+  spots = outline.spots().filter(spot => plan.has_booth(spot))
+  spots.any(spot => plan.booth_at(spot) != plan.booth_at(spots[0]))
 }
 
 pub data Loss { exhibitor: Text, how: How }
@@ -172,12 +181,28 @@ pub fn loss_at(before: Plan, after: Plan, booth: Booth) -> Loss? {
   Loss { exhibitor, how: how(before, after, booth, exhibitor) }
 }
 
+spec fn is_at_stake(before: Plan, after: Plan, booth: Booth) -> Bool {
+  before.exhibitor_of(booth) is some(exhibitor) and needs_consent(before, after, booth, exhibitor)
+}
+
+spec fn is_truly_lost(before: Plan, after: Plan, booth: Booth, loss: Loss) -> Bool {
+  needs_consent(before, after, booth, loss.exhibitor)
+    and loss.how == how_lost(before, after, booth, loss.exhibitor)
+}
+
 // Every corner that would be lost or changed, in reading order.
 pub fn losses(before: Plan, after: Plan) -> Map<Booth, Loss> {
-  claim every booth: Booth { result.get(booth) == loss_at(before, after, booth) }
+  claim every booth, loss in result { is_truly_lost(before, after, booth, loss) }
+  claim every booth: Booth { result.has(booth) == is_at_stake(before, after, booth) }
 
   var found = Map<Booth, Loss>()
-  for booth in before.booths() {
+  booths = before.booths()
+  for done, booth in booths {
+    invariant every it, loss in found { is_truly_lost(before, after, it, loss) }
+    invariant every i in 0..done {
+      if is_at_stake(before, after, booths[i]) { found.has(booths[i]) }
+    }
+
     if loss_at(before, after, booth) is some(loss) { found[booth] = loss }
   }
 

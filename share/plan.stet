@@ -172,13 +172,17 @@ pub fn Plan.exhibitor_of(self, booth: Booth) -> Text? {
 pub fn Plan.booths(self) -> List<Booth> {
   claim every booth: Booth { result.has(booth) == @has(booth) }
 
-  @squares.keys()
-    .filter(spot => @booth_at(spot)?.top_left() == spot)
-    .map(spot => @booth_at(spot) else never)
+  @squares.keys().filter(spot => @begins_booth(spot)).map(spot => @outline_at(spot))
 }
 
+pub fn Plan.begins_booth(self, spot: Spot) -> Bool { @booth_at(spot)?.top_left() == spot }
+
 pub fn Plan.booths_of(self, exhibitor: Str) -> List<Booth> {
-  @booths().filter(booth => @exhibitor_of(booth) == exhibitor)
+  claim every booth: Booth { result.has(booth) == (@exhibitor_of(booth) == exhibitor) }
+
+  @squares.keys()
+    .filter(spot => @begins_booth(spot) and @exhibitor_at(spot) == exhibitor)
+    .map(spot => @outline_at(spot))
 }
 
 pub fn Plan.assigned_booths(self) -> List<Booth> {
@@ -221,6 +225,11 @@ pub fn Plan.torn_spots(self) -> List<Spot> {
 }
 
 fn Plan.is_filled_with(self, square: Square) -> Bool {
+  claim result
+    == (square is :joined_booth(booth, _) and every spot: Spot {
+      if booth.has(spot) { @squares.get(spot) == some(square) }
+    })
+
   square is :joined_booth(booth, _) and booth.spots().all(spot => @at(spot) == some(square))
 }
 

@@ -120,8 +120,14 @@ fn one_step_from(plan: Plan, spots: [Spot]) -> List<Spot> {
       == (plan.squares.has(spot) and any next in spots { may_step(plan, spot, next) })
   }
 
-  around = spots.flat_map(next => next.neighbors().filter(spot => is_walkable(plan, spot, next)))
+  around = spots.flat_map(next => one_step_before(plan, next))
   Set.of(around).keys().filter(spot => plan.squares.has(spot))
+}
+
+fn one_step_before(plan: Plan, next: Spot) -> List<Spot> {
+  claim every spot: Spot { result.has(spot) == may_step(plan, spot, next) }
+
+  next.neighbors().filter(spot => is_walkable(plan, spot, next))
 }
 
 fn is_walkable(plan: Plan, from: Spot, to: Spot) -> Bool {
@@ -162,7 +168,13 @@ pub fn worst_placed(lengths: Map<Spot, Int>, booth: Booth) -> Spot {
   }
 
   var worst = booth.top_left()
-  for spot in booth.spots() {
+  spots = booth.spots()
+  for done, spot in spots {
+    invariant booth.has(worst)
+    invariant every i in 0..done {
+      if lengths.get(worst) is some(longest) { is_within(lengths.get(spots[i]), longest) }
+    }
+
     if lengths.get(worst) is some(length) and not is_within(lengths.get(spot), length) {
       worst = spot
     }

@@ -77,7 +77,13 @@ pub spec fn shows_truly(shown: OwnHall, db: State, user: User, id: Text) -> Bool
   (shown.id, shown.name, shown.walk_limit) == (id, hall.name, hall.walk_limit)
     and (shown.exhibitor_id, shown.exhibitor_name) == (user.id, db.names.row(user.id) else "")
     and shown.plan.shows(hall.plan, user.id)
-    and shown.booths == hall.plan.booths_of(user.id)
+    and shown.booths
+      == hall.plan.squares.keys()
+        .filter(spot => hall.plan.begins_booth(spot) and hall.plan.exhibitor_at(spot) == user.id)
+        .map(spot => hall.plan.outline_at(spot))
+    and every booth: Booth {
+      shown.booths.has(booth) == (hall.plan.exhibitor_of(booth) == user.id)
+    }
     and shown.requests.map(it => it.question.booth)
       == shown.booths.filter(booth => is_asked_for(hall, user.id, booth))
     and every request in shown.requests { asks_truly(request, db, user, id) }

@@ -8,6 +8,8 @@ const block_width = 3
 const block_depth = 5
 
 pub fn first_drawing(layout: Layout, columns: ColumnCount, rows: RowCount) -> Plan {
+  claim every _, square in result.squares { square is not :joined_booth(_, _) }
+
   var plan = Plan.bare(columns, rows)
   if layout is :bare { return plan }
   for spot in plan.squares.keys() { plan.squares[spot] = among_blocks(spot, columns, rows) }

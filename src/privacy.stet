@@ -285,8 +285,14 @@ proof fn same_hall(first: OwnHall, second: OwnHall, a: State, b: State, user: Us
     same_plan(first.plan, second.plan, x.plan, y.plan, user.id)
     filter_same(
       x.plan.squares.keys(),
-      spot => x.plan.squares.get(spot) == some(:assigned_booth(user.id)),
-      spot => y.plan.squares.get(spot) == some(:assigned_booth(user.id)),
+      spot => x.plan.begins_booth(spot) and x.plan.exhibitor_at(spot) == user.id,
+      spot => y.plan.begins_booth(spot) and y.plan.exhibitor_at(spot) == user.id,
+    )
+    map_same(
+      x.plan.squares.keys()
+        .filter(spot => x.plan.begins_booth(spot) and x.plan.exhibitor_at(spot) == user.id),
+      spot => x.plan.outline_at(spot),
+      spot => y.plan.outline_at(spot),
     )
     prove first.booths == second.booths
     filter_same(
