@@ -38,7 +38,7 @@ fieldset[name=code] { display: contents }
 /* A map, with cards beside it. */
 .workspace { display: grid; grid-template-columns: minmax(0, 1fr) 20rem; gap: 1.5rem; align-items: start }
 .workspace aside .card { padding: 1rem; --gap: .75rem }
-.workspace .hint { text-align: center; font-size: .85rem }
+.workspace .hint { max-width: none; text-align: center; font-size: .85rem }
 .workspace aside h2 { font-size: 1rem }
 @media (width < 60rem) { .workspace { grid-template-columns: minmax(0, 1fr) } }
 

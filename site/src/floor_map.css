@@ -48,6 +48,11 @@
 .changed::after { content: ""; position: absolute; top: 2px; left: 2px; width: max(.17em, 6px); aspect-ratio: 1; border-radius: 50%; background: #a838d8; box-shadow: 0 0 0 1px #fff }
 [aria-selected=true] { outline: 2px solid var(--foreground); z-index: 1 }
 
+/* A route runs over a joined booth and under its label, and has a pale edge to stand out there. */
+.cell.joined { z-index: auto }
+.joined > :is(b, small) { z-index: 1; padding-inline: .2em; background: inherit }
+.route { filter: drop-shadow(0 0 1px var(--floor)) drop-shadow(0 0 .5px var(--floor)) }
+
 .route, .drag { position: absolute; inset: 0; width: 100%; height: 100%; pointer-events: none }
 .route polyline { fill: none; stroke: var(--exit); stroke-width: .13; stroke-linecap: round; stroke-linejoin: round; stroke-dasharray: .2 .22 }
 .route .too-long { stroke: var(--failing) }
