@@ -71,6 +71,8 @@ fn set_up_users(name: Str) -> Customer {
     west.sam.send(Server.revisions.save(west.hall_id, [west.change("A1", square)], false))
   }
 
+  for exhibitor in [some(copy spare_id), none] { west.place("A1–B1", exhibitor) }
+  west.split("A1–B1")
   west.sam.send(Server.revisions.discard(west.seen()))
   mistake = show.with_new_hall("North {name}")
   mistake.sam.send(Server.halls.delete(mistake.seen()))
@@ -200,13 +202,15 @@ test "an exhibitor can't tell who has another booth" {
   set_time_limit(5m)
   two_worlds.run(play, worlds => {
     (show, (_, cove_id)) = (approved_show(), invited("Cove"))
-    to_bolt = show.change("C3", :assigned_booth(show.bolt_id))
-    to_cove = show.change("C3", :assigned_booth(cove_id))
+    (to_bolt, to_cove) = (
+      show.placing("C3", show.bolt_id) + show.placing("D5–E5", show.bolt_id),
+      show.placing("C3", cove_id) + show.placing("D5–E5", cove_id),
+    )
     _ = worlds.secretly_either(
       owner: show.sam,
       outsiders: [copy show.acme],
-      () => show.sam.post_call(Server.revisions.save(show.hall_id, [to_bolt], false)),
-      () => show.sam.post_call(Server.revisions.save(show.hall_id, [to_cove], false)),
+      () => show.sam.post_call(Server.revisions.save(show.hall_id, to_bolt, false)),
+      () => show.sam.post_call(Server.revisions.save(show.hall_id, to_cove, false)),
     )
 
     show.send()
@@ -244,6 +248,7 @@ fn set_up_search(name: Str) -> Customer {
   show.send()
   show.approve()
   show.paint("A1", :pillar)
+  show.place("B3–C3", show.acme_id)
   show.sam.send(Server.revisions.discard(show.seen()))
 
   for label in ["A3", "E3"] { show.paint(label, :free_booth) }

@@ -18,11 +18,13 @@ import ./revisions
 
 with scenarios
 
-// Where a booth may be added to the show's hall.
+// Where a booth may be added to the show's hall. `deep` joins B4 to Acme's booth, which is then a
+// corner just when B3 alone would be, and changes no walk that matters.
 table Extra | label: Str {
   left      | "A3"
   right     | "E3"
   far       | "A1"
+  deep      | "B4"
 }
 
 table Exhibitor | company: Str | booth: Str | closed_in_by: Extra {
@@ -43,7 +45,8 @@ type Step =
 
 type Steps = List<Step> where it.size <= 12
 
-// It begins as `show_in_review` leaves the hall. `mails` counts the times that each has been asked.
+// It begins as `show_in_review` leaves the hall. `mails` counts the times that each has been asked,
+// or told that their booth has changed.
 data Model {
   plans: List<Set<Extra>> = [Set()],
   revision: Set<Extra> = Set.of([Extra.left, :right]),
@@ -64,7 +67,17 @@ fn passes(drawing: Set<Extra>, limit: Int) -> Bool {
 }
 
 fn Model.asks(self, who: Exhibitor) -> Bool {
-  @is_in_review and @revision.has(who.closed_in_by) and not @plan().has(who.closed_in_by)
+  @is_in_review
+    and not @plan().has(who.closed_in_by)
+    and (@revision.has(who.closed_in_by) or @reshapes(who))
+}
+
+fn Model.reshapes(self, who: Exhibitor) -> Bool {
+  who is :acme and @revision.has(:deep) != @plan().has(:deep)
+}
+
+fn Model.booth_of(self, who: Exhibitor) -> Str {
+  if who is :acme and @plan().has(:deep) { "B3–B4" } else { who.booth }
 }
 
 fn Model.status(self) -> Status {
@@ -77,6 +90,7 @@ fn Model.status(self) -> Status {
 
 fn Model.allows(self, step: Step) -> Bool {
   match step {
+    :toggle(:deep) if @disabled.has(:acme) => @revision.has(:deep) or @plan().has(:deep)
     :toggle(_) | :disable_or_enable(_) => true
     :consent(who) | :object(who) if @disabled.has(who) => false
     :send => @status() is :draft
@@ -106,7 +120,10 @@ fn Model.apply(edit self, step: Step) {
     }
     :discard => @revision = @plan()
     :send_back => {}
-    :approve => @plans.push(@revision)
+    :approve => {
+      if @reshapes(:acme) and not @disabled.has(:acme) { @mails.get_or_insert(:acme, 0) += 1 }
+      @plans.push(@revision)
+    }
     :consent(who) => @answers[who] = :consent
     :object(who) => @answers[who] = :objection
     :lower_limit => @limit = 5
@@ -145,6 +162,11 @@ fn question(show: Show, who: Exhibitor) -> Seen<Question> {
 
 fn take_step(edit show: Show, step: Step) {
   match step {
+    :toggle(:deep) => if show.hall().revision.has_booth(at("B4")) {
+      show.redraw(["B3 a", "B4 ."])
+    } else {
+      show.redraw(["B3–B4 a"])
+    }
     :toggle(extra) => {
       is_there = show.hall().revision.has_booth(at(extra.label))
       show.paint(extra.label, if is_there { :aisle } else { :free_booth })
@@ -182,11 +204,12 @@ fn compare(show: Show, model: Model) {
   for who in Exhibitor.all {
     verdict = model.answers.get(who)
     reason: Text? = if verdict is some(:objection) { who.company } else { none }
-    reply = hall.replies.get(named(who.booth))
+    reply = hall.replies.get(named(model.booth_of(who)))
     expect (reply?.verdict, reply?.reason) == (verdict, reason)
 
     if model.disabled.has(who) { continue }
     own = client(show, who).send(Server.booths.open(show.hall_id))
+    expect own.booths == [named(model.booth_of(who))]
     expect own.requests.map(it => (it.question.verdict, it.reason))
       == if model.asks(who) { [(verdict, reason)] } else { [] }
   }
@@ -251,6 +274,15 @@ test "a corner that's given up and later given back has to be asked for again" {
     :toggle(:left), :toggle(:far), :send, :approve, :lower_limit,
     :toggle(:left), :send, :toggle(:far), :send, :approve, :consent(:bolt), :consent(:acme),
     :approve,
+  ])
+}
+
+test "a corner is asked for each time that it changes shape, and any other booth isn't" {
+  play_steps([
+    :discard, :toggle(:deep), :send, :approve, :consent(:acme), :approve,
+    :toggle(:deep), :send, :object(:acme), :approve, :toggle(:deep), :toggle(:left), :send,
+    :consent(:acme), :approve, :toggle(:deep), :send, :consent(:acme), :approve,
+    :disable_or_enable(:acme), :toggle(:deep),
   ])
 }
 
