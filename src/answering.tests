@@ -3,9 +3,10 @@ import test_tabs { css, role }
 import server/scenarios { becomes_true, wait }
 import ./account { joined }
 import ./main { play }
-import ./map { square }
+import ./map { figures, square }
 import ./show {
-  approved_show, double_show, drafted_show, island_show, show_in_review, show_without_hall,
+  approved_north, approved_show, double_show, drafted_show, island_show, show_in_review,
+  show_without_hall,
 }
 import ./history
 import ./booths
@@ -251,5 +252,33 @@ test "a request for a double shows all that would stand in its place" {
     expect tab.count(css("figure svg[viewBox='1 -1 8 8']")) == 2
     expect tab.attribute(css("figure:first-of-type .ring"), "width") == "2"
     expect tab.attribute(css("figure:last-of-type .ring"), "width") == "6"
+  })
+}
+
+// test/before_joining.py does the same to a hall that an earlier release saved.
+test "four corners stay four until they're joined, and their exhibitor is asked about each" {
+  play(() => {
+    four = ["C3", "D3", "C4", "D4"]
+    show = approved_north(["C3 a", "D3 a", "C4 a", "D4 a"])
+    show.redraw(["E3 o"])
+    show.send()
+    expect show.asked_of(show.acme) == ["D3"]
+    show.consent(show.acme)
+    expect figures(show.fay.open_tab("/halls/{show.hall_id}/plan"))[..3] == ["4", "4", "4"]
+
+    show.redraw(["C3–D4 a", "E3 ."])
+    expect show.hall().status is :draft and show.hall().replies.is_empty()
+    show.send()
+    tab = show.acme.open_tab("/booths/{show.hall_id}")
+    words = "The booth would be joined into a larger one. You would be given C3–D4. C3–D4 would be a corner."
+    expect tab.count(css(".request p", text: words)) == 4
+    for label in four {
+      tab.click("Consent for {label}")
+      tab.click("Allow the change")
+      wait(1s)
+    }
+
+    show.approve()
+    expect becomes_true(2s, () => tab.texts(css("hgroup p")) == ["Corner booth C3–D4"])
   })
 }

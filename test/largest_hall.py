@@ -1,50 +1,8 @@
 #!/usr/bin/env python3
 """Takes the largest hall through a review on the built server, with every square changed at once."""
-import http.cookiejar
-import json
-import os
-import re
-import subprocess
-import time
-import urllib.error
-import urllib.request
+from served import PASSWORD, Person, change, running_server, signed_in, wait_for_log
 
-URL, PASSWORD = os.environ["URL"], "a-long-password"
 COLUMNS, ROWS = 26, 20
-
-
-class Person:
-    def __init__(self):
-        cookies = urllib.request.HTTPCookieProcessor(http.cookiejar.CookieJar())
-        self.opener = urllib.request.build_opener(urllib.request.ProxyHandler({}), cookies)
-
-    def call(self, name, /, **arguments):
-        headers = {"content-type": "application/json", "origin": URL}
-        request = urllib.request.Request(f"{URL}/_calls/{name}", json.dumps(arguments).encode(), headers)
-        with self.opener.open(request, timeout=30) as reply:
-            return json.load(reply)
-
-    def refusal(self, name, /, **arguments):
-        try:
-            self.call(name, **arguments)
-        except urllib.error.HTTPError as error:
-            return json.load(error)["message"]
-        raise AssertionError(f"{name} wasn't refused")
-
-
-def wait_for_log(pattern):
-    for _ in range(300):
-        with open("log") as log:
-            if found := re.search(pattern, log.read()):
-                return found
-        time.sleep(0.1)
-    raise AssertionError(f"the server never logged {pattern}")
-
-
-def signed_in(email):
-    person = Person()
-    person.call("account/sign_in", email=email, password=PASSWORD)
-    return person
 
 
 def invite_fire_officer(admin):
@@ -70,9 +28,6 @@ def review_largest_hall():
     def seen():
         return {"hall_id": hall, "version": admin.call("halls/open", id=hall)["version"]}
 
-    def change(column, row, was, now):
-        return {"spot": {"column": column, "row": row}, "was": was, "now": now}
-
     changes = [change(x, y, "aisle", square_at(x, y)) for y in range(ROWS) for x in range(COLUMNS)]
     admin.call("revisions/save", id=hall, changes=changes, ends_review=False)
     assert admin.refusal("revisions/send", seen=seen()).startswith("No exit is within 99 squares")
@@ -85,12 +40,5 @@ def review_largest_hall():
     assert (summary["status"], summary["booths"]) == ("settled", 250), summary["booths"]
 
 
-settings = {"ADMIN_EMAIL": "admin@example.com", "ADMIN_PASSWORD": PASSWORD, "SMTP": "log"}
-with open("log", "w") as log:
-    server = subprocess.Popen([os.environ["PROGRAM"]], env=os.environ | settings, stdout=log, stderr=log)
-try:
-    wait_for_log(r"ready \d+")
+with running_server():
     review_largest_hall()
-finally:
-    server.terminate()
-    server.wait()
