@@ -1,14 +1,15 @@
 #!/usr/bin/env python3
 """Takes the largest hall through a review on the built server, with every square changed at once."""
-from served import PASSWORD, Person, change, running_server, signed_in, wait_for_log
+from served import PASSWORD, Person, change, joined, running_server, signed_in, wait_for_log
 
 COLUMNS, ROWS = 26, 20
 
 
-def invite_fire_officer(admin):
-    admin.call("people/invite", name="Fay", email="fay@example.com", role="fire_officer")
-    Person().call("reset/set_password", code=wait_for_log(r"/reset#([\w-]+)")[1], password=PASSWORD)
-    return signed_in("fay@example.com")
+def invite(admin, name, role):
+    email = f"{name.lower()}@example.com"
+    admin.call("people/invite", name=name, email=email, role=role)
+    Person().call("reset/set_password", code=wait_for_log(rf"(?s){email}.*?/reset#([\w-]+)")[1], password=PASSWORD)
+    return signed_in(email)
 
 
 def square_at(column, row):
@@ -19,9 +20,7 @@ def square_at(column, row):
     return "aisle" if row % 2 == 0 or column == turn else "free_booth"
 
 
-def review_largest_hall():
-    admin = signed_in("admin@example.com")
-    officer = invite_fire_officer(admin)
+def review_largest_hall(admin, officer):
     wanted = {"name": "Main", "columns": COLUMNS, "rows": ROWS, "walk_limit": 99, "layout": "bare"}
     hall = admin.call("halls/add", wanted=wanted)
 
@@ -40,5 +39,45 @@ def review_largest_hall():
     assert (summary["status"], summary["booths"]) == ("settled", 250), summary["booths"]
 
 
+def review_largest_booths(admin, officer):
+    """Six islands of 6 by 6 are approved, and then all are split at once."""
+    acme = invite(admin, "Acme", "exhibitor")
+    [exhibitor] = admin.call("people/exhibitors")
+    wanted = {"name": "Islands", "columns": COLUMNS, "rows": ROWS, "walk_limit": 99, "layout": "bare"}
+    hall = admin.call("halls/add", wanted=wanted)
+
+    def seen():
+        return {"hall_id": hall, "version": admin.call("halls/open", id=hall)["version"]}
+
+    islands = {
+        (left + x, top + y): joined(left, top, 6, 6, exhibitor["id"])
+        for left in (1, 10, 20) for top in (1, 14) for x in range(6) for y in range(6)
+    }
+    changes = [change(0, 0, "aisle", "exit")] + [change(*spot, "aisle", it) for spot, it in islands.items()]
+    torn = admin.refusal("revisions/save", id=hall, changes=changes[:-1], ends_review=False)
+    assert torn == "That would leave only part of U15–Z20. Nothing was saved.", torn
+    for too_large in (joined(1, 1, 7, 1), joined(25, 19, 2, 2)):
+        admin.refusal("revisions/save", id=hall, changes=[change(1, 1, "aisle", too_large)], ends_review=False)
+    admin.call("revisions/save", id=hall, changes=changes, ends_review=False)
+    admin.call("revisions/send", seen=seen())
+    officer.call("approvals/approve", seen=seen())
+
+    def strip(x, island):
+        return joined(x, island["joined_booth"][0]["row"], 1, 6, exhibitor["id"])
+
+    changes = [change(x, y, it, strip(x, it)) for (x, y), it in islands.items()]
+    admin.call("revisions/save", id=hall, changes=changes, ends_review=False)
+    admin.call("revisions/send", seen=seen())
+    requests = acme.call("booths/open", id=hall)["requests"]
+    assert [request["how"] for request in requests] == ["split"] * 6, requests
+    for request in requests:
+        acme.call("booths/consent", seen=request["question"])
+    officer.call("approvals/approve", seen=seen())
+    assert len(acme.call("booths/open", id=hall)["booths"]) == 36
+
+
 with running_server():
-    review_largest_hall()
+    admin = signed_in("admin@example.com")
+    officer = invite(admin, "Fay", "fire_officer")
+    review_largest_hall(admin, officer)
+    review_largest_booths(admin, officer)
