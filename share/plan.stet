@@ -149,7 +149,14 @@ pub fn Plan.at(self, spot: Spot) -> Square? { @squares.get(spot) }
 
 pub fn Plan.has_booth(self, spot: Spot) -> Bool { @at(spot) is some(square) and square.is_booth() }
 
-pub fn Plan.exhibitor_at(self, spot: Spot) -> Text? { try @at(spot).map(it => it.exhibitor()) }
+pub fn Plan.exhibitor_at(self, spot: Spot) -> Text? {
+  claim result == match @squares.get(spot) {
+    some(:assigned_booth(id) | :joined_booth(_, some(id))) => some(id)
+    else => none
+  }
+
+  try @at(spot).map(it => it.exhibitor())
+}
 
 // The booth that this square is part of.
 pub fn Plan.booth_at(self, spot: Spot) -> Booth? {
@@ -165,6 +172,13 @@ pub fn Plan.has(self, booth: Booth) -> Bool { @booth_at(booth.top_left()) == boo
 
 // Returns none if the booth is free, or isn't in this plan.
 pub fn Plan.exhibitor_of(self, booth: Booth) -> Text? {
+  // The rules about corners go by this, and would all hold if it never found anyone.
+  claim result == match @squares.get(booth.top_left()) {
+    some(:assigned_booth(id)) if booth.width == 1 and booth.depth == 1 => some(id)
+    some(:joined_booth(saved, exhibitor)) if saved == booth => exhibitor
+    else => none
+  }
+
   if @has(booth) { @exhibitor_at(booth.top_left()) } else { none }
 }
 
