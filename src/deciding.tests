@@ -2,13 +2,14 @@
 import test_tabs { BrowserTab, css }
 import server/scenarios { wait }
 import ./main { play }
-import ./show { drafted_show, Show, show_in_review }
+import ./show { approved_show, drafted_show, Show, show_in_review }
 
 with scenarios, test_tabs
 
 // Add a row for each new button that decides something about a revision.
 table Decision | buttons: List<Text> {
   consent      | ["Consent for B3", "Give it up"]
+  allow_change | ["Consent for B3", "Allow the change"]
   object       | ["Object for B3", "Send objection"]
   approve      | ["Approve revision", "Approve"]
   send_back    | ["Send back", "Send it back"]
@@ -19,6 +20,13 @@ table Decision | buttons: List<Text> {
 
 fn show_for(decision: Decision) -> Show {
   if decision is :consent | :object { return show_in_review() }
+  if decision is :allow_change {
+    enlarging = approved_show()
+    enlarging.redraw(["B3–B4 a"])
+    enlarging.send()
+    return enlarging
+  }
+
   show = drafted_show()
   if decision is :approve | :send_back { show.send() }
   show
@@ -26,7 +34,7 @@ fn show_for(decision: Decision) -> Show {
 
 fn open_for(decision: Decision, show: Show) -> BrowserTab {
   match decision {
-    :consent | :object => show.acme.open_tab("/booths/{show.hall_id}")
+    :consent | :allow_change | :object => show.acme.open_tab("/booths/{show.hall_id}")
     :approve | :send_back => show.fay.open_tab("/halls/{show.hall_id}")
     :send | :discard | :delete => show.sam.open_tab("/halls/{show.hall_id}")
   }
