@@ -53,6 +53,7 @@ None.
 - Splitting a booth gives single squares, with the same exhibitor. Assigning and unassigning act on
   the whole booth. Painting aisle, pillar or exit over only part of one is refused, and painting
   booths over one leaves it as it is.
+- The Save button counts a joined booth as one change. The history's entry for an edit counts squares.
 - Putting a square back as it's approved also puts back the rest of each booth that it's in, in the
   drawing or in the plan.
 - A side is open when it's aisle along its whole length, and an exit isn't an aisle. A booth is a
@@ -67,6 +68,7 @@ None.
   request shows it before and after, and says what would happen, which sides would close and which
   booths they'd be given. If they'd keep it, it says that it's still a corner, or that it could
   later be taken unasked.
+- The request, its mail and the history say whether a corner would be taken or only changed.
 - If a booth changes shape, a side counts as closing when it was open and the booths that its
   exhibitor would have in its place aren't open on that side.
 - An exhibitor who never answers keeps the corner, even if their invitation went astray or they've
