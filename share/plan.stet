@@ -125,6 +125,9 @@ pub fn Plan.bare(columns: ColumnCount, rows: RowCount) -> Plan {
 // Reads a plan that's drawn in text. "." is an aisle, "#" a pillar, "E" an exit and "o" a free
 // booth. Any other letter is a booth that's assigned to the exhibitor with that id.
 pub fn Plan.drawn(lines: [Str]) -> Plan {
+  require 4 <= lines.size <= max_rows and 4 <= lines[0].size <= max_columns
+  require lines.all(line => line.size == lines[0].size)
+
   var plan = Plan.bare(lines[0].size, lines.size)
   for row, line in lines {
     for column, byte in line.bytes { plan.squares[Spot { column, row }] = square_for(byte) }
