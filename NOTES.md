@@ -1,7 +1,11 @@
 # Notes
 
 ## Open questions
-None.
+- **Should a free corner be sold while the revision in review would take it?** That revision leaves the
+  booth itself alone, but closes it in, or closes a side of a joined one. The ticket wants the sale
+  made and the review still ready to approve, which would cost the buyer a promised corner unasked
+  (rule 3). So for now that sale is refused until the review is over. The other way to keep rule 3
+  is to make the sale, and have the review wait for the buyer's consent.
 
 ## Rules that always hold
 1. From every square of every booth in an approved plan, an exit is within the hall's allowed walk.
@@ -11,24 +15,29 @@ None.
    open side, without its own exhibitor's consent.
 4. Nobody answers for an exhibitor but that exhibitor, and only while a review asks for their corner.
    Nobody else changes or erases that answer, except that ending the review cancels them all.
-5. Editing a revision cancels every consent and objection that it has had.
-6. A hall's plan only changes when the fire officer approves a revision, and it becomes exactly the
-   drawing that was sent for review.
-7. Only sales staff and admins draw.
+5. Editing a revision cancels every consent and objection that it has had. A sale isn't an edit.
+6. A hall's plan only changes by a sale, or when the fire officer approves a revision. It then becomes
+   exactly the drawing that was sent for review, with the sales since.
+7. Only sales staff and admins draw or sell.
 8. A hall that has an approved plan is never deleted, by anyone.
 9. A hall's history and its approved plans are never rewritten. The history only goes with its hall,
-   and each approval adds its plan to the approved plans. A name that's on one never changes.
+   and each approval adds its plan to the approved plans. A name that's on one, or on the plan in
+   force, never changes.
 10. No corner is lost or changed on the consent of an exhibitor who is disabled.
 11. Once the fire officer has approved a hall or lowered its allowed walk, nobody else renames or
     deletes it. Until then, only sales staff and admins do.
 12. In every saved drawing, each booth is one whole rectangle that overlaps no other, and is either
     all free or all one exhibitor's.
+13. A sale gives one whole free booth to one exhibitor, and changes nothing else in the plan in force.
+    It never takes a booth from someone who has it.
+14. A sale is made in the revision too, and changes nothing else there. A review goes on with the same
+    questions and answers.
 
 | Who | May see | May do |
 |-|-|-|
 | A visitor | The sign-in form | Join, which makes them an exhibitor with no booths |
-| An exhibitor | The approved plan of each hall where they have a booth, a revision that asks for their corner, and their own answer to it. They never see a draft, how many there have been, who has another booth (only its outline), or another's answer | Consent or object for their own corners, and change their answer until the revision is approved |
-| Sales staff | Every hall, revision and answer, and the list of people | Add halls, rename and delete those that the fire officer has neither approved nor lowered, draw, join, split and assign booths, send a revision for review or discard it, and invite or disable exhibitors |
+| An exhibitor | The plan in force of each hall where they have a booth, a revision that asks for their corner, and their own answer to it. They never see a draft, how many there have been, who has another booth (only its outline), or another's answer | Consent or object for their own corners, and change their answer until the revision is approved |
+| Sales staff | Every hall, revision and answer, and the list of people | Add halls, rename and delete those that the fire officer has neither approved nor lowered, draw, join, split, assign and sell booths, send a revision for review or discard it, and invite or disable exhibitors |
 | The fire officer | Every hall, revision and answer | Approve a revision, send it back with a reason, and lower a hall's allowed walk. Rename a hall that's approved or lowered, and delete one that's lowered and was never approved |
 | An admin | What sales staff see | What sales staff do, and give roles. They can't approve |
 
@@ -58,8 +67,8 @@ None.
   drawing or in the plan.
 - A side is open when it's aisle along its whole length, and an exit isn't an aisle. A booth is a
   corner when two adjoining sides are open.
-- A corner is promised once the fire officer has approved a plan that gives it to the exhibitor. One
-  that they only have in a draft can be taken back unasked.
+- A corner is promised once the fire officer has approved a plan that gives it to the exhibitor, or
+  it has been sold to them. One that they only have in a draft can be taken back unasked.
 - The promise is of that booth as it stands, so they're asked if it's closed in, removed, emptied,
   given to someone else, split, joined, shrunk or enlarged, even if they would get another corner.
   If it has several squares, they're also asked if any open side would stop being open. A single
@@ -100,17 +109,28 @@ None.
   which would be corners, and that any other could later be taken without asking.
 - An objection needs a reason, and so does sending a revision back.
 - Sending, discarding, answering and approving are refused if the revision has changed since the
-  person saw it.
+  person saw it. A sale doesn't count as a change.
 - The allowed walk can't be lowered so far that the plan in force would fail. If the revision in
   review then fails, it can't be approved.
 - A booth is only assigned to an exhibitor who isn't disabled, but can always go back to whoever has
   it in the plan in force. A disabled exhibitor's booths can be split or joined, but can't be given
   more squares.
+- A sale is refused, with the reason, if the plan in force has no free booth of just that shape, if
+  the saved revision has removed, reshaped or assigned it, even to the buyer, or if the buyer isn't
+  an active exhibitor. One who is invited and hasn't yet accepted counts as active.
+- A free corner that a draft would close in can be sold, and its buyer is asked when that draft is
+  sent. While such a revision is in review, the sale is refused.
+- A sale is confirmed by the booth's name and the buyer's name and address. The history keeps the
+  buyer's name as it was then. Taking a sale back needs a revision.
+- An unsaved drawing doesn't stop a sale. If it has changed that booth, its drawer is asked which to
+  keep, as after a colleague's save.
 - Someone who has a booth can't be given another role, and their invitation can't be deleted.
 - Inviting someone again before they've accepted sends a new link. It can correct their name, until
-  that's on an approved plan.
+  that's on an approved plan or the plan in force.
 - An exhibitor is mailed each time that a revision is sent which asks for their corner, and when an
-  approval gives them a booth, takes one away or changes its shape. One who is disabled at the time
-  isn't, even later.
+  approval gives them a booth, takes one away or changes its shape. A sale mails only its buyer, and
+  names the booth. One who is disabled at the time isn't mailed, even later.
 - An approved plan is shown with the allowed walk that it was approved under, even if that has since
   been lowered.
+- The plan in force is shown with its sales, and booths are sold from there. A numbered plan is shown
+  as it was approved, so a sale is first on the next one.
