@@ -34,6 +34,16 @@ pub spec fn needs_consent(before: Plan, after: Plan, booth: Booth, exhibitor: Te
   holds_corner(before, booth, exhibitor) and not stands(before, after, booth, exhibitor)
 }
 
+// The booth is a corner, and `after` closes a side that would be promised to whoever had it.
+pub spec fn is_hemmed_in(before: Plan, after: Plan, booth: Booth) -> Bool {
+  loses_a_side = any side: Side {
+    has_open_side(before, booth, side) and not has_open_side(after, booth, side)
+  }
+
+  has_corner(before, booth)
+    and (not has_corner(after, booth) or (not booth.is_single() and loses_a_side))
+}
+
 pub fn is_open(plan: Plan, booth: Booth, side: Side) -> Bool {
   claim result == has_open_side(plan, booth, side)
 

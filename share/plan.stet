@@ -185,6 +185,36 @@ pub fn Plan.exhibitor_of(self, booth: Booth) -> Text? {
   if @has(booth) { @exhibitor_at(booth.top_left()) } else { none }
 }
 
+// Every square of this booth is in the plan, and is part of just this booth, which is nobody's.
+pub fn Plan.has_free(self, booth: Booth) -> Bool {
+  claim result == every spot: Spot {
+    if booth.has(spot) { @squares.get(spot) == some(Square.of_booth(booth, none)) }
+  }
+
+  booth.spots().all(spot => @at(spot) == some(Square.of_booth(booth, none)))
+}
+
+// The ticket's words: one whole free booth goes to one exhibitor, and nothing else changes.
+pub spec fn gives(before: Plan, after: Plan, booth: Booth, buyer: Text) -> Bool {
+  (after.columns, after.rows) == (before.columns, before.rows) and every spot: Spot {
+    if booth.has(spot) {
+      before.squares.get(spot) == some(Square.of_booth(booth, none))
+        and after.squares.get(spot) == some(Square.of_booth(booth, buyer))
+    } else {
+      after.squares.get(spot) == before.squares.get(spot)
+    }
+  }
+}
+
+pub fn Plan.with_sale(self, booth: Booth, buyer: Str) -> Plan {
+  require @has_free(booth)
+  claim gives(self, result, booth, buyer)
+
+  var sold = copy self
+  for spot in booth.spots() { sold.squares[spot] = Square.of_booth(booth, buyer) }
+  sold
+}
+
 // Each booth once, in the reading order of their top left squares.
 pub fn Plan.booths(self) -> List<Booth> {
   claim every booth: Booth { result.has(booth) == @has(booth) }

@@ -5,7 +5,7 @@ import server/members { Members }
 import ../share/booth { Booth }
 import ../share/corners { needs_consent }
 import ../share/drawing { Change }
-import ../share/plan { is_whole, listed, Plan, Spot }
+import ../share/plan { gives, is_whole, listed, Plan, Spot }
 import ../share/status { Status }
 import ../share/walks
 
@@ -28,14 +28,14 @@ pub const max_answers = 10
 pub data Hall {
   name: HallName,
   walk_limit: WalkLimit,
-  plan: Plan,  // This is in force. It's a bare floor until the first approval.
+  plan: Plan,  // This is in force, with its sales. It's a bare floor until the first approval.
   approvals: Size = 0,
   revision: Plan,  // This is the same as `plan` until someone draws.
   is_in_review: Bool = false,
   answers: Map<Booth, Answer> = Map(),
 
   // This goes up whenever the revision is edited or changes hands, and never repeats. So a decision
-  // that's made on an old screen can't be taken for one about a later drawing.
+  // that's made on an old screen can't be taken for one about a later drawing. A sale leaves it.
   version: Int = 0,
 
   // How many reviews have asked each exhibitor for a corner. Their answers go by this and not by
@@ -238,6 +238,50 @@ pub fn Hall.return_to_draft(edit self) {
   @is_in_review = false
   @answers = Map()
   @version += 1
+}
+
+// The booth is the buyer's in both drawings, and nothing else has changed.
+pub spec fn is_sale_of(was: Hall, now: Hall, booth: Booth, buyer: Text) -> Bool {
+  gives(was.plan, now.plan, booth, buyer)
+    and gives(was.revision, now.revision, booth, buyer)
+    and now == Hall { ..was, plan: now.plan, revision: now.revision }
+}
+
+pub spec fn can_be_sold(hall: Hall, booth: Booth) -> Bool {
+  hall.plan.has_free(booth)
+    and hall.revision.has_free(booth)
+    and not (hall.is_in_review and corners.is_hemmed_in(hall.plan, hall.revision, booth))
+}
+
+// This isn't an edit, so a review goes on, and a decision that's on its way still counts.
+pub fn Hall.sell(edit self, booth: Booth, buyer: Str) {
+  claim succeeds == can_be_sold(old self, booth)
+  claim if succeeds { is_sale_of(old self, self, booth, buyer) } else { identical(self, old self) }
+
+  label = booth.label()
+  if @plan.exhibitor_of(booth) is not none { fail calls.invalid("{label} is no longer free.") }
+  if not @plan.has_free(booth) {
+    fail calls.invalid(
+      "The plan in force has no booth {label}. It may have been removed, or changed shape."
+    )
+  }
+
+  if not @revision.has_free(booth) {
+    fail calls.invalid(
+      "The revision has changed {label}, so it can't be sold. Put it back, or finish the revision first."
+    )
+  }
+
+  // A corner is promised as soon as it's sold, and this review hasn't asked its buyer.
+  (plan, revision) = (@plan.with_sale(booth, buyer), @revision.with_sale(booth, buyer))
+  if @is_in_review and corners.loss_at(plan, revision, booth) is not none {
+    fail calls.invalid(
+      "{label} is a corner, and the revision in review would close a side of it. Sell it once that review is over."
+    )
+  }
+
+  @plan = plan
+  @revision = revision
 }
 
 // ## Exhibitors

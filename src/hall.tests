@@ -1,5 +1,5 @@
 import ../share/booth { named }
-import ../share/plan { at, Square }
+import ../share/plan { at, north, redrawn, Square }
 
 // Exhibitors a and b each have a corner. B3 is two steps from the exit, and C3 is three.
 pub fn approved_hall() -> Hall {
@@ -80,4 +80,56 @@ test "a revision that passed when it was sent isn't approved under a lower limit
   hall.send_for_review()
   hall.lower_limit(4)
   expect hall.approve() fails e and e.message.starts_with("No exit is within 4 squares of C1.")
+}
+
+// The ticket's North, in which a has C3. Its revision has these parts, as `redrawn` reads them.
+pub fn hall_for_sale(parts: [Str] = []) -> Hall {
+  plan = north(["C3 a", "G2–H3 o", "A7 o"])
+  Hall { name: "North", walk_limit: 12, plan, approvals: 1, revision: redrawn(plan, parts) }
+}
+
+test "a sale gives the whole booth in both drawings, and leaves the review as it was" {
+  var hall = hall_for_sale(["B3 o", "D3 o"])
+  hall.send_for_review()
+  hall.answer("a", named("C3"), :consent)
+  before = copy hall
+  hall.sell(named("G2–H3"), "b")
+  plan = north(["C3 a", "G2–H3 b", "A7 o"])
+  expect hall == Hall { ..before, plan, revision: redrawn(plan, ["B3 o", "D3 o"]) }
+  expect hall.status() is :ready
+}
+
+test "only a whole booth that's free in the plan in force is sold" {
+  var hall = hall_for_sale(["E5 o"])
+  expect hall.sell(named("C3"), each("a", "b")) fails e and e.message == "C3 is no longer free."
+  for label in ["G2", "H3", "G2–H2", "G2–H4", "A7–B7", "E5", "A1", "B1", "Z20"] {
+    expect hall.sell(named(label), "b") fails e
+      and e.message.starts_with("The plan in force has no booth {label}.")
+  }
+
+  expect hall == hall_for_sale(["E5 o"])
+}
+
+test "a booth that the revision has removed, reshaped or assigned isn't sold" {
+  var hall = hall_for_sale([each("A7 .", "A7 #", "A7–B7 o", "A6–A7 o", "A7 a", "A7 b")])
+  expect hall.sell(named("A7"), "b") fails e
+    and e.message.starts_with("The revision has changed A7")
+}
+
+test "a corner that a review would take isn't sold, but one that a draft would take is asked for" {
+  (label, part) = each(("A7", "B7 o"), ("G2–H3", "F2 o"), ("G2–H3", "G4 #"))
+  var hall = hall_for_sale([part])
+  hall.send_for_review()
+  expect hall.sell(named(label), "b") fails e and e.message.ends_with("once that review is over.")
+  hall.send_back()
+  hall.sell(named(label), "b")
+  hall.send_for_review()
+  expect hall.lacking_consent() == [named(label)]
+}
+
+test "a single square that would lose a side and stay a corner is sold during the review" {
+  var hall = hall_for_sale(["A8 #"])
+  hall.send_for_review()
+  hall.sell(named("A7"), "b")
+  expect hall.status() is :ready
 }
