@@ -18,6 +18,7 @@ pub fn permit(rank: Int, duty: Duty) {
 table refusal(duty: Duty) -> Str {
   :see_halls  => "Only the center's staff can see that."
   :draw       => "Only sales staff can change a hall's drawing."
+  :sell       => "Only sales staff and admins can sell a booth."
   :approve    => "Only the fire officer can do that."
   :invite     => "Only sales staff and admins can manage people."
   :give_roles => "Only an admin can give someone a role."

@@ -3,8 +3,8 @@
 import server/members { Members }
 import ../share/booth { Booth }
 import ../share/corners { needs_consent }
-import ../share/plan { is_whole, Plan }
-import ./hall { Hall, is_asked_for, keeps_promise, max_answers }
+import ../share/plan { gives, is_whole, Plan, Square }
+import ./hall { Hall, is_asked_for, is_sale_of, keeps_promise, max_answers }
 import ./roles { may, Role }
 
 // The consent has to have been saved already, so a change can't bring its own.
@@ -101,19 +101,49 @@ fn is_asked(hall: Hall, exhibitor: Str, booth: Booth) -> Bool {
   hall.is_in_review and corners.loss_at(hall.plan, hall.revision, booth)?.exhibitor == exhibitor
 }
 
+// One whole free booth has gone to one exhibitor in both drawings, and nothing else has changed. No
+// review would take it from them, since they haven't been asked. This doesn't call `Hall.sell`.
+fn is_sale(was: Hall, now: Hall) -> Bool {
+  claim result == any booth: Booth {
+    any buyer: Text { is_sale_of(was, now, booth, buyer) and not is_asked_for(now, buyer, booth) }
+  }
+
+  now.version == was.version
+    and now == Hall { ..was, plan: now.plan, revision: now.revision }
+    and was.plan.booths().any(booth => {
+      was.plan.exhibitor_of(booth) is none
+        and now.plan.exhibitor_of(booth) is some(buyer)
+        and only_gives(was.plan, now.plan, booth, buyer)
+        and only_gives(was.revision, now.revision, booth, buyer)
+        and not is_asked(now, buyer, booth)
+    })
+}
+
+fn only_gives(before: Plan, after: Plan, booth: Booth, buyer: Str) -> Bool {
+  claim result == gives(before, after, booth, buyer)
+
+  (free, sold) = (Square.of_booth(booth, none), Square.of_booth(booth, buyer))
+  (after.columns, after.rows) == (before.columns, before.rows)
+    and booth.spots().all(spot => before.at(spot) == some(free) and after.at(spot) == some(sold))
+    and (before.squares.keys() + after.squares.keys())
+      .all(spot => booth.has(spot) or after.at(spot) == before.at(spot))
+}
+
 pub fn cancels_answers_if_edited(before: Hall?, after: Hall?) -> Bool {
   (some(was), some(now)) = (before, after) else return true
   is_same_question = now.revision == was.revision and now.plan == was.plan
   is_same_question
     or (now.answers.is_empty() and not now.is_in_review and now.version > was.version)
+    or is_sale(was, now)
 }
 
-// So two screens that show the same version show the same drawings, at the same stage of review.
+// So two screens that show the same version show the same drawings, but for sales, at the same
+// stage of review.
 pub fn never_repeats_version(before: Hall?, after: Hall?) -> Bool {
   (some(was), some(now)) = (before, after) else return true
   is_same_stage =
     now.revision == was.revision and now.plan == was.plan and now.is_in_review == was.is_in_review
-  now.version > was.version or (now.version == was.version and is_same_stage)
+  now.version > was.version or (now.version == was.version and is_same_stage) or is_sale(was, now)
 }
 
 // An exhibitor's round goes up by one with each review that asks them, so a late answer can't be
@@ -128,14 +158,16 @@ pub fn counts_rounds(before: Hall?, after: Hall?) -> Bool {
   })
 }
 
-pub fn changes_plan_by_approval(before: Hall?, after: Hall?, role: Role) -> Bool {
+pub fn changes_plan_by_approval_or_sale(before: Hall?, after: Hall?, role: Role) -> Bool {
   now = after else return true
   was = before else return now.approvals == 0 and now.plan.squares.all((_, it) => it == :aisle)
   is_approval = role == :fire_officer
     and was.is_in_review
     and now.plan == was.revision
     and now.approvals == was.approvals + 1
-  is_approval or (now.plan == was.plan and now.approvals == was.approvals)
+  is_approval
+    or (now.plan == was.plan and now.approvals == was.approvals)
+    or (role is :sales | :admin and is_sale(was, now))
 }
 
 pub fn never_loosens_limit(before: Hall?, after: Hall?, role: Role) -> Bool {

@@ -26,13 +26,13 @@ pub table with_rank(rank: Int) -> Role {
 
 claim every role: Role { with_rank(role.rank()) == role }
 
-pub type Duty = see_halls | draw | approve | invite | give_roles
+pub type Duty = see_halls | draw | sell | approve | invite | give_roles
 
 // The first row that matches wins.
 pub table may(role: Role, duty: Duty) -> Bool {
   :exhibitor       | _                => false
   _                | :see_halls       => true
-  :sales or :admin | :draw or :invite => true
+  :sales or :admin | :draw or :sell or :invite => true
   :fire_officer    | :approve         => true
   :admin           | :give_roles      => true
   _                | _                => false
@@ -42,3 +42,4 @@ pub table may(role: Role, duty: Duty) -> Bool {
 // role is changed in between.
 claim every role: Role { may(role, :approve) == (role == :fire_officer) }
 claim every role: Role { may(role, :draw) == (role == :sales or role == :admin) }
+claim every role: Role { may(role, :sell) == (role == :sales or role == :admin) }

@@ -22,7 +22,8 @@ pub type State {
   pub names: store.Table<Text, UserName> = store.Table(),
   pub halls: store.Table<Text, Hall> = store.Table(),  // by id
 
-  // By the hall's id and the revision's number. A hall's last one is a copy of its plan.
+  // By the hall's id and the revision's number. A hall's plan is its last one, with the sales
+  // since.
   pub approved_plans: store.Table<(Text, Int), ApprovedPlan> = store.Table(),
 
   // By the hall's id and then the entry's. Each belongs to the person who made it.
@@ -125,10 +126,10 @@ pub State is saved_state.Stored {
     proved require kept_edits
 
     kept_approval = tx.keeps_rule(
-      "a plan only changes when the fire officer approves its revision",
+      "a plan only changes by a sale, or when the fire officer approves its revision",
       halls.all_changes(
         before.halls,
-        (_, was, now) => hall_rules.changes_plan_by_approval(was, now, role),
+        (_, was, now) => hall_rules.changes_plan_by_approval_or_sale(was, now, role),
       ),
     )
     proved require kept_approval

@@ -3,7 +3,7 @@
 import ../share/booth { named }
 import ../share/plan { at, island_plan, Plan, redrawn }
 import ./entry { Entry }
-import ./hall { Answer, approved_hall, hall_in_review }
+import ./hall { Answer, approved_hall, hall_for_sale, hall_in_review }
 
 // Returns the name of the rule that this person's edit of `before` breaks, or "" if it's allowed.
 fn broken_rule(before: State, user_id: Str, role: Role, make_edit: fn(edit State)) -> Text {
@@ -185,7 +185,7 @@ test "editing a revision cancels its answers" {
   expect broken.contains("cancels its answers")
 }
 
-test "a plan only changes when the fire officer approves its revision" {
+test "a plan only changes by a sale, or when the fire officer approves its revision" {
   consented = answered("a", :consent)
   expect broken_by(each(:exhibitor, :sales, :admin), consented, force_approval).contains("approves")
 
@@ -202,6 +202,62 @@ test "a plan only changes when the fire officer approves its revision" {
   ready_made = Hall { ..approved_hall(), approvals: 0 }
   expect broken_rule(State {}, "b", :sales, db => db.halls.put("east", ready_made))
     .contains("approves")
+}
+
+// Draws these parts on the plan in force and on the revision, with none of `Hall.sell`'s checks.
+fn force_sale(edit hall: Hall, parts: [Str]) {
+  hall.plan = redrawn(hall.plan, parts)
+  hall.revision = redrawn(hall.revision, parts)
+}
+
+// a has consented to lose the corner at C3. The revision also has these parts.
+fn consented_north(parts: [Str] = []) -> Hall {
+  var hall = hall_for_sale(["B3 o", "D3 o"] + parts)
+  hall.send_for_review()
+  hall.answer("a", named("C3"), :consent)
+  hall
+}
+
+test "only sales staff and admins sell" {
+  (role, hall) = (each(Role.all), each(hall_for_sale(), consented_north()))
+  broken = broken_by(role, hall, it => force_sale(edit it, [each("A7 b", "G2–H3 b")]))
+  expect (broken == "") == (role is :sales | :admin)
+}
+
+test "a sale gives one whole free booth, and changes nothing else in the plan in force" {
+  var hall = hall_for_sale()
+  force_sale(edit hall, ["D1 a", "D2 #"])  // This isn't a corner, so no other rule protects it.
+  expect broken_by(:sales, hall, it => force_sale(edit it, ["A7 b"])) == ""
+
+  attempts: List<List<Str>> = [
+    ["D1 b"], ["D1 o"], ["E5 b"], ["G2 b"], ["G2–H4 b"], ["G2–H2 b", "G3–H3 b"],
+    ["A7 b", "G2–H3 b"], ["A7 b", "E8 #"], ["A7 b", "D1 b"],
+  ]
+  for parts in attempts {
+    broken = broken_by(:sales, hall, it => {
+      force_sale(edit it, parts)
+      end_review(edit it)
+    })
+
+    expect broken.contains("only changes by a sale")
+    expect broken_by(:sales, hall, it => force_sale(edit it, parts)) != ""
+  }
+}
+
+test "a sale is made in the revision too, and is no cover for an edit or for ending a review" {
+  hall = consented_north()
+  expect broken_by(:sales, hall, it => it.plan = redrawn(it.plan, ["A7 b"])) != ""
+  expect broken_by(:sales, hall, it => it.revision = redrawn(it.revision, ["A7 b"])) != ""
+  for also_edits in [true, false] {
+    expect "" != broken_by(:sales, hall, it => {
+      force_sale(edit it, ["A7 b"])
+      if also_edits { it.revision.squares[at("E8")] = :pillar } else { end_review(edit it) }
+    })
+  }
+
+  // The revision has changed the booth, or would take its corner.
+  overtaken = consented_north([each("A7 .", "A7 a", "B7 o")])
+  expect broken_by(:sales, overtaken, it => force_sale(edit it, ["A7 b"])) != ""
 }
 
 test "only the fire officer changes the allowed walk, and only downward" {
