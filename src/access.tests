@@ -15,6 +15,7 @@ import ./show { approved_show, rejoined_show, Show, show_in_review }
 import ./approvals
 import ./revisions
 import ./booths { Question }
+import ./sales
 
 with scenarios
 
@@ -35,8 +36,8 @@ const not_for_sales = """
   """
 
 const not_for_the_fire_officer = """
-  /_calls/halls/* /_calls/people/* /_calls/revisions/* except /_calls/halls/list /_calls/halls/open
-  /_calls/halls/rename /_calls/halls/delete /_calls/people/exhibitors
+  /_calls/halls/* /_calls/people/* /_calls/revisions/* /_calls/sales/* except /_calls/halls/list
+  /_calls/halls/open /_calls/halls/rename /_calls/halls/delete /_calls/people/exhibitors
   """
 
 // A decision only works once, so the other roles try it just before the set-up first sends it, and
@@ -54,7 +55,7 @@ fn set_up_users(name: Str) -> Customer {
   (signed_out, admin) = (joined("old-{name}"), signed_in("admin"))
   expect signed_out.post("/_calls/sign_out", "").status() == 204
   ((sid, _), (flo, _)) = (invited("Sid-{name}", :sales), invited("Flo-{name}", :fire_officer))
-  (_, spare_id) = invited("Spare-{name}")
+  ((_, spare_id), (_, buyer_id)) = (invited("Spare-{name}"), invited("Buyer-{name}"))
   for role in Role.all.reversed() { admin.send(Server.people.set_role(spare_id, role)) }
 
   show = rejoined_show("-{name}")
@@ -66,6 +67,7 @@ fn set_up_users(name: Str) -> Customer {
   west.fay.send(Server.approvals.send_back(west.seen(), "Not yet, {name}."))
   west.send()
   west.approve()
+  west.sell("B2", buyer_id)
   squares: List<Square> = [:pillar, :free_booth, :exit, :assigned_booth(spare_id), :aisle, :pillar]
   for square in squares {
     west.sam.send(Server.revisions.save(west.hall_id, [west.change("A1", square)], false))
@@ -86,6 +88,7 @@ fn set_up_users(name: Str) -> Customer {
       "/_calls/people/*",
       "/_calls/plans/*",
       "/_calls/revisions/*",
+      "/_calls/sales/*",
     ],
     refused: [
       (signed_out, "/_calls/account/me"),
@@ -124,6 +127,13 @@ fn guess_answers(show: Show, outsider: TestClient, labels: [Str]) {
   }
 }
 
+// A sale's refusal would tell of a draft, or of who has a booth, if it came before the role's.
+fn try_selling(show: Show, outsider: TestClient) {
+  for label in ["B3", "C3"] {
+    expect outsider.send(show.sale(label, show.bolt_id)) fails e and e.kind is :forbidden
+  }
+}
+
 test "only staff can tell what someone's email address is" {
   set_time_limit(5m)
   two_worlds.run(play, worlds => {
@@ -136,6 +146,7 @@ test "only staff can tell what someone's email address is" {
     )
 
     expect bo.send(Server.halls.add(new_hall("West"))) fails _
+    expect bo.send(Server.sales.sell("west", named("A1"), "ann")) fails _
   })
 }
 
@@ -153,6 +164,7 @@ test "an exhibitor can't tell how another has answered, or why" {
 
     expect show.bolt.send(Server.booths.consent(asked)) fails _
     guess_answers(show, show.bolt, ["B3", "C3"])
+    try_selling(show, show.bolt)
     show.consent(show.bolt)
   })
 }
@@ -178,6 +190,7 @@ test "an exhibitor can't tell what's in a draft" {
     )
 
     guess_answers(show, show.acme, ["B3", "C3", "D3"])
+    try_selling(show, show.acme)
   })
 }
 
@@ -195,6 +208,7 @@ test "an exhibitor who is asked can't tell that there were earlier drafts, or re
     show.send()
     show.object(show.acme, "No.")
     show.consent(show.acme)
+    try_selling(show, show.acme)
   })
 }
 
@@ -217,6 +231,24 @@ test "an exhibitor can't tell who has another booth" {
     show.approve()
     show.paint("A3", :free_booth)
     show.send()
+    try_selling(show, show.acme)
+  })
+}
+
+test "an exhibitor can't tell who has bought a booth" {
+  set_time_limit(5m)
+  two_worlds.run(play, worlds => {
+    (show, (_, cove_id)) = (approved_show(), invited("Cove"))
+    show.paint("A3", :free_booth)
+    show.send()
+    _ = worlds.secretly_either(
+      owner: show.sam,
+      outsiders: [copy show.acme],
+      () => show.sam.post_call(show.sale("C3", show.bolt_id)),
+      () => show.sam.post_call(show.sale("C3", cove_id)),
+    )
+
+    show.consent(show.acme)
   })
 }
 
@@ -254,6 +286,7 @@ fn set_up_search(name: Str) -> Customer {
   for label in ["A3", "E3"] { show.paint(label, :free_booth) }
   show.send()
   show.consent(show.bolt)
+  show.sell("C3", show.bolt_id)
   show.object(show.acme, "It's ours, says {name}.")
   Customer {
     people: [copy show.acme, copy show.bolt],

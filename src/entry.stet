@@ -20,6 +20,7 @@ pub type Event =
   | ended_by_disabling(exhibitor_name: Text)
   | consented_to_change(Booth)
   | objected_to_change(booth: Booth, reason: Reason)
+  | sold(booth: Booth, buyer_name: Text)
 
 // `revision` is the number of the revision that was open.
 pub data Entry { at: Moment, revision: Int, event: Event }

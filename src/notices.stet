@@ -1,5 +1,5 @@
-// Mail to exhibitors, who don't keep the app open: that their corner is asked for, or that an
-// approval has changed their booths.
+// Mail to exhibitors, who don't keep the app open: that their corner is asked for, that an
+// approval has changed their booths, or that one has been sold to them.
 import error
 import json { Json }
 import smtp
@@ -13,7 +13,7 @@ import ./mail_settings { Mailer }
 import ./state { database }
 
 // `asked` has the version of the revision that was sent.
-type Topic = asked(Int) | booths_changed
+type Topic = asked(Int) | booths_changed | sold(Booth)
 Topic is Json { is_saved = true }
 
 // The words are chosen when the mail is sent, since the hall may have moved on by then.
@@ -41,6 +41,10 @@ pub fn tell_of_changed_booths(edit tx: Tx, hall_id: Str, before: Plan, after: Pl
   }
 }
 
+pub fn tell_of_sale(edit tx: Tx, hall_id: Str, booth: Booth, buyer: Str) {
+  Notices {}.add(edit tx, buyer, Notice { hall_id, exhibitor: buyer, topic: :sold(booth) })
+}
+
 // Sends the notices until the server stops. account_mail.stet logs what's wrong with the settings.
 pub fn send_all() {
   (mailer, site_url) = (mail_settings.mailer(), mail_settings.site_url()) catch _ { return }
@@ -65,7 +69,8 @@ fn send(mailer: Mailer, site_url: Href, notice: Notice) {
   jobs.require_sent(mail.try_send_smtp(mailer.relay, "", message))
 }
 
-// Returns the subject and the text, or none if the question has been withdrawn.
+// Returns the subject and the text, or none if the question has been withdrawn, or the booth that
+// was sold has been taken back.
 fn words(notice: Notice, hall: Hall, site_url: Href) -> (Text, Text)? {
   link: Href = "{site_url}/booths/{notice.hall_id}"
   booths = hall.plan.booths_of(notice.exhibitor)
@@ -86,6 +91,11 @@ fn words(notice: Notice, hall: Hall, site_url: Href) -> (Text, Text)? {
     :booths_changed => (
       "Your booths have changed",
       "In {hall.name}, you now have {listed(booths)}.\n\nSee the plan: {link}",
+    )
+    :sold(booth) if not booths.has(booth) => none
+    :sold(booth) => (
+      "You have a new booth",
+      "In {hall.name}, {booth.label()} has been sold to you.\n\nSee the plan: {link}",
     )
   }
 }

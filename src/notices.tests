@@ -1,4 +1,5 @@
 import server/scenarios { Checkpoint, becomes_true, checkpoint, last_as_reply, wait }
+import ../share/booth { named }
 import ./account { address_of }
 import ./main { play }
 import ./show { approved_north, approved_show, double_show, north_show, Show }
@@ -55,6 +56,18 @@ test "no mail asks about a drawing that has been edited since" {
   expect words(notice, asking, "https://app.example") is not none
   asking.discard_revision()
   expect words(notice, asking, "https://app.example") is none
+}
+
+test "a sale doesn't stop a request that's still to be mailed, and is only told of while it stands" {
+  var north = hall.hall_for_sale(["B3 o", "D3 o"])
+  north.send_for_review()
+  request = Notice { hall_id: "north", exhibitor: "a", topic: :asked(north.version) }
+  sale = Notice { hall_id: "north", exhibitor: "b", topic: :sold(named("A7")) }
+  expect words(sale, north, "https://app.example") is none
+  north.sell(named("A7"), "b")
+  for notice in [request, sale] {
+    expect words(notice, north, "https://app.example") is not none
+  }
 }
 
 test "an exhibitor is mailed even if the server crashes or the relay fails as they're asked" {

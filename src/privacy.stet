@@ -18,6 +18,7 @@ import ./people
 import ./plans
 import ./revisions { Stamp }
 import ./roles
+import ./sales
 import ./state { State }
 
 // ## What an exhibitor may know
@@ -155,6 +156,7 @@ pub type StaffCall =
   | save(id: Text, changes: List<Change>, ends_review: Bool)
   | send(Seen<Stamp>)
   | discard(Seen<Stamp>)
+  | sell(id: Text, booth: Booth, buyer: Text)
   | approve(Seen<Stamp>)
   | send_back(seen: Seen<Stamp>, reason: Reason)
   | lower_limit(id: Text, walk_limit: WalkLimit)
@@ -172,6 +174,7 @@ fn make_call(edit db: State, edit tx: Tx, user: User, call: StaffCall) {
     :save(id, changes, ends_review) => revisions.save(edit db, edit tx, id, changes, ends_review)
     :send(seen) => revisions.send(edit db, edit tx, seen)
     :discard(seen) => revisions.discard(edit db, edit tx, seen)
+    :sell(id, booth, buyer) => sales.sell(edit db, edit tx, id, booth, buyer)
     :approve(seen) => approvals.approve(edit db, edit tx, seen)
     :send_back(seen, reason) => approvals.send_back(edit db, edit tx, seen, reason)
     :lower_limit(id, walk_limit) => approvals.lower_limit(edit db, edit tx, id, walk_limit)

@@ -1,5 +1,5 @@
 // The people and the hall that most scenes begin with.
-import calls { Seen }
+import calls { ExportCall, Seen }
 import server/scenarios { TestClient }
 import ../share/booth { named }
 import ../share/drawing { Change }
@@ -12,6 +12,7 @@ import ./layouts { Layout }
 import ./people { invited }
 import ./revisions { Stamp }
 import ./approvals
+import ./sales
 
 // Sam is in sales, and Fay is the fire officer. Acme and Bolt are exhibitors.
 pub data Show {
@@ -170,6 +171,14 @@ pub fn approved_north(parts: [Str]) -> Show {
 
 pub fn island_show() -> Show { approved_north(["C3–E5 a", "G7 b"]) }
 pub fn double_show() -> Show { approved_north(["C3–D3 a", "B3 o", "C4 o", "D4 o"]) }
+
+pub fn north_for_sale() -> Show { approved_north(["C3 a", "G2–H3 o", "A7 o"]) }
+
+pub fn Show.sale(self, label: Str, buyer: Str) -> ExportCall<()> {
+  Server.sales.sell(@hall_id, named(label), buyer)
+}
+
+pub fn Show.sell(self, label: Str, buyer: Str) { @sam.send(@sale(label, buyer)) }
 
 // Sam draws those parts, and saves them.
 pub fn Show.redraw(self, parts: [Str]) {

@@ -54,6 +54,7 @@ fn words(event: Event) -> Text {
     :sent_back(_) => "sent the revision back"
     :approved => "approved the revision"
     :ended_by_disabling(name) => "disabled {name}, who had consented, which ended the review"
+    :sold(booth, buyer) => "sold {booth.label()} to {buyer}"
   }
 }
 
@@ -74,6 +75,7 @@ view EventIcon(event: Event) {
       :sent_back(_) => <Icon name={icons.undo_2}/>
       :approved => <Icon name={icons.shield_check}/>
       :ended_by_disabling(_) => <Icon name={icons.user_x}/>
+      :sold(_, _) => <Icon name={icons.tag}/>
     }
   </span>
 }
