@@ -78,6 +78,19 @@ test "inviting someone again can't put another name on an approved plan" {
   })
 }
 
+test "nor can it put another name on a booth that has been sold" {
+  play(() => {
+    show = approved_show()
+    show.sam.send(Server.people.invite("Cove", "cove@example.com", :exhibitor))
+    cove = show.sam.send(Server.people.exhibitors()).first_where(it => it.name == "Cove") else never
+    show.sell("C3", cove.id)
+    expect show.sam.send(Server.people.invite("Dune", "cove@example.com", :exhibitor)) fails e
+      and e.message == "They're on an approved plan as “Cove”, so that name has to stay."
+    expect show.sam.send(Server.people.withdraw(cove.id)) fails e
+      and e.message.starts_with("They have a booth")
+  })
+}
+
 test "a name that's only in a draft can still be corrected" {
   play(() => {
     show = drafted_show()

@@ -47,9 +47,11 @@ pub fn State.was_lowered(self, hall_id: Str) -> Bool {
   @history.count_by(it => it.lowerings, hall_id) > 0
 }
 
-// This reads every approved plan, so it's only for the rare change to someone's name.
+// A sale counts as if it had been approved. This reads every plan, so it's only for the rare change
+// to someone's name.
 pub fn State.is_on_approved_plan(self, user_id: Str) -> Bool {
   @approved_plans.all().values().any(approved => approved.plan.exhibitors().has(user_id))
+    or @halls.all().values().any(hall => hall.plan.exhibitors().has(user_id))
 }
 
 pub const database = saved_state.Database<State>.new()

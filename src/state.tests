@@ -67,7 +67,12 @@ test "only those who invite people can set someone else's name" {
 
 test "a name that's on an approved plan never changes" {
   var before = State {}
-  before.approved_plans.put(("east", 1), approved_by("fay", approved_hall()))
+  if each(true, false) {
+    before.approved_plans.put(("east", 1), approved_by("fay", approved_hall()))
+  } else {
+    before.halls.put("east", approved_hall())  // After a sale, it's only on the plan in force.
+  }
+
   for id in ["a", "c"] { before.names.put(id, "Old") }
   for (id, broken) in [("a", "a name that's on an approved plan never changes"), ("c", "")] {
     expect broken_rule(before, "sam", :sales, db => db.names.put(id, "New")) == broken
