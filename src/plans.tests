@@ -1,8 +1,8 @@
 import test_tabs { css, role }
 import server/scenarios
 import ./main { play }
-import ./map { figures }
-import ./show { approved_show, drafted_show, Show, show_in_review }
+import ./map { figures, square }
+import ./show { approved_show, drafted_show, north_for_sale, Show, show_in_review }
 import ./people
 
 with scenarios, test_tabs
@@ -33,6 +33,28 @@ test "the plan in force leaves out the draft, and earlier plans can still be ope
     expect figures(tab) == ["3", "2", "2", "3 of 6 allowed", "3", "2"]
     tab.visit("/halls/{show.hall_id}/plan?number=3")
     expect tab.is_visible("This hall has no plan 3.")
+  })
+}
+
+test "the plan in force is shown with its sales, and a numbered plan as it was approved" {
+  play(() => {
+    show = north_for_sale()
+    show.sell("G2–H3", show.bolt_id)
+    tab = show.fay.open_tab("/halls/{show.hall_id}/plan")
+    expect tab.is_visible("Plan 1 is in force, with 1 booth sold since")
+    expect tab.name_of(square("G2–H3")).contains("Bolt") and figures(tab)[1] == "2"
+    tab.click("Plan 1")
+    expect tab.is_visible("Plan 1 as it was approved, without the 1 booth sold since")
+    expect tab.name_of(square("G2–H3")).contains("Not assigned") and figures(tab)[1] == "1"
+
+    show.paint("E8", :pillar)
+    show.send()
+    show.approve()
+    tab.click("See the plan in force")
+    expect tab.is_visible("Plan 2 is in force") and tab.name_of(square("G2–H3")).contains("Bolt")
+    show.sell("A7", show.acme_id)
+    tab.click("Plan 1")
+    expect tab.is_visible("Plan 1 has been replaced") and figures(tab)[1] == "1"
   })
 }
 

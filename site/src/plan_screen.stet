@@ -20,16 +20,22 @@ view PlanScreen(id: Text, number: Int? = none) at "/halls/{id}/plan" in HallLayo
 
 view ApprovedPlan(id: Str, shown: ShownPlan) {
   live survey = Survey(shown.plan, shown.walk_limit, shown.names)
-  live is_in_force = shown.approvals.first()?.number == shown.number
+  live has_sales = shown.is_in_force and shown.sales > 0
   var selected: Spot? = none
 
   <div class="workspace">
     <div class="stack">
       <div class="row">
-        <p class="status caption" class.success={@is_in_force} class.warning={not @is_in_force}>
-          "Plan {shown.number} "
-          if @is_in_force { "is in force" } else { "has been replaced" }
+        <p
+          class="status caption"
+          class.success={shown.is_in_force}
+          class.warning={not shown.is_in_force}
+        >
+          {caption(shown)}
         </p>
+        if not shown.is_in_force {
+          <a class="screen-only" href="/halls/{id}/plan">"See the plan in force"</a>
+        }
         <button class="ghost end screen-only" on.click={Window.print()}>
           <Icon name={icons.printer}/>"Print"
         </button>
@@ -48,7 +54,7 @@ view ApprovedPlan(id: Str, shown: ShownPlan) {
               <div>
                 <a
                   href="/halls/{id}/plan?number={approval.number}"
-                  aria-current={if approval.number == shown.number { "true" }}
+                  aria-current={if approval.number == shown.number and not @has_sales { "true" }}
                 >
                   "Plan {approval.number}"
                 </a>
@@ -61,4 +67,12 @@ view ApprovedPlan(id: Str, shown: ShownPlan) {
       </section>
     </aside>
   </div>
+}
+
+fn caption(shown: ShownPlan) -> Text {
+  name: Text = "Plan {shown.number}"
+  sold: Text = "{shown.sales.with_noun("booth", "booths")} sold since"
+  if shown.approvals.first()?.number != shown.number { return "{name} has been replaced" }
+  if not shown.is_in_force { return "{name} as it was approved, without the {sold}" }
+  if shown.sales == 0 { "{name} is in force" } else { "{name} is in force, with {sold}" }
 }
