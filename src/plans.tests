@@ -43,8 +43,10 @@ test "the plan in force is shown with its sales, and a numbered plan as it was a
     tab = show.fay.open_tab("/halls/{show.hall_id}/plan")
     expect tab.is_visible("Plan 1 is in force, with 1 booth sold since")
     expect tab.name_of(square("G2–H3")).contains("Bolt") and figures(tab)[1] == "2"
+    tab.resize(320, 800)
+    expect not tab.overflows_horizontally(css("html"))
     tab.click("Plan 1")
-    expect tab.is_visible("Plan 1 as it was approved, without the 1 booth sold since")
+    expect tab.is_visible("Plan 1 as it was approved")
     expect tab.name_of(square("G2–H3")).contains("Not assigned") and figures(tab)[1] == "1"
 
     show.paint("E8", :pillar)

@@ -34,7 +34,7 @@ test "a booth is sold once both names are confirmed, and each screen then shows 
     expect figures(tab) == ["3", "2", "3", "9 of 12 allowed", "6", "5"]
 
     tab.click(role(:tab, "History"))
-    expect tab.texts(css(".history li p"))[0] == "Sam sold G2–H3 to Bolt"
+    expect tab.texts(css(".history li"))[0].starts_with("Sam sold G2–H3 to Bolt Plan 1 · ")
     tab.click(role(:tab, "Revision"))
     expect tab.is_visible("No changes") and tab.name_of(square("G2–H3")).contains("Bolt")
 

@@ -30,9 +30,14 @@ view HistoryLine(line: Line) {
       if line.event is :objected(_, reason) | :objected_to_change(_, reason) | :sent_back(reason) {
         <blockquote>{reason}</blockquote>
       }
-      <small>"Revision {line.revision} · {locale.date_time(line.at)}"</small>
+      <small>"{stage(line)} · {locale.date_time(line.at)}"</small>
     </div>
   </li>
+}
+
+// A sale is no part of the revision that was open, and stays if that's discarded.
+fn stage(line: Line) -> Text {
+  if line.event is :sold(_, _) { "Plan {line.revision - 1}" } else { "Revision {line.revision}" }
 }
 
 fn words(event: Event) -> Text {

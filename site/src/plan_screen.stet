@@ -110,8 +110,8 @@ view ApprovedPlan(id: Str, shown: ShownPlan, may_sell: Bool, exhibitors: [Exhibi
 
 fn caption(shown: ShownPlan) -> Text {
   name: Text = "Plan {shown.number}"
-  sold: Text = "{shown.sales.with_noun("booth", "booths")} sold since"
   if shown.approvals.first()?.number != shown.number { return "{name} has been replaced" }
-  if not shown.is_in_force { return "{name} as it was approved, without the {sold}" }
-  if shown.sales == 0 { "{name} is in force" } else { "{name} is in force, with {sold}" }
+  if not shown.is_in_force { return "{name} as it was approved" }
+  if shown.sales == 0 { return "{name} is in force" }
+  "{name} is in force, with {shown.sales.with_noun("booth", "booths")} sold since"
 }
