@@ -3,7 +3,7 @@
 import calls { Seen }
 import server/scenarios { checkpoint, kill, start, TestClient, wait }
 import ../share/booth { named }
-import ../share/plan { at, Plan }
+import ../share/plan { at, labels, Plan }
 import ../share/status { Status }
 import ./account { address_of, signed_in }
 import ./booths { Question }
@@ -34,6 +34,8 @@ table Exhibitor | company: Str | booth: Str | closed_in_by: Extra {
 
 type Step =
   | toggle(Extra)
+  | sell(Exhibitor)  // C3, which is between their booths and is never a corner
+  | free_or_assign   // This frees C3 in the revision, or assigns it to Bolt if it's free.
   | send
   | discard
   | send_back
@@ -46,10 +48,13 @@ type Step =
 type Steps = List<Step> where it.size <= 12
 
 // It begins as `show_in_review` leaves the hall. `mails` counts the times that each has been asked,
-// or told that their booth has changed.
+// or told that their booths have changed. The holders are whoever has C3.
 data Model {
   plans: List<Set<Extra>> = [Set()],
   revision: Set<Extra> = Set.of([Extra.left, :right]),
+  approved_holders: List<Exhibitor?> = [none],
+  holder: Exhibitor? = none,
+  drawn_holder: Exhibitor? = none,
   limit: Int = 6,
   is_in_review: Bool = true,
   answers: Map<Exhibitor, Verdict> = Map(),
@@ -60,6 +65,8 @@ data Model {
 }
 
 fn Model.plan(self) -> Set<Extra> { @plans[@plans.size - 1] }
+
+fn Model.has_changes(self) -> Bool { @revision != @plan() or @drawn_holder != @holder }
 
 // From A1 it's 6 steps by way of A3, and 10 the other way. No other booth's walk is over 4.
 fn passes(drawing: Set<Extra>, limit: Int) -> Bool {
@@ -80,8 +87,14 @@ fn Model.booth_of(self, who: Exhibitor) -> Str {
   if who is :acme and @plan().has(:deep) { "B3–B4" } else { who.booth }
 }
 
+fn Model.booths_of(self, who: Exhibitor) -> List<Text> {
+  var names: List<Text> = [@booth_of(who)]
+  if @holder == some(who) { names.push("C3") }
+  names.sorted()
+}
+
 fn Model.status(self) -> Status {
-  if @revision == @plan() { return :settled }
+  if not @has_changes() { return :settled }
   if not passes(@revision, @limit) { return :failing }
   if not @is_in_review { return :draft }
   if @answers.values().has(:objection) { return :objected }
@@ -93,8 +106,11 @@ fn Model.allows(self, step: Step) -> Bool {
     :toggle(:deep) if @disabled.has(:acme) => @revision.has(:deep) or @plan().has(:deep)
     :toggle(_) | :disable_or_enable(_) => true
     :consent(who) | :object(who) if @disabled.has(who) => false
+    :sell(who) => @holder is none and @drawn_holder is none and not @disabled.has(who)
+    :free_or_assign =>
+      @drawn_holder is not none or @holder is some(:bolt) or not @disabled.has(:bolt)
     :send => @status() is :draft
-    :discard => @revision != @plan()
+    :discard => @has_changes()
     :send_back => @is_in_review
     :approve => @status() is :ready
     :object(who) if @answers.get(who) is some(:consent) => true
@@ -112,17 +128,34 @@ fn Model.apply(edit self, step: Step) {
     } else {
       _ = @revision.add(extra)
     }
+    :sell(who) => {
+      @holder = who
+      @drawn_holder = who
+      @mails.get_or_insert(who, 0) += 1
+    }
+    :free_or_assign => @drawn_holder = if @drawn_holder is none { some(:bolt) } else { none }
     :send => {
       @is_in_review = true
       for who in Exhibitor.all.filter(it => @asks(it) and not @disabled.has(it)) {
         @mails.get_or_insert(who, 0) += 1
       }
     }
-    :discard => @revision = @plan()
+    :discard => {
+      @revision = @plan()
+      @drawn_holder = @holder
+    }
     :send_back => {}
     :approve => {
-      if @reshapes(:acme) and not @disabled.has(:acme) { @mails.get_or_insert(:acme, 0) += 1 }
+      for who in Exhibitor.all {
+        gains_or_loses = (@holder == some(who)) != (@drawn_holder == some(who))
+        if (@reshapes(who) or gains_or_loses) and not @disabled.has(who) {
+          @mails.get_or_insert(who, 0) += 1
+        }
+      }
+
       @plans.push(@revision)
+      @holder = @drawn_holder
+      @approved_holders.push(@holder)
     }
     :consent(who) => @answers[who] = :consent
     :object(who) => @answers[who] = :objection
@@ -135,7 +168,8 @@ fn Model.apply(edit self, step: Step) {
   }
 
   if step is :consent(who) | :object(who) { @answer_counts.get_or_insert(who, 0) += 1 }
-  if step is :toggle(_) | :discard | :send_back | :approve or locks_out_a_consent {
+  if step is :toggle(_) | :free_or_assign | :discard | :send_back | :approve
+      or locks_out_a_consent {
     @is_in_review = false
     @answers = Map()
     @answer_counts = Map()
@@ -144,6 +178,14 @@ fn Model.apply(edit self, step: Step) {
 
 fn client(show: Show, who: Exhibitor) -> TestClient {
   if who is :acme { show.acme } else { show.bolt }
+}
+
+fn id_of(show: Show, who: Exhibitor) -> Text {
+  if who is :acme { show.acme_id } else { show.bolt_id }
+}
+
+fn holder_in(show: Show, plan: Plan) -> Exhibitor? {
+  Exhibitor.all.first_where(who => plan.exhibitor_at(at("C3")) == id_of(show, who))
 }
 
 // Someone who isn't being asked sends a made-up question.
@@ -171,6 +213,9 @@ fn take_step(edit show: Show, step: Step) {
       is_there = show.hall().revision.has_booth(at(extra.label))
       show.paint(extra.label, if is_there { :aisle } else { :free_booth })
     }
+    :sell(who) => show.sell("C3", id_of(show, who))
+    :free_or_assign =>
+      show.redraw([if holder_in(show, show.hall().revision) is none { "C3 b" } else { "C3 o" }])
     :send => show.send()
     :discard => show.sam.send(Server.revisions.discard(show.seen()))
     :send_back => show.fay.send(Server.approvals.send_back(show.seen(), "No."))
@@ -199,6 +244,8 @@ fn compare(show: Show, model: Model) {
   expect (hall.status, hall.walk_limit, hall.is_in_review)
     == (model.status(), model.limit, model.is_in_review)
   expect extras_in(hall.plan) == model.plan() and extras_in(hall.revision) == model.revision
+  expect (holder_in(show, hall.plan), holder_in(show, hall.revision))
+    == (model.holder, model.drawn_holder)
   expect hall.approvals == model.plans.size
   expect show.fay.send(Server.history.of_hall(show.hall_id, none)).lines.size == model.entries
   for who in Exhibitor.all {
@@ -209,7 +256,7 @@ fn compare(show: Show, model: Model) {
 
     if model.disabled.has(who) { continue }
     own = client(show, who).send(Server.booths.open(show.hall_id))
-    expect own.booths == [named(model.booth_of(who))]
+    expect labels(own.booths) == model.booths_of(who)
     expect own.requests.map(it => (it.question.verdict, it.reason))
       == if model.asks(who) { [(verdict, reason)] } else { [] }
   }
@@ -252,6 +299,7 @@ fn play_steps(steps: [Step]) {
     for i, extras in model.plans {
       kept = show.fay.send(Server.plans.open(show.hall_id, i + 1)) else panic("a plan has gone")
       expect extras_in(kept.plan) == extras
+      expect holder_in(show, kept.plan) == model.approved_holders[i]
     }
 
     for who in Exhibitor.all {
@@ -283,6 +331,14 @@ test "a corner is asked for each time that it changes shape, and any other booth
     :toggle(:deep), :send, :object(:acme), :approve, :toggle(:deep), :toggle(:left), :send,
     :consent(:acme), :approve, :toggle(:deep), :send, :consent(:acme), :approve,
     :disable_or_enable(:acme), :toggle(:deep),
+  ])
+}
+
+test "a booth is sold during a review, taken back by a revision, and sold again" {
+  play_steps([
+    :consent(:acme), :sell(:acme), :sell(:bolt), :consent(:bolt), :approve,
+    :free_or_assign, :sell(:bolt), :send, :approve, :free_or_assign, :sell(:bolt), :discard,
+    :disable_or_enable(:bolt), :sell(:bolt), :toggle(:deep), :sell(:acme), :discard,
   ])
 }
 
