@@ -211,7 +211,21 @@ pub fn Plan.with_sale(self, booth: Booth, buyer: Str) -> Plan {
   claim gives(self, result, booth, buyer)
 
   var sold = copy self
-  for spot in booth.spots() { sold.squares[spot] = Square.of_booth(booth, buyer) }
+  spots = booth.spots()
+  for done, spot in spots {
+    invariant (sold.columns, sold.rows) == (@columns, @rows)
+    invariant every it: Spot {
+      sold.squares.get(it)
+        == if spots[..done].has(it) {
+          some(Square.of_booth(booth, buyer))
+        } else {
+          @squares.get(it)
+        }
+    }
+
+    sold.squares[spot] = Square.of_booth(booth, buyer)
+  }
+
   sold
 }
 

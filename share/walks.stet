@@ -1,6 +1,6 @@
 // Each booth's shortest walk to an exit.
 import ./booth { Booth }
-import ./plan { are_beside, Plan, Spot }
+import ./plan { are_beside, gives, Plan, Spot }
 
 // A step is onto an aisle or an exit, or within one booth. So nobody walks through another booth.
 pub spec fn may_step(plan: Plan, from: Spot, to: Spot) -> Bool {
@@ -269,6 +269,39 @@ pub proof fn hiding_names_keeps_walks(plan: Plan, viewer: Text, spot: Spot, step
       reaches_exit(plan.as_seen_by(viewer), next, steps - 1) == reaches_exit(plan, next, steps - 1)
     } by {
       hiding_names_keeps_walks(plan, viewer, next, steps - 1)
+    }
+  }
+}
+
+// A sale moves nothing on the floor, which is why the fire officer isn't asked.
+pub proof fn a_sale_keeps_safety(before: Plan, after: Plan, booth: Booth, buyer: Text, limit: Int) {
+  require gives(before, after, booth, buyer)
+  claim is_safe(after, limit) == is_safe(before, limit)
+
+  prove every spot: Spot {
+    reaches_exit(after, spot, limit) == reaches_exit(before, spot, limit)
+  } by {
+    a_sale_keeps_walks(before, after, booth, buyer, spot, limit)
+  }
+}
+
+proof fn a_sale_keeps_walks(
+  before: Plan,
+  after: Plan,
+  booth: Booth,
+  buyer: Text,
+  spot: Spot,
+  steps: Int,
+) {
+  require gives(before, after, booth, buyer)
+  decreases steps
+  claim reaches_exit(after, spot, steps) == reaches_exit(before, spot, steps)
+
+  if steps > 0 {
+    prove every next: Spot {
+      reaches_exit(after, next, steps - 1) == reaches_exit(before, next, steps - 1)
+    } by {
+      a_sale_keeps_walks(before, after, booth, buyer, next, steps - 1)
     }
   }
 }

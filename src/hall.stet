@@ -258,6 +258,27 @@ pub fn Hall.sell(edit self, booth: Booth, buyer: Str) {
   claim succeeds == can_be_sold(old self, booth)
   claim if succeeds { is_sale_of(old self, self, booth, buyer) } else { identical(self, old self) }
 
+  // The harm: the buyer gets every square, nobody loses one, and the revision gains no change and
+  // loses none.
+  claim fails or every spot: Spot {
+    if booth.has(spot) {
+      @plan.exhibitor_at(spot) == buyer and @plan.booth_at(spot) == booth
+    }
+  }
+
+  claim every spot: Spot {
+    if old @plan.exhibitor_at(spot) is some(holder) { @plan.exhibitor_at(spot) == holder }
+  }
+
+  claim every spot: Spot {
+    (@revision.at(spot) == @plan.at(spot)) == (old @revision.at(spot) == old @plan.at(spot))
+  }
+
+  // A review asks just what it did, and can be approved just if it could.
+  claim asks_the_same(old self, self)
+  claim can_be_approved(self) == can_be_approved(old self)
+  claim walks.is_safe(@plan, @walk_limit) == walks.is_safe(old @plan, @walk_limit)
+
   label = booth.label()
   if @plan.exhibitor_of(booth) is not none { fail calls.invalid("{label} is no longer free.") }
   if not @plan.has_free(booth) {
@@ -280,6 +301,8 @@ pub fn Hall.sell(edit self, booth: Booth, buyer: Str) {
     )
   }
 
+  proof walks.a_sale_keeps_safety(@plan, plan, booth, buyer, @walk_limit)
+  proof walks.a_sale_keeps_safety(@revision, revision, booth, buyer, @walk_limit)
   @plan = plan
   @revision = revision
 }
@@ -289,6 +312,14 @@ pub fn Hall.sell(edit self, booth: Booth, buyer: Str) {
 // The revision is in review, and would take or change this exhibitor's corner.
 pub spec fn is_asked_for(hall: Hall, exhibitor: Text, booth: Booth) -> Bool {
   hall.is_in_review and needs_consent(hall.plan, hall.revision, booth, exhibitor)
+}
+
+pub spec fn asks_the_same(was: Hall, now: Hall) -> Bool {
+  every exhibitor: Text {
+    every booth: Booth {
+      is_asked_for(now, exhibitor, booth) == is_asked_for(was, exhibitor, booth)
+    }
+  }
 }
 
 pub fn Hall.asks(self, exhibitor: Str, booth: Booth) -> Bool {

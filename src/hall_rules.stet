@@ -105,7 +105,9 @@ fn is_asked(hall: Hall, exhibitor: Str, booth: Booth) -> Bool {
 // review would take it from them, since they haven't been asked. This doesn't call `Hall.sell`.
 fn is_sale(was: Hall, now: Hall) -> Bool {
   claim result == any booth: Booth {
-    any buyer: Text { is_sale_of(was, now, booth, buyer) and not is_asked_for(now, buyer, booth) }
+    any buyer: Text {
+      is_sale_of(was, now, booth, buyer) and not is_asked_for(now, buyer, booth)
+    }
   }
 
   now.version == was.version
@@ -125,8 +127,9 @@ fn only_gives(before: Plan, after: Plan, booth: Booth, buyer: Str) -> Bool {
   (free, sold) = (Square.of_booth(booth, none), Square.of_booth(booth, buyer))
   (after.columns, after.rows) == (before.columns, before.rows)
     and booth.spots().all(spot => before.at(spot) == some(free) and after.at(spot) == some(sold))
-    and (before.squares.keys() + after.squares.keys())
-      .all(spot => booth.has(spot) or after.at(spot) == before.at(spot))
+    and (before.squares.keys() + after.squares.keys()).all(
+      spot => booth.has(spot) or after.at(spot) == before.at(spot)
+    )
 }
 
 pub fn cancels_answers_if_edited(before: Hall?, after: Hall?) -> Bool {

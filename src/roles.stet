@@ -30,12 +30,12 @@ pub type Duty = see_halls | draw | sell | approve | invite | give_roles
 
 // The first row that matches wins.
 pub table may(role: Role, duty: Duty) -> Bool {
-  :exhibitor       | _                => false
-  _                | :see_halls       => true
+  :exhibitor       | _                         => false
+  _                | :see_halls                => true
   :sales or :admin | :draw or :sell or :invite => true
-  :fire_officer    | :approve         => true
-  :admin           | :give_roles      => true
-  _                | _                => false
+  :fire_officer    | :approve                  => true
+  :admin           | :give_roles               => true
+  _                | _                         => false
 }
 
 // Only the fire officer approves, and no role both draws and approves. A person still can, if their

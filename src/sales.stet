@@ -2,10 +2,11 @@
 import calls
 import server/backend { Tx }
 import ../share/booth { Booth }
+import ../share/walks
 import ./access
 import ./account
 import ./entry { Event }
-import ./hall { can_be_sold, is_sale_of }
+import ./hall { asks_the_same, can_be_sold, is_sale_of }
 import ./history
 import ./notices
 import ./revisions { can_be_assigned }
@@ -25,15 +26,20 @@ export mutation sell(edit db: State, edit tx: Tx, id: Text, booth: Booth, buyer:
   claim if succeeds {
     (old db.halls.row(id), db.halls.row(id)) is (some(was), some(now))
       and is_sale_of(was, now, booth, buyer)
+      and asks_the_same(was, now)
+      and walks.is_safe(now.plan, now.walk_limit)
   }
 
   claim db.halls.differs_only_at(old db.halls, id)
+  claim history.is_only_added_to(old db, db, old tx.user_id)
 
   var hall = access.hall(db, tx.role, id, :sell)
   if not (tx.members.get(buyer) is some(member) and can_be_assigned(member)) {
     fail calls.invalid("{booth.label()} can only be sold to an active exhibitor.")
   }
 
+  // The store never holds a plan that fails, but a proof starts from any row at all.
+  if not walks.failing(hall.plan, hall.walk_limit).is_empty() { panic("the plan in force fails") }
   hall.sell(booth, buyer)
   notices.tell_of_sale(edit tx, id, booth, buyer)
   event = Event.sold(booth, account.name_of(db, buyer))

@@ -41,7 +41,13 @@ view PlanScreen(id: Text, number: Int? = none) at "/halls/{id}/plan" in HallLayo
   }
 }
 
-view ApprovedPlan(id: Str, shown: ShownPlan, may_sell: Bool, exhibitors: [Exhibitor], on.offer: Offer) {
+view ApprovedPlan(
+  id: Str,
+  shown: ShownPlan,
+  may_sell: Bool,
+  exhibitors: [Exhibitor],
+  on.offer: Offer,
+) {
   live survey = Survey(shown.plan, shown.walk_limit, shown.names)
   live has_sales = shown.is_in_force and shown.sales > 0
   var selected: Spot? = none
