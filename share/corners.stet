@@ -208,6 +208,7 @@ pub fn losses(before: Plan, after: Plan) -> Map<Booth, Loss> {
   var found = Map<Booth, Loss>()
   booths = before.booths()
   for done, booth in booths {
+    // Each that's found is a loss, and none so far has been missed.
     invariant every it, loss in found { is_truly_lost(before, after, it, loss) }
     invariant every i in 0..done {
       if is_at_stake(before, after, booths[i]) { found.has(booths[i]) }

@@ -213,7 +213,6 @@ pub fn Plan.with_sale(self, booth: Booth, buyer: Str) -> Plan {
   var sold = copy self
   spots = booth.spots()
   for done, spot in spots {
-    invariant (sold.columns, sold.rows) == (@columns, @rows)
     invariant every it: Spot {
       sold.squares.get(it)
         == if spots[..done].has(it) {

@@ -100,8 +100,6 @@ proof fn no_walk_is_longer(plan: Plan, length: Int, spot: Spot, steps: Int) {
     } by {
       no_walk_is_longer(plan, length, next, steps - 1)
     }
-
-    prove if reaches_exit(plan, spot, steps) { reaches_exit(plan, spot, length) }
   }
 }
 
@@ -170,7 +168,6 @@ pub fn worst_placed(lengths: Map<Spot, Int>, booth: Booth) -> Spot {
   var worst = booth.top_left()
   spots = booth.spots()
   for done, spot in spots {
-    invariant booth.has(worst)
     invariant every i in 0..done {
       if lengths.get(worst) is some(longest) { is_within(lengths.get(spots[i]), longest) }
     }

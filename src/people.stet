@@ -200,6 +200,7 @@ fn end_reviews_with_consent_from(edit db: State, edit tx: Tx, exhibitor: Str, wa
       }
     }
 
+    // Each entry so far is a new one, in the caller's name.
     invariant tx.user_id == old tx.user_id and history.is_only_added_to(old db, db, tx.user_id)
 
     var hall = db.halls.get(hall_id) else panic("its key was just listed")
