@@ -1,5 +1,8 @@
 #!/usr/bin/env python3
-"""Takes the largest hall through a review on the built server, with every square changed at once."""
+"""Takes the largest hall through a review on the built server, with every square changed at once.
+
+Then it sells each of that hall's booths, and the largest booth.
+"""
 from served import PASSWORD, Person, change, joined, running_server, signed_in, wait_for_log
 
 COLUMNS, ROWS = 26, 20
@@ -37,6 +40,7 @@ def review_largest_hall(admin, officer):
     officer.call("approvals/approve", seen=seen())
     [summary] = officer.call("halls/list")
     assert (summary["status"], summary["booths"]) == ("settled", 250), summary["booths"]
+    return hall
 
 
 def review_largest_booths(admin, officer):
@@ -76,8 +80,45 @@ def review_largest_booths(admin, officer):
     assert len(acme.call("booths/open", id=hall)["booths"]) == 36
 
 
+def sell_every_booth(admin, officer, hall):
+    """All 250 are sold during one review, which is then approved as the fire officer first saw it."""
+    [buyer] = (exhibitor["id"] for exhibitor in admin.call("people/exhibitors"))
+
+    def seen():
+        return {"hall_id": hall, "version": admin.call("halls/open", id=hall)["version"]}
+
+    admin.call("revisions/save", id=hall, changes=[change(12, 0, "aisle", "exit")], ends_review=False)
+    admin.call("revisions/send", seen=seen())
+    before = seen()
+    spots = [(x, y) for y in range(ROWS) for x in range(COLUMNS) if square_at(x, y) == "free_booth"]
+    for x, y in spots:
+        admin.call("sales/sell", id=hall, booth={"column": x, "row": y, "width": 1, "depth": 1}, buyer=buyer)
+    assert officer.call("plans/open", id=hall, number=None)["sales"] == 250
+    officer.call("approvals/approve", seen=before)
+    [summary] = (it for it in officer.call("halls/list") if it["id"] == hall)
+    assert (summary["status"], summary["assigned_booths"]) == ("settled", 250), summary["status"]
+    wait_for_log(r"In Main, Z20 has been sold to you")
+
+
+def sell_largest_booth(admin, officer):
+    [buyer] = (exhibitor["id"] for exhibitor in admin.call("people/exhibitors"))
+    wanted = {"name": "Annex", "columns": COLUMNS, "rows": ROWS, "walk_limit": 99, "layout": "bare"}
+    hall = admin.call("halls/add", wanted=wanted)
+    island = joined(20, 14, 6, 6)
+    changes = [change(20 + x, 14 + y, "aisle", island) for x in range(6) for y in range(6)]
+    admin.call("revisions/save", id=hall, changes=changes + [change(0, 0, "aisle", "exit")], ends_review=False)
+    for person, step in ((admin, "revisions/send"), (officer, "approvals/approve")):
+        person.call(step, seen={"hall_id": hall, "version": admin.call("halls/open", id=hall)["version"]})
+
+    sale = {"id": hall, "booth": island["joined_booth"][0], "buyer": buyer}
+    admin.call("sales/sell", **sale)
+    assert admin.refusal("sales/sell", **sale) == "U15–Z20 is no longer free."
+
+
 with running_server():
     admin = signed_in("admin@example.com")
     officer = invite(admin, "Fay", "fire_officer")
-    review_largest_hall(admin, officer)
+    main = review_largest_hall(admin, officer)
     review_largest_booths(admin, officer)
+    sell_every_booth(admin, officer, main)
+    sell_largest_booth(admin, officer)
