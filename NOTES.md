@@ -16,8 +16,8 @@
 4. Nobody answers for an exhibitor but that exhibitor, and only while a review asks for their corner.
    Nobody else changes or erases that answer, except that ending the review cancels them all.
 5. Editing a revision cancels every consent and objection that it has had. A sale isn't an edit.
-6. A hall's plan only changes by a sale, or when the fire officer approves a revision. It then becomes
-   exactly the drawing that was sent for review, with the sales since.
+6. A hall's plan only changes by a sale, or when the fire officer approves a revision. An approval makes
+   it exactly the drawing that was sent for review, with the sales since.
 7. Only sales staff and admins draw or sell.
 8. A hall that has an approved plan is never deleted, by anyone.
 9. A hall's history and its approved plans are never rewritten. The history only goes with its hall,
