@@ -13,37 +13,44 @@ On the map, B, J, A, P and E choose a tool, and V goes back to picking. A drag f
 To sell a booth, open the hall's Approved plan tab, pick a free booth, choose the buyer under "Sell to" and confirm. That tab shows the plan in force with its sales, and its list of approvals opens each plan as it was approved.
 
 ## What's proved
-`stet prove` shows these of every change that the server can save, taking Stet's store on trust. The server also checks them on each save, and no change skips them.
-- In a hall's plan and its revision, each booth is one whole rectangle of up to 6 by 6 that overlaps no other, and is either all free or all one exhibitor's.
+A hall has two drawings. Its *plan in force* is the last approved plan, with the sales since, and its *revision* is the one that sales staff draw on and send for review. A corner is *promised* while it's an exhibitor's in the plan in force.
+
+**Every change that the server can save keeps these rules.** `stet prove` shows that, and the server also checks them on each save.
+- In both drawings, each booth is one whole rectangle of up to 6 by 6 that overlaps no other, and is either all free or all one exhibitor's.
 - From every square of every booth in the plan in force, an exit is within the allowed walk, through that booth and then along aisles. Nobody raises that limit, and only the fire officer lowers it.
-- A promised corner booth is never lost and never changes shape, and a joined one never loses an open side, unless its exhibitor's consent for that whole booth had already been saved. None of that happens while they're disabled.
-- An answer is only given or changed by the exhibitor whose corner it's about, while a review asks for that corner. Answers only go all at once, when staff end the review, and none outlasts it. An exhibitor changes nothing else in a hall.
-- A corner's answers in a review are numbered in order. An exhibitor only adds to a history by giving one of the first ten, or by taking back a consent.
-- Editing a revision cancels all of its answers, and ends its review. Any change to it but a sale is an edit.
-- A hall's version never goes down, and goes up whenever a drawing changes other than by a sale, or a review begins or ends. An exhibitor's round goes up with each review that asks them, and at no other time.
-- The plan in force only changes by a sale, or when the fire officer approves, and then it becomes the drawing that was in review, with its sales. A hall that has one is never deleted.
-- Only sales staff and admins sell. A sale gives one whole free booth to one buyer, in both the plan in force and the revision, and changes nothing else in the hall. So it takes no booth from anyone, and a review keeps its answers. No review is left asking for the booth that was sold.
-- Each approval adds its plan to the approved plans, with its officer and its allowed walk, and those are never changed or removed. Nor is the name of an exhibitor who is on one, or on the plan in force.
-- An entry is only added to the history in its maker's name. It's never changed, and goes only when its hall does.
-- Only sales staff and admins draw, or add a hall.
-- Only the fire officer renames or deletes a hall that has an approved plan, or whose history has a lowering of its allowed walk, and only sales staff and admins any other. No walk is lowered unless the history then has such an entry.
+- A promised corner is never lost and never changes shape, and a joined one never loses an open side, unless its exhibitor has already consented and isn't disabled. A booth that isn't a corner has no such protection, even if it was sold.
+- Only a corner's own exhibitor gives or changes its answer, and only while a review asks for that corner. When staff end the review, all of its answers go, and none goes before then.
+- An exhibitor changes nothing in a hall but their answers. They only add to its history with a corner's first ten answers in a review, or by taking back a consent.
+- Editing a revision ends its review and cancels all of its answers. Any change to it but a sale is an edit.
+- The plan in force only changes by a sale, or when the fire officer approves. It then becomes the drawing that was in review, including any sales made meanwhile.
+- Only sales staff and admins add a hall, draw or sell.
+- A sale gives one whole free booth to one buyer, in both drawings, and changes nothing else in the hall. So it takes no booth from anyone, and a review keeps its answers. A review that's under way never ends up needing the buyer's consent for that booth.
+- Each approved plan is kept for good, as it was approved, with its officer and its allowed walk. A hall that has one is never deleted.
+- The name of an exhibitor who is found on an approved plan or the plan in force never changes. Finding them there is only tested.
+- An entry in the history is in its maker's name, never changes, and goes only when its hall does. A hall whose allowed walk has been lowered has an entry for a lowering.
+- Once a hall has been approved or had its allowed walk lowered, nobody but the fire officer renames or deletes it. Until then, only sales staff and admins do.
+- Two counts let the server notice a screen that's out of date. A hall's *version* never goes down, and goes up with each edit or approval and when a review begins or ends, but not with a sale. An exhibitor's *round* goes up with each review that asks them, and at no other time.
 
-It shows these of today's queries and mutations, so a new one needs claims of its own.
-- Sending, discarding, deleting, sending back and approving are refused unless the version that was seen is still the hall's.
-- Sending succeeds exactly when sales staff or an admin send the current draft, it has changes, and every walk passes. Approving succeeds exactly when the fire officer approves the current revision in review, every walk passes, every consent is there, and nobody whose corner would be lost or changed is disabled.
-- Selling succeeds exactly when sales staff or an admin name an exhibitor who isn't disabled, and a booth that's free and of just that shape in both the plan in force and the revision, unless it's a corner that a revision in review would take or change. Every square of it is then the buyer's, and no other hall changes. The revision differs from the plan in the same squares as before, and a review asks for the same corners and still has or lacks the walks and consents that approval needs.
-- When disabling someone succeeds, it has ended exactly the reviews in which they had a consent standing, and the caller had named each of those. Each keeps its drawing and loses all of its answers. No other hall changes, and enabling someone changes none.
-- Consenting and objecting succeed exactly when that exhibitor is being asked for that corner, the round and their answers so far are the ones that they saw, and they've given fewer than ten or are taking back a consent. What's saved is the answer that they gave, and it can't be saved a second time.
-- An exhibitor is sent each hall where they have a booth, each corner that they're asked for and how it would be lost or changed, and the drawing that asks. The plans are square for square the real ones, apart from other exhibitors' names, so they have the same outlines, corners and walks.
-- An exhibitor can't learn of a draft, another's answer or who has another booth from any reply or refusal about halls. Nor does drafting, a review that doesn't ask them or another's answer change anything that they can be sent. src/privacy.stet says just what they may know, and lists the calls that this covers. They can still tell from an approved plan that the exhibitor of a corner that it took or changed had consented. Disabling isn't among those calls, and someone who is being asked sees their request go if it ends the review.
+**These are proved of the calls that the server has today,** so a new call needs claims of its own.
+- Sending, discarding, sending back, approving and deleting a hall are refused unless the person's screen had the current version.
+- Sending succeeds exactly when sales staff or an admin send the current draft, it has changes, and every walk passes.
+- Approving succeeds exactly when the fire officer approves the current revision in review, every walk passes, and each corner that it would take or change has the consent of an exhibitor who isn't disabled.
+- Selling succeeds exactly when sales staff or an admin name an exhibitor who isn't disabled, and a booth that's free and of just that shape in both drawings. The one exception is a corner that a revision in review would take or change, which is refused.
+- After a sale, the whole booth is that buyer's, and no other hall has changed. The revision changes the same squares as before, and a review asks for the same corners and has the same walks and consents.
+- Disabling someone ends exactly the reviews in which they have a consent standing, and is refused unless the caller named each of those. Each keeps its drawing and loses its answers. No other hall changes, and enabling someone changes none.
+- An exhibitor can answer exactly when they're being asked for that corner, their screen has the current round and their last answer, and they've given fewer than ten or are taking back a consent. It's saved once, as the consent or objection that they gave. Saving an objection's reason is only tested.
+- An exhibitor is sent each hall where they have a booth, each corner that they're asked for and how it would be lost or changed, and the drawing that asks. Those drawings are the real ones, square for square, apart from other exhibitors' names.
+- No reply or refusal about halls shows an exhibitor a draft, another's answer or who has another booth. Nor can they tell that someone has drawn, sent a revision that doesn't ask them, or answered. src/privacy.stet lists the calls that this covers. There are two things that they can still tell:
+  - A review that was asking them has ended, since their request goes. That may be because of an edit, or because another exhibitor who had consented was disabled.
+  - If an approved plan took or changed someone's corner, its exhibitor had consented.
 
-And it shows these of single functions, whose other callers are only tested.
-- The walks that are measured are exactly the shortest, and the square that's picked for a booth's walk is one of its worst placed. The corners that are found to need consent are exactly those that do.
-- Drawing changes only the squares that it names, and is refused exactly when one is outside the hall or has since become something else, or when it would leave only part of a booth.
-- A revision's status is "With the fire officer" exactly when it has changes, can be approved and has no objection. The answers that count toward that are all of them but a disabled exhibitor's consents.
-- An entry in the history, such as an objection's reason, is only opened for whoever made it or for the center's staff. The store's index also reads whether it's a lowering.
+**These are proved of single functions.** Unless it's listed above, what's passed to them and what's done with their answers is only tested.
+- The walks that are measured are the shortest, and a booth's walk is that of its worst-placed square. The corners that are found to need consent are exactly those that do.
+- A save changes only the squares that the page sends. It's refused if one is outside the hall, if one is no longer what the page says it was or wants it to be, or if it would leave only part of a booth. Which squares the page sends is only tested, and REVIEWS.md has two cases where it gets that wrong.
+- A revision's status is "With the fire officer" exactly when it has changes, can be approved and has no objection. A disabled exhibitor's consent doesn't count toward that.
+- An entry in the history, such as an objection's reason, can only be opened for whoever made it or for the center's staff.
 
-The proofs trust Stet's library to say who is calling and who is disabled, and to give each new hall an id that has never been used. They say nothing of a call that panics, or of how long one takes. Rows that an earlier release saved are checked at a start for their walks, their answers and that their booths are whole, and for nothing else.
+The proofs trust Stet's library to save what it's given, to say who is calling and who is disabled, and to give each new hall an id that has never been used. They say nothing of a call that panics, or of how long one takes. When the server starts, it checks the walks, the answers and the wholeness of booths in halls that an earlier release saved, and nothing else about them.
 
 ## What's only tested
 - That each step adds the right entry to the history, and that staff are shown a hall as it's saved, the plan in force with its sales and each numbered plan without. src/model.tests compares the server with a plain model, on generated steps.
