@@ -76,3 +76,94 @@ NOTES.md or README.md allows most of these. Each was tried, and could hurt someo
 - **The proved walks and corners, in Chromium:** 304 booths in 25 random halls matched a separate model.
 - **Size:** with 300 halls of 26 by 20, the first screen took 2.5 s. With 1,000, the list took the
   server 0.7 s and was 18 MB of JSON. It has no pages, and approved halls are never removed.
+
+## 2027-01-09, a second review, of be492a5
+
+Four more bugs, each seen in Chromium on the built server. None loses saved data or lets a failing
+walk through. The code hasn't changed since the review above, so its two bugs are still open.
+
+### Bugs
+
+North is 8 by 8, allows 12 squares and has an exit at A1.
+
+**1. A corner that's being taken is called "a change", if the booth changes shape too.**
+The approved plan has Acme at C3–D3, and free booths at B3, C4 and D4. A revision splits Acme's booth
+and gives D3 to Bolt. So Bolt gets the corner, and Acme is left with C3, which has one open side. It's
+sent, Acme consents, and it's approved.
+
+- *Right answer:* the mail says "would take your corner", the request asks Acme to give it up, and the
+  history says "consented to lose the corner". NOTES.md says that those three "say whether a corner
+  would be taken or only changed". They do say so if a booth at E3 closes C3–D3 in, though Acme then
+  keeps both squares.
+- *What it did:* the mail said "would change your corner at C3–D3". The request was headed "Sales is
+  asking to change your corner", and its button was "Allow the change". The fire officer's card said
+  only "Split", and the history has "consented to a change to the corner" for good. Only the last
+  sentence of the request's description said that C3 wouldn't be a corner. The next revision took C3
+  unasked, and Acme had no booth.
+- Shrinking does the same (C3 kept, and a pillar at D3). So does enlarging (Acme's G3, with a free
+  booth at F3, made G3–H3), and cutting the island C3–E5 down to D4 with booths on three sides.
+
+**2. A wide plan is printed without its right-hand columns.**
+Add a hall of 26 by 20 from blocks, draw a booth for Bolt at Y2, and approve it. Print the Approved plan
+tab on Letter paper, in landscape, with the default margins and scale.
+
+- *Right answer:* the whole plan, as it comes out in portrait on A4.
+- *What it did:* the map stops at column W, above a printed scroll bar. Columns X to Z are on neither
+  sheet, so Bolt's booth, 15 free ones and the exit at Z11 are missing. The figures below still say 241
+  booths. On Letter, 23 columns only just fit. A4 in landscape cuts column Z and its exit in half.
+
+**3. A new fire officer can approve one drawing while being shown another.**
+The approved plan has Acme at C3, and the revision in review adds a free booth at H2.
+1. Pat, who is in sales, paints H2 as an aisle and H8 as an exit, and doesn't save.
+2. An admin makes Pat the fire officer. Pat's page, which is still open, swaps the drawing tools for
+   "Approve revision".
+3. Pat approves.
+
+- *Right answer:* Pat is shown the drawing that was sent, or can't approve until they are.
+- *What it did:* the map had an exit at H8 and no booth at H2, and the review card said "Adds 1 exit,
+  at H8". Nothing called that unsaved, and Save and Revert had gone. The only hint was "Decides once
+  this is sent for review". The plan that was approved has the booth and not the exit, and Pat's map
+  went on showing the opposite.
+
+**4. Two halls can be shown under the very same name.**
+The fire officer lowers the allowed walk of "East Hall" to 8. Sales adds a hall that allows 12, and
+types its name with two spaces between the words.
+
+- *Right answer:* "Another hall has that name", as for a name that differs in case or ends in a space.
+  NOTES.md says that "no two halls share a name".
+- *What it did:* added it. The list has two cards that read "East Hall", alike to the pixel in width,
+  and the new hall's heading reads the same. Unlike "North." above, the officer can't see a difference.
+  A no-break space, or a zero-width one at the end, is accepted too.
+
+### For the owner to decide
+
+NOTES.md allows these, or is silent. Each was tried, and could hurt someone.
+1. **A hall can be renamed under its first approval.** The officer's dialog said "It becomes the plan in
+   force for Practice". Sales renamed that hall "Main Hall", and Approve went through without a stop.
+   In the same way, inviting Cove again as "Other Co" during a review put that name on the plan for good.
+2. **A review can wait on someone who was never asked.** Cove was assigned a corner in a draft and then
+   disabled, and the draft was still approved. A later revision that frees it shows Cove as "Asked",
+   with no sign that they're disabled. They got no mail then, or when they were enabled again.
+3. **Inviting someone again also sets their role.** The form starts at Exhibitor, and is the only way for
+   staff to send a new link. An admin who sent one with that role made an invited fire officer an
+   exhibitor, unwarned.
+4. **A reason for sending back can outlive its drawing.** Sales undid the change by hand, so there was
+   nothing to discard. The next, unrelated drawing was marked "Sent back, saying: There is no door at H8".
+
+### What was tried, and held
+
+- **Sessions:** an unsaved drawing outlasted its session's end and a new sign-in, and a save during an
+  outage of 36 s. An exhibitor who signed in over a disabled seller's page saw none of it.
+- **Answers:** a revision that was swapped under an open consent dialog, or under a typed objection,
+  took no answer until the exhibitor had been told.
+- **Secrecy:** an exhibitor's open page was sent nothing at a draft, a review that didn't ask them or
+  another's consent. The staff's screens, as the server draws them, gave an exhibitor 403 and no names.
+- **People:** addresses in other cases, with look-alike letters, and with commas or quotes; sales
+  inviting a pending fire officer again; and ADMIN_EMAIL set to an exhibitor's address.
+- **Mail, through a stand-in relay:** twelve recipients who were deferred with 450 didn't hold up
+  a thirteenth.
+- **Stored data:** the server refused to start on a file that was cut short or missing, on a folder that
+  another server had open, and on no folder with DATA_THERE=1. Backups and `stet release` weren't tried.
+- **Screens and sizes:** all 391 sizes of the blocks layout have an exit in each wall. A history of 100
+  entries came in two full pages, and a plan printed well from dark mode. With 130 corners asked of one
+  exhibitor, a consent showed in 0.3 s.
