@@ -34,6 +34,16 @@ pub spec fn needs_consent(before: Plan, after: Plan, booth: Booth, exhibitor: Te
   holds_corner(before, booth, exhibitor) and not stands(before, after, booth, exhibitor)
 }
 
+// The ticket's words: a corner is taken when none of the booths that its exhibitor would have on
+// its squares is a corner, whatever they're given elsewhere. Otherwise it's changed.
+pub spec fn takes_corner(after: Plan, booth: Booth, exhibitor: Text) -> Bool {
+  every spot: Spot {
+    if booth.has(spot) and after.exhibitor_at(spot) == exhibitor {
+      not has_corner(after, after.outline_at(spot))
+    }
+  }
+}
+
 // The booth is a corner, and `after` closes a side that would be promised to whoever had it.
 pub spec fn is_hemmed_in(before: Plan, after: Plan, booth: Booth) -> Bool {
   loses_a_side = any side: Side {
@@ -179,6 +189,9 @@ pub fn loss_at(before: Plan, after: Plan, booth: Booth) -> Loss? {
   }
 
   claim if result is some(loss) { loss.how == how_lost(before, after, booth, loss.exhibitor) }
+  claim if result is some(loss) {
+    loss.how.is_taken == takes_corner(after, booth, loss.exhibitor)
+  }
 
   exhibitor = try before.exhibitor_of(booth)
   if not is_corner(before, booth) { return none }
@@ -250,6 +263,17 @@ pub proof fn the_stand_still_fits(before: Plan, after: Plan, booth: Booth, exhib
       every spot: Spot {
         not booth.faces(side, spot) or after.at(spot) is some(:aisle)
       }
+    }
+  }
+}
+
+// The harm in the words: whoever is told that their corner would only be changed still has a corner
+// there afterwards, which is promised in its turn.
+pub proof fn a_change_leaves_a_corner(before: Plan, after: Plan, booth: Booth) {
+  require is_whole(after)
+  claim if loss_at(before, after, booth) is some(loss) and not loss.how.is_taken {
+    any kept: Booth {
+      kept.overlaps(booth) and holds_corner(after, kept, loss.exhibitor)
     }
   }
 }
