@@ -77,7 +77,10 @@
   request shows it before and after, and says what would happen, which sides would close and which
   booths they'd be given. If they'd keep it, it says that it's still a corner, or that it could
   later be taken unasked.
-- The request, its mail and the history say whether a corner would be taken or only changed.
+- A corner is taken when none of the booths that its exhibitor would have on its squares is a corner,
+  whatever they're given elsewhere. Otherwise it's changed. The mail, the request, its confirmation
+  and the history say which, and the staff's review says when no corner is left. An entry that's
+  already in the history keeps its words.
 - If a booth changes shape, a side counts as closing when it was open and the booths that its
   exhibitor would have in its place aren't open on that side.
 - An exhibitor who never answers keeps the corner, even if their invitation went astray or they've

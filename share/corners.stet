@@ -71,19 +71,19 @@ pub fn is_corner(plan: Plan, booth: Booth) -> Bool {
 
 pub fn count(plan: Plan) -> Int { plan.booths().count(booth => is_corner(plan, booth)) }
 
-// How a revision takes a corner from its exhibitor, or only changes it.
-pub table How | is_taken: Bool {
-  closed_in   | true
-  removed     | true
-  emptied     | true
-  reassigned  | true
-  side_closed | false
-  split       | false
-  joined      | false
-  shrunk      | false
-  enlarged    | false
-  reshaped    | false
-}
+// What a revision does to a corner's booth. A new shape may or may not take the corner, so ask
+// `Loss.is_taken` about that.
+pub type How =
+  | closed_in
+  | removed
+  | emptied
+  | reassigned
+  | side_closed
+  | split
+  | joined
+  | shrunk
+  | enlarged
+  | reshaped
 
 pub spec fn how_lost(before: Plan, after: Plan, booth: Booth, exhibitor: Text) -> How {
   if after.exhibitor_of(booth) == exhibitor {
@@ -177,7 +177,7 @@ fn is_in_pieces(plan: Plan, outline: Booth) -> Bool {
   spots.any(spot => plan.booth_at(spot) != plan.booth_at(spots[0]))
 }
 
-pub data Loss { exhibitor: Text, how: How }
+pub data Loss { exhibitor: Text, how: How, is_taken: Bool }
 
 // What the exhibitor of `booth` would lose if `before` became `after`. Taking their name off the
 // booth counts too. Otherwise one revision could do that, and the next could take the corner
@@ -189,9 +189,7 @@ pub fn loss_at(before: Plan, after: Plan, booth: Booth) -> Loss? {
   }
 
   claim if result is some(loss) { loss.how == how_lost(before, after, booth, loss.exhibitor) }
-  claim if result is some(loss) {
-    loss.how.is_taken == takes_corner(after, booth, loss.exhibitor)
-  }
+  claim if result is some(loss) { loss.is_taken == takes_corner(after, booth, loss.exhibitor) }
 
   exhibitor = try before.exhibitor_of(booth)
   if not is_corner(before, booth) { return none }
@@ -201,7 +199,8 @@ pub fn loss_at(before: Plan, after: Plan, booth: Booth) -> Loss? {
     return none
   }
 
-  Loss { exhibitor, how: how(before, after, booth, exhibitor) }
+  is_taken = not in_place_of(after, booth, exhibitor).any(it => is_corner(after, it))
+  Loss { exhibitor, how: how(before, after, booth, exhibitor), is_taken }
 }
 
 spec fn is_at_stake(before: Plan, after: Plan, booth: Booth) -> Bool {
@@ -211,6 +210,7 @@ spec fn is_at_stake(before: Plan, after: Plan, booth: Booth) -> Bool {
 spec fn is_truly_lost(before: Plan, after: Plan, booth: Booth, loss: Loss) -> Bool {
   needs_consent(before, after, booth, loss.exhibitor)
     and loss.how == how_lost(before, after, booth, loss.exhibitor)
+    and loss.is_taken == takes_corner(after, booth, loss.exhibitor)
 }
 
 // Every corner that would be lost or changed, in reading order.
@@ -271,7 +271,7 @@ pub proof fn the_stand_still_fits(before: Plan, after: Plan, booth: Booth, exhib
 // there afterwards, which is promised in its turn.
 pub proof fn a_change_leaves_a_corner(before: Plan, after: Plan, booth: Booth) {
   require is_whole(after)
-  claim if loss_at(before, after, booth) is some(loss) and not loss.how.is_taken {
+  claim if loss_at(before, after, booth) is some(loss) and not loss.is_taken {
     any kept: Booth {
       kept.overlaps(booth) and holds_corner(after, kept, loss.exhibitor)
     }

@@ -15,7 +15,7 @@ import ./state { State }
 // answer.
 pub data Question { hall_id: Text, round: Int, booth: Booth, answers_given: Int, verdict: Verdict? }
 
-pub data Request { question: Question, how: How, reason: Text? }
+pub data Request { question: Question, how: How, is_taken: Bool, reason: Text? }
 
 // A hall as one exhibitor may see it. There's only a `proposal` while they're being asked about it.
 pub data OwnHall {
@@ -100,6 +100,7 @@ pub spec fn asks_truly(request: Request, db: State, user: User, id: Text) -> Boo
   hall_id == id
     and is_current(request.question, hall, user.id)
     and request.how == corners.how_lost(hall.plan, hall.revision, booth, user.id)
+    and request.is_taken == corners.takes_corner(hall.revision, booth, user.id)
     and history.is_reason_for(db, user, id, booth, verdict, request.reason)
 }
 
@@ -143,6 +144,7 @@ fn request_for(db: State, user: User, id: Str, hall: Hall, booth: Booth) -> Requ
   Request {
     question: asked,
     how: loss.how,
+    is_taken: loss.is_taken,
     reason: history.reason_for(db, user, id, booth, asked.verdict),
   }
 }

@@ -5,7 +5,7 @@ pub type Reason = Text
   where not it.is_blank() and it.char_count() <= 500, "Give a reason, in up to 500 characters."
 
 // `consented` and `objected` are about losing a corner, and those that end in `_to_change` are
-// about its shape or its sides.
+// about a new shape or a closed side that leaves one.
 pub type Event =
   | added(walk_limit: Int)
   | renamed(old_name: Text)

@@ -66,9 +66,14 @@ pub spec fn has_booth_in(saved: Hall?, exhibitor: Text) -> Bool {
 
 pub fn Hall.losses(self) -> Map<Booth, corners.Loss> { corners.losses(@plan, @revision) }
 
-// The revision would change this corner's shape or close a side, and wouldn't take it away.
+// The revision would change this corner's shape or close a side, and would leave a corner there.
 pub fn Hall.only_changes(self, booth: Booth) -> Bool {
-  corners.loss_at(@plan, @revision, booth) is some(loss) and not loss.how.is_taken
+  claim result
+    == (@plan.exhibitor_of(booth) is some(exhibitor)
+      and needs_consent(@plan, @revision, booth, exhibitor)
+      and not corners.takes_corner(@revision, booth, exhibitor))
+
+  corners.loss_at(@plan, @revision, booth) is some(loss) and not loss.is_taken
 }
 
 pub fn Hall.has_consent(self, booth: Booth, exhibitor: Str) -> Bool {

@@ -5,6 +5,7 @@ import calls { Edit, Seen }
 import server/backend { Tx, User }
 import server/private_rows { Private }
 import ../share/booth { Booth }
+import ../share/corners { how_lost, takes_corner }
 import ../share/drawing { Change }
 import ../share/plan { Plan, someone_else, Spot, square_seen_by }
 import ./account
@@ -258,6 +259,14 @@ proof fn same_plan(first: Plan, second: Plan, a: Plan, b: Plan, viewer: Text) {
   maps_go_by_entries()
 }
 
+proof fn same_loss(a: Hall, b: Hall, viewer: Text, booth: Booth) {
+  require viewer != someone_else
+  require plans_look_alike(a.plan, b.plan, viewer)
+    and plans_look_alike(a.revision, b.revision, viewer)
+  claim how_lost(a.plan, a.revision, booth, viewer) == how_lost(b.plan, b.revision, booth, viewer)
+  claim takes_corner(a.revision, booth, viewer) == takes_corner(b.revision, booth, viewer)
+}
+
 proof fn same_request(first: Request, second: Request, a: State, b: State, user: User, id: Text) {
   require is_exhibitor(user) and look_alike(a, b, user.id)
   require asks_truly(first, a, user, id) and asks_truly(second, b, user, id)
@@ -267,7 +276,11 @@ proof fn same_request(first: Request, second: Request, a: State, b: State, user:
   prove halls_look_alike(a.halls.row(id), b.halls.row(id), user.id)
   prove has_booth_in(a.halls.row(id), user.id)
   prove first.question == second.question
-  prove first.how == second.how
+
+  if (a.halls.row(id), b.halls.row(id)) is (some(x), some(y)) {
+    same_loss(x, y, user.id, first.question.booth)
+  }
+
   prove every key: (Text, Text) {
     history.objection_in(a, user, key, first.question.booth)
       == history.objection_in(b, user, key, first.question.booth)

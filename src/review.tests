@@ -27,7 +27,8 @@ test "as sales draws, the page says who would lose a corner, and how" {
     expect tab.is_visible("No changes") and status(tab) == "Approved"
     draw(tab, "Booth", ["A3"])
     draw(tab, "Pillar", ["D3"])
-    expect losses(tab) == ["B3 Acme No longer a corner", "D3 Bolt Booth removed"]
+    expect losses(tab)
+      == ["B3 Acme No longer a corner", "D3 Bolt Booth removed, and no corner is left"]
     expect figures(tab) == ["3", "1 −1", "0 −2", "4 of 6 allowed", "3", "1 −1"]
     expect tab.count(css("[role=gridcell].changed")) == 2
     expect tab.count(css("[role=gridcell].losing")) == 2
@@ -36,7 +37,8 @@ test "as sales draws, the page says who would lose a corner, and how" {
     tab.click("Save 2 changes")
     tab.click("Send for review")
     expect status(tab) == "Waiting for exhibitors" and outcomes(tab) == ["passed", "open", "open"]
-    expect losses(tab) == ["B3 Acme No longer a corner Asked", "D3 Bolt Booth removed Asked"]
+    expect losses(tab)
+      == ["B3 Acme No longer a corner Asked", "D3 Bolt Booth removed, and no corner is left Asked"]
   })
 }
 

@@ -1,7 +1,7 @@
 // The two checks that a revision has to pass. They follow the drawing, whether it's saved or not.
 import icons { Icon }
 import ../../share/booth { Booth }
-import ../../share/corners { How }
+import ../../share/corners { How, Loss }
 import ../../share/plan { Plan, Spot }
 import ../../share/walks
 import ../../src/halls { Detail, Reply }
@@ -77,7 +77,7 @@ pub view CornerCheck(hall: Detail, drawing: Plan, is_asking: Bool, on.pick: Spot
           <BoothButton booth={booth} on.click={on.pick(booth.top_left())}/>
           <div>
             <b>{hall.names.get(loss.exhibitor) else ""}</b>
-            <small class="muted">{how_words(loss.how)}</small>
+            <small class="muted">{loss_words(loss)}</small>
           </div>
           if is_asking { <ReplyWords reply={@replies.get(booth)}/> }
         </li>
@@ -93,6 +93,12 @@ view ReplyWords(reply: Reply?) {
     some(:objection) => <span class="badge danger">"Objects"</span>
   }
   if reply?.reason is some(reason) { <blockquote>{reason}</blockquote> }
+}
+
+fn loss_words(loss: Loss) -> Text {
+  // The words for a booth that's closed in already say so.
+  if not loss.is_taken or loss.how is :closed_in { return how_words(loss.how) }
+  "{how_words(loss.how)}, and no corner is left"
 }
 
 table how_words(how: How) -> Str {

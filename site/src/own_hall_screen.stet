@@ -85,7 +85,7 @@ view BoothRequest(hall: OwnHall, booth: Booth) {
   live request = hall.requests.first_where(it => it.question.booth == booth)
   live unasked = Question { hall_id: hall.id, round: 0, booth, answers_given: 0, verdict: none }
   live decision = calls.deciding_on(@request?.question else @unasked)
-  live is_change = @request is some(it) and not it.how.is_taken
+  live is_change = @request is some(it) and not it.is_taken
   var is_objecting = false
 
   fn consent(words: Str) {
@@ -146,12 +146,12 @@ view RequestCard(hall: OwnHall, proposal: Plan, request: Request, words: Str, ch
     </div>
     <div class="stack">
       <h2>
-        "Sales is asking {if request.how.is_taken { "for" } else { "to change" }} your corner at {@booth.label()}"
+        "Sales is asking {if request.is_taken { "for" } else { "to change" }} your corner at {@booth.label()}"
       </h2>
       <p>{words}</p>
       <div role="status">
         match @verdict {
-          none if request.how.is_taken => <p class="muted">
+          none if request.is_taken => <p class="muted">
             "You keep your corner unless you consent."
           </p>
           none => <p class="muted">"Your booth stays as it is unless you consent."</p>
