@@ -27,7 +27,7 @@ fn drag(tab: BrowserTab, tool: Str, from: Str, to: Str) {
 }
 
 // The same with the keyboard. `tool` is the tool's key.
-fn drag_by_keys(tab: BrowserTab, tool: Str, from: Str, to: Str) {
+pub fn drag_by_keys(tab: BrowserTab, tool: Str, from: Str, to: Str) {
   tab.press_in(css("[role=grid]"), tool)
   for _ in 0..8 {
     tab.press("up")
