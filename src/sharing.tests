@@ -2,7 +2,8 @@
 // stand for the colleague's, since Sam's page can't tell who made them.
 import test_tabs { BrowserTab, css }
 import server/scenarios { wait }
-import ../share/plan { north, Plan }
+import ../share/booth { Booth }
+import ../share/plan { at, north, Plan, Square }
 import ./joining { drag_by_keys }
 import ./main { play }
 import ./show { approved_north, north_for_sale, Show }
@@ -82,5 +83,86 @@ test "a page that missed a sale refuses to keep mine, and can still use theirs" 
     tab.click("Use theirs")
     expect tab.is_visible("All saved")
     expect show.hall().revision == for_sale_with(show, ["G2–H4 {show.bolt_id}"])
+  })
+}
+
+// ## Whatever the colleague does
+
+// Each of these but the first covers Sam's pillar at H4.
+table Shape | label: Str {
+  small     | "G2–H3"
+  deep      | "G2–H4"
+  deeper    | "G2–H5"
+  wide      | "F2–H4"
+  moved     | "G3–H4"
+}
+
+type Covering = Shape where it is not :small
+
+table Holder | letter: Str {
+  nobody     | "o"
+  acme       | "a"
+  bolt       | "b"
+}
+
+type Step = sell | send | approve | redraw(Shape, Holder) | paint_exit
+
+// `is_missed` says that the page is offline from then until after the next step.
+data Turn { step: Step, is_missed: Bool }
+type Turns = List<Turn> where it.size <= 4
+
+fn take_step(show: Show, step: Step) {
+  match step {
+    :sell => show.sell("G2–H3", show.bolt_id)
+    :send => show.send()
+    :approve => show.approve()
+    :redraw(shape, holder) => show.redraw(["F2–H5 .", "{shape.label} {holder.letter}"])
+    :paint_exit => show.redraw(["F2–H5 .", "G2–H3 o", "G4 E"])
+  }
+}
+
+// `wanted` has each square as it last was when it was no part of a booth over Sam's pillar.
+fn follow(edit wanted: Plan, revision: Plan) {
+  for spot, square in revision.squares {
+    if not revision.outline_at(at("H4")).has(spot) { wanted.squares[spot] = square }
+  }
+}
+
+test "keeping mine undoes no sale or save but the booth over mine, or else it's refused" (
+  turns: Turns,
+  last_shape: Covering,
+  last_holder: Holder,
+) {
+  set_time_limit(2m)
+  play(() => {
+    show = north_for_sale()
+    tab = with_pillars(show, ["H4"])
+    is_undone_meanwhile = each(false, true)
+    if is_undone_meanwhile { tab.click("Undo") }
+    var wanted = for_sale_with(show, ["H4 #"])
+    for turn in turns + [Turn { step: :redraw(last_shape, last_holder), is_missed: false }] {
+      if turn.is_missed { tab.set_network(:offline, optional: true) }
+      take_step(show, turn.step) catch e { expect e.kind is :invalid }
+      follow(edit wanted, show.hall().revision)
+      if not turn.is_missed { tab.set_network(:ok) }
+      wait(1m)
+    }
+
+    if is_undone_meanwhile { tab.click("Redo") }
+    if not keep_mine_and_save(show, tab) {
+      expect turns.any(turn => turn.is_missed)
+      return
+    }
+
+    // A booth that can't come back whole still leaves its squares to whoever had them.
+    (saved, torn) = (show.hall().revision, wanted.torn_spots())
+    for spot, square in wanted.squares {
+      expect saved.at(spot)
+        == if torn.has(spot) {
+          Square.of_booth(Booth.single(spot), square.exhibitor())
+        } else {
+          square
+        }
+    }
   })
 }
