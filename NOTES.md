@@ -92,7 +92,10 @@
   delete. The page offers each of those only to whoever may take it.
 - Two people's changes to different squares are both kept. If they've changed the same square or the
   same booth, the second is asked which to keep. Nothing stays of the booth that isn't chosen, and
-  its other squares go back to what they were.
+  its other squares go back to what they were just before it was saved, with every sale and save
+  until then. If that was another booth over the same change, they go back to before that one.
+- Where those squares were part of a booth that can't come back whole, they become booths of one
+  square, with the same exhibitor.
 - A save that leaves the drawing as it was isn't an edit, and cancels nothing.
 - A revision can't be sent for review while any booth fails the exit check, and exhibitors aren't
   asked until it's sent.

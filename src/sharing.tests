@@ -3,7 +3,7 @@
 import test_tabs { BrowserTab, css }
 import server/scenarios { wait }
 import ../share/booth { Booth }
-import ../share/plan { at, north, Plan, Square }
+import ../share/plan { at, labels, north, Plan, Square }
 import ./joining { drag_by_keys }
 import ./main { play }
 import ./show { approved_north, north_for_sale, Show }
@@ -70,6 +70,24 @@ test "keeping mine gives back a joined booth as it was sold or assigned" {
   })
 }
 
+test "a buyer keeps their squares however the booth over mine has been redrawn since" {
+  play(() => {
+    show = north_for_sale()
+    tab = with_pillars(show, ["H4"])
+    show.sell("G2–H3", show.bolt_id)
+    is_moved = each(false, true)
+    for part in ["G2–H4 b", if is_moved { "G3–H4 b" } else { "G2–H5 a" }] {
+      look()
+      show.redraw(["G2–H5 .", part])
+    }
+
+    look()
+    expect keep_mine_and_save(show, tab)
+    expect labels(show.hall().revision.booths_of(show.bolt_id))
+      == if is_moved { ["G3", "H3"] } else { ["G2–H3"] }
+  })
+}
+
 test "a page that missed a sale refuses to keep mine, and can still use theirs" {
   play(() => {
     show = north_for_sale()
@@ -83,6 +101,21 @@ test "a page that missed a sale refuses to keep mine, and can still use theirs" 
     tab.click("Use theirs")
     expect tab.is_visible("All saved")
     expect show.hall().revision == for_sale_with(show, ["G2–H4 {show.bolt_id}"])
+  })
+}
+
+test "a clash that comes while I'm asked about ending the review isn't settled for me" {
+  play(() => {
+    show = north_for_sale()
+    show.redraw(["E8 #"])
+    show.send()
+    tab = with_pillars(show, ["H4"])
+    tab.click(save_button)
+    show.redraw(["G2–H4 b"])
+    look()
+    tab.click("Save and cancel consents")
+    expect tab.is_visible("Keep mine") and not tab.screen().contains("Nothing was saved")
+    expect show.hall().revision == for_sale_with(show, ["G2–H4 {show.bolt_id}", "E8 #"])
   })
 }
 
@@ -132,12 +165,12 @@ test "keeping mine undoes no sale or save but the booth over mine, or else it's 
   turns: Turns,
   last_shape: Covering,
   last_holder: Holder,
+  is_undone_meanwhile: Bool,
 ) {
   set_time_limit(2m)
   play(() => {
     show = north_for_sale()
     tab = with_pillars(show, ["H4"])
-    is_undone_meanwhile = each(false, true)
     if is_undone_meanwhile { tab.click("Undo") }
     var wanted = for_sale_with(show, ["H4 #"])
     for turn in turns + [Turn { step: :redraw(last_shape, last_holder), is_missed: false }] {
@@ -145,7 +178,7 @@ test "keeping mine undoes no sale or save but the booth over mine, or else it's 
       take_step(show, turn.step) catch e { expect e.kind is :invalid }
       follow(edit wanted, show.hall().revision)
       if not turn.is_missed { tab.set_network(:ok) }
-      wait(1m)
+      look()
     }
 
     if is_undone_meanwhile { tab.click("Redo") }

@@ -5,6 +5,7 @@ import widgets/toasts
 import ../../share/booth { Booth }
 import ../../share/drawing { Change }
 import ../../share/plan { Plan, Spot, Square }
+import ../../src/halls { Detail }
 import ./sketch { Refusal, Sketch }
 
 pub table Tool | title: Str | keys: shortcuts.Keys | square: Square? {
@@ -16,20 +17,31 @@ pub table Tool | title: Str | keys: shortcuts.Keys | square: Square? {
   exit         | "Exit"     | "e"                  | :exit
 }
 
-pub helper editor(saved: Plan) {
+pub helper editor(hall: Detail) {
   pub var tool = Tool.pick
   var sketch = Sketch()
   var history = undo.History<Sketch>.new()
   var stroke: (Spot, Spot)? = none  // The corners of the rectangle that's being dragged out.
+  var last_seen = hall
 
-  live with_stroke = stroked(@sketch, saved, @stroke, @tool)
-  pub live drawing = @with_stroke.0.over(saved)
+  live saved = hall.revision
+  live with_stroke = stroked(@sketch, @saved, @stroke, @tool)
+  pub live drawing = @with_stroke.0.over(@saved)
   pub live is_stroke_refused = @with_stroke.1 is not none
-  pub live unsaved = @sketch.unsaved(saved)
-  pub live change_count = drawing.places(@unsaved, @sketch.over(saved)).size
-  pub live clashes = drawing.places(@sketch.clashes(saved), saved)
+  pub live unsaved = @sketch.unsaved(@saved)
+  pub live change_count = drawing.places(@unsaved, @sketch.over(@saved)).size
+  pub live clashes = drawing.places(@sketch.clashes(@saved), @saved)
   pub live can_undo = @history.can_undo()
   pub live can_redo = @history.can_redo()
+
+  // Undo and Redo bring back other sketches, so those have to follow the saved revision too.
+  task follow_saves {
+    restart on hall
+
+    before = if has_missed_a_step(@last_seen, hall) { none } else { some(@last_seen.revision) }
+    update_every_step(edit @history, edit @sketch, it => it.catch_up(before, hall.revision))
+    @last_seen = hall
+  }
 
   pub fn choose(chosen: Tool) { @tool = chosen }
 
@@ -41,24 +53,31 @@ pub helper editor(saved: Plan) {
 
   pub fn end_stroke() {
     (next, refusal) = copy @with_stroke
-    if refusal is some(it) { toasts.show(it.reason, kind: :error, duration: 10s) }
+    if refusal is some(it) { explain(it) }
     become(next)
     @stroke = none
   }
 
   pub fn cancel_stroke() { @stroke = none }
 
-  pub fn assign(booth: Booth, exhibitor: Text?) { change(it => it.assign(saved, booth, exhibitor)) }
-  pub fn split(booth: Booth) { change(it => it.split(saved, booth)) }
-  pub fn restore(approved: Plan, spot: Spot) { change(it => it.restore(saved, approved, spot)) }
-  pub fn keep_mine() { @history.change(edit @sketch, it => it.keep_mine(saved)) }
-  pub fn use_theirs() { @history.change(edit @sketch, it => it.use_theirs(saved)) }
+  pub fn assign(booth: Booth, exhibitor: Text?) {
+    change(it => it.assign(@saved, booth, exhibitor))
+  }
+
+  pub fn split(booth: Booth) { change(it => it.split(@saved, booth)) }
+  pub fn restore(approved: Plan, spot: Spot) { change(it => it.restore(@saved, approved, spot)) }
+
+  pub fn keep_mine() {
+    @history.change(edit @sketch, it => it.keep_mine(@saved)) catch refusal { explain(refusal) }
+  }
+
+  pub fn use_theirs() { @history.change(edit @sketch, it => it.use_theirs(@saved)) }
   pub fn revert() { become(Sketch()) }
   pub fn undo() { @history.undo(edit @sketch) }
   pub fn redo() { @history.redo(edit @sketch) }
 
   pub fn mark_saved(sent: [Change]) {
-    @sketch.forget(saved, sent)
+    @sketch.forget(@saved, sent)
     @history.clear()
   }
 
@@ -70,9 +89,38 @@ pub helper editor(saved: Plan) {
 
   // Painting a square as it already is gives Undo nothing to do.
   fn become(next: Sketch) {
-    if next.unsaved(saved) != @unsaved { @history.record(@sketch) }
+    if next.unsaved(@saved) != @unsaved { @history.record(@sketch) }
     @sketch = next
   }
+}
+
+fn explain(refusal: Refusal) { toasts.show(refusal.reason, kind: :error, duration: 10s) }
+
+// A sale changes both drawings, and leaves the version. Any other step adds one to that, and
+// changes at most one drawing.
+fn has_missed_a_step(before: Detail, now: Detail) -> Bool {
+  match now.version - before.version {
+    0 => false
+    1 => now.plan != before.plan and now.revision != before.revision
+    else => true
+  }
+}
+
+// Updates the current sketch, and each one that Undo or Redo can reach.
+fn update_every_step(
+  edit history: undo.History<Sketch>,
+  edit sketch: Sketch,
+  update: fn(edit Sketch),
+) {
+  var steps_ahead = 0
+  while history.undo(edit sketch) { steps_ahead -= 1 }
+  update(edit sketch)
+  while history.redo(edit sketch) {
+    update(edit sketch)
+    steps_ahead += 1
+  }
+
+  for _ in 0..steps_ahead { history.undo(edit sketch) }
 }
 
 // The sketch as it would be if the stroke ended now, and why that's no different if it's refused.

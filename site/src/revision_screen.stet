@@ -25,7 +25,7 @@ view RevisionScreen(id: Text) at "/halls/{id}" in HallLayout {
   live exhibitors = await Server.people.exhibitors()
 
   live may_draw = @me.duties.has(:draw)
-  live pen = editor(@hall.revision)
+  live pen = editor(@hall)
   live is_saved = @pen.unsaved.is_empty()
   live survey = Survey(@pen.drawing, @hall.walk_limit, all_names(@hall, @exhibitors))
   live earlier = if @hall.approvals > 0 { some(@hall.plan) } else { none }
@@ -47,6 +47,9 @@ view RevisionScreen(id: Text) at "/halls/{id}" in HallLayout {
     if @is_saved or not @pen.clashes.is_empty() { return }
     ends_review = @hall.is_in_review
     if ends_review and not await confirm_ending_review() { return }
+
+    // A colleague may have saved while that question was open.
+    if not @pen.clashes.is_empty() { return }
     sent = copy @pen.unsaved
     await Server.revisions.save(id, sent, ends_review)
     @pen.mark_saved(sent)

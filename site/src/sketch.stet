@@ -6,8 +6,9 @@ import ../../share/plan { Plan, Spot, Square }
 
 // A square that's painted as it's saved is kept too, though it changes nothing. A save of that
 // square may be on its way, and then this says what's wanted after it.
-// `last_drawn` is the whole drawing as the last stroke left it.
-pub type Sketch { changes: Map<Spot, Change> = Map(), last_drawn: Plan? = none }
+// `beneath` has what each stranded square was just before its booth was saved, if the page saw
+// that.
+pub type Sketch { changes: Map<Spot, Change> = Map(), beneath: Map<Spot, Square> = Map() }
 
 pub fn Sketch.new() -> Sketch { Sketch {} }
 
@@ -23,16 +24,44 @@ fn Sketch.own_changes(self, saved: Plan) -> List<Change> {
     .filter(change => change.was != change.now and saved.at(change.spot) != some(change.now))
 }
 
-// If a colleague has saved a booth that this sketch cuts into, the rest of it goes back to what was
-// there before. If that was itself part of a booth that can't come back whole, it becomes aisle.
+// The rest of each booth that a colleague has saved and that this sketch cuts into.
+fn Sketch.stranded(self, saved: Plan) -> List<Spot> {
+  own = Set.of(@own_changes(saved).map(change => change.spot))
+  cut = Set.of(own.keys().filter_map(spot => saved.booth_at(spot)))
+  cut.keys().flat_map(booth => booth.spots()).filter(spot => not own.has(spot))
+}
+
+// Stranded squares go back to what they were. Any that are then only part of a booth become booths
+// of one square, which stay with whoever had them.
 fn Sketch.clearing_up(self, saved: Plan) -> List<Change> {
+  stranded = @stranded(saved)
+  if stranded.is_empty() { return [] }
   merged = drawing.applied(saved, @own_changes(saved))
   var cleared = copy merged
-  torn = merged.torn_spots()
-  if torn.is_empty() { return [] }
-  for spot in torn { cleared.squares[spot] = @last_drawn?.at(spot) else :aisle }
-  for spot in cleared.torn_spots() { cleared.squares[spot] = :aisle }
+  for spot in stranded {
+    if @beneath.get(spot) is some(square) { cleared.squares[spot] = square }
+  }
+
+  for spot in cleared.torn_spots() {
+    cleared.squares[spot] = Square.of_booth(Booth.single(spot), cleared.exhibitor_at(spot))
+  }
+
   drawing.differences(merged, cleared)
+}
+
+// Call this each time that the saved revision changes. `before` is the revision just before that
+// change, or none if the page missed it.
+pub fn Sketch.catch_up(edit self, before: Plan?, saved: Plan) {
+  var beneath = Map<Spot, Square>()
+  if before is some(plan) {
+    already_stranded = Set.of(@stranded(plan))
+    for spot in @stranded(saved) {
+      was = if already_stranded.has(spot) { @beneath.get(spot) } else { plan.at(spot) }
+      if was is some(square) { beneath[spot] = square }
+    }
+  }
+
+  @beneath = beneath
 }
 
 fn Sketch.set(edit self, saved: Plan, spot: Spot, now: Square) {
@@ -45,17 +74,10 @@ fn Sketch.put_back(edit self, saved: Plan, spot: Spot) {
 }
 
 fn Sketch.draw(edit self, saved: Plan, spots: [Spot], square_for: fn(Spot) -> Square) {
-  var drawn = @over(saved)
-  for spot in spots {
-    now = square_for(spot)
-    @set(saved, spot, now)
-    drawn.squares[spot] = now
-  }
-
-  @last_drawn = drawn
+  for spot in spots { @set(saved, spot, square_for(spot)) }
 }
 
-// Why a stroke changes nothing, in words for whoever drew it.
+// Why a stroke or a choice changes nothing, in words for whoever made it.
 pub data Refusal { reason: Text }
 
 // Fills the rectangle that has these two corners.
@@ -157,6 +179,13 @@ pub fn Sketch.clashes(self, saved: Plan) -> List<Change> {
 }
 
 pub fn Sketch.keep_mine(edit self, saved: Plan) {
+  if @stranded(saved).first_where(spot => not @beneath.has(spot)) is some(spot) {
+    fail Refusal {
+      reason: "This page missed some of the saves and sales before {saved.outline_at(spot).label()}, "
+        + "so it can't tell what to put back there. Choose “Use theirs”, and then draw yours again.",
+    }
+  }
+
   for change in @unsaved(saved) { @set(saved, change.spot, change.now) }
 }
 

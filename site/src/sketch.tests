@@ -50,6 +50,7 @@ test "whatever is drawn during a save is what's left after it" (
   sent = session.sketch.unsaved(first)
   session.take_steps(before_it_shows)
   session.saved = drawing.applied(first, sent)
+  session.sketch.catch_up(first, session.saved)
   session.take_steps(before_the_reply)
   session.sketch.forget(session.saved, sent)
 
@@ -116,6 +117,7 @@ test "whichever is kept, that person's changes are all there, and every booth is
   var sketch = Sketch()
   sketch.make(crowded, mine)
   (my_plan, their_plan) = (sketch.over(crowded), saved_after(crowded, theirs))
+  sketch.catch_up(crowded, their_plan)
   was_asked = not sketch.clashes(their_plan).is_empty()
   if keeps_mine { sketch.keep_mine(their_plan) } else { sketch.use_theirs(their_plan) }
 
@@ -132,7 +134,9 @@ test "however two people's strokes and saves interleave, the server would take t
   var sketch = Sketch(), saved = copy crowded
   for (mine, theirs) in rounds {
     sketch.make(saved, mine)
-    saved = saved_after(saved, theirs)
+    next = saved_after(saved, theirs)
+    sketch.catch_up(saved, next)
+    saved = next
     expect sketch.over(saved).torn_spots().is_empty()
   }
 
@@ -142,11 +146,37 @@ test "however two people's strokes and saves interleave, the server would take t
   expect drawing.applied(saved, sketch.unsaved(saved)).torn_spots().is_empty()
 }
 
+test "keeping mine leaves each other square with whoever had it just before a booth was put over mine" (
+  mine: Strokes,
+  saves: [Strokes; 3],
+) {
+  var sketch = Sketch(), saved = copy crowded, wanted = copy crowded
+  sketch.make(saved, mine)
+  own = sketch.unsaved(saved).map(change => change.spot)
+  for strokes in saves {
+    next = saved_after(saved, strokes)
+    sketch.catch_up(saved, next)
+    saved = next
+    cutting = sketch.own_changes(saved).map(change => change.spot)
+    for spot, square in saved.squares {
+      if not cutting.any(it => saved.outline_at(it).has(spot)) { wanted.squares[spot] = square }
+    }
+  }
+
+  sketch.keep_mine(saved)
+  result = sketch.over(saved)
+  for spot in result.squares.keys().filter(it => not own.has(it)) {
+    expect result.has_booth(spot) == wanted.has_booth(spot)
+    expect result.exhibitor_at(spot) == wanted.exhibitor_at(spot)
+  }
+}
+
 test "keeping mine gives back the booths that a colleague's join had taken in" {
   saved = north(["C3 a", "C4–C5 o"])
   var sketch = Sketch()
   sketch.paint(saved, at("D5"), at("D5"), :pillar)
   joined = north(["C3–D5 a", "H8 #"])
+  sketch.catch_up(saved, joined)
   expect labels(drawing.places(sketch.clashes(joined), joined)) == ["C3–D5"]
   sketch.keep_mine(joined)
   expect sketch.over(joined) == north(["C3 a", "C4–C5 o", "D5 #", "H8 #"])
@@ -156,6 +186,7 @@ test "drawing on one's own booth again doesn't settle a clash with the rest of a
   var sketch = Sketch()
   sketch.join(north(), at("D4"), at("E5"))
   theirs = north(["C3–D4 o"])
+  sketch.catch_up(north(), theirs)
   sketch.assign(theirs, named("D4–E5"), "a")
   expect labels(drawing.places(sketch.clashes(theirs), theirs)) == ["C3–D4"]
   sketch.use_theirs(theirs)
