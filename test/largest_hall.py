@@ -3,16 +3,9 @@
 
 Then it sells each of that hall's booths, and the largest booth.
 """
-from served import PASSWORD, Person, change, joined, running_server, signed_in, wait_for_log
+from served import change, invite, joined, running_server, signed_in, wait_for_log
 
 COLUMNS, ROWS = 26, 20
-
-
-def invite(admin, name, role):
-    email = f"{name.lower()}@example.com"
-    admin.call("people/invite", name=name, email=email, role=role)
-    Person().call("reset/set_password", code=wait_for_log(rf"(?s){email}.*?/reset#([\w-]+)")[1], password=PASSWORD)
-    return signed_in(email)
 
 
 def square_at(column, row):

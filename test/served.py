@@ -14,7 +14,8 @@ URL, PASSWORD = os.environ["URL"], "a-long-password"
 
 class Person:
     def __init__(self):
-        cookies = urllib.request.HTTPCookieProcessor(http.cookiejar.CookieJar())
+        self.cookies = http.cookiejar.CookieJar()
+        cookies = urllib.request.HTTPCookieProcessor(self.cookies)
         self.opener = urllib.request.build_opener(urllib.request.ProxyHandler({}), cookies)
 
     def call(self, name, /, **arguments):
@@ -44,6 +45,13 @@ def signed_in(email):
     person = Person()
     person.call("account/sign_in", email=email, password=PASSWORD)
     return person
+
+
+def invite(admin, name, role):
+    email = f"{name.lower()}@example.com"
+    admin.call("people/invite", name=name, email=email, role=role)
+    Person().call("reset/set_password", code=wait_for_log(rf"(?s){email}.*?/reset#([\w-]+)")[1], password=PASSWORD)
+    return signed_in(email)
 
 
 @contextlib.contextmanager
