@@ -140,3 +140,5 @@
   been lowered.
 - The plan in force is shown with its sales, and booths are sold from there. A numbered plan is shown
   as it was approved, so a sale is first on the next one.
+- Each screen that has a map prints all of it on the first sheet, under the hall's name, on Letter or
+  A4 and either way round. An exhibitor's requests are printed after it.

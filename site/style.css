@@ -45,4 +45,7 @@ fieldset[name=code] { display: contents }
 /* Someone's reason, in their own words. */
 blockquote { margin: .35rem 0; padding: 0 0 0 .6rem; border-inline-start: 3px solid var(--border); white-space: pre-line; overflow-wrap: anywhere }
 
-@media print { .screen-only, [role=tablist] { display: none } }
+@media print {
+  .screen-only, [role=tablist], .shell > header { display: none }
+  .shell > main { padding-block: 0 }
+}

@@ -77,8 +77,8 @@ def sheets(pdf):
     objects = dict(re.findall(rb"(?s)(\d+) 0 obj\n(.*?)\nendobj", pdf))
 
     def stream(key, owner):
-        body = objects[re.search(key + rb" (\d+) 0 R", owner)[1]]
-        return zlib.decompressobj().decompress(body.partition(b"stream\n")[2]).decode("latin-1")
+        head, _, body = objects[re.search(key + rb" (\d+) 0 R", owner)[1]].partition(b"stream\n")
+        return (zlib.decompressobj().decompress(body) if b"/FlateDecode" in head else body).decode("latin-1")
 
     def letters(font):
         table, found = stream(b"/ToUnicode", objects[font]).partition("endcodespacerange")[2], {}

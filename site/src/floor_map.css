@@ -8,6 +8,13 @@
   print-color-adjust: exact;
 }
 
+/* Paper can't scroll, so there the squares shrink to fit. The rest of the sheet's height is for the
+   hall's name above the map, and its legend below. */
+@media print {
+  .scroller { overflow: visible; break-inside: avoid }
+  .map { grid-template-columns: 1.4rem minmax(0, calc(var(--columns) * min(3.4rem, 61vh / var(--rows)) + 6px)) }
+}
+
 .letters, .numbers { display: grid; place-items: center; font-size: .7rem; color: var(--muted-foreground) }
 .letters { grid-area: 1 / 2; grid-template-columns: repeat(var(--columns), 1fr); padding: 0 3px 2px }
 .numbers { grid-area: 2 / 1; grid-template-rows: repeat(var(--rows), 1fr); padding: 3px 0 }

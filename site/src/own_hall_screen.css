@@ -5,3 +5,12 @@ h1 { overflow-wrap: anywhere }
 .request > .stack { flex: 1 1 18rem; min-width: 0; --gap: .35rem }
 .request h2 { font-size: 1.1rem }
 .close-ups { flex-wrap: nowrap; --gap: .5rem }
+
+/* On paper the map comes straight after the hall's name, and says which drawing it is. */
+.drawing-name { display: none; font-weight: 600 }
+@media print {
+  :global(main):has(> .request) { display: flex; flex-direction: column }
+  .request { order: 1; break-inside: avoid }
+  .request.unanswered { box-shadow: none }
+  .drawing-name { display: block }
+}

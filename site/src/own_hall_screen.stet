@@ -45,6 +45,7 @@ view OwnHallScreen(id: Text) at "/booths/{id}" in Shell {
       >
         view label(tab) { {tab.title} }
       </tabs.Tabs>
+      <p class="drawing-name">{@showing.title}</p>
       <tabs.Panel id="drawing">
         <OwnMap
           key={id}

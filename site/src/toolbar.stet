@@ -16,7 +16,7 @@ pub fn commands() -> List<Command<Shortcut>> {
 }
 
 pub view Toolbar(editor: editor, is_saving: Bool, on.save) {
-  <div class="row toolbar">
+  <div class="row toolbar screen-only">
     <div class="segmented" role="group" aria-label="Tool">
       for tool in Tool.all {
         <button
@@ -67,7 +67,7 @@ pub view Toolbar(editor: editor, is_saving: Bool, on.save) {
     </div>
   </div>
   if not editor.clashes.is_empty() {
-    <div class="alert warning row" role="alert">
+    <div class="alert warning row screen-only" role="alert">
       <p>"Someone else has changed {all_listed(editor.clashes)} since you drew there."</p>
       <button class="small end" on.click={editor.keep_mine()}>"Keep mine"</button>
       <button class="small" on.click={editor.use_theirs()}>"Use theirs"</button>
