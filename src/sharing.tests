@@ -6,6 +6,7 @@ import ../share/booth { Booth }
 import ../share/plan { at, labels, north, Plan, Square }
 import ./joining { drag_by_keys }
 import ./main { play }
+import ./map { square }
 import ./show { approved_north, north_for_sale, Show }
 
 with scenarios, test_tabs
@@ -116,6 +117,44 @@ test "a clash that comes while I'm asked about ending the review isn't settled f
     tab.click("Save and cancel consents")
     expect tab.is_visible("Keep mine") and not tab.screen().contains("Nothing was saved")
     expect show.hall().revision == for_sale_with(show, ["G2–H4 {show.bolt_id}", "E8 #"])
+  })
+}
+
+test "a change that a colleague has made too doesn't come back when they undo it" {
+  play(() => {
+    show = north_for_sale()
+    tab = with_pillars(show, ["E5", "E8"])
+    for now in [Square.pillar, :aisle] {
+      show.paint("E5", now)
+      look()
+      expect tab.is_visible("Save 1 change")
+    }
+
+    expect tab.name_of(square("E5")) == "E5, Aisle"
+    tab.click("Undo")
+    expect tab.is_visible("All saved")
+    tab.click("Redo")
+    tab.click("Save 1 change")
+    expect show.hall().revision == for_sale_with(show, ["E8 #"])
+  })
+}
+
+test "an assignment that a sale has made too doesn't come back when the sale is being taken back" {
+  play(() => {
+    show = north_for_sale()
+    tab = show.sam.open_tab("/halls/{show.hall_id}")
+    drag_by_keys(tab, "v", "A7", "A7")
+    tab.type("Assign to", "bol")
+    tab.press("enter")
+    expect tab.is_visible("Save 1 change")
+    show.sell("A7", show.bolt_id)
+    look()
+    expect tab.is_visible("All saved")
+    show.paint("A7", :free_booth)
+    look()
+    drag_by_keys(tab, "p", "E8", "E8")
+    tab.click("Save 1 change")
+    expect show.hall().revision == for_sale_with(show, ["E8 #"])
   })
 }
 
