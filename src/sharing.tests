@@ -238,3 +238,65 @@ test "keeping mine undoes no sale or save but the booth over mine, or else it's 
     }
   })
 }
+
+// ## Whatever both of them paint
+
+table Paint | key: Str | square: Square | title: Str {
+  aisle     | "a"      | :aisle         | "Aisle"
+  pillar    | "p"      | :pillar        | "Pillar"
+  exit      | "e"      | :exit          | "Exit"
+}
+
+// All of these are at B2. `same` and `back` are the colleague's, who saves what Sam's page shows
+// there, or an aisle.
+type Move = mine(Paint) | theirs(Paint) | same | back | undo | redo | revert
+type Moves = List<Move> where it.size <= 8
+
+fn shown_paint(tab: BrowserTab) -> Paint {
+  Paint.all.first_where(it => tab.name_of(square("B2")) == "B2, {it.title}") else panic("a booth")
+}
+
+test "my page only shows, and saves, what I've painted since a colleague last saved the same" (
+  moves: Moves,
+) {
+  set_time_limit(2m)
+  play(() => {
+    show = north_for_sale()
+    tab = with_pillars(show, ["E8", "B2"])
+
+    // `latest` is what Sam has painted, while nothing has been done about it since.
+    var saved = Paint.aisle, unmatched = [Paint.pillar].list(), latest: Paint? = :pillar
+    for move in moves + [Move.back] {
+      match move {
+        :mine(paint) => {
+          tab.press_in(css("[role=grid]"), paint.key)
+          tab.press("enter")
+          unmatched.push(paint)
+          latest = paint
+        }
+        :theirs(paint) => saved = paint
+        :same => saved = shown_paint(tab)
+        :back => saved = :aisle
+        :undo => tab.press("ctrl+z")
+        :redo => tab.press("ctrl+shift+z")
+        :revert => if tab.is_visible("Revert") { tab.click("Revert") }
+      }
+
+      show.paint("B2", saved.square)
+      look()
+      unmatched.retain(it => it != saved)
+      if move is :undo | :redo | :revert or latest == saved { latest = none }
+      shown = shown_paint(tab)
+      expect if latest is some(paint) {
+        shown == paint
+      } else {
+        shown == saved or unmatched.has(shown)
+      }
+    }
+
+    shown = shown_paint(tab)
+    if tab.is_visible("Keep mine") { tab.click("Keep mine") }
+    tab.press("ctrl+s")
+    expect show.hall().revision.at(at("B2")) == some(shown.square)
+  })
+}
