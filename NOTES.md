@@ -96,6 +96,8 @@
   until then. If that was another booth over the same change, they go back to before that one.
 - Where those squares were part of a booth that can't come back whole, they become booths of one
   square, with the same exhibitor.
+- Once a page shows that a colleague has made the same change to a square, that unsaved change is
+  done with. It doesn't come back if they undo theirs, or by Undo or Redo.
 - A save that leaves the drawing as it was isn't an edit, and cancels nothing.
 - A revision can't be sent for review while any booth fails the exit check, and exhibitors aren't
   asked until it's sent.

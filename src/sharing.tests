@@ -158,6 +158,25 @@ test "an assignment that a sale has made too doesn't come back when the sale is 
   })
 }
 
+test "nor does an Undo during a slow save bring back a change that's done with" {
+  play(() => {
+    show = north_for_sale()
+    tab = with_pillars(show, ["E5"])
+    for now in [Square.pillar, :aisle] {
+      show.paint("E5", now)
+      look()
+    }
+
+    drag_by_keys(tab, "e", "E5", "E5")
+    tab.set_network(:late_request(5s))
+    tab.click("Save 1 change")
+    tab.click("Undo")
+    tab.set_network(:ok)
+    wait(20s)
+    expect tab.name_of(square("E5")) == "E5, Aisle" and tab.is_enabled("Save 1 change")
+  })
+}
+
 // ## Whatever the colleague does
 
 // Each of these but the first covers Sam's pillar at H4.

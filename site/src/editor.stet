@@ -76,6 +76,12 @@ pub helper editor(hall: Detail) {
   pub fn undo() { @history.undo(edit @sketch) }
   pub fn redo() { @history.redo(edit @sketch) }
 
+  // Returns what to send. An Undo while that's on its way mustn't find a change that's done with.
+  pub fn begin_saving() -> List<Change> {
+    update_every_step(edit @history, edit @sketch, it => it.tidy(@saved))
+    @unsaved
+  }
+
   pub fn mark_saved(sent: [Change]) {
     @sketch.forget(@saved, sent)
     @history.clear()

@@ -50,7 +50,7 @@ view RevisionScreen(id: Text) at "/halls/{id}" in HallLayout {
 
     // A colleague may have saved while that question was open.
     if not @pen.clashes.is_empty() { return }
-    sent = copy @pen.unsaved
+    sent = @pen.begin_saving()
     await Server.revisions.save(id, sent, ends_review)
     @pen.mark_saved(sent)
   }

@@ -62,6 +62,11 @@ pub fn Sketch.catch_up(edit self, before: Plan?, saved: Plan) {
   }
 
   @beneath = beneath
+
+  // A change that has been made is done with, or it would come back if someone undid that.
+  for spot in @changes.keys() {
+    if saved.at(spot) == @changes.get(spot)?.now { @put_back(saved, spot) }
+  }
 }
 
 fn Sketch.set(edit self, saved: Plan, spot: Spot, now: Square) {
@@ -194,13 +199,17 @@ pub fn Sketch.use_theirs(edit self, saved: Plan) {
   for spot in with_whole_booths(clashing, @over(saved), saved) { @put_back(saved, spot) }
 }
 
-// Only what was drawn or undone while `sent` was being saved stays. A change that a colleague had
-// already made goes too, or it would come back if they undid theirs.
+// Drops the squares that change nothing, which only matter while a save is on its way.
+pub fn Sketch.tidy(edit self, saved: Plan) {
+  @changes = Map.of(@own_changes(saved), change => (change.spot, change))
+}
+
+// Only what was drawn or undone while `sent` was being saved stays.
 pub fn Sketch.forget(edit self, saved: Plan, sent: [Change]) {
   for change in sent {
     wanted = copy (@changes.get(change.spot)?.now else change.was)
     @changes[change.spot] = Change { spot: change.spot, was: change.now, now: wanted }
   }
 
-  @changes = Map.of(@own_changes(saved), change => (change.spot, change))
+  @tidy(saved)
 }
