@@ -1,0 +1,46 @@
+// Scenes in which someone is given another role while they have an unsaved drawing.
+import test_tabs { BrowserTab, css }
+import server/scenarios { wait }
+import ../share/plan { north }
+import ./account { signed_in }
+import ./joining { drag_by_keys }
+import ./main { play }
+import ./map { square }
+import ./people { invited }
+import ./roles { Role }
+import ./show { approved_north, Show }
+
+with scenarios, test_tabs
+
+const notice = "You can no longer draw, so your unsaved drawing was dropped."
+
+// The revision in review adds a free booth at H2, and Pat, who is in sales, has it open.
+fn pats_page() -> (Show, BrowserTab, Text) {
+  show = approved_north(["C3 a"])
+  show.redraw(["H2 o"])
+  show.send()
+  (pat, id) = invited("Pat", :sales)
+  (show, pat.open_tab("/halls/{show.hall_id}"), id)
+}
+
+fn give_role(id: Str, role: Role) {
+  signed_in("admin").send(Server.people.set_role(id, role))
+  wait(2s)
+}
+
+test "a new fire officer is told that their drawing was dropped, and approves what they're shown" {
+  play(() => {
+    (show, tab, id) = pats_page()
+    drag_by_keys(tab, "a", "H2", "H2")
+    drag_by_keys(tab, "e", "H8", "H8")
+    expect tab.is_visible("Adds 1 exit, at H8.")
+    give_role(id, :fire_officer)
+    expect tab.name_of(square("H2")).starts_with("H2, Corner booth,")
+    expect tab.name_of(square("H8")) == "H8, Aisle" and not tab.screen().contains("Adds 1 exit")
+    wait(1m)
+    expect tab.is_visible(notice) and tab.is_visible("Ready for a decision.")
+    tab.click("Approve revision")
+    tab.click("Approve")
+    expect show.hall().plan == north(["C3 {show.acme_id}", "H2 o"])
+  })
+}
