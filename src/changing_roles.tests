@@ -5,7 +5,7 @@ import ../share/plan { north }
 import ./account { signed_in }
 import ./joining { drag_by_keys }
 import ./main { play }
-import ./map { square }
+import ./map { figures, square }
 import ./people { invited }
 import ./roles { Role }
 import ./show { approved_north, Show }
@@ -42,5 +42,52 @@ test "a new fire officer is told that their drawing was dropped, and approves wh
     tab.click("Approve revision")
     tab.click("Approve")
     expect show.hall().plan == north(["C3 {show.acme_id}", "H2 o"])
+  })
+}
+
+// What a person can do on the map with the keys. `drag` leaves a stroke unfinished.
+table Gesture | key: Str {
+  paint       | "enter"
+  drag        | "shift+left"
+  move        | "up"
+  choose_tool | "p"
+  undo        | "ctrl+z"
+  redo        | "ctrl+shift+z"
+}
+
+type Gestures = List<Gesture> where it.size <= 4
+
+fn make(tab: BrowserTab, gestures: [Gesture]) {
+  for gesture in gestures { tab.press_in(css("[role=grid]"), gesture.key) }
+}
+
+// The map, its figures and the review.
+fn drawing_on(tab: BrowserTab) -> List<Text> {
+  ["aisle", "exit", "pillar"].map(kind => "{tab.count(css("[role=gridcell].{kind}"))}")
+    + figures(tab)
+    + tab.texts(css(".review"))
+}
+
+test "whatever a new fire officer was doing, or does next, they're shown what any other is" (
+  before: Gestures,
+  after: Gestures,
+) {
+  set_time_limit(2m)
+  play(() => {
+    (show, tab, id) = pats_page()
+    untouched = drawing_on(tab)
+    drag_by_keys(tab, "e", "H8", "H8")
+    make(tab, before)
+    had_drawn = drawing_on(tab) != untouched
+    give_role(id, :fire_officer)
+    expect tab.is_visible(notice) == had_drawn
+
+    wanted = drawing_on(show.fay.open_tab("/halls/{show.hall_id}", browser: "Fay's"))
+    expect drawing_on(tab) == wanted
+    make(tab, after)
+    expect drawing_on(tab) == wanted
+
+    give_role(id, :sales)
+    expect drawing_on(tab) == untouched and tab.is_disabled("Undo") and tab.is_disabled("Redo")
   })
 }
