@@ -98,6 +98,8 @@
   square, with the same exhibitor.
 - Once a page shows that a colleague has made the same change to a square, that unsaved change is
   done with. It doesn't come back if they undo theirs, or by Undo or Redo.
+- Someone who is given a role that can't draw loses their unsaved drawing, and is told so. A new fire
+  officer is shown the saved revision. A new exhibitor isn't, since they never see a draft.
 - A save that leaves the drawing as it was isn't an edit, and cancels nothing.
 - A revision can't be sent for review while any booth fails the exit check, and exhibitors aren't
   asked until it's sent.

@@ -45,6 +45,40 @@ test "a new fire officer is told that their drawing was dropped, and approves wh
   })
 }
 
+test "someone who is made an exhibitor is told too, and an admin goes on drawing" {
+  play(() => {
+    (_, tab, id) = pats_page()
+    drag_by_keys(tab, "e", "H8", "H8")
+    role = each(Role.exhibitor, :admin)
+    give_role(id, role)
+    expect tab.is_visible(notice) == (role is :exhibitor)
+    expect tab.is_visible("Save 1 change") == (role is :admin)
+    expect tab.count(css("[role=grid]")) == if role is :admin { 1 } else { 0 }
+  })
+}
+
+test "nobody is told of a drawing that they had already left behind" {
+  play(() => {
+    (_, tab, id) = pats_page()
+    drag_by_keys(tab, "e", "H8", "H8")
+    for button in ["History", "Leave"] { tab.click(button) }
+    give_role(id, :fire_officer)
+    tab.click("Revision")
+    expect tab.is_visible("Approve revision") and not tab.is_visible(notice)
+  })
+}
+
+test "a save that was still to be confirmed goes with the drawing" {
+  play(() => {
+    (show, tab, id) = pats_page()
+    drag_by_keys(tab, "e", "H8", "H8")
+    tab.click("Save 1 change")
+    give_role(id, :fire_officer)
+    expect tab.is_visible(notice) and not tab.is_visible("Save and cancel consents")
+    expect tab.name_of(square("H8")) == "H8, Aisle" and show.hall().is_in_review
+  })
+}
+
 // What a person can do on the map with the keys. `drag` leaves a stroke unfinished.
 table Gesture | key: Str {
   paint       | "enter"

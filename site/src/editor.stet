@@ -76,6 +76,13 @@ pub helper editor(hall: Detail) {
   pub fn undo() { @history.undo(edit @sketch) }
   pub fn redo() { @history.redo(edit @sketch) }
 
+  pub fn start_over() {
+    @tool = :pick
+    @stroke = none
+    @sketch = Sketch()
+    @history.clear()
+  }
+
   // Returns what to send. An Undo while that's on its way mustn't find a change that's done with.
   pub fn begin_saving() -> List<Change> {
     update_every_step(edit @history, edit @sketch, it => it.tidy(@saved))

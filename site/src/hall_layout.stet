@@ -8,14 +8,7 @@ import ./hall_settings { HallSettings }
 import ./home_screen { StatusBadge }
 import ./layout { Shell }
 import ./survey { squares }
-
-pub const leaving_question = "Leave without saving your changes?"
-
-// The router only asks at a link or Back, so the tabs have to ask for themselves. The revision's
-// screen keeps this true to its drawing for as long as it's shown.
-var has_unsaved_drawing = false
-
-pub fn note_unsaved_drawing(is_unsaved: Bool) { @has_unsaved_drawing = is_unsaved }
+import ./unsaved { leaving_question }
 
 pub view HallLayout(id: Text, children: view()) at "/halls/{id}" in Shell {
   live hall = await Server.halls.open(id)
@@ -24,7 +17,9 @@ pub view HallLayout(id: Text, children: view()) at "/halls/{id}" in Shell {
 
   fn open(chosen: Part) {
     if chosen == @part { return }
-    if @part is :revision and @has_unsaved_drawing {
+
+    // The router only asks at a link or Back, so the tabs have to ask for themselves.
+    if unsaved.has_drawing() {
       if not await dialog.confirm(leaving_question, accept: "Leave", is_destructive: true) {
         return
       }

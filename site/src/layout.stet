@@ -7,6 +7,7 @@ import widgets/toasts
 import widgets/tooltips
 import ../../src/account
 import ./sign_in { SignInAgain }
+import ./unsaved
 
 // Goes around every screen.
 pub view Layout(children: view()) {
@@ -29,6 +30,13 @@ pub view Shell(children: view()) in Layout {
   live section = router.segments().first() else "halls"
 
   task live { await Server.follow_changes() }
+
+  // A layout's task starts before the screen's, which drops the drawing.
+  task tell_of_dropped_drawing {
+    run while not @me.duties.has(:draw)
+
+    unsaved.tell_if_dropped()
+  }
 
   <div class="shell">
     <header>

@@ -13,11 +13,12 @@ import ../../src/revisions
 import ./assign { AssignField }
 import ./editor { editor }
 import ./floor_map { FloorMap, Legend }
-import ./hall_layout { HallLayout, leaving_question, note_unsaved_drawing }
+import ./hall_layout { HallLayout }
 import ./plan_parts { Figures, SquareDetails }
 import ./review { Review }
 import ./survey { squares, Survey }
 import ./toolbar { Toolbar }
+import ./unsaved { leaving_question }
 
 view RevisionScreen(id: Text) at "/halls/{id}" in HallLayout {
   live hall = await Server.halls.open(id)
@@ -27,6 +28,7 @@ view RevisionScreen(id: Text) at "/halls/{id}" in HallLayout {
   live may_draw = @me.duties.has(:draw)
   live pen = editor(@hall)
   live is_saved = @pen.unsaved.is_empty()
+  live has_drawn = not @is_saved or @pen.drawing != @hall.revision  // It may be in mid-stroke.
   live survey = Survey(@pen.drawing, @hall.walk_limit, all_names(@hall, @exhibitors))
   live earlier = if @hall.approvals > 0 { some(@hall.plan) } else { none }
   live changes = if @earlier is some(plan) { drawing.differences(plan, @pen.drawing) } else { [] }
@@ -34,11 +36,19 @@ view RevisionScreen(id: Text) at "/halls/{id}" in HallLayout {
   var selected: Spot? = none
   var listener = shortcuts.Listener()
 
-  task keep_unsaved_work {
-    restart on @is_saved
+  // Someone who is given another role while they're drawing is left with just the saved revision.
+  task stop_drawing {
+    run while not @may_draw
 
-    note_unsaved_drawing(not @is_saved)
-    if not @is_saved { await router.ask_before_leaving(leaving_question) }
+    save.stop()
+    @pen.start_over()
+  }
+
+  task keep_unsaved_work {
+    restart on @has_drawn
+
+    unsaved.note_drawing(@has_drawn)
+    if @has_drawn { await router.ask_before_leaving(leaving_question) }
   }
 
   action save() {
