@@ -120,6 +120,23 @@ test "a clash that comes while I'm asked about ending the review isn't settled f
   })
 }
 
+test "drawing again on a booth that has been sold under mine doesn't answer the question for me" {
+  play(() => {
+    show = north_for_sale()
+    tab = show.sam.open_tab("/halls/{show.hall_id}")
+    drag_by_keys(tab, "v", "A7", "A7")
+    tab.type("Assign to", "acm")
+    tab.press("enter")
+    show.sell("A7", show.bolt_id)
+    look()
+    if each(true, false) { tab.click("Unassign") } else { drag_by_keys(tab, "p", "A7", "B8") }
+    expect tab.is_visible("Someone else has changed A7 since you drew there.")
+    expect tab.is_disabled(save_button)
+    tab.click("Use theirs")
+    expect tab.name_of(square("A7")).contains("Bolt")
+  })
+}
+
 test "a change that a colleague has made too doesn't come back when they undo it" {
   play(() => {
     show = north_for_sale()
