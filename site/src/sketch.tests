@@ -171,6 +171,23 @@ test "keeping mine leaves each other square with whoever had it just before a bo
   }
 }
 
+test "what a colleague has saved out of my sight is never drawn over unless I'm asked" (
+  mine: Strokes,
+  theirs: Strokes,
+  next: Stroke,
+) {
+  var sketch = Sketch()
+  sketch.make(crowded, mine)
+  saved = saved_after(crowded, theirs)
+  sketch.catch_up(crowded, saved)
+  shown = sketch.over(saved)
+  hidden = drawing.differences(crowded, saved).filter(it => shown.at(it.spot) != some(it.now))
+  sketch.make(saved, [next])
+  if sketch.clashes(saved).is_empty() {
+    expect hidden.all(it => sketch.over(saved).at(it.spot) == some(it.now))
+  }
+}
+
 test "keeping mine gives back the booths that a colleague's join had taken in" {
   saved = north(["C3 a", "C4–C5 o"])
   var sketch = Sketch()
