@@ -91,11 +91,11 @@
 - Sales staff and admins are told to ask the fire officer if a hall is no longer theirs to rename or
   delete. The page offers each of those only to whoever may take it.
 - Two people's changes to different squares are both kept. If they've changed the same square or the
-  same booth, the second is asked which to keep. Nothing stays of the booth that isn't chosen, and
-  its other squares go back to what they were just before it was saved, with every sale and save
-  until then. If that was another booth over the same change, they go back to before that one.
-- Where those squares were part of a booth that can't come back whole, they become booths of one
-  square, with the same exhibitor.
+  same booth, the second is asked which to keep, and drawing something else there doesn't answer that.
+- Nothing stays of the booth that isn't chosen. Its other squares go back to what they were just
+  before it was saved, with every sale and save until then. If that was another booth over the same
+  change, they go back to before that one. If it was part of a booth that can't come back whole, they
+  become booths of one square, with the same exhibitor.
 - Once a page shows that a colleague has made the same change to a square, that unsaved change is
   done with. It doesn't come back if they undo theirs, or by Undo or Redo.
 - Someone who is given a role that can't draw loses their unsaved drawing, and is told so. A new fire

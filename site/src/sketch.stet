@@ -78,8 +78,20 @@ fn Sketch.put_back(edit self, saved: Plan, spot: Spot) {
   if saved.at(spot) is some(square) { @set(saved, spot, square) }
 }
 
+// A clash hides what the colleague saved, so drawing anything else there has to leave it a clash.
+// The new change therefore begins from something that was shown, and that isn't what's now wanted.
 fn Sketch.draw(edit self, saved: Plan, spots: [Spot], square_for: fn(Spot) -> Square) {
-  for spot in spots { @set(saved, spot, square_for(spot)) }
+  for spot in spots {
+    now = square_for(spot)
+    if saved.at(spot) != some(now)
+        and @changes.get(spot) is some(last)
+        and last.was != last.now
+        and last.clashes_with(saved) {
+      @changes[spot] = Change { spot, was: if now == last.was { last.now } else { last.was }, now }
+    } else {
+      @set(saved, spot, now)
+    }
+  }
 }
 
 // Why a stroke or a choice changes nothing, in words for whoever made it.

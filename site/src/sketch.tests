@@ -209,3 +209,14 @@ test "drawing on one's own booth again doesn't settle a clash with the rest of a
   sketch.use_theirs(theirs)
   expect sketch.over(theirs) == theirs
 }
+
+test "drawing just what a colleague saved settles a clash for good" {
+  var sketch = Sketch()
+  sketch.paint(north(), at("B2"), at("B2"), :pillar)
+  theirs = north(["B2 E"])
+  sketch.catch_up(north(), theirs)
+  sketch.paint(theirs, at("B2"), at("B2"), :exit)
+  expect sketch.clashes(theirs).is_empty()
+  sketch.catch_up(theirs, north())
+  expect sketch.unsaved(north()).is_empty()
+}
