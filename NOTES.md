@@ -1,11 +1,7 @@
 # Notes
 
 ## Open questions
-- **Should a free corner be sold while the revision in review would take it?** That revision leaves the
-  booth itself alone, but closes it in, or closes a side of a joined one. The ticket wants the sale
-  made and the review still ready to approve, which would cost the buyer a promised corner unasked
-  (rule 3). So for now that sale is refused until the review is over. The other way to keep rule 3
-  is to make the sale, and have the review wait for the buyer's consent.
+There are none.
 
 ## Rules that always hold
 1. From every square of every booth in an approved plan, an exit is within the hall's allowed walk.
@@ -32,6 +28,9 @@
     It never takes a booth from someone who has it.
 14. A sale is made in the revision too, and changes nothing else there. A review goes on with the same
     questions and answers.
+15. An exhibitor who would be left without their corner is never told that it's only being changed.
+16. Nobody's save undoes a colleague's sale or save unless they chose that.
+17. The fire officer approves only the drawing that they're shown.
 
 | Who | May see | May do |
 |-|-|-|
@@ -129,7 +128,9 @@
   the saved revision has removed, reshaped or assigned it, even to the buyer, or if the buyer isn't
   an active exhibitor. One who is invited and hasn't yet accepted counts as active.
 - A free corner that a draft would close in can be sold, and its buyer is asked when that draft is
-  sent. While such a revision is in review, the sale is refused.
+  sent. While such a revision is in review, the sale is refused until that review is over. So is the
+  sale of a joined corner that it would close a side of. A single square that would stay a corner can
+  be sold, since it can lose a side unasked.
 - A sale is confirmed by the booth's name and the buyer's name and address. The history keeps the
   buyer's name as it was then. Taking a sale back needs a revision.
 - An unsaved drawing doesn't stop a sale. If it has changed that booth, its drawer is asked which to

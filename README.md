@@ -41,14 +41,15 @@ A hall has two drawings. Its *plan in force* is the last approved plan, with the
 - After a sale, the whole booth is that buyer's, and no other hall has changed. The revision changes the same squares as before, and a review asks for the same corners and has the same walks and consents.
 - Disabling someone ends exactly the reviews in which they have a consent standing, and is refused unless the caller named each of those. Each keeps its drawing and loses its answers. No other hall changes, and enabling someone changes none.
 - An exhibitor can answer exactly when they're being asked for that corner, their screen has the current round and their last answer, and they've given fewer than ten or are taking back a consent. It's saved once, as the consent or objection that they gave. Saving an objection's reason is only tested.
-- An exhibitor is sent each hall where they have a booth, each corner that they're asked for and how it would be lost or changed, and the drawing that asks. Those drawings are the real ones, square for square, apart from other exhibitors' names.
+- An exhibitor is sent each hall where they have a booth, each corner that they're asked for, whether it would be taken or only changed and how, and the drawing that asks. Those drawings are the real ones, square for square, apart from other exhibitors' names.
 - No reply or refusal about halls shows an exhibitor a draft, another's answer or who has another booth. Nor can they tell that someone has drawn, sent a revision that doesn't ask them, or answered. src/privacy.stet lists the calls that this covers. There are two things that they can still tell:
   - A review that was asking them has ended, since their request goes. That may be because of an edit, or because another exhibitor who had consented was disabled.
   - If an approved plan took or changed someone's corner, its exhibitor had consented.
 
 **These are proved of single functions.** Unless it's listed above, what's passed to them and what's done with their answers is only tested.
 - The walks that are measured are the shortest, and a booth's walk is that of its worst-placed square. The corners that are found to need consent are exactly those that do.
-- A save changes only the squares that the page sends. It's refused if one is outside the hall, if one is no longer what the page says it was or wants it to be, or if it would leave only part of a booth. Which squares the page sends is only tested, and REVIEWS.md has two cases where it gets that wrong.
+- A corner counts as taken exactly when none of the booths that its exhibitor would have on its squares is a corner. So one that counts as only changed leaves them a corner there.
+- A save changes only the squares that the page sends. It's refused if one is outside the hall, if one is no longer what the page says it was or wants it to be, or if it would leave only part of a booth. Which squares the page sends is only tested.
 - A revision's status is "With the fire officer" exactly when it has changes, can be approved and has no objection. A disabled exhibitor's consent doesn't count toward that.
 - An entry in the history, such as an objection's reason, can only be opened for whoever made it or for the center's staff.
 
@@ -59,8 +60,12 @@ The proofs trust Stet's library to save what it's given, to say who is calling a
 - What happens in races, crashes and on a bad network.
 - Accounts and roles, including that whoever has a booth stays an exhibitor, and that only staff see the list of people.
 - That staff are warned of just the reviews that disabling will end, and that renaming and deleting are offered to, and work for, those who may take them.
+- That the mail, the request, the review and the history use the right words for a corner that's taken or only changed.
 - What a request says of the sides that would close and the booths that are offered, and what the review says of booths that aren't corners.
 - Joining, splitting and painting, the reasons for refusing them, and settling a clash between two people. Those happen on the page, and the server takes any drawing whose booths are whole. site/src/sketch.tests tries them on generated strokes.
+- That a save undoes no sale or save of a colleague's unasked, and that a change which both have made doesn't come back. src/sharing.tests tries generated runs of a colleague's steps under an open page.
+- That someone who can no longer draw loses their unsaved drawing and is told, so that the fire officer is shown the drawing that they approve.
+- That a map prints whole on one sheet with its hall's name. test/printing.py reads Chromium's PDFs back, and no other browser is tried.
 - The reasons for refusing a sale, and that the page sells just what was confirmed.
 - That a hall which was saved when every booth was one square keeps its booths, answers and history. test/before_joining.py starts the built server on that release's data.
 - Who is mailed, and what a mail says. The proof of secrecy doesn't cover mail.
