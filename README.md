@@ -10,7 +10,7 @@ Open http://127.0.0.1:8081 and sign in as that admin. Under People, invite sales
 
 On the map, B, J, A, P and E choose a tool, and V goes back to picking. A drag fills a rectangle, or with Join makes one booth of it. A joined booth that's picked has a button to split it. The arrows and Enter draw without a mouse, and with Shift held the arrows mark a rectangle, which Enter draws and Escape drops. Ctrl+Z, Ctrl+Shift+Z and Ctrl+S undo, redo and save.
 
-If a colleague saves a booth over your unsaved change, you choose which to keep. "Keep mine" puts the rest of their booth back as it was just before they saved it. **The page can only do that if it saw each sale and save as it happened.** If it has learned of several steps at once, as it may after being offline or in a hidden tab, it refuses and says why. Choose "Use theirs", and draw yours again. It's never refused when there's nothing to put back, as when you both changed one square.
+If a colleague saves a booth over your unsaved change, you choose which to keep. "Keep mine" puts the rest of their booth back as it was just before they saved it. **The page can only do that if it saw that save by itself, and has missed no step since.** If it learns of several steps at once, as it may after being offline or in a hidden tab, it refuses and says why. Choose "Use theirs", and draw yours again. It's never refused when there's nothing to put back, as when you both changed one square.
 
 To sell a booth, open the hall's Approved plan tab, pick a free booth, choose the buyer under "Sell to" and confirm. That tab shows the plan in force with its sales, and its list of approvals opens each plan as it was approved.
 
