@@ -119,3 +119,20 @@ test "an approval that only splits a booth mails its exhibitor" {
     expect mail_to("Acme", since) == ["In North, you now have C3 and D3."]
   })
 }
+
+test "of seven corners the mail names five, and a refusal names all six that are left" {
+  play(() => {
+    show = approved_north(["B2 a", "D2 a", "F2 a", "B4 a", "D4 a", "F4 a", "B6 a"])
+    wait(1m)
+    since = checkpoint()
+    show.redraw(["B2 o", "D2 o", "F2 o", "B4 o", "D4 o", "F4 o", "B6 o"])
+    show.send()
+    expect mail_to("Acme", since)
+      == ["A revision of North would take your corner at B2, D2, F2, B4, D4 and 2 more."]
+    expect show.question(show.acme).value.booth == named("B2")
+    show.consent(show.acme)
+    expect show.approve() fails e
+      and e.message
+        == "This can't be approved without the exhibitor's consent for D2, F2, B4, D4, F4 and B6."
+  })
+}

@@ -1,11 +1,14 @@
 // Scenes in which sales staff and the fire officer take a revision through its review, on the page.
-import test_tabs { BrowserTab, css }
+import test_tabs { BrowserTab, css, role }
 import server/scenarios { becomes_true, checkpoint, wait }
 import ./editor { draw }
 import ./main { play }
-import ./map { figures }
+import ./map { figures, square }
 import ./notices { mail_to }
-import ./show { approved_north, approved_show, drafted_show, island_show, show_in_review }
+import ./sales { after_mail }
+import ./show {
+  approved_north, approved_show, drafted_show, island_show, north_for_sale, show_in_review,
+}
 
 with scenarios, test_tabs
 
@@ -208,5 +211,71 @@ test "the review and the history give a joined booth once, and say what was aske
       "Acme consented to lose the corner at C3–E5",
     ]
     expect tab.is_visible("Our door is on that side.")
+  })
+}
+
+test "the fire officer's badge follows an objection and a consent, and the corner then goes" {
+  play(() => {
+    show = approved_north(["C3 a"])
+    show.redraw(["B3 o", "D3 o"])
+    show.send()
+    officer = show.fay.open_tab("/halls/{show.hall_id}")
+    acme = show.acme.open_tab("/booths/{show.hall_id}")
+    expect status(officer) == "Waiting for exhibitors"
+
+    acme.click("Object for C3")
+    acme.type("Reason", "We paid for it.")
+    acme.click("Send objection")
+    expect acme.is_visible("You've objected, so this revision can't be approved.")
+    wait(2s)
+    expect status(officer) == "An exhibitor objects" and officer.is_disabled("Approve revision")
+    expect officer.is_visible("Can't approve until both checks pass.")
+
+    acme.click("Consent for C3")
+    acme.click("Give it up")
+    wait(2s)
+    expect status(officer) == "With the fire officer"
+    expect acme.texts(css("hgroup p")) == ["Corner booth C3"]
+    officer.click("Approve revision")
+    officer.click("Approve")
+    wait(2s)
+    expect acme.texts(css("hgroup p")) == ["Booth C3"]
+  })
+}
+
+test "the review and the mail tell apart the corners that one revision takes and changes" {
+  play(() => {
+    (show, since) = (approved_north(["C3 a", "F3 a", "C6–D6 a", "G3 o"]), after_mail())
+    show.redraw(["C3 b", "F3–G3 a", "C6 .", "D6–E6 a"])
+    show.send()
+    expect losses(show.fay.open_tab("/halls/{show.hall_id}")) == [
+      "C3 Acme Given to another, and no corner is left Asked",
+      "F3 Acme Joined to another booth Asked",
+      "C6–D6 Acme Changes shape Asked",
+    ]
+    expect mail_to("Acme", since) == [
+      "A revision of North would take your corner at C3, and change your corner at F3 and C6–D6.",
+    ]
+  })
+}
+
+test "discarding a revision that removes a sold booth gives it back, and keeps the sale's entry" {
+  play(() => {
+    show = north_for_sale()
+    show.sell("A7", show.bolt_id)
+    tab = show.sam.open_tab("/halls/{show.hall_id}")
+    draw(tab, "Aisle", ["A7"])
+    tab.click("Save 1 change")
+    expect losses(tab) == ["A7 Bolt Booth removed, and no corner is left"]
+    tab.click("Discard revision")
+    tab.click("Discard")
+    expect tab.name_of(square("A7")) == "A7, Corner booth, Bolt, 6 squares to an exit"
+
+    tab.click(role(:tab, "History"))
+    expect tab.texts(css(".history li"))[..3].map(line => Text(line.cut_text(" · ").0)) == [
+      "Sam discarded the changes Revision 2",
+      "Sam changed 1 square Revision 2",
+      "Sam sold A7 to Bolt Plan 1",
+    ]
   })
 }

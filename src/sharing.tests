@@ -105,6 +105,61 @@ test "a page that missed a sale refuses to keep mine, and can still use theirs" 
   })
 }
 
+// The colleague saves each of these parts as a step of its own, while Sam's page is offline.
+fn miss_saves(show: Show, tab: BrowserTab, parts: [Str]) {
+  tab.set_network(:offline)
+  for part in parts { show.redraw([part]) }
+  tab.set_network(:ok)
+  wait(1m)
+}
+
+test "a page that missed several saves can still keep mine, if there's nothing to put back" {
+  play(() => {
+    show = north_for_sale()
+    tab = with_pillars(show, ["E5"])
+    miss_saves(show, tab, ["E5 E", "E8 #"])
+    tab.click("Keep mine")
+    expect not tab.screen().contains(refusal)
+    tab.click("Save 1 change")
+    expect show.hall().revision == for_sale_with(show, ["E5 #", "E8 #"])
+  })
+}
+
+test "a page that saw the clash can keep mine after one save while it was offline, but not two" {
+  play(() => {
+    show = north_for_sale()
+    tab = with_pillars(show, ["H4"])
+    show.redraw(["G2–H4 o"])
+    look()
+    expect tab.is_visible("Someone else has changed G2–H4 since you drew there.")
+    if each(true, false) {
+      miss_saves(show, tab, ["E5 #"])
+      expect keep_mine_and_save(show, tab)
+      expect show.hall().revision == for_sale_with(show, ["G2–H3 o", "G4 .", "E5 #", "H4 #"])
+    } else {
+      miss_saves(show, tab, ["E5 #", "E8 #"])
+      expect not keep_mine_and_save(show, tab)
+      expect show.hall().revision == for_sale_with(show, ["G2–H4 o", "E5 #", "E8 #"])
+    }
+  })
+}
+
+test "a colleague's save leaves my place among the steps of Undo and Redo" {
+  play(() => {
+    show = north_for_sale()
+    tab = with_pillars(show, ["E5", "E6", "E7"])
+    tab.click("Undo")
+    show.redraw(["B8 #"])
+    look()
+    expect tab.name_of(square("E7")) == "E7, Aisle" and tab.is_enabled("Save 2 changes")
+    tab.click("Redo")
+    expect tab.is_enabled("Save 3 changes")
+    for _ in 0..3 { tab.click("Undo") }
+    expect tab.is_visible("All saved") and tab.is_disabled("Undo")
+    expect tab.name_of(square("B8")) == "B8, Pillar"
+  })
+}
+
 test "a clash that comes while I'm asked about ending the review isn't settled for me" {
   play(() => {
     show = north_for_sale()
