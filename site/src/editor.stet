@@ -39,7 +39,11 @@ pub helper editor(hall: Detail) {
     restart on hall
 
     before = if has_missed_a_step(@last_seen, hall) { none } else { some(@last_seen.revision) }
-    update_every_step(edit @history, edit @sketch, it => it.catch_up(before, hall.revision))
+    update_every_step(edit @history, edit @sketch, it => {
+      it.remember_beneath(before, hall.revision)
+      it.retire_made_changes(hall.revision)
+    })
+
     @last_seen = hall
   }
 

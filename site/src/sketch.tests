@@ -3,6 +3,12 @@ import ../../share/booth { named }
 import ../../share/drawing
 import ../../share/plan { at, labels, north, redrawn }
 
+// What the editor does when the saved revision changes.
+fn Sketch.see_save(edit self, before: Plan, saved: Plan) {
+  @remember_beneath(before, saved)
+  @retire_made_changes(saved)
+}
+
 // Few squares, so that the steps often land on the same one.
 type Place = Int where 0 <= it < 3
 type Paint = aisle | pillar | booth
@@ -50,7 +56,7 @@ test "whatever is drawn during a save is what's left after it" (
   sent = session.sketch.unsaved(first)
   session.take_steps(before_it_shows)
   session.saved = drawing.applied(first, sent)
-  session.sketch.catch_up(first, session.saved)
+  session.sketch.see_save(first, session.saved)
   session.take_steps(before_the_reply)
   session.sketch.forget(session.saved, sent)
 
@@ -117,7 +123,7 @@ test "whichever is kept, that person's changes are all there, and every booth is
   var sketch = Sketch()
   sketch.make(crowded, mine)
   (my_plan, their_plan) = (sketch.over(crowded), saved_after(crowded, theirs))
-  sketch.catch_up(crowded, their_plan)
+  sketch.see_save(crowded, their_plan)
   was_asked = not sketch.clashes(their_plan).is_empty()
   if keeps_mine { sketch.keep_mine(their_plan) } else { sketch.use_theirs(their_plan) }
 
@@ -135,7 +141,7 @@ test "however two people's strokes and saves interleave, the server would take t
   for (mine, theirs) in rounds {
     sketch.make(saved, mine)
     next = saved_after(saved, theirs)
-    sketch.catch_up(saved, next)
+    sketch.see_save(saved, next)
     saved = next
     expect sketch.over(saved).torn_spots().is_empty()
   }
@@ -155,7 +161,7 @@ test "keeping mine leaves each other square with whoever had it just before a bo
   own = sketch.unsaved(saved).map(change => change.spot)
   for strokes in saves {
     next = saved_after(saved, strokes)
-    sketch.catch_up(saved, next)
+    sketch.see_save(saved, next)
     saved = next
     cutting = sketch.own_changes(saved).map(change => change.spot)
     for spot, square in saved.squares {
@@ -179,7 +185,7 @@ test "what a colleague has saved out of my sight is never drawn over unless I'm 
   var sketch = Sketch()
   sketch.make(crowded, mine)
   saved = saved_after(crowded, theirs)
-  sketch.catch_up(crowded, saved)
+  sketch.see_save(crowded, saved)
   shown = sketch.over(saved)
   hidden = drawing.differences(crowded, saved).filter(it => shown.at(it.spot) != some(it.now))
   sketch.make(saved, [next])
@@ -193,7 +199,7 @@ test "keeping mine gives back the booths that a colleague's join had taken in" {
   var sketch = Sketch()
   sketch.paint(saved, at("D5"), at("D5"), :pillar)
   joined = north(["C3–D5 a", "H8 #"])
-  sketch.catch_up(saved, joined)
+  sketch.see_save(saved, joined)
   expect labels(drawing.places(sketch.clashes(joined), joined)) == ["C3–D5"]
   sketch.keep_mine(joined)
   expect sketch.over(joined) == north(["C3 a", "C4–C5 o", "D5 #", "H8 #"])
@@ -203,7 +209,7 @@ test "drawing on one's own booth again doesn't settle a clash with the rest of a
   var sketch = Sketch()
   sketch.join(north(), at("D4"), at("E5"))
   theirs = north(["C3–D4 o"])
-  sketch.catch_up(north(), theirs)
+  sketch.see_save(north(), theirs)
   sketch.assign(theirs, named("D4–E5"), "a")
   expect labels(drawing.places(sketch.clashes(theirs), theirs)) == ["C3–D4"]
   sketch.use_theirs(theirs)
@@ -214,9 +220,9 @@ test "drawing just what a colleague saved settles a clash for good" {
   var sketch = Sketch()
   sketch.paint(north(), at("B2"), at("B2"), :pillar)
   theirs = north(["B2 E"])
-  sketch.catch_up(north(), theirs)
+  sketch.see_save(north(), theirs)
   sketch.paint(theirs, at("B2"), at("B2"), :exit)
   expect sketch.clashes(theirs).is_empty()
-  sketch.catch_up(theirs, north())
+  sketch.see_save(theirs, north())
   expect sketch.unsaved(north()).is_empty()
 }
