@@ -10,14 +10,19 @@ pub fn Change.clashes_with(self, plan: Plan) -> Bool {
   plan.at(@spot) != some(@was) and plan.at(@spot) != some(@now)
 }
 
-// What to call the squares that these change. Each goes by the joined booth that it's part of in
-// `plan`, or else that it was or would be part of, and each booth is given once.
-pub fn places(changes: [Change], plan: Plan) -> List<Booth> {
-  Set.of(changes.map(change => match (plan.at(change.spot), change.was, change.now) {
+// What to call a square that goes from `was` to `now`. It goes by the joined booth that it's part of
+// in `plan`, or else that it was or would be part of.
+pub fn place_of(plan: Plan, spot: Spot, was: Square, now: Square) -> Booth {
+  match (plan.at(spot), was, now) {
     (some(:joined_booth(booth, _)), _, _) => booth
     (_, :joined_booth(booth, _), _) | (_, _, :joined_booth(booth, _)) => booth
-    else => Booth.single(change.spot)
-  })).keys()
+    else => Booth.single(spot)
+  }
+}
+
+// The same for each of these changes. Each booth is given once.
+pub fn places(changes: [Change], plan: Plan) -> List<Booth> {
+  Set.of(changes.map(change => place_of(plan, change.spot, change.was, change.now))).keys()
 }
 
 // A change beyond the walls is left out.

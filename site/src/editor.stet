@@ -6,7 +6,7 @@ import ../../share/booth { Booth }
 import ../../share/drawing { Change }
 import ../../share/plan { Plan, Spot, Square }
 import ../../src/halls { Detail }
-import ./sketch { Refusal, Sketch }
+import ./sketch { places, Refusal, Sketch }
 
 pub table Tool | title: Str | keys: shortcuts.Keys | square: Square? {
   pick         | "Pick"     | "v"                  | none
@@ -29,8 +29,8 @@ pub helper editor(hall: Detail) {
   pub live drawing = @with_stroke.0.over(@saved)
   pub live is_stroke_refused = @with_stroke.1 is not none
   pub live unsaved = @sketch.unsaved(@saved)
-  pub live change_count = drawing.places(@unsaved, @sketch.over(@saved)).size
-  pub live clashes = drawing.places(@sketch.clashes(@saved), @saved)
+  pub live change_count = places(@unsaved, @sketch.over(@saved)).size
+  pub live clashes = places(@sketch.clashes(@saved), @saved)
   pub live can_undo = @history.can_undo()
   pub live can_redo = @history.can_redo()
 
@@ -41,7 +41,7 @@ pub helper editor(hall: Detail) {
     before = if has_missed_a_step(@last_seen, hall) { none } else { some(@last_seen.revision) }
     update_every_step(edit @history, edit @sketch, it => {
       it.remember_beneath(before, hall.revision)
-      it.retire_made_changes(hall.revision)
+      it.retire_saved_marks(hall.revision)
     })
 
     @last_seen = hall
@@ -87,14 +87,14 @@ pub helper editor(hall: Detail) {
     @history.clear()
   }
 
-  // Returns what to send. An Undo while that's on its way mustn't find a change that's done with.
-  pub fn begin_saving() -> List<Change> {
-    update_every_step(edit @history, edit @sketch, it => it.tidy(@saved))
-    @unsaved
+  // Returns what to send. An Undo while that's on its way mustn't find a retired mark.
+  pub fn begin_save() -> List<Change> {
+    update_every_step(edit @history, edit @sketch, it => it.sweep(@saved))
+    @sketch.changes_to_send(@saved)
   }
 
-  pub fn mark_saved(sent: [Change]) {
-    @sketch.forget(@saved, sent)
+  pub fn finish_save(sent: [Change]) {
+    @sketch.finish_save(@saved, sent)
     @history.clear()
   }
 

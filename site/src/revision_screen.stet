@@ -60,9 +60,9 @@ view RevisionScreen(id: Text) at "/halls/{id}" in HallLayout {
 
     // A colleague may have saved while that question was open.
     if not @pen.clashes.is_empty() { return }
-    sent = @pen.begin_saving()
+    sent = @pen.begin_save()
     await Server.revisions.save(id, sent, ends_review)
-    @pen.mark_saved(sent)
+    @pen.finish_save(sent)
   }
 
   fn use_key(event: KeyEvent) {

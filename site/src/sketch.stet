@@ -1,52 +1,47 @@
-// Changes that someone has drawn and not saved. They lie over the saved revision, so a colleague's
-// saves show through everywhere else.
+// What someone has drawn and not saved. It lies over the saved revision, so a colleague's saves
+// show through everywhere else.
 import ../../share/booth { Booth, max_length }
 import ../../share/drawing { Change }
 import ../../share/plan { Plan, Spot, Square }
 
-part sketch/strokes, sketch/clashes, sketch/saving
+part sketch/marks, sketch/strokes, sketch/clashes, sketch/saving
 
-// A square that's painted as it's saved is kept too, though it changes nothing. A save of that
-// square may be on its way, and then this says what's wanted after it.
-// `beneath` has what each stranded square was just before its booth was saved, if the page saw
-// that.
-pub type Sketch { changes: Map<Spot, Change> = Map(), beneath: Map<Spot, Square> = Map() }
+pub type Sketch {
+  marks: Map<Spot, Mark> = Map(),
+
+  // What "Keep mine" would put back on each square that a clash has stranded, if the page saw that.
+  beneath: Map<Spot, Square> = Map(),
+}
 
 pub fn Sketch.new() -> Sketch { Sketch {} }
 
-// The changes that saving would make.
-pub fn Sketch.unsaved(self, saved: Plan) -> List<Change> {
-  @own_changes(saved) + @clearing_up(saved)
+// What saving would change.
+pub fn Sketch.unsaved(self, saved: Plan) -> List<Mark> { @pending(saved) + @clearing_up(saved) }
+
+// The drawing that's shown.
+pub fn Sketch.over(self, saved: Plan) -> Plan { with_marks(saved, @unsaved(saved)) }
+
+fn Sketch.pending(self, saved: Plan) -> List<Mark> {
+  @marks.values().filter(mark => mark.is_pending(saved))
 }
 
-pub fn Sketch.over(self, saved: Plan) -> Plan { drawing.applied(saved, @unsaved(saved)) }
-
-fn Sketch.own_changes(self, saved: Plan) -> List<Change> {
-  @changes.values()
-    .filter(change => change.was != change.now and saved.at(change.spot) != some(change.now))
+// This replaces whatever is saved there, even if the drawer hasn't seen it. A square beyond the
+// walls is left out.
+fn Sketch.overwrite(edit self, saved: Plan, spot: Spot, wanted: Square) {
+  replaces = saved.at(spot) else return
+  @marks[spot] = Mark { spot, replaces, wanted }
 }
 
-fn Sketch.set(edit self, saved: Plan, spot: Spot, now: Square) {
-  was = saved.at(spot) else return
-  @changes[spot] = Change { spot, was, now }
-}
-
-fn Sketch.put_back(edit self, saved: Plan, spot: Spot) {
-  if saved.at(spot) is some(square) { @set(saved, spot, square) }
-}
-
-// A clash hides what the colleague saved, so drawing anything else there has to leave it a clash.
-// The new change therefore begins from something that was shown, and that isn't what's now wanted.
+// Drawing on a clash only settles it if that's to draw just what the colleague saved.
 fn Sketch.draw(edit self, saved: Plan, spots: [Spot], square_for: fn(Spot) -> Square) {
   for spot in spots {
-    now = square_for(spot)
-    if saved.at(spot) != some(now)
-        and @changes.get(spot) is some(last)
-        and last.was != last.now
-        and last.clashes_with(saved) {
-      @changes[spot] = Change { spot, was: if now == last.was { last.now } else { last.was }, now }
+    wanted = square_for(spot)
+    if @marks.get(spot) is some(mark)
+        and mark.clashes_with(saved)
+        and saved.at(spot) != some(wanted) {
+      @marks[spot] = mark.redrawn(wanted)
     } else {
-      @set(saved, spot, now)
+      @overwrite(saved, spot, wanted)
     }
   }
 }

@@ -6,7 +6,7 @@ import ../../share/plan { at, labels, north, redrawn }
 // What the editor does when the saved revision changes.
 fn Sketch.see_save(edit self, before: Plan, saved: Plan) {
   @remember_beneath(before, saved)
-  @retire_made_changes(saved)
+  @retire_saved_marks(saved)
 }
 
 // Few squares, so that the steps often land on the same one.
@@ -53,12 +53,12 @@ test "whatever is drawn during a save is what's left after it" (
   first = Plan.drawn([".#o.", "....", "....", "...."])
   var session = Session { saved: first, wanted: first }
   session.take_steps(before_sending)
-  sent = session.sketch.unsaved(first)
+  sent = session.sketch.changes_to_send(first)
   session.take_steps(before_it_shows)
   session.saved = drawing.applied(first, sent)
   session.sketch.see_save(first, session.saved)
   session.take_steps(before_the_reply)
-  session.sketch.forget(session.saved, sent)
+  session.sketch.finish_save(session.saved, sent)
 
   expect session.sketch.over(session.saved) == session.wanted
   expect session.sketch.clashes(session.saved).is_empty()
@@ -148,8 +148,8 @@ test "however two people's strokes and saves interleave, the server would take t
 
   if keeps_mine { sketch.keep_mine(saved) } else { sketch.use_theirs(saved) }
   expect sketch.clashes(saved).is_empty()
-  expect not sketch.unsaved(saved).any(change => change.clashes_with(saved))
-  expect drawing.applied(saved, sketch.unsaved(saved)).torn_spots().is_empty()
+  expect not sketch.changes_to_send(saved).any(change => change.clashes_with(saved))
+  expect drawing.applied(saved, sketch.changes_to_send(saved)).torn_spots().is_empty()
 }
 
 test "keeping mine leaves each other square with whoever had it just before a booth was put over mine" (
@@ -158,12 +158,12 @@ test "keeping mine leaves each other square with whoever had it just before a bo
 ) {
   var sketch = Sketch(), saved = copy crowded, wanted = copy crowded
   sketch.make(saved, mine)
-  own = sketch.unsaved(saved).map(change => change.spot)
+  own = sketch.unsaved(saved).map(mark => mark.spot)
   for strokes in saves {
     next = saved_after(saved, strokes)
     sketch.see_save(saved, next)
     saved = next
-    cutting = sketch.own_changes(saved).map(change => change.spot)
+    cutting = sketch.pending(saved).map(mark => mark.spot)
     for spot, square in saved.squares {
       if not cutting.any(it => saved.outline_at(it).has(spot)) { wanted.squares[spot] = square }
     }
@@ -200,7 +200,7 @@ test "keeping mine gives back the booths that a colleague's join had taken in" {
   sketch.paint(saved, at("D5"), at("D5"), :pillar)
   joined = north(["C3–D5 a", "H8 #"])
   sketch.see_save(saved, joined)
-  expect labels(drawing.places(sketch.clashes(joined), joined)) == ["C3–D5"]
+  expect labels(places(sketch.clashes(joined), joined)) == ["C3–D5"]
   sketch.keep_mine(joined)
   expect sketch.over(joined) == north(["C3 a", "C4–C5 o", "D5 #", "H8 #"])
 }
@@ -211,7 +211,7 @@ test "drawing on one's own booth again doesn't settle a clash with the rest of a
   theirs = north(["C3–D4 o"])
   sketch.see_save(north(), theirs)
   sketch.assign(theirs, named("D4–E5"), "a")
-  expect labels(drawing.places(sketch.clashes(theirs), theirs)) == ["C3–D4"]
+  expect labels(places(sketch.clashes(theirs), theirs)) == ["C3–D4"]
   sketch.use_theirs(theirs)
   expect sketch.over(theirs) == theirs
 }
@@ -225,4 +225,20 @@ test "drawing just what a colleague saved settles a clash for good" {
   expect sketch.clashes(theirs).is_empty()
   sketch.see_save(theirs, north())
   expect sketch.unsaved(north()).is_empty()
+}
+
+test "a clash that's drawn on again stays one, until the colleague saves what I drew over" {
+  (redrawn_as, drawn_over) = each((Square.aisle, "B2 #"), (Square.free_booth, "B2 ."))
+  var sketch = Sketch()
+  sketch.paint(north(), at("B2"), at("B2"), :pillar)
+  theirs = north(["B2 E"])
+  sketch.see_save(north(), theirs)
+  sketch.paint(theirs, at("B2"), at("B2"), redrawn_as)
+  expect labels(places(sketch.clashes(theirs), theirs)) == ["B2"]
+
+  next = north([drawn_over])
+  sketch.see_save(theirs, next)
+  expect sketch.clashes(next).is_empty()
+  expect sketch.changes_to_send(next) == drawing.differences(next, sketch.over(next))
+  expect sketch.over(next).at(at("B2")) == some(redrawn_as)
 }

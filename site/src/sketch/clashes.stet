@@ -1,11 +1,9 @@
-// A clash is a change to a square or a booth that a colleague has since saved otherwise. The drawer
-// has to settle it before they can save.
+// A sketch clashes where a colleague has saved something else on one of its squares, or a booth
+// that it cuts into. The drawer has to choose which to keep before they can save.
 part of sketch
 
-// The changes to squares, or to the rest of booths, that a colleague has changed since they were
-// drawn on here.
-pub fn Sketch.clashes(self, saved: Plan) -> List<Change> {
-  @own_changes(saved).filter(change => change.clashes_with(saved)) + @clearing_up(saved)
+pub fn Sketch.clashes(self, saved: Plan) -> List<Mark> {
+  @marks.values().filter(mark => mark.clashes_with(saved)) + @clearing_up(saved)
 }
 
 pub fn Sketch.keep_mine(edit self, saved: Plan) {
@@ -16,27 +14,29 @@ pub fn Sketch.keep_mine(edit self, saved: Plan) {
     }
   }
 
-  for change in @unsaved(saved) { @set(saved, change.spot, change.now) }
+  for mark in @unsaved(saved) { @overwrite(saved, mark.spot, mark.wanted) }
 }
 
 pub fn Sketch.use_theirs(edit self, saved: Plan) {
-  clashing = @clashes(saved).map(change => change.spot)
-  for spot in with_whole_booths(clashing, @over(saved), saved) { @put_back(saved, spot) }
+  clashing = @clashes(saved).map(mark => mark.spot)
+  for spot in with_whole_booths(clashing, @over(saved), saved) {
+    if saved.at(spot) is some(theirs) { @overwrite(saved, spot, theirs) }
+  }
 }
 
 // The rest of each booth that a colleague has saved and that this sketch cuts into.
 fn Sketch.stranded(self, saved: Plan) -> List<Spot> {
-  own = Set.of(@own_changes(saved).map(change => change.spot))
+  own = Set.of(@pending(saved).map(mark => mark.spot))
   cut = Set.of(own.keys().filter_map(spot => saved.booth_at(spot)))
   cut.keys().flat_map(booth => booth.spots()).filter(spot => not own.has(spot))
 }
 
 // Stranded squares go back to what they were. Any that are then only part of a booth become booths
 // of one square, which stay with whoever had them.
-fn Sketch.clearing_up(self, saved: Plan) -> List<Change> {
+fn Sketch.clearing_up(self, saved: Plan) -> List<Mark> {
   stranded = @stranded(saved)
   if stranded.is_empty() { return [] }
-  merged = drawing.applied(saved, @own_changes(saved))
+  merged = with_marks(saved, @pending(saved))
   var cleared = copy merged
   for spot in stranded {
     if @beneath.get(spot) is some(square) { cleared.squares[spot] = square }
@@ -47,6 +47,7 @@ fn Sketch.clearing_up(self, saved: Plan) -> List<Change> {
   }
 
   drawing.differences(merged, cleared)
+    .map(change => Mark { spot: change.spot, replaces: change.was, wanted: change.now })
 }
 
 // Call this each time that the saved revision changes. `before` is the revision just before that

@@ -17,7 +17,7 @@ pub fn Sketch.paint(edit self, saved: Plan, from: Spot, to: Spot, square: Square
 // A booth that's painted as a booth keeps its exhibitor and its shape. One that had been painted
 // out gets back the exhibitor that it was saved with, and its shape too if all of it comes back.
 fn Sketch.paint_booths(edit self, saved: Plan, shown: Plan, spots: [Spot]) {
-  new_booths = Set.of(@unsaved(saved).filter(it => it.now.is_booth()).map(it => it.spot))
+  new_booths = Set.of(@unsaved(saved).filter(it => it.wanted.is_booth()).map(it => it.spot))
   painted = spots.filter(spot => not new_booths.has(spot) and shown.outline_at(spot).is_single())
   is_painted = Set.of(painted)
   @draw(saved, painted, spot => {
