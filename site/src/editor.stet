@@ -123,21 +123,23 @@ fn has_missed_a_step(before: Detail, now: Detail) -> Bool {
   }
 }
 
-// Updates the current sketch, and each one that Undo or Redo can reach.
+// Updates the current sketch, and each one that Undo or Redo can reach. A history only gives those
+// out by undoing and redoing, so this goes to the oldest, then to the newest, and then back.
 fn update_every_step(
   edit history: undo.History<Sketch>,
   edit sketch: Sketch,
   update: fn(edit Sketch),
 ) {
-  var steps_ahead = 0
-  while history.undo(edit sketch) { steps_ahead -= 1 }
+  // Steps are numbered from the oldest, which is 0.
+  var current_step = 0, newest_step = 0
+  while history.undo(edit sketch) { current_step += 1 }
   update(edit sketch)
   while history.redo(edit sketch) {
     update(edit sketch)
-    steps_ahead += 1
+    newest_step += 1
   }
 
-  for _ in 0..steps_ahead { history.undo(edit sketch) }
+  for _ in current_step..newest_step { history.undo(edit sketch) }
 }
 
 // The sketch as it would be if the stroke ended now, and why that's no different if it's refused.
