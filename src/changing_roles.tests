@@ -68,6 +68,15 @@ test "nobody is told of a drawing that they had already left behind" {
   })
 }
 
+test "a drawing is only told of once, however often the role then changes" {
+  play(() => {
+    (_, tab, id) = pats_page()
+    drag_by_keys(tab, "e", "H8", "H8")
+    for role in [each(Role.exhibitor, :fire_officer), :sales, :fire_officer] { give_role(id, role) }
+    expect tab.screen().split_text(notice).list().size == 2
+  })
+}
+
 test "a save that was still to be confirmed goes with the drawing" {
   play(() => {
     (show, tab, id) = pats_page()

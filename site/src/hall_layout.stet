@@ -1,6 +1,5 @@
 // What goes around each of a hall's screens, for the center's staff.
 import router
-import widgets/dialog
 import widgets/tabs
 import ../../src/account
 import ../../src/halls
@@ -8,7 +7,7 @@ import ./hall_settings { HallSettings }
 import ./home_screen { StatusBadge }
 import ./layout { Shell }
 import ./survey { squares }
-import ./unsaved { leaving_question }
+import ./unsaved
 
 pub view HallLayout(id: Text, children: view()) at "/halls/{id}" in Shell {
   live hall = await Server.halls.open(id)
@@ -16,16 +15,7 @@ pub view HallLayout(id: Text, children: view()) at "/halls/{id}" in Shell {
   live part = Part.from_name(router.segments().get(2) else "") else Part.revision
 
   fn open(chosen: Part) {
-    if chosen == @part { return }
-
-    // The router only asks at a link or Back, so the tabs have to ask for themselves.
-    if unsaved.has_drawing() {
-      if not await dialog.confirm(leaving_question, accept: "Leave", is_destructive: true) {
-        return
-      }
-    }
-
-    router.push(address(id, chosen))
+    if chosen != @part and await unsaved.may_leave() { router.push(address(id, chosen)) }
   }
 
   <title>{@hall.name}</title>

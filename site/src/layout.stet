@@ -7,7 +7,7 @@ import widgets/toasts
 import widgets/tooltips
 import ../../src/account
 import ./sign_in { SignInAgain }
-import ./unsaved
+import ./unsaved { DroppedDrawingNotice }
 
 // Goes around every screen.
 pub view Layout(children: view()) {
@@ -30,13 +30,6 @@ pub view Shell(children: view()) in Layout {
   live section = router.segments().first() else "halls"
 
   task live { await Server.follow_changes() }
-
-  // A layout's task starts before the screen's, which drops the drawing.
-  task tell_of_dropped_drawing {
-    run while not @me.duties.has(:draw)
-
-    unsaved.tell_if_dropped()
-  }
 
   <div class="shell">
     <header>
@@ -63,6 +56,7 @@ pub view Shell(children: view()) in Layout {
       </div>
     </header>
     <main class="flow">children()</main>
+    <DroppedDrawingNotice may_draw={@me.duties.has(:draw)}/>
     <dialog.ConfirmDialog/>
     <toasts.ToastList/>
     <tooltips.Tooltips/>

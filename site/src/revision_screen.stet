@@ -1,5 +1,4 @@
 // A hall's revision, which sales staff draw on and the fire officer decides.
-import router
 import widgets/dialog
 import widgets/shortcuts
 import ../../share/booth { Booth }
@@ -18,7 +17,7 @@ import ./plan_parts { Figures, SquareDetails }
 import ./review { Review }
 import ./survey { squares, Survey }
 import ./toolbar { Toolbar }
-import ./unsaved { leaving_question }
+import ./unsaved { DrawingGuard }
 
 view RevisionScreen(id: Text) at "/halls/{id}" in HallLayout {
   live hall = await Server.halls.open(id)
@@ -36,19 +35,9 @@ view RevisionScreen(id: Text) at "/halls/{id}" in HallLayout {
   var selected: Spot? = none
   var listener = shortcuts.Listener()
 
-  // Someone who is given another role while they're drawing is left with just the saved revision.
-  task stop_drawing {
-    run while not @may_draw
-
+  fn drop_drawing() {
     save.stop()
     @pen.start_over()
-  }
-
-  task keep_unsaved_work {
-    restart on @has_drawn
-
-    unsaved.note_drawing(@has_drawn)
-    if @has_drawn { await router.ask_before_leaving(leaving_question) }
   }
 
   action save() {
@@ -75,6 +64,7 @@ view RevisionScreen(id: Text) at "/halls/{id}" in HallLayout {
     }
   }
 
+  <DrawingGuard has_drawn={@has_drawn} may_draw={@may_draw} on.drop={drop_drawing()}/>
   <div class="workspace" on.keydown={use_key(event)}>
     <div class="stack">
       if @may_draw {
