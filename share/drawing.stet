@@ -10,8 +10,8 @@ pub fn Change.clashes_with(self, plan: Plan) -> Bool {
   plan.at(@spot) != some(@was) and plan.at(@spot) != some(@now)
 }
 
-// What to call a square that goes from `was` to `now`. It goes by the joined booth that it's part of
-// in `plan`, or else that it was or would be part of.
+// What to call a square that goes from `was` to `now`. It goes by the joined booth that it's part
+// of in `plan`, or else that it was or would be part of.
 pub fn place_of(plan: Plan, spot: Spot, was: Square, now: Square) -> Booth {
   match (plan.at(spot), was, now) {
     (some(:joined_booth(booth, _)), _, _) => booth

@@ -4,7 +4,6 @@ import server/request_search
 import server/scenarios { anonymous, TestClient }
 import server/two_worlds
 import ../share/booth { named }
-import ../share/plan { at, Square }
 import ./account { address_of, joined, signed_in }
 import ./hall { Verdict }
 import ./halls { new_hall }
@@ -68,13 +67,12 @@ fn set_up_users(name: Str) -> Customer {
   west.send()
   west.approve()
   west.sell("B2", buyer_id)
-  squares: List<Square> = [:pillar, :free_booth, :exit, :assigned_booth(spare_id), :aisle, :pillar]
-  for square in squares {
-    west.sam.send(Server.revisions.save(west.hall_id, [west.change("A1", square)], false))
+  for what in ["#", "o", "E", spare_id[..], ".", "#"] {
+    west.sam.send(Server.revisions.save(west.hall_id, west.changes(["A1 {what}"]), false))
   }
 
-  for exhibitor in [some(copy spare_id), none] { west.place("A1–B1", exhibitor) }
-  west.split("A1–B1")
+  for holder in [spare_id[..], "o"] { west.redraw(["A1–B1 {holder}"]) }
+  west.redraw(["A1 o", "B1 o"])
   west.sam.send(Server.revisions.discard(west.seen()))
   mistake = show.with_new_hall("North {name}")
   mistake.sam.send(Server.halls.delete(mistake.seen()))
@@ -177,12 +175,12 @@ test "an exhibitor can't tell what's in a draft" {
     west = show.with_drafted_hall("West")
     west.send()
     west.approve()
-    west.paint("A3", :free_booth)
+    west.redraw(["A3 o"])
     west.send()
     west.object(west.acme, "No.")
     west.consent(west.acme)
 
-    taking = Server.revisions.save(show.hall_id, [show.change("B3", :pillar)], false)
+    taking = Server.revisions.save(show.hall_id, show.changes(["B3 #"]), false)
     _ = worlds.secretly(
       owner: show.sam,
       outsiders: [copy show.acme],
@@ -199,12 +197,12 @@ test "an exhibitor who is asked can't tell that there were earlier drafts, or re
   two_worlds.run(play, worlds => {
     show = approved_show()
     _ = worlds.secretly(owner: show.sam, outsiders: [copy show.acme], () => {
-      show.paint("E3", :free_booth)
+      show.redraw(["E3 o"])
       show.send()
       show.sam.post_call(Server.revisions.discard(show.seen()))
     })
 
-    show.paint("A3", :free_booth)
+    show.redraw(["A3 o"])
     show.send()
     show.object(show.acme, "No.")
     show.consent(show.acme)
@@ -216,10 +214,8 @@ test "an exhibitor can't tell who has another booth" {
   set_time_limit(5m)
   two_worlds.run(play, worlds => {
     (show, (_, cove_id)) = (approved_show(), invited("Cove"))
-    (to_bolt, to_cove) = (
-      show.placing("C3", show.bolt_id) + show.placing("D5–E5", show.bolt_id),
-      show.placing("C3", cove_id) + show.placing("D5–E5", cove_id),
-    )
+    to_bolt = show.changes(["C3 b", "D5–E5 b"])
+    to_cove = show.changes(["C3 {cove_id}", "D5–E5 {cove_id}"])
     _ = worlds.secretly_either(
       owner: show.sam,
       outsiders: [copy show.acme],
@@ -229,7 +225,7 @@ test "an exhibitor can't tell who has another booth" {
 
     show.send()
     show.approve()
-    show.paint("A3", :free_booth)
+    show.redraw(["A3 o"])
     show.send()
     try_selling(show, show.acme)
   })
@@ -239,7 +235,7 @@ test "an exhibitor can't tell who has bought a booth" {
   set_time_limit(5m)
   two_worlds.run(play, worlds => {
     (show, (_, cove_id)) = (approved_show(), invited("Cove"))
-    show.paint("A3", :free_booth)
+    show.redraw(["A3 o"])
     show.send()
     _ = worlds.secretly_either(
       owner: show.sam,
@@ -270,20 +266,20 @@ fn set_up_search(name: Str) -> Customer {
   show.sam.send(Server.halls.delete(mistake.seen()))
 
   // Acme gives up their corner, and then has it back.
-  show.paint("A3", :free_booth)
+  show.redraw(["A3 o"])
   show.send()
   show.consent(show.acme)
   show.approve()
-  show.paint("A3", :aisle)
+  show.redraw(["A3 ."])
   show.send()
   show.fay.send(Server.approvals.send_back(show.seen(), "Not yet, {name}."))
   show.send()
   show.approve()
-  show.paint("A1", :pillar)
-  show.place("B3–C3", show.acme_id)
+  show.redraw(["A1 #"])
+  show.redraw(["B3–C3 a"])
   show.sam.send(Server.revisions.discard(show.seen()))
 
-  for label in ["A3", "E3"] { show.paint(label, :free_booth) }
+  for part in ["A3 o", "E3 o"] { show.redraw([part]) }
   show.send()
   show.consent(show.bolt)
   show.sell("C3", show.bolt_id)

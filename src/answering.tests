@@ -17,10 +17,10 @@ test "an exhibitor's first screen lists their booths, and what needs an answer" 
   play(() => {
     show = approved_show()
     expect joined("mal").open_tab("/").has_text(css(".empty"), "You have no booth yet.")
-    show.paint("C3", :assigned_booth(show.acme_id))
+    show.redraw(["C3 a"])
     show.send()
     show.approve()
-    show.paint("A3", :free_booth)
+    show.redraw(["A3 o"])
     show.send()
 
     cards = css(".cards li")
@@ -64,8 +64,8 @@ test "an exhibitor compares the two drawings, objects, and then consents" {
 test "an exhibitor is told where they would be moved to, or that they'd have nothing" {
   play(() => {
     show = approved_show()
-    show.paint("B3", :free_booth)
-    show.paint("D3", :assigned_booth(show.acme_id))
+    show.redraw(["B3 o"])
+    show.redraw(["D3 a"])
     show.send()
     expect show.acme.open_tab("/booths/{show.hall_id}").is_visible(
       "The booth would no longer be yours. You would be given D3. D3 would be a corner."
@@ -78,9 +78,9 @@ test "an exhibitor is told where they would be moved to, or that they'd have not
 test "an exhibitor is told which of the booths that they're offered would be corners" {
   play(() => {
     west = show_without_hall().with_west()
-    west.paint("C3", :aisle)
-    for label in ["D1", "F3"] { west.paint(label, :assigned_booth(west.acme_id)) }
-    for label in ["C1", "E1"] { west.paint(label, :free_booth) }
+    west.redraw(["C3 ."])
+    west.redraw(["D1 a", "F3 a"])
+    west.redraw(["C1 o", "E1 o"])
     west.send()
     expect west.acme.open_tab("/booths/{west.hall_id}").is_visible(
       "The booth would be removed. You would be given D1 and F3. F3 would be a corner. "
@@ -93,14 +93,14 @@ test "an exhibitor is told which of the booths that they're offered would be cor
 test "an offer of several booths names each one, and only warns of those that aren't corners" {
   play(() => {
     west = show_without_hall().with_west()
-    west.paint("C3", :aisle)
-    for label in ["C1", "D1"] { west.paint(label, :assigned_booth(west.acme_id)) }
+    west.redraw(["C3 ."])
+    west.redraw(["C1 a", "D1 a"])
     west.send()
     tab = west.acme.open_tab("/booths/{west.hall_id}")
     start = "The booth would be removed. You would be given C1 and D1. C1 and D1"
     expect tab.is_visible("{start} would be corners.")
 
-    for label in ["B1", "E1"] { west.paint(label, :pillar) }
+    west.redraw(["B1 #", "E1 #"])
     west.send()
     tab.reload()
     expect tab.is_visible(
@@ -115,7 +115,7 @@ test "a consent isn't given to a drawing that was swapped while the question was
     tab = show.acme.open_tab("/booths/{show.hall_id}")
     tab.click("Consent for B3")
     tab.hide()
-    show.paint("B3", :pillar)
+    show.redraw(["B3 #"])
     show.send()
     tab.show()
     wait(2s)
@@ -127,12 +127,12 @@ test "a consent isn't given to a drawing that was swapped while the question was
 test "a consent isn't given to a drawing that was swapped while they were reading" {
   play(() => {
     show = approved_show()
-    show.paint("B3", :free_booth)
-    show.paint("C3", :assigned_booth(show.acme_id))
+    show.redraw(["B3 o"])
+    show.redraw(["C3 a"])
     show.send()
     tab = show.acme.open_tab("/booths/{show.hall_id}")
     expect tab.has_text(css(".request"), "You would be given C3.")
-    show.paint("C3", :free_booth)
+    show.redraw(["C3 o"])
     wait(2s)
     show.send()
     wait(2s)
@@ -146,7 +146,7 @@ test "a first request that comes while the page is open is answered at the first
   play(() => {
     show = approved_show()
     tab = show.acme.open_tab("/booths/{show.hall_id}")
-    show.paint("A3", :free_booth)
+    show.redraw(["A3 o"])
     show.send()
     wait(2s)
     tab.click("Consent for B3")
@@ -158,10 +158,10 @@ test "a first request that comes while the page is open is answered at the first
 test "both of an exhibitor's corners are answered without a stop" {
   play(() => {
     show = drafted_show()
-    show.paint("D3", :assigned_booth(show.acme_id))
+    show.redraw(["D3 a"])
     show.send()
     show.approve()
-    for label in ["A3", "E3"] { show.paint(label, :free_booth) }
+    show.redraw(["A3 o", "E3 o"])
     show.send()
     tab = show.acme.open_tab("/booths/{show.hall_id}")
     for label in ["B3", "D3"] {
@@ -180,7 +180,7 @@ test "an objection that's being typed outlasts an edit of the drawing" {
     tab = show.acme.open_tab("/booths/{show.hall_id}")
     tab.click("Object for B3")
     tab.type("Reason", "We paid for it.")
-    show.paint("A1", :pillar)
+    show.redraw(["A1 #"])
     wait(2s)
     show.send()
     wait(2s)
@@ -205,7 +205,7 @@ test "a consent is recorded once, whatever the network does" {
 test "a hall that waits for an answer is listed before a newer one" {
   play(() => {
     (older, newer) = (show_in_review(), drafted_show("2"))
-    newer.paint("C3", :assigned_booth(older.acme_id))
+    newer.redraw(["C3 {older.acme_id}"])
     newer.send()
     newer.approve()
     tab = older.acme.open_tab("/")

@@ -39,7 +39,7 @@ test "the fire officer can't approve a drawing that was swapped after they looke
     show = drafted_show()
     show.send()
     looked_at = show.seen()
-    show.paint("A1", :free_booth)
+    show.redraw(["A1 o"])
     show.send()
     expect show.fay.send(Server.approvals.approve(looked_at)) fails e
       and e.code == "changed_elsewhere"
@@ -49,7 +49,7 @@ test "the fire officer can't approve a drawing that was swapped after they looke
 test "the fire officer can't wave a failure through, or raise the limit to pass it" {
   play(() => {
     show = approved_show()
-    show.paint("A1", :free_booth)
+    show.redraw(["A1 o"])
     show.send()
     show.fay.send(Server.approvals.lower_limit(show.hall_id, 5))
     expect show.hall().status is :failing
@@ -74,8 +74,8 @@ test "a revision is approved once, even if the server crashes or its disk fails"
 test "a joined booth fails by its worst-placed square, and is named once" {
   play(() => {
     show = north_show()
-    for label in ["B1", "C2", "D2", "E2"] { show.paint(label, :pillar) }
-    show.place("C1–F1")
+    show.redraw(["B1 #", "C2 #", "D2 #", "E2 #"])
+    show.redraw(["C1–F1 o"])
     expect show.hall().status is :draft
     show.fay.send(Server.approvals.lower_limit(show.hall_id, 11))
     expect show.hall().status is :failing

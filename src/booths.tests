@@ -48,7 +48,7 @@ test "an edit cancels the consents, and a late one isn't taken for the new drawi
     show = show_in_review()
     show.consent(show.acme)
     late = Server.booths.consent(show.question(show.bolt))
-    show.paint("A1", :pillar)
+    show.redraw(["A1 #"])
     expect show.bolt.send(late) fails e and e.message.starts_with("You're no longer being asked")
     show.send()
     expect show.bolt.send(late) fails e and e.code == "changed_elsewhere"
@@ -117,7 +117,7 @@ test "the last answer that a review allows can be taken back, and the next revie
 test "taking an exhibitor's name off their corner needs their consent too" {
   play(() => {
     show = approved_show()
-    show.paint("B3", each(:free_booth, :assigned_booth(show.bolt_id), :aisle))
+    show.redraw([each("B3 o", "B3 b", "B3 .")])
     show.send()
     expect show.approve() fails e and e.message.ends_with("consent for B3.")
   })
@@ -130,7 +130,7 @@ test "if an approval races a change of mind or an edit, the plan only has what w
     consented = show.hall().revision
     approval = Server.approvals.approve(show.seen())
     objection = Server.booths.object(show.question(show.acme), "We've changed our minds.")
-    saving = Server.revisions.save(show.hall_id, [show.change("A1", :pillar)], true)
+    saving = Server.revisions.save(show.hall_id, show.changes(["A1 #"]), true)
     simulate(only: [], () => {
       worked = tasks.map_index(3, i => match i {
         0 => show.fay.post_call(approval).status() == 200
@@ -152,7 +152,7 @@ test "an exhibitor sees a hall once it's approved, and a revision only while it 
     expect show.acme.send(opening) fails e and e.kind is :not_found
     show.send()
     show.approve()
-    show.paint("A3", :free_booth)
+    show.redraw(["A3 o"])
     expect show.acme.send(opening).proposal is none
     show.send()
     expect show.acme.send(opening).proposal is not none and show.bolt.send(opening).proposal is none
@@ -173,8 +173,8 @@ test "a booth in a draft counts too, and so does inviting its exhibitor again" {
     (show, admin) = (approved_show(), signed_in("admin"))
     admin.send(Server.people.invite("Cove", "cove@example.com", :exhibitor))
     cove = admin.send(Server.people.exhibitors()).first_where(it => it.name == "Cove") else never
-    show.paint("C3", :assigned_booth(cove.id))
-    show.paint("B3", :free_booth)  // So Acme only has a booth in the plan in force.
+    show.redraw(["C3 {cove.id}"])
+    show.redraw(["B3 o"])  // So Acme only has a booth in the plan in force.
     for call in [
       Server.people.set_role(cove.id, :sales),
       Server.people.set_role(show.acme_id, :sales),
@@ -188,8 +188,7 @@ test "a booth in a draft counts too, and so does inviting its exhibitor again" {
 test "if someone is given a booth and a role at once, they get just one of those" {
   play(() => {
     (show, admin, (_, cove_id)) = (drafted_show(), signed_in("admin"), invited("Cove"))
-    assigning =
-      Server.revisions.save(show.hall_id, [show.change("C3", :assigned_booth(cove_id))], false)
+    assigning = Server.revisions.save(show.hall_id, show.changes(["C3 {cove_id}"]), false)
     promoting = Server.people.set_role(cove_id, :fire_officer)
     simulate(only: [], () => {
       worked = tasks.map_index(2, i => {
@@ -218,10 +217,10 @@ test "a disabled exhibitor can't answer, and keeps their corner" {
 test "each of an exhibitor's corners needs its own consent" {
   play(() => {
     show = drafted_show()
-    show.paint("D3", :assigned_booth(show.acme_id))
+    show.redraw(["D3 a"])
     show.send()
     show.approve()
-    for label in ["A3", "E3"] { show.paint(label, :free_booth) }
+    show.redraw(["A3 o", "E3 o"])
     show.send()
     [first, second] = show.acme.send(Server.booths.open(show.hall_id)).requests else never
     show.acme.send(Server.booths.consent(Seen.of(first.question)))
@@ -260,7 +259,7 @@ test "booths that leave an island's sides open, and a single square a corner, as
 test "a double that's split and joined again as it was leaves nothing to review" {
   play(() => {
     show = double_show()
-    show.split("C3–D3")
+    show.redraw(["C3 a", "D3 a"])
     expect show.hall().status is :draft
     show.redraw(["C3–D3 a"])
     expect show.hall().status is :settled
@@ -271,7 +270,7 @@ test "a double that's split and joined again as it was leaves nothing to review"
 test "disabling an exhibitor ends a review in which they've let their booth be split" {
   play(() => {
     show = double_show()
-    show.split("C3–D3")
+    show.redraw(["C3 a", "D3 a"])
     show.send()
     show.consent(show.acme)
     show.disable(show.acme_id)

@@ -61,7 +61,7 @@ test "each decision is stopped once if the drawing has changed, and then goes th
     (decision, pause) = (each(Decision.all), each(0s, 5s))
     show = show_for(decision)
     (tab, was_in_review) = (open_for(decision, show), show.hall().is_in_review)
-    show.paint("A1", :pillar)
+    show.redraw(["A1 #"])
     wait(pause)
     if was_in_review { show.send() }
     wait(5s)

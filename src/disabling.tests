@@ -96,10 +96,10 @@ test "a review goes on if they had taken their consent back" with test_tabs {
 test "a consent for one corner ends the review, even if they object for another" {
   play(() => {
     west = show_without_hall().with_west()
-    west.paint("C5", :assigned_booth(west.acme_id))
+    west.redraw(["C5 a"])
     west.send()
     west.approve()
-    for label in ["C3", "C5"] { west.paint(label, :aisle) }
+    west.redraw(["C3 .", "C5 ."])
     west.send()
     [first, second] = west.acme.send(Server.booths.open(west.hall_id)).requests else never
     west.acme.send(Server.booths.object(Seen.of(first.question), "No."))

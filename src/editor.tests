@@ -76,8 +76,8 @@ test "a colleague's save shows through a sketch, and a clash has to be settled" 
     show = drafted_show()
     tab = show.sam.open_tab("/halls/{show.hall_id}")
     draw(tab, "Booth", ["A1", "E1"])
-    show.paint("C1", :exit)
-    show.paint("A1", :pillar)
+    show.redraw(["C1 E"])
+    show.redraw(["A1 #"])
     clash = "Someone else has changed A1 since you drew there."
     expect becomes_true(2s, () => tab.is_visible(clash))
     expect tab.name_of(square("C1")) == "C1, Exit" and tab.is_disabled("Save 2 changes")
@@ -170,7 +170,7 @@ test "the fire officer has no drawing tools" {
 test "a changed square says what it was, and can be put back" {
   play(() => {
     show = approved_show()
-    show.paint("D3", :pillar)
+    show.redraw(["D3 #"])
     tab = show.sam.open_tab("/halls/{show.hall_id}")
     tab.click(square("D3"))
     expect tab.is_visible("Was the booth of Bolt")
@@ -216,10 +216,10 @@ test "a change that a colleague made first doesn't linger after a save" {
     show = drafted_show()
     tab = show.sam.open_tab("/halls/{show.hall_id}")
     draw(tab, "Pillar", ["A1", "E1"])
-    show.paint("A1", :pillar)
+    show.redraw(["A1 #"])
     wait(2s)
     tab.click("Save 1 change")
-    show.paint("A1", :aisle)
+    show.redraw(["A1 ."])
     wait(2s)
     expect tab.is_visible("All saved") and tab.name_of(square("A1")) == "A1, Aisle"
   })

@@ -8,8 +8,9 @@ with scenarios
 test "the history says who did what, and leaves out a save that changed nothing" with test_tabs {
   play(() => {
     show = drafted_show()
-    show.paint("A1", :pillar)
-    show.paint("A1", :pillar)
+    show.redraw(["A1 #"])
+    show.redraw(["A1 #"])
+    show.redraw([])
     tab = show.fay.open_tab("/halls/{show.hall_id}")
     tab.click(role(:tab, "History"))
     expect tab.texts(css(".history li p")) == [
@@ -26,7 +27,7 @@ test "a long history goes on to a second page" with test_tabs {
   play(() => {
     show = drafted_show()
     for i in 0..49 {
-      show.paint("A1", if i % 2 == 0 { :pillar } else { :aisle })
+      show.redraw([if i % 2 == 0 { "A1 #" } else { "A1 ." }])
     }
 
     tab = show.sam.open_tab("/halls/{show.hall_id}/history")
@@ -40,7 +41,7 @@ test "a long history goes on to a second page" with test_tabs {
 test "an approval is the last entry of its revision" with test_tabs {
   play(() => {
     show = approved_show()
-    show.paint("A1", :pillar)
+    show.redraw(["A1 #"])
     tab = show.sam.open_tab("/halls/{show.hall_id}/history")
     expect tab.texts(css(".history li"))[..2] == [
       "Sam changed 1 square Revision 2 · Mar 1, 2027, 9:00 AM",

@@ -74,7 +74,7 @@ test "a stroke that's refused says why, and changes nothing" {
   set_time_limit(2m)
   play(() => {
     show = island_show()
-    show.paint("H1", :pillar)
+    show.redraw(["H1 #"])
     tab = open(show)
     tab.resize(1280, 1000)
     part = "That covers only part of C3–E5. Paint over all of it, or split it first."

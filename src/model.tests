@@ -211,7 +211,7 @@ fn take_step(edit show: Show, step: Step) {
     }
     :toggle(extra) => {
       is_there = show.hall().revision.has_booth(at(extra.label))
-      show.paint(extra.label, if is_there { :aisle } else { :free_booth })
+      show.redraw(["{extra.label} {if is_there { "." } else { "o" }}"])
     }
     :sell(who) => show.sell("C3", id_of(show, who))
     :free_or_assign =>

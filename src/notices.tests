@@ -24,7 +24,7 @@ pub fn mail_to(name: Str, since: Checkpoint) -> List<Text> {
 test "only the exhibitor who would lose a corner is mailed, each time that they're asked" {
   play(() => {
     (show, since) = quiet_show()
-    show.paint("A3", :free_booth)
+    show.redraw(["A3 o"])
     expect mail_to("Acme", since).is_empty()
     show.send()
     asking = "A revision of East would take your corner at B3."
@@ -32,7 +32,7 @@ test "only the exhibitor who would lose a corner is mailed, each time that they'
     expect last_as_reply(since.outgoing_calls("MAIL acme@example.com"))
       .contains("https://app.example/booths/{show.hall_id}")
 
-    show.paint("A1", :pillar)
+    show.redraw(["A1 #"])
     show.send()
     expect mail_to("Acme", since) == [asking, asking] and mail_to("Bolt", since).is_empty()
   })
@@ -41,7 +41,7 @@ test "only the exhibitor who would lose a corner is mailed, each time that they'
 test "exhibitors hear when an approval gives them a booth or takes one away" {
   play(() => {
     (show, since) = quiet_show()
-    show.paint("D3", :assigned_booth(show.acme_id))
+    show.redraw(["D3 a"])
     show.send()
     show.consent(show.bolt)
     show.approve()
@@ -74,7 +74,7 @@ test "an exhibitor is mailed even if the server crashes or the relay fails as th
   set_time_limit(5m)
   play(() => {
     (show, since) = quiet_show()
-    show.paint("A3", :free_booth)
+    show.redraw(["A3 o"])
     (same_call, sending) =
       (show.sam.with_header("idempotency-key", "k1"), Server.revisions.send(show.seen()))
     simulate(() => {
@@ -110,7 +110,7 @@ test "mail gives a joined booth once, by its full name, and says if it would onl
 test "an approval that only splits a booth mails its exhibitor" {
   play(() => {
     show = double_show()
-    show.split("C3–D3")
+    show.redraw(["C3 a", "D3 a"])
     show.send()
     show.consent(show.acme)
     wait(1m)

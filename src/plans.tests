@@ -20,8 +20,8 @@ test "the plan in force leaves out the draft, and earlier plans can still be ope
     show = show_in_review()
     for exhibitor in [copy show.acme, copy show.bolt] { show.consent(exhibitor) }
     show.approve()
-    show.paint("A1", :pillar)
-    show.paint("E4", :free_booth)
+    show.redraw(["A1 #"])
+    show.redraw(["E4 o"])
 
     tab = show.sam.open_tab("/halls/{show.hall_id}")
     tab.click(role(:tab, "Approved plan"))
@@ -49,7 +49,7 @@ test "the plan in force is shown with its sales, and a numbered plan as it was a
     expect tab.is_visible("Plan 1 as it was approved")
     expect tab.name_of(square("G2–H3")).contains("Not assigned") and figures(tab)[1] == "1"
 
-    show.paint("E8", :pillar)
+    show.redraw(["E8 #"])
     show.send()
     show.approve()
     tab.click("See the plan in force")
@@ -63,7 +63,7 @@ test "the plan in force is shown with its sales, and a numbered plan as it was a
 test "the table of booths has each one's exhibitor, kind and walk" {
   play(() => {
     show = approved_show()
-    show.paint("C1", :free_booth)
+    show.redraw(["C1 o"])
     tab = show.fay.open_tab("/halls/{show.hall_id}/booths")
     expect tab.is_visible("These are the booths of revision 2, which hasn't been approved.")
     expect tab.texts(css("tbody tr")) == [
@@ -82,7 +82,7 @@ fn show_with_invited_exhibitor() -> (Show, Text) {
   show = drafted_show()
   show.sam.send(Server.people.invite("Cove", "cove@example.com", :exhibitor))
   cove = show.sam.send(Server.people.exhibitors()).first_where(it => it.name == "Cove") else never
-  show.paint("C3", :assigned_booth(cove.id))
+  show.redraw(["C3 {cove.id}"])
   show.send()
   show.approve()
   (show, copy cove.id)
@@ -120,7 +120,7 @@ test "a name that's only in a draft can still be corrected" {
     show = drafted_show()
     show.sam.send(Server.people.invite("Cobe", "cove@example.com", :exhibitor))
     cove = show.sam.send(Server.people.exhibitors()).first_where(it => it.name == "Cobe") else never
-    show.paint("C3", :assigned_booth(cove.id))
+    show.redraw(["C3 {cove.id}"])
     show.sam.send(Server.people.invite("Cove", "cove@example.com", :exhibitor))
     expect show.hall().names.get(cove.id) == "Cove"
   })
@@ -129,7 +129,7 @@ test "a name that's only in a draft can still be corrected" {
 test "deleting an invitation doesn't take its name off an earlier plan" {
   play(() => {
     (show, cove_id) = show_with_invited_exhibitor()
-    show.paint("C3", :free_booth)
+    show.redraw(["C3 o"])
     show.send()
     show.approve()
     show.sam.send(Server.people.withdraw(cove_id))

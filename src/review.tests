@@ -94,7 +94,7 @@ test "an approval is stopped if the drawing changed while the question was open"
     show.send()
     tab = show.fay.open_tab("/halls/{show.hall_id}")
     tab.click("Approve revision")
-    show.paint("A1", :free_booth)
+    show.redraw(["A1 o"])
     show.send()
     wait(2s)
     tab.click("Approve")
@@ -114,7 +114,7 @@ test "sales sees why a revision was sent back, until it's sent again" {
     officer.click("Send it back")
     expect status(officer) == "Draft" and officer.count(css("dialog[open]")) == 0
 
-    show.paint("A1", :pillar)
+    show.redraw(["A1 #"])
     tab = show.sam.open_tab("/halls/{show.hall_id}")
     expect tab.is_visible("Keep row 3 clear.")
     tab.click("Send for review")
@@ -148,14 +148,10 @@ test "sales is warned before a save cancels the consents" {
 test "the fire officer is shown exits and pillars that move, and ordinary booths that are lost" {
   play(() => {
     show = approved_show()
-    show.paint("C3", :assigned_booth(show.bolt_id))
+    show.redraw(["C3 b"])
     show.send()
     show.approve()
-    show.paint("C5", :aisle)
-    show.paint("B5", :exit)
-    show.paint("C2", :aisle)
-    show.paint("C3", :free_booth)
-    show.paint("B3", :free_booth)
+    show.redraw(["C5 .", "B5 E", "C2 .", "C3 o", "B3 o"])
     expect show.fay.open_tab("/halls/{show.hall_id}").texts(css(".notable li")) == [
       "Adds 1 exit, at B5.",
       "Removes 1 exit, at C5.",
@@ -168,7 +164,7 @@ test "the fire officer is shown exits and pillars that move, and ordinary booths
 test "an exit in the middle of the floor isn't hidden behind others" {
   play(() => {
     show = approved_show()
-    for label in ["A1", "B1", "C1", "D1", "E1", "A2", "C4"] { show.paint(label, :exit) }
+    show.redraw(["A1 E", "B1 E", "C1 E", "D1 E", "E1 E", "A2 E", "C4 E"])
     expect show.fay.open_tab("/halls/{show.hall_id}").texts(css(".notable li"))
       == ["Adds 7 exits, at A1, B1, C1, D1, E1, A2 and C4."]
   })

@@ -1,6 +1,6 @@
 import tasks
 import server/scenarios { kill, start }
-import ../share/plan { at, labels, Square }
+import ../share/plan { at, labels }
 import ./account { signed_in }
 import ./main { play }
 import ./people { invited }
@@ -11,7 +11,7 @@ with scenarios
 test "only sales staff and admins can save a drawing" {
   play(() => {
     show = drafted_show()
-    saving = Server.revisions.save(show.hall_id, [show.change("A1", :pillar)], false)
+    saving = Server.revisions.save(show.hall_id, show.changes(["A1 #"]), false)
     for outsider in [copy show.fay, copy show.acme] {
       expect outsider.send(saving) fails e and e.kind is :forbidden
     }
@@ -25,9 +25,8 @@ test "of several people who save at once, all keep their own squares, and one ge
   play(() => {
     show = drafted_show()
     staff = ["ann", "bo", "cy"].map(name => invited(name, :sales).0)
-    wanted: List<Square> = [:pillar, :exit, :free_booth]
-    apart = ["A1", "B1", "C1"].map(label => show.change(label, :pillar))
-    shared = wanted.map(square => show.change("E1", square))
+    apart = show.changes(["A1 #", "B1 #", "C1 #"])
+    shared = ["E1 #", "E1 E", "E1 o"].flat_map(part => show.changes([part]))
     simulate(only: [], () => {
       for changes in [copy apart, copy shared] {
         replies = tasks.map_index(3, i => {
@@ -50,7 +49,7 @@ test "a booth is only assigned to an exhibitor whose account is active" {
     (show, (_, clerk_id)) = (drafted_show(), invited("clerk", :sales))
     show.sam.send(Server.people.set_disabled(show.bolt_id, true))
     for id in [clerk_id, copy show.bolt_id, "nobody"] {
-      expect show.paint("C3", :assigned_booth(id)) fails e
+      expect show.redraw(["C3 {id}"]) fails e
         and e.message == "Booth C3 can only be assigned to an active exhibitor."
     }
 
@@ -63,10 +62,10 @@ test "an invitation can't be deleted while its exhibitor has a booth" {
     show = drafted_show()
     show.sam.send(Server.people.invite("Cove", "cove@example.com", :exhibitor))
     cove = show.sam.send(Server.people.exhibitors()).first_where(it => it.name == "Cove") else never
-    show.paint("C3", :assigned_booth(cove.id))
+    show.redraw(["C3 {cove.id}"])
     expect show.sam.send(Server.people.withdraw(cove.id)) fails e
       and e.message.starts_with("They have a booth")
-    show.paint("C3", :free_booth)
+    show.redraw(["C3 o"])
     show.sam.send(Server.people.withdraw(cove.id))
   })
 }
@@ -86,9 +85,9 @@ test "a revision is only sent by sales, once, with changes, and if every walk pa
   play(() => {
     show = approved_show()
     expect show.send() fails e and e.message == "There are no changes to review."
-    show.paint("C1", :free_booth)
+    show.redraw(["C1 o"])
     expect show.send() fails e and e.message.starts_with("No exit is within 6 squares of C1.")
-    show.paint("D1", :exit)
+    show.redraw(["D1 E"])
     for outsider in [copy show.fay, copy show.acme] {
       expect outsider.send(Server.revisions.send(show.seen())) fails e and e.kind is :forbidden
       expect outsider.send(Server.revisions.discard(show.seen())) fails e and e.kind is :forbidden
@@ -102,7 +101,7 @@ test "a revision is only sent by sales, once, with changes, and if every walk pa
 test "a save from a screen that hasn't heard of the review is refused" {
   play(() => {
     show = show_in_review()
-    unaware = Server.revisions.save(show.hall_id, [show.change("A1", :pillar)], false)
+    unaware = Server.revisions.save(show.hall_id, show.changes(["A1 #"]), false)
     expect show.sam.send(unaware) fails e and e.message.contains("just been sent for review")
     expect show.hall().is_in_review
   })
@@ -112,7 +111,7 @@ test "discarding goes back to the approved plan, but not from a screen that's be
   play(() => {
     show = show_in_review()
     earlier = show.seen()
-    show.paint("A1", :pillar)
+    show.redraw(["A1 #"])
     expect show.sam.send(Server.revisions.discard(earlier)) fails e
       and e.code == "changed_elsewhere"
     show.sam.send(Server.revisions.discard(show.seen()))
@@ -125,8 +124,8 @@ test "a disabled exhibitor can be given back their own booth" {
   play(() => {
     show = approved_show()
     show.sam.send(Server.people.set_disabled(show.bolt_id, true))
-    show.paint("D3", :aisle)
-    show.paint("D3", :assigned_booth(show.bolt_id))
+    show.redraw(["D3 ."])
+    show.redraw(["D3 b"])
     expect show.hall().status is :settled
   })
 }
@@ -134,12 +133,12 @@ test "a disabled exhibitor can be given back their own booth" {
 test "a save that would leave part of a booth is refused, whatever the page allows" {
   play(() => {
     show = north_show()
-    show.place("C3–E5", show.acme_id)
+    show.redraw(["C3–E5 a"])
     before = show.hall()
     for changes in [
-      [show.change("D4", :aisle)].list(),
-      show.placing("E5–F6"),
-      show.placing("C3–E5", show.bolt_id)[1..].list(),
+      show.changes(["D4 ."]),
+      show.changes(["E5–F6 o"]),
+      show.changes(["C3–E5 b"])[1..].list(),
     ] {
       expect show.save(changes) fails e
         and e.message == "That would leave only part of C3–E5. Nothing was saved."
@@ -156,7 +155,8 @@ test "of several people who save overlapping booths at once, one gets theirs, wh
     show = north_show()
     staff = ["ann", "bo", "cy"].map(name => invited(name, :sales).0)
     wanted = ["C3–D4", "D4–E5", "B4–G4"]
-    saves = wanted.map(label => Server.revisions.save(show.hall_id, show.placing(label), false))
+    saves =
+      wanted.map(label => Server.revisions.save(show.hall_id, show.changes(["{label} o"]), false))
     simulate(only: [], () => {
       worked = tasks.map_index(3, i => staff[i].post_call(saves[i]).status() == 200)
       winner = wanted[worked.find(true) else panic("nobody's was saved")]
@@ -171,12 +171,12 @@ test "of several people who save overlapping booths at once, one gets theirs, wh
 test "a disabled exhibitor's booth can be split and joined, and can't be given more squares" {
   play(() => {
     show = north_show()
-    show.place("C3–D3", show.acme_id)
+    show.redraw(["C3–D3 a"])
     show.disable(show.acme_id)
-    show.split("C3–D3")
+    show.redraw(["C3 a", "D3 a"])
     expect labels(show.hall().revision.booths_of(show.acme_id)) == ["C3", "D3"]
-    show.place("C3–D3", show.acme_id)
-    expect show.place("C3–E3", show.acme_id) fails e
+    show.redraw(["C3–D3 a"])
+    expect show.redraw(["C3–E3 a"]) fails e
       and e.message == "Booth C3–E3 can only be assigned to an active exhibitor."
   })
 }
@@ -184,7 +184,7 @@ test "a disabled exhibitor's booth can be split and joined, and can't be given m
 test "whoever has only a joined booth stays an exhibitor" {
   play(() => {
     show = north_show()
-    show.place("C3–D3", show.acme_id)
+    show.redraw(["C3–D3 a"])
     expect signed_in("admin").send(Server.people.set_role(show.acme_id, :sales)) fails e
       and e.message.starts_with("They have a booth")
   })

@@ -55,7 +55,7 @@ test "a sold booth is the buyer's at once, and the approved plan stays as it was
 test "a sale shows in a draft, isn't one of its changes, and outlasts it" {
   play(() => {
     show = north_for_sale()
-    show.paint("E8", :pillar)
+    show.redraw(["E8 #"])
     seen_before = show.seen()
     show.sell("A7", show.bolt_id)
     hall = show.hall()
@@ -119,7 +119,7 @@ test "a sale that's refused says why, changes nothing and mails nobody" {
   play(() => {
     (show, (_, cove_id), (_, sid_id)) = (north_for_sale(), invited("Cove"), invited("Sid", :sales))
     show.disable(cove_id)
-    show.paint("E5", :free_booth)
+    show.redraw(["E5 o"])
     (before, since) = (show.hall(), after_mail())
     for (label, buyer, reason) in [
       ("C3", copy show.bolt_id, "C3 is no longer free."),
@@ -157,10 +157,10 @@ test "a booth that a draft has changed is only sold once that's discarded" {
 test "a sold corner is promised, so taking it back needs a revision and the buyer's consent" {
   play(() => {
     show = north_for_sale()
-    stale = show.change("A7", :aisle)
+    stale = show.changes(["A7 ."])
     show.sell("A7", show.bolt_id)
-    expect show.save([stale]) fails e and e.message.starts_with("Someone else has just changed A7")
-    show.paint("A7", :free_booth)
+    expect show.save(stale) fails e and e.message.starts_with("Someone else has just changed A7")
+    show.redraw(["A7 o"])
     show.send()
     expect show.approve() fails e and e.message.ends_with("consent for A7.")
     show.consent(show.bolt)
@@ -172,7 +172,7 @@ test "a sold corner is promised, so taking it back needs a revision and the buye
 test "if a sale races the sending of a revision that closes the corner in, no buyer goes unasked" {
   play(() => {
     (show, (sid, _)) = (north_for_sale(), invited("Sid", :sales))
-    show.paint("B7", :free_booth)
+    show.redraw(["B7 o"])
     sending = Server.revisions.send(show.seen())
     simulate(only: [], () => {
       [is_sold, is_sent] = tasks.map_index(2, i => match i {

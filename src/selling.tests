@@ -84,11 +84,11 @@ test "a seller is told if the booth has been sold, redrawn or reshaped while the
         "A7 is no longer free."
       }
       1 => {
-        show.paint("A7", :aisle)
+        show.redraw(["A7 ."])
         "The revision has changed A7"
       }
       else => {
-        show.place("A7–B7")
+        show.redraw(["A7–B7 o"])
         show.send()
         show.approve()
         "The plan in force has no booth A7."

@@ -196,8 +196,8 @@ test "a change that a colleague has made too doesn't come back when they undo it
   play(() => {
     show = north_for_sale()
     tab = with_pillars(show, ["E5", "E8"])
-    for now in [Square.pillar, :aisle] {
-      show.paint("E5", now)
+    for part in ["E5 #", "E5 ."] {
+      show.redraw([part])
       look()
       expect tab.is_visible("Save 1 change")
     }
@@ -222,7 +222,7 @@ test "an assignment that a sale has made too doesn't come back when the sale is 
     show.sell("A7", show.bolt_id)
     look()
     expect tab.is_visible("All saved")
-    show.paint("A7", :free_booth)
+    show.redraw(["A7 o"])
     look()
     drag_by_keys(tab, "p", "E8", "E8")
     tab.click("Save 1 change")
@@ -234,8 +234,8 @@ test "nor does an Undo during a slow save bring back a change that's done with" 
   play(() => {
     show = north_for_sale()
     tab = with_pillars(show, ["E5"])
-    for now in [Square.pillar, :aisle] {
-      show.paint("E5", now)
+    for part in ["E5 #", "E5 ."] {
+      show.redraw([part])
       look()
     }
 
@@ -332,10 +332,10 @@ test "keeping mine undoes no sale or save but the booth over mine, or else it's 
 
 // ## Whatever both of them paint
 
-table Paint | key: Str | square: Square | title: Str {
-  aisle     | "a"      | :aisle         | "Aisle"
-  pillar    | "p"      | :pillar        | "Pillar"
-  exit      | "e"      | :exit          | "Exit"
+table Paint | key: Str | letter: Str | square: Square | title: Str {
+  aisle     | "a"      | "."         | :aisle         | "Aisle"
+  pillar    | "p"      | "#"         | :pillar        | "Pillar"
+  exit      | "e"      | "E"         | :exit          | "Exit"
 }
 
 // All of these are at B2. `same` and `back` are the colleague's, who saves what Sam's page shows
@@ -373,7 +373,7 @@ test "my page only shows, and saves, what I've painted since a colleague last sa
         :revert => if tab.is_visible("Revert") { tab.click("Revert") }
       }
 
-      show.paint("B2", saved.square)
+      show.redraw(["B2 {saved.letter}"])
       look()
       unmatched.retain(it => it != saved)
       if move is :undo | :redo | :revert or latest == saved { latest = none }

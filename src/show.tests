@@ -3,7 +3,7 @@ import calls { ExportCall, Seen }
 import server/scenarios { TestClient }
 import ../share/booth { named }
 import ../share/drawing { Change }
-import ../share/plan { at, Plan, Square }
+import ../share/plan { Spot }
 import ./account { signed_in }
 import ./booths { Question }
 import ./hall { WalkLimit }
@@ -53,40 +53,41 @@ pub fn Show.with_new_hall(self, name: Str, layout: Layout = :bare) -> Show {
 // The same, with the drawing above.
 pub fn Show.with_drafted_hall(self, name: Str) -> Show {
   show = @with_new_hall(name)
-  var first = Plan.drawn([".....", ".###.", ".ooo.", ".....", "..E.."])
-  first.squares[at("B3")] = :assigned_booth(@acme_id)
-  first.squares[at("D3")] = :assigned_booth(@bolt_id)
-  changes = drawing.differences(show.hall().revision, first)
-  show.sam.send(Server.revisions.save(show.hall_id, changes, false))
+  show.redraw(["B2–D2 #", "B3 a", "C3 o", "D3 b", "C5 E"])
   show
 }
 
 pub fn Show.hall(self) -> Detail { @sam.send(Server.halls.open(@hall_id)) }
 
-pub fn Show.change(self, label: Str, now: Square) -> Change {
-  Change { spot: at(label), was: @hall().revision.at(at(label)) else panic("off the plan"), now }
-}
-
-// Sam changes one square, and saves it.
-pub fn Show.paint(self, label: Str, now: Square) { @save([@change(label, now)]) }
-
-// What puts this booth in place of whatever its squares are.
-pub fn Show.placing(self, label: Str, exhibitor: Text? = none) -> List<Change> {
+// A change for each square that these parts name. A part is as `plan.redrawn` reads it, as in
+// "C3–E5 o" or "B1 #", and "a" is Acme and "b" is Bolt.
+pub fn Show.changes(self, parts: [Str]) -> List<Change> {
   revision = @hall().revision
-  drawing.differences(revision, plan.redrawn(revision, ["{label} {exhibitor else "o"}"]))
+  var drawn = copy revision, spots = Set<Spot>()
+  for part in parts {
+    (label, some(what)) = part.cut(' ') else panic("it doesn't say what to draw")
+    with_id = match what {
+      "a" => Text("{label} {@acme_id}")
+      "b" => Text("{label} {@bolt_id}")
+      else => Text(part)
+    }
+
+    drawn = plan.redrawn(drawn, [with_id])
+    for spot in named(label).spots() { _ = spots.add(spot) }
+  }
+
+  spots.keys().map(spot => {
+    (some(was), some(now)) = (revision.at(spot), drawn.at(spot)) else panic("off the plan")
+    Change { spot, was, now }
+  })
 }
 
 pub fn Show.save(self, changes: [Change]) {
   @sam.send(Server.revisions.save(@hall_id, changes, true))
 }
 
-pub fn Show.place(self, label: Str, exhibitor: Text? = none) { @save(@placing(label, exhibitor)) }
-
-// Sam splits the booth, and saves that.
-pub fn Show.split(self, label: Str) {
-  exhibitor = @hall().revision.exhibitor_of(named(label))
-  @save(named(label).spots().flat_map(spot => @placing(spot.label(), exhibitor)))
-}
+// Sam draws those parts, and saves them as one step.
+pub fn Show.redraw(self, parts: [Str]) { @save(@changes(parts)) }
 
 // The revision as it is now, for a decision.
 pub fn Show.seen(self) -> Seen<Stamp> {
@@ -111,7 +112,8 @@ pub fn approved_show(suffix: Str = "") -> Show {
 // New booths at A3 and E3 close in both exhibitors' corners, and they've been asked.
 pub fn show_in_review(suffix: Str = "") -> Show {
   show = approved_show(suffix)
-  for label in ["A3", "E3"] { show.paint(label, :free_booth) }
+  show.redraw(["A3 o"])
+  show.redraw(["E3 o"])
   show.send()
   show
 }
@@ -120,7 +122,7 @@ pub fn show_in_review(suffix: Str = "") -> Show {
 pub fn Show.with_open_floor(self, name: Str, walk_limit: WalkLimit) -> Show {
   wanted = NewHall { name, columns: 6, rows: 6, walk_limit, layout: :bare }
   show = Show { ..self, hall_id: @sam.send(Server.halls.add(wanted)) }
-  show.paint("A1", :exit)
+  show.redraw(["A1 E"])
   show
 }
 
@@ -128,15 +130,14 @@ pub fn Show.with_open_floor(self, name: Str, walk_limit: WalkLimit) -> Show {
 // walk of 10.
 pub fn Show.with_east(self) -> Show {
   east = @with_open_floor("East", 20)
-  east.paint("F6", :free_booth)
+  east.redraw(["F6 o"])
   east
 }
 
 // An open floor that allows 10 squares, whose approved plan has Acme at C3 and Bolt at E5.
 pub fn Show.with_west(self, name: Str = "West") -> Show {
   west = @with_open_floor(name, 10)
-  west.paint("C3", :assigned_booth(@acme_id))
-  west.paint("E5", :assigned_booth(@bolt_id))
+  west.redraw(["C3 a", "E5 b"])
   west.send()
   west.approve()
   west
@@ -145,7 +146,7 @@ pub fn Show.with_west(self, name: Str = "West") -> Show {
 // West, with a revision in review that closes in both corners.
 pub fn Show.with_squeeze(self, name: Str = "West") -> Show {
   west = @with_west(name)
-  for label in ["B3", "D3", "D5", "F5"] { west.paint(label, :free_booth) }
+  west.redraw(["B3 o", "D3 o", "D5 o", "F5 o"])
   west.send()
   west
 }
@@ -155,7 +156,7 @@ pub fn north_show() -> Show {
   people = show_without_hall()
   wanted = NewHall { name: "North", columns: 8, rows: 8, walk_limit: 12, layout: :bare }
   show = Show { ..people, hall_id: people.sam.send(Server.halls.add(wanted)) }
-  show.paint("A1", :exit)
+  show.redraw(["A1 E"])
   show
 }
 
@@ -179,23 +180,6 @@ pub fn Show.sale(self, label: Str, buyer: Str) -> ExportCall<()> {
 }
 
 pub fn Show.sell(self, label: Str, buyer: Str) { @sam.send(@sale(label, buyer)) }
-
-// Sam draws those parts, and saves them.
-pub fn Show.redraw(self, parts: [Str]) {
-  revision = @hall().revision
-  var drawn = copy revision
-  for part in parts {
-    with_id = match part.cut(' ') {
-      (label, some("a")) => Text("{label} {@acme_id}")
-      (label, some("b")) => Text("{label} {@bolt_id}")
-      else => Text(part)
-    }
-
-    drawn = plan.redrawn(drawn, [with_id])
-  }
-
-  @save(drawing.differences(revision, drawn))
-}
 
 // The booths that this exhibitor is being asked for.
 pub fn Show.asked_of(self, exhibitor: TestClient) -> List<Text> {

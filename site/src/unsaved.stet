@@ -1,11 +1,11 @@
-// Looks after the unsaved drawing on the revision's screen. Its drawer is asked before they leave it
-// behind, and if they're given a role that can't draw, it's dropped and they're told.
+// Looks after the unsaved drawing on the revision's screen. Its drawer is asked before they leave
+// it behind, and if they're given a role that can't draw, it's dropped and they're told.
 import router
 import widgets/dialog
 import widgets/toasts
 
-// Whether there were changes when the drawer last had the screen and could draw. This has to outlast
-// the screen, since someone who is made an exhibitor loses that at once.
+// Whether there were changes when the drawer last had the screen and could draw. This has to
+// outlast the screen, since someone who is made an exhibitor loses that at once.
 var has_changes = false
 
 fn is_at_stake() -> Bool { @has_changes and router.segments() is ["halls", _] }
