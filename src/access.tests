@@ -6,15 +6,15 @@ import server/two_worlds
 import ../share/booth { named }
 import ./account { address_of, joined, signed_in }
 import ./hall { Verdict }
-import ./halls { new_hall }
 import ./main { play }
 import ./people { invited }
 import ./roles { Role }
-import ./show { approved_show, rejoined_show, Show, show_in_review }
+import ./show { approved_show, new_hall, rejoined_show, Show, show_in_review }
 import ./approvals
 import ./revisions
 import ./booths { Question }
 import ./sales
+import ./halls
 
 with scenarios
 
@@ -61,20 +61,20 @@ fn set_up_users(name: Str) -> Customer {
   show.consent(show.acme)
   show.object(show.acme, "It's ours, says {name}.")
 
-  west = show.with_new_hall("West {name}", :blocks)
-  west.send()
-  west.fay.send(Server.approvals.send_back(west.seen(), "Not yet, {name}."))
-  west.send()
-  west.approve()
-  west.sell("B2", buyer_id)
+  south = show.with_hall(new_hall("South {name}", layout: :blocks))
+  south.send()
+  south.fay.send(Server.approvals.send_back(south.seen(), "Not yet, {name}."))
+  south.send()
+  south.approve()
+  south.sell("B2", buyer_id)
   for what in ["#", "o", "E", spare_id[..], ".", "#"] {
-    west.sam.send(Server.revisions.save(west.hall_id, west.changes(["A1 {what}"]), false))
+    south.sam.send(Server.revisions.save(south.hall_id, south.changes(["A1 {what}"]), false))
   }
 
-  for holder in [spare_id[..], "o"] { west.redraw(["A1–B1 {holder}"]) }
-  west.redraw(["A1 o", "B1 o"])
-  west.sam.send(Server.revisions.discard(west.seen()))
-  mistake = show.with_new_hall("North {name}")
+  for holder in [spare_id[..], "o"] { south.redraw(["A1–B1 {holder}"]) }
+  south.redraw(["A1 o", "B1 o"])
+  south.sam.send(Server.revisions.discard(south.seen()))
+  mistake = show.with_hall(new_hall("Mistake {name}"))
   mistake.sam.send(Server.halls.delete(mistake.seen()))
   Customer {
     people: [copy show.acme],
@@ -143,8 +143,8 @@ test "only staff can tell what someone's email address is" {
       () => admin.post_call(Server.people.invite("Ann", "amy@example.com", :exhibitor)),
     )
 
-    expect bo.send(Server.halls.add(new_hall("West"))) fails _
-    expect bo.send(Server.sales.sell("west", named("A1"), "ann")) fails _
+    expect bo.send(Server.halls.add(new_hall("South"))) fails _
+    expect bo.send(Server.sales.sell("south", named("A1"), "ann")) fails _
   })
 }
 
@@ -172,13 +172,13 @@ test "an exhibitor can't tell what's in a draft" {
   two_worlds.run(play, worlds => {
     // Acme answers in another hall, which gives the test working calls to vary.
     show = approved_show()
-    west = show.with_drafted_hall("West")
-    west.send()
-    west.approve()
-    west.redraw(["A3 o"])
-    west.send()
-    west.object(west.acme, "No.")
-    west.consent(west.acme)
+    south = show.with_drafted_hall("South")
+    south.send()
+    south.approve()
+    south.redraw(["A3 o"])
+    south.send()
+    south.object(south.acme, "No.")
+    south.consent(south.acme)
 
     taking = Server.revisions.save(show.hall_id, show.changes(["B3 #"]), false)
     _ = worlds.secretly(
@@ -262,7 +262,7 @@ fn set_up_search(name: Str) -> Customer {
     admin.send(Server.people.exhibitors()).first_where(it => it.name == "Cove-{name}") else never
   admin.send(Server.people.withdraw(cove.id))
   show.fay.send(Server.approvals.lower_limit(show.hall_id, 5))
-  mistake = show.with_new_hall("West {name}")
+  mistake = show.with_hall(new_hall("South {name}"))
   show.sam.send(Server.halls.delete(mistake.seen()))
 
   // Acme gives up their corner, and then has it back.

@@ -113,16 +113,16 @@ test "each review that has their consent ends, and one that they haven't answere
     with test_tabs {
   play(() => {
     west = squeeze_with_consents()
-    (north, south) = (west.with_squeeze("North"), west.with_squeeze("South"))
-    north.consent(west.acme)
+    (pier, south) = (west.with_squeeze("Pier"), west.with_squeeze("South"))
+    pier.consent(west.acme)
     south.consent(west.bolt)
     tab = begin_disabling_acme(signed_in("admin"))
-    expect tab.has_text(css("dialog[open]"), "a corner in West and North, so")
+    expect tab.has_text(css("dialog[open]"), "a corner in West and Pier, so")
     tab.click("Disable and end 2 reviews")
-    expect [west.hall().status, north.hall().status, south.hall().status]
+    expect [west.hall().status, pier.hall().status, south.hall().status]
       == [:draft, :draft, :awaiting]
     expect south.hall().replies.keys() == [named("E5")]
-    for (show, count) in [(west, 1), (north, 1), (south, 0)] {
+    for (show, count) in [(west, 1), (pier, 1), (south, 0)] {
       lines = show.fay.send(Server.history.of_hall(show.hall_id, none)).lines
       expect lines.count(it => it.by == "Admin" and it.event == :ended_by_disabling("Acme"))
         == count
@@ -134,16 +134,16 @@ test "disabling is stopped once if they consent elsewhere while the warning is o
     with test_tabs {
   play(() => {
     west = squeeze_with_consents()
-    north = west.with_squeeze("North")
+    pier = west.with_squeeze("Pier")
     tab = begin_disabling_acme(west.sam)
-    north.consent(west.acme)
+    pier.consent(west.acme)
     wait(2s)
     tab.click("Disable and end 1 review")
-    expect tab.has_text(css("body"), "They've just consented in North")
+    expect tab.has_text(css("body"), "They've just consented in Pier")
     expect west.hall().status is :ready and not is_acme_disabled(west)
     press_disable(tab)
     tab.click("Disable and end 2 reviews")
-    expect west.hall().status is :draft and north.hall().status is :draft
+    expect west.hall().status is :draft and pier.hall().status is :draft
   })
 }
 

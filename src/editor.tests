@@ -2,11 +2,9 @@
 import test_tabs { BrowserTab, css, role }
 import server/scenarios { becomes_true, wait }
 import ../share/plan { at, Square }
-import ./halls { NewHall }
 import ./main { play }
 import ./map { figures, square }
-import ./people { invited }
-import ./show { approved_show, drafted_show, Show }
+import ./show { approved_show, drafted_show, largest_show, Show }
 
 with scenarios, test_tabs
 
@@ -182,9 +180,8 @@ test "a changed square says what it was, and can be put back" {
 
 test "the largest hall can be drawn on from wall to wall, and fits a phone" {
   play(() => {
-    (sam, _) = invited("Sam", :sales)
-    largest = NewHall { name: "Main", columns: 26, rows: 20, walk_limit: 12, layout: :blocks }
-    tab = sam.open_tab("/halls/{sam.send(Server.halls.add(largest))}")
+    show = largest_show()
+    tab = show.sam.open_tab("/halls/{show.hall_id}")
     tab.resize(1280, 1100)
     draw(tab, "Booth", ["D3", "G3", "J3"])
     expect figures(tab)[0] == "243"

@@ -4,7 +4,7 @@ import ../share/plan { at, north, redrawn, Square }
 // Exhibitors a and b each have a corner. B3 is two steps from the exit, and C3 is three.
 pub fn approved_hall() -> Hall {
   plan = Plan.drawn(["....", ".##.", ".ab.", "E..."])
-  Hall { name: "East", walk_limit: 5, plan, approvals: 1, revision: plan }
+  Hall { name: "Lobby", walk_limit: 5, plan, approvals: 1, revision: plan }
 }
 
 fn paint(edit hall: Hall, label: Str, now: Square) {

@@ -3,7 +3,7 @@ import server/scenarios { anonymous }
 import ./account { joined }
 import ./main { play }
 import ./people { invited }
-import ./show { approved_show, drafted_show }
+import ./show { approved_show, drafted_show, new_hall }
 
 test "only the center's staff can list the halls" with scenarios {
   play(() => {
@@ -14,17 +14,13 @@ test "only the center's staff can list the halls" with scenarios {
   })
 }
 
-pub fn new_hall(name: Str, layout: Layout = :bare) -> NewHall {
-  NewHall { name, columns: 5, rows: 4, walk_limit: 6, layout }
-}
-
 test "only sales staff and admins add a hall, and its name has to be new" with scenarios {
   play(() => {
     ((sam, _), (outsider, _)) =
       (invited("sam", :sales), invited("x", each(:exhibitor, :fire_officer)))
-    expect outsider.send(Server.halls.add(new_hall("East"))) fails e and e.kind is :forbidden
-    _ = sam.send(Server.halls.add(new_hall("East")))
-    expect sam.send(Server.halls.add(new_hall(" east"))) fails e
+    expect outsider.send(Server.halls.add(new_hall("South"))) fails e and e.kind is :forbidden
+    _ = sam.send(Server.halls.add(new_hall("South")))
+    expect sam.send(Server.halls.add(new_hall(" south"))) fails e
       and e.message == "Another hall has that name."
   })
 }
@@ -34,7 +30,7 @@ test "a new hall is listed with its booths and corners" with scenarios, test_tab
     tab = invited("sam", :sales).0.open_tab("/")
     expect tab.has_text(css(".empty"), "There are no halls yet.")
     tab.click("Add a hall")
-    tab.type("Name", "East")
+    tab.type("Name", "South")
     tab.type("Width, in squares", "27")
     tab.click("Add hall")
     expect tab.is_visible("Enter a width from 4 to 26 squares.")
@@ -43,7 +39,7 @@ test "a new hall is listed with its booths and corners" with scenarios, test_tab
     tab.visit("/")
 
     // There are twelve blocks, each of eight booths with four corners.
-    expect tab.texts(css(".cards li")) == ["East 96 booths · 0 assigned · 48 corners Draft"]
+    expect tab.texts(css(".cards li")) == ["South 96 booths · 0 assigned · 48 corners Draft"]
     expect tab.count(css("svg .free")) == 96 and tab.count(css("svg .exit")) == 4
   })
 }
@@ -51,7 +47,7 @@ test "a new hall is listed with its booths and corners" with scenarios, test_tab
 test "a hall is renamed, but not to another's name" with scenarios, test_tabs {
   play(() => {
     show = approved_show()
-    _ = show.sam.send(Server.halls.add(new_hall("West")))
+    _ = show.with_hall(new_hall("West"))
     tab = show.fay.open_tab("/halls/{show.hall_id}")
     tab.click("Hall settings")
     expect tab.texts(role(:menuitem)) == ["Rename hall"]
@@ -99,7 +95,7 @@ test "the fire officer lowers the allowed walk, as far as the plan in force allo
 test "the halls that wait for the fire officer come first" with scenarios, test_tabs {
   play(() => {
     show = drafted_show()
-    for name in ["West", "North"] { _ = show.sam.send(Server.halls.add(new_hall(name))) }
+    for name in ["West", "North"] { _ = show.with_hall(new_hall(name)) }
     show.send()
     tab = show.fay.open_tab("/")
     expect tab.texts(css(".cards h2")) == ["East", "North", "West"]

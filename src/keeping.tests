@@ -4,11 +4,11 @@ import tasks
 import test_tabs { css, role }
 import server/scenarios { kill, start, TestClient, wait }
 import ./account { signed_in }
-import ./halls { new_hall }
 import ./main { play }
-import ./show { Show, show_without_hall }
+import ./show { new_hall, Show, show_without_hall }
 import ./approvals
 import ./roles { Role }
+import ./halls
 
 with scenarios
 
@@ -24,15 +24,15 @@ const ask_the_officer = "Ask the fire officer."
 
 test "sales can't undo a lowered limit by deleting or renaming the hall and adding it again" {
   play(() => {
-    east = show_without_hall().with_east()
-    lower(east)
-    expect east.hall().status is :failing
+    annex = show_without_hall().with_annex()
+    lower(annex)
+    expect annex.hall().status is :failing
     kill()
     start([])  // Only the history says that it was lowered, as for a hall of an earlier release.
-    for user in [copy east.sam, signed_in("admin")] {
-      expect delete(east, user) fails e and e.message.ends_with(ask_the_officer)
-      expect rename(east, user, "Old East") fails e and e.message.ends_with(ask_the_officer)
-      expect user.send(Server.halls.add(new_hall("East"))) fails e
+    for user in [copy annex.sam, signed_in("admin")] {
+      expect delete(annex, user) fails e and e.message.ends_with(ask_the_officer)
+      expect rename(annex, user, "Old Annex") fails e and e.message.ends_with(ask_the_officer)
+      expect user.send(Server.halls.add(new_hall("Annex"))) fails e
         and e.message == "Another hall has that name."
     }
   })
@@ -50,30 +50,30 @@ test "sales can't swap an approved hall for a new one under its name" {
 test "the fire officer renames and deletes a hall, but only once they've lowered its walk"
     with test_tabs {
   play(() => {
-    east = show_without_hall().with_east()
-    expect rename(east, east.fay, "North") fails e
+    annex = show_without_hall().with_annex()
+    expect rename(annex, annex.fay, "North") fails e
       and e.message == "Only sales staff and admins can rename this hall."
-    expect delete(east, east.fay) fails e
+    expect delete(annex, annex.fay) fails e
       and e.message == "Only sales staff and admins can delete this hall."
 
-    lower(east)
-    rename(east, east.fay, "North")
-    tab = east.fay.open_tab("/halls/{east.hall_id}")
+    lower(annex)
+    rename(annex, annex.fay, "North")
+    tab = annex.fay.open_tab("/halls/{annex.hall_id}")
     expect tab.texts(css("h1")) == ["North Fails the exit check"]
     for button in ["Hall settings", "Delete hall", "Delete"] { tab.click(button) }
-    expect tab.address() == "/" and east.fay.send(Server.halls.list()).is_empty()
+    expect tab.address() == "/" and annex.fay.send(Server.halls.list()).is_empty()
   })
 }
 
 test "the fire officer renames an approved hall, but not to another's name, and can't delete it"
     with test_tabs {
   play(() => {
-    west = show_without_hall().with_east().with_west()
+    west = show_without_hall().with_annex().with_west()
     rename(west, west.fay, "Harbor Hall")
     expect west.sam.open_tab("/halls/{west.hall_id}/history").texts(css(".history li p"))[0]
       == "Fay renamed the hall, which was “West”"
     expect west.acme.open_tab("/").texts(css(".cards h2")) == ["Harbor Hall"]
-    expect rename(west, west.fay, "East") fails e and e.message == "Another hall has that name."
+    expect rename(west, west.fay, "Annex") fails e and e.message == "Another hall has that name."
     expect delete(west, west.fay) fails e
       and e.message == "A hall that has an approved plan can't be deleted."
   })
@@ -89,19 +89,19 @@ table allowed(ruling: Ruling, who: Role) -> List<Text> {
   _                                  | _                => []
 }
 
-fn east_after(ruling: Ruling) -> Show {
-  east = show_without_hall().with_east()
-  if ruling is not :nothing | :lowered { east.send() }
+fn annex_after(ruling: Ruling) -> Show {
+  annex = show_without_hall().with_annex()
+  if ruling is not :nothing | :lowered { annex.send() }
   if ruling is :sent_back {
-    east.fay.send(Server.approvals.send_back(east.seen(), "No."))
+    annex.fay.send(Server.approvals.send_back(annex.seen(), "No."))
   }
 
-  if ruling is :approved | :approved_and_lowered { east.approve() }
+  if ruling is :approved | :approved_and_lowered { annex.approve() }
   if ruling is :lowered | :approved_and_lowered {
-    east.fay.send(Server.approvals.lower_limit(east.hall_id, 10))
+    annex.fay.send(Server.approvals.lower_limit(annex.hall_id, 10))
   }
 
-  east
+  annex
 }
 
 fn works(attempt: fn() fails calls.CallError) -> Bool {
@@ -118,50 +118,53 @@ test "the page offers, and the server allows, just what each role may do to each
   set_time_limit(2m)
   play(() => {
     (ruling, who) = (each(Ruling.all), each(Role.all))
-    (east, expected) = (east_after(ruling), allowed(ruling, who))
+    (annex, expected) = (annex_after(ruling), allowed(ruling, who))
     user = match who {
-      :exhibitor => east.acme
-      :sales => east.sam
-      :fire_officer => east.fay
+      :exhibitor => annex.acme
+      :sales => annex.sam
+      :fire_officer => annex.fay
       :admin => signed_in("admin")
     }
 
-    tab = user.open_tab("/halls/{east.hall_id}")
+    tab = user.open_tab("/halls/{annex.hall_id}")
     expect tab.has_text(css("body"), "this hall, ask the fire officer.")
       == (who is :sales | :admin and expected.is_empty())
     if tab.is_visible("Hall settings") { tab.click("Hall settings") }
     expect tab.texts(role(:menuitem)) == expected
-    expect works(() => rename(east, user, "North")) == expected.has("Rename hall")
-    expect works(() => delete(east, user)) == expected.has("Delete hall")
+    expect works(() => rename(annex, user, "North")) == expected.has("Rename hall")
+    expect works(() => delete(annex, user)) == expected.has("Delete hall")
   })
 }
 
 test "sales is told whom to ask if the walk is lowered while they're deleting the hall"
     with test_tabs {
   play(() => {
-    east = show_without_hall().with_east()
-    tab = east.sam.open_tab("/halls/{east.hall_id}")
+    annex = show_without_hall().with_annex()
+    tab = annex.sam.open_tab("/halls/{annex.hall_id}")
     for button in ["Hall settings", "Delete hall"] { tab.click(button) }
-    lower(east)
+    lower(annex)
     wait(2s)
     tab.click("Delete")
-    expect tab.has_text(css("body"), ask_the_officer) and east.hall().walk_limit == 8
+    expect tab.has_text(css("body"), ask_the_officer) and annex.hall().walk_limit == 8
   })
 }
 
 test "if a lowering races a deletion, just one of them happens" {
   play(() => {
-    east = show_without_hall().with_east()
+    annex = show_without_hall().with_annex()
     (lowering, deleting) =
-      (Server.approvals.lower_limit(east.hall_id, 8), Server.halls.delete(east.seen()))
+      (Server.approvals.lower_limit(annex.hall_id, 8), Server.halls.delete(annex.seen()))
     simulate(only: [], () => {
       worked = tasks.map_index(2, i => {
-        (if i == 0 { east.fay.post_call(lowering) } else { east.sam.post_call(deleting) }).status()
-          == 200
+        (if i == 0 {
+          annex.fay.post_call(lowering)
+        } else {
+          annex.sam.post_call(deleting)
+        }).status() == 200
       })
 
       expect worked[0] != worked[1]
-      expect east.sam.send(Server.halls.list()).is_empty() == worked[1]
+      expect annex.sam.send(Server.halls.list()).is_empty() == worked[1]
     })
   })
 }

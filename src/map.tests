@@ -1,10 +1,8 @@
 // Scenes that read the map back.
 import test_tabs { BrowserTab, css }
 import server/scenarios
-import ./halls { NewHall }
 import ./main { play }
-import ./people { invited }
-import ./show { island_show }
+import ./show { island_show, largest_show, new_hall, show_without_hall }
 
 // The square that has this label.
 pub fn square(label: Str) -> Text { css("[role=gridcell][aria-label^='{label},']") }
@@ -20,9 +18,9 @@ pub fn figures(tab: BrowserTab) -> List<Text> { tab.texts(css(".figures dd")) }
 // . o o . o o .
 // . . . E . . .
 fn open_blocks(walk_limit: Int) -> BrowserTab {
-  (sam, _) = invited("sam", :sales)
-  blocks = NewHall { name: "East", columns: 7, rows: 8, walk_limit, layout: :blocks }
-  sam.open_tab("/halls/{sam.send(Server.halls.add(blocks))}")
+  blocks = new_hall("Blocks", columns: 7, rows: 8, walk_limit: walk_limit, layout: :blocks)
+  show = show_without_hall().with_hall(blocks)
+  show.sam.open_tab("/halls/{show.hall_id}")
 }
 
 test "each booth shows its walk, and the corners and failures are marked"
@@ -61,9 +59,8 @@ test "the arrow keys keep the picked square in sight, in a hall that's larger th
     with scenarios, test_tabs {
   set_time_limit(2m)
   play(() => {
-    (sam, _) = invited("sam", :sales)
-    largest = NewHall { name: "Main", columns: 26, rows: 20, walk_limit: 12, layout: :blocks }
-    tab = sam.open_tab("/halls/{sam.send(Server.halls.add(largest))}")
+    show = largest_show()
+    tab = show.sam.open_tab("/halls/{show.hall_id}")
     tab.resize(500, 500)
     tab.press_in(css("[role=grid]"), "down")
     for (key, presses, label) in [

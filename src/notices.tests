@@ -52,7 +52,7 @@ test "exhibitors hear when an approval gives them a booth or takes one away" {
 
 test "no mail asks about a drawing that has been edited since" {
   var asking = hall.hall_in_review()
-  notice = Notice { hall_id: "east", exhibitor: "a", topic: :asked(asking.version) }
+  notice = Notice { hall_id: "lobby", exhibitor: "a", topic: :asked(asking.version) }
   expect words(notice, asking, "https://app.example") is not none
   asking.discard_revision()
   expect words(notice, asking, "https://app.example") is none

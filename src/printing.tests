@@ -2,9 +2,8 @@
 import test_tabs { BrowserTab, css }
 import server/scenarios
 import ../share/plan { ColumnCount, RowCount }
-import ./halls { NewHall }
 import ./main { play }
-import ./show { Show, show_without_hall }
+import ./show { new_hall, Show, show_without_hall }
 
 with scenarios, test_tabs
 
@@ -14,9 +13,7 @@ const sheets = [(720, 960), (960, 720), (697, 1026), (1026, 697)]
 
 // Acme is being asked for its corner, and the name is as wide as one can be.
 fn show_to_print(columns: ColumnCount, rows: RowCount) -> Show {
-  people = show_without_hall()
-  wanted = NewHall { name: "W".repeat(60), columns, rows, walk_limit: 99, layout: :bare }
-  show = Show { ..people, hall_id: people.sam.send(Server.halls.add(wanted)) }
+  show = show_without_hall().with_hall(new_hall("W".repeat(60), columns, rows, walk_limit: 99))
   show.redraw(["A1 E", "C3 a"])
   show.send()
   show.approve()

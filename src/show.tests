@@ -3,7 +3,7 @@ import calls { ExportCall, Seen }
 import server/scenarios { TestClient }
 import ../share/booth { named }
 import ../share/drawing { Change }
-import ../share/plan { Spot }
+import ../share/plan { ColumnCount, RowCount, Spot }
 import ./account { signed_in }
 import ./booths { Question }
 import ./hall { WalkLimit }
@@ -44,15 +44,24 @@ pub fn show_without_hall(suffix: Str = "") -> Show {
   Show { sam, fay, acme, bolt, acme_id, bolt_id, hall_id: "" }
 }
 
-// The same people, in another hall.
-pub fn Show.with_new_hall(self, name: Str, layout: Layout = :bare) -> Show {
-  wanted = NewHall { name, columns: 5, rows: 5, walk_limit: 6, layout }
+pub fn new_hall(
+  name: Str,
+  columns: ColumnCount = 5,
+  rows: RowCount = 5,
+  walk_limit: WalkLimit = 6,
+  layout: Layout = :bare,
+) -> NewHall {
+  NewHall { name, columns, rows, walk_limit, layout }
+}
+
+// The same people, in another hall that Sam adds.
+pub fn Show.with_hall(self, wanted: NewHall) -> Show {
   Show { ..self, hall_id: @sam.send(Server.halls.add(wanted)) }
 }
 
 // The same, with the drawing above.
 pub fn Show.with_drafted_hall(self, name: Str) -> Show {
-  show = @with_new_hall(name)
+  show = @with_hall(new_hall(name))
   show.redraw(["B2–D2 #", "B3 a", "C3 o", "D3 b", "C5 E"])
   show
 }
@@ -118,26 +127,19 @@ pub fn show_in_review(suffix: Str = "") -> Show {
   show
 }
 
-// The same people, in a hall that's 6 by 6 and all aisle but for an exit at A1.
-pub fn Show.with_open_floor(self, name: Str, walk_limit: WalkLimit) -> Show {
-  wanted = NewHall { name, columns: 6, rows: 6, walk_limit, layout: :bare }
-  show = Show { ..self, hall_id: @sam.send(Server.halls.add(wanted)) }
-  show.redraw(["A1 E"])
-  show
+// Annex is 6 by 6, allows 20 squares, and has never been approved. It's all aisle but for an exit at
+// A1 and a free booth at F6, whose walk is 10.
+pub fn Show.with_annex(self) -> Show {
+  annex = @with_hall(new_hall("Annex", columns: 6, rows: 6, walk_limit: 20))
+  annex.redraw(["A1 E", "F6 o"])
+  annex
 }
 
-// An open floor that allows 20 squares, and has never been approved. Its free booth at F6 has a
-// walk of 10.
-pub fn Show.with_east(self) -> Show {
-  east = @with_open_floor("East", 20)
-  east.redraw(["F6 o"])
-  east
-}
-
-// An open floor that allows 10 squares, whose approved plan has Acme at C3 and Bolt at E5.
+// West is 6 by 6, and allows 10 squares. Its approved plan is all aisle but for an exit at A1, Acme
+// at C3 and Bolt at E5.
 pub fn Show.with_west(self, name: Str = "West") -> Show {
-  west = @with_open_floor(name, 10)
-  west.redraw(["C3 a", "E5 b"])
+  west = @with_hall(new_hall(name, columns: 6, rows: 6, walk_limit: 10))
+  west.redraw(["A1 E", "C3 a", "E5 b"])
   west.send()
   west.approve()
   west
@@ -153,9 +155,7 @@ pub fn Show.with_squeeze(self, name: Str = "West") -> Show {
 
 // A hall that's 8 by 8 and allows 12 squares. It's all aisle but for an exit at A1.
 pub fn north_show() -> Show {
-  people = show_without_hall()
-  wanted = NewHall { name: "North", columns: 8, rows: 8, walk_limit: 12, layout: :bare }
-  show = Show { ..people, hall_id: people.sam.send(Server.halls.add(wanted)) }
+  show = show_without_hall().with_hall(new_hall("North", columns: 8, rows: 8, walk_limit: 12))
   show.redraw(["A1 E"])
   show
 }
@@ -168,6 +168,12 @@ pub fn approved_north(parts: [Str]) -> Show {
   show.send()
   show.approve()
   show
+}
+
+// Main is as large as a hall can be, and is filled with blocks of booths.
+pub fn largest_show() -> Show {
+  largest = new_hall("Main", columns: 26, rows: 20, walk_limit: 12, layout: :blocks)
+  show_without_hall().with_hall(largest)
 }
 
 pub fn island_show() -> Show { approved_north(["C3–E5 a", "G7 b"]) }

@@ -19,9 +19,11 @@ fn broken_in(before: State, take tx: saved_state.Tx, make_edit: fn(edit State)) 
 
 fn with_hall(hall: Hall) -> State {
   var db = State {}
-  db.halls.put("east", hall)
+  db.halls.put("lobby", hall)
   db
 }
+
+fn bare_hall() -> Hall { Hall("Lobby", 9, Plan.bare(4, 4)) }
 
 fn approved_by(officer_id: Str, hall: Hall) -> ApprovedPlan {
   ApprovedPlan { plan: hall.plan, walk_limit: hall.walk_limit, officer_id, at: Moment.epoch() }
@@ -33,10 +35,10 @@ fn broken_by(role: Role, hall: Hall, make_edit: fn(edit Hall)) -> Text {
   var edited = copy hall
   make_edit(edit edited)
   broken_rule(with_hall(hall), "b", role, db => {
-    db.halls.put("east", edited)
-    if edited.walk_limit < hall.walk_limit { record_lowering(edit db, "east") }
+    db.halls.put("lobby", edited)
+    if edited.walk_limit < hall.walk_limit { record_lowering(edit db, "lobby") }
     if edited.approvals > hall.approvals {
-      db.approved_plans.put(("east", edited.approvals), approved_by("b", edited))
+      db.approved_plans.put(("lobby", edited.approvals), approved_by("b", edited))
     }
   })
 }
@@ -68,9 +70,9 @@ test "only those who invite people can set someone else's name" {
 test "a name that's on an approved plan never changes" {
   var before = State {}
   if each(true, false) {
-    before.approved_plans.put(("east", 1), approved_by("fay", approved_hall()))
+    before.approved_plans.put(("lobby", 1), approved_by("fay", approved_hall()))
   } else {
-    before.halls.put("east", approved_hall())  // After a sale, it's only on the plan in force.
+    before.halls.put("lobby", approved_hall())  // After a sale, it's only on the plan in force.
   }
 
   for id in ["a", "c"] { before.names.put(id, "Old") }
@@ -115,8 +117,8 @@ test "an exhibitor who is disabled never loses a corner" {
   var approved = copy hall
   force_approval(edit approved)
   broken = broken_in(with_hall(hall), tx, db => {
-    db.halls.put("east", approved)
-    db.approved_plans.put(("east", 2), approved_by("fay", approved))
+    db.halls.put("lobby", approved)
+    db.approved_plans.put(("lobby", 2), approved_by("fay", approved))
   })
 
   expect broken
@@ -152,9 +154,9 @@ test "nobody puts their own answer over another's, or gives one that wasn't aske
       .contains("nobody answers")
   }
 
-  var ready_made = Hall("East", 9, Plan.bare(4, 4))
+  var ready_made = bare_hall()
   ready_made.answers[named("C3")] = own_consent
-  expect broken_rule(State {}, "b", :sales, db => db.halls.put("east", ready_made))
+  expect broken_rule(State {}, "b", :sales, db => db.halls.put("lobby", ready_made))
     .contains("nobody answers")
 }
 
@@ -205,7 +207,7 @@ test "a plan only changes by a sale, or when the fire officer approves its revis
   expect touched_up.contains("approves")
 
   ready_made = Hall { ..approved_hall(), approvals: 0 }
-  expect broken_rule(State {}, "b", :sales, db => db.halls.put("east", ready_made))
+  expect broken_rule(State {}, "b", :sales, db => db.halls.put("lobby", ready_made))
     .contains("approves")
 }
 
@@ -291,13 +293,13 @@ test "every booth is one whole rectangle" {
 }
 
 test "only sales staff and admins draw" {
-  east = Hall("East", 9, Plan.bare(4, 4))
-  expect broken_rule(State {}, "b", each(:sales, :admin), db => db.halls.put("east", east)) == ""
+  bare = bare_hall()
+  expect broken_rule(State {}, "b", each(:sales, :admin), db => db.halls.put("lobby", bare)) == ""
 
   outsider: Role = each(:exhibitor, :fire_officer)
-  expect broken_rule(State {}, "b", outsider, db => db.halls.put("east", east)).contains("draw")
-  expect broken_by(outsider, east, it => it.is_in_review = true).contains("draw")
-  redrawn = broken_by(outsider, east, hall => {
+  expect broken_rule(State {}, "b", outsider, db => db.halls.put("lobby", bare)).contains("draw")
+  expect broken_by(outsider, bare, it => it.is_in_review = true).contains("draw")
+  redrawn = broken_by(outsider, bare, hall => {
     hall.revision.squares[at("A1")] = :exit
     hall.version += 1
   })
@@ -312,10 +314,10 @@ test "an exhibitor changes nothing in a hall but answers" {
 }
 
 test "a hall that has an approved plan is never deleted" {
-  unapproved = with_hall(Hall("East", 9, Plan.bare(4, 4)))
-  expect broken_rule(unapproved, "b", :sales, db => db.halls.remove("east")) == ""
+  unapproved = with_hall(bare_hall())
+  expect broken_rule(unapproved, "b", :sales, db => db.halls.remove("lobby")) == ""
   approved = with_hall(approved_hall())
-  expect broken_rule(approved, "b", each(Role.all), db => db.halls.remove("east"))
+  expect broken_rule(approved, "b", each(Role.all), db => db.halls.remove("lobby"))
     .contains("never deleted")
 }
 
@@ -325,21 +327,21 @@ fn record_lowering(edit db: State, hall_id: Str) {
 }
 
 test "the fire officer renames or deletes a hall that they've ruled on, and sales any other" {
-  (role, is_approved, lowered_hall) = (each(Role.all), each(false, true), each("east", "west"))
-  hall = if is_approved { approved_hall() } else { Hall("East", 9, Plan.bare(4, 4)) }
+  (role, is_approved, lowered_hall) = (each(Role.all), each(false, true), each("lobby", "other"))
+  hall = if is_approved { approved_hall() } else { bare_hall() }
   var before = with_hall(hall)
   record_lowering(edit before, lowered_hall)
-  keepers: List<Role> = if is_approved or lowered_hall == "east" {
+  keepers: List<Role> = if is_approved or lowered_hall == "lobby" {
     [:fire_officer]
   } else {
     [:sales, :admin]
   }
 
   renaming =
-    broken_rule(before, "b", role, db => db.halls.put("east", Hall { ..hall, name: "Old" }))
+    broken_rule(before, "b", role, db => db.halls.put("lobby", Hall { ..hall, name: "Old" }))
   deleting = broken_rule(before, "b", role, db => {
-    db.halls.remove("east")
-    db.history.remove(("east", "1"))
+    db.halls.remove("lobby")
+    db.history.remove(("lobby", "1"))
   })
 
   attempts: List<Text> = if is_approved { [renaming] } else { [renaming, deleting] }
@@ -349,11 +351,11 @@ test "the fire officer renames or deletes a hall that they've ruled on, and sale
 }
 
 test "a lowered allowed walk is in the history" {
-  for (hall_id, broken) in [("east", ""), ("west", "a lowered allowed walk is in the history")] {
+  for (hall_id, broken) in [("lobby", ""), ("other", "a lowered allowed walk is in the history")] {
     var before = with_hall(approved_hall())
-    before.halls.put("west", approved_hall())
+    before.halls.put("other", approved_hall())
     expect broken == broken_rule(before, "b", :fire_officer, db => {
-      db.halls.put("east", Hall { ..approved_hall(), walk_limit: 4 })
+      db.halls.put("lobby", Hall { ..approved_hall(), walk_limit: 4 })
       record_lowering(edit db, hall_id)
     })
   }
@@ -406,15 +408,15 @@ test "a corner's answers are numbered in order" {
 
 test "a hall's history is only added to, and in one's own name" {
   sent = Private("sam", Entry { at: Moment.epoch(), revision: 1, event: :sent(0) })
-  var before = with_hall(Hall("East", 9, Plan.bare(4, 4)))
-  before.history.put(("east", "1"), sent)
-  expect broken_rule(before, "sam", :sales, db => db.history.put(("east", "2"), sent)) == ""
-  expect broken_rule(before, "b", :admin, db => db.history.put(("east", "2"), sent)) != ""
-  expect broken_rule(before, "sam", :sales, db => db.history.remove(("east", "1"))) != ""
-  expect broken_rule(before, "sam", :sales, db => db.history.put(("west", "1"), sent)) != ""
+  var before = with_hall(bare_hall())
+  before.history.put(("lobby", "1"), sent)
+  expect broken_rule(before, "sam", :sales, db => db.history.put(("lobby", "2"), sent)) == ""
+  expect broken_rule(before, "b", :admin, db => db.history.put(("lobby", "2"), sent)) != ""
+  expect broken_rule(before, "sam", :sales, db => db.history.remove(("lobby", "1"))) != ""
+  expect broken_rule(before, "sam", :sales, db => db.history.put(("other", "1"), sent)) != ""
 
   reworded = Private("sam", Entry { at: Moment.epoch(), revision: 1, event: :approved })
-  expect broken_rule(before, "sam", :sales, db => db.history.put(("east", "1"), reworded)) != ""
+  expect broken_rule(before, "sam", :sales, db => db.history.put(("lobby", "1"), reworded)) != ""
 }
 
 // The same for b's edit that replaces their answer, and adds to the history.
@@ -424,8 +426,8 @@ fn broken_by_answer(was: (hall.Verdict, Int), now: (hall.Verdict, Int)) -> Text 
   after.answers[named("C3")] = Answer { exhibitor: "b", verdict: now.0, number: now.1 }
   entry = Entry { at: Moment.epoch(), revision: 2, event: :consented(named("C3")) }
   broken_rule(with_hall(before), "b", :exhibitor, db => {
-    db.halls.put("east", after)
-    db.history.put(("east", "1"), Private("b", entry))
+    db.halls.put("lobby", after)
+    db.history.put(("lobby", "1"), Private("b", entry))
   })
 }
 
@@ -440,37 +442,37 @@ test "an exhibitor can't fill a hall's history" {
 test "an approved plan is kept as it was approved" {
   kept = approved_by("b", approved_hall())
   var before = with_hall(approved_hall())
-  expect broken_rule(before, "b", :fire_officer, db => db.approved_plans.put(("east", 1), kept))
+  expect broken_rule(before, "b", :fire_officer, db => db.approved_plans.put(("lobby", 1), kept))
     == ""
-  expect broken_rule(before, "b", :admin, db => db.approved_plans.put(("east", 1), kept)) != ""
-  expect broken_rule(before, "b", :fire_officer, db => db.approved_plans.put(("east", 2), kept))
+  expect broken_rule(before, "b", :admin, db => db.approved_plans.put(("lobby", 1), kept)) != ""
+  expect broken_rule(before, "b", :fire_officer, db => db.approved_plans.put(("lobby", 2), kept))
     != ""
   for other in [
     ApprovedPlan { ..kept, plan: hall_in_review().revision },
     ApprovedPlan { ..kept, walk_limit: 6 },
     ApprovedPlan { ..kept, officer_id: "c" },
   ] {
-    expect broken_rule(before, "b", :fire_officer, db => db.approved_plans.put(("east", 1), other))
+    expect broken_rule(before, "b", :fire_officer, db => db.approved_plans.put(("lobby", 1), other))
       != ""
   }
 
-  before.approved_plans.put(("east", 1), approved_by("c", approved_hall()))
-  expect broken_rule(before, "b", :fire_officer, db => db.approved_plans.remove(("east", 1))) != ""
-  expect broken_rule(before, "b", :fire_officer, db => db.approved_plans.put(("east", 1), kept))
+  before.approved_plans.put(("lobby", 1), approved_by("c", approved_hall()))
+  expect broken_rule(before, "b", :fire_officer, db => db.approved_plans.remove(("lobby", 1))) != ""
+  expect broken_rule(before, "b", :fire_officer, db => db.approved_plans.put(("lobby", 1), kept))
     != ""
 }
 
 test "each approval adds to the approved plans" {
   broken = broken_rule(with_hall(answered("a", :consent)), "b", :fire_officer, db => {
-    _ = db.halls.update("east", force_approval)
+    _ = db.halls.update("lobby", force_approval)
   })
 
   expect broken == "each approval adds to the approved plans"
 }
 
 test "a deleted hall leaves no history behind" {
-  var before = with_hall(Hall("East", 9, Plan.bare(4, 4)))
+  var before = with_hall(bare_hall())
   added = Entry { at: Moment.epoch(), revision: 1, event: :added(9) }
-  before.history.put(("east", "1"), Private("sam", added))
-  expect broken_rule(before, "sam", :sales, db => db.halls.remove("east")).contains("no history")
+  before.history.put(("lobby", "1"), Private("sam", added))
+  expect broken_rule(before, "sam", :sales, db => db.halls.remove("lobby")).contains("no history")
 }
