@@ -67,10 +67,10 @@ test "an exhibitor is told where they would be moved to, or that they'd have not
     show.redraw(["B3 o"])
     show.redraw(["D3 a"])
     show.send()
-    expect show.acme.open_tab("/booths/{show.hall_id}").is_visible(
+    expect show.exhibitor_page(show.acme).is_visible(
       "The booth would no longer be yours. You would be given D3. D3 would be a corner."
     )
-    expect show.bolt.open_tab("/booths/{show.hall_id}")
+    expect show.exhibitor_page(show.bolt)
       .is_visible("The booth would go to another exhibitor. You would have no booth in this hall.")
   })
 }
@@ -82,7 +82,7 @@ test "an exhibitor is told which of the booths that they're offered would be cor
     west.redraw(["D1 a", "F3 a"])
     west.redraw(["C1 o", "E1 o"])
     west.send()
-    expect west.acme.open_tab("/booths/{west.hall_id}").is_visible(
+    expect west.exhibitor_page(west.acme).is_visible(
       "The booth would be removed. You would be given D1 and F3. F3 would be a corner. "
         + "D1 wouldn't be a corner, and could later be taken without asking you."
     )
@@ -96,7 +96,7 @@ test "an offer of several booths names each one, and only warns of those that ar
     west.redraw(["C3 ."])
     west.redraw(["C1 a", "D1 a"])
     west.send()
-    tab = west.acme.open_tab("/booths/{west.hall_id}")
+    tab = west.exhibitor_page(west.acme)
     start = "The booth would be removed. You would be given C1 and D1. C1 and D1"
     expect tab.is_visible("{start} would be corners.")
 
@@ -112,7 +112,7 @@ test "an offer of several booths names each one, and only warns of those that ar
 test "a consent isn't given to a drawing that was swapped while the question was open" {
   play(() => {
     show = show_in_review()
-    tab = show.acme.open_tab("/booths/{show.hall_id}")
+    tab = show.exhibitor_page(show.acme)
     tab.click("Consent for B3")
     tab.hide()
     show.redraw(["B3 #"])
@@ -130,7 +130,7 @@ test "a consent isn't given to a drawing that was swapped while they were readin
     show.redraw(["B3 o"])
     show.redraw(["C3 a"])
     show.send()
-    tab = show.acme.open_tab("/booths/{show.hall_id}")
+    tab = show.exhibitor_page(show.acme)
     expect tab.has_text(css(".request"), "You would be given C3.")
     show.redraw(["C3 o"])
     wait(2s)
@@ -145,7 +145,7 @@ test "a consent isn't given to a drawing that was swapped while they were readin
 test "a first request that comes while the page is open is answered at the first press" {
   play(() => {
     show = approved_show()
-    tab = show.acme.open_tab("/booths/{show.hall_id}")
+    tab = show.exhibitor_page(show.acme)
     show.redraw(["A3 o"])
     show.send()
     wait(2s)
@@ -163,7 +163,7 @@ test "both of an exhibitor's corners are answered without a stop" {
     show.approve()
     show.redraw(["A3 o", "E3 o"])
     show.send()
-    tab = show.acme.open_tab("/booths/{show.hall_id}")
+    tab = show.exhibitor_page(show.acme)
     for label in ["B3", "D3"] {
       tab.click("Consent for {label}")
       tab.click("Give it up")
@@ -177,7 +177,7 @@ test "both of an exhibitor's corners are answered without a stop" {
 test "an objection that's being typed outlasts an edit of the drawing" {
   play(() => {
     show = show_in_review()
-    tab = show.acme.open_tab("/booths/{show.hall_id}")
+    tab = show.exhibitor_page(show.acme)
     tab.click("Object for B3")
     tab.type("Reason", "We paid for it.")
     show.redraw(["A1 #"])
@@ -191,7 +191,7 @@ test "an objection that's being typed outlasts an edit of the drawing" {
 test "a consent is recorded once, whatever the network does" {
   play(() => {
     show = show_in_review()
-    tab = show.acme.open_tab("/booths/{show.hall_id}")
+    tab = show.exhibitor_page(show.acme)
     tab.click("Consent for B3")
     tab.set_network(each(:lost_request(1), :lost_reply(1), :repeat(5s)))
     tab.click("Give it up")
@@ -220,7 +220,7 @@ test "an island's exhibitor gets one request, which shows all of it and says whi
     show = island_show()
     show.redraw(["F4 o"])
     show.send()
-    tab = show.acme.open_tab("/booths/{show.hall_id}")
+    tab = show.exhibitor_page(show.acme)
     expect tab.texts(css(".request h2")) == ["Sales is asking to change your corner at C3–E5"]
     expect tab.is_visible(
       "The right side of C3–E5 would close. The booth would stay yours, and would still be a corner."
@@ -240,7 +240,7 @@ test "a request for a double shows all that would stand in its place" {
     show = double_show()
     show.redraw(["C3 b", "D3 a"])
     show.send()
-    tab = show.acme.open_tab("/booths/{show.hall_id}")
+    tab = show.exhibitor_page(show.acme)
     expect tab.texts(css(".request h2")) == ["Sales is asking to change your corner at C3–D3"]
     expect tab.has_text(css(".request"), "You would be given D3. D3 would be a corner.")
     expect tab.count(css("figure:last-of-type .taken")) == 1
@@ -264,12 +264,12 @@ test "four corners stay four until they're joined, and their exhibitor is asked 
     show.send()
     expect show.asked_of(show.acme) == ["D3"]
     show.consent(show.acme)
-    expect figures(show.fay.open_tab("/halls/{show.hall_id}/plan"))[..3] == ["4", "4", "4"]
+    expect figures(show.staff_page(show.fay, "/plan"))[..3] == ["4", "4", "4"]
 
     show.redraw(["C3–D4 a", "E3 ."])
     expect show.hall().status is :draft and show.hall().replies.is_empty()
     show.send()
-    tab = show.acme.open_tab("/booths/{show.hall_id}")
+    tab = show.exhibitor_page(show.acme)
     words = "The booth would be joined into a larger one. You would be given C3–D4. C3–D4 would be a corner."
     expect tab.count(css(".request p", text: words)) == 4
     for label in four {

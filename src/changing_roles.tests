@@ -20,7 +20,7 @@ fn pats_page() -> (Show, BrowserTab, Text) {
   show.redraw(["H2 o"])
   show.send()
   (pat, id) = invited("Pat", :sales)
-  (show, pat.open_tab("/halls/{show.hall_id}"), id)
+  (show, show.staff_page(pat), id)
 }
 
 fn give_role(id: Str, role: Role) {
@@ -125,7 +125,7 @@ test "whatever a new fire officer was doing, or does next, they're shown what an
     give_role(id, :fire_officer)
     expect tab.is_visible(notice) == had_drawn
 
-    wanted = drawing_on(show.fay.open_tab("/halls/{show.hall_id}", browser: "Fay's"))
+    wanted = drawing_on(show.staff_page(show.fay))
     expect drawing_on(tab) == wanted
     make(tab, after)
     expect drawing_on(tab) == wanted

@@ -34,9 +34,9 @@ fn show_for(decision: Decision) -> Show {
 
 fn open_for(decision: Decision, show: Show) -> BrowserTab {
   match decision {
-    :consent | :allow_change | :object => show.acme.open_tab("/booths/{show.hall_id}")
-    :approve | :send_back => show.fay.open_tab("/halls/{show.hall_id}")
-    :send | :discard | :delete => show.sam.open_tab("/halls/{show.hall_id}")
+    :consent | :allow_change | :object => show.exhibitor_page(show.acme)
+    :approve | :send_back => show.staff_page(show.fay)
+    :send | :discard | :delete => show.staff_page(show.sam)
   }
 }
 

@@ -60,7 +60,7 @@ test "the review ends as a draft with the same drawing, and the history says why
     hall = west.hall()
     expect hall.status is :draft and hall.revision == squeeze and hall.replies.is_empty()
     expect west.bolt.send(Server.booths.open(west.hall_id)).requests.is_empty()
-    expect west.fay.open_tab("/halls/{west.hall_id}/history").texts(css(".history li p"))[0]
+    expect west.staff_page(west.fay, "/history").texts(css(".history li p"))[0]
       == "Sam disabled Acme, who had consented, which ended the review"
     expect west.fay.send(Server.approvals.approve(looked_at)) fails e
       and e.code == "changed_elsewhere"
@@ -175,7 +175,7 @@ test "a consent that an earlier release left standing only counts once its exhib
     disable_as_of_old(west.acme_id)
     expect west.approve() fails e and e.message.ends_with("consent for C3.")
     expect west.fay.send(Server.halls.list())[0].status is :awaiting
-    tab = west.fay.open_tab("/halls/{west.hall_id}")
+    tab = west.staff_page(west.fay)
     expect tab.is_visible("1 of 2 consents given.") and tab.is_disabled("Approve revision")
 
     west.enable(west.acme_id)

@@ -20,7 +20,7 @@ fn saved_square(show: Show, label: Str) -> Square {
 test "walks follow the drawing at once, and nothing is saved until Save" {
   play(() => {
     show = drafted_show()
-    tab = show.sam.open_tab("/halls/{show.hall_id}")
+    tab = show.staff_page(show.sam)
     expect figures(tab) == ["3", "2", "2", "3 of 6 allowed", "3", "2"]
     draw(tab, "Booth", ["A1", "B3"])
     expect figures(tab) == ["4", "2", "3", "6 of 6 allowed", "4", "2"]
@@ -39,7 +39,7 @@ test "walks follow the drawing at once, and nothing is saved until Save" {
 test "a drag fills a rectangle, as one step that can be undone and redone" {
   play(() => {
     show = drafted_show()
-    tab = show.sam.open_tab("/halls/{show.hall_id}")
+    tab = show.staff_page(show.sam)
     tab.press("b")
     tab.drag(square("C2"), square("A1"))
     expect figures(tab)[0] == "9"
@@ -54,7 +54,7 @@ test "a drag fills a rectangle, as one step that can be undone and redone" {
 test "a booth is drawn and assigned with the keyboard, and unassigned again" {
   play(() => {
     show = drafted_show()
-    tab = show.sam.open_tab("/halls/{show.hall_id}")
+    tab = show.staff_page(show.sam)
     tab.press("b")
     tab.press_in(css("[role=grid]"), "down")
     tab.press("down")
@@ -72,7 +72,7 @@ test "a booth is drawn and assigned with the keyboard, and unassigned again" {
 test "a colleague's save shows through a sketch, and a clash has to be settled" {
   play(() => {
     show = drafted_show()
-    tab = show.sam.open_tab("/halls/{show.hall_id}")
+    tab = show.staff_page(show.sam)
     draw(tab, "Booth", ["A1", "E1"])
     show.redraw(["C1 E"])
     show.redraw(["A1 #"])
@@ -92,10 +92,10 @@ test "a colleague's save shows through a sketch, and a clash has to be settled" 
 test "a sketch is saved whatever the network does, and isn't left behind unasked" {
   play(() => {
     show = drafted_show()
-    tab = show.sam.open_tab("/halls/{show.hall_id}")
+    tab = show.staff_page(show.sam)
     draw(tab, "Pillar", ["A1"])
     tab.click("Halls")
-    expect tab.address() == "/halls/{show.hall_id}"
+    expect tab.address() == show.address()
 
     version = show.hall().version
     tab.set_network(each(:lost_request(1), :lost_reply(1), :repeat(5s)))
@@ -108,15 +108,15 @@ test "a sketch is saved whatever the network does, and isn't left behind unasked
 test "a sketch isn't lost by a look at the table of booths" {
   play(() => {
     show = drafted_show()
-    tab = show.sam.open_tab("/halls/{show.hall_id}")
+    tab = show.staff_page(show.sam)
     draw(tab, "Pillar", ["A1"])
     tab.click(role(:tab, "Booths"))
-    expect tab.address() == "/halls/{show.hall_id}"
+    expect tab.address() == show.address()
 
     // Once they've chosen to leave it, there's nothing more to ask.
     tab.click("Leave")
     for part in ["History", "Revision", "Booths"] { tab.click(role(:tab, part)) }
-    expect tab.address() == "/halls/{show.hall_id}/booths"
+    expect tab.address() == show.address("/booths")
   })
 }
 
@@ -157,7 +157,7 @@ fn expect_sketch_if_declined(tab: BrowserTab) {
 test "the fire officer has no drawing tools" {
   play(() => {
     show = drafted_show()
-    tab = show.fay.open_tab("/halls/{show.hall_id}")
+    tab = show.staff_page(show.fay)
     tab.press("p")
     tab.click(square("C3"))
     expect tab.texts(css(".facts")) == ["Booth C3 Not assigned 2 squares to an exit"]
@@ -169,7 +169,7 @@ test "a changed square says what it was, and can be put back" {
   play(() => {
     show = approved_show()
     show.redraw(["D3 #"])
-    tab = show.sam.open_tab("/halls/{show.hall_id}")
+    tab = show.staff_page(show.sam)
     tab.click(square("D3"))
     expect tab.is_visible("Was the booth of Bolt")
     tab.click("Put it back")
@@ -181,7 +181,7 @@ test "a changed square says what it was, and can be put back" {
 test "the largest hall can be drawn on from wall to wall, and fits a phone" {
   play(() => {
     show = largest_show()
-    tab = show.sam.open_tab("/halls/{show.hall_id}")
+    tab = show.staff_page(show.sam)
     tab.resize(1280, 1100)
     draw(tab, "Booth", ["D3", "G3", "J3"])
     expect figures(tab)[0] == "243"
@@ -197,7 +197,7 @@ test "the largest hall can be drawn on from wall to wall, and fits a phone" {
 test "a booth that's painted over and back keeps its exhibitor, and Revert drops the rest" {
   play(() => {
     show = drafted_show()
-    tab = show.sam.open_tab("/halls/{show.hall_id}")
+    tab = show.staff_page(show.sam)
     draw(tab, "Aisle", ["A1"])
     expect tab.is_disabled("Undo")
     draw(tab, "Aisle", ["B3"])
@@ -211,7 +211,7 @@ test "a booth that's painted over and back keeps its exhibitor, and Revert drops
 test "a change that a colleague made first doesn't linger after a save" {
   play(() => {
     show = drafted_show()
-    tab = show.sam.open_tab("/halls/{show.hall_id}")
+    tab = show.staff_page(show.sam)
     draw(tab, "Pillar", ["A1", "E1"])
     show.redraw(["A1 #"])
     wait(2s)
@@ -225,7 +225,7 @@ test "a change that a colleague made first doesn't linger after a save" {
 test "a square that's drawn on again during a slow save stays as it was last drawn" {
   play(() => {
     show = drafted_show()
-    tab = show.sam.open_tab("/halls/{show.hall_id}")
+    tab = show.staff_page(show.sam)
     draw(tab, "Pillar", ["A1"])
     tab.set_network(:late_request(5s))
     tab.click("Save 1 change")

@@ -48,7 +48,7 @@ test "a hall is renamed, but not to another's name" with scenarios, test_tabs {
   play(() => {
     show = approved_show()
     _ = show.with_hall(new_hall("West"))
-    tab = show.fay.open_tab("/halls/{show.hall_id}")
+    tab = show.staff_page(show.fay)
     tab.click("Hall settings")
     expect tab.texts(role(:menuitem)) == ["Rename hall"]
     tab.click("Rename hall")
@@ -68,7 +68,7 @@ test "a hall is only deleted before its first approval" with scenarios, test_tab
       and e.message == "A hall that has an approved plan can't be deleted."
     expect mistake.fay.send(Server.halls.delete(mistake.seen())) fails e and e.kind is :forbidden
 
-    tab = mistake.sam.open_tab("/halls/{mistake.hall_id}")
+    tab = mistake.staff_page(mistake.sam)
     tab.click("Hall settings")
     tab.click("Delete hall")
     tab.click("Delete")
@@ -81,7 +81,7 @@ test "the fire officer lowers the allowed walk, as far as the plan in force allo
     with scenarios, test_tabs {
   play(() => {
     show = approved_show()
-    tab = show.fay.open_tab("/halls/{show.hall_id}")
+    tab = show.staff_page(show.fay)
     tab.click("Lower the allowed walk")
     tab.type("New limit, in squares", "2")
     tab.click("Lower it for good")

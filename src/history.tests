@@ -11,7 +11,7 @@ test "the history says who did what, and leaves out a save that changed nothing"
     show.redraw(["A1 #"])
     show.redraw(["A1 #"])
     show.redraw([])
-    tab = show.fay.open_tab("/halls/{show.hall_id}")
+    tab = show.staff_page(show.fay)
     tab.click(role(:tab, "History"))
     expect tab.texts(css(".history li p")) == [
       "Sam changed 1 square",
@@ -30,7 +30,7 @@ test "a long history goes on to a second page" with test_tabs {
       show.redraw([if i % 2 == 0 { "A1 #" } else { "A1 ." }])
     }
 
-    tab = show.sam.open_tab("/halls/{show.hall_id}/history")
+    tab = show.staff_page(show.sam, "/history")
     expect tab.count(css(".history li")) == 50
     tab.click("Older")
     expect tab.texts(css(".history li p"))
@@ -42,7 +42,7 @@ test "an approval is the last entry of its revision" with test_tabs {
   play(() => {
     show = approved_show()
     show.redraw(["A1 #"])
-    tab = show.sam.open_tab("/halls/{show.hall_id}/history")
+    tab = show.staff_page(show.sam, "/history")
     expect tab.texts(css(".history li"))[..2] == [
       "Sam changed 1 square Revision 2 · Mar 1, 2027, 9:00 AM",
       "Fay approved the revision Revision 1 · Mar 1, 2027, 9:00 AM",

@@ -5,11 +5,9 @@ import ../share/plan { at, labels }
 import ./main { play }
 import ./map { figures, square }
 import ./people { invited }
-import ./show { island_show, north_show, Show }
+import ./show { island_show, north_show }
 
 with scenarios, test_tabs
-
-fn open(show: Show) -> BrowserTab { show.sam.open_tab("/halls/{show.hall_id}") }
 
 // The middle of this square, measured from the top left of North's map.
 fn point_at(tab: BrowserTab, label: Str) {
@@ -56,7 +54,7 @@ fn assign(tab: BrowserTab, name: Str) {
 test "sales draws the island plan, and it's sent and approved" {
   play(() => {
     show = north_show()
-    tab = open(show)
+    tab = show.staff_page(show.sam)
     tab.resize(1280, 1000)
     drag(tab, "Join", "E5", "C3")
     assign(tab, "Acme")
@@ -75,7 +73,7 @@ test "a stroke that's refused says why, and changes nothing" {
   play(() => {
     show = island_show()
     show.redraw(["H1 #"])
-    tab = open(show)
+    tab = show.staff_page(show.sam)
     tab.resize(1280, 1000)
     part = "That covers only part of C3–E5. Paint over all of it, or split it first."
     for (tool, from, to, reason) in [
@@ -103,7 +101,8 @@ test "a stroke that's refused says why, and changes nothing" {
 
 test "a join goes to the exhibitor whose booth it covers, and is one step to undo" {
   play(() => {
-    tab = open(island_show())
+    show = island_show()
+    tab = show.staff_page(show.sam)
     drag_by_keys(tab, "j", "G7", "H8")
     expect booths_on(tab, ["C3–E5", "G7–H8"]) == ["Acme", "Bolt"]
     expect tab.is_visible("Save 1 change") and tab.is_visible("Was G7 and 3 squares with no booth")
@@ -118,7 +117,8 @@ test "a join goes to the exhibitor whose booth it covers, and is one step to und
 
 test "painting over all of a booth removes it, and painting booths there brings it back" {
   play(() => {
-    tab = open(island_show())
+    show = island_show()
+    tab = show.staff_page(show.sam)
     drag_by_keys(tab, "b", "D4", "D5")
     expect tab.is_visible("All saved")
     drag_by_keys(tab, "a", "B2", "F6")
@@ -136,7 +136,7 @@ test "a booth is unassigned, assigned and split as a whole, and saving that ends
     show = island_show()
     show.redraw(["H1 #"])
     show.send()
-    tab = open(show)
+    tab = show.staff_page(show.sam)
     tab.click(square("C3–E5"))
     tab.click("Unassign")
     expect booths_on(tab, ["C3–E5", "G7"]) == ["Not assigned", "Bolt"]
@@ -156,7 +156,8 @@ test "a booth is unassigned, assigned and split as a whole, and saving that ends
 
 test "a rectangle that's begun with the keys is dropped by Escape, a plain arrow or leaving" {
   play(() => {
-    tab = open(island_show())
+    show = island_show()
+    tab = show.staff_page(show.sam)
     drag_by_keys(tab, "j", "A7", "A7")
     tab.press("shift+right")
     expect booths_on(tab, ["C3–E5", "A7–B7", "G7"]) == ["Acme", "Not assigned", "Bolt"]
@@ -167,7 +168,8 @@ test "a rectangle that's begun with the keys is dropped by Escape, a plain arrow
 
 test "a join that's let go outside the map still ends there" {
   play(() => {
-    tab = open(north_show())
+    show = north_show()
+    tab = show.staff_page(show.sam)
     tab.resize(1280, 1000)
     tab.press("j")
     point_at(tab, "C3")
@@ -183,7 +185,7 @@ test "a join that's let go outside the map still ends there" {
 test "of two people's joins that overlap, just the chosen one is saved, whole" {
   play(() => {
     show = north_show()
-    (first, second) = (open(show), invited("Sid", :sales).0.open_tab("/halls/{show.hall_id}"))
+    (first, second) = (show.staff_page(show.sam), show.staff_page(invited("Sid", :sales).0))
     drag_by_keys(first, "j", "C3", "D4")
     drag_by_keys(second, "j", "D4", "E5")
     first.click("Save 1 change")
@@ -202,7 +204,7 @@ test "of two people's joins that overlap, just the chosen one is saved, whole" {
 test "if one person splits a booth that another has reassigned, the second is asked" {
   play(() => {
     show = island_show()
-    tab = open(show)
+    tab = show.staff_page(show.sam)
     tab.click(square("C3–E5"))
     tab.click("Split into squares")
     show.redraw(["C3–E5 b"])
@@ -217,7 +219,7 @@ test "if one person splits a booth that another has reassigned, the second is as
 test "a booth that's split or undone during a slow save stays as it was last drawn" {
   play(() => {
     show = north_show()
-    tab = open(show)
+    tab = show.staff_page(show.sam)
     drag_by_keys(tab, "j", "C3", "D3")
     tab.set_network(:late_request(5s))
     tab.click("Save 1 change")

@@ -58,7 +58,7 @@ test "the fire officer renames and deletes a hall, but only once they've lowered
 
     lower(annex)
     rename(annex, annex.fay, "North")
-    tab = annex.fay.open_tab("/halls/{annex.hall_id}")
+    tab = annex.staff_page(annex.fay)
     expect tab.texts(css("h1")) == ["North Fails the exit check"]
     for button in ["Hall settings", "Delete hall", "Delete"] { tab.click(button) }
     expect tab.address() == "/" and annex.fay.send(Server.halls.list()).is_empty()
@@ -70,7 +70,7 @@ test "the fire officer renames an approved hall, but not to another's name, and 
   play(() => {
     west = show_without_hall().with_annex().with_west()
     rename(west, west.fay, "Harbor Hall")
-    expect west.sam.open_tab("/halls/{west.hall_id}/history").texts(css(".history li p"))[0]
+    expect west.staff_page(west.sam, "/history").texts(css(".history li p"))[0]
       == "Fay renamed the hall, which was “West”"
     expect west.acme.open_tab("/").texts(css(".cards h2")) == ["Harbor Hall"]
     expect rename(west, west.fay, "Annex") fails e and e.message == "Another hall has that name."
@@ -126,7 +126,7 @@ test "the page offers, and the server allows, just what each role may do to each
       :admin => signed_in("admin")
     }
 
-    tab = user.open_tab("/halls/{annex.hall_id}")
+    tab = annex.staff_page(user)
     expect tab.has_text(css("body"), "this hall, ask the fire officer.")
       == (who is :sales | :admin and expected.is_empty())
     if tab.is_visible("Hall settings") { tab.click("Hall settings") }
@@ -140,7 +140,7 @@ test "sales is told whom to ask if the walk is lowered while they're deleting th
     with test_tabs {
   play(() => {
     annex = show_without_hall().with_annex()
-    tab = annex.sam.open_tab("/halls/{annex.hall_id}")
+    tab = annex.staff_page(annex.sam)
     for button in ["Hall settings", "Delete hall"] { tab.click(button) }
     lower(annex)
     wait(2s)

@@ -20,7 +20,7 @@ pub fn figures(tab: BrowserTab) -> List<Text> { tab.texts(css(".figures dd")) }
 fn open_blocks(walk_limit: Int) -> BrowserTab {
   blocks = new_hall("Blocks", columns: 7, rows: 8, walk_limit: walk_limit, layout: :blocks)
   show = show_without_hall().with_hall(blocks)
-  show.sam.open_tab("/halls/{show.hall_id}")
+  show.staff_page(show.sam)
 }
 
 test "each booth shows its walk, and the corners and failures are marked"
@@ -60,7 +60,7 @@ test "the arrow keys keep the picked square in sight, in a hall that's larger th
   set_time_limit(2m)
   play(() => {
     show = largest_show()
-    tab = show.sam.open_tab("/halls/{show.hall_id}")
+    tab = show.staff_page(show.sam)
     tab.resize(500, 500)
     tab.press_in(css("[role=grid]"), "down")
     for (key, presses, label) in [
@@ -91,7 +91,7 @@ test "an island is one shape with one label and one walk, on the revision and on
     with scenarios, test_tabs {
   play(() => {
     show = island_show()
-    tab = show.fay.open_tab("/halls/{show.hall_id}")
+    tab = show.staff_page(show.fay)
     expect_one_island(tab, "Acme")
     expect tab.texts(css("[role=gridcell] b")) == ["AC", "BO"]
     expect figures(tab) == ["2", "2", "2", "12 of 12 allowed", "10", "10"]
@@ -101,7 +101,7 @@ test "an island is one shape with one label and one walk, on the revision and on
     expect figures(tab) == ["3 +1", "2", "3 +1", "12 of 12 allowed", "14 +4", "10"]
     show.send()
     show.approve()
-    tab.visit("/halls/{show.hall_id}/plan?number=1")
+    tab.visit(show.address("/plan?number=1"))
     expect_one_island(tab, "Acme")
     expect tab.texts(css(".approvals li > span")) == ["3 booths", "2 booths"]
   })
@@ -114,7 +114,7 @@ test "an island is listed and counted once, and is one shape on a card" with sce
     expect tab.has_text(css(".cards li"), "2 booths · 2 assigned · 2 corners")
     expect tab.count(css(".cards rect.assigned")) == 2
     expect tab.count(css(".cards rect.assigned[width='2.88'][height='2.88']")) == 1
-    tab.visit("/halls/{show.hall_id}/booths")
+    tab.visit(show.address("/booths"))
     expect tab.texts(css("tbody tr"))
       == ["C3–E5 3 by 3 Acme Corner 8 Passes", "G7 1 by 1 Bolt Corner 12 Passes"]
   })
@@ -124,7 +124,7 @@ test "an exhibitor sees another's island as one booth, with no name" with scenar
   play(() => {
     show = island_show()
     expect show.acme.open_tab("/").texts(css(".cards li")) == ["North Corner booth C3–E5"]
-    tab = show.bolt.open_tab("/booths/{show.hall_id}")
+    tab = show.exhibitor_page(show.bolt)
     expect_one_island(tab, "Another exhibitor")
     expect tab.texts(css("[role=gridcell] b")) == ["BO"]
     expect not tab.received_text().contains(show.acme_id)
@@ -136,7 +136,7 @@ test "an island covers just its squares, and any of them shows its worst-placed 
   play(() => {
     show = island_show()
     show.redraw(["A8–F8 o", "G8–H8 o"])
-    tab = show.fay.open_tab("/halls/{show.hall_id}")
+    tab = show.staff_page(show.fay)
     [island, before, after, row_end] =
       ["C3–E5", "B2", "F6", "G8–H8"].map(it => tab.bounding_box(square(it))) else never
     expect (island.x - before.x - before.width).abs() < 4.0

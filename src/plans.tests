@@ -10,7 +10,7 @@ with scenarios, test_tabs
 test "a hall has no approved plan until the fire officer approves one" {
   play(() => {
     show = drafted_show()
-    tab = show.sam.open_tab("/halls/{show.hall_id}/plan")
+    tab = show.staff_page(show.sam, "/plan")
     expect tab.is_visible("The fire officer hasn't approved a plan for this hall yet.")
   })
 }
@@ -23,7 +23,7 @@ test "the plan in force leaves out the draft, and earlier plans can still be ope
     show.redraw(["A1 #"])
     show.redraw(["E4 o"])
 
-    tab = show.sam.open_tab("/halls/{show.hall_id}")
+    tab = show.staff_page(show.sam)
     tab.click(role(:tab, "Approved plan"))
     expect tab.is_visible("Plan 2 is in force")
       and figures(tab) == ["5", "2", "0", "4 of 6 allowed", "5", "2"]
@@ -31,7 +31,7 @@ test "the plan in force leaves out the draft, and earlier plans can still be ope
     tab.click("Plan 1")
     expect tab.is_visible("Plan 1 has been replaced")
     expect figures(tab) == ["3", "2", "2", "3 of 6 allowed", "3", "2"]
-    tab.visit("/halls/{show.hall_id}/plan?number=3")
+    tab.visit(show.address("/plan?number=3"))
     expect tab.is_visible("This hall has no plan 3.")
   })
 }
@@ -40,7 +40,7 @@ test "the plan in force is shown with its sales, and a numbered plan as it was a
   play(() => {
     show = north_for_sale()
     show.sell("G2–H3", show.bolt_id)
-    tab = show.fay.open_tab("/halls/{show.hall_id}/plan")
+    tab = show.staff_page(show.fay, "/plan")
     expect tab.is_visible("Plan 1 is in force, with 1 booth sold since")
     expect tab.name_of(square("G2–H3")).contains("Bolt") and figures(tab)[1] == "2"
     tab.resize(320, 800)
@@ -64,7 +64,7 @@ test "the table of booths has each one's exhibitor, kind and walk" {
   play(() => {
     show = approved_show()
     show.redraw(["C1 o"])
-    tab = show.fay.open_tab("/halls/{show.hall_id}/booths")
+    tab = show.staff_page(show.fay, "/booths")
     expect tab.is_visible("These are the booths of revision 2, which hasn't been approved.")
     expect tab.texts(css("tbody tr")) == [
       "B3 1 by 1 Acme Corner 3 Passes",

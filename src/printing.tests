@@ -43,10 +43,10 @@ test "every screen prints the whole map of any hall on its first sheet, under th
   play(() => {
     (columns, rows) = (each(4, 26), each(4, 12, 20))
     show = show_to_print(columns, rows)
-    tab = show.sam.open_tab("/halls/{show.hall_id}")
+    tab = show.staff_page(show.sam)
     expect_one_sheet(tab, columns, rows)
-    tab.visit("/halls/{show.hall_id}/plan")
+    tab.visit(show.address("/plan"))
     expect_one_sheet(tab, columns, rows)
-    expect_one_sheet(show.acme.open_tab("/booths/{show.hall_id}", browser: "Acme's"), columns, rows)
+    expect_one_sheet(show.exhibitor_page(show.acme), columns, rows)
   })
 }

@@ -26,7 +26,7 @@ fn outcomes(tab: BrowserTab) -> List<Text> {
 test "as sales draws, the page says who would lose a corner, and how" {
   play(() => {
     show = approved_show()
-    tab = show.sam.open_tab("/halls/{show.hall_id}")
+    tab = show.staff_page(show.sam)
     expect tab.is_visible("No changes") and status(tab) == "Approved"
     draw(tab, "Booth", ["A3"])
     draw(tab, "Pillar", ["D3"])
@@ -48,7 +48,7 @@ test "as sales draws, the page says who would lose a corner, and how" {
 test "a failing drawing names its booths, and can't be sent" {
   play(() => {
     show = approved_show()
-    tab = show.sam.open_tab("/halls/{show.hall_id}")
+    tab = show.staff_page(show.sam)
     draw(tab, "Booth", ["C1", "E4"])
     tab.click("Save 2 changes")
     expect tab.is_visible("1 booth has no exit within 6 squares. Nobody can override this.")
@@ -67,7 +67,7 @@ test "a failing drawing names its booths, and can't be sent" {
 test "the fire officer watches the answers come in, and approves when all consent" {
   play(() => {
     show = show_in_review()
-    tab = show.fay.open_tab("/halls/{show.hall_id}")
+    tab = show.staff_page(show.fay)
     show.object(show.bolt, "An earlier reason.")
     show.object(show.bolt, "We paid for it.")
     show.object(show.acme, "Not sure.")
@@ -92,7 +92,7 @@ test "an approval is stopped if the drawing changed while the question was open"
   play(() => {
     show = drafted_show()
     show.send()
-    tab = show.fay.open_tab("/halls/{show.hall_id}")
+    tab = show.staff_page(show.fay)
     tab.click("Approve revision")
     show.redraw(["A1 o"])
     show.send()
@@ -105,7 +105,7 @@ test "an approval is stopped if the drawing changed while the question was open"
 test "sales sees why a revision was sent back, until it's sent again" {
   play(() => {
     show = show_in_review()
-    officer = show.fay.open_tab("/halls/{show.hall_id}")
+    officer = show.staff_page(show.fay)
     officer.click("Send back")
     officer.type("Reason", " ")
     officer.click("Send it back")
@@ -115,7 +115,7 @@ test "sales sees why a revision was sent back, until it's sent again" {
     expect status(officer) == "Draft" and officer.count(css("dialog[open]")) == 0
 
     show.redraw(["A1 #"])
-    tab = show.sam.open_tab("/halls/{show.hall_id}")
+    tab = show.staff_page(show.sam)
     expect tab.is_visible("Keep row 3 clear.")
     tab.click("Send for review")
     expect not tab.is_visible("Keep row 3 clear.")
@@ -126,7 +126,7 @@ test "sales is warned before a save cancels the consents" {
   play(() => {
     show = show_in_review()
     show.consent(show.acme)
-    tab = show.sam.open_tab("/halls/{show.hall_id}")
+    tab = show.staff_page(show.sam)
     draw(tab, "Pillar", ["A1"])
     expect losses(tab) == ["B3 Acme No longer a corner", "D3 Bolt No longer a corner"]
     tab.click("Save 1 change")
@@ -136,7 +136,7 @@ test "sales is warned before a save cancels the consents" {
     tab.click("Save 1 change")
     tab.click("Save and cancel consents")
     expect status(tab) == "Draft" and show.hall().replies.is_empty()
-    tab.visit("/halls/{show.hall_id}/history")
+    tab.visit(show.address("/history"))
     expect tab.texts(css(".history li p"))[..3] == [
       "Sam changed 1 square, which canceled 1 consent",
       "Acme consented to lose the corner at B3",
@@ -152,7 +152,7 @@ test "the fire officer is shown exits and pillars that move, and ordinary booths
     show.send()
     show.approve()
     show.redraw(["C5 .", "B5 E", "C2 .", "C3 o", "B3 o"])
-    expect show.fay.open_tab("/halls/{show.hall_id}").texts(css(".notable li")) == [
+    expect show.staff_page(show.fay).texts(css(".notable li")) == [
       "Adds 1 exit, at B5.",
       "Removes 1 exit, at C5.",
       "Removes 1 pillar, at C2.",
@@ -165,7 +165,7 @@ test "an exit in the middle of the floor isn't hidden behind others" {
   play(() => {
     show = approved_show()
     show.redraw(["A1 E", "B1 E", "C1 E", "D1 E", "E1 E", "A2 E", "C4 E"])
-    expect show.fay.open_tab("/halls/{show.hall_id}").texts(css(".notable li"))
+    expect show.staff_page(show.fay).texts(css(".notable li"))
       == ["Adds 7 exits, at A1, B1, C1, D1, E1, A2 and C4."]
   })
 }
@@ -178,7 +178,7 @@ test "a double that isn't a corner is shrunk unasked, but it's pointed out and m
     show.redraw(["C3 .", "D3 a"])
     show.send()
     expect show.asked_of(show.acme).is_empty() and mail_to("Acme", since).is_empty()
-    expect show.fay.open_tab("/halls/{show.hall_id}").texts(css(".notable li"))
+    expect show.staff_page(show.fay).texts(css(".notable li"))
       == ["Acme has D3 in place of C3–D3, which isn't a corner."]
     show.approve()
     expect mail_to("Acme", since) == ["In North, you now have D3."]
@@ -194,11 +194,11 @@ test "the review and the history give a joined booth once, and say what was aske
     show.redraw(["B4 ."])
     show.send()
     show.object(show.acme, "Our door is on that side.")
-    tab = show.fay.open_tab("/halls/{show.hall_id}")
+    tab = show.staff_page(show.fay)
     expect losses(tab) == ["C3–E5 Acme Loses an open side Objects Our door is on that side."]
 
     show.consent(show.acme)
-    tab.visit("/halls/{show.hall_id}/history")
+    tab.visit(show.address("/history"))
     expect tab.texts(css(".history li p"))[..5] == [
       "Acme consented to a change to the corner at C3–E5",
       "Acme objected to a change to the corner at C3–E5",
@@ -215,8 +215,8 @@ test "the fire officer's badge follows an objection and a consent, and the corne
     show = approved_north(["C3 a"])
     show.redraw(["B3 o", "D3 o"])
     show.send()
-    officer = show.fay.open_tab("/halls/{show.hall_id}")
-    acme = show.acme.open_tab("/booths/{show.hall_id}")
+    officer = show.staff_page(show.fay)
+    acme = show.exhibitor_page(show.acme)
     expect status(officer) == "Waiting for exhibitors"
 
     acme.click("Object for C3")
@@ -244,7 +244,7 @@ test "the review and the mail tell apart the corners that one revision takes and
     (show, since) = (approved_north(["C3 a", "F3 a", "C6–D6 a", "G3 o"]), after_mail())
     show.redraw(["C3 b", "F3–G3 a", "C6 .", "D6–E6 a"])
     show.send()
-    expect losses(show.fay.open_tab("/halls/{show.hall_id}")) == [
+    expect losses(show.staff_page(show.fay)) == [
       "C3 Acme Given to another, and no corner is left Asked",
       "F3 Acme Joined to another booth Asked",
       "C6–D6 Acme Changes shape Asked",
@@ -259,7 +259,7 @@ test "discarding a revision that removes a sold booth gives it back, and keeps t
   play(() => {
     show = north_for_sale()
     show.sell("A7", show.bolt_id)
-    tab = show.sam.open_tab("/halls/{show.hall_id}")
+    tab = show.staff_page(show.sam)
     draw(tab, "Aisle", ["A7"])
     tab.click("Save 1 change")
     expect losses(tab) == ["A7 Bolt Booth removed, and no corner is left"]

@@ -14,7 +14,7 @@ with scenarios, test_tabs
 
 // Sam gets as far as the confirmation.
 fn offer(show: Show, label: Str, typed: Str, query: Str = "") -> BrowserTab {
-  tab = show.sam.open_tab("/halls/{show.hall_id}/plan{query}")
+  tab = show.staff_page(show.sam, "/plan{query}")
   tab.click(square(label))
   tab.type("Sell to", typed)
   tab.press("enter")
@@ -39,7 +39,7 @@ test "a booth is sold once both names are confirmed, and each screen then shows 
     expect tab.is_visible("No changes") and tab.name_of(square("G2–H3")).contains("Bolt")
 
     for (viewer, holder) in [(copy show.bolt, "Bolt"), (copy show.acme, "Another exhibitor")] {
-      own = viewer.open_tab("/booths/{show.hall_id}", browser: holder)
+      own = show.exhibitor_page(viewer)
       expect own.name_of(square("G2–H3")).starts_with("G2–H3, Corner booth, {holder},")
     }
   })
@@ -59,7 +59,7 @@ test "backing out at the confirmation changes nothing" {
 test "a sale is only offered to sales, for a free booth of the plan in force" {
   play(() => {
     show = north_for_sale()
-    tab = show.sam.open_tab("/halls/{show.hall_id}/plan")
+    tab = show.staff_page(show.sam, "/plan")
     for label in ["C3", "A7", "A1", "G2–H3", "B2"] {
       tab.click(square(label))
       expect tab.is_visible("Sell to") == (label is "A7" | "G2–H3")
@@ -67,7 +67,7 @@ test "a sale is only offered to sales, for a free booth of the plan in force" {
 
     show.sell("G2–H3", show.bolt_id)
     tab.click("Plan 1")
-    for other in [tab, show.fay.open_tab("/halls/{show.hall_id}/plan", browser: "Fay's")] {
+    for other in [tab, show.staff_page(show.fay, "/plan")] {
       other.click(square("A7"))
       expect not other.is_visible("Sell to")
     }
@@ -118,7 +118,7 @@ test "the fire officer who has a revision open approves it at the first press af
     show.redraw(["B3 o", "D3 o"])
     show.send()
     show.consent(show.acme)
-    tab = show.fay.open_tab("/halls/{show.hall_id}")
+    tab = show.staff_page(show.fay)
     show.sell("G2–H3", show.bolt_id)
     wait(5s)
     expect tab.name_of(square("G2–H3")).contains("Bolt") and tab.is_visible("1 of 1 consent given.")
@@ -133,7 +133,7 @@ test "the fire officer who has a revision open approves it at the first press af
 test "a sale shows through a colleague's sketch, which can't paint over it unasked" {
   play(() => {
     show = north_for_sale()
-    tab = show.sam.open_tab("/halls/{show.hall_id}")
+    tab = show.staff_page(show.sam)
     draw(tab, "Pillar", ["A7", "E8"])
     for label in ["A7", "G2–H3"] { show.sell(label, show.bolt_id) }
     wait(5s)

@@ -12,7 +12,7 @@ import ./show { approved_north, north_for_sale, Show }
 with scenarios, test_tabs
 
 fn with_pillars(show: Show, labels: [Str]) -> BrowserTab {
-  tab = show.sam.open_tab("/halls/{show.hall_id}")
+  tab = show.staff_page(show.sam)
   for label in labels { drag_by_keys(tab, "p", label, label) }
   tab
 }
@@ -178,7 +178,7 @@ test "a clash that comes while I'm asked about ending the review isn't settled f
 test "drawing again on a booth that has been sold under mine doesn't answer the question for me" {
   play(() => {
     show = north_for_sale()
-    tab = show.sam.open_tab("/halls/{show.hall_id}")
+    tab = show.staff_page(show.sam)
     drag_by_keys(tab, "v", "A7", "A7")
     tab.type("Assign to", "acm")
     tab.press("enter")
@@ -214,7 +214,7 @@ test "a change that a colleague has made too doesn't come back when they undo it
 test "an assignment that a sale has made too doesn't come back when the sale is being taken back" {
   play(() => {
     show = north_for_sale()
-    tab = show.sam.open_tab("/halls/{show.hall_id}")
+    tab = show.staff_page(show.sam)
     drag_by_keys(tab, "v", "A7", "A7")
     tab.type("Assign to", "bol")
     tab.press("enter")

@@ -1,5 +1,6 @@
 // The people and the hall that most scenes begin with.
 import calls { ExportCall, Seen }
+import test_tabs { BrowserTab }
 import server/scenarios { TestClient }
 import ../share/booth { named }
 import ../share/drawing { Change }
@@ -219,4 +220,18 @@ pub fn Show.consent(self, exhibitor: TestClient) {
 
 pub fn Show.object(self, exhibitor: TestClient, reason: Str) {
   exhibitor.send(Server.booths.object(@question(exhibitor), reason))
+}
+
+// ## Opening the hall's pages
+// Each person has a browser of their own.
+
+// With no `part`, this is the Revision tab. The others are "/booths", "/plan" and "/history".
+pub fn Show.address(self, part: Str = "") -> Text { "/halls/{@hall_id}{part}" }
+
+pub fn Show.staff_page(self, user: TestClient, part: Str = "") -> BrowserTab {
+  user.open_tab(@address(part))
+}
+
+pub fn Show.exhibitor_page(self, exhibitor: TestClient) -> BrowserTab {
+  exhibitor.open_tab("/booths/{@hall_id}")
 }

@@ -17,7 +17,7 @@ fn words_for(show: Show, label: Str, parts: [Str]) -> (List<Text>, Text) {
   show.send()
   var words = mail_to("Acme", since)
 
-  tab = show.acme.open_tab("/booths/{show.hall_id}")
+  tab = show.exhibitor_page(show.acme)
   words += tab.texts(css(".request h2")) + tab.texts(css(".request [role=status]"))
   tab.click("Object for {label}")
   words += tab.texts(css("dialog h2"))
@@ -30,9 +30,9 @@ fn words_for(show: Show, label: Str, parts: [Str]) -> (List<Text>, Text) {
   tab.click(accept)
   words.push(accept)
 
-  officer = show.fay.open_tab("/halls/{show.hall_id}", browser: "Fay's")
+  officer = show.staff_page(show.fay)
   review = officer.texts(css(".losses li")).join("")
-  officer.visit("/halls/{show.hall_id}/history")
+  officer.visit(show.address("/history"))
   (words + officer.texts(css(".history li p"))[..2].reversed(), review)
 }
 
