@@ -3,7 +3,7 @@ import test_tabs { css, role }
 import server/scenarios { becomes_true, wait }
 import ./account { joined }
 import ./main { play }
-import ./map { figures, square }
+import ./page_helpers { figures, square }
 import ./show {
   approved_north, approved_show, double_show, drafted_show, island_show, show_in_review,
   show_without_hall,

@@ -3,9 +3,8 @@ import test_tabs { BrowserTab, css }
 import server/scenarios { wait }
 import ../share/plan { north }
 import ./account { signed_in }
-import ./joining { drag_by_keys }
 import ./main { play }
-import ./map { figures, square }
+import ./page_helpers { drag_by_keys, figures, square }
 import ./people { invited }
 import ./roles { Role }
 import ./show { approved_north, Show }

@@ -3,15 +3,10 @@ import test_tabs { BrowserTab, css, role }
 import server/scenarios { becomes_true, wait }
 import ../share/plan { at, Square }
 import ./main { play }
-import ./map { figures, square }
+import ./page_helpers { assign, draw, figures, square }
 import ./show { approved_show, drafted_show, largest_show, Show }
 
 with scenarios, test_tabs
-
-pub fn draw(tab: BrowserTab, tool: Str, labels: [Str]) {
-  tab.click(role(:button, tool))
-  for label in labels { tab.click(square(label)) }
-}
 
 fn saved_square(show: Show, label: Str) -> Square {
   show.hall().revision.at(at(label)) else panic("off the plan")
@@ -59,8 +54,7 @@ test "a booth is drawn and assigned with the keyboard, and unassigned again" {
     tab.press_in(css("[role=grid]"), "down")
     tab.press("down")
     tab.press("enter")
-    tab.type("Assign to", "bol")
-    tab.press("enter")
+    assign(tab, "bol")
     tab.click("Save 1 change")
     expect saved_square(show, "A2") == :assigned_booth(show.bolt_id)
     tab.click("Unassign")

@@ -3,7 +3,7 @@ import test_tabs { BrowserTab, css, role }
 import server/scenarios { becomes_true, wait }
 import ../share/plan { at, labels }
 import ./main { play }
-import ./map { figures, square }
+import ./page_helpers { assign, drag_by_keys, figures, square }
 import ./people { invited }
 import ./show { island_show, north_show }
 
@@ -24,31 +24,10 @@ fn drag(tab: BrowserTab, tool: Str, from: Str, to: Str) {
   tab.pointer_up()
 }
 
-// The same with the keyboard. `tool` is the tool's key.
-pub fn drag_by_keys(tab: BrowserTab, tool: Str, from: Str, to: Str) {
-  tab.press_in(css("[role=grid]"), tool)
-  for _ in 0..8 {
-    tab.press("up")
-    tab.press("left")
-  }
-
-  (start, end) = (at(from), at(to))
-  for _ in 0..start.column { tab.press("right") }
-  for _ in 0..start.row { tab.press("down") }
-  for _ in start.column..end.column { tab.press("shift+right") }
-  for _ in start.row..end.row { tab.press("shift+down") }
-  tab.press("enter")
-}
-
 // The name of each booth on the map, and who has it.
 fn booths_on(tab: BrowserTab, names: [Str]) -> List<Text> {
   expect tab.count(css("[role=gridcell] small")) == names.size
   names.map(name => Text(tab.name_of(square(name)).split_text(", ").list()[2]))
-}
-
-fn assign(tab: BrowserTab, name: Str) {
-  tab.type("Assign to", name)
-  tab.press("enter")
 }
 
 test "sales draws the island plan, and it's sent and approved" {

@@ -2,12 +2,8 @@
 import test_tabs { BrowserTab, css }
 import server/scenarios
 import ./main { play }
+import ./page_helpers { figures, square }
 import ./show { island_show, largest_show, new_hall, show_without_hall }
-
-// The square that has this label.
-pub fn square(label: Str) -> Text { css("[role=gridcell][aria-label^='{label},']") }
-
-pub fn figures(tab: BrowserTab) -> List<Text> { tab.texts(css(".figures dd")) }
 
 // . . . E . . .
 // . o o . o o .

@@ -1,13 +1,14 @@
 // Takes generated steps on the real server and on a plain model of NOTES.md, and compares them. The
 // model uses none of the app's code: its walks and corners were worked out by hand.
 import calls { Seen }
-import server/scenarios { checkpoint, kill, start, TestClient, wait }
+import server/scenarios { kill, start, TestClient, wait }
 import ../share/booth { named }
 import ../share/plan { at, labels, Plan }
 import ../share/status { Status }
 import ./account { address_of, signed_in }
 import ./booths { Question }
 import ./hall { Verdict }
+import ./mail_helpers { after_mail }
 import ./main { play }
 import ./show { Show, show_in_review }
 import ./approvals
@@ -274,8 +275,7 @@ fn repeat_old_answers(show: Show, answered: [(Exhibitor, Seen<Question>)]) {
 fn play_steps(steps: [Step]) {
   play(() => {
     var show = show_in_review()
-    wait(1m)
-    since = checkpoint()
+    since = after_mail()
     var model = Model {}, answered = List<(Exhibitor, Seen<Question>)>()
     for step in steps {
       if model.allows(step) {

@@ -1,29 +1,15 @@
-import server/scenarios { Checkpoint, becomes_true, checkpoint, last_as_reply, wait }
+import server/scenarios { becomes_true, last_as_reply, wait }
 import ../share/booth { named }
-import ./account { address_of }
+import ./mail_helpers { after_mail, mail_to }
 import ./main { play }
-import ./show { approved_north, approved_show, double_show, north_show, Show }
+import ./show { approved_north, approved_show, double_show, north_show }
 import ./revisions
 
 with scenarios
 
-// An approved show, whose mail has all been sent.
-fn quiet_show() -> (Show, Checkpoint) {
-  show = approved_show()
-  wait(1m)
-  (show, checkpoint())
-}
-
-// The first line of each mail to them.
-pub fn mail_to(name: Str, since: Checkpoint) -> List<Text> {
-  wait(1m)
-  since.outgoing_calls("MAIL {address_of(name)}")
-    .map(call => Text(last_as_reply([call]).body.lines()[0]))
-}
-
 test "only the exhibitor who would lose a corner is mailed, each time that they're asked" {
   play(() => {
-    (show, since) = quiet_show()
+    (show, since) = (approved_show(), after_mail())
     show.redraw(["A3 o"])
     expect mail_to("Acme", since).is_empty()
     show.send()
@@ -40,7 +26,7 @@ test "only the exhibitor who would lose a corner is mailed, each time that they'
 
 test "exhibitors hear when an approval gives them a booth or takes one away" {
   play(() => {
-    (show, since) = quiet_show()
+    (show, since) = (approved_show(), after_mail())
     show.redraw(["D3 a"])
     show.send()
     show.consent(show.bolt)
@@ -73,7 +59,7 @@ test "a sale doesn't stop a request that's still to be mailed, and is only told 
 test "an exhibitor is mailed even if the server crashes or the relay fails as they're asked" {
   set_time_limit(5m)
   play(() => {
-    (show, since) = quiet_show()
+    (show, since) = (approved_show(), after_mail())
     show.redraw(["A3 o"])
     (same_call, sending) =
       (show.sam.with_header("idempotency-key", "k1"), Server.revisions.send(show.seen()))
@@ -90,8 +76,7 @@ test "an exhibitor is mailed even if the server crashes or the relay fails as th
 test "mail gives a joined booth once, by its full name, and says if it would only be changed" {
   play(() => {
     show = north_show()
-    wait(1m)
-    since = checkpoint()
+    since = after_mail()
     show.redraw(["C3–E5 a", "G6 a"])
     show.send()
     show.approve()
@@ -113,8 +98,7 @@ test "an approval that only splits a booth mails its exhibitor" {
     show.redraw(["C3 a", "D3 a"])
     show.send()
     show.consent(show.acme)
-    wait(1m)
-    since = checkpoint()
+    since = after_mail()
     show.approve()
     expect mail_to("Acme", since) == ["In North, you now have C3 and D3."]
   })
@@ -123,8 +107,7 @@ test "an approval that only splits a booth mails its exhibitor" {
 test "of seven corners the mail names five, and a refusal names all six that are left" {
   play(() => {
     show = approved_north(["B2 a", "D2 a", "F2 a", "B4 a", "D4 a", "F4 a", "B6 a"])
-    wait(1m)
-    since = checkpoint()
+    since = after_mail()
     show.redraw(["B2 o", "D2 o", "F2 o", "B4 o", "D4 o", "F4 o", "B6 o"])
     show.send()
     expect mail_to("Acme", since)

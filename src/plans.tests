@@ -1,7 +1,7 @@
 import test_tabs { css, role }
 import server/scenarios
 import ./main { play }
-import ./map { figures, square }
+import ./page_helpers { figures, square }
 import ./show { approved_show, drafted_show, north_for_sale, Show, show_in_review }
 import ./people
 

@@ -3,6 +3,7 @@ import test_tabs { BrowserTab, css }
 import server/scenarios
 import ../share/plan { ColumnCount, RowCount }
 import ./main { play }
+import ./page_helpers { square }
 import ./show { new_hall, Show, show_without_hall }
 
 with scenarios, test_tabs
@@ -32,9 +33,9 @@ fn expect_one_sheet(tab: BrowserTab, columns: Int, rows: Int) {
     expect not tab.overflows_horizontally(css("html, .scroller"))
 
     // The squares are still square, and large enough to read.
-    square = tab.bounding_box(css("[role=gridcell][aria-label^='B1,']"))
-    expect (square.width - square.height).abs() < 1.0 and square.width >= 20.0
-    expect floor.width >= square.width * F64(columns) and floor.height >= square.height * F64(rows)
+    cell = tab.bounding_box(square("B1"))
+    expect (cell.width - cell.height).abs() < 1.0 and cell.width >= 20.0
+    expect floor.width >= cell.width * F64(columns) and floor.height >= cell.height * F64(rows)
   }
 }
 

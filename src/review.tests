@@ -1,11 +1,9 @@
 // Scenes in which sales staff and the fire officer take a revision through its review, on the page.
 import test_tabs { BrowserTab, css, role }
-import server/scenarios { becomes_true, checkpoint, wait }
-import ./editor { draw }
+import server/scenarios { becomes_true, wait }
+import ./mail_helpers { after_mail, mail_to }
 import ./main { play }
-import ./map { figures, square }
-import ./notices { mail_to }
-import ./sales { after_mail }
+import ./page_helpers { draw, figures, square }
 import ./show {
   approved_north, approved_show, drafted_show, island_show, north_for_sale, show_in_review,
 }
@@ -173,8 +171,7 @@ test "an exit in the middle of the floor isn't hidden behind others" {
 test "a double that isn't a corner is shrunk unasked, but it's pointed out and mailed" {
   play(() => {
     show = approved_north(["C3–D3 a", "B3 o", "C4 o", "D4 o", "C2 #"])
-    wait(1m)
-    since = checkpoint()
+    since = after_mail()
     show.redraw(["C3 .", "D3 a"])
     show.send()
     expect show.asked_of(show.acme).is_empty() and mail_to("Acme", since).is_empty()

@@ -1,13 +1,13 @@
 // The cases of the ticket "Sell a free booth on the spot", as calls to the server.
 import tasks
-import server/scenarios { becomes_true, Checkpoint, checkpoint, wait }
+import server/scenarios { becomes_true, wait }
 import ../share/booth { named }
 import ../share/drawing
 import ../share/plan { at, labels, someone_else }
 import ./account { signed_in }
 import ./entry { Event }
+import ./mail_helpers { after_mail, mail_to }
 import ./main { play }
-import ./notices { mail_to }
 import ./people { invited }
 import ./show { north_for_sale, Show }
 import ./approvals
@@ -15,19 +15,6 @@ import ./booths
 import ./plans
 
 with scenarios
-
-// From here on, once the mail so far has been sent.
-pub fn after_mail() -> Checkpoint {
-  wait(1m)
-  checkpoint()
-}
-
-// Who made each sale in the history, and what it says.
-pub fn sales_in(show: Show) -> List<(Text, Event)> {
-  show.fay.send(Server.history.of_hall(show.hall_id, none)).lines
-    .filter(line => line.event is :sold(_, _))
-    .map(line => (line.by, line.event))
-}
 
 fn holder_on_plan(show: Show, number: Int, label: Str) -> Text? {
   shown = show.fay.send(Server.plans.open(show.hall_id, number)) else panic("it has no plan")
@@ -46,7 +33,7 @@ test "a sold booth is the buyer's at once, and the approved plan stays as it was
     expect labels(show.bolt.send(Server.booths.open(show.hall_id)).booths) == ["G2–H3"]
     expect show.acme.send(Server.booths.open(show.hall_id)).plan.exhibitor_of(named("G2–H3"))
       == someone_else
-    expect sales_in(show).map(it => it.1) == [Event.sold(named("G2–H3"), "Bolt")]
+    expect show.sales().map(it => it.1) == [Event.sold(named("G2–H3"), "Bolt")]
     expect (show.hall().approvals, show.hall().status) == (1, :settled)
     expect holder_on_plan(show, 1, "G2–H3") is none
   })
@@ -108,7 +95,7 @@ test "of two sales of one booth at the same moment, one is made" {
       }
 
       expect refusal.contains("A7 is no longer free.")
-      expect sales_in(show) == [(Text(seller), Event.sold(named("A7"), buyer))]
+      expect show.sales() == [(Text(seller), Event.sold(named("A7"), buyer))]
       expect show.hall().names.get(show.hall().plan.exhibitor_of(named("A7")) else "") == buyer
       expect mail_to(buyer, since).size == 1 and mail_to(other, since).is_empty()
     })
@@ -137,7 +124,7 @@ test "a sale that's refused says why, changes nothing and mails nobody" {
         and e.message == "Only sales staff and admins can sell a booth."
     }
 
-    expect show.hall() == before and sales_in(show).is_empty()
+    expect show.hall() == before and show.sales().is_empty()
     for name in ["Acme", "Bolt", "Cove", "Sid"] { expect mail_to(name, since).is_empty() }
   })
 }
@@ -198,7 +185,7 @@ test "a booth is sold once and its buyer is mailed, even if the server crashes o
     })
 
     same_call.send(sale)
-    expect sales_in(show).size == 1
+    expect show.sales().size == 1
     expect becomes_true(30m, () => not since.outgoing_calls("MAIL bolt@example.com").is_empty())
   })
 }

@@ -3,11 +3,9 @@ import test_tabs { BrowserTab, css, role }
 import server/scenarios { wait }
 import ../share/booth { named }
 import ../share/plan { at }
-import ./editor { draw }
+import ./mail_helpers { after_mail, mail_to }
 import ./main { play }
-import ./map { figures, square }
-import ./notices { mail_to }
-import ./sales { after_mail, sales_in }
+import ./page_helpers { draw, figures, square }
 import ./show { north_for_sale, Show }
 
 with scenarios, test_tabs
@@ -26,7 +24,7 @@ test "a booth is sold once both names are confirmed, and each screen then shows 
     show = north_for_sale()
     tab = offer(show, "G2–H3", "bol", each("", "?number=1"))
     expect tab.is_visible("Sell G2–H3 to Bolt?") and tab.screen().contains("bolt@example.com")
-    expect sales_in(show).is_empty()
+    expect show.sales().is_empty()
     tab.click("Sell")
     expect tab.is_visible("G2–H3 is sold to Bolt") and not tab.is_visible("Sell to")
     expect tab.is_visible("Plan 1 is in force, with 1 booth sold since")
@@ -52,7 +50,7 @@ test "backing out at the confirmation changes nothing" {
     tab = offer(show, "A7", "bol")
     if each(true, false) { tab.click("Cancel") } else { tab.press("escape") }
     expect mail_to("Bolt", since).is_empty() and show.hall() == before
-    expect sales_in(show).is_empty() and tab.is_visible("Sell to")
+    expect show.sales().is_empty() and tab.is_visible("Sell to")
   })
 }
 
@@ -108,7 +106,7 @@ test "a sale is made once, whatever the network does" {
     tab.set_network(each(:lost_request(1), :lost_reply(1), :repeat(5s)))
     tab.click("Sell")
     wait(45s)
-    expect sales_in(show).size == 1 and not tab.screen().contains("no longer free")
+    expect show.sales().size == 1 and not tab.screen().contains("no longer free")
   })
 }
 

@@ -4,9 +4,8 @@ import test_tabs { BrowserTab, css }
 import server/scenarios { wait }
 import ../share/booth { Booth }
 import ../share/plan { at, labels, north, Plan, Square }
-import ./joining { drag_by_keys }
 import ./main { play }
-import ./map { square }
+import ./page_helpers { assign, drag_by_keys, square }
 import ./show { approved_north, north_for_sale, Show }
 
 with scenarios, test_tabs
@@ -180,8 +179,7 @@ test "drawing again on a booth that has been sold under mine doesn't answer the 
     show = north_for_sale()
     tab = show.staff_page(show.sam)
     drag_by_keys(tab, "v", "A7", "A7")
-    tab.type("Assign to", "acm")
-    tab.press("enter")
+    assign(tab, "acm")
     show.sell("A7", show.bolt_id)
     look()
     if each(true, false) { tab.click("Unassign") } else { drag_by_keys(tab, "p", "A7", "B8") }
@@ -216,8 +214,7 @@ test "an assignment that a sale has made too doesn't come back when the sale is 
     show = north_for_sale()
     tab = show.staff_page(show.sam)
     drag_by_keys(tab, "v", "A7", "A7")
-    tab.type("Assign to", "bol")
-    tab.press("enter")
+    assign(tab, "bol")
     expect tab.is_visible("Save 1 change")
     show.sell("A7", show.bolt_id)
     look()

@@ -1,9 +1,9 @@
 // Scenes that follow a request through its mail, its screens and the history, each of which has to
 // say whether the corner would be taken or only changed.
 import test_tabs { css }
-import server/scenarios { checkpoint, wait }
+import server/scenarios { wait }
+import ./mail_helpers { after_mail, mail_to }
 import ./main { play }
-import ./notices { mail_to }
 import ./show { approved_north, double_show, Show }
 
 with scenarios, test_tabs
@@ -11,8 +11,7 @@ with scenarios, test_tabs
 // Sends these parts for review, and has Acme object and then consent. Returns the words that each
 // of those steps is given, and last what the fire officer reads.
 fn words_for(show: Show, label: Str, parts: [Str]) -> (List<Text>, Text) {
-  wait(1m)
-  since = checkpoint()
+  since = after_mail()
   show.redraw(parts)
   show.send()
   var words = mail_to("Acme", since)
