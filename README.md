@@ -63,7 +63,7 @@ The proofs trust Stet's library to save what it's given, to say who is calling a
 - That the mail, the request, the review and the history use the right words for a corner that's taken or only changed.
 - What a request says of the sides that would close and the booths that are offered, and what the review says of booths that aren't corners.
 - Joining, splitting and painting, the reasons for refusing them, and settling a clash between two people. Those happen on the page, and the server takes any drawing whose booths are whole. site/src/sketch.tests tries them on generated strokes.
-- That a save undoes no sale or save of a colleague's unasked, and that a change which both have made doesn't come back. src/sharing.tests tries generated runs of a colleague's steps under an open page.
+- That a save undoes no sale or save of a colleague's unasked, and that a change which both have made doesn't come back. src/drawing_with_colleagues.tests tries generated runs of a colleague's steps under an open page.
 - That someone who can no longer draw loses their unsaved drawing and is told, so that the fire officer is shown the drawing that they approve.
 - That a map prints whole on one sheet with its hall's name. test/printing.py reads Chromium's PDFs back, and no other browser is tried.
 - The reasons for refusing a sale, and that the page sells just what was confirmed.

@@ -1,4 +1,4 @@
-// The cases of the ticket "Sell a free booth on the spot", as calls to the server.
+// Scenes in which sales staff sell a booth by calls to the server.
 import tasks
 import server/scenarios { becomes_true, wait }
 import ../share/booth { named }
@@ -13,6 +13,7 @@ import ./show { north_for_sale, Show }
 import ./approvals
 import ./booths
 import ./plans
+import ./revisions
 
 with scenarios
 
