@@ -2,7 +2,7 @@
 import ./booth { Booth, Side }
 import ./plan { is_whole, Plan, someone_else, Spot }
 
-// The ticket's words: a side is open when it's aisle along its whole length.
+// A side is open when it's aisle along its whole length.
 pub spec fn has_open_side(plan: Plan, booth: Booth, side: Side) -> Bool {
   (any spot: Spot { booth.faces(side, spot) }) and every spot: Spot {
     if booth.faces(side, spot) { plan.squares.get(spot) is some(:aisle) }
@@ -34,7 +34,7 @@ pub spec fn needs_consent(before: Plan, after: Plan, booth: Booth, exhibitor: Te
   holds_corner(before, booth, exhibitor) and not stands(before, after, booth, exhibitor)
 }
 
-// The ticket's words: a corner is taken when none of the booths that its exhibitor would have on
+// A corner is taken when none of the booths that its exhibitor would have on
 // its squares is a corner, whatever they're given elsewhere. Otherwise it's changed.
 pub spec fn takes_corner(after: Plan, booth: Booth, exhibitor: Text) -> Bool {
   every spot: Spot {

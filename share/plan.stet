@@ -194,7 +194,7 @@ pub fn Plan.has_free(self, booth: Booth) -> Bool {
   booth.spots().all(spot => @at(spot) == some(Square.of_booth(booth, none)))
 }
 
-// The ticket's words: one whole free booth goes to one exhibitor, and nothing else changes.
+// A sale: one whole free booth goes to one exhibitor, and nothing else changes.
 pub spec fn gives(before: Plan, after: Plan, booth: Booth, buyer: Text) -> Bool {
   (after.columns, after.rows) == (before.columns, before.rows) and every spot: Spot {
     if booth.has(spot) {
@@ -293,7 +293,7 @@ fn Plan.is_filled_with(self, square: Square) -> Bool {
   square is :joined_booth(booth, _) and booth.spots().all(spot => @at(spot) == some(square))
 }
 
-// The ticket's words: each booth is one whole rectangle that overlaps no other, and is either all
+// Each booth is one whole rectangle that overlaps no other, and is either all
 // free or all one exhibitor's.
 pub proof fn booths_are_whole(plan: Plan, booth: Booth, other: Booth, spot: Spot) {
   require is_whole(plan)

@@ -25,7 +25,7 @@ pub fn redrawn(take plan: Plan, parts: [Str]) -> Plan {
   plan
 }
 
-// The ticket's hall, which is all aisle but for an exit at A1 and these parts.
+// The hall called North, which is all aisle but for an exit at A1 and these parts.
 pub fn north(parts: [Str] = []) -> Plan { redrawn(redrawn(Plan.bare(8, 8), ["A1 E"]), parts) }
 
 pub const island_plan = north(["C3–E5 a", "G7 b"])

@@ -20,7 +20,7 @@ pub spec fn reaches_exit(plan: Plan, spot: Spot, steps: Int) -> Bool {
   }
 }
 
-// The ticket's rule: from every square of every booth, an exit is within the allowed walk.
+// The exit check: from every square of every booth, an exit is within the allowed walk.
 pub spec fn is_safe(plan: Plan, limit: Int) -> Bool {
   every spot, square in plan.squares {
     if square is not :aisle | :pillar | :exit { reaches_exit(plan, spot, limit) }

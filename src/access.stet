@@ -72,7 +72,7 @@ fn ask_keeper(duty: Duty, verb: Str) -> calls.CallError {
   )
 }
 
-// Only the approved plan counts, so a draft can't give away that it has their name on it.
+// Only the plan in force counts, so a draft can't give away that it has their name on it.
 fn exhibits_in(hall: Hall, user_id: Str) -> Bool {
   claim result == has_booth_in(hall, user_id)
 

@@ -67,7 +67,7 @@ test "a drawing with a walk that's too long can't be sent" {
     and e.message == "No exit is within 5 squares of D1. That can't be overridden."
 }
 
-test "the allowed walk only goes down, and never below the approved plan's longest" {
+test "the allowed walk only goes down, and never below the longest in the plan in force" {
   var hall = approved_hall()
   expect hall.lower_limit(each(2, 5, 6)) fails _
   hall.lower_limit(3)
@@ -82,7 +82,7 @@ test "a revision that passed when it was sent isn't approved under a lower limit
   expect hall.approve() fails e and e.message.starts_with("No exit is within 4 squares of C1.")
 }
 
-// The ticket's North, in which a has C3. Its revision has these parts, as `redrawn` reads them.
+// North, in which a has C3. Its revision has these parts, as `redrawn` reads them.
 pub fn hall_for_sale(parts: [Str] = []) -> Hall {
   plan = north(["C3 a", "G2–H3 o", "A7 o"])
   Hall { name: "North", walk_limit: 12, plan, approvals: 1, revision: redrawn(plan, parts) }

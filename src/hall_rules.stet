@@ -22,7 +22,7 @@ pub fn may_set_name(member_id: Str, user_id: Str, role: Role) -> Bool {
 
 // A plan only saves ids, so changing a name is another way to rewrite one.
 pub fn keeps_name_on_plans(before: Text?, member_id: Str, db_before: State) -> Bool {
-  before is none or not db_before.is_on_approved_plan(member_id)
+  before is none or not db_before.is_name_fixed(member_id)
 }
 
 // ## Promised corners

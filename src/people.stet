@@ -95,7 +95,7 @@ Invitation is backend.Change {
     give_role(staff, db, edit tx, member.id, @role)
     if db.names.get(member.id) is some(name)
         and name != @name
-        and db.is_on_approved_plan(member.id) {
+        and db.is_name_fixed(member.id) {
       message = "They're on an approved plan as “{name}”, so that name has to stay."
       fail calls.invalid(message, field: "name")
     }
@@ -109,7 +109,7 @@ export mutation withdraw(staff: Staff, edit db: State, edit tx: Tx, id: Text) {
   access.permit(tx.role, :invite)
   members.withdraw_invitation(edit tx, id, members.as_staff(staff), database)
   check_has_no_booth(db, id, "their invitation can't be deleted")
-  if not db.is_on_approved_plan(id) { db.names.remove(id) }
+  if not db.is_name_fixed(id) { db.names.remove(id) }
 }
 
 export mutation set_role(staff: Staff, edit db: State, edit tx: Tx, id: Text, role: Role) {

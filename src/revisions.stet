@@ -36,7 +36,7 @@ export mutation save(
   db.halls.put(id, hall)
 }
 
-// A booth can always go back to whoever has it in the approved plan, even if they've since been
+// A booth can always go back to whoever has it in the plan in force, even if they've since been
 // disabled. Otherwise a slip of the pen could take a corner that nobody can consent to lose. Nor is
 // it an assignment to join or split what they already have.
 fn check_exhibitor(tx: Tx, hall: Hall, change: Change) {

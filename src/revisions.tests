@@ -107,7 +107,7 @@ test "a save from a screen that hasn't heard of the review is refused" {
   })
 }
 
-test "discarding goes back to the approved plan, but not from a screen that's behind" {
+test "discarding goes back to the plan in force, but not from a screen that's behind" {
   play(() => {
     show = show_in_review()
     earlier = show.seen()

@@ -15,6 +15,7 @@ import ./state_rules
 pub type UserName = Text
   where not it.is_blank() and it.char_count() <= 100, "Enter a name of up to 100 characters."
 
+// A plan just as the fire officer approved it. Later sales are only on the plan in force.
 pub data ApprovedPlan { plan: Plan, walk_limit: Int, officer_id: Text, at: Moment }
 
 pub type State {
@@ -22,8 +23,8 @@ pub type State {
   pub names: store.Table<Text, UserName> = store.Table(),
   pub halls: store.Table<Text, Hall> = store.Table(),  // by id
 
-  // By the hall's id and the revision's number. A hall's plan is its last one, with the sales
-  // since.
+  // By the hall's id and the revision's number. A hall's plan in force is its last one, with the
+  // sales since.
   pub approved_plans: store.Table<(Text, Int), ApprovedPlan> = store.Table(),
 
   // By the hall's id and then the entry's. Each belongs to the person who made it.
@@ -47,9 +48,9 @@ pub fn State.was_lowered(self, hall_id: Str) -> Bool {
   @history.count_by(it => it.lowerings, hall_id) > 0
 }
 
-// A sale counts as if it had been approved. This reads every plan, so it's only for the rare change
-// to someone's name.
-pub fn State.is_on_approved_plan(self, user_id: Str) -> Bool {
+// They're on an approved plan, or on a plan in force, as after a sale. This reads every plan, so
+// it's only for the rare change to someone's name.
+pub fn State.is_name_fixed(self, user_id: Str) -> Bool {
   @approved_plans.all().values().any(approved => approved.plan.exhibitors().has(user_id))
     or @halls.all().values().any(hall => hall.plan.exhibitors().has(user_id))
 }
@@ -94,7 +95,7 @@ pub State is saved_state.Stored {
   // A new release also tests this on the halls that it starts with.
   fn invariants(before: State, after: State, edit checks: saved_state.Checks) {
     is_within_reach = checks.keeps_rule(
-      "every booth in an approved plan is within reach of an exit",
+      "every booth in the plan in force is within reach of an exit",
       after.halls.all_new_values(
         before.halls,
         hall => (hall.plan, hall.walk_limit),

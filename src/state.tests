@@ -67,7 +67,7 @@ test "only those who invite people can set someone else's name" {
   ).contains("someone else's name")
 }
 
-test "a name that's on an approved plan never changes" {
+test "a name on an approved plan or a plan in force never changes" {
   var before = State {}
   if each(true, false) {
     before.approved_plans.put(("lobby", 1), approved_by("fay", approved_hall()))
@@ -76,7 +76,10 @@ test "a name that's on an approved plan never changes" {
   }
 
   for id in ["a", "c"] { before.names.put(id, "Old") }
-  for (id, broken) in [("a", "a name that's on an approved plan never changes"), ("c", "")] {
+  for (id, broken) in [
+    ("a", "a name on an approved plan or a plan in force never changes"),
+    ("c", ""),
+  ] {
     expect broken_rule(before, "sam", :sales, db => db.names.put(id, "New")) == broken
     expect broken_rule(before, "sam", :sales, db => db.names.remove(id)) == broken
     expect broken_rule(before, "sam", :sales, db => db.names.put(id, "Old")) == ""
@@ -192,7 +195,7 @@ test "editing a revision cancels its answers" {
   expect broken.contains("cancels its answers")
 }
 
-test "a plan only changes by a sale, or when the fire officer approves its revision" {
+test "the plan in force only changes by a sale, or when the fire officer approves a revision" {
   consented = answered("a", :consent)
   expect broken_by(each(:exhibitor, :sales, :admin), consented, force_approval).contains("approves")
 
@@ -274,7 +277,7 @@ test "only the fire officer changes the allowed walk, and only downward" {
     .contains("only downward")
 }
 
-test "every booth in an approved plan is within reach of an exit" {
+test "every booth in the plan in force is within reach of an exit" {
   expect broken_by(:fire_officer, approved_hall(), it => it.walk_limit = 2).contains("within reach")
 
   var too_far = answered("a", :consent)

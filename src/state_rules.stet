@@ -22,7 +22,7 @@ pub fn guard_names(before: State, after: State, edit tx: Tx) {
   )
 
   are_names_on_plans_kept = tx.keeps_rule(
-    "a name that's on an approved plan never changes",
+    "a name on an approved plan or a plan in force never changes",
     after.names.all_changes(
       before.names,
       (id, was, _) => hall_rules.keeps_name_on_plans(was, id, before),
@@ -59,7 +59,7 @@ pub fn guard_plans(before: State, after: State, edit tx: Tx) {
   role = roles.with_rank(tx.role)
 
   is_approved_or_sold = tx.keeps_rule(
-    "a plan only changes by a sale, or when the fire officer approves its revision",
+    "the plan in force only changes by a sale, or when the fire officer approves a revision",
     after.halls.all_changes(
       before.halls,
       (_, was, now) => hall_rules.changes_plan_by_approval_or_sale(was, now, role),

@@ -69,7 +69,7 @@ pub helper editor(hall: Detail) {
   }
 
   pub fn split(booth: Booth) { change(it => it.split(@saved, booth)) }
-  pub fn restore(approved: Plan, spot: Spot) { change(it => it.restore(@saved, approved, spot)) }
+  pub fn restore(in_force: Plan, spot: Spot) { change(it => it.restore(@saved, in_force, spot)) }
 
   pub fn keep_mine() {
     @history.change(edit @sketch, it => it.keep_mine(@saved)) catch refusal { explain(refusal) }

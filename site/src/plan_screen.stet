@@ -26,7 +26,7 @@ view PlanScreen(id: Text, number: Int? = none) at "/halls/{id}/plan" in HallLayo
   }
 
   if @found is some(shown) {
-    <ApprovedPlan
+    <PlanViewer
       id={id}
       shown={shown}
       may_sell={shown.is_in_force and @me.duties.has(:sell)}
@@ -41,7 +41,7 @@ view PlanScreen(id: Text, number: Int? = none) at "/halls/{id}/plan" in HallLayo
   }
 }
 
-view ApprovedPlan(
+view PlanViewer(
   id: Str,
   shown: ShownPlan,
   may_sell: Bool,

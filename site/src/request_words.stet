@@ -4,7 +4,7 @@ import ../../share/corners { How }
 import ../../share/plan { in_a_sentence, Plan }
 
 pub fn what_would_happen(
-  approved: Plan,
+  in_force: Plan,
   proposal: Plan,
   exhibitor: Str,
   booth: Booth,
@@ -13,7 +13,7 @@ pub fn what_would_happen(
   kept = corners.in_place_of(proposal, booth, exhibitor)
   var sentences = List<Text>()
   sides = Side.all.filter(
-    side => corners.is_open(approved, booth, side) and is_closed(proposal, kept, side)
+    side => corners.is_open(in_force, booth, side) and is_closed(proposal, kept, side)
   )
   if not sides.is_empty() {
     names = in_a_sentence(sides.map(side => Text(side.name)))
@@ -29,7 +29,7 @@ pub fn what_would_happen(
     sentences.push("You would lose {lost} of its {spots.size} squares.")
   }
 
-  sentences.push(what_is_left(approved, proposal, exhibitor))
+  sentences.push(what_is_left(in_force, proposal, exhibitor))
   sentences.filter(it => not it.is_empty()).join(" ")
 }
 
@@ -64,9 +64,9 @@ table consequence(how: How) -> Str {
 
 // An exhibitor who is being moved needs to know where to, and one who is left with nothing even
 // more so.
-fn what_is_left(approved: Plan, proposal: Plan, exhibitor: Str) -> Text {
+fn what_is_left(in_force: Plan, proposal: Plan, exhibitor: Str) -> Text {
   left = proposal.booths_of(exhibitor)
-  gained = left.filter(booth => approved.exhibitor_of(booth) != exhibitor)
+  gained = left.filter(booth => in_force.exhibitor_of(booth) != exhibitor)
   if left.is_empty() { return "You would have no booth in this hall." }
   if gained.is_empty() { "" } else { offer(proposal, gained) }
 }

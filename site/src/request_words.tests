@@ -1,11 +1,11 @@
 import ../../share/booth { named }
 import ../../share/plan { island_plan, north, redrawn }
 
-// What "a" is told about this booth, if these parts are drawn on the approved plan.
-fn told(approved: Plan, label: Str, parts: [Str]) -> Text {
-  proposal = redrawn(approved, parts)
-  loss = corners.loss_at(approved, proposal, named(label)) else panic("they wouldn't be asked")
-  what_would_happen(approved, proposal, "a", named(label), loss.how)
+// What "a" is told about this booth, if these parts are drawn on the plan in force.
+fn told(in_force: Plan, label: Str, parts: [Str]) -> Text {
+  proposal = redrawn(in_force, parts)
+  loss = corners.loss_at(in_force, proposal, named(label)) else panic("they wouldn't be asked")
+  what_would_happen(in_force, proposal, "a", named(label), loss.how)
 }
 
 const no_longer_promised = "The booth would stay yours, but would no longer be a corner, and could later be taken without asking you."

@@ -135,7 +135,7 @@ fn all_names(hall: Detail, exhibitors: [Exhibitor]) -> Map<Text, Text> {
   names
 }
 
-// `was` is the picked square in the approved plan. A booth that has been joined was several things.
+// `was` is the picked square in the plan in force. A booth that has been joined was several things.
 fn what_it_was(hall: Detail, outline: Booth, was: Square) -> Text {
   if outline.is_single() or hall.plan.has(outline) { return described(was, hall.names) }
   var parts = hall.plan.booths().filter(it => it.overlaps(outline)).map(it => it.label())

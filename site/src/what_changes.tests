@@ -32,7 +32,7 @@ test "the review names just the exits and pillars that come or go, however many"
 }
 
 test "the review names an ordinary booth once, if it's lost or changes shape" {
-  approved = north(["C3–D3 a", "B3 o", "C4 o", "D4 o", "C2 #"])
+  in_force = north(["C3–D3 a", "B3 o", "C4 o", "D4 o", "C2 #"])
   cases: List<(List<Text>, List<Text>)> = [
     (["C3–D3 b"], ["Acme loses C3–D3, which isn't a corner."]),
     (["C3 a", "D3 a"], ["Acme has C3 and D3 in place of C3–D3, which isn't a corner."]),
@@ -42,6 +42,6 @@ test "the review names an ordinary booth once, if it's lost or changes shape" {
 
   names = Map.of([("a", "Acme")], it => (Text(it.0), Text(it.1)))
   for (parts, notes) in cases {
-    expect notable_changes(approved, redrawn(approved, parts.map(it => it[..])), names) == notes
+    expect notable_changes(in_force, redrawn(in_force, parts.map(it => it[..])), names) == notes
   }
 }

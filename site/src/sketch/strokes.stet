@@ -74,8 +74,8 @@ pub fn Sketch.split(edit self, saved: Plan, booth: Booth) {
   @draw(saved, booth.spots(), spot => Square.of_booth(Booth.single(spot), exhibitor))
 }
 
-// Makes this square what it is in `approved`, along with as many others as keep each booth whole.
-pub fn Sketch.restore(edit self, saved: Plan, approved: Plan, spot: Spot) {
-  spots = with_whole_booths([spot], @over(saved), approved)
-  @draw(saved, spots, it => approved.at(it) else panic("a hall's drawings are all one size"))
+// Makes this square what it is in `in_force`, along with as many others as keep each booth whole.
+pub fn Sketch.restore(edit self, saved: Plan, in_force: Plan, spot: Spot) {
+  spots = with_whole_booths([spot], @over(saved), in_force)
+  @draw(saved, spots, it => in_force.at(it) else panic("a hall's drawings are all one size"))
 }
