@@ -34,8 +34,8 @@ pub spec fn needs_consent(before: Plan, after: Plan, booth: Booth, exhibitor: Te
   holds_corner(before, booth, exhibitor) and not stands(before, after, booth, exhibitor)
 }
 
-// A corner is taken when none of the booths that its exhibitor would have on
-// its squares is a corner, whatever they're given elsewhere. Otherwise it's changed.
+// A corner is taken when none of the booths that its exhibitor would have on its squares is a
+// corner, whatever they're given elsewhere. Otherwise it's changed.
 pub spec fn takes_corner(after: Plan, booth: Booth, exhibitor: Text) -> Bool {
   every spot: Spot {
     if booth.has(spot) and after.exhibitor_at(spot) == exhibitor {

@@ -293,8 +293,8 @@ fn Plan.is_filled_with(self, square: Square) -> Bool {
   square is :joined_booth(booth, _) and booth.spots().all(spot => @at(spot) == some(square))
 }
 
-// Each booth is one whole rectangle that overlaps no other, and is either all
-// free or all one exhibitor's.
+// Each booth is one whole rectangle that overlaps no other, and is either all free or all one
+// exhibitor's.
 pub proof fn booths_are_whole(plan: Plan, booth: Booth, other: Booth, spot: Spot) {
   require is_whole(plan)
   claim (plan.booth_at(spot) == booth) == (plan.has(booth) and booth.has(spot))

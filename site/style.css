@@ -10,7 +10,7 @@
   --wall: light-dark(#2c3650, #6c7896);
   --free-booth: light-dark(#d6e2f8, #27375c);
   --assigned-booth: light-dark(#2f5ab4, #3f68c4);
-  --taken-booth: light-dark(#b4bccb, #464e60);
+  --someone-elses-booth: light-dark(#b4bccb, #464e60);
   --pillar: light-dark(#465067, #7a849c);
   --exit: #12804a;
   --corner: #f5b021;

@@ -243,7 +243,7 @@ test "a request for a double shows all that would stand in its place" {
     tab = show.exhibitor_page(show.acme)
     expect tab.texts(css(".request h2")) == ["Sales is asking to change your corner at C3–D3"]
     expect tab.has_text(css(".request"), "You would be given D3. D3 would be a corner.")
-    expect tab.count(css("figure:last-of-type .taken")) == 1
+    expect tab.count(css("figure:last-of-type .someone-elses")) == 1
 
     show.redraw(["C3–H3 a", "H1 E"])
     show.send()

@@ -138,8 +138,7 @@ fn request_for(db: State, user: User, id: Str, hall: Hall, booth: Booth) -> Requ
     asks_truly(result, db, user, id)
   }
 
-  loss =
-    corners.loss_at(hall.plan, hall.revision, booth) else panic("they're only asked about a loss")
+  loss = hall.loss_at(booth) else panic("they're only asked about a loss")
   asked = question(id, hall, user.id, booth)
   Request {
     question: asked,
@@ -204,11 +203,12 @@ fn answer(edit db: State, edit tx: Tx, seen: Seen<Question>, objection: Reason?)
   hall.answer(tx.user_id, booth, if objection is none { :consent } else { :objection })
   seen.check_unchanged(current, "This request has changed since you saw it. Please look again.")
 
-  event: Event = match (objection, hall.only_changes(booth)) {
-    (none, false) => :consented(booth)
-    (none, true) => :consented_to_change(booth)
-    (some(reason), false) => :objected(booth, reason)
-    (some(reason), true) => :objected_to_change(booth, reason)
+  is_taken = hall.loss_at(booth) is some(loss) and loss.is_taken
+  event: Event = match objection {
+    none if is_taken => :consented(booth)
+    none => :consented_to_change(booth)
+    some(reason) if is_taken => :objected(booth, reason)
+    some(reason) => :objected_to_change(booth, reason)
   }
 
   history.record(edit db, edit tx, hall_id, hall.revision_number(), event)

@@ -3,7 +3,7 @@
 import calls
 import server/members { Members }
 import ../share/booth { Booth }
-import ../share/corners { needs_consent }
+import ../share/corners { Loss, needs_consent }
 import ../share/drawing { Change }
 import ../share/plan { gives, is_whole, listed, Plan, Spot }
 import ../share/status { Status }
@@ -64,16 +64,19 @@ pub spec fn has_booth_in(saved: Hall?, exhibitor: Text) -> Bool {
   saved is some(hall) and any spot: Spot { hall.plan.exhibitor_at(spot) == exhibitor }
 }
 
-pub fn Hall.losses(self) -> Map<Booth, corners.Loss> { corners.losses(@plan, @revision) }
+pub fn Hall.losses(self) -> Map<Booth, Loss> { corners.losses(@plan, @revision) }
 
-// The revision would change this corner's shape or close a side, and would leave a corner there.
-pub fn Hall.only_changes(self, booth: Booth) -> Bool {
-  claim result
+// What the revision would do to this booth, if it's a corner that would be taken or changed.
+pub fn Hall.loss_at(self, booth: Booth) -> Loss? {
+  claim (result is not none)
     == (@plan.exhibitor_of(booth) is some(exhibitor)
-      and needs_consent(@plan, @revision, booth, exhibitor)
-      and not corners.takes_corner(@revision, booth, exhibitor))
+      and needs_consent(@plan, @revision, booth, exhibitor))
+  claim if result is some(loss) {
+    @plan.exhibitor_of(booth) == loss.exhibitor
+      and loss.is_taken == corners.takes_corner(@revision, booth, loss.exhibitor)
+  }
 
-  corners.loss_at(@plan, @revision, booth) is some(loss) and not loss.is_taken
+  corners.loss_at(@plan, @revision, booth)
 }
 
 pub fn Hall.has_consent(self, booth: Booth, exhibitor: Str) -> Bool {
@@ -161,7 +164,7 @@ pub fn Hall.status(self) -> Status {
   if @lacking_consent().is_empty() { :ready } else { :awaiting }
 }
 
-// ## Sales
+// ## Drawing a revision, and sending it
 
 // Changes that leave the drawing as it was aren't an edit, and cancel nothing.
 pub fn Hall.draw(edit self, changes: [Change]) {
@@ -244,6 +247,8 @@ pub fn Hall.return_to_draft(edit self) {
   @answers = Map()
   @version += 1
 }
+
+// ## Selling a booth
 
 // The booth is the buyer's in both drawings, and nothing else has changed.
 pub spec fn is_sale_of(was: Hall, now: Hall, booth: Booth, buyer: Text) -> Bool {
@@ -330,9 +335,7 @@ pub spec fn asks_the_same(was: Hall, now: Hall) -> Bool {
 pub fn Hall.asks(self, exhibitor: Str, booth: Booth) -> Bool {
   claim result == is_asked_for(self, exhibitor, booth)
 
-  @is_in_review
-    and corners.loss_at(@plan, @revision, booth) is some(loss)
-    and loss.exhibitor == exhibitor
+  @is_in_review and @loss_at(booth) is some(loss) and loss.exhibitor == exhibitor
 }
 
 pub fn Hall.answer(edit self, exhibitor: Str, booth: Booth, verdict: Verdict) {

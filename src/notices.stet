@@ -101,8 +101,8 @@ fn words(notice: Notice, hall: Hall, site_url: Href) -> (Text, Text)? {
 }
 
 fn what_is_asked(hall: Hall, asked: [Booth]) -> Text {
-  changed = asked.filter(booth => hall.only_changes(booth))
-  taken = asked.filter(booth => not changed.has(booth))
+  taken = asked.filter(booth => hall.loss_at(booth) is some(loss) and loss.is_taken)
+  changed = asked.filter(booth => not taken.has(booth))
   var parts = List<Text>()
   if not taken.is_empty() { parts.push("take your corner at {listed(taken)}") }
   if not changed.is_empty() { parts.push("change your corner at {listed(changed)}") }

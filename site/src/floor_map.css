@@ -44,7 +44,7 @@
 .aisle { box-shadow: inset 0 0 0 .5px var(--floor-line) }
 .free { background: var(--free-booth); color: var(--foreground) }
 .assigned { background: var(--assigned-booth); color: #fff }
-.taken { background: var(--taken-booth); color: var(--foreground) }
+.someone-elses { background: var(--someone-elses-booth); color: var(--foreground) }
 .exit { background: var(--exit); color: #fff }
 .pillar { background: radial-gradient(circle closest-side, var(--pillar) 82%, transparent 86%) }
 .aisle.out-of-reach { background: repeating-linear-gradient(135deg, transparent 0 4px, color-mix(in srgb, var(--failing) 24%, transparent) 4px 6px) }

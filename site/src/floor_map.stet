@@ -247,7 +247,7 @@ pub view Legend(shows_changes: Bool = false, is_for_exhibitor: Bool = false) {
       <span class="cell assigned"></span>if is_for_exhibitor { "Yours" } else { "Assigned" }
     </li>
     if is_for_exhibitor {
-      <li><span class="cell taken"></span>"Another exhibitor's"</li>
+      <li><span class="cell someone-elses"></span>"Another exhibitor's"</li>
     }
     <li><span class="cell free corner"></span>"Corner"</li>
     <li><span class="cell pillar"></span>"Pillar"</li>

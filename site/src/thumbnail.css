@@ -9,6 +9,6 @@ figcaption { font-size: .8rem; color: var(--muted-foreground) }
 .floor, .ring { stroke-width: 2px; vector-effect: non-scaling-stroke }
 .free { fill: var(--free-booth) }
 .assigned { fill: var(--assigned-booth) }
-.taken { fill: var(--taken-booth) }
+.someone-elses { fill: var(--someone-elses-booth) }
 .pillar { fill: var(--pillar) }
 .exit { fill: var(--exit) }

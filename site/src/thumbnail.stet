@@ -69,7 +69,7 @@ pub fn class_of(square: Square) -> Literal {
     :exit => "exit"
     :free_booth | :joined_booth(_, none) => "free"
     :assigned_booth(id) | :joined_booth(_, some(id)) => if id == someone_else {
-      "taken"
+      "someone-elses"
     } else {
       "assigned"
     }
