@@ -2,10 +2,11 @@
 // test the user themselves.
 import calls
 import server/backend { User }
+import server/members
 import server/private_rows { Private }
 import ./entry { Entry }
 import ./hall { Hall, has_booth_in }
-import ./roles { Duty }
+import ./roles { Duty, Role }
 import ./state { State }
 
 // `rank` is the caller's. A mutation passes `tx.role`, which is what `State.rules` goes by.
@@ -70,6 +71,11 @@ fn ask_keeper(duty: Duty, verb: Str) -> calls.CallError {
   calls.forbidden(
     "You can't {verb} a hall that has been approved or had its allowed walk lowered. Ask the fire officer."
   )
+}
+
+// Whether this account can be given a booth, in a revision or by a sale.
+pub fn can_be_assigned(member: members.Member) -> Bool {
+  member.role == Role.exhibitor.rank() and not member.disabled
 }
 
 // Only the plan in force counts, so a draft can't give away that it has their name on it.

@@ -7,8 +7,8 @@ import ./hall { can_be_approved, WalkLimit }
 import ./hall_rules
 import ./history
 import ./notices
-import ./revisions { hall_as_seen, is_current, Stamp }
 import ./roles
+import ./stamp { hall_as_seen, is_current, Stamp }
 import ./state { ApprovedPlan, State }
 
 export mutation approve(edit db: State, edit tx: Tx, seen: Seen<Stamp>) {

@@ -11,7 +11,7 @@ import ./account
 import ./hall { Hall, HallName, Verdict, WalkLimit }
 import ./history
 import ./layouts { Layout }
-import ./revisions { is_current, Stamp }
+import ./stamp { hall_as_seen, is_current, Stamp }
 import ./state { database, State }
 
 // The drawing and its figures are the revision's.
@@ -132,7 +132,7 @@ export mutation delete(edit db: State, edit tx: Tx, seen: Seen<Stamp>) {
   claim if succeeds { is_current(old db, seen) }
 
   id = seen.value.hall_id
-  hall = revisions.hall_as_seen(db, tx, seen, :see_halls)
+  hall = hall_as_seen(db, tx, seen, :see_halls)
   access.permit_deleting(db, tx.role, id, hall)
   db.halls.remove(id)
   entries = db.history.keys_in(:under(id))

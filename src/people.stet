@@ -16,7 +16,6 @@ import ./account_mail
 import ./entry { Event }
 import ./hall { Hall, is_draft_of }
 import ./history
-import ./revisions
 import ./roles
 import ./roles { Role }
 import ./state { database, State }
@@ -65,7 +64,7 @@ pub data Exhibitor { key id: Text, name: Text, email: Text }
 // It's empty for the fire officer, who shares the screen that asks for it.
 export query exhibitors(staff: Staff) -> List<Exhibitor> {
   if not access.allows(staff.role, :draw) { return [] }
-  database.members().list().items.filter(revisions.can_be_assigned).map(member => Exhibitor {
+  database.members().list().items.filter(access.can_be_assigned).map(member => Exhibitor {
     id: member.id,
     name: account.name_of(database.state(), member.id),
     email: member.name,
@@ -93,9 +92,7 @@ Invitation is backend.Change {
     access.permit(tx.role, if @role is :exhibitor { :invite } else { :give_roles })
     member = password_reset.invite(edit tx, @email, members.as_staff(staff), database)
     give_role(staff, db, edit tx, member.id, @role)
-    if db.names.get(member.id) is some(name)
-        and name != @name
-        and db.is_name_fixed(member.id) {
+    if db.names.get(member.id) is some(name) and name != @name and db.is_name_fixed(member.id) {
       message = "They're on an approved plan as “{name}”, so that name has to stay."
       fail calls.invalid(message, field: "name")
     }

@@ -17,9 +17,10 @@ import ./halls { NewHall }
 import ./history
 import ./people
 import ./plans
-import ./revisions { Stamp }
+import ./revisions
 import ./roles
 import ./sales
+import ./stamp { Stamp }
 import ./state { State }
 
 // ## What an exhibitor may know

@@ -1,13 +1,13 @@
 // What sales staff do to a hall's revision.
 import calls { Seen }
 import server/backend { Tx }
-import server/members
 import ../share/drawing { Change }
 import ./access
 import ./hall { can_be_sent, Hall }
 import ./history
 import ./notices
-import ./roles { Duty, Role }
+import ./roles
+import ./stamp { hall_as_seen, is_current, Stamp }
 import ./state { State }
 
 // `ends_review` says that they were warned that the revision is in review. Without it, someone
@@ -43,32 +43,9 @@ fn check_exhibitor(tx: Tx, hall: Hall, change: Change) {
   id = change.now.exhibitor() else return
   if hall.plan.exhibitor_at(change.spot) == id { return }
   if hall.revision.exhibitor_at(change.spot) == id { return }
-  if tx.members.get(id) is some(member) and can_be_assigned(member) { return }
+  if tx.members.get(id) is some(member) and access.can_be_assigned(member) { return }
   label = if change.now is :joined_booth(booth, _) { booth.label() } else { change.spot.label() }
   fail calls.invalid("Booth {label} can only be assigned to an active exhibitor.")
-}
-
-pub fn can_be_assigned(member: members.Member) -> Bool {
-  member.role == Role.exhibitor.rank() and not member.disabled
-}
-
-// The revision that someone was looking at when they decided.
-pub data Stamp { hall_id: Text, version: Int }
-
-// The hall hasn't been edited or changed hands since the screen that sent this was drawn.
-pub spec fn is_current(db: State, seen: Seen<Stamp>) -> Bool {
-  db.halls.row(seen.value.hall_id) is some(hall) and hall.version == seen.value.version
-}
-
-pub fn hall_as_seen(db: State, tx: Tx, seen: Seen<Stamp>, duty: Duty) -> Hall {
-  hall_id = seen.value.hall_id
-  hall = access.hall(db, tx.role, hall_id, duty)
-  seen.check_unchanged(
-    Stamp { hall_id, version: hall.version },
-    "This revision has changed since you saw it. Look at it again before you go on.",
-  )
-
-  hall
 }
 
 export mutation send(edit db: State, edit tx: Tx, seen: Seen<Stamp>) {

@@ -9,7 +9,6 @@ import ./entry { Event }
 import ./hall { asks_the_same, can_be_sold, is_sale_of }
 import ./history
 import ./notices
-import ./revisions { can_be_assigned }
 import ./roles
 import ./state { State }
 
@@ -34,7 +33,7 @@ export mutation sell(edit db: State, edit tx: Tx, id: Text, booth: Booth, buyer:
   claim history.is_only_added_to(old db, db, old tx.user_id)
 
   var hall = access.hall(db, tx.role, id, :sell)
-  if not (tx.members.get(buyer) is some(member) and can_be_assigned(member)) {
+  if not (tx.members.get(buyer) is some(member) and access.can_be_assigned(member)) {
     fail calls.invalid("{booth.label()} can only be sold to an active exhibitor.")
   }
 

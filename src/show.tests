@@ -12,9 +12,10 @@ import ./hall { WalkLimit }
 import ./halls { Detail, NewHall }
 import ./layouts { Layout }
 import ./people { invited }
-import ./revisions { Stamp }
+import ./stamp { Stamp }
 import ./approvals
 import ./history
+import ./revisions
 import ./sales
 
 // Sam is in sales, and Fay is the fire officer. Acme and Bolt are exhibitors.

@@ -2,6 +2,7 @@
 import fields
 import extra/data_table { column, DataTable, FilterOption }
 import ../../src/halls
+import ./hall_detail { has_changes, revision_number }
 import ./hall_layout { HallLayout }
 import ./survey { Survey }
 
@@ -9,9 +10,9 @@ view BoothsScreen(id: Text) at "/halls/{id}/booths" in HallLayout {
   live hall = await Server.halls.open(id)
 
   <div class="stack">
-    if @hall.status is not :settled | :unplanned {
+    if has_changes(@hall) {
       <p class="muted">
-        "These are the booths of revision {@hall.approvals + 1}, which hasn't been approved."
+        "These are the booths of revision {revision_number(@hall)}, which hasn't been approved."
       </p>
     }
     <BoothTable survey={Survey(@hall.revision, @hall.walk_limit, @hall.names)}/>

@@ -4,8 +4,8 @@ import widgets/tabs
 import ../../src/account
 import ../../src/halls
 import ./hall_settings { HallSettings }
-import ./home_screen { StatusBadge }
 import ./layout { Shell }
+import ./status_badge { StatusBadge }
 import ./survey { squares }
 import ./unsaved
 

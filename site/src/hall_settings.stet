@@ -9,12 +9,12 @@ import widgets/menus
 import ../../src/approvals
 import ../../src/halls { Detail }
 import ../../src/roles { Duty }
+import ./hall_detail { stamp_of }
 import ./layout { Field }
-import ./review { stamp }
 import ./survey { squares }
 
 pub view HallSettings(hall: Detail, duties: [Duty]) {
-  live decision = calls.deciding_on(stamp(hall))
+  live decision = calls.deciding_on(stamp_of(hall))
   var is_renaming = false
   var is_lowering = false
 

@@ -1,10 +1,10 @@
 // The first screen, which lists every hall for the center's staff, and their own for an exhibitor.
 import icons { Icon }
-import ../../share/status { Status }
 import ../../src/account
 import ../../src/halls { Summary }
 import ./layout { Shell }
 import ./own_halls { OwnHallList }
+import ./status_badge { StatusBadge }
 import ./thumbnail { Thumbnail }
 
 view Home() at "/" in Shell {
@@ -68,5 +68,3 @@ view HallCard(hall: Summary) {
     <p><StatusBadge status={hall.status}/></p>
   </li>
 }
-
-pub view StatusBadge(status: Status) { <span class="badge {status.tone}">{status.title}</span> }

@@ -5,24 +5,24 @@ import widgets/toasts
 import ../../share/plan { Spot }
 import ../../src/approvals
 import ../../src/halls { Detail }
-import ../../src/revisions { Stamp }
+import ../../src/revisions
 import ../../src/roles { Duty }
 import ./checks { Check, CornerCheck, WalkCheck }
+import ./hall_detail { has_changes, revision_number, stamp_of }
 import ./reason_dialog { ReasonDialog }
 import ./survey { Survey }
 import ./what_changes { WhatChanges }
 
 pub view Review(hall: Detail, duties: [Duty], survey: Survey, is_saved: Bool, on.pick: Spot) {
-  live has_changes = hall.status is not :settled | :unplanned
-  live is_begun = @has_changes or not is_saved
+  live is_begun = has_changes(hall) or not is_saved
   live is_asking = hall.is_in_review and is_saved
 
   <section class="card stack review" aria-label="Review">
     <h2>
-      if @is_begun { "Revision {hall.approvals + 1}" } else { "No changes" }
+      if @is_begun { "Revision {revision_number(hall)}" } else { "No changes" }
     </h2>
     if duties.has(:draw) {
-      <SalesButtons hall={hall} is_offered={@has_changes and is_saved}/>
+      <SalesButtons hall={hall} is_offered={has_changes(hall) and is_saved}/>
     }
     if duties.has(:approve) { <OfficerButtons hall={hall}/> }
     if @is_begun {
@@ -39,7 +39,7 @@ pub view Review(hall: Detail, duties: [Duty], survey: Survey, is_saved: Bool, on
       <p class="muted">
         if hall.approvals > 0 { "This is the approved plan. " }
         if duties.has(:draw) {
-          "Choose a tool and draw on it to begin revision {hall.approvals + 1}."
+          "Choose a tool and draw on it to begin revision {revision_number(hall)}."
         } else {
           "Sales hasn't begun a revision."
         }
@@ -63,11 +63,9 @@ view OfficerCheck(hall: Detail, is_asking: Bool) {
   </Check>
 }
 
-pub fn stamp(hall: Detail) -> Stamp { Stamp { hall_id: hall.id, version: hall.version } }
-
 // This view stays while its buttons are hidden, so that it notices a colleague's save meanwhile.
 view SalesButtons(hall: Detail, is_offered: Bool) {
-  live decision = calls.deciding_on(stamp(hall))
+  live decision = calls.deciding_on(stamp_of(hall))
 
   fn discard() {
     start = if hall.approvals == 0 { "a bare floor" } else { "the approved plan" }
@@ -101,11 +99,11 @@ view SalesButtons(hall: Detail, is_offered: Bool) {
 }
 
 view OfficerButtons(hall: Detail) {
-  live decision = calls.deciding_on(stamp(hall))
+  live decision = calls.deciding_on(stamp_of(hall))
   var is_sending_back = false
 
   fn approve() {
-    number = hall.approvals + 1
+    number = revision_number(hall)
     detail = "It becomes the plan in force for {hall.name}, and its exhibitors will see it."
     if await dialog.confirm("Approve revision {number}?", detail: detail, accept: "Approve") {
       await Server.approvals.approve(@decision.seen)

@@ -4,7 +4,7 @@ import widgets/shortcuts
 import ../../share/booth { Booth }
 import ../../share/corners
 import ../../share/drawing
-import ../../share/plan { in_a_sentence, Plan, Spot, Square }
+import ../../share/plan { in_a_sentence, Spot, Square }
 import ../../src/account
 import ../../src/halls { Detail }
 import ../../src/people { Exhibitor }
