@@ -105,8 +105,7 @@ README.md explains the words that are used here, such as *plan in force*, *revis
 - Sending a revision back or discarding it ends its review, as an edit does. A save that leaves the
   drawing as it was isn't an edit, and cancels nothing.
 - An objection needs a reason, and so does sending a revision back.
-- Sending, discarding, answering and approving are refused if the revision has changed, other than by
-  a sale, since the person saw it.
+- A sale doesn't put a screen out of date, so a decision that's made on one from before it counts.
 
 ### Sales
 - A sale is refused, with the reason, if the plan in force has no free booth of just that shape, or if
@@ -122,10 +121,9 @@ README.md explains the words that are used here, such as *plan in force*, *revis
 - A booth is only assigned or sold to an active exhibitor, which includes one who is invited and hasn't
   yet accepted. A disabled exhibitor can still be given back what they have in the plan in force, and
   their booths can be split or joined, but not given more squares.
-- Disabling an exhibitor ends, in the same step, each review in which they have a consent standing.
-  Its drawing stays as a draft, and the history says who disabled whom. Other reviews go on, and
-  enabling them brings nothing back. Staff are first told which reviews will end. If it would by then
-  end another, it's refused, and they're told again.
+- Before disabling an exhibitor, staff are told of each review that has their consent and so will
+  end. If it would by then end another, they're told again. Each drawing stays as a draft, the history
+  says who disabled whom, and enabling them brings nothing back.
 - If an earlier release saved a consent and then disabled its exhibitor, that review goes on. The
   corner is shown and judged as unanswered until they're enabled, when the consent counts again.
 - Someone who has a booth can't be given another role, and their invitation can't be deleted.
