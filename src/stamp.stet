@@ -1,5 +1,5 @@
-// A decision about a revision comes with the stamp of the screen that it was made on, and is refused
-// if that's out of date.
+// A decision about a revision comes with the stamp of the screen that it was made on, and is
+// refused if that's out of date.
 import calls { Seen }
 import server/backend { Tx }
 import ./access
